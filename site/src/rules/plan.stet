@@ -1,0 +1,118 @@
+// Who sleeps in which room, or who rides which bus. A trip has one plan for each.
+import json { Json }
+import ./web { Name, TravelerId }
+
+pub const max_capacity = 99
+
+pub type PlaceId = distinct Int
+pub type Capacity = Int where 1 <= it <= max_capacity, "That has to be from 1 to 99."
+
+// A room or a bus.
+pub data Place { name: Name, capacity: Capacity, is_step_free: Bool = false }
+
+// `seats` is keyed by traveler, so nobody can be in two places. Whoever it lacks is unplaced.
+pub type Plan {
+  pub readonly places: Map<PlaceId, Place> = Map(),
+  pub readonly seats: Map<TravelerId, PlaceId> = Map(),
+}
+  // Every seat is in a place that exists, and no place holds more than it can.
+  claim every _, place in @seats { @places.has(place) }
+  claim every id, place in @places { @seats.values().count(it => it == id) <= place.capacity }
+
+pub Plan is Json
+
+pub fn Plan.new() -> Plan { Plan {} }
+
+pub fn Plan.place_of(self, traveler: TravelerId) -> PlaceId? { @seats.get(traveler) }
+
+pub fn Plan.head_count(self, id: PlaceId) -> Int { @seats.values().count(it => it == id) }
+
+pub fn Plan.largest_capacity(self) -> Capacity? {
+  @places.values().map(place => place.capacity).max()
+}
+
+pub fn Plan.add_place(edit self, place: Place) -> PlaceId {
+  claim not (old @places).has(result) and @places.get(result) == place
+  claim identical(@seats, old @seats)
+
+  var number = @places.size
+  while @places.has(PlaceId(number)) { number += 1 }
+  @places[PlaceId(number)] = place
+  PlaceId(number)
+}
+
+// Returns false, and changes nothing, if the place would be too small for those who are in it.
+pub fn Plan.update_place(edit self, id: PlaceId, place: Place) -> Bool {
+  claim result == ((old @places).has(id) and old @head_count(id) <= place.capacity)
+  claim identical(@seats, old @seats)
+
+  if not @places.has(id) or @head_count(id) > place.capacity { return false }
+  @places[id] = place
+  true
+}
+
+// Whoever was in the place becomes unplaced.
+pub fn Plan.remove_place(edit self, id: PlaceId) {
+  claim every traveler: TravelerId {
+    before = (old @seats).get(traveler)
+    @seats.get(traveler) == if before == id { none } else { before }
+  }
+
+  @seats.retain((_, place) => place != id)
+  @places.retain((other, _) => other != id)
+}
+
+// Whether a place would hold the group, along with the others who are already there.
+pub fn Plan.can_hold(self, group: Set<TravelerId>, id: PlaceId) -> Bool {
+  place = @places.get(id) else return false
+  @seats.count((traveler, at) => at == id and not group.has(traveler)) + group.size
+    <= place.capacity
+}
+
+// Moves the whole group, or returns false and moves nobody.
+pub fn Plan.seat(edit self, group: Set<TravelerId>, id: PlaceId) -> Bool {
+  claim result == old @can_hold(group, id)
+  claim identical(@places, old @places)
+  claim every traveler: TravelerId {
+    @seats.get(traveler)
+      == if result and group.has(traveler) { id } else { (old @seats).get(traveler) }
+  }
+
+  if not @can_hold(group, id) { return false }
+  @seats.retain((traveler, _) => not group.has(traveler))
+  spec staying = @seats
+  for traveler in group {
+    invariant @seats.values().count(it => it == id) + _rest.size()
+      <= staying.values().count(it => it == id) + group.size
+    invariant every other, place in @places {
+      other == id or @seats.values().count(it => it == other) <= place.capacity
+    }
+
+    @seats[traveler] = id
+  }
+
+  true
+}
+
+pub fn Plan.unseat(edit self, group: Set<TravelerId>) {
+  claim identical(@places, old @places)
+  claim every traveler: TravelerId {
+    @seats.get(traveler) == if group.has(traveler) { none } else { (old @seats).get(traveler) }
+  }
+
+  @seats.retain((traveler, _) => not group.has(traveler))
+}
+
+// The same places, with nobody in them.
+pub fn Plan.emptied(self) -> Plan {
+  claim identical(result.places, @places) and result.seats.is_empty()
+
+  Plan { places: @places }
+}
+
+// One of the lists that's printed: those of `everyone` who are in a place, or else are unplaced.
+pub fn Plan.list(self, everyone: [TravelerId], place: PlaceId?) -> List<TravelerId> {
+  claim result == everyone.filter(traveler => @seats.get(traveler) == place)
+
+  everyone.filter(traveler => @place_of(traveler) == place)
+}
