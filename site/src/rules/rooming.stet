@@ -1,0 +1,96 @@
+// The agency's own rules about who may share a room.
+import ./plan { Capacity, Place }
+import ./web { Age, Pair, TravelerId, Web }
+
+// When a man and a woman may share a room.
+pub table Mixing | label: Str {
+  apart          | "Never"
+  family         | "Only if a family tie joins the two of them"
+  anyone         | "Always"
+}
+
+pub data Rules {
+  mixing: Mixing = :family,
+  elder_age: Age = 65,
+  most_elders: Capacity? = 2,
+  wheelchairs_need_step_free: Bool = true,
+  roommates_ride_together: Bool = true,
+}
+
+pub type Breach =
+  | mixed(woman: TravelerId, man: TravelerId)
+  | steps(TravelerId)
+  | too_many_elders(Int)
+
+pub fn Rules.is_elder(self, web: Web, id: TravelerId) -> Bool {
+  web.travelers.get(id) is some(traveler) and traveler.age >= @elder_age
+}
+
+pub fn Rules.needs_step_free(self, web: Web, id: TravelerId) -> Bool {
+  @wheelchairs_need_step_free
+    and web.travelers.get(id) is some(traveler)
+    and traveler.uses_wheelchair
+}
+
+// Whether these are a woman and a man, in that order, who may not share a room.
+pub fn Rules.keeps_apart(self, web: Web, woman: TravelerId, man: TravelerId) -> Bool {
+  if web.travelers.get(woman)?.sex != :woman or web.travelers.get(man)?.sex != :man { return false }
+  match @mixing {
+    :apart => true
+    :family => not web.are_family(woman, man)
+    :anyone => false
+  }
+}
+
+// The rules as the agency would state them, with none of the helpers that enforce them.
+pub spec fn are_obeyed(rules: Rules, web: Web, room: Place, guests: [TravelerId]) -> Bool {
+  elders = guests.count(id => web.travelers.get(id) is some(it) and it.age >= rules.elder_age)
+  has_wheelchair = any id in guests { web.travelers.get(id) is some(it) and it.uses_wheelchair }
+
+  every a in guests {
+    every b in guests { may_share(rules, web, a, b) }
+  }
+    and if has_wheelchair and rules.wheelchairs_need_step_free { room.is_step_free }
+    and if rules.most_elders is some(most) { elders <= most }
+}
+
+spec fn may_share(rules: Rules, web: Web, a: TravelerId, b: TravelerId) -> Bool {
+  one = web.travelers.get(a) else return true
+  other = web.travelers.get(b) else return true
+  if one.sex == other.sex or rules.mixing == :anyone { return true }
+  pair = if a < b { Pair { first: a, second: b } } else { Pair { first: b, second: a } }
+  rules.mixing == :family and web.ties.get(pair) is some(tie) and tie.relation == :family
+}
+
+// One breach of each rule that these guests would break in this room.
+pub fn Rules.breaches(self, web: Web, room: Place, guests: [TravelerId]) -> List<Breach> {
+  claim result.is_empty() == are_obeyed(self, web, room, guests)
+
+  prove every a in guests {
+    every b in guests {
+      may_share(self, web, a, b) == (not @keeps_apart(web, a, b) and not @keeps_apart(web, b, a))
+    }
+  }
+
+  var found = List<Breach>()
+  if @mixed_pair(web, guests) is some((woman, man)) { found.push(:mixed(woman, man)) }
+  if not room.is_step_free and guests.first_where(id => @needs_step_free(web, id)) is some(id) {
+    found.push(:steps(id))
+  }
+
+  elders = guests.count(id => @is_elder(web, id))
+  if @most_elders is some(most) and elders > most { found.push(:too_many_elders(elders)) }
+  found
+}
+
+fn Rules.mixed_pair(self, web: Web, guests: [TravelerId]) -> (TravelerId, TravelerId)? {
+  claim (result is none) == every a in guests {
+    every b in guests { not @keeps_apart(web, a, b) }
+  }
+
+  for woman in guests {
+    if guests.first_where(man => @keeps_apart(web, woman, man)) is some(man) { return (woman, man) }
+  }
+
+  none
+}
