@@ -6,7 +6,19 @@ pub type Name = Text where 1 <= it.size <= 200, "must be 1 to 200 bytes"
 pub type Age = Int where 0 <= it <= 120, "An age is from 0 to 120."
 pub type Sex = woman | man
 
-pub data Traveler { name: Name, sex: Sex, age: Age, uses_wheelchair: Bool = false }
+pub const farthest = 100_000
+
+// Where the agent has drawn a traveler.
+pub type Coordinate = Int where -farthest <= it <= farthest
+pub data Spot { x: Coordinate = 0, y: Coordinate = 0 }
+
+pub data Traveler {
+  name: Name,
+  sex: Sex,
+  age: Age,
+  uses_wheelchair: Bool = false,
+  spot: Spot = Spot {},
+}
 
 // The two things that travelers share.
 pub table Space | plural: Str | title: Str | slot: Str {

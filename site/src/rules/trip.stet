@@ -1,0 +1,108 @@
+// All that an agent saves: the web of ties, the rooming rules, and a plan each for rooms and buses.
+import json { Json }
+import ./plan { Place, PlaceId, Plan }
+import ./rooming { Breach, Rules }
+import ./units { Unit }
+import ./web { Name, Pair, Space, Tie, Traveler, TravelerId, Web }
+
+pub type Trip {
+  pub name: Name,
+  pub rules: Rules = Rules {},
+  pub readonly web: Web,
+  pub readonly rooms: Plan,
+  pub readonly buses: Plan,
+}
+  // No bed or seat is held by someone who isn't traveling.
+  claim every id, _ in @rooms.seats { @web.travelers.has(id) }
+  claim every id, _ in @buses.seats { @web.travelers.has(id) }
+
+pub Trip is Json { is_saved = true }
+
+pub fn Trip.new(name: Name, rules: Rules = Rules {}) -> Trip {
+  Trip { name, rules, web: Web(), rooms: Plan(), buses: Plan() }
+}
+
+pub fn Trip.plan(self, space: Space) -> read Plan {
+  if space == :room { @rooms } else { @buses }
+}
+
+pub fn Trip.everyone(self) -> List<TravelerId> { @web.travelers.keys() }
+
+// Those who are in a room or on a bus, or who have none if `place` is none.
+pub fn Trip.list(self, space: Space, place: PlaceId?) -> List<TravelerId> {
+  @plan(space).list(@everyone(), place)
+}
+
+pub fn Trip.is_firm(self, tie: Tie, space: Space) -> Bool {
+  tie.need(space) == :must
+    or (space == :bus and tie.room == :must and @rules.roommates_ride_together)
+}
+
+pub fn Trip.firm_pairs(self, space: Space) -> List<Pair> {
+  claim every pair, tie in @web.ties { result.has(pair) == @is_firm(tie, space) }
+  claim every pair in result { @web.ties.has(pair) }
+
+  @web.ties.filter((_, tie) => @is_firm(tie, space)).keys()
+}
+
+pub fn Trip.units(self, space: Space) -> List<Unit> { units.merge(@everyone(), @firm_pairs(space)) }
+
+// A bus has no rules but its size.
+pub fn Trip.breaches(self, space: Space, place: Place, guests: [TravelerId]) -> List<Breach> {
+  if space == :room { @rules.breaches(@web, place, guests) } else { [] }
+}
+
+pub fn Trip.add_traveler(edit self, traveler: Traveler) -> TravelerId { @web.add(traveler) }
+
+pub fn Trip.update_traveler(edit self, id: TravelerId, traveler: Traveler) {
+  @web.update(id, traveler)
+}
+
+pub fn Trip.remove_traveler(edit self, id: TravelerId) {
+  @rooms.unseat(Set.of([id]))
+  @buses.unseat(Set.of([id]))
+  @web.remove(id)
+}
+
+pub fn Trip.tie(edit self, pair: Pair, tie: Tie) { @web.tie(pair, tie) }
+
+pub fn Trip.untie(edit self, pair: Pair) { @web.untie(pair) }
+
+// Turns whatever makes a tie firm in this space into a wish.
+pub fn Trip.loosen(edit self, pair: Pair, space: Space) {
+  claim if @web.ties.get(pair) is some(tie) { not @is_firm(tie, space) }
+
+  tie = @web.ties.get(pair) else return
+  var loose = tie.with_need(space, :wish)
+  if @is_firm(loose, space) { loose.room = :wish }
+  @web.tie(pair, loose)
+}
+
+pub fn Trip.add_place(edit self, space: Space, place: Place) -> PlaceId {
+  if space == :room { @rooms.add_place(place) } else { @buses.add_place(place) }
+}
+
+// Returns false if the place would be too small for those who are in it.
+pub fn Trip.update_place(edit self, space: Space, id: PlaceId, place: Place) -> Bool {
+  if space == :room { @rooms.update_place(id, place) } else { @buses.update_place(id, place) }
+}
+
+pub fn Trip.remove_place(edit self, space: Space, id: PlaceId) {
+  if space == :room { @rooms.remove_place(id) } else { @buses.remove_place(id) }
+}
+
+// Moves a group by hand, to a place or to none. That may break a tie or a rooming rule, which is
+// the agent's choice, but it returns false if there aren't enough beds or seats.
+pub fn Trip.move(edit self, space: Space, group: Set<TravelerId>, place: PlaceId?) -> Bool {
+  if not group.all(id => @web.travelers.has(id)) { return false }
+  edit chosen = if space == :room { @rooms } else { @buses }
+  if place is some(id) { return chosen.seat(group, id) }
+  chosen.unseat(group)
+  true
+}
+
+pub fn Trip.adopt(edit self, space: Space, take arranged: Plan) {
+  proved require every id, _ in arranged.seats { @web.travelers.has(id) }
+
+  if space == :room { @rooms = arranged } else { @buses = arranged }
+}

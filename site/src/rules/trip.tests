@@ -1,0 +1,33 @@
+import ./example { id_of }
+
+fn unit_sizes(trip: Trip, space: Space) -> List<Size> {
+  trip.units(space).map(unit => unit.size()).filter(size => size > 1)
+}
+
+test "those who must share a room ride together too, unless the rules say otherwise" {
+  var trip = example.trip()
+  expect unit_sizes(trip, :room) == [2, 2, 2, 5, 2, 2, 2, 2, 2]
+  expect unit_sizes(trip, :bus) == [4, 3, 5, 3, 4, 2, 2, 2]
+  trip.rules.roommates_ride_together = false
+  expect unit_sizes(trip, :bus) == [2, 2, 2, 2, 2]
+}
+
+test "a traveler who leaves frees a bed and a seat, which a newcomer doesn't inherit" {
+  var trip = example.trip()
+  maya = id_of(trip, "Maya")
+  for space in Space.all { expect trip.move(space, Set.of([maya]), PlaceId(0)) }
+  trip.remove_traveler(maya)
+  expect not trip.move(:room, Set.of([maya]), PlaceId(0))
+  _ = trip.add_traveler(Traveler { name: "Ani", sex: :woman, age: 30 })
+  for space in Space.all { expect trip.list(space, PlaceId(0)) == [] }
+}
+
+test "a saved trip reads back, but not one that has been made to overfill a room" {
+  var trip = Trip("Small")
+  room = trip.add_place(:room, Place { name: "201", capacity: 2 })
+  guests = List.filled_by(2, _ => trip.add_traveler(Traveler { name: "Ani", sex: :woman, age: 30 }))
+  expect trip.move(:room, Set.of(guests), room)
+  saved = json.encode(trip)
+  expect json.try_decode<Trip>(saved) == trip
+  expect json.try_decode<Trip>(saved.replace(`"capacity":2`, `"capacity":1`)) is none
+}
