@@ -116,3 +116,15 @@ pub fn Plan.list(self, everyone: [TravelerId], place: PlaceId?) -> List<Traveler
 
   everyone.filter(traveler => @place_of(traveler) == place)
 }
+
+// The list that a place would have if the group moved there.
+pub fn Plan.list_with(
+  self,
+  everyone: [TravelerId],
+  id: PlaceId,
+  group: Set<TravelerId>,
+) -> List<TravelerId> {
+  claim result == everyone.filter(traveler => group.has(traveler) or @seats.get(traveler) == id)
+
+  everyone.filter(traveler => group.has(traveler) or @place_of(traveler) == id)
+}

@@ -45,7 +45,19 @@ pub fn Trip.firm_pairs(self, space: Space) -> List<Pair> {
   @web.ties.filter((_, tie) => @is_firm(tie, space)).keys()
 }
 
-pub fn Trip.units(self, space: Space) -> List<Unit> { units.merge(@everyone(), @firm_pairs(space)) }
+pub fn Trip.units(self, space: Space) -> List<Unit> {
+  claim every id, _ in @web.travelers { result.count(unit => unit.members.has(id)) == 1 }
+  claim every unit in result { @is_unit(space, unit) }
+
+  units.merge(@everyone(), @firm_pairs(space))
+}
+
+// Its members are all traveling, its chain is all firm ties, and no firm tie leads out of it.
+pub spec fn Trip.is_unit(self, space: Space, unit: Unit) -> Bool {
+  units.is_whole(unit, @firm_pairs(space))
+    and unit.chain.all(link => @firm_pairs(space).has(link.pair))
+    and unit.members.all(id => @web.travelers.has(id))
+}
 
 // A bus has no rules but its size.
 pub fn Trip.breaches(self, space: Space, place: Place, guests: [TravelerId]) -> List<Breach> {

@@ -1,0 +1,100 @@
+// Turns any proposal into a plan that breaks no firm tie and no rooming rule. All suggestions come
+// through here, so the search that makes the proposals needs no proof.
+import ./plan { PlaceId, Plan }
+import ./rooming
+import ./trip { Trip }
+import ./units { Unit }
+import ./web { Space, TravelerId }
+
+// Capacities aren't mentioned, since no Plan can exceed one.
+pub spec fn is_sound(trip: Trip, space: Space, plan: Plan) -> Bool {
+  keeps_firm_ties(trip, space, plan)
+    and (space == :bus or keeps_rooming_rules(trip, plan))
+    and identical(plan.places, trip.plan(space).places)
+    and every id, _ in plan.seats { trip.web.travelers.has(id) }
+}
+
+// The two ends of a firm tie are in the same place, or else are both unplaced.
+spec fn keeps_firm_ties(trip: Trip, space: Space, plan: Plan) -> Bool {
+  every pair, tie in trip.web.ties {
+    follows_room = tie.room == :must and (space == :room or trip.rules.roommates_ride_together)
+    if follows_room or (space == :bus and tie.bus == :must) {
+      plan.seats.get(pair.first) == plan.seats.get(pair.second)
+    }
+  }
+}
+
+spec fn keeps_rooming_rules(trip: Trip, plan: Plan) -> Bool {
+  every id, room in plan.places {
+    rooming.are_obeyed(trip.rules, trip.web, room, plan.list(trip.everyone(), id))
+  }
+}
+
+// Seats each unit where `wanted` puts its first member, if it's allowed there.
+pub fn admit(trip: Trip, space: Space, wanted: Map<TravelerId, PlaceId>) -> Plan {
+  claim is_sound(trip, space, result)
+
+  var plan = trip.plan(space).emptied()
+  for unit in trip.units(space) {
+    invariant is_sound(trip, space, plan)
+
+    id = wanted.get(unit.members[0]) else continue
+    if can_join(trip, space, plan, unit, id) { join(trip, space, edit plan, unit, id) }
+  }
+
+  plan
+}
+
+// Seats units that are left over, for as long as any has somewhere to go.
+pub fn fill(trip: Trip, space: Space, edit plan: Plan) {
+  proved require is_sound(trip, space, plan)
+  claim is_sound(trip, space, plan) and is_full(trip, space, plan)
+
+  all_units = trip.units(space)
+  while first_opening(trip, space, plan, all_units) is some((at, id)) {
+    invariant is_sound(trip, space, plan)
+
+    join(trip, space, edit plan, all_units[at], id)
+  }
+}
+
+// No unit is left unplaced while a place could take it.
+pub spec fn is_full(trip: Trip, space: Space, plan: Plan) -> Bool {
+  every unit in trip.units(space) {
+    every id, _ in plan.places { not can_join(trip, space, plan, unit, id) }
+  }
+}
+
+fn first_opening(trip: Trip, space: Space, plan: Plan, all_units: [Unit]) -> (Size, PlaceId)? {
+  claim match result {
+    some((at, id)) => at < all_units.size and can_join(trip, space, plan, all_units[at], id)
+    none => every unit in all_units {
+      every id, _ in plan.places { not can_join(trip, space, plan, unit, id) }
+    }
+  }
+
+  for at, unit in all_units {
+    for id, _ in plan.places {
+      if can_join(trip, space, plan, unit, id) { return (at, id) }
+    }
+  }
+
+  none
+}
+
+// Whether a unit is still unplaced, and this place has room for it within the rules.
+fn can_join(trip: Trip, space: Space, plan: Plan, unit: Unit, id: PlaceId) -> Bool {
+  place = plan.places.get(id) else return false
+  if unit.members.any(member => plan.seats.has(member)) { return false }
+  group = Set.of(unit.members)
+  plan.can_hold(group, id)
+    and trip.breaches(space, place, plan.list_with(trip.everyone(), id, group)).is_empty()
+}
+
+fn join(trip: Trip, space: Space, edit plan: Plan, unit: Unit, id: PlaceId) {
+  proved require is_sound(trip, space, plan) and can_join(trip, space, plan, unit, id)
+  proved require trip.is_unit(space, unit)
+  claim is_sound(trip, space, plan)
+
+  _ = plan.seat(Set.of(unit.members), id)
+}
