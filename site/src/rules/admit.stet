@@ -30,15 +30,16 @@ spec fn keeps_rooming_rules(trip: Trip, plan: Plan) -> Bool {
   }
 }
 
-// Seats each unit where `wanted` puts its first member, if it's allowed there.
-pub fn admit(trip: Trip, space: Space, wanted: Map<TravelerId, PlaceId>) -> Plan {
+// Goes through `wanted` in order, and seats each traveler's whole unit if it's allowed there.
+pub fn admit(trip: Trip, space: Space, wanted: [(TravelerId, PlaceId)]) -> Plan {
   claim is_sound(trip, space, result)
 
   var plan = trip.plan(space).emptied()
-  for unit in trip.units(space) {
+  all_units = trip.units(space)
+  for (traveler, id) in wanted {
     invariant is_sound(trip, space, plan)
 
-    id = wanted.get(unit.members[0]) else continue
+    unit = all_units.first_where(it => it.members.has(traveler)) else continue
     if can_join(trip, space, plan, unit, id) { join(trip, space, edit plan, unit, id) }
   }
 

@@ -7,19 +7,19 @@ fn names(trip: Trip, ids: [TravelerId]) -> List<Text> { ids.map(id => trip.web.t
 
 test "a proposal that crams everyone into one room is cut down to what's allowed" {
   trip = example.trip()
-  plan = admit(trip, :room, Map.of(trip.everyone(), id => (id, room_101)))
+  plan = admit(trip, :room, trip.everyone().map(id => (id, room_101)))
   expect names(trip, plan.seats.keys()) == ["Aminah", "Dewi", "Lestari"]
 }
 
 test "a proposal that parts a firm pair takes the second along" {
   trip = example.trip()
-  wanted = Map.of_pairs([(id_of(trip, "Aminah"), room_101), (id_of(trip, "Dewi"), PlaceId(2))])
+  wanted = [(id_of(trip, "Aminah"), room_101), (id_of(trip, "Dewi"), PlaceId(2))]
   expect admit(trip, :room, wanted).place_of(id_of(trip, "Dewi")) == room_101
 }
 
 test "filling seats whoever has somewhere to go" {
   trip = example.trip()
-  var plan = admit(trip, :bus, Map())
+  var plan = admit(trip, :bus, [])
   expect plan.seats.is_empty()
   fill(trip, :bus, edit plan)
   expect plan.seats.size == 30

@@ -64,6 +64,11 @@ pub fn Trip.breaches(self, space: Space, place: Place, guests: [TravelerId]) -> 
   if space == :room { @rules.breaches(@web, place, guests) } else { [] }
 }
 
+// Whether these guests could have a place if nobody else were in it.
+pub fn Trip.suits(self, space: Space, place: Place, guests: [TravelerId]) -> Bool {
+  guests.size <= place.capacity and @breaches(space, place, guests).is_empty()
+}
+
 pub fn Trip.add_traveler(edit self, traveler: Traveler) -> TravelerId { @web.add(traveler) }
 
 pub fn Trip.update_traveler(edit self, id: TravelerId, traveler: Traveler) {

@@ -1,0 +1,92 @@
+// Suggests rooms or buses: the search proposes, and only what's allowed is admitted.
+import ./admit
+import ./packing { Piece, Puzzle }
+import ./plan { PlaceId, Plan }
+import ./trip { Trip }
+import ./units { Unit }
+import ./web { Space, TravelerId }
+
+// With `around_those_placed`, a unit stays where it is, so long as it's allowed there.
+pub type Start = afresh | around_those_placed
+
+// A different seed may give a different plan that's just as good.
+pub fn suggest(trip: Trip, space: Space, start: Start, seed: Int) -> Plan {
+  claim admit.is_sound(trip, space, result) and admit.is_full(trip, space, result)
+
+  var plan = admit.admit(trip, space, propose(trip, space, start, seed))
+  admit.fill(trip, space, edit plan)
+  plan
+}
+
+fn propose(trip: Trip, space: Space, start: Start, seed: Int) -> List<(TravelerId, PlaceId)> {
+  units = trip.units(space)
+  kept = if start == :afresh { trip.plan(space).emptied() } else { keepable(trip, space, units) }
+  var wanted = List<(TravelerId, PlaceId)>()
+  for at, bin in packing.solve(puzzle_for(trip, space, units, kept), seed) {
+    if bin is some(position) {
+      wanted.push((units[at].members[0], kept.places.key_at(position)))
+    }
+  }
+
+  wanted
+}
+
+// As much of the present plan as is allowed. Units that are all in one place come first. One that's
+// split or half placed is then gathered in the place of one of its members.
+fn keepable(trip: Trip, space: Space, units: [Unit]) -> Plan {
+  present = trip.plan(space)
+  var whole = List<(TravelerId, PlaceId)>(), scattered = List<(TravelerId, PlaceId)>()
+  for unit in units {
+    places = unit.members.filter_map(member => present.place_of(member))
+    if places.size == unit.size() and places.all(id => id == places[0]) {
+      whole.push((unit.members[0], places[0]))
+    } else {
+      scattered.append(places.map(id => (unit.members[0], id)))
+    }
+  }
+
+  admit.admit(trip, space, whole + scattered)
+}
+
+fn puzzle_for(trip: Trip, space: Space, units: [Unit], kept: Plan) -> Puzzle {
+  var pieces = units.map(unit => piece_for(trip, space, unit, units, kept))
+  var piece_of = Map<TravelerId, Size>()
+  for at, unit in units {
+    for member in unit.members { piece_of[member] = at }
+  }
+
+  for pair, tie in trip.web.ties {
+    (a, b) = (piece_of[pair.first], piece_of[pair.second])
+    if tie.need(space) == :wish and a != b {
+      pieces[a].friends.push(b)
+      pieces[b].friends.push(a)
+    }
+  }
+
+  capacities = kept.places.map((_, place) => Int(place.capacity))
+  Puzzle {
+    pieces,
+    capacities,
+    most_elders: if space == :room { trip.rules.most_elders } else { none },
+  }
+}
+
+fn piece_for(trip: Trip, space: Space, unit: Unit, units: [Unit], kept: Plan) -> Piece {
+  Piece {
+    size: unit.size(),
+    elders: unit.members.count(id => trip.rules.is_elder(trip.web, id)),
+    suits: kept.places.map((_, place) => trip.suits(space, place, unit.members)),
+    clashes: units.map(other => space == :room and clash(trip, unit, other)),
+    pinned_to: if kept.place_of(unit.members[0]) is some(id) {
+      kept.places.position(id)
+    } else {
+      none
+    },
+  }
+}
+
+fn clash(trip: Trip, one: Unit, other: Unit) -> Bool {
+  one.members.any(a => other.members.any(b => {
+    trip.rules.keeps_apart(trip.web, a, b) or trip.rules.keeps_apart(trip.web, b, a)
+  }))
+}

@@ -1,0 +1,135 @@
+import ./example { id_of }
+import ./plan { Place }
+import ./rooming { Mixing, Rules }
+import ./web { Pair, Sex, Tie, Traveler }
+
+fn pair_of(trip: Trip, a: Str, b: Str) -> Pair {
+  Pair.between(id_of(trip, a), id_of(trip, b)) else panic("they differ")
+}
+
+fn wishes_met(trip: Trip, space: Space, seats: Map<TravelerId, PlaceId>) -> Int {
+  trip.web.ties.count((pair, tie) => {
+    is_together = seats.has(pair.first) and seats.get(pair.first) == seats.get(pair.second)
+    tie.need(space) == :wish and not trip.is_firm(tie, space) and is_together
+  })
+}
+
+test "the example's oversized unit is left whole and unplaced" {
+  trip = example.trip()
+  unplaced = suggest(trip, :room, :afresh, 1).list(trip.everyone(), none)
+  expect unplaced.map(id => trip.web.travelers[id].name)
+    == ["Fatimah", "Nurul", "Khadijah", "Ratna", "Putri"]
+}
+
+test "once that unit is loosened, everyone has a bed" {
+  seed = each(1, 2, 3)
+  var trip = example.trip()
+  trip.loosen(pair_of(trip, "Nurul", "Khadijah"), :room)
+  expect suggest(trip, :room, :afresh, seed).seats.size == 30
+}
+
+test "filling in keeps who's placed, and brings the rest of a unit to them" {
+  var trip = example.trip()
+  expect trip.move(:room, Set.of([id_of(trip, "Maya")]), PlaceId(9))
+  expect trip.move(:room, Set.of([id_of(trip, "Ilham")]), PlaceId(0))
+  plan = suggest(trip, :room, :around_those_placed, 1)
+  expect plan.place_of(id_of(trip, "Maya")) == PlaceId(9)
+  expect plan.place_of(id_of(trip, "Ilham")) == PlaceId(0)
+  expect plan.place_of(id_of(trip, "Usman")) == PlaceId(0)
+}
+
+test "gathering a half-placed unit doesn't push out a unit that's all there" {
+  var trip = example.trip()
+  expect trip.move(:room, Set.of([id_of(trip, "Budi"), id_of(trip, "Zaki")]), PlaceId(9))
+  plan = suggest(trip, :room, :around_those_placed, 1)
+  expect plan.place_of(id_of(trip, "Zaki")) == PlaceId(9)
+  expect plan.place_of(id_of(trip, "Budi")) is some(id) and id != PlaceId(9)
+}
+
+test "the last seat goes to an elder" {
+  seed = each(1, 2, 3)
+  var trip = Trip("Short of seats")
+  for age in [30, 80, 40] {
+    _ = trip.add_traveler(Traveler { name: "{age}", sex: :man, age })
+  }
+
+  _ = trip.add_place(:bus, Place { name: "Taxi", capacity: 1 })
+  expect suggest(trip, :bus, :afresh, seed).seats.keys() == [id_of(trip, "80")]
+}
+
+type Who = Int where 0 <= it <= 4
+type Beds = Int where 1 <= it <= 4
+type Person { sex: Sex, is_elder: Bool, uses_wheelchair: Bool }
+
+fn small_trip(
+  people: [Person],
+  ties: [(Who, Who, Tie)],
+  places: [(Beds, Bool)],
+  mixing: Mixing,
+) -> Trip {
+  var trip = Trip("Small", rules: Rules { mixing })
+  for person in people {
+    age = if person.is_elder { 70 } else { 30 }
+    _ = trip.add_traveler(Traveler {
+      name: "P",
+      sex: person.sex,
+      age,
+      uses_wheelchair: person.uses_wheelchair,
+    })
+  }
+
+  for (a, b, tie) in ties {
+    if Pair.between(TravelerId(a), TravelerId(b)) is some(pair) { trip.tie(pair, tie) }
+  }
+
+  for (capacity, is_step_free) in places {
+    for space in Space.all {
+      _ = trip.add_place(space, Place { name: "R", capacity, is_step_free })
+    }
+  }
+
+  trip
+}
+
+// What a suggestion aims for, in order: people placed, elders placed and wishes met.
+fn merit(trip: Trip, space: Space, seats: Map<TravelerId, PlaceId>) -> (Int, Int, Int) {
+  (
+    seats.size,
+    seats.count((id, _) => trip.web.travelers[id].age >= 65),
+    wishes_met(trip, space, seats),
+  )
+}
+
+// Tries every way to give each traveler one of the places, or none.
+fn best_merit(trip: Trip, space: Space) -> (Int, Int, Int) {
+  places = trip.plan(space).places
+  firm = trip.firm_pairs(space)
+  var best = (0, 0, 0)
+  for code in 0..(places.size + 1).pow(trip.web.travelers.size) {
+    var seats = Map<TravelerId, PlaceId>()
+    for at, id in trip.everyone() {
+      digit = code / (places.size + 1).pow(at) % (places.size + 1)
+      if digit < places.size { seats[id] = places.key_at(digit) }
+    }
+
+    if firm.any(pair => seats.get(pair.first) != seats.get(pair.second)) { continue }
+    if places.all(
+      (id, place) => trip.suits(space, place, seats.filter((_, at) => at == id).keys())
+    ) {
+      best = max(best, merit(trip, space, seats))
+    }
+  }
+
+  best
+}
+
+test "for five travelers, a suggestion is as good as the best of all plans" (
+  people: [Person; 5],
+  ties: List<(Who, Who, Tie)>,
+  places: [(Beds, Bool); 2],
+  mixing: Mixing,
+  space: Space,
+) {
+  trip = small_trip(people, ties, places, mixing)
+  expect merit(trip, space, suggest(trip, space, :afresh, 1).seats) == best_merit(trip, space)
+}
