@@ -7,13 +7,7 @@ import ./web { Age, Coordinate, Name, Need, Pair, Relation, Sex, Spot, Tie, Trav
 pub fn trip() -> Trip {
   var example = Trip("Umrah Syawal, Surabaya")
   for traveler in travelers { _ = example.add_traveler(traveler) }
-  for (a, b, tie) in ties {
-    example.tie(
-      Pair.between(id_of(example, a), id_of(example, b)) else panic("tied to oneself"),
-      tie,
-    )
-  }
-
+  for (a, b, tie) in ties { example.tie(pair_of(example, a, b), tie) }
   for room in rooms { _ = example.add_place(:room, room) }
   for bus in buses { _ = example.add_place(:bus, bus) }
   example
@@ -22,6 +16,14 @@ pub fn trip() -> Trip {
 pub fn id_of(example: Trip, name: Str) -> TravelerId {
   example.everyone().first_where(id => example.web.travelers[id].name == name)
     else panic("nobody has this name")
+}
+
+pub fn pair_of(example: Trip, a: Str, b: Str) -> Pair {
+  Pair.between(id_of(example, a), id_of(example, b)) else panic("a pair is two people")
+}
+
+pub fn group_of(example: Trip, names: [Str]) -> Set<TravelerId> {
+  Set.of(names.map(name => id_of(example, name)))
 }
 
 const travelers: List<Traveler> = [

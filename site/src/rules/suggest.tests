@@ -1,11 +1,7 @@
-import ./example { id_of }
+import ./example { id_of, pair_of }
 import ./plan { Place }
 import ./rooming { Mixing, Rules }
 import ./web { Pair, Sex, Tie, Traveler }
-
-fn pair_of(trip: Trip, a: Str, b: Str) -> Pair {
-  Pair.between(id_of(trip, a), id_of(trip, b)) else panic("they differ")
-}
 
 fn wishes_met(trip: Trip, space: Space, seats: Map<TravelerId, PlaceId>) -> Int {
   trip.web.ties.count((pair, tie) => {

@@ -111,6 +111,15 @@ pub fn Trip.remove_place(edit self, space: Space, id: PlaceId) {
 // Moves a group by hand, to a place or to none. That may break a tie or a rooming rule, which is
 // the agent's choice, but it returns false if there aren't enough beds or seats.
 pub fn Trip.move(edit self, space: Space, group: Set<TravelerId>, place: PlaceId?) -> Bool {
+  claim identical(@web, old @web) and @rules == old @rules
+  claim result
+    == (every id in group { @web.travelers.has(id) }
+      and if place is some(id) { old @plan(space).can_hold(group, id) })
+  claim every id: TravelerId {
+    @plan(space).seats.get(id)
+      == if result and group.has(id) { place } else { (old self).plan(space).seats.get(id) }
+  }
+
   if not group.all(id => @web.travelers.has(id)) { return false }
   edit chosen = if space == :room { @rooms } else { @buses }
   if place is some(id) { return chosen.seat(group, id) }

@@ -1,0 +1,100 @@
+// How each tie fares in a plan, and how it would fare if a group were moved.
+import ./plan { PlaceId }
+import ./rooming { Breach }
+import ./trip { Trip }
+import ./web { Need, Pair, Space, Tie, TravelerId }
+
+// A tie is waiting while neither of its ends is placed, and parted as soon as they differ.
+pub type Standing = waiting | kept | parted
+
+pub fn standing(trip: Trip, space: Space, pair: Pair) -> Standing {
+  first = trip.plan(space).place_of(pair.first)
+  if first != trip.plan(space).place_of(pair.second) { return :parted }
+  if first is none { :waiting } else { :kept }
+}
+
+// What a tie asks of a space under the trip's rules, which may be more than was drawn.
+pub fn demand(trip: Trip, tie: Tie, space: Space) -> Need {
+  if trip.is_firm(tie, space) { :must } else { tie.need(space) }
+}
+
+pub fn wishes(trip: Trip, space: Space) -> List<Pair> {
+  trip.web.ties.filter((_, tie) => demand(trip, tie, space) == :wish).keys()
+}
+
+pub fn unmet_wishes(trip: Trip, space: Space) -> List<Pair> {
+  claim every pair, tie in trip.web.ties {
+    seats = trip.plan(space).seats
+    is_met = seats.has(pair.first) and seats.get(pair.first) == seats.get(pair.second)
+    result.has(pair) == (tie.need(space) == :wish and not trip.is_firm(tie, space) and not is_met)
+  }
+
+  wishes(trip, space).filter(pair => standing(trip, space, pair) != :kept)
+}
+
+pub fn broken_ties(trip: Trip, space: Space) -> List<Pair> {
+  claim every pair, tie in trip.web.ties {
+    seats = trip.plan(space).seats
+    result.has(pair)
+      == (trip.is_firm(tie, space) and seats.get(pair.first) != seats.get(pair.second))
+  }
+
+  trip.firm_pairs(space).filter(pair => standing(trip, space, pair) == :parted)
+}
+
+// The firm ties and the wishes of a group that an arrangement would part.
+pub data Cut { firm: List<Pair>, wished: List<Pair> }
+
+pub fn Cut.has(self, pair: Pair) -> Bool { @firm.has(pair) or @wished.has(pair) }
+
+fn cut_where(trip: Trip, space: Space, is_parted: pure fn(Pair) -> Bool) -> Cut {
+  Cut {
+    firm: trip.firm_pairs(space).filter(is_parted),
+    wished: wishes(trip, space).filter(is_parted),
+  }
+}
+
+// What it would cut to give a group a room or a bus of its own.
+pub fn cut_around(trip: Trip, space: Space, group: Set<TravelerId>) -> Cut {
+  cut_where(trip, space, pair => group.has(pair.first) != group.has(pair.second))
+}
+
+pub data Outcome { fits: Bool, cut: Cut, breaches: List<Breach> }
+
+// What would come of moving a group to a place, or to none.
+pub fn preview(trip: Trip, space: Space, group: Set<TravelerId>, target: PlaceId?) -> Outcome {
+  plan = trip.plan(space)
+  cut = cut_where(trip, space, pair => {
+    outsider = if group.has(pair.first) { pair.second } else { pair.first }
+    group.has(pair.first) != group.has(pair.second) and plan.place_of(outsider) != target
+  })
+
+  id = target else return Outcome { fits: true, cut, breaches: [] }
+  place = plan.places.get(id) else return Outcome { fits: false, cut, breaches: [] }
+  breaches = trip.breaches(space, place, plan.list_with(trip.everyone(), id, group))
+  Outcome { fits: plan.can_hold(group, id), cut, breaches }
+}
+
+// The preview names exactly those of the group's firm ties that the move then leaves broken.
+pub proof fn preview_is_true(
+  trip: Trip,
+  space: Space,
+  group: Set<TravelerId>,
+  target: PlaceId?,
+  pair: Pair,
+) {
+  require every id in group { trip.web.travelers.has(id) }
+  require trip.web.ties.has(pair) and (group.has(pair.first) or group.has(pair.second))
+
+  spec outcome = preview(trip, space, group, target)
+  spec after = moved(trip, space, group, target)
+  claim if outcome.fits {
+    outcome.cut.firm.has(pair) == broken_ties(after, space).has(pair)
+  }
+}
+
+fn moved(trip: Trip, space: Space, group: Set<TravelerId>, target: PlaceId?) -> Trip {
+  var after = trip
+  _ = after.move(space, group, target)
+  after
+}
