@@ -1,0 +1,48 @@
+// Points, boxes and curves, in the board's own units.
+import ../rules/web { Spot }
+
+pub data Point { x: F64, y: F64 }
+
+pub fn Point.at(spot: Spot) -> Point { Point { x: F64(spot.x), y: F64(spot.y) } }
+
+pub fn Point.shifted(self, x: F64, y: F64) -> Point { Point { x: @x + x, y: @y + y } }
+
+pub fn Point.distance_to(self, other: Point) -> F64 { (@x - other.x).hypot(@y - other.y) }
+
+// As an SVG path has it.
+pub fn Point.text(self) -> Text { "{@x.to_fixed(1)} {@y.to_fixed(1)}" }
+
+pub data Box { x: F64, y: F64, width: F64, height: F64 }
+
+pub fn Box.around(points: [Point]) -> Box {
+  first = points.first() else Point { x: 0.0, y: 0.0 }
+  var left = first.x, right = first.x, top = first.y, bottom = first.y
+  for point in points {
+    (left, right) = (min(left, point.x), max(right, point.x))
+    (top, bottom) = (min(top, point.y), max(bottom, point.y))
+  }
+
+  Box { x: left, y: top, width: right - left, height: bottom - top }
+}
+
+pub fn Box.middle(self) -> Point { Point { x: @x + @width / 2.0, y: @y + @height / 2.0 } }
+
+// A box of another size with the same middle.
+pub fn Box.resized(self, width: F64, height: F64) -> Box {
+  Box { x: @middle().x - width / 2.0, y: @middle().y - height / 2.0, width, height }
+}
+
+// A line that bows to one side, so that it doesn't hide another between the same two points.
+pub data Curve { from: Point, to: Point, bow: F64 }
+
+fn Curve.beside_middle(self, offset: F64) -> Point {
+  length = max(@from.distance_to(@to), 1.0)
+  middle = Point { x: (@from.x + @to.x) / 2.0, y: (@from.y + @to.y) / 2.0 }
+  middle.shifted((@to.y - @from.y) / length * offset, (@from.x - @to.x) / length * offset)
+}
+
+pub fn Curve.middle(self) -> Point { @beside_middle(@bow) }
+
+pub fn Curve.path(self) -> Text {
+  "M{@from.text()} Q{@beside_middle(@bow * 2.0).text()} {@to.text()}"
+}

@@ -1,0 +1,28 @@
+.halo { fill: none; stroke-linecap: round; stroke-linejoin: round; pointer-events: none; }
+.halo.bus { stroke: var(--bus-wash); stroke-width: 104; }
+.halo.room { stroke: var(--room-wash); stroke-width: 70; }
+.halo.oversized { stroke: var(--broken-wash); }
+
+.strand.room { color: var(--room); }
+.strand.bus { color: var(--bus); }
+.strand.free { color: var(--muted-foreground); }
+.strand.wish.parted { color: var(--unmet); }
+.strand.must.parted { color: var(--broken); }
+
+.line { fill: none; stroke: currentColor; stroke-linecap: round; }
+.must .line { stroke-width: 4.5; }
+.wish .line { stroke-width: 2.5; stroke-dasharray: 7 7; }
+.free .line { stroke-width: 1.5; stroke-dasharray: 1 5; }
+
+.mark > circle { fill: var(--card); stroke: currentColor; stroke-width: 1.5; }
+
+.name {
+  font-size: 15px;
+  font-weight: 600;
+  text-anchor: middle;
+  fill: var(--foreground);
+  stroke: var(--paper);
+  stroke-width: 3.5;
+  stroke-linejoin: round;
+  paint-order: stroke;
+}

@@ -1,0 +1,36 @@
+// The lines that ties are drawn as.
+import ../rules/standing { Standing }
+import ../rules/trip { Trip }
+import ../rules/web { Need, Pair, Relation, Space, Tie }
+
+// A tie that asks for both a room and a bus is drawn as two strands, which bow apart. Only the
+// first carries the mark for its relation.
+pub data Strand { pair: Pair, space: Space, need: Need, is_parted: Bool, bow: F64, mark: Relation? }
+
+pub fn of_web(trip: Trip) -> List<Strand> {
+  var strands = List<Strand>()
+  for pair, tie in trip.web.ties {
+    var spaces = Space.all.filter(space => tie.need(space) != :free)
+    if spaces.is_empty() { spaces.push(:room) }
+    for at, space in spaces {
+      strands.push(Strand {
+        pair,
+        space,
+        need: tie.need(space),
+        is_parted: is_parted_on_web(trip, pair, tie, space),
+        bow: if spaces.size == 1 { 0.0 } else if at == 0 { 10.0 } else { -10.0 },
+        mark: if at == 0 { tie.relation } else { none },
+      })
+    }
+  }
+
+  strands
+}
+
+// A firm room tie also stands for the bus that the two of them may have to share.
+fn is_parted_on_web(trip: Trip, pair: Pair, tie: Tie, space: Space) -> Bool {
+  if tie.need(space) == :free { return false }
+  rides_too = tie.need(space) == :must and trip.is_firm(tie, :bus)
+  standing.standing(trip, space, pair) == :parted
+    or (rides_too and standing.standing(trip, :bus, pair) == :parted)
+}
