@@ -1,5 +1,6 @@
 // The layers of the board's drawing, from the bottom up.
 import icons { Icon }
+import ../rules/problems
 import ../rules/units { Unit }
 import ../rules/web { Space, TravelerId }
 import ../store
@@ -10,11 +11,11 @@ import ./strands { Strand }
 
 // A band along each unit's chain, which gathers its members into one shape.
 pub view Halos(space: Space, points: Map<TravelerId, Point>) {
-  live largest = store.trip.plan(space).largest_capacity()
+  live oversized = problems.oversized(store.trip, space)
   live bound = store.trip.units(space).filter(unit => unit.size() > 1)
 
   for unit in @bound key unit.members[0] {
-    is_oversized = @largest is some(most) and unit.size() > most
+    is_oversized = @oversized.has(unit)
     <path class="halo {space.name}" class.oversized={is_oversized} d={chain_path(unit, points)}/>
   }
 }

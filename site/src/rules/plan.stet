@@ -27,6 +27,8 @@ pub fn Plan.place_of(self, traveler: TravelerId) -> PlaceId? { @seats.get(travel
 
 pub fn Plan.head_count(self, id: PlaceId) -> Int { @seats.values().count(it => it == id) }
 
+pub fn Plan.total_capacity(self) -> Int { @places.values().sum(place => Int(place.capacity)) }
+
 pub fn Plan.largest_capacity(self) -> Capacity? {
   @places.values().map(place => place.capacity).max()
 }

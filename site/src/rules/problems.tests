@@ -1,0 +1,55 @@
+import ./example { group_of, id_of, pair_of }
+import ./plan { Place }
+import ./web { Tie }
+
+// The example, with its two problems mended.
+fn mended() -> Trip {
+  var trip = example.trip()
+  trip.loosen(pair_of(trip, "Nurul", "Khadijah"), :room)
+  trip.tie(pair_of(trip, "Tuti", "Maya"), Tie { relation: :helper, bus: :must })
+  trip
+}
+
+test "the example has an oversized unit and an elder on her own" {
+  trip = example.trip()
+  expect all(trip) is [:oversized(:room, unit), :unattended(elder)]
+    and unit.size() == 5
+    and elder == id_of(trip, "Tuti")
+  expect all(mended()) == []
+}
+
+test "a unit that just fills the largest room isn't oversized" {
+  var trip = example.trip()
+  _ = trip.add_place(:room, Place { name: "Suite", capacity: 5 })
+  expect oversized(trip, :room) == []
+}
+
+test "a companion, or a relative who only wishes to be near, doesn't look after an elder" {
+  var trip = mended()
+  tie = each(Tie { relation: :companion, room: :must }, Tie { relation: :family, room: :wish })
+  trip.tie(pair_of(trip, "Tuti", "Maya"), tie)
+  expect all(trip) == [:unattended(id_of(trip, "Tuti"))]
+}
+
+test "a move by hand is reported if it breaks a tie or a rule" {
+  var trip = mended()
+  expect trip.move(:room, group_of(trip, ["Aminah"]), PlaceId(2))
+  expect all(trip) == [
+    :broken(:room, pair_of(trip, "Aminah", "Dewi")),
+    :breached(PlaceId(2), :steps(id_of(trip, "Aminah"))),
+  ]
+}
+
+test "couples have no room if men and women may never share" {
+  var trip = mended()
+  trip.rules.mixing = :apart
+  expect all(trip) is [:unsuited(_, :mixed(first, _)), :unsuited(_, :mixed(second, _))]
+    and first == id_of(trip, "Sumarni")
+    and second == id_of(trip, "Intan")
+}
+
+test "missing seats are counted" {
+  var trip = mended()
+  trip.remove_place(:bus, PlaceId(0))
+  expect all(trip) == [:short(:bus, 14)]
+}
