@@ -44,8 +44,26 @@
   font-size: 1.25rem;
 }
 
+.top-buttons { display: flex; align-items: center; gap: 0.25rem; margin-left: auto; }
+
 .desk { display: flex; flex: 1; min-height: 0; }
 .stage { flex: 1; min-width: 0; background: var(--paper); }
+
+.side-panel {
+  display: flex;
+  flex: none;
+  flex-direction: column;
+  gap: 1.25rem;
+  width: 23rem;
+  padding: 1rem;
+  overflow-y: auto;
+  overflow-wrap: anywhere;
+  border-left: 1px solid var(--border);
+  background: var(--card);
+}
+
+.side-panel section { display: flex; flex-direction: column; gap: 0.5rem; outline: none; }
+.side-panel h2 { font-size: 1.15rem; }
 
 @media screen {
   .app { height: 100dvh; }

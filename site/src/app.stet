@@ -1,16 +1,66 @@
 // A planner of rooms and buses for a group of pilgrims, drawn as a web of ties.
 import icons { Icon }
+import widgets/shortcuts
+import widgets/toasts
+import widgets/tooltips
 import ./board/board { Board }
+import ./panel/attention { Attention }
 import ./store
 
+type Action = undo | redo
+
+const commands: List<shortcuts.Command<Action>> = [
+  shortcuts.Command { id: :undo, label: "Undo", keys: "mod+z" },
+  shortcuts.Command { id: :redo, label: "Redo", keys: "mod+shift+z" },
+]
+
+fn run(command: Action) {
+  match command {
+    :undo => store.undo_step()
+    :redo => store.redo_step()
+  }
+}
+
 view Page() {
-  <div class="app">
-    <header class="top">
-      <span class="logo"><Icon name={icons.moon_star}/></span>
-      <hgroup><p>"Pilgrim Travel Groups"</p><h1>{store.trip.name}</h1></hgroup>
-    </header>
+  var listener = shortcuts.Listener()
+
+  <div
+    class="app"
+    on.keydown={if @listener.press(event, commands) is some(command) { run(command) }}
+  >
+    <TopBar/>
     <main class="desk">
       <div class="stage"><Board/></div>
+      <aside class="side-panel" aria-label="Details"><Attention/></aside>
     </main>
+    <toasts.ToastList/>
+    <tooltips.Tooltips/>
   </div>
+}
+
+view TopBar() {
+  <header class="top">
+    <span class="logo"><Icon name={icons.moon_star}/></span>
+    <hgroup><p>"Pilgrim Travel Groups"</p><h1>{store.trip.name}</h1></hgroup>
+    <div class="top-buttons">
+      <button
+        class="ghost icon"
+        aria-label="Undo"
+        data-tip="Undo"
+        disabled={not store.can_undo}
+        on.click={run(:undo)}
+      >
+        <Icon name={icons.undo_2}/>
+      </button>
+      <button
+        class="ghost icon"
+        aria-label="Redo"
+        data-tip="Redo"
+        disabled={not store.can_redo}
+        on.click={run(:redo)}
+      >
+        <Icon name={icons.redo_2}/>
+      </button>
+    </div>
+  </header>
 }

@@ -1,4 +1,6 @@
 // How the page puts things into words.
+import ./rules/plan { PlaceId }
+import ./rules/rooming { Breach }
 import ./rules/trip { Trip }
 import ./rules/web { Need, Pair, Space, Traveler, TravelerId }
 
@@ -21,4 +23,44 @@ pub fn need(need: Need, space: Space) -> Text {
 pub fn short_name(traveler: Traveler) -> Text {
   if traveler.name.char_count() <= 12 { return traveler.name }
   "{traveler.name.first_bytes(11).trim()}…"
+}
+
+// A few names, as in "Sri, Ayu and 3 others".
+pub fn names(trip: Trip, ids: [TravelerId]) -> Text {
+  var parts = ids.map(id => name(trip, id))
+  if parts.size > 5 {
+    parts.truncate(4)
+    parts.push("{ids.size - 4} others")
+  }
+
+  last = parts.pop() else return "nobody"
+  if parts.is_empty() { last } else { "{parts.join(", ")} and {last}" }
+}
+
+pub fn slots(count: Int, space: Space) -> Text { count.with_noun(space.slot, "{space.slot}s") }
+
+pub fn place(trip: Trip, space: Space, id: PlaceId) -> Text {
+  trip.plan(space).places.get(id)?.name else ""
+}
+
+// The name of a traveler's room or bus.
+pub fn whereabouts(trip: Trip, space: Space, id: TravelerId) -> Text {
+  place(trip, space, trip.plan(space).place_of(id) else return "Unplaced")
+}
+
+// Says what makes a tie firm, which for a bus may be that the two must share a room.
+pub fn bond(trip: Trip, pair: Pair, space: Space) -> Text {
+  tie = trip.web.ties.get(pair) else return ""
+  "{tie.relation.name}, {need(:must, if tie.need(space) == :must { space } else { :room })}"
+}
+
+pub fn breach(trip: Trip, breach: Breach) -> Text {
+  match breach {
+    :mixed(woman, man) if trip.rules.mixing == :apart => {
+      "{name(trip, woman)} and {name(trip, man)} can't share, as men and women room apart"
+    }
+    :mixed(woman, man) => "{name(trip, woman)} and {name(trip, man)} have no family tie"
+    :steps(id) => "{name(trip, id)} needs a step-free room"
+    :too_many_elders(count) => "{count} elders are too many for one room"
+  }
 }

@@ -1,0 +1,93 @@
+// The cards that say what needs the agent's attention.
+import icons { Icon }
+import ../edits
+import ../rules/problems { Problem }
+import ../rules/units { Link, Unit }
+import ../rules/web { Space }
+import ../store
+import ../words
+
+pub live found = problems.all(store.trip)
+
+pub view Attention() {
+  <section id="attention" tabindex="-1">
+    <h2>"Needs attention"</h2>
+    if @found.is_empty() {
+      <p class="all-well"><Icon name={icons.circle_check}/>"Nothing does."</p>
+    }
+    for at, problem in @found key at { <Card problem={problem}/> }
+  </section>
+}
+
+view Card(problem: Problem) {
+  live trip = store.trip
+
+  <article class="problem" class.mild={problem is :unattended(_)}>
+    match problem {
+      :oversized(space, unit) => <Oversized space={space} unit={unit}/>
+      :unsuited(unit, breach) => {
+        <h3>"The rules allow no room for {words.names(@trip, unit.members)}"</h3>
+        <p>"{words.breach(@trip, breach)}."</p>
+      }
+      :short(space, missing) => {
+        <h3>"{words.slots(missing, space)} short"</h3>
+        <p>"There are more travelers than the {space.plural} can hold."</p>
+      }
+      :broken(space, pair) => {
+        <h3>"{words.both(@trip, pair)} {words.need(:must, space)}"</h3>
+        <p>
+          "{words.name(@trip, pair.first)}: {words.whereabouts(@trip, space, pair.first)}. "
+          "{words.name(@trip, pair.second)}: {words.whereabouts(@trip, space, pair.second)}."
+        </p>
+      }
+      :breached(id, breach) => {
+        <h3>"{words.place(@trip, :room, id)} breaks a rooming rule"</h3>
+        <p>"{words.breach(@trip, breach)}."</p>
+      }
+      :unattended(id) => {
+        <h3>"{words.name(@trip, id)} is an elder traveling alone"</h3>
+        <p>"No firm tie keeps a relative or a helper near."</p>
+      }
+    }
+  </article>
+}
+
+view Oversized(space: Space, unit: Unit) {
+  live largest = store.trip.plan(space).largest_capacity() else 0
+  live firm = store.trip.firm_pairs(space)
+
+  <h3>"A unit of {unit.size()} is too large for any {space.name}"</h3>
+  <p>"The largest has {words.slots(@largest, space)}. This chain of ties binds them:"</p>
+  <ol class="chain">
+    for link in unit.chain key link.pair {
+      <ChainLink
+        space={space}
+        link={link}
+        parts={unit.split_without(@firm, link)}
+        largest={@largest}
+      />
+    }
+  </ol>
+}
+
+// `parts` are the sizes that loosening this tie would leave.
+view ChainLink(space: Space, link: Link, parts: (Size, Size)?, largest: Int) {
+  live ends = "{words.name(store.trip, link.from)} – {words.name(store.trip, link.to)}"
+
+  <li>
+    <div><b>{@ends}</b><small>{words.bond(store.trip, link.pair, space)}</small></div>
+    <button
+      class="small"
+      aria-label="Loosen {@ends}"
+      data-tip="Turn this tie into a wish"
+      on.click={edits.loosen(link.pair, space)}
+    >
+      "Loosen"
+      if parts is some((near, far)) {
+        <span class="parts" class.enough={max(near, far) <= largest}>"{near} + {far}"</span>
+      } else {
+        <span class="parts">"no split"</span>
+      }
+    </button>
+  </li>
+}
