@@ -46,7 +46,11 @@
 
 .top-buttons { display: flex; align-items: center; gap: 0.25rem; margin-left: auto; }
 
-.desk { display: flex; flex: 1; min-height: 0; }
+.top [role=tablist] { margin: 0 0 0 1.5rem; }
+
+main { flex: 1; min-height: 0; }
+.desk { display: flex; height: 100%; margin: 0; padding: 0; }
+.halves { display: grid; grid-template-columns: 1fr 1fr; gap: 0.5rem 0.75rem; }
 .stage { flex: 1; min-width: 0; background: var(--paper); }
 
 .side-panel {

@@ -1,10 +1,12 @@
 // A planner of rooms and buses for a group of pilgrims, drawn as a web of ties.
 import icons { Icon }
 import widgets/shortcuts
+import widgets/tabs
 import widgets/toasts
 import widgets/tooltips
 import ./board/board { Board }
-import ./panel/attention { Attention }
+import ./focus { Screen }
+import ./panel/overview { Overview }
 import ./store
 
 type Action = undo | redo
@@ -29,9 +31,11 @@ view Page() {
     on.keydown={if @listener.press(event, commands) is some(command) { run(command) }}
   >
     <TopBar/>
-    <main class="desk">
-      <div class="stage"><Board/></div>
-      <aside class="side-panel" aria-label="Details"><Attention/></aside>
+    <main>
+      <tabs.Panel id="screens" class="desk">
+        <div class="stage"><Board/></div>
+        <aside class="side-panel" aria-label="Details"><Overview/></aside>
+      </tabs.Panel>
     </main>
     <toasts.ToastList/>
     <tooltips.Tooltips/>
@@ -42,6 +46,15 @@ view TopBar() {
   <header class="top">
     <span class="logo"><Icon name={icons.moon_star}/></span>
     <hgroup><p>"Pilgrim Travel Groups"</p><h1>{store.trip.name}</h1></hgroup>
+    <tabs.Tabs
+      id="screens"
+      aria-label="Screens"
+      items={Screen.all}
+      selected={focus.screen}
+      on.select={focus.show(value)}
+    >
+      view label(screen) { {screen.label} }
+    </tabs.Tabs>
     <div class="top-buttons">
       <button
         class="ghost icon"

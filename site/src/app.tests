@@ -1,4 +1,5 @@
 import test_tabs { css, open_tab }
+import ./helpers { saved_trip }
 
 with test_tabs
 
@@ -44,4 +45,34 @@ test "a change in another tab shows here, and Undo can't erase it" {
   other.click("Loosen Ratna – Putri")
   expect tab.count(css(".halo.oversized")) == 0
   expect tab.is_disabled("Undo") and tab.is_disabled("Redo")
+}
+
+test "a suggestion places all but the oversized unit, and the rest once that's loosened" {
+  tab = open_tab("/")
+  expect tab.texts(css(".tally p")) == ["0 of 30 have a bed", "0 of 30 have a seat"]
+  expect tab.texts(css(".tally small")) == ["0 of 8 wishes met", "0 of 5 wishes met"]
+  tab.click("Suggest rooms and buses")
+  expect tab.texts(css(".tally p")) == ["25 of 30 have a bed", "30 of 30 have a seat"]
+  expect tab.texts(css(".tray .title")) == ["Unplaced · 5"]
+  expect tab.count(css(".vacancy")) == 7
+
+  tab.click("Loosen Nurul – Khadijah")
+  before = saved_trip(tab).rooms.seats
+  tab.click("Place the rest")
+  expect before.all((id, room) => saved_trip(tab).rooms.place_of(id) == room)
+  tab.click("Suggest rooms")
+  expect tab.texts(css(".tray .title")) == ["Unplaced · 0"]
+  expect tab.count(css(".strand.must.parted")) == 0
+  expect tab.is_disabled("Place the rest")
+}
+
+test "on the buses' screen, the buttons leave the rooms alone" {
+  tab = open_tab("/")
+  tab.click("Suggest rooms and buses")
+  rooms = saved_trip(tab).rooms
+  tab.click("Buses")
+  tab.click("Unplace everyone")
+  expect tab.texts(css(".zone .title")) == ["Bus 1 · 0/16", "Bus 2 · 0/16", "Unplaced · 30"]
+  tab.click("Suggest buses")
+  expect saved_trip(tab).rooms == rooms and saved_trip(tab).buses.seats.size == 30
 }

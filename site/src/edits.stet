@@ -1,5 +1,26 @@
 // The changes that the agent can make to the trip. Each is one step of its history.
+import ./focus
+import ./rules/suggest { Start }
 import ./rules/web { Pair, Space }
 import ./store
 
 pub fn loosen(pair: Pair, space: Space) { store.change(trip => trip.loosen(pair, space)) }
+
+// Each suggestion has a new seed, so asking again may find another arrangement.
+var suggestions_made = 0
+
+pub fn suggest_for(spaces: [Space], start: Start) {
+  @suggestions_made += 1
+  seed = copy @suggestions_made
+  store.change(trip => {
+    for space in spaces { trip.adopt(space, suggest.suggest(trip, space, start, seed)) }
+  })
+
+  if focus.screen == :ties { focus.show(:rooms) }
+}
+
+pub fn clear(spaces: [Space]) {
+  store.change(trip => {
+    for space in spaces { trip.adopt(space, trip.plan(space).emptied()) }
+  })
+}

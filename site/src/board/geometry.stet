@@ -14,6 +14,8 @@ pub fn Point.text(self) -> Text { "{@x.to_fixed(1)} {@y.to_fixed(1)}" }
 
 pub data Box { x: F64, y: F64, width: F64, height: F64 }
 
+pub fn Box.sized(width: F64, height: F64) -> Box { Box { x: 0.0, y: 0.0, width, height } }
+
 pub fn Box.around(points: [Point]) -> Box {
   first = points.first() else Point { x: 0.0, y: 0.0 }
   var left = first.x, right = first.x, top = first.y, bottom = first.y
@@ -23,6 +25,10 @@ pub fn Box.around(points: [Point]) -> Box {
   }
 
   Box { x: left, y: top, width: right - left, height: bottom - top }
+}
+
+pub fn Box.corners(self) -> List<Point> {
+  [Point { x: @x, y: @y }, Point { x: @x + @width, y: @y + @height }]
 }
 
 pub fn Box.middle(self) -> Point { Point { x: @x + @width / 2.0, y: @y + @height / 2.0 } }

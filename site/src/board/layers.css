@@ -26,3 +26,9 @@
   stroke-linejoin: round;
   paint-order: stroke;
 }
+
+/* Travelers glide to their new places, and the lines between them follow. */
+@media (prefers-reduced-motion: no-preference) {
+  .person, .mark { transition: translate var(--glide) ease-in-out; }
+  .line, .halo { transition: d var(--glide) ease-in-out; }
+}

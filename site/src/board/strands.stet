@@ -1,7 +1,8 @@
 // The lines that ties are drawn as.
 import ../rules/standing { Standing }
 import ../rules/trip { Trip }
-import ../rules/web { Need, Pair, Relation, Space, Tie }
+import ../rules/web { Need, Pair, Relation, Space, Tie, TravelerId }
+import ./geometry { Point }
 
 // A tie that asks for both a room and a bus is drawn as two strands, which bow apart. Only the
 // first carries the mark for its relation.
@@ -25,6 +26,17 @@ pub fn of_web(trip: Trip) -> List<Strand> {
   }
 
   strands
+}
+
+// Only the ties that ask something of this space. Long ones bow, to clear the figures in between.
+pub fn of_plan(trip: Trip, space: Space, points: Map<TravelerId, Point>) -> List<Strand> {
+  trip.web.ties.filter_map((pair, tie) => {
+    need = standing.demand(trip, tie, space)
+    if need == :free { return none }
+    is_parted = standing.standing(trip, space, pair) == :parted
+    is_long = points[pair.first].distance_to(points[pair.second]) > 150.0
+    Strand { pair, space, need, is_parted, bow: if is_long { 44.0 } else { 0.0 }, mark: none }
+  })
 }
 
 // A firm room tie also stands for the bus that the two of them may have to share.

@@ -1,0 +1,51 @@
+// The outlines of rooms and buses, with their empty beds and seats.
+import ../rules/web { Space }
+import ../store
+import ./scene { Zone }
+
+pub view ZoneShape(space: Space, zone: Zone) {
+  live place = if zone.place is some(id) { store.trip.plan(space).places.get(id) } else { none }
+  live is_breached =
+    @place is some(it) and not store.trip.breaches(space, it, zone.guests).is_empty()
+  live box = zone.box
+  live title = if @place is some(it) {
+    "{it.name} · {zone.guests.size}/{it.capacity}{if it.is_step_free { " · step-free" } else { "" }}"
+  } else {
+    "Unplaced · {zone.guests.size}"
+  }
+
+  <g class="zone {zone.shape.name}" class.breached={@is_breached}>
+    <rect
+      class="outline"
+      x={@box.x}
+      y={@box.y}
+      width={@box.width}
+      height={@box.height}
+      rx={if zone.shape == :circle { @box.width / 2.0 } else { 28.0 }}
+    />
+    if zone.shape == :coach {
+      <rect
+        class="windshield"
+        x={@box.x + @box.width - 46.0}
+        y={@box.y + 18.0}
+        width="30"
+        height={@box.height - 36.0}
+        rx="14"
+      />
+    }
+    for at, slot in zone.slots[zone.guests.size..] key at {
+      <circle class="vacancy" cx={slot.x} cy={slot.y} r="21"/>
+    }
+    <Title text={@title} x={@box.middle().x} y={@box.y}/>
+  </g>
+}
+
+view Title(text: Str, x: F64, y: F64) {
+  // SVG can't size a box to its text, so this goes by a typical letter's width.
+  live width = F64(text.char_count()) * 7.8 + 22.0
+
+  <g class="title" transform="translate({x} {y})">
+    <rect x={-@width / 2.0} y="-14" width={@width} height="28" rx="14"/>
+    <text y="5">{text}</text>
+  </g>
+}

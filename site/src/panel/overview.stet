@@ -1,0 +1,58 @@
+// The side panel while nothing is selected: suggestions, the figures, and what's left to do.
+import icons { Icon }
+import ../edits
+import ../focus
+import ../rules/standing
+import ../rules/web { Space }
+import ../store
+import ./attention { Attention }
+
+pub view Overview() {
+  <Suggestions/>
+  <Figures/>
+  <Attention/>
+}
+
+view Suggestions() {
+  live spaces: List<Space> = if focus.screen.space is some(space) { [space] } else { Space.all }
+  live what = @spaces.map(space => space.plural).join(" and ")
+  live placed = @spaces.sum(space => store.trip.plan(space).seats.size)
+  live wanted = @spaces.size * store.trip.web.travelers.size
+
+  <section>
+    <button class="primary" disabled={@wanted == 0} on.click={edits.suggest_for(@spaces, :afresh)}>
+      <Icon name={icons.sparkles}/>"Suggest {@what}"
+    </button>
+    if @placed > 0 {
+      <div class="halves">
+        <button
+          data-tip="Leave who's placed where they are, unless that breaks a tie or a rule"
+          disabled={@placed == @wanted}
+          on.click={edits.suggest_for(@spaces, :around_those_placed)}
+        >
+          "Place the rest"
+        </button>
+        <button on.click={edits.clear(@spaces)}>"Unplace everyone"</button>
+      </div>
+    }
+  </section>
+}
+
+view Figures() {
+  <div class="halves">
+    for space in Space.all { <Figure space={space}/> }
+  </div>
+}
+
+view Figure(space: Space) {
+  live travelers = store.trip.web.travelers.size
+  live placed = store.trip.plan(space).seats.size
+  live wishes = standing.wishes(store.trip, space).size
+  live met = @wishes - standing.unmet_wishes(store.trip, space).size
+
+  <div class="tally {space.name}">
+    <p><b>"{@placed} of {@travelers}"</b>" have a {space.slot}"</p>
+    <div class="bar"><div style.width="{@placed * 100 / max(@travelers, 1)}%"></div></div>
+    <small>"{@met} of {@wishes.with_noun("wish", "wishes")} met"</small>
+  </div>
+}
