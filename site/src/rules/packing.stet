@@ -15,17 +15,17 @@ pub data Piece {
 
 pub data Puzzle { pieces: List<Piece>, capacities: List<Int>, most_elders: Int? = none }
 
-// Placing people comes first, and elders before others. Wishes are next. The last two only settle
-// what's otherwise equal.
-const points_per_person = 1000
-const points_per_elder = 100
-const points_per_wish = 10
-const cost_of_elders_alone = 3
-const cost_of_opening_a_bin = 1
+// Placing people comes first, and elders before others. Wishes are next. The costs only settle
+// what's otherwise equal, in favor of younger company for elders, and of rooms with few empty beds.
+const points_per_person = 4000
+const points_per_elder = 400
+const points_per_wish = 40
+const cost_of_elders_alone = 8
+const most_cost_of_opening = 6
 
 const steps_per_piece = 1200
 const most_steps = 120_000
-const first_heat = 400.0
+const first_heat = 4000.0
 const last_heat = 0.4
 
 // Returns each piece's bin, or none for one that was left out.
@@ -44,11 +44,11 @@ pub fn solve(puzzle: Puzzle, seed: Int) -> List<Size?> {
   best
 }
 
-type Bin { pieces: List<Size> = [], people: Int = 0, elders: Int = 0 }
+type Bin { capacity: Int, pieces: List<Size> = [], people: Int = 0, elders: Int = 0 }
 
 fn Bin.cost(self) -> Int {
   if @people == 0 { return 0 }
-  cost_of_opening_a_bin + if @elders == @people { cost_of_elders_alone } else { 0 }
+  min(@capacity, most_cost_of_opening) + if @elders == @people { cost_of_elders_alone } else { 0 }
 }
 
 type Packing { bin_of: List<Size?>, bins: List<Bin>, score: Int = 0 }
@@ -56,34 +56,82 @@ type Packing { bin_of: List<Size?>, bins: List<Bin>, score: Int = 0 }
 fn Packing.new(puzzle: Puzzle) -> Packing {
   var packing = Packing {
     bin_of: List<Size?>.filled(puzzle.pieces.size, none),
-    bins: List.filled(puzzle.capacities.size, Bin {}),
+    bins: puzzle.capacities.map(capacity => Bin { capacity }),
   }
 
   for piece, details in puzzle.pieces { packing.put(puzzle, piece, details.pinned_to) }
   packing
 }
 
-// Pushes one piece into a bin, and finds other bins for those that it pushes out. A move that makes
-// things worse is taken back, but less often while the search is hot.
+// Where some pieces were before a move.
+type Origins = List<(Size, Size?)>
+
+// A move that makes things worse is taken back, but less often while the search is hot.
 fn Packing.try_a_move(edit self, puzzle: Puzzle, heat: F64, edit rng: Rng) {
+  score_before = copy @score
+  var origins = if rng.chance(0.1) {
+    @swap_bins(puzzle, edit rng)
+  } else {
+    @push_a_piece(puzzle, edit rng)
+  }
+
+  if not origins.is_empty() { origins.append(@offer_spare_room(puzzle, edit rng)) }
+  if @score < score_before and rng.float() >= (F64(@score - score_before) / heat).exp() {
+    for (piece, bin) in origins.reversed() { @put(puzzle, piece, bin) }
+  }
+}
+
+// Pushes one piece into a bin, and finds other bins for those that it pushes out.
+fn Packing.push_a_piece(edit self, puzzle: Puzzle, edit rng: Rng) -> Origins {
   piece = rng.below(puzzle.pieces.size)
   details = puzzle.pieces[piece]
   target = @pick_target(details, edit rng)
   source = copy @bin_of[piece]
-  if details.pinned_to is not none or source == target or not details.suits[target] { return }
+  if details.pinned_to is not none or source == target or not details.suits[target] { return [] }
 
-  score_before = copy @score
+  var origins: Origins = [(piece, source)]
   @put(puzzle, piece, none)
   evicted = @make_way(puzzle, piece, target, edit rng)
   if @fits(puzzle, piece, target) { @put(puzzle, piece, target) }
   for other in evicted {
     @put(puzzle, other, @find_bin(puzzle, other, source, edit rng))
+    origins.push((other, target))
   }
 
-  if @score < score_before and rng.float() >= (F64(@score - score_before) / heat).exp() {
-    @put(puzzle, piece, source)
-    for other in evicted { @put(puzzle, other, target) }
+  origins
+}
+
+// Has two bins trade their pieces. A piece at a time, the women in a double could never change
+// places with the men in a triple.
+fn Packing.swap_bins(edit self, puzzle: Puzzle, edit rng: Rng) -> Origins {
+  (one, other) = (rng.below(@bins.size), rng.below(@bins.size))
+  if one == other { return [] }
+  origins: Origins =
+    (@movable(puzzle, one) + @movable(puzzle, other)).map(piece => (piece, @bin_of[piece]))
+  for (piece, _) in origins { @put(puzzle, piece, none) }
+  for (piece, bin) in origins {
+    @put(puzzle, piece, @find_bin(puzzle, piece, if bin == one { other } else { one }, edit rng))
   }
+
+  origins
+}
+
+// A move may have made room for pieces that were left out, so a few of those get a chance too.
+fn Packing.offer_spare_room(edit self, puzzle: Puzzle, edit rng: Rng) -> Origins {
+  var origins: Origins = []
+  for _ in 0..4 {
+    piece = rng.below(puzzle.pieces.size)
+    if @bin_of[piece] is none and @find_bin(puzzle, piece, none, edit rng) is some(bin) {
+      @put(puzzle, piece, bin)
+      origins.push((piece, none))
+    }
+  }
+
+  origins
+}
+
+fn Packing.movable(self, puzzle: Puzzle, bin: Size) -> List<Size> {
+  @bins[bin].pieces.filter(piece => puzzle.pieces[piece].pinned_to is none)
 }
 
 fn Packing.pick_target(self, details: Piece, edit rng: Rng) -> Size {
@@ -106,7 +154,7 @@ fn Packing.make_way(
 ) -> List<Size> {
   var evicted = List<Size>()
   while not @fits(puzzle, piece, bin) {
-    movable = @bins[bin].pieces.filter(other => puzzle.pieces[other].pinned_to is none)
+    movable = @movable(puzzle, bin)
     clashing = movable.first_where(other => puzzle.pieces[piece].clashes[other])
     other = clashing else (rng.choice(movable) else break)
     @put(puzzle, other, none)
@@ -135,7 +183,7 @@ fn Packing.find_bin(
 
 fn Packing.fits(self, puzzle: Puzzle, piece: Size, bin: Size) -> Bool {
   details = puzzle.pieces[piece]
-  if @bins[bin].people + details.size > puzzle.capacities[bin] { return false }
+  if @bins[bin].people + details.size > @bins[bin].capacity { return false }
   if puzzle.most_elders is some(most) and @bins[bin].elders + details.elders > most { return false }
   details.suits[bin] and not @bins[bin].pieces.any(other => details.clashes[other])
 }

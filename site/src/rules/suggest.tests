@@ -53,6 +53,39 @@ test "the last seat goes to an elder" {
   expect suggest(trip, :bus, :afresh, seed).seats.keys() == [id_of(trip, "80")]
 }
 
+test "a couple is given the double, and not the quad" {
+  var trip = Trip("Two")
+  for name in ["Sri", "Ayu"] {
+    _ = trip.add_traveler(Traveler { name, sex: :woman, age: 40 })
+  }
+
+  _ = trip.add_place(:room, Place { name: "Quad", capacity: 4 })
+  double = trip.add_place(:room, Place { name: "Double", capacity: 2 })
+  expect suggest(trip, :room, :afresh, each(1, 2, 3)).head_count(double) == 2
+}
+
+test "three women get the triple and two men the double, whoever got there first" {
+  var trip = Trip("Five")
+  for (sex, age) in [(Sex.man, 30), (:man, 70), (:woman, 30), (:woman, 30), (:woman, 30)] {
+    _ = trip.add_traveler(Traveler { name: "P", sex, age })
+  }
+
+  for capacity in [3, 2] { _ = trip.add_place(:room, Place { name: "R", capacity }) }
+  expect suggest(trip, :room, :afresh, each(1..=10)).seats.size == 5
+}
+
+test "the only step-free room goes to the men if that gets an elder a bed" {
+  var trip = Trip("Five")
+  for (sex, age) in [(Sex.man, 70), (:woman, 30), (:man, 30), (:woman, 30)] {
+    _ = trip.add_traveler(Traveler { name: "P", sex, age, uses_wheelchair: true })
+  }
+
+  _ = trip.add_traveler(Traveler { name: "P", sex: :woman, age: 30 })
+  _ = trip.add_place(:room, Place { name: "Triple", capacity: 3, is_step_free: true })
+  _ = trip.add_place(:room, Place { name: "Single", capacity: 1 })
+  expect merit(trip, :room, suggest(trip, :room, :afresh, each(1..=10)).seats) == (3, 1, 0)
+}
+
 type Who = Int where 0 <= it <= 4
 type Beds = Int where 1 <= it <= 4
 type Person { sex: Sex, is_elder: Bool, uses_wheelchair: Bool }
