@@ -51,7 +51,6 @@
 main { flex: 1; min-height: 0; }
 .desk { display: flex; height: 100%; margin: 0; padding: 0; }
 .halves { display: grid; grid-template-columns: 1fr 1fr; gap: 0.5rem 0.75rem; }
-.stage { flex: 1; min-width: 0; background: var(--paper); }
 
 .side-panel {
   display: flex;
@@ -67,7 +66,11 @@ main { flex: 1; min-height: 0; }
 }
 
 .side-panel section { display: flex; flex-direction: column; gap: 0.5rem; outline: none; }
+.side-panel header { display: flex; align-items: center; justify-content: space-between; gap: 0.5rem; }
+.side-panel header > :last-child:not(:first-child) { flex: none; }
 .side-panel h2 { font-size: 1.15rem; }
+.side-panel h3 { font-size: 1rem; }
+.note { margin: 0; color: var(--muted-foreground); font-size: 0.85rem; }
 
 @media screen {
   .app { height: 100dvh; }

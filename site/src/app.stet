@@ -4,22 +4,25 @@ import widgets/shortcuts
 import widgets/tabs
 import widgets/toasts
 import widgets/tooltips
-import ./board/board { Board }
+import ./board/board { Stage }
+import ./board/hand
 import ./focus { Screen }
-import ./panel/overview { Overview }
+import ./panel/panel { SidePanel }
 import ./store
 
-type Action = undo | redo
+type Action = undo | redo | escape
 
 const commands: List<shortcuts.Command<Action>> = [
   shortcuts.Command { id: :undo, label: "Undo", keys: "mod+z" },
   shortcuts.Command { id: :redo, label: "Redo", keys: "mod+shift+z" },
+  shortcuts.Command { id: :escape, label: "Let go", keys: "escape" },
 ]
 
 fn run(command: Action) {
   match command {
     :undo => store.undo_step()
     :redo => store.redo_step()
+    :escape => hand.escape()
   }
 }
 
@@ -33,8 +36,8 @@ view Page() {
     <TopBar/>
     <main>
       <tabs.Panel id="screens" class="desk">
-        <div class="stage"><Board/></div>
-        <aside class="side-panel" aria-label="Details"><Overview/></aside>
+        <Stage/>
+        <SidePanel/>
       </tabs.Panel>
     </main>
     <toasts.ToastList/>

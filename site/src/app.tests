@@ -1,5 +1,5 @@
 import test_tabs { css, open_tab }
-import ./helpers { saved_trip }
+import ./helpers { are_strands, begin_loop, caption, saved_trip }
 
 with test_tabs
 
@@ -75,4 +75,56 @@ test "on the buses' screen, the buttons leave the rooms alone" {
   expect tab.texts(css(".zone .title")) == ["Bus 1 · 0/16", "Bus 2 · 0/16", "Unplaced · 30"]
   tab.click("Suggest buses")
   expect saved_trip(tab).rooms == rooms and saved_trip(tab).buses.seats.size == 30
+}
+
+test "a loop shows the ties that it cuts while it's drawn, and selects when it's let go" {
+  tab = open_tab("/")
+  begin_loop(tab, 160.0, 30.0, 390.0, 200.0)  // Round Dewi and Budi.
+  expect caption(tab) == "2 circled. A room of their own breaks 2 firm ties and 1 wish."
+  expect are_strands(tab, ".threatened", [
+    "Aminah and Dewi must share a room",
+    "Budi and Fajar must share a room",
+    "Dewi and Lestari would like to share a room",
+  ])
+
+  tab.pointer_up()
+  expect tab.is_visible("2 circled")
+  tab.click("Bus")
+  expect caption(tab) == "2 circled. A bus of their own breaks 2 firm ties."
+  tab.click("Take them along")
+  expect caption(tab) == "4 circled. A bus of their own breaks 1 wish."
+}
+
+test "Escape gives up a loop" {
+  tab = open_tab("/")
+  begin_loop(tab, 160.0, 30.0, 390.0, 200.0)
+  tab.press("escape")
+  tab.pointer_up()
+  expect tab.count(css(".loop")) == 0 and tab.count(css(".person[aria-pressed=true]")) == 0
+}
+
+test "each room says what it would break, and choosing it does just that" {
+  tab = open_tab("/")
+  tab.press_in("Aminah", "enter")
+  tab.press_in("Lestari", "space")
+  expect tab.texts(css(".choice .verdict"))[1..3] == [
+    "breaks 1 firm tie and 1 wish",
+    "breaks 1 firm tie and 1 wish; Aminah needs a step-free room",
+  ]
+
+  tab.hover(css(".choice:nth-child(3)"))
+  expect caption(tab) == "Room 201: breaks 1 firm tie and 1 wish; Aminah needs a step-free room"
+  tab.click(css(".choice:nth-child(3)"))
+  expect tab.texts(css(".whereabouts")) == ["Room 201", "Room 201"]
+  expect are_strands(tab, ".must.parted", ["Aminah and Dewi must share a room"])
+  tab.click("Done")
+  expect tab.texts(css(".problem h3"))[..2]
+    == ["Aminah and Dewi must share a room", "Room 201 breaks a rooming rule"]
+}
+
+test "a group that no room can hold is offered none" {
+  tab = open_tab("/")
+  tab.press_in("Nurul", "enter")
+  tab.click("Take them along")
+  expect tab.is_visible("No room has 5 beds free.") and tab.count(css(".choice")) == 0
 }

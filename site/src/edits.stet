@@ -1,8 +1,11 @@
 // The changes that the agent can make to the trip. Each is one step of its history.
+import widgets/toasts
 import ./focus
+import ./rules/plan { PlaceId }
 import ./rules/suggest { Start }
-import ./rules/web { Pair, Space }
+import ./rules/web { Pair, Space, TravelerId }
 import ./store
+import ./words
 
 pub fn loosen(pair: Pair, space: Space) { store.change(trip => trip.loosen(pair, space)) }
 
@@ -23,4 +26,11 @@ pub fn clear(spaces: [Space]) {
   store.change(trip => {
     for space in spaces { trip.adopt(space, trip.plan(space).emptied()) }
   })
+}
+
+// Moves travelers by hand, to a place or to none.
+pub fn move(space: Space, group: Set<TravelerId>, target: PlaceId?) {
+  if store.change(trip => trip.move(space, group, target)) { return }
+  name = words.destination(store.trip, space, target)
+  toasts.show("{name} hasn't enough free {space.slot}s, so nobody was moved.", kind: :warning)
 }

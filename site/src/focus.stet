@@ -1,5 +1,7 @@
-// What the agent is looking at. None of this is saved.
-import ./rules/web { Space }
+// What the agent is looking at and working with. None of this is saved.
+import ./rules/plan { PlaceId }
+import ./rules/web { Space, TravelerId }
+import ./store
 
 // `space` is the plan that a screen's board is laid out by.
 pub table Screen | label: Str | space: Space? {
@@ -8,6 +10,48 @@ pub table Screen | label: Str | space: Space? {
   buses          | "Buses"    | :bus
 }
 
+pub type Selection = nothing | travelers(Set<TravelerId>)
+
+// Where the agent is thinking of putting the selected travelers.
+pub type Aim = place(PlaceId) | unplaced
+
 pub var screen = Screen.ties
 
-pub fn show(next: Screen) { @screen = next }
+// Whether the agent is arranging rooms or buses.
+pub var space = Space.room
+pub var aim: Aim? = none
+var picked = Selection.nothing
+
+// What was picked, less whatever has been removed since, by Undo or in another tab.
+pub live selection: Selection = match @picked {
+  :travelers(ids) => {
+    present = ids.filter(id => store.trip.web.travelers.has(id))
+    if present.is_empty() { :nothing } else { :travelers(present) }
+  }
+  :nothing => :nothing
+}
+
+pub live group: Set<TravelerId> = if @selection is :travelers(ids) { ids } else { Set() }
+
+pub fn show(next: Screen) {
+  @screen = next
+  if next.space is some(shown) { work_on(shown) }
+}
+
+pub fn work_on(next: Space) { (@space, @aim) = (next, none) }
+
+pub fn select(next: Selection) { (@picked, @aim) = (next, none) }
+
+pub fn select_all(ids: [TravelerId]) { select(:travelers(Set.of(ids))) }
+
+pub fn toggle(id: TravelerId) {
+  var ids = copy @group
+  if not ids.add(id) { ids.retain(other => other != id) }
+  select(:travelers(ids))
+}
+
+pub fn aim_at(next: Aim?) { @aim = next }
+
+pub fn Aim.place_id(self) -> PlaceId? {
+  if self is :place(id) { id } else { none }
+}

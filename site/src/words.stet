@@ -1,6 +1,7 @@
 // How the page puts things into words.
 import ./rules/plan { PlaceId }
 import ./rules/rooming { Breach }
+import ./rules/standing { Cut, Outcome }
 import ./rules/trip { Trip }
 import ./rules/web { Need, Pair, Space, Traveler, TravelerId }
 
@@ -63,4 +64,21 @@ pub fn breach(trip: Trip, breach: Breach) -> Text {
     :steps(id) => "{name(trip, id)} needs a step-free room"
     :too_many_elders(count) => "{count} elders are too many for one room"
   }
+}
+
+pub fn destination(trip: Trip, space: Space, target: PlaceId?) -> Text {
+  place(trip, space, target else return "Unplaced")
+}
+
+// As in "breaks 1 firm tie and 2 wishes".
+pub fn cut(cut: Cut) -> Text {
+  var parts = List<Text>()
+  if not cut.firm.is_empty() { parts.push(cut.firm.size.with_noun("firm tie", "firm ties")) }
+  if not cut.wished.is_empty() { parts.push(cut.wished.size.with_noun("wish", "wishes")) }
+  if parts.is_empty() { "breaks no ties" } else { "breaks {parts.join(" and ")}" }
+}
+
+pub fn outcome(trip: Trip, space: Space, outcome: Outcome) -> Text {
+  if not outcome.fits { return "hasn't enough free {space.slot}s" }
+  ([cut(outcome.cut)] + outcome.breaches.map(it => breach(trip, it))).join("; ")
 }

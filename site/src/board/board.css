@@ -1,1 +1,27 @@
 #board { display: block; width: 100%; height: 100%; user-select: none; touch-action: none; --glide: 0.55s; }
+
+.stage { display: flex; flex: 1; flex-direction: column; min-width: 0; background: var(--paper); }
+.canvas { position: relative; flex: 1; min-height: 0; }
+
+.loop { fill: currentColor; fill-opacity: 0.1; stroke: currentColor; stroke-width: 3; stroke-linejoin: round; pointer-events: none; }
+.loop.room { color: var(--room); }
+.loop.bus { color: var(--bus); }
+
+/* Its height is fixed, so that the board doesn't change size under a gesture. */
+.caption {
+  display: grid;
+  flex: none;
+  place-items: center;
+  height: 2.75rem;
+  max-width: none;
+  margin: 0;
+  padding: 0 1rem;
+  overflow: hidden;
+  color: var(--muted-foreground);
+  font-size: 0.875rem;
+  line-height: 1.25;
+  text-align: center;
+}
+
+.caption.told { background: var(--room-wash); color: var(--foreground); font-weight: 600; }
+.caption.harmful { background: var(--broken-wash); }

@@ -1,44 +1,60 @@
 // The drawing that the agent works on.
 import ../focus
 import ../store
+import ./foresight
+import ./hand
 import ./layers { Halos, Person, Thread }
-import ./scene
-import ./strands
+import ./sight
 import ./zones { ZoneShape }
 
-live drawn = match focus.screen.space {
-  some(space) => scene.of_plan(store.trip, space)
-  none => scene.of_web(store.trip)
+pub view Stage() {
+  <div class="stage">
+    <div class="canvas"><Board/></div>
+    <p
+      class="caption"
+      role="status"
+      class.told={foresight.caption is not none}
+      class.harmful={foresight.is_harmful}
+    >
+      {
+        foresight.caption
+          else "Draw a loop round some travelers to see which ties a {focus.space.name} of their own would break."
+      }
+    </p>
+  </div>
 }
 
-live threads = match focus.screen.space {
-  some(space) => strands.of_plan(store.trip, space, @drawn.points)
-  none => strands.of_web(store.trip)
-}
-
-pub view Board() {
-  live frame = @drawn.bounds
+view Board() {
+  live frame = sight.frame
+  live points = sight.drawn.points
 
   <svg
     id="board"
     role="group"
     aria-label="Board"
     viewBox="{@frame.x} {@frame.y} {@frame.width} {@frame.height}"
+    on.pointerdown={hand.press(event)}
+    on.pointermove={hand.move(event)}
+    on.pointerup={hand.lift(event)}
+    on.pointercancel={hand.interrupt(event)}
   >
     if focus.screen.space is some(space) {
-      for zone in @drawn.zones key zone.place { <ZoneShape space={space} zone={zone}/> }
+      for zone in sight.drawn.zones key zone.place { <ZoneShape space={space} zone={zone}/> }
     } else {
-      <Halos space={:bus} points={@drawn.points}/>
-      <Halos space={:room} points={@drawn.points}/>
+      <Halos space={:bus} points={@points}/>
+      <Halos space={:room} points={@points}/>
     }
-    for strand in @threads key (strand.pair, strand.space) {
-      from = @drawn.points.get(strand.pair.first) else continue
-      to = @drawn.points.get(strand.pair.second) else continue
+    for strand in sight.threads key (strand.pair, strand.space) {
+      from = @points.get(strand.pair.first) else continue
+      to = @points.get(strand.pair.second) else continue
       <Thread strand={strand} from={from} to={to}/>
     }
     for id in store.trip.everyone() key id {
-      point = @drawn.points.get(id) else continue
+      point = @points.get(id) else continue
       <Person id={id} at={point}/>
+    }
+    if hand.gesture is :circling(outline) {
+      <path class="loop {focus.space.name}" d="M{outline.map(point => point.text()).join(" L")}Z"/>
     }
   </svg>
 }

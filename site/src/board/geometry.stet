@@ -52,3 +52,17 @@ pub fn Curve.middle(self) -> Point { @beside_middle(@bow) }
 pub fn Curve.path(self) -> Text {
   "M{@from.text()} Q{@beside_middle(@bow * 2.0).text()} {@to.text()}"
 }
+
+// Whether a loop, closed by a straight line, goes round a point. It counts windings, so going round
+// twice still takes the point in.
+pub fn encloses(outline: [Point], point: Point) -> Bool {
+  var windings = 0
+  for at, from in outline {
+    to = outline[(at + 1) % outline.size]
+    side = (to.x - from.x) * (point.y - from.y) - (point.x - from.x) * (to.y - from.y)
+    if from.y <= point.y < to.y and side > 0.0 { windings += 1 }
+    if to.y <= point.y < from.y and side < 0.0 { windings -= 1 }
+  }
+
+  windings != 0
+}

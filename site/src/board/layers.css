@@ -6,8 +6,8 @@
 .strand.room { color: var(--room); }
 .strand.bus { color: var(--bus); }
 .strand.free { color: var(--muted-foreground); }
-.strand.wish.parted { color: var(--unmet); }
-.strand.must.parted { color: var(--broken); }
+.strand.wish.parted, .strand.wish.threatened { color: var(--unmet); }
+.strand.must.parted, .strand.must.threatened { color: var(--broken); }
 
 .line { fill: none; stroke: currentColor; stroke-linecap: round; }
 .must .line { stroke-width: 4.5; }
@@ -32,3 +32,10 @@
   .person, .mark { transition: translate var(--glide) ease-in-out; }
   .line, .halo { transition: d var(--glide) ease-in-out; }
 }
+
+.person { cursor: pointer; outline: none; }
+.glow { fill: transparent; stroke: transparent; stroke-width: 3; }
+.person:hover .glow { fill: color-mix(in srgb, var(--foreground) 10%, transparent); }
+.person[aria-pressed=true] .glow { fill: var(--card); stroke: var(--foreground); }
+.person:focus-visible .glow { stroke: var(--ring); stroke-dasharray: 5 3; }
+.whereabouts { font-size: 11.5px; font-weight: 400; fill: var(--muted-foreground); }

@@ -1,11 +1,14 @@
 // The layers of the board's drawing, from the bottom up.
 import icons { Icon }
+import ../focus
 import ../rules/problems
 import ../rules/units { Unit }
 import ../rules/web { Space, TravelerId }
 import ../store
 import ../words
 import ./figure { Figure }
+import ./foresight
+import ./hand
 import ./geometry { Curve, Point }
 import ./strands { Strand }
 
@@ -32,11 +35,21 @@ pub view Thread(strand: Strand, from: Point, to: Point) {
   live curve = Curve { from, to, bow: strand.bow }
   live label = "{words.both(store.trip, strand.pair)} {words.need(strand.need, strand.space)}"
 
-  <g class="strand {strand.space.name} {strand.need.name}" class.parted={strand.is_parted}>
-    <title>{@label}</title>
+  // A firm room tie may be cut by a bus too, but no bus tie is cut by a room.
+  live is_threatened = foresight.cut.has(strand.pair)
+    and (strand.space == focus.space or (strand.need == :must and strand.space == :room))
+
+  <g
+    class="strand {strand.space.name} {strand.need.name}"
+    class.parted={strand.is_parted}
+    class.threatened={@is_threatened}
+    role="img"
+    aria-label={@label}
+    data-tip={@label}
+  >
     <path class="line" d={@curve.path()}/>
     <g class="mark" style.translate="{@curve.middle().x}px {@curve.middle().y}px">
-      if strand.is_parted and strand.need == :must {
+      if @is_threatened or (strand.is_parted and strand.need == :must) {
         <Mark name={icons.scissors}/>
       } else if strand.mark == :family {
         <Mark name={icons.heart}/>
@@ -53,10 +66,29 @@ view Mark(name: icons.Drawing) {
 }
 
 pub view Person(id: TravelerId, at: Point) {
+  live places = Space.all
+    .filter(space => store.trip.plan(space).seats.has(id))
+    .map(space => words.whereabouts(store.trip, space, id))
+
   traveler = store.trip.web.travelers.get(id) else return
 
-  <g class="person" style.translate="{at.x}px {at.y}px">
+  <g
+    class="person"
+    role="button"
+    tabindex="0"
+    aria-label={traveler.name}
+    data-tip="{traveler.name}, {traveler.age}"
+    aria-pressed={hand.group.has(id)}
+    style.translate="{at.x}px {at.y}px"
+    on.pointerdown={hand.touch(:person(id))}
+    on.keydown.enter={hand.tap(:person(id))}
+    on.keydown.space.prevent={hand.tap(:person(id), adds: true)}
+  >
+    <circle class="glow" r="29"/>
     <Figure traveler={traveler} is_elder={store.trip.rules.is_elder(store.trip.web, id)}/>
-    <text class="name" y="40">{words.short_name(traveler)}</text>
+    <text class="name" y="42">{words.short_name(traveler)}</text>
+    if focus.screen.space is none and not @places.is_empty() {
+      <text class="name whereabouts" y="56">{@places.join(" · ")}</text>
+    }
   </g>
 }

@@ -1,4 +1,5 @@
 // The outlines of rooms and buses, with their empty beds and seats.
+import ../focus
 import ../rules/web { Space }
 import ../store
 import ./scene { Zone }
@@ -14,7 +15,11 @@ pub view ZoneShape(space: Space, zone: Zone) {
     "Unplaced · {zone.guests.size}"
   }
 
-  <g class="zone {zone.shape.name}" class.breached={@is_breached}>
+  <g
+    class="zone {zone.shape.name}"
+    class.breached={@is_breached}
+    class.aimed={focus.aim is some(aim) and aim.place_id() == zone.place}
+  >
     <rect
       class="outline"
       x={@box.x}
