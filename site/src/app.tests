@@ -1,5 +1,7 @@
 import test_tabs { css, open_tab }
-import ./helpers { are_strands, begin_loop, caption, saved_trip }
+import ./helpers { are_strands, begin_carrying, begin_loop, caption, saved_trip }
+import ./rules/example { id_of }
+import ./rules/web { Spot }
 
 with test_tabs
 
@@ -127,4 +129,61 @@ test "a group that no room can hold is offered none" {
   tab.press_in("Nurul", "enter")
   tab.click("Take them along")
   expect tab.is_visible("No room has 5 beds free.") and tab.count(css(".choice")) == 0
+}
+
+// Opens the rooms' screen with the figures standing still, so that they can be picked up at once.
+fn open_rooms() -> test_tabs.BrowserTab {
+  tab = open_tab("/")
+  tab.set_reduced_motion(true)
+  tab.click("Rooms")
+  tab
+}
+
+test "carrying someone over a room tells what would break, and dropping them puts them in it" {
+  tab = open_rooms()
+  begin_carrying(tab, "Sri", "Room 207")
+  expect caption(tab) == "Room 207: breaks 1 firm tie and 1 wish"
+  tab.pointer_up()
+  expect are_strands(tab, ".must.parted", ["Sri and Ayu must share a room"])
+
+  begin_carrying(tab, "Ayu", "Room 207")
+  expect caption(tab) == "Room 207: breaks no ties"
+  tab.pointer_up()
+  expect tab.is_visible("Room 207 · 2/2") and tab.count(css(".must.parted")) == 0
+
+  begin_carrying(tab, "Maya", "Room 207")
+  expect caption(tab) == "Room 207: hasn't enough free beds"
+  tab.pointer_up()
+  expect tab.is_visible("Room 207 hasn't enough free beds, so nobody was moved.")
+  expect tab.is_visible("Unplaced · 28")
+
+  begin_carrying(tab, "Ayu", "Unplaced")
+  tab.pointer_up()
+  expect tab.is_visible("Room 207 · 1/2")
+}
+
+test "someone who's dropped outside every room, or let go with Escape, stays where they were" {
+  tab = open_rooms()
+  begin_carrying(tab, "Sri", "Room 207")
+  tab.press("escape")
+  tab.pointer_up()
+  begin_carrying(tab, "Sri", "Room 207")
+  tab.hover(css(".caption"))
+  tab.pointer_up()
+  expect tab.is_visible("Unplaced · 30") and tab.is_disabled("Undo")
+}
+
+test "circled travelers are dragged across the web together, as one step" {
+  tab = open_tab("/")
+  begin_loop(tab, 160.0, 30.0, 390.0, 200.0)
+  tab.pointer_up()
+  tab.point_at(css("#board"), 210.0, 140.0)
+  tab.pointer_down()
+  tab.point_at(css("#board"), 250.0, 200.0)
+  tab.pointer_up()
+  trip = saved_trip(tab)
+  expect ["Dewi", "Budi", "Fajar"].map(name => trip.web.travelers[id_of(trip, name)].spot)
+    == [Spot { x: 250, y: 200 }, Spot { x: 380, y: 140 }, Spot { x: 460, y: 130 }]
+  tab.click("Undo")
+  expect saved_trip(tab) == example.trip()
 }

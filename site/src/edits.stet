@@ -3,7 +3,7 @@ import widgets/toasts
 import ./focus
 import ./rules/plan { PlaceId }
 import ./rules/suggest { Start }
-import ./rules/web { Pair, Space, TravelerId }
+import ./rules/web { Pair, Space, Spot, Traveler, TravelerId }
 import ./store
 import ./words
 
@@ -33,4 +33,15 @@ pub fn move(space: Space, group: Set<TravelerId>, target: PlaceId?) {
   if store.change(trip => trip.move(space, group, target)) { return }
   name = words.destination(store.trip, space, target)
   toasts.show("{name} hasn't enough free {space.slot}s, so nobody was moved.", kind: :warning)
+}
+
+// Slides travelers across the web.
+pub fn shift(group: Set<TravelerId>, x: F64, y: F64) {
+  store.change(trip => {
+    for id in group {
+      traveler = copy (trip.web.travelers.get(id) else continue)
+      spot = Spot.near(F64(traveler.spot.x) + x, F64(traveler.spot.y) + y)
+      trip.update_traveler(id, Traveler { ..traveler, spot })
+    }
+  })
 }

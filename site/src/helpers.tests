@@ -23,3 +23,12 @@ pub fn are_strands(tab: BrowserTab, classes: Str, labels: [Str]) -> Bool {
   tab.count(css(".strand{classes}")) == labels.size
     and labels.all(label => tab.count(css(".strand{classes}[aria-label='{label}']")) == 1)
 }
+
+pub fn person(name: Str) -> Text { css(".person[aria-label='{name}'] .glow") }
+
+// Drags a traveler over a room, a bus or the tray, and keeps the pointer down.
+pub fn begin_carrying(tab: BrowserTab, name: Str, zone: Str) {
+  tab.hover(person(name))
+  tab.pointer_down()
+  tab.hover(css(".zone[aria-label^='{zone}'] .outline"))
+}

@@ -1,4 +1,5 @@
 #board { display: block; width: 100%; height: 100%; user-select: none; touch-action: none; --glide: 0.55s; }
+#board.carrying { --glide: 0s; }
 
 .stage { display: flex; flex: 1; flex-direction: column; min-width: 0; background: var(--paper); }
 .canvas { position: relative; flex: 1; min-height: 0; }

@@ -26,10 +26,11 @@ pub view Stage() {
 
 view Board() {
   live frame = sight.frame
-  live points = sight.drawn.points
+  live points = hand.points
 
   <svg
     id="board"
+    class.carrying={hand.gesture is :carrying(_, _, _)}
     role="group"
     aria-label="Board"
     viewBox="{@frame.x} {@frame.y} {@frame.width} {@frame.height}"

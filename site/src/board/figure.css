@@ -1,3 +1,4 @@
+.figure { pointer-events: none; }
 .woman { --disc: #fbe3dc; --cloth: #c2573f; }
 .man { --disc: #dcebe9; --cloth: #3c6e7a; }
 .woman.elder { --cloth: #9a7b8f; }

@@ -1,12 +1,18 @@
 // What the pointer is doing on the board.
 import extra/gestures
-import ../focus
+import ../edits
+import ../focus { Aim }
 import ../rules/web { TravelerId }
 import ./geometry { Point }
 import ./sight
 
 pub type Target = background | person(TravelerId)
-pub type Gesture = idle | pressing(Target, Point) | circling(List<Point>)
+
+pub type Gesture =
+  | idle
+  | pressing(Target, Point)
+  | circling(List<Point>)
+  | carrying(Set<TravelerId>, from: Point, to: Point)
 
 pub var gesture = Gesture.idle
 var pointers = gestures.Pointers.new()
@@ -14,11 +20,36 @@ var pointers = gestures.Pointers.new()
 // What a press began on. That hears of the press just before the board does.
 var touched = Target.background
 
-// The travelers who would be placed: those in the loop that's being drawn, or else the selected.
+// The travelers who would be placed: those being circled or carried, or else the selected.
 pub live group: Set<TravelerId> = match @gesture {
   :circling(outline) =>
     Set.of(sight.drawn.points.filter((_, at) => geometry.encloses(outline, at)).keys())
+  :carrying(carried, _, _) => carried
   else => focus.group
+}
+
+// Where they would go.
+pub live aim: Aim? = match @gesture {
+  :carrying(_, _, to) => aim_under(to)
+  :circling(_) => none
+  else => focus.aim
+}
+
+// Where each traveler is drawn, which for those being carried is not yet where they belong.
+pub live points: Map<TravelerId, Point> = {
+  var all = copy sight.drawn.points
+  if @gesture is :carrying(carried, from, to) {
+    for id in carried {
+      if edit all.get(id) is some(point) { point = point.shifted(to.x - from.x, to.y - from.y) }
+    }
+  }
+
+  all
+}
+
+fn aim_under(point: Point) -> Aim? {
+  zone = try sight.drawn.zones.first_where(it => it.contains(point))
+  if zone.place is some(id) { :place(id) } else { :unplaced }
 }
 
 pub fn touch(target: Target) { @touched = target }
@@ -32,8 +63,21 @@ pub fn press(event: PointerEvent) {
 
 pub fn move(event: PointerEvent) {
   if @pointers.move(event) is none { return }
-  if @gesture is :pressing(_, start) { @gesture = :circling([start]) }
-  if edit @gesture is :circling(outline) { outline.push(sight.point_of(event)) }
+  if copy @gesture is :pressing(target, start) { @gesture = drag_from(target, start) }
+  point = sight.point_of(event)
+  match edit @gesture {
+    :circling(outline) => outline.push(point)
+    :carrying(_, _, to) => to = point
+    else => {}
+  }
+}
+
+fn drag_from(target: Target, start: Point) -> Gesture {
+  match target {
+    :person(id) =>
+      :carrying(if focus.group.has(id) { focus.group } else { Set.of([id]) }, start, start)
+    else => :circling([start])
+  }
 }
 
 pub fn lift(event: PointerEvent) {
@@ -41,10 +85,21 @@ pub fn lift(event: PointerEvent) {
   match copy @gesture {
     :pressing(target, _) => tap(target, adds: event.shift or event.ctrl or event.meta)
     :circling(_) => focus.select(:travelers(copy @group))
+    :carrying(carried, from, to) => put_down(carried, from, to)
     :idle => {}
   }
 
   @gesture = :idle
+}
+
+// On the web, travelers stay where they're dropped. Elsewhere they go in what they're dropped on.
+fn put_down(carried: Set<TravelerId>, from: Point, to: Point) {
+  if focus.screen.space is some(space) {
+    if aim_under(to) is some(target) { edits.move(space, carried, target.place_id()) }
+  } else {
+    sight.hold_still()
+    edits.shift(carried, to.x - from.x, to.y - from.y)
+  }
 }
 
 pub fn interrupt(event: PointerEvent) {

@@ -21,6 +21,11 @@ pub data Zone {
   guests: List<TravelerId>,
 }
 
+pub fn Zone.contains(self, point: Point) -> Bool {
+  if @shape == :circle { return point.distance_to(@box.middle()) <= @box.width / 2.0 }
+  @box.x <= point.x <= @box.x + @box.width and @box.y <= point.y <= @box.y + @box.height
+}
+
 pub data Scene { points: Map<TravelerId, Point>, zones: List<Zone> = [], bounds: Box }
 
 // Each traveler is where the agent drew them.

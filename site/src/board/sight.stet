@@ -1,7 +1,7 @@
 // What the board shows of the trip.
-import ../focus
+import ../focus { Screen }
 import ../store
-import ./geometry { Point }
+import ./geometry { Box, Point }
 import ./scene
 import ./strands
 
@@ -15,8 +15,15 @@ pub live threads = match focus.screen.space {
   none => strands.of_web(store.trip)
 }
 
+// What the agent has chosen to look at on each screen. Without a choice, all of a scene shows.
+var held = Map<Screen, Box>()
+
 // The part of the scene that's in view. It's centered in the board, as large as will fit.
-pub live frame = @drawn.bounds
+pub live frame: Box = @held.get(focus.screen) else @drawn.bounds
+
+// Keeps the view from shifting under the pointer when a change is about to alter the scene's
+// bounds.
+pub fn hold_still() { @held[focus.screen] = copy @frame }
 
 fn pixels_per_unit(event: PointerEvent) -> F64 {
   max(min(event.width / @frame.width, event.height / @frame.height), 0.001)

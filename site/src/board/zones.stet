@@ -1,7 +1,7 @@
 // The outlines of rooms and buses, with their empty beds and seats.
-import ../focus
 import ../rules/web { Space }
 import ../store
+import ./hand
 import ./scene { Zone }
 
 pub view ZoneShape(space: Space, zone: Zone) {
@@ -17,8 +17,10 @@ pub view ZoneShape(space: Space, zone: Zone) {
 
   <g
     class="zone {zone.shape.name}"
+    role="group"
+    aria-label={@title}
     class.breached={@is_breached}
-    class.aimed={focus.aim is some(aim) and aim.place_id() == zone.place}
+    class.aimed={hand.aim is some(aim) and aim.place_id() == zone.place}
   >
     <rect
       class="outline"

@@ -12,6 +12,13 @@ pub const farthest = 100_000
 pub type Coordinate = Int where -farthest <= it <= farthest
 pub data Spot { x: Coordinate = 0, y: Coordinate = 0 }
 
+pub fn Spot.near(x: F64, y: F64) -> Spot {
+  Spot {
+    x: x.round().to_int_clamped(-farthest, farthest),
+    y: y.round().to_int_clamped(-farthest, farthest),
+  }
+}
+
 pub data Traveler {
   name: Name,
   sex: Sex,
