@@ -70,6 +70,8 @@ main { flex: 1; min-height: 0; }
 .side-panel header > :last-child:not(:first-child) { flex: none; }
 .side-panel h2 { font-size: 1.15rem; }
 .side-panel h3 { font-size: 1rem; }
+.even { display: flex; width: 100%; }
+.even > * { flex: 1; }
 .note { margin: 0; color: var(--muted-foreground); font-size: 0.85rem; }
 
 @media screen {

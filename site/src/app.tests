@@ -1,7 +1,7 @@
 import test_tabs { css, open_tab }
-import ./helpers { are_strands, begin_carrying, begin_loop, caption, saved_trip }
-import ./rules/example { id_of }
-import ./rules/web { Spot }
+import ./helpers { are_strands, begin_carrying, begin_loop, caption, person, saved_trip }
+import ./rules/example { id_of, pair_of }
+import ./rules/web { Spot, Tie }
 
 with test_tabs
 
@@ -186,4 +186,48 @@ test "circled travelers are dragged across the web together, as one step" {
     == [Spot { x: 250, y: 200 }, Spot { x: 380, y: 140 }, Spot { x: 460, y: 130 }]
   tab.click("Undo")
   expect saved_trip(tab) == example.trip()
+}
+
+test "a pen ties two travelers by a drag, which merges their units" {
+  tab = open_tab("/")
+  tab.click("Room tool: Must share")
+  tab.drag(person("Lestari"), person("Dewi"))
+  trip = saved_trip(tab)
+  expect trip.web.ties.size == 30
+    and trip.web.ties[pair_of(trip, "Dewi", "Lestari")] == Tie { room: :must }
+
+  // The bus units round Dewi and round Darmawan are now one.
+  expect tab.count(css(".halo.bus")) == 7
+}
+
+test "a pen ties two travelers by two presses, and the tie can then be changed and removed" {
+  tab = open_tab("/")
+  tab.click("Bus tool: Must share")
+  tab.press_in("Tuti", "enter")
+  expect caption(tab) == "Now click whoever must share a bus with Tuti."
+  tab.press_in("Maya", "enter")
+  tab.click("Helper")
+  tab.click("Room: Would like")
+  trip = saved_trip(tab)
+  expect trip.web.ties[pair_of(trip, "Tuti", "Maya")]
+    == Tie { relation: :helper, room: :wish, bus: :must }
+  expect are_strands(tab, ".selected", [
+    "Tuti and Maya would like to share a room",
+    "Tuti and Maya must share a bus",
+  ])
+
+  tab.click("Done")
+  expect tab.texts(css(".problem h3")) == ["A unit of 5 is too large for any room"]
+  tab.click(css(".strand[aria-label='Nurul and Khadijah must share a room'] .mark"))
+  tab.click("Remove this tie")
+  expect tab.is_visible("Nothing does.")
+}
+
+test "a pen ties nobody to themselves or to thin air" {
+  tab = open_tab("/")
+  tab.click("Room tool: Would like")
+  tab.click(person("Tuti"))
+  tab.click(person("Tuti"))
+  tab.drag(person("Tuti"), css(".caption"))
+  expect tab.is_disabled("Undo") and tab.count(css(".wire")) == 0
 }

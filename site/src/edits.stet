@@ -3,7 +3,7 @@ import widgets/toasts
 import ./focus
 import ./rules/plan { PlaceId }
 import ./rules/suggest { Start }
-import ./rules/web { Pair, Space, Spot, Traveler, TravelerId }
+import ./rules/web { Need, Pair, Relation, Space, Spot, Tie, Traveler, TravelerId }
 import ./store
 import ./words
 
@@ -45,3 +45,16 @@ pub fn shift(group: Set<TravelerId>, x: F64, y: F64) {
     }
   })
 }
+
+// Sets what a pair needs of one space, and ties them if they weren't tied.
+pub fn ask(pair: Pair, space: Space, need: Need) {
+  store.change(trip => trip.tie(pair, (trip.web.ties.get(pair) else Tie {}).with_need(space, need)))
+}
+
+pub fn relate(pair: Pair, relation: Relation) {
+  store.change(trip => {
+    if copy trip.web.ties.get(pair) is some(tie) { trip.tie(pair, Tie { ..tie, relation }) }
+  })
+}
+
+pub fn untie(pair: Pair) { store.change(trip => trip.untie(pair)) }

@@ -1,6 +1,6 @@
 // What the agent is looking at and working with. None of this is saved.
 import ./rules/plan { PlaceId }
-import ./rules/web { Space, TravelerId }
+import ./rules/web { Need, Pair, Space, TravelerId }
 import ./store
 
 // `space` is the plan that a screen's board is laid out by.
@@ -10,7 +10,14 @@ pub table Screen | label: Str | space: Space? {
   buses          | "Buses"    | :bus
 }
 
-pub type Selection = nothing | travelers(Set<TravelerId>)
+// A tool with a `need` is a pen, which draws ties.
+pub table Tool | label: Str   | need: Need? {
+  circle       | "Circle"     | none
+  must         | "Must share" | :must
+  wish         | "Would like" | :wish
+}
+
+pub type Selection = nothing | travelers(Set<TravelerId>) | tie(Pair)
 
 // Where the agent is thinking of putting the selected travelers.
 pub type Aim = place(PlaceId) | unplaced
@@ -19,6 +26,7 @@ pub var screen = Screen.ties
 
 // Whether the agent is arranging rooms or buses.
 pub var space = Space.room
+pub var tool = Tool.circle
 pub var aim: Aim? = none
 var picked = Selection.nothing
 
@@ -28,15 +36,18 @@ pub live selection: Selection = match @picked {
     present = ids.filter(id => store.trip.web.travelers.has(id))
     if present.is_empty() { :nothing } else { :travelers(present) }
   }
-  :nothing => :nothing
+  :tie(pair) if store.trip.web.ties.has(pair) => :tie(pair)
+  else => :nothing
 }
 
 pub live group: Set<TravelerId> = if @selection is :travelers(ids) { ids } else { Set() }
 
 pub fn show(next: Screen) {
-  @screen = next
+  (@screen, @tool) = (next, :circle)
   if next.space is some(shown) { work_on(shown) }
 }
+
+pub fn choose_tool(next: Tool) { @tool = next }
 
 pub fn work_on(next: Space) { (@space, @aim) = (next, none) }
 

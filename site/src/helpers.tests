@@ -30,5 +30,5 @@ pub fn person(name: Str) -> Text { css(".person[aria-label='{name}'] .glow") }
 pub fn begin_carrying(tab: BrowserTab, name: Str, zone: Str) {
   tab.hover(person(name))
   tab.pointer_down()
-  tab.hover(css(".zone[aria-label^='{zone}'] .outline"))
+  tab.hover(css(".zone[aria-label^='{zone}'] .title"))
 }

@@ -3,7 +3,7 @@ import ./rules/plan { PlaceId }
 import ./rules/rooming { Breach }
 import ./rules/standing { Cut, Outcome }
 import ./rules/trip { Trip }
-import ./rules/web { Need, Pair, Space, Traveler, TravelerId }
+import ./rules/web { Need, Pair, Relation, Space, Traveler, TravelerId }
 
 // A view can be drawn once more with the id of someone who has just left.
 pub fn name(trip: Trip, id: TravelerId) -> Text { trip.web.travelers.get(id)?.name else "" }
@@ -81,4 +81,24 @@ pub fn cut(cut: Cut) -> Text {
 pub fn outcome(trip: Trip, space: Space, outcome: Outcome) -> Text {
   if not outcome.fits { return "hasn't enough free {space.slot}s" }
   ([cut(outcome.cut)] + outcome.breaches.map(it => breach(trip, it))).join("; ")
+}
+
+pub table relation(relation: Relation) -> Str {
+  :family    => "Family"
+  :helper    => "Helper"
+  :companion => "Companions"
+}
+
+pub fn where_both_are(trip: Trip, space: Space, pair: Pair) -> Text {
+  match standing.standing(trip, space, pair) {
+    :waiting => "Neither has a {space.slot} yet."
+    :kept => "Both are in {whereabouts(trip, space, pair.first)}."
+    :parted =>
+      "{where_one_is(trip, space, pair.first)}, and {where_one_is(trip, space, pair.second)}."
+  }
+}
+
+fn where_one_is(trip: Trip, space: Space, id: TravelerId) -> Text {
+  at = trip.plan(space).place_of(id) else return "{name(trip, id)} has no {space.slot}"
+  "{name(trip, id)} is in {place(trip, space, at)}"
 }

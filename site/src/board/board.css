@@ -5,8 +5,10 @@
 .canvas { position: relative; flex: 1; min-height: 0; }
 
 .loop { fill: currentColor; fill-opacity: 0.1; stroke: currentColor; stroke-width: 3; stroke-linejoin: round; pointer-events: none; }
-.loop.room { color: var(--room); }
-.loop.bus { color: var(--bus); }
+.wire { stroke: currentColor; stroke-width: 4; stroke-linecap: round; pointer-events: none; }
+.wire.wish { stroke-width: 2.5; stroke-dasharray: 7 7; }
+.room { color: var(--room); }
+.bus { color: var(--bus); }
 
 /* Its height is fixed, so that the board doesn't change size under a gesture. */
 .caption {

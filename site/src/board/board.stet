@@ -1,6 +1,8 @@
 // The drawing that the agent works on.
 import ../focus
 import ../store
+import ../words
+import ./toolbar { Toolbar }
 import ./foresight
 import ./hand
 import ./layers { Halos, Person, Thread }
@@ -9,6 +11,7 @@ import ./zones { ZoneShape }
 
 pub view Stage() {
   <div class="stage">
+    <Toolbar/>
     <div class="canvas"><Board/></div>
     <p
       class="caption"
@@ -16,12 +19,24 @@ pub view Stage() {
       class.told={foresight.caption is not none}
       class.harmful={foresight.is_harmful}
     >
-      {
-        foresight.caption
-          else "Draw a loop round some travelers to see which ties a {focus.space.name} of their own would break."
-      }
+      {foresight.caption else hint()}
     </p>
   </div>
+}
+
+fn hint() -> Text {
+  if focus.tool.need is some(need) {
+    asked = words.need(need, focus.space)
+    first = hand.first_end
+      else return "Drag between two travelers who {asked}, or click one and then the other."
+    return "Now click whoever {asked} with {words.name(store.trip, first)}."
+  }
+
+  if focus.screen.space is some(space) {
+    return "Drag a traveler to another {space.name}, or draw a loop round several, to see which ties would break."
+  }
+
+  "Draw a loop round some travelers to see which ties a {focus.space.name} of their own would break."
 }
 
 view Board() {
@@ -49,6 +64,9 @@ view Board() {
       from = @points.get(strand.pair.first) else continue
       to = @points.get(strand.pair.second) else continue
       <Thread strand={strand} from={from} to={to}/>
+    }
+    if hand.gesture is :wiring(id, to) and @points.get(id) is some(from) {
+      <path class="wire {focus.space.name} {focus.tool.name}" d="M{from.text()} L{to.text()}"/>
     }
     for id in store.trip.everyone() key id {
       point = @points.get(id) else continue

@@ -14,7 +14,7 @@ live outcome: Outcome? = if hand.aim is some(aim) {
 // One traveler is usually selected just to be looked at, so their ties aren't shown as cut.
 live is_circled = match hand.gesture {
   :circling(_) => true
-  :carrying(_, _, _) => false
+  :carrying(_, _, _) | :wiring(_, _) => false
   else => hand.group.size > 1
 }
 

@@ -1,18 +1,22 @@
 // What the pointer is doing on the board.
 import extra/gestures
 import ../edits
-import ../focus { Aim }
-import ../rules/web { TravelerId }
+import ../focus { Aim, Tool }
+import ../rules/web { Pair, Space, TravelerId }
 import ./geometry { Point }
 import ./sight
 
-pub type Target = background | person(TravelerId)
+pub type Target = background | person(TravelerId) | tie(Pair)
 
 pub type Gesture =
   | idle
   | pressing(Target, Point)
   | circling(List<Point>)
   | carrying(Set<TravelerId>, from: Point, to: Point)
+  | wiring(TravelerId, to: Point)
+
+// How near to a traveler a wire has to be let go.
+const reach = 44.0
 
 pub var gesture = Gesture.idle
 var pointers = gestures.Pointers.new()
@@ -25,6 +29,7 @@ pub live group: Set<TravelerId> = match @gesture {
   :circling(outline) =>
     Set.of(sight.drawn.points.filter((_, at) => geometry.encloses(outline, at)).keys())
   :carrying(carried, _, _) => carried
+  :wiring(from, to) => Set.of([from, person_at(to) else from])
   else => focus.group
 }
 
@@ -47,9 +52,28 @@ pub live points: Map<TravelerId, Point> = {
   all
 }
 
+// With a pen, the one traveler who's selected is the first end of the next tie.
+pub live first_end: TravelerId? = if focus.tool.need is not none and focus.group.size == 1 {
+  focus.group.key_at(0)
+} else {
+  none
+}
+
+fn person_at(point: Point) -> TravelerId? {
+  (id, distance) =
+    try sight.drawn.points.map((id, at) => (id, at.distance_to(point))).min_by(it => it.1)
+  if distance <= reach { id } else { none }
+}
+
 fn aim_under(point: Point) -> Aim? {
   zone = try sight.drawn.zones.first_where(it => it.contains(point))
   if zone.place is some(id) { :place(id) } else { :unplaced }
+}
+
+pub fn take_up(tool: Tool, space: Space) {
+  focus.choose_tool(tool)
+  focus.work_on(space)
+  if tool.need is not none { focus.select(:nothing) }
 }
 
 pub fn touch(target: Target) { @touched = target }
@@ -67,17 +91,16 @@ pub fn move(event: PointerEvent) {
   point = sight.point_of(event)
   match edit @gesture {
     :circling(outline) => outline.push(point)
-    :carrying(_, _, to) => to = point
+    :carrying(_, _, to) | :wiring(_, to) => to = point
     else => {}
   }
 }
 
 fn drag_from(target: Target, start: Point) -> Gesture {
-  match target {
-    :person(id) =>
-      :carrying(if focus.group.has(id) { focus.group } else { Set.of([id]) }, start, start)
-    else => :circling([start])
-  }
+  :person(id) = target else return :circling([start])
+  if focus.tool.need is not none { return :wiring(id, start) }
+  carried = if focus.group.has(id) { focus.group } else { Set.of([id]) }
+  :carrying(carried, start, start)
 }
 
 pub fn lift(event: PointerEvent) {
@@ -86,6 +109,7 @@ pub fn lift(event: PointerEvent) {
     :pressing(target, _) => tap(target, adds: event.shift or event.ctrl or event.meta)
     :circling(_) => focus.select(:travelers(copy @group))
     :carrying(carried, from, to) => put_down(carried, from, to)
+    :wiring(from, to) => if person_at(to) is some(id) { wire(from, id) }
     :idle => {}
   }
 
@@ -102,6 +126,14 @@ fn put_down(carried: Set<TravelerId>, from: Point, to: Point) {
   }
 }
 
+// The new tie is selected, so that its relation can be set straight away.
+fn wire(from: TravelerId, to: TravelerId) {
+  need = focus.tool.need else return
+  pair = Pair.between(from, to) else return focus.select(:nothing)
+  edits.ask(pair, focus.space, need)
+  focus.select(:tie(pair))
+}
+
 pub fn interrupt(event: PointerEvent) {
   @pointers.cancel(event)
   @gesture = :idle
@@ -109,13 +141,21 @@ pub fn interrupt(event: PointerEvent) {
 
 pub fn tap(target: Target, adds: Bool = false) {
   match target {
+    :person(id) if @first_end is some(from) => wire(from, id)
     :person(id) if adds => focus.toggle(id)
     :person(id) => focus.select_all([id])
+    :tie(pair) => focus.select(:tie(pair))
     :background => focus.select(:nothing)
   }
 }
 
-// Gives up the gesture that's under way, or else the selection.
+// Gives up the gesture that's under way, or else the selection, or else the pen.
 pub fn escape() {
-  if @gesture is :idle { focus.select(:nothing) } else { @gesture = :idle }
+  if @gesture is not :idle {
+    @gesture = :idle
+  } else if focus.selection is not :nothing {
+    focus.select(:nothing)
+  } else {
+    focus.choose_tool(:circle)
+  }
 }

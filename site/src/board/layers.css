@@ -9,6 +9,10 @@
 .strand.wish.parted, .strand.wish.threatened { color: var(--unmet); }
 .strand.must.parted, .strand.must.threatened { color: var(--broken); }
 
+.strand { cursor: pointer; }
+.grip { fill: none; stroke: currentColor; stroke-opacity: 0; stroke-width: 18; }
+.strand:hover .grip, .selected .grip { stroke-opacity: 0.25; }
+
 .line { fill: none; stroke: currentColor; stroke-linecap: round; }
 .must .line { stroke-width: 4.5; }
 .wish .line { stroke-width: 2.5; stroke-dasharray: 7 7; }
@@ -30,7 +34,7 @@
 /* Travelers glide to their new places, and the lines between them follow. */
 @media (prefers-reduced-motion: no-preference) {
   .person, .mark { transition: translate var(--glide) ease-in-out; }
-  .line, .halo { transition: d var(--glide) ease-in-out; }
+  .line, .grip, .halo { transition: d var(--glide) ease-in-out; }
 }
 
 .person { cursor: pointer; outline: none; }

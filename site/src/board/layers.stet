@@ -46,7 +46,10 @@ pub view Thread(strand: Strand, from: Point, to: Point) {
     role="img"
     aria-label={@label}
     data-tip={@label}
+    class.selected={focus.selection == :tie(strand.pair)}
+    on.pointerdown={hand.touch(:tie(strand.pair))}
   >
+    <path class="grip" d={@curve.path()}/>
     <path class="line" d={@curve.path()}/>
     <g class="mark" style.translate="{@curve.middle().x}px {@curve.middle().y}px">
       if @is_threatened or (strand.is_parted and strand.need == :must) {

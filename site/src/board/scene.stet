@@ -21,9 +21,13 @@ pub data Zone {
   guests: List<TravelerId>,
 }
 
+// A little outside counts too, which takes in the title on its top edge.
 pub fn Zone.contains(self, point: Point) -> Bool {
-  if @shape == :circle { return point.distance_to(@box.middle()) <= @box.width / 2.0 }
-  @box.x <= point.x <= @box.x + @box.width and @box.y <= point.y <= @box.y + @box.height
+  slack = gap / 2.0
+  middle = @box.middle()
+  if @shape == :circle { return point.distance_to(middle) <= @box.width / 2.0 + slack }
+  (point.x - middle.x).abs() <= @box.width / 2.0 + slack
+    and (point.y - middle.y).abs() <= @box.height / 2.0 + slack
 }
 
 pub data Scene { points: Map<TravelerId, Point>, zones: List<Zone> = [], bounds: Box }

@@ -35,10 +35,7 @@ view Card(problem: Problem) {
       }
       :broken(space, pair) => {
         <h3>"{words.both(@trip, pair)} {words.need(:must, space)}"</h3>
-        <p>
-          "{words.name(@trip, pair.first)}: {words.whereabouts(@trip, space, pair.first)}. "
-          "{words.name(@trip, pair.second)}: {words.whereabouts(@trip, space, pair.second)}."
-        </p>
+        <p>{words.where_both_are(@trip, space, pair)}</p>
       }
       :breached(id, breach) => {
         <h3>"{words.place(@trip, :room, id)} breaks a rooming rule"</h3>

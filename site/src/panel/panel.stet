@@ -1,8 +1,9 @@
 // The panel beside the board, which is about whatever is selected.
-import icons { Icon }
 import ../focus
 import ../store
 import ../words
+import ./heading { Heading }
+import ./tie { TiePanel }
 import ./overview { Overview }
 import ./placing { Placing }
 
@@ -10,6 +11,7 @@ pub view SidePanel() {
   <aside class="side-panel" aria-label="Details" tabindex="-1">
     match focus.selection {
       :nothing => <Overview/>
+      :tie(pair) => <TiePanel pair={pair}/>
       :travelers(ids) => {
         <section>
           <Heading>"{ids.size} circled"</Heading>
@@ -19,13 +21,4 @@ pub view SidePanel() {
       }
     }
   </aside>
-}
-
-view Heading(children: view()) {
-  <header>
-    <h2>children()</h2>
-    <button class="small" on.click={focus.select(:nothing)}>
-      <Icon name={icons.check}/>"Done"
-    </button>
-  </header>
 }

@@ -1,0 +1,34 @@
+// The tools above the board.
+import icons { Icon }
+import ../focus { Tool }
+import ../rules/web { Space }
+import ./hand
+
+pub view Toolbar() {
+  live spaces: List<Space> = if focus.screen.space is some(space) { [space] } else { Space.all }
+
+  <div class="tools">
+    for space in @spaces {
+      <div class="kit {space.name}" role="group" aria-label="{space.title} tools">
+        <b>{space.title}</b>
+        for tool in Tool.all { <ToolButton space={space} tool={tool}/> }
+      </div>
+    }
+  </div>
+}
+
+view ToolButton(space: Space, tool: Tool) {
+  <button
+    class="ghost small"
+    aria-label="{space.title} tool: {tool.label}"
+    aria-pressed={focus.space == space and focus.tool == tool}
+    on.click={hand.take_up(tool, space)}
+  >
+    if tool.need is some(need) {
+      <span class="sample {need.name}"></span>
+    } else {
+      <Icon name={icons.lasso}/>
+    }
+    {tool.label}
+  </button>
+}
