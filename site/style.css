@@ -68,8 +68,11 @@ main { flex: 1; min-height: 0; }
 .side-panel section { display: flex; flex-direction: column; gap: 0.5rem; outline: none; }
 .side-panel header { display: flex; align-items: center; justify-content: space-between; gap: 0.5rem; }
 .side-panel header > :last-child:not(:first-child) { flex: none; }
-.side-panel h2 { font-size: 1.15rem; }
-.side-panel h3 { font-size: 1rem; }
+.side-panel h2 { margin: 0; font-size: 1.15rem; }
+.side-panel h3 { margin: 0; font-size: 1rem; }
+.entry { display: block; padding: 0.15rem 0 0.15rem 0.6rem; border-left: 3px solid var(--border); border-radius: 0; font-size: 0.9rem; line-height: 1.3; text-align: start; }
+.entry:hover { border-color: var(--primary); }
+.entry small { display: block; color: var(--muted-foreground); }
 .even { display: flex; width: 100%; }
 .even > * { flex: 1; }
 .note { margin: 0; color: var(--muted-foreground); font-size: 0.85rem; }

@@ -6,6 +6,7 @@ import widgets/toasts
 import widgets/tooltips
 import ./board/board { Stage }
 import ./board/hand
+import ./dialogs/dialogs { Dialogs }
 import ./focus { Screen }
 import ./panel/panel { SidePanel }
 import ./store
@@ -40,6 +41,7 @@ view Page() {
         <SidePanel/>
       </tabs.Panel>
     </main>
+    <Dialogs/>
     <toasts.ToastList/>
     <tooltips.Tooltips/>
   </div>

@@ -1,5 +1,7 @@
 // The changes that the agent can make to the trip. Each is one step of its history.
 import widgets/toasts
+import ./board/sight
+import ./board/spacing
 import ./focus
 import ./rules/plan { PlaceId }
 import ./rules/suggest { Start }
@@ -58,3 +60,35 @@ pub fn relate(pair: Pair, relation: Relation) {
 }
 
 pub fn untie(pair: Pair) { store.change(trip => trip.untie(pair)) }
+
+// They're drawn at `spot` if there's one, and else wherever there's room.
+pub fn add_travelers(newcomers: [Traveler], spot: Spot?) {
+  ids = store.change(trip => {
+    free = spacing.free_spots(trip.web, newcomers.size)
+    List.filled_by(newcomers.size, at => trip.add_traveler(Traveler {
+      ..newcomers[at],
+      spot: spot else free[at],
+    }))
+  })
+
+  if spot is none { sight.show_all() }
+  if ids.size == 1 { focus.select_all(ids) } else { focus.select(:nothing) }
+}
+
+// Changes a traveler's details, but not where they're drawn.
+pub fn describe(id: TravelerId, details: Traveler) {
+  store.change(trip => {
+    if copy trip.web.travelers.get(id) is some(saved) {
+      trip.update_traveler(id, Traveler { ..details, spot: saved.spot })
+    }
+  })
+}
+
+pub fn remove_travelers(take ids: List<TravelerId>) {
+  toasts.show("Removed {words.names(store.trip, ids)}. Undo brings them back.")
+  store.change(trip => {
+    for id in ids { trip.remove_traveler(id) }
+  })
+
+  focus.select(:nothing)
+}

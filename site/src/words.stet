@@ -102,3 +102,8 @@ fn where_one_is(trip: Trip, space: Space, id: TravelerId) -> Text {
   at = trip.plan(space).place_of(id) else return "{name(trip, id)} has no {space.slot}"
   "{name(trip, id)} is in {place(trip, space, at)}"
 }
+
+pub fn description(traveler: Traveler) -> Text {
+  sex = if traveler.sex == :woman { "Woman" } else { "Man" }
+  "{sex}, {traveler.age}{if traveler.uses_wheelchair { ", wheelchair" } else { "" }}"
+}

@@ -52,6 +52,7 @@ view Board() {
     on.pointerdown={hand.press(event)}
     on.pointermove={hand.move(event)}
     on.pointerup={hand.lift(event)}
+    on.dblclick={hand.double_click(event)}
     on.pointercancel={hand.interrupt(event)}
   >
     if focus.screen.space is some(space) {

@@ -1,8 +1,9 @@
 // What the pointer is doing on the board.
 import extra/gestures
+import ../dialogs/asking
 import ../edits
 import ../focus { Aim, Tool }
-import ../rules/web { Pair, Space, TravelerId }
+import ../rules/web { Pair, Space, Spot, TravelerId }
 import ./geometry { Point }
 import ./sight
 
@@ -132,6 +133,17 @@ fn wire(from: TravelerId, to: TravelerId) {
   pair = Pair.between(from, to) else return focus.select(:nothing)
   edits.ask(pair, focus.space, need)
   focus.select(:tie(pair))
+}
+
+// On an empty part of the web, a double click draws a new traveler.
+pub fn double_click(event: PointerEvent) {
+  point = sight.point_of(event)
+  if focus.screen != :ties or focus.selection is not :nothing or person_at(point) is not none {
+    return
+  }
+
+  sight.hold_still()
+  asking.ask(:new_traveler(Spot.near(point.x, point.y)))
 }
 
 pub fn interrupt(event: PointerEvent) {

@@ -25,6 +25,8 @@ pub live frame: Box = @held.get(focus.screen) else @drawn.bounds
 // bounds.
 pub fn hold_still() { @held[focus.screen] = copy @frame }
 
+pub fn show_all() { @held.clear() }
+
 fn pixels_per_unit(event: PointerEvent) -> F64 {
   max(min(event.width / @frame.width, event.height / @frame.height), 0.001)
 }

@@ -16,5 +16,7 @@
 .kit button { padding-inline: 0.45rem; white-space: nowrap; }
 .kit button[aria-pressed=true] { background: var(--wash); color: var(--foreground); }
 
+.adders { display: flex; gap: 0.35rem; margin-left: auto; }
+
 .sample { width: 1rem; border-top: 3px solid var(--tone); }
 .sample.wish { border-top: 2px dashed var(--tone); }

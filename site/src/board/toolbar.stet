@@ -1,5 +1,6 @@
 // The tools above the board.
 import icons { Icon }
+import ../dialogs/asking
 import ../focus { Tool }
 import ../rules/web { Space }
 import ./hand
@@ -14,6 +15,11 @@ pub view Toolbar() {
         for tool in Tool.all { <ToolButton space={space} tool={tool}/> }
       </div>
     }
+    <div class="adders">
+      <button class="small" aria-label="Add a traveler" on.click={asking.ask(:new_traveler(none))}>
+        <Icon name={icons.plus}/>"Traveler"
+      </button>
+    </div>
   </div>
 }
 

@@ -1,24 +1,16 @@
 // The panel beside the board, which is about whatever is selected.
 import ../focus
-import ../store
-import ../words
-import ./heading { Heading }
 import ./tie { TiePanel }
 import ./overview { Overview }
-import ./placing { Placing }
+import ./traveler { GroupPanel, TravelerPanel }
 
 pub view SidePanel() {
   <aside class="side-panel" aria-label="Details" tabindex="-1">
     match focus.selection {
       :nothing => <Overview/>
       :tie(pair) => <TiePanel pair={pair}/>
-      :travelers(ids) => {
-        <section>
-          <Heading>"{ids.size} circled"</Heading>
-          <p>{words.names(store.trip, ids.keys())}</p>
-        </section>
-        <Placing/>
-      }
+      :travelers(ids) if ids.size == 1 => <TravelerPanel id={ids.key_at(0)}/>
+      :travelers(ids) => <GroupPanel ids={ids.keys()}/>
     }
   </aside>
 }

@@ -1,10 +1,16 @@
 // The travelers, and the ties between them.
 import json { Json }
+import unicode
 
 pub type TravelerId = distinct Int
-pub type Name = Text where 1 <= it.size <= 200, "must be 1 to 200 bytes"
+
+pub type Name = Text
+  where not it.is_blank() and it.size <= 200, "Give a name, of up to 200 letters."
+
 pub type Age = Int where 0 <= it <= 120, "An age is from 0 to 120."
 pub type Sex = woman | man
+
+pub fn name_from(typed: Str) -> Name? { Name.of(unicode.trim(typed)) }
 
 pub const farthest = 100_000
 
