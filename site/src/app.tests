@@ -283,3 +283,17 @@ test "removing a traveler frees their places and ties, and Undo brings it all ba
   tab.click("Undo")
   expect saved_trip(tab) == before
 }
+
+test "a pasted list is added only when every line can be read, and as one step" {
+  tab = open_tab("/")
+  tab.click("Paste a list")
+  tab.type("List", "Ani, F, 30\nKarto, 88\nSari, P, 61")
+  expect tab.is_visible("Line 2 needs a name, a sex and an age, in that order.")
+  expect tab.is_disabled("Add 2 travelers")
+  tab.type("List", "Ani, F, 30\nKarto, L, 88\nSari, P, 61")
+  expect tab.is_visible("2 women and 1 man")
+  tab.click("Add 3 travelers")
+  expect tab.count(css(".person")) == 33 and tab.is_visible("1 bed short")
+  tab.click("Undo")
+  expect tab.count(css(".person")) == 30
+}

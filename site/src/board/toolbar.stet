@@ -19,6 +19,9 @@ pub view Toolbar() {
       <button class="small" aria-label="Add a traveler" on.click={asking.ask(:new_traveler(none))}>
         <Icon name={icons.plus}/>"Traveler"
       </button>
+      <button class="small" on.click={asking.ask(:roster)}>
+        <Icon name={icons.clipboard_list}/>"Paste a list"
+      </button>
     </div>
   </div>
 }

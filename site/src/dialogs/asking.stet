@@ -1,7 +1,7 @@
 // Which dialog is open.
 import ../rules/web { Spot, TravelerId }
 
-pub type Question = new_traveler(Spot?) | traveler(TravelerId)
+pub type Question = new_traveler(Spot?) | traveler(TravelerId) | roster
 
 pub var question: Question? = none
 

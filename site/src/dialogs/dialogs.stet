@@ -1,4 +1,5 @@
 import ./asking
+import ./roster { PasteList }
 import ./traveler { EditTraveler, NewTraveler }
 
 // Draws whichever dialog is open.
@@ -7,6 +8,7 @@ pub view Dialogs() {
 
   match question {
     :new_traveler(spot) => <NewTraveler spot={spot}/>
+    :roster => <PasteList/>
     :traveler(id) => <EditTraveler id={id}/>
   }
 }

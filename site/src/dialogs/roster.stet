@@ -1,0 +1,46 @@
+// The dialog that adds a whole list of travelers.
+import ../edits
+import ../rules/roster
+import ./asking
+import ./frame { Buttons, Frame }
+
+pub view PasteList() {
+  var text = ""
+  live found = roster.read(@text)
+  live count = @found.travelers.size
+  live women = @found.travelers.count(traveler => traveler.sex == :woman)
+  live is_ready = @count > 0 and @found.unread_lines.is_empty()
+
+  fn add() {
+    if not @is_ready { return }
+    edits.add_travelers(@found.travelers, none)
+    asking.close()
+  }
+
+  <Frame title="Paste a list of travelers">
+    <form on.submit={add()}>
+      <label>
+        "One traveler to a line"
+        <textarea
+          aria-label="List"
+          autofocus
+          style.min-height="9rem"
+          style.max-height="45vh"
+          placeholder={"Siti Rahayu, F, 71, wheelchair\nAhmad Fauzi, M, 43"}
+          value={edit @text}
+        ></textarea>
+        <small>"Name, sex (F or M, or P or L) and age. Columns from a spreadsheet work too."</small>
+      </label>
+      if @found.unread_lines.first() is some(line) {
+        <p role="status" class="danger">
+          "Line {line} needs a name, a sex and an age, in that order."
+        </p>
+      } else {
+        <p role="status" class="muted">
+          "{@women.with_noun("woman", "women")} and {(@count - @women).with_noun("man", "men")}"
+        </p>
+      }
+      <Buttons accept="Add {@count.with_noun("traveler", "travelers")}" is_ready={@is_ready}/>
+    </form>
+  </Frame>
+}

@@ -1,0 +1,39 @@
+// Reads a list of travelers that's typed, or pasted from a spreadsheet.
+import unicode
+import ./web { Age, Sex, Traveler }
+
+pub data Roster { travelers: List<Traveler>, unread_lines: List<Int> }
+
+// Each line is a name, a sex and an age, and may end in "wheelchair".
+pub fn read(text: Str) -> Roster {
+  var roster = Roster { travelers: [], unread_lines: [] }
+  for at, line in text.lines() {
+    if unicode.trim(line).is_empty() { continue }
+    match read_line(line) {
+      some(traveler) => roster.travelers.push(traveler)
+      none => roster.unread_lines.push(at + 1)
+    }
+  }
+
+  roster
+}
+
+// It's read from the end, since a name may have commas, as in "Siti Aminah, S.Pd.".
+fn read_line(line: Str) -> Traveler? {
+  separator: u8 = if line.has('\t') { '\t' } else if line.has(';') { ';' } else { ',' }
+  var cells: List<Text> = line.split(separator).list().map(cell => "{unicode.trim(cell)}")
+  while cells.last() == "" { _ = cells.pop() }
+  uses_wheelchair = unicode.lower(try cells.last()) is "wheelchair" | "kursi roda"
+  if uses_wheelchair { _ = cells.pop() }
+  age = try Age.of(try (try cells.pop()).to_int())
+  sex = try read_sex(unicode.lower(try cells.pop()))
+  Traveler { name: try web.name_from(cells.join(", ")), sex, age, uses_wheelchair }
+}
+
+// P is "perempuan", as on Indonesian papers. A list that uses P for "pria" has W for its women, so
+// W is refused, which stops that list from being read with its men as women.
+table read_sex(word: Str) -> Sex? {
+  "f" or "female" or "woman" or "p" or "perempuan" or "wanita" => :woman
+  "m" or "male" or "man" or "l" or "laki-laki" or "pria" => :man
+  else => none
+}
