@@ -297,3 +297,42 @@ test "a pasted list is added only when every line can be read, and as one step" 
   tab.click("Undo")
   expect tab.count(css(".person")) == 30
 }
+
+test "rooms are added in a batch, and a larger one cures the oversized unit" {
+  tab = open_tab("/")
+  tab.click("Rooms")
+  tab.click("Add rooms")
+  expect tab.value("Name") == "Room 209"
+  tab.type("How many", "2")
+  tab.type("Beds", "5")
+  tab.click("Add")
+  expect tab.texts(css(".zone .title"))[10..]
+    == ["Room 209 · 0/5", "Room 210 · 0/5", "Unplaced · 30"]
+  expect tab.texts(css(".problem h3")) == ["Tuti is an elder traveling alone"]
+}
+
+test "a bus can't be made too small or take another's name, and removing it unplaces its riders" {
+  tab = open_tab("/")
+  tab.click("Buses")
+  tab.press_in("Dewi", "enter")
+  tab.click("Take them along")
+  tab.click(css(".choice:first-child"))
+  tab.press_in("Bus 1 · 4/16", "enter")
+  expect tab.texts(css(".entry b")) == ["Aminah", "Dewi", "Budi", "Fajar"]
+
+  tab.click("Edit")
+  tab.type("Seats", "3")
+  tab.click("Save")
+  expect tab.is_visible("It has 4 seats in use. Move someone out first.")
+  tab.type("Seats", "4")
+  tab.type("Name", "bus 2")
+  tab.click("Save")
+  expect tab.is_visible("Another bus has that name.")
+  tab.type("Name", "Van")
+  tab.click("Save")
+  expect tab.is_visible("Van · 4/4")
+
+  tab.click("Remove")
+  expect tab.texts(css(".zone .title")) == ["Bus 2 · 0/16", "Unplaced · 30"]
+  expect tab.is_visible("14 seats short")
+}

@@ -3,7 +3,8 @@ import widgets/toasts
 import ./board/sight
 import ./board/spacing
 import ./focus
-import ./rules/plan { PlaceId }
+import ./rules/numbering
+import ./rules/plan { Place, PlaceId }
 import ./rules/suggest { Start }
 import ./rules/web { Need, Pair, Relation, Space, Spot, Tie, Traveler, TravelerId }
 import ./store
@@ -90,5 +91,26 @@ pub fn remove_travelers(take ids: List<TravelerId>) {
     for id in ids { trip.remove_traveler(id) }
   })
 
+  focus.select(:nothing)
+}
+
+pub fn add_places(space: Space, first: Place, count: Size) {
+  store.change(trip => {
+    for name in numbering.free_names(trip.plan(space), first.name, count) {
+      _ = trip.add_place(space, Place { ..first, name })
+    }
+  })
+
+  sight.show_all()
+}
+
+// Returns false if the place would be too small for those who are in it.
+pub fn update_place(space: Space, id: PlaceId, place: Place) -> Bool {
+  store.change(trip => trip.update_place(space, id, place))
+}
+
+pub fn remove_place(space: Space, id: PlaceId) {
+  toasts.show("Removed {words.place(store.trip, space, id)}. Undo brings it back.")
+  store.change(trip => trip.remove_place(space, id))
   focus.select(:nothing)
 }

@@ -17,7 +17,7 @@ pub table Tool | label: Str   | need: Need? {
   wish         | "Would like" | :wish
 }
 
-pub type Selection = nothing | travelers(Set<TravelerId>) | tie(Pair)
+pub type Selection = nothing | travelers(Set<TravelerId>) | tie(Pair) | place(Space, PlaceId)
 
 // Where the agent is thinking of putting the selected travelers.
 pub type Aim = place(PlaceId) | unplaced
@@ -37,6 +37,7 @@ pub live selection: Selection = match @picked {
     if present.is_empty() { :nothing } else { :travelers(present) }
   }
   :tie(pair) if store.trip.web.ties.has(pair) => :tie(pair)
+  :place(kind, id) if store.trip.plan(kind).places.has(id) => :place(kind, id)
   else => :nothing
 }
 
@@ -44,6 +45,7 @@ pub live group: Set<TravelerId> = if @selection is :travelers(ids) { ids } else 
 
 pub fn show(next: Screen) {
   (@screen, @tool) = (next, :circle)
+  if @picked is :place(_, _) { @picked = :nothing }
   if next.space is some(shown) { work_on(shown) }
 }
 

@@ -1,5 +1,5 @@
 // How the page puts things into words.
-import ./rules/plan { PlaceId }
+import ./rules/plan { Place, PlaceId }
 import ./rules/rooming { Breach }
 import ./rules/standing { Cut, Outcome }
 import ./rules/trip { Trip }
@@ -106,4 +106,9 @@ fn where_one_is(trip: Trip, space: Space, id: TravelerId) -> Text {
 pub fn description(traveler: Traveler) -> Text {
   sex = if traveler.sex == :woman { "Woman" } else { "Man" }
   "{sex}, {traveler.age}{if traveler.uses_wheelchair { ", wheelchair" } else { "" }}"
+}
+
+// As in "3 of 4 beds, step-free".
+pub fn occupancy(guests: Size, place: Place, space: Space) -> Text {
+  "{guests} of {slots(place.capacity, space)}{if place.is_step_free { ", step-free" } else { "" }}"
 }

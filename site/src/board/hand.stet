@@ -3,11 +3,12 @@ import extra/gestures
 import ../dialogs/asking
 import ../edits
 import ../focus { Aim, Tool }
+import ../rules/plan { PlaceId }
 import ../rules/web { Pair, Space, Spot, TravelerId }
 import ./geometry { Point }
 import ./sight
 
-pub type Target = background | person(TravelerId) | tie(Pair)
+pub type Target = background | person(TravelerId) | tie(Pair) | place(PlaceId)
 
 pub type Gesture =
   | idle
@@ -157,6 +158,7 @@ pub fn tap(target: Target, adds: Bool = false) {
     :person(id) if adds => focus.toggle(id)
     :person(id) => focus.select_all([id])
     :tie(pair) => focus.select(:tie(pair))
+    :place(id) => focus.select(:place(focus.space, id))
     :background => focus.select(:nothing)
   }
 }

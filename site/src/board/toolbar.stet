@@ -15,15 +15,23 @@ pub view Toolbar() {
         for tool in Tool.all { <ToolButton space={space} tool={tool}/> }
       </div>
     }
-    <div class="adders">
-      <button class="small" aria-label="Add a traveler" on.click={asking.ask(:new_traveler(none))}>
-        <Icon name={icons.plus}/>"Traveler"
-      </button>
-      <button class="small" on.click={asking.ask(:roster)}>
-        <Icon name={icons.clipboard_list}/>"Paste a list"
-      </button>
-    </div>
+    <div class="adders"><Adders/></div>
   </div>
+}
+
+view Adders() {
+  if focus.screen.space is some(space) {
+    <button class="small" on.click={asking.ask(:new_places(space))}>
+      <Icon name={icons.plus}/>"Add {space.plural}"
+    </button>
+  } else {
+    <button class="small" aria-label="Add a traveler" on.click={asking.ask(:new_traveler(none))}>
+      <Icon name={icons.plus}/>"Traveler"
+    </button>
+    <button class="small" on.click={asking.ask(:roster)}>
+      <Icon name={icons.clipboard_list}/>"Paste a list"
+    </button>
+  }
 }
 
 view ToolButton(space: Space, tool: Tool) {

@@ -5,7 +5,9 @@
 
 .outline { fill: var(--wash); stroke: var(--edge); stroke-width: 2; }
 .tray .outline { stroke-width: 1.5; stroke-dasharray: 3 7; stroke-linecap: round; }
-.zone.aimed .outline { stroke-width: 6; }
+.zone { outline: none; }
+.zone[role=button] .title { cursor: pointer; }
+.zone:is(.aimed, .selected, :focus-visible) .outline { stroke-width: 6; }
 .windshield { fill: var(--edge); opacity: 0.25; }
 .vacancy { fill: var(--paper); stroke: var(--edge); stroke-width: 1.5; stroke-dasharray: 4 5; opacity: 0.6; }
 

@@ -1,4 +1,5 @@
 // The outlines of rooms and buses, with their empty beds and seats.
+import ../focus
 import ../rules/web { Space }
 import ../store
 import ./hand
@@ -9,6 +10,7 @@ pub view ZoneShape(space: Space, zone: Zone) {
   live is_breached =
     @place is some(it) and not store.trip.breaches(space, it, zone.guests).is_empty()
   live box = zone.box
+  live target: hand.Target = if zone.place is some(id) { :place(id) } else { :background }
   live title = if @place is some(it) {
     "{it.name} · {zone.guests.size}/{it.capacity}{if it.is_step_free { " · step-free" } else { "" }}"
   } else {
@@ -17,7 +19,11 @@ pub view ZoneShape(space: Space, zone: Zone) {
 
   <g
     class="zone {zone.shape.name}"
-    role="group"
+    role={if zone.place is none { "img" } else { "button" }}
+    tabindex={zone.place.map(_ => 0)}
+    class.selected={zone.place is some(id) and focus.selection == :place(space, id)}
+    on.pointerdown={hand.touch(@target)}
+    on.keydown.enter={hand.tap(@target)}
     aria-label={@title}
     class.breached={@is_breached}
     class.aimed={hand.aim is some(aim) and aim.place_id() == zone.place}

@@ -1,7 +1,13 @@
 // Which dialog is open.
-import ../rules/web { Spot, TravelerId }
+import ../rules/plan { PlaceId }
+import ../rules/web { Space, Spot, TravelerId }
 
-pub type Question = new_traveler(Spot?) | traveler(TravelerId) | roster
+pub type Question =
+  | new_traveler(Spot?)
+  | traveler(TravelerId)
+  | roster
+  | new_places(Space)
+  | place(Space, PlaceId)
 
 pub var question: Question? = none
 

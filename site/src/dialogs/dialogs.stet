@@ -1,4 +1,5 @@
 import ./asking
+import ./place { EditPlace, NewPlaces }
 import ./roster { PasteList }
 import ./traveler { EditTraveler, NewTraveler }
 
@@ -8,6 +9,8 @@ pub view Dialogs() {
 
   match question {
     :new_traveler(spot) => <NewTraveler spot={spot}/>
+    :new_places(space) => <NewPlaces space={space}/>
+    :place(space, id) => <EditPlace space={space} id={id}/>
     :roster => <PasteList/>
     :traveler(id) => <EditTraveler id={id}/>
   }

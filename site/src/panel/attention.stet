@@ -1,5 +1,6 @@
 // The cards that say what needs the agent's attention.
 import icons { Icon }
+import ../dialogs/asking
 import ../edits
 import ../rules/problems { Problem }
 import ../rules/units { Link, Unit }
@@ -32,6 +33,13 @@ view Card(problem: Problem) {
       :short(space, missing) => {
         <h3>"{words.slots(missing, space)} short"</h3>
         <p>"There are more travelers than the {space.plural} can hold."</p>
+        <button
+          class="small"
+          aria-label="Add {space.plural} to make up the shortage"
+          on.click={asking.ask(:new_places(space))}
+        >
+          "Add {space.plural}"
+        </button>
       }
       :broken(space, pair) => {
         <h3>"{words.both(@trip, pair)} {words.need(:must, space)}"</h3>

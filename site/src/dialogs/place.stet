@@ -1,0 +1,92 @@
+// The dialogs that add rooms or buses, and change one.
+import ../edits
+import ../rules/numbering
+import ../rules/plan { Capacity, Place, PlaceId }
+import ../rules/web { Name, Space }
+import ../store
+import ../words
+import ./asking
+import ./frame { Buttons, Frame }
+
+type Batch = Int where 1 <= it <= 100, "Add from 1 to 100 at a time."
+
+table first_place(space: Space) -> Place {
+  :room => Place { name: "Room 101", capacity: 4 }
+  :bus  => Place { name: "Bus 1", capacity: 45 }
+}
+
+pub view NewPlaces(space: Space) {
+  live plan = store.trip.plan(space)
+  live latest = @plan.places.values().last() else first_place(space)
+  live proposed = Place {
+    name: numbering.free_names(@plan, @latest.name, 1)[0],
+    capacity: @latest.capacity,
+  }
+
+  fn add(name: Name, capacity: Capacity, is_step_free: Bool = false, count: Batch) {
+    edits.add_places(
+      space,
+      Place { name: web.name_from(name) else name, capacity, is_step_free },
+      count,
+    )
+    asking.close()
+  }
+
+  <Frame title="Add {space.plural}">
+    <form on.submit={add(form)}>
+      <label>
+        "How many"
+        <input
+          aria-label="How many"
+          name="count"
+          inputmode="numeric"
+          autocomplete="off"
+          autofocus
+          value="1"
+        />
+        <small>"Their names count up from this one, past any that are taken."</small>
+      </label>
+      <PlaceFields space={space} place={@proposed}/>
+      <Buttons accept="Add"/>
+    </form>
+  </Frame>
+}
+
+pub view EditPlace(space: Space, id: PlaceId) {
+  var problem: Text? = none
+
+  fn save(name: Name, capacity: Capacity, is_step_free: Bool = false) {
+    place = Place { name: web.name_from(name) else name, capacity, is_step_free }
+    if numbering.place_named(store.trip.plan(space), place.name) is some(other) and other != id {
+      @problem = "Another {space.name} has that name."
+    } else if edits.update_place(space, id, place) {
+      asking.close()
+    } else {
+      in_use = words.slots(store.trip.plan(space).head_count(id), space)
+      @problem = "It has {in_use} in use. Move someone out first."
+    }
+  }
+
+  saved = store.trip.plan(space).places.get(id) else return
+
+  <Frame title="Edit {saved.name}">
+    <form on.submit={save(form)}>
+      <PlaceFields space={space} place={saved}/>
+      if @problem is some(message) { <p class="danger" role="alert">{message}</p> }
+      <Buttons accept="Save"/>
+    </form>
+  </Frame>
+}
+
+view PlaceFields(space: Space, place: Place) {
+  <label>"Name" <input name="name" autocomplete="off" value={place.name}/></label>
+  <label>
+    if space == :room { "Beds" } else { "Seats" }
+    <input name="capacity" inputmode="numeric" autocomplete="off" value={place.capacity}/>
+  </label>
+  if space == :room {
+    <label>
+      <input type="checkbox" name="is_step_free" checked={place.is_step_free}/>"Step-free"
+    </label>
+  }
+}
