@@ -6,6 +6,7 @@ import widgets/toasts
 import widgets/tooltips
 import ./board/board { Stage }
 import ./board/hand
+import ./dialogs/asking
 import ./dialogs/dialogs { Dialogs }
 import ./focus { Screen }
 import ./panel/panel { SidePanel }
@@ -78,6 +79,9 @@ view TopBar() {
         on.click={run(:redo)}
       >
         <Icon name={icons.redo_2}/>
+      </button>
+      <button class="ghost" aria-label="Rules" on.click={asking.ask(:rules)}>
+        <Icon name={icons.scale}/><span class="wide-only">"Rules"</span>
       </button>
     </div>
   </header>

@@ -1,6 +1,7 @@
 import test_tabs { css, open_tab }
 import ./helpers { are_strands, begin_carrying, begin_loop, caption, person, saved_trip }
 import ./rules/example { id_of, pair_of }
+import ./rules/rooming { Rules }
 import ./rules/web { Spot, Tie, Traveler }
 
 with test_tabs
@@ -335,4 +336,39 @@ test "a bus can't be made too small or take another's name, and removing it unpl
   tab.click("Remove")
   expect tab.texts(css(".zone .title")) == ["Bus 2 · 0/16", "Unplaced · 30"]
   expect tab.is_visible("14 seats short")
+}
+
+test "a stricter rule is held against the plan, and the next suggestion keeps it" {
+  tab = open_tab("/")
+  tab.click("Loosen Nurul – Khadijah")
+  tab.click("Suggest rooms and buses")
+  tab.click("Rules")
+  tab.click("Never")
+  tab.click("Save")
+  expect tab.count(css(".zone.breached")) == 2
+  expect tab.is_visible("The rules allow no room for Slamet and Sumarni")
+
+  tab.click("Place the rest")
+  expect tab.count(css(".zone.breached")) == 0
+  trip = saved_trip(tab)
+  expect ["Slamet", "Sumarni", "Yusuf", "Intan"].all(
+    name => trip.rooms.place_of(id_of(trip, name)) is none
+  )
+}
+
+test "each rule is saved as it was set, and Cancel saves none" {
+  tab = open_tab("/")
+  tab.click("Rules")
+  tab.click("Always")
+  tab.click("Cancel")
+  expect tab.is_disabled("Undo")
+
+  tab.click("Rules")
+  tab.type("Elders are aged from", "75")
+  tab.type("Most elders in a room", "")
+  tab.click("Those who must share a room must share a bus too")
+  tab.click("Save")
+  expect saved_trip(tab).rules
+    == Rules { elder_age: 75, most_elders: none, roommates_ride_together: false }
+  expect tab.count(css(".figure.elder")) == 3
 }

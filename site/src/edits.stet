@@ -5,6 +5,7 @@ import ./board/spacing
 import ./focus
 import ./rules/numbering
 import ./rules/plan { Place, PlaceId }
+import ./rules/rooming { Rules }
 import ./rules/suggest { Start }
 import ./rules/web { Need, Pair, Relation, Space, Spot, Tie, Traveler, TravelerId }
 import ./store
@@ -114,3 +115,5 @@ pub fn remove_place(space: Space, id: PlaceId) {
   store.change(trip => trip.remove_place(space, id))
   focus.select(:nothing)
 }
+
+pub fn set_rules(rules: Rules) { store.change(trip => trip.rules = rules) }

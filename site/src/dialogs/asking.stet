@@ -8,6 +8,7 @@ pub type Question =
   | roster
   | new_places(Space)
   | place(Space, PlaceId)
+  | rules
 
 pub var question: Question? = none
 

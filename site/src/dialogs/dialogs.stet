@@ -1,6 +1,7 @@
 import ./asking
 import ./place { EditPlace, NewPlaces }
 import ./roster { PasteList }
+import ./rules { EditRules }
 import ./traveler { EditTraveler, NewTraveler }
 
 // Draws whichever dialog is open.
@@ -11,6 +12,7 @@ pub view Dialogs() {
     :new_traveler(spot) => <NewTraveler spot={spot}/>
     :new_places(space) => <NewPlaces space={space}/>
     :place(space, id) => <EditPlace space={space} id={id}/>
+    :rules => <EditRules/>
     :roster => <PasteList/>
     :traveler(id) => <EditTraveler id={id}/>
   }

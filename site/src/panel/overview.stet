@@ -19,6 +19,8 @@ view Suggestions() {
   live placed = @spaces.sum(space => store.trip.plan(space).seats.size)
   live wanted = @spaces.size * store.trip.web.travelers.size
 
+  live needs_mending = attention.found.any(problem => problem is :broken(_, _) | :breached(_, _))
+
   <section>
     <button class="primary" disabled={@wanted == 0} on.click={edits.suggest_for(@spaces, :afresh)}>
       <Icon name={icons.sparkles}/>"Suggest {@what}"
@@ -27,7 +29,7 @@ view Suggestions() {
       <div class="halves">
         <button
           data-tip="Leave who's placed where they are, unless that breaks a tie or a rule"
-          disabled={@placed == @wanted}
+          disabled={@placed == @wanted and not @needs_mending}
           on.click={edits.suggest_for(@spaces, :around_those_placed)}
         >
           "Place the rest"
