@@ -80,3 +80,8 @@ main { flex: 1; min-height: 0; }
 @media screen {
   .app { height: 100dvh; }
 }
+
+@media print {
+  .top, .toasts { display: none; }
+  .app, .desk { display: block; height: auto; }
+}

@@ -9,21 +9,24 @@ import ./board/hand
 import ./dialogs/asking
 import ./dialogs/dialogs { Dialogs }
 import ./focus { Screen }
+import ./paper/lists { Lists }
 import ./panel/panel { SidePanel }
 import ./store
 
-type Action = undo | redo | escape
+type Action = undo | redo | escape | print
 
 const commands: List<shortcuts.Command<Action>> = [
   shortcuts.Command { id: :undo, label: "Undo", keys: "mod+z" },
   shortcuts.Command { id: :redo, label: "Redo", keys: "mod+shift+z" },
   shortcuts.Command { id: :escape, label: "Let go", keys: "escape" },
+  shortcuts.Command { id: :print, label: "Print the lists", keys: "mod+p" },
 ]
 
 fn run(command: Action) {
   match command {
     :undo => store.undo_step()
     :redo => store.redo_step()
+    :print => lists.print()
     :escape => hand.escape()
   }
 }
@@ -38,8 +41,12 @@ view Page() {
     <TopBar/>
     <main>
       <tabs.Panel id="screens" class="desk">
-        <Stage/>
-        <SidePanel/>
+        if focus.screen == :lists {
+          <Lists/>
+        } else {
+          <Stage/>
+          <SidePanel/>
+        }
       </tabs.Panel>
     </main>
     <Dialogs/>

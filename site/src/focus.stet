@@ -8,6 +8,7 @@ pub table Screen | label: Str | space: Space? {
   ties           | "Ties"     | none
   rooms          | "Rooms"    | :room
   buses          | "Buses"    | :bus
+  lists          | "Lists"    | none
 }
 
 // A tool with a `need` is a pen, which draws ties.

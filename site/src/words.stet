@@ -1,4 +1,5 @@
 // How the page puts things into words.
+import ./rules/listing { Barrier, Unmet }
 import ./rules/plan { Place, PlaceId }
 import ./rules/rooming { Breach }
 import ./rules/standing { Cut, Outcome }
@@ -46,7 +47,7 @@ pub fn place(trip: Trip, space: Space, id: PlaceId) -> Text {
 
 // The name of a traveler's room or bus.
 pub fn whereabouts(trip: Trip, space: Space, id: TravelerId) -> Text {
-  place(trip, space, trip.plan(space).place_of(id) else return "Unplaced")
+  place(trip, space, trip.plan(space).place_of(id) else return "No {space.slot}")
 }
 
 // Says what makes a tie firm, which for a bus may be that the two must share a room.
@@ -111,4 +112,20 @@ pub fn description(traveler: Traveler) -> Text {
 // As in "3 of 4 beds, step-free".
 pub fn occupancy(guests: Size, place: Place, space: Space) -> Text {
   "{guests} of {slots(place.capacity, space)}{if place.is_step_free { ", step-free" } else { "" }}"
+}
+
+pub fn barrier(trip: Trip, space: Space, barrier: Barrier) -> Text {
+  match barrier {
+    :too_many(count) => "Firm ties make them {count}, too many for any {space.name}."
+    :rule(:steps(id)) => "{name(trip, id)} needs a step-free room, and none is large enough."
+    :rule(broken) => "{breach(trip, broken)}."
+  }
+}
+
+pub fn why_unmet(trip: Trip, space: Space, wish: Unmet) -> Text {
+  if wish.barrier is some(it) {
+    barrier(trip, space, it)
+  } else {
+    where_both_are(trip, space, wish.pair)
+  }
 }

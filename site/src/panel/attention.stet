@@ -28,7 +28,7 @@ view Card(problem: Problem) {
       :oversized(space, unit) => <Oversized space={space} unit={unit}/>
       :unsuited(unit, breach) => {
         <h3>"The rules allow no room for {words.names(@trip, unit.members)}"</h3>
-        <p>"{words.breach(@trip, breach)}."</p>
+        <p>{words.barrier(@trip, :room, :rule(breach))}</p>
       }
       :short(space, missing) => {
         <h3>"{words.slots(missing, space)} short"</h3>

@@ -2,15 +2,18 @@
 import icons { Icon }
 import ../edits
 import ../focus
+import ../rules/listing
 import ../rules/standing
 import ../rules/web { Space }
 import ../store
+import ../words
 import ./attention { Attention }
 
 pub view Overview() {
   <Suggestions/>
   <Figures/>
   <Attention/>
+  for space in Space.all { <UnmetWishes space={space}/> }
 }
 
 view Suggestions() {
@@ -57,4 +60,20 @@ view Figure(space: Space) {
     <div class="bar"><div style.width="{@placed * 100 / max(@travelers, 1)}%"></div></div>
     <small>"{@met} of {@wishes.with_noun("wish", "wishes")} met"</small>
   </div>
+}
+
+// Until a plan is begun, all of its wishes are unmet, and there's no news in that.
+view UnmetWishes(space: Space) {
+  live unmet = listing.unmet(store.trip, space)
+
+  if store.trip.plan(space).seats.is_empty() or @unmet.is_empty() { return }
+  <section>
+    <h2>"{space.title} wishes left unmet"</h2>
+    for wish in @unmet {
+      <button class="plain entry" on.click={focus.select(:tie(wish.pair))}>
+        <b>{words.both(store.trip, wish.pair)}</b>
+        <small>{words.why_unmet(store.trip, space, wish)}</small>
+      </button>
+    }
+  </section>
 }
