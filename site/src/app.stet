@@ -9,6 +9,7 @@ import ./board/hand
 import ./dialogs/asking
 import ./dialogs/dialogs { Dialogs }
 import ./focus { Screen }
+import ./paper/directory { Directory }
 import ./paper/lists { Lists }
 import ./panel/panel { SidePanel }
 import ./store
@@ -43,6 +44,8 @@ view Page() {
       <tabs.Panel id="screens" class="desk">
         if focus.screen == :lists {
           <Lists/>
+        } else if focus.screen == :travelers {
+          <Directory/>
         } else {
           <Stage/>
           <SidePanel/>

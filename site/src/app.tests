@@ -1,4 +1,4 @@
-import test_tabs { css, open_tab }
+import test_tabs { css, open_tab, wait }
 import ./helpers { are_strands, begin_carrying, begin_loop, caption, person, saved_trip }
 import ./rules/example { id_of, pair_of }
 import ./rules/rooming { Rules }
@@ -418,4 +418,21 @@ test "after a suggestion, each list names everyone once, and paper shows only th
   expect not tab.is_visible("Print") and not tab.is_visible("Rules")
   tab.set_printing(false)
   expect tab.is_visible("Print") and tab.is_visible("Rules")
+}
+
+test "the table finds a traveler's room and bus, and leads back to them on the web" {
+  tab = open_tab("/")
+  put(tab, ["Aminah"], "Room", "Room 102")
+  tab.click("Travelers")
+  tab.type("Search", "amin")
+  wait(1s)
+  expect tab.texts(css("tbody :is(td, th)"))
+    == ["Aminah", "Woman", "78", "Elder, Wheelchair", "Room 102", "No seat"]
+
+  tab.click("Download all as CSV")
+  lines = tab.downloads()[0].text().lines()
+  expect lines.size == 31 and lines[1] == `Aminah,Woman,78,"Elder, Wheelchair",Room 102,No seat`
+
+  tab.click("Aminah")
+  expect tab.texts(css(".profile p")) == ["Woman, 78, wheelchair"]
 }

@@ -4,11 +4,12 @@ import ./rules/web { Need, Pair, Space, TravelerId }
 import ./store
 
 // `space` is the plan that a screen's board is laid out by.
-pub table Screen | label: Str | space: Space? {
-  ties           | "Ties"     | none
-  rooms          | "Rooms"    | :room
-  buses          | "Buses"    | :bus
-  lists          | "Lists"    | none
+pub table Screen | label: Str  | space: Space? {
+  ties           | "Ties"      | none
+  rooms          | "Rooms"     | :room
+  buses          | "Buses"     | :bus
+  travelers      | "Travelers" | none
+  lists          | "Lists"     | none
 }
 
 // A tool with a `need` is a pen, which draws ties.

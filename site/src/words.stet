@@ -4,7 +4,7 @@ import ./rules/plan { Place, PlaceId }
 import ./rules/rooming { Breach }
 import ./rules/standing { Cut, Outcome }
 import ./rules/trip { Trip }
-import ./rules/web { Need, Pair, Relation, Space, Traveler, TravelerId }
+import ./rules/web { Need, Pair, Relation, Sex, Space, Traveler, TravelerId }
 
 // A view can be drawn once more with the id of someone who has just left.
 pub fn name(trip: Trip, id: TravelerId) -> Text { trip.web.travelers.get(id)?.name else "" }
@@ -104,9 +104,12 @@ fn where_one_is(trip: Trip, space: Space, id: TravelerId) -> Text {
   "{name(trip, id)} is in {place(trip, space, at)}"
 }
 
+pub fn sex(sex: Sex) -> Str {
+  if sex == :woman { "Woman" } else { "Man" }
+}
+
 pub fn description(traveler: Traveler) -> Text {
-  sex = if traveler.sex == :woman { "Woman" } else { "Man" }
-  "{sex}, {traveler.age}{if traveler.uses_wheelchair { ", wheelchair" } else { "" }}"
+  "{sex(traveler.sex)}, {traveler.age}{if traveler.uses_wheelchair { ", wheelchair" } else { "" }}"
 }
 
 // As in "3 of 4 beds, step-free".
