@@ -436,3 +436,32 @@ test "the table finds a traveler's room and bus, and leads back to them on the w
   tab.click("Aminah")
   expect tab.texts(css(".profile p")) == ["Woman, 78, wheelchair"]
 }
+
+fn begin_editing(tab: test_tabs.BrowserTab, name: Str) {
+  tab.press_in(name, "enter")
+  tab.click("Edit")
+}
+
+test "two tabs that edit one traveler at once each keep their change" {
+  tab = open_tab("/")
+  other = open_tab("/")
+  begin_editing(tab, "Tuti")
+  begin_editing(other, "Tuti")
+  tab.type("Name", "Bu Tuti")
+  other.type("Age", "70")
+  other.click("Uses a wheelchair")
+  other.click("Save")
+  tab.click("Save")
+  expect other.texts(css(".side-panel :is(h2, .profile p)")) == ["Bu Tuti", "Woman, 70, wheelchair"]
+}
+
+test "a dialog about someone who's removed in another tab closes for good" {
+  tab = open_tab("/")
+  other = open_tab("/")
+  begin_editing(tab, "Maya")
+  expect tab.count(css("dialog")) == 1
+  other.press_in("Maya", "enter")
+  other.click("Remove")
+  other.click("Undo")
+  expect tab.count(css("dialog")) == 0
+}

@@ -25,6 +25,7 @@ view TravelerForm(accept: Str, saved: Traveler? = none, on.save: Traveler) {
     asking.close()
   }
 
+  // allow(unchecked-edit): a field that hasn't been touched follows another tab's change.
   <form on.submit={save(form)}>
     <label>
       "Name" <input name="name" autocomplete="off" autofocus value={saved?.name else ""}/>
