@@ -1,5 +1,6 @@
 // A planner of rooms and buses for a group of pilgrims, drawn as a web of ties.
 import icons { Icon }
+import widgets/dialog
 import widgets/shortcuts
 import widgets/tabs
 import widgets/toasts
@@ -8,11 +9,15 @@ import ./board/board { Stage }
 import ./board/hand
 import ./dialogs/asking
 import ./dialogs/dialogs { Dialogs }
+import ./edits
 import ./focus { Screen }
 import ./paper/directory { Directory }
 import ./paper/lists { Lists }
 import ./panel/panel { SidePanel }
 import ./store
+
+// Nothing throws a whole trip away without asking.
+claim before edits.replace_trip(_) { dialog.confirm returned true }
 
 type Action = undo | redo | escape | print
 
@@ -40,6 +45,11 @@ view Page() {
     on.keydown={if @listener.press(event, commands) is some(command) { run(command) }}
   >
     <TopBar/>
+    if store.is_unreadable {
+      <p class="alert warning">
+        "The trip that was saved here can't be read, so this is the example."
+      </p>
+    }
     <main>
       <tabs.Panel id="screens" class="desk">
         if focus.screen == :lists {
@@ -53,6 +63,7 @@ view Page() {
       </tabs.Panel>
     </main>
     <Dialogs/>
+    <dialog.ConfirmDialog/>
     <toasts.ToastList/>
     <tooltips.Tooltips/>
   </div>
@@ -92,6 +103,9 @@ view TopBar() {
       </button>
       <button class="ghost" aria-label="Rules" on.click={asking.ask(:rules)}>
         <Icon name={icons.scale}/><span class="wide-only">"Rules"</span>
+      </button>
+      <button class="ghost" aria-label="Trip" on.click={asking.ask(:trip)}>
+        <Icon name={icons.folder}/><span class="wide-only">"Trip"</span>
       </button>
     </div>
   </header>

@@ -465,3 +465,59 @@ test "a dialog about someone who's removed in another tab closes for good" {
   other.click("Undo")
   expect tab.count(css("dialog")) == 0
 }
+
+test "a trip is saved to a file, and opens again after a new one was started" {
+  tab = open_tab("/")
+  tab.click("Suggest rooms and buses")
+  tab.click("Rules")
+  tab.click("Always")
+  tab.click("Save")
+  before = saved_trip(tab)
+  tab.click("Trip")
+  tab.click("Save a file")
+  tab.click("Start a new trip")
+  tab.click("Cancel")
+  expect saved_trip(tab) == before
+
+  tab.click("Start a new trip")
+  tab.click("Replace")
+  expect tab.is_visible("Nobody is traveling yet") and saved_trip(tab).rules.mixing == :anyone
+
+  tab.add_file("trip.json", "application/json", tab.downloads()[0].body)
+  tab.click("Trip")
+  tab.type(css("input[type=file]"), "trip.json")
+  tab.click("Replace")
+  expect saved_trip(tab) == before and tab.count(css(".person")) == 30
+}
+
+test "a file that isn't a trip changes nothing" {
+  tab = open_tab("/")
+  tab.add_file("other.json", "application/json", `{"name":"Other"}`)
+  tab.click("Trip")
+  tab.type(css("input[type=file]"), "other.json")
+  expect tab.is_visible("That file isn't a trip that this page can read.")
+  tab.type("Name", "Haji 2027")
+  tab.click("Done")
+  expect tab.texts(css("h1")) == ["Haji 2027"] and tab.count(css(".person")) == 30
+}
+
+test "the page says so if what was saved can't be read" {
+  tab = open_tab("/")
+  expect tab.count(css(".alert")) == 0
+  tab.store(:local, "trip", "\{")
+  expect tab.has_text(css(".alert"), "The trip that was saved here can't be read")
+}
+
+test "every screen of an empty trip can be shown" {
+  tab = open_tab("/")
+  tab.click("Trip")
+  tab.click("Start a new trip")
+  tab.click("Replace")
+  expect tab.is_disabled("Suggest rooms and buses")
+  tab.click("Rooms")
+  expect tab.is_visible("There are no rooms yet")
+  tab.click("Travelers")
+  expect tab.is_visible("Nobody is traveling yet.")
+  tab.click("Lists")
+  expect tab.count(css(".roll li")) == 0
+}

@@ -7,7 +7,8 @@ import ./rules/numbering
 import ./rules/plan { Place, PlaceId }
 import ./rules/rooming { Rules }
 import ./rules/suggest { Start }
-import ./rules/web { Need, Pair, Relation, Space, Spot, Tie, Traveler, TravelerId }
+import ./rules/trip { Trip }
+import ./rules/web { Name, Need, Pair, Relation, Space, Spot, Tie, Traveler, TravelerId }
 import ./store
 import ./words
 
@@ -117,3 +118,12 @@ pub fn remove_place(space: Space, id: PlaceId) {
 }
 
 pub fn set_rules(rules: Rules) { store.change(trip => trip.rules = rules) }
+
+pub fn rename(name: Name) { store.change(trip => trip.name = name) }
+
+pub fn replace_trip(next: Trip) {
+  store.change(trip => trip = next)
+  focus.select(:nothing)
+  focus.show(:ties)
+  sight.show_all()
+}

@@ -10,6 +10,7 @@ var history = undo.History<Trip>.new(max_steps: 200)
 live saved = storage.slot("trip", example.trip(), on.outside_change: @history.clear())
 
 pub live trip = @saved.value
+pub live is_unreadable = @saved.is_unreadable
 pub live can_undo = @history.can_undo()
 pub live can_redo = @history.can_redo()
 

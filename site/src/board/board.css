@@ -4,6 +4,10 @@
 .stage { display: flex; flex: 1; flex-direction: column; min-width: 0; background: var(--paper); }
 .canvas { position: relative; flex: 1; min-height: 0; }
 
+.prompt { position: absolute; inset: 12% 1rem auto; text-align: center; pointer-events: none; }
+.prompt h2 { font-family: var(--font-heading); font-size: 1.6rem; }
+.prompt p { margin-inline: auto; color: var(--muted-foreground); }
+
 .loop { fill: currentColor; fill-opacity: 0.1; stroke: currentColor; stroke-width: 3; stroke-linejoin: round; pointer-events: none; }
 .wire { stroke: currentColor; stroke-width: 4; stroke-linecap: round; pointer-events: none; }
 .wire.wish { stroke-width: 2.5; stroke-dasharray: 7 7; }

@@ -12,7 +12,7 @@ import ./zones { ZoneShape }
 pub view Stage() {
   <div class="stage">
     <Toolbar/>
-    <div class="canvas"><Board/></div>
+    <div class="canvas"><Board/><Prompt/></div>
     <p
       class="caption"
       role="status"
@@ -22,6 +22,22 @@ pub view Stage() {
       {foresight.caption else hint()}
     </p>
   </div>
+}
+
+// Says how to begin, on a board that has nothing to work with yet.
+view Prompt() {
+  if focus.screen.space is some(space) {
+    if store.trip.plan(space).places.is_empty() {
+      <div class="prompt">
+        <h2>"There are no {space.plural} yet"</h2><p>"Add those that the agency has booked."</p>
+      </div>
+    }
+  } else if store.trip.web.travelers.is_empty() {
+    <div class="prompt">
+      <h2>"Nobody is traveling yet"</h2>
+      <p>"Double-click the board to draw a traveler, or paste the whole list."</p>
+    </div>
+  }
 }
 
 fn hint() -> Text {

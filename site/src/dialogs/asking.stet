@@ -10,6 +10,7 @@ pub type Question =
   | new_places(Space)
   | place(Space, PlaceId)
   | rules
+  | trip
 
 pub var question: Question? = none
 

@@ -3,6 +3,7 @@ import ./place { EditPlace, NewPlaces }
 import ./roster { PasteList }
 import ./rules { EditRules }
 import ./traveler { EditTraveler, NewTraveler }
+import ./trip { EditTrip }
 
 // Draws whichever dialog is open.
 pub view Dialogs() {
@@ -13,6 +14,7 @@ pub view Dialogs() {
     :new_places(space) => <NewPlaces space={space}/>
     :place(space, id) => <EditPlace space={space} id={id}/>
     :rules => <EditRules/>
+    :trip => <EditTrip/>
     :roster => <PasteList/>
     :traveler(id) => <EditTraveler id={id}/>
   }

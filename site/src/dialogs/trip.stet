@@ -1,0 +1,82 @@
+// The dialog that renames the trip, saves it to a file, or replaces it with another.
+import browser
+import icons { Icon }
+import json
+import uploads
+import widgets/dialog
+import ../edits
+import ../rules/example
+import ../rules/trip { Trip }
+import ../rules/web { Name }
+import ../store
+import ./asking
+import ./frame { Frame }
+
+pub view EditTrip() {
+  var problem: Text? = none
+
+  fn rename(name: Name) {
+    edits.rename(web.name_from(name) else name)
+    asking.close()
+  }
+
+  action open_file(file: File) {
+    skip if running
+
+    @problem = none
+    text = await Files.read_text(file)
+    if json.try_decode<Trip>(text else "") is some(opened) {
+      offer(opened)
+    } else {
+      @problem = "That file isn't a trip that this page can read."
+    }
+  }
+
+  <Frame title="This trip">
+    <form on.submit={rename(form)}>
+      <label>"Name" <input name="name" autocomplete="off" value={store.trip.name}/></label>
+      <p class="note">
+        "It's kept in this browser only. Save a file to back it up or to pass it on."
+      </p>
+      <div class="halves">
+        <button type="button" on.click={save_file()}>
+          <Icon name={icons.download}/>"Save a file"
+        </button>
+        <uploads.FileButton
+          accept=".json"
+          multiple={false}
+          on.files={for file in value { open_file(file) }}
+        >
+          <Icon name={icons.folder_open}/>"Open a file"
+        </uploads.FileButton>
+        <button type="button" on.click={offer(Trip("New trip", rules: store.trip.rules))}>
+          <Icon name={icons.file_plus}/>"Start a new trip"
+        </button>
+        <button type="button" on.click={offer(example.trip())}>
+          <Icon name={icons.users}/>"Load the example"
+        </button>
+      </div>
+      if @problem is some(message) { <p class="danger" role="alert">{message}</p> }
+      <footer><button class="primary">"Done"</button></footer>
+    </form>
+  </Frame>
+}
+
+fn save_file() {
+  Files.download(File([json.encode(store.trip)], "{store.trip.name}.json"))
+}
+
+action offer(next: Trip) {
+  skip if running
+
+  detail = "Undo can bring it back only until this page is closed, so save a file to keep it."
+  if await dialog.confirm(
+    "Replace “{store.trip.name}”?",
+    detail: detail,
+    accept: "Replace",
+    is_destructive: true,
+  ) {
+    edits.replace_trip(next)
+    asking.close()
+  }
+}
