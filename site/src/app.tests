@@ -521,3 +521,22 @@ test "every screen of an empty trip can be shown" {
   tab.click("Lists")
   expect tab.count(css(".roll li")) == 0
 }
+
+test "two fingers zoom, without circling or moving anyone, and a loop then still takes whom it goes round" {
+  tab = open_tab("/")
+  board = css("#board")
+  whole = tab.bounding_box(person("Dewi")).width
+  tab.finger_down(board, 210.0, 140.0)
+  tab.finger_down(board, 300.0, 220.0, finger: 2)
+  tab.finger_move(board, 340.0, 260.0, finger: 2)
+  tab.finger_up(2)
+  tab.finger_up()
+  expect tab.bounding_box(person("Dewi")).width > whole * 1.3
+  expect tab.is_disabled("Undo") and tab.count(css(".person[aria-pressed=true]")) == 0
+
+  begin_loop(tab, 160.0, 50.0, 390.0, 200.0)
+  tab.pointer_up()
+  expect tab.texts(css(".person[aria-pressed=true]")) == ["Dewi", "Budi"]
+  tab.click("Show all")
+  expect (tab.bounding_box(person("Dewi")).width - whole).abs() < 0.5
+}

@@ -1,4 +1,5 @@
 // The drawing that the agent works on.
+import extra/zoomable/buttons
 import ../focus
 import ../store
 import ../words
@@ -12,7 +13,15 @@ import ./zones { ZoneShape }
 pub view Stage() {
   <div class="stage">
     <Toolbar/>
-    <div class="canvas"><Board/><Prompt/></div>
+    <div class="canvas">
+      <Board/>
+      <Prompt/>
+      <buttons.Buttons
+        can_zoom_in={sight.can_zoom_in}
+        can_zoom_out={sight.is_held}
+        on.zoom={sight.zoom(value)}
+      />
+    </div>
     <p
       class="caption"
       role="status"
@@ -48,6 +57,10 @@ fn hint() -> Text {
     return "Now click whoever {asked} with {words.name(store.trip, first)}."
   }
 
+  if sight.is_held and sight.frame.width < sight.drawn.bounds.width * 0.8 {
+    return "Drag with the right button, or with two fingers, to look around."
+  }
+
   if focus.screen.space is some(space) {
     return "Drag a traveler to another {space.name}, or draw a loop round several, to see which ties would break."
   }
@@ -68,6 +81,8 @@ view Board() {
     on.pointerdown={hand.press(event)}
     on.pointermove={hand.move(event)}
     on.pointerup={hand.lift(event)}
+    on.wheel.prevent={hand.turn_wheel(event)}
+    on.contextmenu.prevent={}
     on.dblclick={hand.double_click(event)}
     on.pointercancel={hand.interrupt(event)}
   >

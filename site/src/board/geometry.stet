@@ -33,6 +33,10 @@ pub fn Box.corners(self) -> List<Point> {
 
 pub fn Box.middle(self) -> Point { Point { x: @x + @width / 2.0, y: @y + @height / 2.0 } }
 
+pub fn Box.nearest_to(self, point: Point) -> Point {
+  Point { x: point.x.clamp(@x, @x + @width), y: point.y.clamp(@y, @y + @height) }
+}
+
 // A box of another size with the same middle.
 pub fn Box.resized(self, width: F64, height: F64) -> Box {
   Box { x: @middle().x - width / 2.0, y: @middle().y - height / 2.0, width, height }

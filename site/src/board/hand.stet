@@ -12,6 +12,7 @@ pub type Target = background | person(TravelerId) | tie(Pair) | place(PlaceId)
 
 pub type Gesture =
   | idle
+  | panning
   | pressing(Target, Point)
   | circling(List<Point>)
   | carrying(Set<TravelerId>, from: Point, to: Point)
@@ -82,18 +83,19 @@ pub fn touch(target: Target) { @touched = target }
 
 pub fn press(event: PointerEvent) {
   target = replace(edit @touched, :background)
-  if event.button != 0 { return }
   @pointers.press(event)
-  @gesture = if @pointers.count() == 1 { :pressing(target, sight.point_of(event)) } else { :idle }
+  is_pan = event.button != 0 or @pointers.count() > 1
+  @gesture = if is_pan { :panning } else { :pressing(target, sight.point_of(event)) }
 }
 
 pub fn move(event: PointerEvent) {
-  if @pointers.move(event) is none { return }
+  motion = @pointers.move(event) else return
   if copy @gesture is :pressing(target, start) { @gesture = drag_from(target, start) }
   point = sight.point_of(event)
   match edit @gesture {
     :circling(outline) => outline.push(point)
     :carrying(_, _, to) | :wiring(_, to) => to = point
+    :panning => sight.follow(motion, event)
     else => {}
   }
 }
@@ -112,7 +114,7 @@ pub fn lift(event: PointerEvent) {
     :circling(_) => focus.select(:travelers(copy @group))
     :carrying(carried, from, to) => put_down(carried, from, to)
     :wiring(from, to) => if person_at(to) is some(id) { wire(from, id) }
-    :idle => {}
+    :idle | :panning => {}
   }
 
   @gesture = :idle
@@ -134,6 +136,12 @@ fn wire(from: TravelerId, to: TravelerId) {
   pair = Pair.between(from, to) else return focus.select(:nothing)
   edits.ask(pair, focus.space, need)
   focus.select(:tie(pair))
+}
+
+pub fn turn_wheel(event: PointerEvent) {
+  if @gesture is :idle {
+    sight.follow(gestures.wheel(event, always_zooms: true), event)
+  }
 }
 
 // On an empty part of the web, a double click draws a new traveler.

@@ -1,9 +1,13 @@
 // What the board shows of the trip.
+import extra/gestures { Motion }
 import ../focus { Screen }
 import ../store
 import ./geometry { Box, Point }
 import ./scene
 import ./strands
+
+// The width of the closest view, which has room for a few figures.
+const narrowest = 240.0
 
 pub live drawn = match focus.screen.space {
   some(space) => scene.of_plan(store.trip, space)
@@ -21,6 +25,9 @@ var held = Map<Screen, Box>()
 // The part of the scene that's in view. It's centered in the board, as large as will fit.
 pub live frame: Box = @held.get(focus.screen) else @drawn.bounds
 
+pub live can_zoom_in = @frame.width > narrowest + 1.0
+pub live is_held = @held.has(focus.screen)
+
 // Keeps the view from shifting under the pointer when a change is about to alter the scene's
 // bounds.
 pub fn hold_still() { @held[focus.screen] = copy @frame }
@@ -36,4 +43,38 @@ pub fn point_of(event: PointerEvent) -> Point {
   scale = pixels_per_unit(event)
   @frame.middle()
     .shifted((event.x - event.width / 2.0) / scale, (event.y - event.height / 2.0) / scale)
+}
+
+// Zooms about the gesture, and slides with it. `event` gives the board's size.
+pub fn follow(motion: Motion, event: PointerEvent) {
+  scale = pixels_per_unit(event)
+  anchor = point_of(PointerEvent { ..event, x: motion.x - motion.dx, y: motion.y - motion.dy })
+  growth = allowed(motion.scale)
+  look_at(
+    anchor.shifted(
+      (event.width / 2.0 - motion.x) / (scale * growth),
+      (event.height / 2.0 - motion.y) / (scale * growth),
+    ),
+    growth,
+  )
+}
+
+// A `growth` of 0 shows the whole scene.
+pub fn zoom(growth: F64) {
+  if growth == 0.0 {
+    _ = @held.swap_remove(focus.screen)
+  } else {
+    look_at(@frame.middle(), allowed(growth))
+  }
+}
+
+// As much of a zoom as stays within the limits.
+fn allowed(growth: F64) -> F64 {
+  @frame.width / (@frame.width / growth).clamp(narrowest, @drawn.bounds.width * 1.5)
+}
+
+// The middle of the view stays over the scene, so that it can't be lost.
+fn look_at(point: Point, growth: F64) {
+  middle = @drawn.bounds.nearest_to(point)
+  @held[focus.screen] = Box.around([middle]).resized(@frame.width / growth, @frame.height / growth)
 }
