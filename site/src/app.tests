@@ -522,6 +522,18 @@ test "every screen of an empty trip can be shown" {
   expect tab.count(css(".roll li")) == 0
 }
 
+test "Tidy redraws the web, changes nothing else, and can be undone" {
+  tab = open_tab("/")
+  tab.click("Tidy")
+  (tidy, before) = (saved_trip(tab).web, example.trip().web)
+  expect tidy.ties == before.ties and tidy.travelers != before.travelers
+  expect tidy.travelers.all(
+    (id, it) => Traveler { ..it, spot: before.travelers[id].spot } == before.travelers[id]
+  )
+  tab.click("Undo")
+  expect saved_trip(tab) == example.trip()
+}
+
 test "two fingers zoom, without circling or moving anyone, and a loop then still takes whom it goes round" {
   tab = open_tab("/")
   board = css("#board")

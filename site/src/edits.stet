@@ -127,3 +127,13 @@ pub fn replace_trip(next: Trip) {
   focus.show(:ties)
   sight.show_all()
 }
+
+pub fn tidy() {
+  store.change(trip => {
+    for id, spot in spacing.tidied(trip.web) {
+      trip.update_traveler(id, Traveler { ..trip.web.travelers[id], spot })
+    }
+  })
+
+  sight.show_all()
+}

@@ -70,3 +70,28 @@ pub fn encloses(outline: [Point], point: Point) -> Bool {
 
   windings != 0
 }
+
+// Sets boxes out in centered rows, which together are about `shape` times as wide as they're high.
+// Returns how far each box has to move.
+pub fn shelve(boxes: [Box], gap: F64, shape: F64) -> List<Point> {
+  widest = (boxes.sum(box => (box.width + gap) * (box.height + gap)) * shape).sqrt()
+  var shifts = List<Point>(), top = 0.0
+  while shifts.size < boxes.size {
+    rest = boxes[shifts.size..]
+    var count = 1
+    while count < rest.size and row_width(rest[..count + 1], gap) <= widest { count += 1 }
+    row = rest[..count]
+    height = row.map(box => box.height).max() else 0.0
+    var left = -row_width(row, gap) / 2.0
+    for box in row {
+      shifts.push(Point { x: left - box.x, y: top + (height - box.height) / 2.0 - box.y })
+      left += box.width + gap
+    }
+
+    top += height + gap * 1.5
+  }
+
+  shifts
+}
+
+fn row_width(row: [Box], gap: F64) -> F64 { row.sum(box => box.width + gap) - gap }

@@ -47,7 +47,10 @@ pub fn of_plan(trip: Trip, space: Space) -> Scene {
     if space == :room { room(id, place.capacity, guests) } else { bus(id, place.capacity, guests) }
   })
 
-  shelve(edit zones)
+  for at, shift in geometry.shelve(zones.map(zone => zone.box), gap, 2.4) {
+    zones[at].shift(shift.x, shift.y)
+  }
+
   zones.push(tray_under(extent(zones), plan.list(by_unit, none)))
   var points = Map<TravelerId, Point>()
   for zone in zones {
@@ -98,27 +101,6 @@ fn tray_under(above: Box, guests: List<TravelerId>) -> Zone {
   tray.shift(above.middle().x - width / 2.0, above.y + above.height + gap * 1.5)
   tray
 }
-
-// Sets zones out in centered rows, which together are about as wide as a screen is for its height.
-fn shelve(edit zones: [Zone]) {
-  area = zones.sum(zone => (zone.box.width + gap) * (zone.box.height + gap))
-  widest = (area * 2.4).sqrt()
-  var start = 0, top = 0.0
-  while start < zones.size {
-    var end = start + 1
-    while end < zones.size and row_width(zones[start..end + 1]) <= widest { end += 1 }
-    height = zones[start..end].map(zone => zone.box.height).max() else 0.0
-    var left = -row_width(zones[start..end]) / 2.0
-    for edit zone in zones[start..end] {
-      zone.shift(left, top + (height - zone.box.height) / 2.0)
-      left += zone.box.width + gap
-    }
-
-    (start, top) = (end, top + height + gap * 1.5)
-  }
-}
-
-fn row_width(row: [Zone]) -> F64 { row.sum(zone => zone.box.width + gap) - gap }
 
 fn Zone.shift(edit self, x: F64, y: F64) {
   @box.x += x

@@ -1,6 +1,7 @@
 // The tools above the board.
 import icons { Icon }
 import ../dialogs/asking
+import ../edits
 import ../focus { Tool }
 import ../rules/web { Space }
 import ./hand
@@ -25,6 +26,9 @@ view Adders() {
       <Icon name={icons.plus}/>"Add {space.plural}"
     </button>
   } else {
+    <button class="small" data-tip="Redraw the web with short ties" on.click={edits.tidy()}>
+      <Icon name={icons.wand_sparkles}/>"Tidy"
+    </button>
     <button class="small" aria-label="Add a traveler" on.click={asking.ask(:new_traveler(none))}>
       <Icon name={icons.plus}/>"Traveler"
     </button>
