@@ -77,8 +77,21 @@ main { flex: 1; min-height: 0; }
 .even > * { flex: 1; }
 .note { margin: 0; color: var(--muted-foreground); font-size: 0.85rem; }
 
-@media screen {
+@media screen and (width > 56rem) {
   .app { height: 100dvh; }
+}
+
+/* On a narrow screen the panel goes under the board, and the page scrolls. */
+@media screen and (width <= 56rem) {
+  .top { flex-wrap: wrap; gap: 0 0.5rem; padding: 0.5rem 0.75rem 0; }
+  .top hgroup { flex: 1 1 0; }
+  .top hgroup p { display: none; }
+  .top h1 { font-size: 1.05rem; }
+  .top-buttons { gap: 0; }
+  .top-buttons button { padding-inline: 0.5rem; }
+  .top [role=tablist] { order: 1; flex: 1 0 100%; justify-content: space-between; margin: 0; }
+  .desk { flex-direction: column; }
+  .side-panel { width: auto; border-top: 1px solid var(--border); border-left: 0; }
 }
 
 @media print {

@@ -552,3 +552,27 @@ test "two fingers zoom, without circling or moving anyone, and a loop then still
   tab.click("Show all")
   expect (tab.bounding_box(person("Dewi")).width - whole).abs() < 0.5
 }
+
+test "a problem leads to whoever it's about" {
+  tab = open_tab("/")
+  tab.click("Show on the board")
+  expect tab.texts(css(".person[aria-pressed=true]")) == ["Tuti"]
+}
+
+test "placing the rest says so if nobody else can be placed" {
+  tab = open_tab("/")
+  tab.click("Suggest rooms and buses")
+  expect not tab.is_visible("No better arrangement was found.")
+  tab.click("Place the rest")
+  expect tab.is_visible("No better arrangement was found.")
+}
+
+test "every screen fits a phone" {
+  tab = open_tab("/")
+  tab.resize(360, 740)
+  tab.click("Suggest rooms and buses")
+  for screen in Screen.all {
+    tab.click(test_tabs.role(:tab, screen.label))
+    expect not tab.overflows_horizontally(css("html"))
+  }
+}

@@ -20,10 +20,12 @@ var suggestions_made = 0
 pub fn suggest_for(spaces: [Space], start: Start) {
   @suggestions_made += 1
   seed = copy @suggestions_made
+  before = copy store.trip
   store.change(trip => {
     for space in spaces { trip.adopt(space, suggest.suggest(trip, space, start, seed)) }
   })
 
+  if store.trip == before { toasts.show("No better arrangement was found.") }
   if focus.screen == :ties { focus.show(:rooms) }
 }
 

@@ -14,6 +14,11 @@
 .room { color: var(--room); }
 .bus { color: var(--bus); }
 
+@media (width <= 56rem) {
+  .stage { flex: none; }
+  .canvas { flex: none; height: min(52dvh, 90vw); }
+}
+
 /* Its height is fixed, so that the board doesn't change size under a gesture. */
 .caption {
   display: grid;

@@ -88,6 +88,7 @@ view Board() {
   >
     if focus.screen.space is some(space) {
       for zone in sight.drawn.zones key zone.place { <ZoneShape space={space} zone={zone}/> }
+      <Halos space={space} points={@points} only_oversized/>
     } else {
       <Halos space={:bus} points={@points}/>
       <Halos space={:room} points={@points}/>

@@ -13,11 +13,11 @@ import ./geometry { Curve, Point }
 import ./strands { Strand }
 
 // A band along each unit's chain, which gathers its members into one shape.
-pub view Halos(space: Space, points: Map<TravelerId, Point>) {
+pub view Halos(space: Space, points: Map<TravelerId, Point>, only_oversized: Bool = false) {
   live oversized = problems.oversized(store.trip, space)
   live bound = store.trip.units(space).filter(unit => unit.size() > 1)
 
-  for unit in @bound key unit.members[0] {
+  for unit in (if only_oversized { @oversized } else { @bound }) key unit.members[0] {
     is_oversized = @oversized.has(unit)
     <path class="halo {space.name}" class.oversized={is_oversized} d={chain_path(unit, points)}/>
   }

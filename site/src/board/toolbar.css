@@ -20,3 +20,8 @@
 
 .sample { width: 1rem; border-top: 3px solid var(--tone); }
 .sample.wish { border-top: 2px dashed var(--tone); }
+
+@media (width <= 56rem) {
+  .tools { flex-wrap: nowrap; overflow-x: auto; padding-bottom: 0.25rem; }
+  .adders button { white-space: nowrap; }
+}

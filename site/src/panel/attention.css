@@ -12,7 +12,7 @@
 .problem h3 { font: 600 0.9rem/1.3 var(--font-sans); color: var(--tone); }
 .problem p { margin: 0.15rem 0 0; font-size: 0.85rem; }
 
-.problem > button { margin-top: 0.4rem; }
+.problem > button { margin-top: 0.3rem; font-size: 0.85rem; }
 
 .chain { margin: 0.4rem 0 0; padding: 0; list-style: none; font-size: 0.85rem; }
 .chain li { position: relative; display: flex; align-items: center; gap: 0.5rem; margin: 0; padding: 0.25rem 0 0.25rem 1.1rem; }

@@ -2,6 +2,7 @@
 import icons { Icon }
 import ../dialogs/asking
 import ../edits
+import ../focus { Selection }
 import ../rules/problems { Problem }
 import ../rules/units { Link, Unit }
 import ../rules/web { Space }
@@ -54,7 +55,26 @@ view Card(problem: Problem) {
         <p>"No firm tie keeps a relative or a helper near."</p>
       }
     }
+    if subject(problem) is some(selection) {
+      <button class="link" on.click={show(problem, selection)}>"Show on the board"</button>
+    }
   </article>
+}
+
+// An oversized unit is marked on the board already.
+fn subject(problem: Problem) -> Selection? {
+  match problem {
+    :unsuited(unit, _) => :travelers(Set.of(unit.members))
+    :broken(_, pair) => :tie(pair)
+    :breached(id, _) => :place(:room, id)
+    :unattended(id) => :travelers(Set.of([id]))
+    :oversized(_, _) | :short(_, _) => none
+  }
+}
+
+fn show(problem: Problem, selection: Selection) {
+  focus.show(if problem is :breached(_, _) { :rooms } else { :ties })
+  focus.select(selection)
 }
 
 view Oversized(space: Space, unit: Unit) {

@@ -8,12 +8,14 @@ import ../rules/web { Space }
 import ../store
 import ../words
 import ./attention { Attention }
+import ./legend { Legend }
 
 pub view Overview() {
   <Suggestions/>
   <Figures/>
   <Attention/>
   for space in Space.all { <UnmetWishes space={space}/> }
+  <Legend/>
 }
 
 view Suggestions() {
