@@ -21,10 +21,9 @@ pub fn need(need: Need, space: Space) -> Text {
   }
 }
 
-// A name that fits under a figure on the board.
-pub fn short_name(traveler: Traveler) -> Text {
-  if traveler.name.char_count() <= 12 { return traveler.name }
-  "{traveler.name.first_bytes(11).trim()}…"
+// A name that's cut short to fit on the board.
+pub fn shortened(name: Str, letters: Size) -> Text {
+  if name.char_count() <= letters { name } else { "{name.first_bytes(letters - 1).trim()}…" }
 }
 
 // A few names, as in "Sri, Ayu and 3 others".

@@ -33,6 +33,8 @@ pub fn Box.corners(self) -> List<Point> {
 
 pub fn Box.middle(self) -> Point { Point { x: @x + @width / 2.0, y: @y + @height / 2.0 } }
 
+pub fn Box.shifted(self, by: Point) -> Box { Box { ..self, x: @x + by.x, y: @y + by.y } }
+
 pub fn Box.nearest_to(self, point: Point) -> Point {
   Point { x: point.x.clamp(@x, @x + @width), y: point.y.clamp(@y, @y + @height) }
 }
@@ -71,10 +73,22 @@ pub fn encloses(outline: [Point], point: Point) -> Bool {
   windings != 0
 }
 
-// Sets boxes out in centered rows, which together are about `shape` times as wide as they're high.
-// Returns how far each box has to move.
+// Sets boxes out in centered rows, as large as they can be shown in a frame that's `shape` times as
+// wide as it's high. Returns how far each box has to move.
 pub fn shelve(boxes: [Box], gap: F64, shape: F64) -> List<Point> {
-  widest = (boxes.sum(box => (box.width + gap) * (box.height + gap)) * shape).sqrt()
+  side = boxes.sum(box => (box.width + gap) * (box.height + gap)).sqrt()
+  trials = List.filled_by(30, step => in_rows(boxes, gap, side * (0.8 + F64(step) * 0.05)))
+  best = trials.min_by(shifts => {
+    whole = Box.around(
+      List.filled_by(boxes.size, at => boxes[at].shifted(shifts[at])).flat_map(box => box.corners())
+    )
+    max(whole.width / shape, whole.height)
+  })
+
+  best else panic("there are 30")
+}
+
+fn in_rows(boxes: [Box], gap: F64, widest: F64) -> List<Point> {
   var shifts = List<Point>(), top = 0.0
   while shifts.size < boxes.size {
     rest = boxes[shifts.size..]

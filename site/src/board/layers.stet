@@ -71,7 +71,7 @@ view Mark(name: icons.Drawing) {
 pub view Person(id: TravelerId, at: Point) {
   live places = Space.all
     .filter(space => store.trip.plan(space).seats.has(id))
-    .map(space => words.whereabouts(store.trip, space, id))
+    .map(space => words.shortened(words.whereabouts(store.trip, space, id), 10))
 
   traveler = store.trip.web.travelers.get(id) else return
 
@@ -89,7 +89,7 @@ pub view Person(id: TravelerId, at: Point) {
   >
     <circle class="glow" r="29"/>
     <Figure traveler={traveler} is_elder={store.trip.rules.is_elder(store.trip.web, id)}/>
-    <text class="name" y="42">{words.short_name(traveler)}</text>
+    <text class="name" y="42">{words.shortened(traveler.name, 11)}</text>
     if focus.screen.space is none and not @places.is_empty() {
       <text class="name whereabouts" y="56">{@places.join(" · ")}</text>
     }

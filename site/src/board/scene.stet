@@ -47,9 +47,7 @@ pub fn of_plan(trip: Trip, space: Space) -> Scene {
     if space == :room { room(id, place.capacity, guests) } else { bus(id, place.capacity, guests) }
   })
 
-  for at, shift in geometry.shelve(zones.map(zone => zone.box), gap, 2.4) {
-    zones[at].shift(shift.x, shift.y)
-  }
+  for at, shift in geometry.shelve(zones.map(zone => zone.box), gap, 1.8) { zones[at].shift(shift) }
 
   zones.push(tray_under(extent(zones), plan.list(by_unit, none)))
   var points = Map<TravelerId, Point>()
@@ -98,14 +96,13 @@ fn tray_under(above: Box, guests: List<TravelerId>) -> Zone {
 
   height = F64(max(guests.size.ceil_div(columns), 1)) * 80.0 + 26.0
   var tray = Zone { place: none, shape: :tray, box: Box.sized(width, height), slots, guests }
-  tray.shift(above.middle().x - width / 2.0, above.y + above.height + gap * 1.5)
+  tray.shift(Point { x: above.middle().x - width / 2.0, y: above.y + above.height + gap * 1.5 })
   tray
 }
 
-fn Zone.shift(edit self, x: F64, y: F64) {
-  @box.x += x
-  @box.y += y
-  for edit slot in @slots { slot = slot.shifted(x, y) }
+fn Zone.shift(edit self, by: Point) {
+  @box = @box.shifted(by)
+  for edit slot in @slots { slot = slot.shifted(by.x, by.y) }
 }
 
 fn extent(zones: [Zone]) -> Box { Box.around(zones.flat_map(zone => zone.box.corners())) }

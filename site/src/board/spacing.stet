@@ -41,7 +41,7 @@ pub fn tidied(web: Web) -> Map<TravelerId, Spot> {
     .map(points => Box.around(points))
     .map(box => box.resized(box.width + 80.0, box.height + 70.0))
   var spots = Map<TravelerId, Spot>()
-  for at, shift in geometry.shelve(boxes, 40.0, 1.3) {
+  for at, shift in geometry.shelve(boxes, 40.0, 1.5) {
     for member, point in drawings[at] {
       spots[clusters[at].members[member]] = Spot.near(point.x + shift.x, point.y + shift.y)
     }
