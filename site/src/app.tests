@@ -1,3 +1,4 @@
+import json
 import test_tabs { css, open_tab, wait }
 import ./helpers { are_strands, begin_carrying, begin_loop, caption, person, saved_trip }
 import ./rules/example { id_of, pair_of }
@@ -575,4 +576,14 @@ test "every screen fits a phone" {
     tab.click(test_tabs.role(:tab, screen.label))
     expect not tab.overflows_horizontally(css("html"))
   }
+}
+
+test "a planeload is placed, with not a bed to spare" {
+  set_time_limit(120s)
+  tab = open_tab("/")
+  tab.store(:local, "trip", json.encode(helpers.planeload()))
+  tab.click("Tidy")
+  tab.click("Suggest rooms and buses")
+  expect tab.texts(css(".tally p")) == ["448 of 448 have a bed", "448 of 448 have a seat"]
+  expect tab.texts(css(".tally small")) == ["128 of 128 wishes met", "64 of 64 wishes met"]
 }

@@ -1,6 +1,9 @@
 import json
 import test_tabs { BrowserTab, css }
+import ./board/spacing
+import ./rules/plan { Place }
 import ./rules/trip { Trip }
+import ./rules/web { Pair, Sex, Tie, Traveler }
 
 // What the page has saved, which the tests compare with what it shows.
 pub fn saved_trip(tab: BrowserTab) -> Trip {
@@ -31,4 +34,50 @@ pub fn begin_carrying(tab: BrowserTab, name: Str, zone: Str) {
   tab.hover(person(name))
   tab.pointer_down()
   tab.hover(css(".zone[aria-label^='{zone}'] .title"))
+}
+
+// A group of 448, which is about a planeload. Each of its 64 households has an elderly couple,
+// their two daughters, a widower with his helper, and a man on his own.
+pub fn planeload() -> Trip {
+  var trip = Trip("Kloter 12")
+  people = [
+    (Sex.man, 72),
+    (:woman, 68),
+    (:woman, 40),
+    (:woman, 35),
+    (:man, 80),
+    (:man, 30),
+    (:man, 50),
+  ]
+  ties = [
+    (0, 1, Tie { relation: :family, room: :must }),
+    (1, 2, Tie { relation: :family, bus: :must }),
+    (2, 3, Tie { relation: :family, room: :wish }),
+    (4, 5, Tie { relation: :helper, room: :must }),
+    (5, 6, Tie { room: :wish, bus: :wish }),
+  ]
+
+  spots = spacing.free_spots(trip.web, 448)
+  for household in 0..64 {
+    ids = List.filled_by(7, at => {
+      (sex, age) = people[at]
+      trip.add_traveler(Traveler {
+        name: "Pilgrim {household * 7 + at}",
+        sex,
+        age,
+        spot: spots[household * 7 + at],
+      })
+    })
+
+    for (a, b, tie) in ties { trip.tie(Pair { first: ids[a], second: ids[b] }, tie) }
+    for capacity in [2, 2, 3] {
+      _ = trip.add_place(:room, Place { name: "Room {trip.rooms.places.size + 1}", capacity })
+    }
+  }
+
+  for number in 1..=10 {
+    _ = trip.add_place(:bus, Place { name: "Bus {number}", capacity: 45 })
+  }
+
+  trip
 }

@@ -23,25 +23,66 @@ const points_per_wish = 40
 const cost_of_elders_alone = 8
 const most_cost_of_opening = 6
 
-const steps_per_piece = 1200
-const most_steps = 120_000
-const first_heat = 4000.0
-const last_heat = 0.4
+const steps_per_piece = 2000
+const most_steps_per_phase = 60_000
+
+// The heat is about how many points a move may lose. The search first trades wishes round its
+// greedy start. It then gets hot enough to try leaving people out, and ends by trading wishes
+// again.
+type Phase { share: F64, first_heat: F64, last_heat: F64 }
+
+const phases = [
+  Phase { share: 0.35, first_heat: 12.0, last_heat: 1.0 },
+  Phase { share: 0.25, first_heat: 4000.0, last_heat: 40.0 },
+  Phase { share: 0.4, first_heat: 12.0, last_heat: 1.0 },
+]
 
 // Returns each piece's bin, or none for one that was left out.
 pub fn solve(puzzle: Puzzle, seed: Int) -> List<Size?> {
   var packing = Packing(puzzle), rng = random.new(seed)
+  packing.start_greedily(puzzle)
   var best = packing.bin_of, best_score = packing.score
   if puzzle.capacities.is_empty() { return best }
 
-  steps = min(puzzle.pieces.size * steps_per_piece, most_steps)
-  for step in 0..steps {
-    heat = first_heat * (last_heat / first_heat).pow(F64(step) / F64(steps))
-    packing.try_a_move(puzzle, heat, edit rng)
-    if packing.score > best_score { (best, best_score) = (packing.bin_of, packing.score) }
+  for phase in phases {
+    steps = (F64(puzzle.pieces.size * steps_per_piece) * phase.share).to_int_clamped(
+      0,
+      most_steps_per_phase,
+    )
+    for step in 0..steps {
+      heat = phase.first_heat * (phase.last_heat / phase.first_heat).pow(F64(step) / F64(steps))
+      packing.try_a_move(puzzle, heat, edit rng)
+      if packing.score > best_score { (best, best_score) = (packing.bin_of, packing.score) }
+    }
   }
 
   best
+}
+
+// The pieces that aren't pinned, in circles of friends that could each share a bin, largest first.
+fn circles(puzzle: Puzzle) -> List<List<Size>> {
+  largest = puzzle.capacities.max() else 0
+  var is_taken = puzzle.pieces.map(piece => piece.pinned_to is not none)
+  var found = List<List<Size>>()
+  for first, _ in puzzle.pieces {
+    var circle = List<Size>(), invited: List<Size> = [first]
+    while invited.pop() is some(piece) {
+      details = puzzle.pieces[piece]
+      if is_taken[piece] or people_in(puzzle, circle) + details.size > largest { continue }
+      if circle.any(other => details.clashes[other]) { continue }
+      is_taken[piece] = true
+      circle.push(piece)
+      invited.extend(details.friends)
+    }
+
+    if not circle.is_empty() { found.push(circle) }
+  }
+
+  found.sorted_by(circle => -people_in(puzzle, circle))
+}
+
+fn people_in(puzzle: Puzzle, circle: [Size]) -> Int {
+  circle.sum(piece => puzzle.pieces[piece].size)
 }
 
 type Bin { capacity: Int, pieces: List<Size> = [], people: Int = 0, elders: Int = 0 }
@@ -62,6 +103,23 @@ fn Packing.new(puzzle: Puzzle) -> Packing {
   for piece, details in puzzle.pieces { packing.put(puzzle, piece, details.pinned_to) }
   packing
 }
+
+// Gives each circle of friends the bin that it fills best. Once a hotel is full, moving one piece
+// at a time can no longer decide which of its rooms are the women's and which the men's.
+fn Packing.start_greedily(edit self, puzzle: Puzzle) {
+  bins: List<Size> = List.filled_by(@bins.size, bin => bin)
+  for circle in circles(puzzle) {
+    people = people_in(puzzle, circle)
+    open =
+      bins.filter(bin => @spare(bin) >= people and circle.all(piece => @fits(puzzle, piece, bin)))
+    bin = open.min_by(it => @spare(it)) else continue
+    for piece in circle {
+      if @fits(puzzle, piece, bin) { @put(puzzle, piece, bin) }
+    }
+  }
+}
+
+fn Packing.spare(self, bin: Size) -> Int { @bins[bin].capacity - @bins[bin].people }
 
 // Where some pieces were before a move.
 type Origins = List<(Size, Size?)>
@@ -183,7 +241,7 @@ fn Packing.find_bin(
 
 fn Packing.fits(self, puzzle: Puzzle, piece: Size, bin: Size) -> Bool {
   details = puzzle.pieces[piece]
-  if @bins[bin].people + details.size > @bins[bin].capacity { return false }
+  if details.size > @spare(bin) { return false }
   if puzzle.most_elders is some(most) and @bins[bin].elders + details.elders > most { return false }
   details.suits[bin] and not @bins[bin].pieces.any(other => details.clashes[other])
 }
