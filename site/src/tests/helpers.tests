@@ -1,9 +1,9 @@
 import json
 import test_tabs { BrowserTab, css }
-import ./board/spacing
-import ./rules/plan { Place }
-import ./rules/trip { Trip }
-import ./rules/web { Pair, Sex, Tie, Traveler }
+import ../board/spacing
+import ../rules/plan { Place }
+import ../rules/trip { Trip }
+import ../rules/web { Pair, Sex, Tie, Traveler }
 
 // What the page has saved, which the tests compare with what it shows.
 pub fn saved_trip(tab: BrowserTab) -> Trip {

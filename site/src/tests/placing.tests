@@ -1,0 +1,137 @@
+import test_tabs { BrowserTab, css, open_tab }
+import ./helpers { are_strands, begin_carrying, begin_loop, caption }
+
+with test_tabs
+
+test "a loop shows the ties that it cuts while it's drawn, and selects when it's let go" {
+  tab = open_tab("/")
+  begin_loop(tab, 160.0, 30.0, 390.0, 200.0)  // Round Dewi and Budi.
+  expect caption(tab) == "2 circled. A room of their own breaks 2 firm ties and 1 wish."
+  expect are_strands(tab, ".threatened", [
+    "Aminah and Dewi must share a room",
+    "Budi and Fajar must share a room",
+    "Dewi and Lestari would like to share a room",
+  ])
+
+  tab.pointer_up()
+  expect tab.is_visible("2 circled")
+  tab.click("Bus")
+  expect caption(tab) == "2 circled. A bus of their own breaks 2 firm ties."
+  tab.click("Take them along")
+  expect caption(tab) == "4 circled. A bus of their own breaks 1 wish."
+}
+
+test "Escape gives up a loop" {
+  tab = open_tab("/")
+  begin_loop(tab, 160.0, 30.0, 390.0, 200.0)
+  tab.press("escape")
+  tab.pointer_up()
+  expect tab.count(css(".loop")) == 0 and tab.count(css(".person[aria-pressed=true]")) == 0
+}
+
+test "each room says what it would break, and choosing it does just that" {
+  tab = open_tab("/")
+  tab.press_in("Aminah", "enter")
+  tab.press_in("Lestari", "space")
+  expect tab.texts(css(".choice .verdict"))[1..3] == [
+    "breaks 1 firm tie and 1 wish",
+    "breaks 1 firm tie and 1 wish; Aminah needs a step-free room",
+  ]
+
+  tab.hover(css(".choice:nth-child(3)"))
+  expect caption(tab) == "Room 201: breaks 1 firm tie and 1 wish; Aminah needs a step-free room"
+  tab.click(css(".choice:nth-child(3)"))
+  expect tab.texts(css(".whereabouts")) == ["Room 201", "Room 201"]
+  expect are_strands(tab, ".must.parted", ["Aminah and Dewi must share a room"])
+  tab.click("Done")
+  expect tab.texts(css(".problem h3"))[..2]
+    == ["Aminah and Dewi must share a room", "Room 201 breaks a rooming rule"]
+}
+
+test "a group that no room can hold is offered none" {
+  tab = open_tab("/")
+  tab.press_in("Nurul", "enter")
+  tab.click("Take them along")
+  expect tab.is_visible("No room has 5 beds free.") and tab.count(css(".choice")) == 0
+}
+
+// Opens the rooms' screen with the figures standing still, so that they can be picked up at once.
+fn open_rooms() -> BrowserTab {
+  tab = open_tab("/")
+  tab.set_reduced_motion(true)
+  tab.click("Rooms")
+  tab
+}
+
+test "carrying someone over a room tells what would break, and dropping them puts them in it" {
+  tab = open_rooms()
+  begin_carrying(tab, "Sri", "Room 207")
+  expect caption(tab) == "Room 207: breaks 1 firm tie and 1 wish"
+  tab.pointer_up()
+  expect are_strands(tab, ".must.parted", ["Sri and Ayu must share a room"])
+
+  begin_carrying(tab, "Ayu", "Room 207")
+  expect caption(tab) == "Room 207: breaks no ties"
+  tab.pointer_up()
+  expect tab.is_visible("Room 207 · 2/2") and tab.count(css(".must.parted")) == 0
+
+  begin_carrying(tab, "Maya", "Room 207")
+  expect caption(tab) == "Room 207: hasn't enough free beds"
+  tab.pointer_up()
+  expect tab.is_visible("Room 207 hasn't enough free beds, so nobody was moved.")
+  expect tab.is_visible("Unplaced · 28")
+
+  begin_carrying(tab, "Ayu", "Unplaced")
+  tab.pointer_up()
+  expect tab.is_visible("Room 207 · 1/2")
+}
+
+test "someone who's dropped outside every room, or let go with Escape, stays where they were" {
+  tab = open_rooms()
+  begin_carrying(tab, "Sri", "Room 207")
+  tab.press("escape")
+  tab.pointer_up()
+  begin_carrying(tab, "Sri", "Room 207")
+  tab.hover(css(".caption"))
+  tab.pointer_up()
+  expect tab.is_visible("Unplaced · 30") and tab.is_disabled("Undo")
+}
+
+test "rooms are added in a batch, and a larger one cures the oversized unit" {
+  tab = open_tab("/")
+  tab.click("Rooms")
+  tab.click("Add rooms")
+  expect tab.value("Name") == "Room 209"
+  tab.type("How many", "2")
+  tab.type("Beds", "5")
+  tab.click("Add")
+  expect tab.texts(css(".zone .title"))[10..]
+    == ["Room 209 · 0/5", "Room 210 · 0/5", "Unplaced · 30"]
+  expect tab.texts(css(".problem h3")) == ["Tuti is an elder traveling alone"]
+}
+
+test "a bus can't be made too small or take another's name, and removing it unplaces its riders" {
+  tab = open_tab("/")
+  tab.click("Buses")
+  tab.press_in("Dewi", "enter")
+  tab.click("Take them along")
+  tab.click(css(".choice:first-child"))
+  tab.press_in("Bus 1 · 4/16", "enter")
+  expect tab.texts(css(".entry b")) == ["Aminah", "Dewi", "Budi", "Fajar"]
+
+  tab.click("Edit")
+  tab.type("Seats", "3")
+  tab.click("Save")
+  expect tab.is_visible("It has 4 seats in use. Move someone out first.")
+  tab.type("Seats", "4")
+  tab.type("Name", "bus 2")
+  tab.click("Save")
+  expect tab.is_visible("Another bus has that name.")
+  tab.type("Name", "Van")
+  tab.click("Save")
+  expect tab.is_visible("Van · 4/4")
+
+  tab.click("Remove")
+  expect tab.texts(css(".zone .title")) == ["Bus 2 · 0/16", "Unplaced · 30"]
+  expect tab.is_visible("14 seats short")
+}

@@ -1,0 +1,99 @@
+import test_tabs { BrowserTab, css, open_tab }
+import ./helpers { saved_trip }
+import ../rules/rooming { Rules }
+
+with test_tabs
+
+test "loosening a tie is saved, and can be undone and redone" {
+  tab = open_tab("/")
+  expect tab.is_disabled("Undo")
+  tab.click("Loosen Nurul – Khadijah")
+  expect tab.count(css(".halo.oversized")) == 0 and tab.count(css(".strand.room.wish")) == 9
+  tab.press("ctrl+z")
+  expect tab.count(css(".halo.oversized")) == 1
+  tab.click("Redo")
+  tab.reload()
+  expect tab.texts(css(".problem h3")) == ["Tuti is an elder traveling alone"]
+}
+
+test "a change in another tab shows here, and Undo can't erase it" {
+  tab = open_tab("/")
+  other = open_tab("/")
+  tab.click("Loosen Nurul – Khadijah")
+  tab.click("Undo")
+  expect not tab.is_disabled("Redo")
+  other.click("Loosen Ratna – Putri")
+  expect tab.count(css(".halo.oversized")) == 0
+  expect tab.is_disabled("Undo") and tab.is_disabled("Redo")
+}
+
+fn begin_editing(tab: BrowserTab, name: Str) {
+  tab.press_in(name, "enter")
+  tab.click("Edit")
+}
+
+test "two tabs that edit one traveler at once each keep their change" {
+  tab = open_tab("/")
+  other = open_tab("/")
+  begin_editing(tab, "Tuti")
+  begin_editing(other, "Tuti")
+  tab.type("Name", "Bu Tuti")
+  other.type("Age", "70")
+  other.click("Uses a wheelchair")
+  other.click("Save")
+  tab.click("Save")
+  expect other.texts(css(".side-panel :is(h2, .profile p)")) == ["Bu Tuti", "Woman, 70, wheelchair"]
+}
+
+test "a dialog about someone who's removed in another tab closes for good" {
+  tab = open_tab("/")
+  other = open_tab("/")
+  begin_editing(tab, "Maya")
+  expect tab.count(css("dialog")) == 1
+  other.press_in("Maya", "enter")
+  other.click("Remove")
+  other.click("Undo")
+  expect tab.count(css("dialog")) == 0
+}
+
+test "a trip is saved to a file, and opens again after a new one was started" {
+  tab = open_tab("/")
+  tab.click("Suggest rooms and buses")
+  tab.click("Rules")
+  tab.click("Always")
+  tab.click("Save")
+  before = saved_trip(tab)
+  tab.click("Trip")
+  tab.click("Save a file")
+  tab.click("Start a new trip")
+  tab.click("Cancel")
+  expect saved_trip(tab) == before
+
+  tab.click("Start a new trip")
+  tab.click("Replace")
+  expect tab.is_visible("Nobody is traveling yet") and saved_trip(tab).rules.mixing == :anyone
+
+  tab.add_file("trip.json", "application/json", tab.downloads()[0].body)
+  tab.click("Trip")
+  tab.type(css("input[type=file]"), "trip.json")
+  tab.click("Replace")
+  expect saved_trip(tab) == before and tab.count(css(".person")) == 30
+}
+
+test "a file that isn't a trip changes nothing" {
+  tab = open_tab("/")
+  tab.add_file("other.json", "application/json", `{"name":"Other"}`)
+  tab.click("Trip")
+  tab.type(css("input[type=file]"), "other.json")
+  expect tab.is_visible("That file isn't a trip that this page can read.")
+  tab.type("Name", "Haji 2027")
+  tab.click("Done")
+  expect tab.texts(css("h1")) == ["Haji 2027"] and tab.count(css(".person")) == 30
+}
+
+test "the page says so if what was saved can't be read" {
+  tab = open_tab("/")
+  expect tab.count(css(".alert")) == 0
+  tab.store(:local, "trip", "\{")
+  expect tab.has_text(css(".alert"), "The trip that was saved here can't be read")
+}

@@ -1,0 +1,117 @@
+import json
+import test_tabs { css, open_tab }
+import ./helpers { planeload, saved_trip }
+import ../rules/example { id_of }
+import ../rules/rooming { Rules }
+
+with test_tabs
+
+test "a first visit draws the example's travelers, ties and units" {
+  tab = open_tab("/")
+  expect tab.count(css(".person")) == 30
+  expect tab.count(css(".strand.room.must")) == 12 and tab.count(css(".strand.bus.must")) == 5
+  expect tab.count(css(".strand.room.wish")) == 8 and tab.count(css(".strand.bus.wish")) == 5
+  expect tab.count(css(".halo.room")) == 9 and tab.count(css(".halo.bus")) == 8
+
+  // The band runs through Fatimah, Nurul, Khadijah, Ratna and Putri.
+  expect tab.attribute(css(".halo.oversized"), "d")
+    == "M410.0 470.0 L520.0 400.0 M520.0 400.0 L640.0 450.0 M640.0 450.0 L750.0 380.0 M750.0 380.0 L690.0 280.0"
+}
+
+test "an oversized unit is shown with its chain, and what loosening each tie would leave" {
+  tab = open_tab("/")
+  expect tab.texts(css(".problem h3"))
+    == ["A unit of 5 is too large for any room", "Tuti is an elder traveling alone"]
+  expect tab.texts(css(".chain b"))
+    == ["Fatimah – Nurul", "Nurul – Khadijah", "Khadijah – Ratna", "Ratna – Putri"]
+  expect tab.texts(css(".chain .parts")) == ["1 + 4", "2 + 3", "3 + 2", "4 + 1"]
+}
+
+test "a suggestion places all but the oversized unit, and the rest once that's loosened" {
+  tab = open_tab("/")
+  expect tab.texts(css(".tally p")) == ["0 of 30 have a bed", "0 of 30 have a seat"]
+  expect tab.texts(css(".tally small")) == ["0 of 8 wishes met", "0 of 5 wishes met"]
+  tab.click("Suggest rooms and buses")
+  expect tab.texts(css(".tally p")) == ["25 of 30 have a bed", "30 of 30 have a seat"]
+  expect tab.texts(css(".tray .title")) == ["Unplaced · 5"]
+  expect tab.count(css(".vacancy")) == 7
+
+  tab.click("Loosen Nurul – Khadijah")
+  before = saved_trip(tab).rooms.seats
+  tab.click("Place the rest")
+  expect before.all((id, room) => saved_trip(tab).rooms.place_of(id) == room)
+  tab.click("Suggest rooms")
+  expect tab.texts(css(".tray .title")) == ["Unplaced · 0"]
+  expect tab.count(css(".strand.must.parted")) == 0
+  expect tab.is_disabled("Place the rest")
+}
+
+test "on the buses' screen, the buttons leave the rooms alone" {
+  tab = open_tab("/")
+  tab.click("Suggest rooms and buses")
+  rooms = saved_trip(tab).rooms
+  tab.click("Buses")
+  tab.click("Unplace everyone")
+  expect tab.texts(css(".zone .title")) == ["Bus 1 · 0/16", "Bus 2 · 0/16", "Unplaced · 30"]
+  tab.click("Suggest buses")
+  expect saved_trip(tab).rooms == rooms and saved_trip(tab).buses.seats.size == 30
+}
+
+test "a stricter rule is held against the plan, and the next suggestion keeps it" {
+  tab = open_tab("/")
+  tab.click("Loosen Nurul – Khadijah")
+  tab.click("Suggest rooms and buses")
+  tab.click("Rules")
+  tab.click("Never")
+  tab.click("Save")
+  expect tab.count(css(".zone.breached")) == 2
+  expect tab.is_visible("The rules allow no room for Slamet and Sumarni")
+
+  tab.click("Place the rest")
+  expect tab.count(css(".zone.breached")) == 0
+  trip = saved_trip(tab)
+  expect ["Slamet", "Sumarni", "Yusuf", "Intan"].all(
+    name => trip.rooms.place_of(id_of(trip, name)) is none
+  )
+}
+
+test "each rule is saved as it was set, and Cancel saves none" {
+  tab = open_tab("/")
+  tab.click("Rules")
+  tab.click("Always")
+  tab.click("Cancel")
+  expect tab.is_disabled("Undo")
+
+  tab.click("Rules")
+  tab.type("Elders are aged from", "75")
+  tab.type("Most elders in a room", "")
+  tab.click("Those who must share a room must share a bus too")
+  tab.click("Save")
+  expect saved_trip(tab).rules
+    == Rules { elder_age: 75, most_elders: none, roommates_ride_together: false }
+  expect tab.count(css(".figure.elder")) == 3
+}
+
+test "a problem leads to whoever it's about" {
+  tab = open_tab("/")
+  tab.click("Show on the board")
+  expect tab.texts(css(".person[aria-pressed=true]")) == ["Tuti"]
+}
+
+test "placing the rest says so if nobody else can be placed" {
+  tab = open_tab("/")
+  tab.click("Suggest rooms and buses")
+  expect not tab.is_visible("No better arrangement was found.")
+  tab.click("Place the rest")
+  expect tab.is_visible("No better arrangement was found.")
+}
+
+test "a planeload is placed, with not a bed to spare" {
+  set_time_limit(120s)
+  tab = open_tab("/")
+  tab.store(:local, "trip", json.encode(planeload()))
+  tab.click("Tidy")
+  tab.click("Suggest rooms and buses")
+  expect tab.texts(css(".tally p")) == ["448 of 448 have a bed", "448 of 448 have a seat"]
+  expect tab.texts(css(".tally small")) == ["128 of 128 wishes met", "64 of 64 wishes met"]
+}
