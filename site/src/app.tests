@@ -25,3 +25,8 @@ test "every screen fits a phone" {
     expect not tab.overflows_horizontally(css("html"))
   }
 }
+
+test "no run of clicks, typing and reloads makes the page panic" {
+  set_time_limit(120s)
+  simulate(only: [], () => open_tab("/").run_random_steps(20))
+}

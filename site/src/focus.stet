@@ -29,7 +29,7 @@ pub var screen = Screen.ties
 // Whether the agent is arranging rooms or buses.
 pub var space = Space.room
 pub var tool = Tool.circle
-pub var aim: Aim? = none
+var aimed_at: Aim? = none
 var picked = Selection.nothing
 
 // What was picked, less whatever has been removed since, by Undo or in another tab.
@@ -45,17 +45,25 @@ pub live selection: Selection = match @picked {
 
 pub live group: Set<TravelerId> = if @selection is :travelers(ids) { ids } else { Set() }
 
+// A button that goes from under the pointer never hears it leave, so an aim can outlast its
+// subject.
+pub live aim: Aim? = match @aimed_at {
+  _ if @group.is_empty() => none
+  some(:place(id)) if not store.trip.plan(@space).places.has(id) => none
+  else => @aimed_at
+}
+
 pub fn show(next: Screen) {
-  (@screen, @tool) = (next, :circle)
+  (@screen, @tool, @aimed_at) = (next, :circle, none)
   if @picked is :place(_, _) { @picked = :nothing }
   if next.space is some(shown) { work_on(shown) }
 }
 
 pub fn choose_tool(next: Tool) { @tool = next }
 
-pub fn work_on(next: Space) { (@space, @aim) = (next, none) }
+pub fn work_on(next: Space) { (@space, @aimed_at) = (next, none) }
 
-pub fn select(next: Selection) { (@picked, @aim) = (next, none) }
+pub fn select(next: Selection) { (@picked, @aimed_at) = (next, none) }
 
 pub fn select_all(ids: [TravelerId]) { select(:travelers(Set.of(ids))) }
 
@@ -65,7 +73,7 @@ pub fn toggle(id: TravelerId) {
   select(:travelers(ids))
 }
 
-pub fn aim_at(next: Aim?) { @aim = next }
+pub fn aim_at(next: Aim?) { @aimed_at = next }
 
 pub fn Aim.place_id(self) -> PlaceId? {
   if self is :place(id) { id } else { none }

@@ -72,6 +72,8 @@ view Board() {
   live frame = sight.frame
   live points = hand.points
 
+  task on_appearing { hand.start_afresh() }
+
   <svg
     id="board"
     class.carrying={hand.gesture is :carrying(_, _, _)}

@@ -160,6 +160,9 @@ pub fn interrupt(event: PointerEvent) {
   @gesture = :idle
 }
 
+// A board that goes in the middle of a gesture never hears it end.
+pub fn start_afresh() { (@gesture, @pointers) = (:idle, gestures.Pointers.new()) }
+
 pub fn tap(target: Target, adds: Bool = false) {
   match target {
     :person(id) if @first_end is some(from) => wire(from, id)

@@ -1,4 +1,4 @@
-import test_tabs { BrowserTab, css, open_tab }
+import test_tabs { BrowserTab, css, open_tab, role }
 import ./helpers { are_strands, begin_carrying, begin_loop, caption }
 
 with test_tabs
@@ -134,4 +134,26 @@ test "a bus can't be made too small or take another's name, and removing it unpl
   tab.click("Remove")
   expect tab.texts(css(".zone .title")) == ["Bus 2 · 0/16", "Unplaced · 30"]
   expect tab.is_visible("14 seats short")
+}
+
+test "a loop that's interrupted by printing is forgotten" {
+  tab = open_tab("/")
+  begin_loop(tab, 160.0, 30.0, 390.0, 200.0)
+  expect tab.count(css(".loop")) == 1
+  tab.press("ctrl+p")
+  tab.pointer_up()
+  expect tab.is_visible("Rooming list")
+  tab.click(role(:tab, "Ties"))
+  expect tab.count(css(".loop")) == 0
+}
+
+test "the preview of a room goes when Undo takes the room away" {
+  tab = open_rooms()
+  tab.click("Add rooms")
+  tab.click("Add")
+  tab.press_in("Maya", "enter")
+  tab.hover(css(".choice b", text: "Room 209"))
+  expect caption(tab) == "Room 209: breaks 1 wish"
+  tab.press("ctrl+z")
+  expect not caption(tab).contains("free beds")
 }

@@ -1,8 +1,9 @@
 import json
-import test_tabs { css, open_tab }
-import ./helpers { planeload, saved_trip }
+import test_tabs { BrowserTab, css, open_tab }
+import ./helpers { person, planeload, saved_trip }
 import ../rules/example { id_of }
 import ../rules/rooming { Rules }
+import ../rules/web { Space }
 
 with test_tabs
 
@@ -114,4 +115,42 @@ test "a planeload is placed, with not a bed to spare" {
   tab.click("Suggest rooms and buses")
   expect tab.texts(css(".tally p")) == ["448 of 448 have a bed", "448 of 448 have a seat"]
   expect tab.texts(css(".tally small")) == ["128 of 128 wishes met", "64 of 64 wishes met"]
+}
+
+fn middle_of(tab: BrowserTab, target: Str) -> (F64, F64) {
+  box = tab.bounding_box(target)
+  (box.x + box.width / 2.0, box.y + box.height / 2.0)
+}
+
+test "each traveler is drawn inside their own room and their own bus" {
+  tab = open_tab("/")
+  tab.set_reduced_motion(true)
+  tab.click("Suggest rooms and buses")
+  trip = saved_trip(tab)
+  for (space, screen) in [(Space.room, "Rooms"), (:bus, "Buses")] {
+    tab.click(screen)
+    for id, traveler in trip.web.travelers {
+      title = if trip.plan(space).seats.get(id) is some(at) {
+        trip.plan(space).places[at].name
+      } else {
+        "Unplaced"
+      }
+
+      zone = tab.bounding_box(css(".zone[aria-label^='{title} '] .outline"))
+      (x, y) = middle_of(tab, person(traveler.name))
+      expect zone.x < x < zone.x + zone.width and zone.y < y < zone.y + zone.height
+    }
+  }
+}
+
+test "each tie's line runs between the two whom it ties" {
+  tab = open_tab("/")
+  trip = example.trip()
+  for pair, _ in trip.web.ties {
+    (first, second) = (trip.web.travelers[pair.first], trip.web.travelers[pair.second])
+    path = tab.attribute(css(".strand[aria-label^='{first.name} and {second.name} '] .line"), "d")
+      else ""
+    expect path.starts_with("M{first.spot.x}.0 {first.spot.y}.0 ")
+      and path.ends_with(" {second.spot.x}.0 {second.spot.y}.0")
+  }
 }
