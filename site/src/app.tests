@@ -4,9 +4,10 @@ with test_tabs
 
 test "every screen of an empty trip can be shown" {
   tab = open_tab("/")
-  tab.click("Trip")
+  tab.click("Begin your own")
   tab.click("Start a new trip")
   tab.click("Replace")
+  expect not tab.is_visible("Begin your own")
   expect tab.is_disabled("Suggest rooms and buses")
   tab.click("Rooms")
   expect tab.is_visible("There are no rooms yet")

@@ -1,7 +1,9 @@
 // The side panel while nothing is selected: suggestions, the figures, and what's left to do.
 import icons { Icon }
+import ../dialogs/asking
 import ../edits
 import ../focus
+import ../rules/example
 import ../rules/listing
 import ../rules/standing
 import ../rules/web { Space }
@@ -11,6 +13,12 @@ import ./attention { Attention }
 import ./legend { Legend }
 
 pub view Overview() {
+  if store.trip.name == example.title {
+    <p class="note">
+      "This group is made up, for you to try things on. "
+      <button class="link" on.click={asking.ask(:trip)}>"Begin your own"</button>
+    </p>
+  }
   <Suggestions/>
   <Figures/>
   <Attention/>

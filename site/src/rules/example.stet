@@ -4,8 +4,10 @@ import ./plan { Capacity, Place }
 import ./trip { Trip }
 import ./web { Age, Coordinate, Name, Need, Pair, Relation, Sex, Spot, Tie, Traveler, TravelerId }
 
+pub const title = "Umrah Syawal, Surabaya"
+
 pub fn trip() -> Trip {
-  var example = Trip("Umrah Syawal, Surabaya")
+  var example = Trip(title)
   for traveler in travelers { _ = example.add_traveler(traveler) }
   for (a, b, tie) in ties { example.tie(pair_of(example, a, b), tie) }
   for room in rooms { _ = example.add_place(:room, room) }
