@@ -21,7 +21,7 @@ claim before edits.replace_trip(_) { dialog.confirm returned true }
 
 type Action = undo | redo | escape | print
 
-const commands: List<shortcuts.Command<Action>> = [
+live commands: List<shortcuts.Command<Action>> = [
   shortcuts.Command { id: :undo, label: "Undo", keys: "mod+z" },
   shortcuts.Command { id: :redo, label: "Redo", keys: "mod+shift+z" },
   shortcuts.Command { id: :escape, label: "Let go", keys: "escape" },
@@ -42,7 +42,7 @@ view Page() {
 
   <div
     class="app"
-    on.keydown={if @listener.press(event, commands) is some(command) { run(command) }}
+    on.keydown={if @listener.press(event, @commands) is some(command) { run(command) }}
   >
     <TopBar/>
     if store.is_unreadable {

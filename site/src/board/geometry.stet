@@ -77,15 +77,16 @@ pub fn encloses(outline: [Point], point: Point) -> Bool {
 // wide as it's high. Returns how far each box has to move.
 pub fn shelve(boxes: [Box], gap: F64, shape: F64) -> List<Point> {
   side = boxes.sum(box => (box.width + gap) * (box.height + gap)).sqrt()
-  trials = List.filled_by(30, step => in_rows(boxes, gap, side * (0.8 + F64(step) * 0.05)))
-  best = trials.min_by(shifts => {
+  widths = List.filled_by(30, step => side * (0.8 + F64(step) * 0.05))
+  best = widths.min_by(width => {
+    shifts = in_rows(boxes, gap, width)
     whole = Box.around(
-      List.filled_by(boxes.size, at => boxes[at].shifted(shifts[at])).flat_map(box => box.corners())
+      List.filled_by(boxes.size, at => boxes[at].shifted(shifts[at]).corners()).flat_map(it => it)
     )
     max(whole.width / shape, whole.height)
   })
 
-  best else panic("there are 30")
+  in_rows(boxes, gap, best else side)
 }
 
 fn in_rows(boxes: [Box], gap: F64, widest: F64) -> List<Point> {

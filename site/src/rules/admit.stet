@@ -62,15 +62,23 @@ pub fn fill(trip: Trip, space: Space, edit plan: Plan) {
 // No unit is left unplaced while a place could take it.
 pub spec fn is_full(trip: Trip, space: Space, plan: Plan) -> Bool {
   every unit in trip.units(space) {
-    every id, _ in plan.places { not can_join(trip, space, plan, unit, id) }
+    every id, _ in plan.places { not has_opening(trip, space, plan, unit, id) }
   }
+}
+
+spec fn has_opening(trip: Trip, space: Space, plan: Plan, unit: Unit, id: PlaceId) -> Bool {
+  place = plan.places.get(id) else return false
+  guests = plan.list_with(trip.everyone(), id, Set.of(unit.members))
+  every member in unit.members { not plan.seats.has(member) }
+    and plan.seats.values().count(it => it == id) + unit.members.size <= place.capacity
+    and (space == :bus or rooming.are_obeyed(trip.rules, trip.web, place, guests))
 }
 
 fn first_opening(trip: Trip, space: Space, plan: Plan, all_units: [Unit]) -> (Size, PlaceId)? {
   claim match result {
-    some((at, id)) => at < all_units.size and can_join(trip, space, plan, all_units[at], id)
+    some((at, id)) => at < all_units.size and has_opening(trip, space, plan, all_units[at], id)
     none => every unit in all_units {
-      every id, _ in plan.places { not can_join(trip, space, plan, unit, id) }
+      every id, _ in plan.places { not has_opening(trip, space, plan, unit, id) }
     }
   }
 
@@ -85,6 +93,8 @@ fn first_opening(trip: Trip, space: Space, plan: Plan, all_units: [Unit]) -> (Si
 
 // Whether a unit is still unplaced, and this place has room for it within the rules.
 fn can_join(trip: Trip, space: Space, plan: Plan, unit: Unit, id: PlaceId) -> Bool {
+  claim result == has_opening(trip, space, plan, unit, id)
+
   place = plan.places.get(id) else return false
   if unit.members.any(member => plan.seats.has(member)) { return false }
   group = Set.of(unit.members)
@@ -93,9 +103,16 @@ fn can_join(trip: Trip, space: Space, plan: Plan, unit: Unit, id: PlaceId) -> Bo
 }
 
 fn join(trip: Trip, space: Space, edit plan: Plan, unit: Unit, id: PlaceId) {
-  proved require is_sound(trip, space, plan) and can_join(trip, space, plan, unit, id)
+  proved require is_sound(trip, space, plan) and has_opening(trip, space, plan, unit, id)
   proved require trip.is_unit(space, unit)
   claim is_sound(trip, space, plan)
 
-  _ = plan.seat(Set.of(unit.members), id)
+  spec before = plan
+  group = Set.of(unit.members)
+  prove plan.can_hold(group, id)
+  _ = plan.seat(group, id)
+  prove plan.list(trip.everyone(), id) == before.list_with(trip.everyone(), id, group)
+  prove every other, _ in plan.places {
+    other == id or plan.list(trip.everyone(), other) == before.list(trip.everyone(), other)
+  }
 }

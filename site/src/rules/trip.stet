@@ -34,6 +34,9 @@ pub fn Trip.list(self, space: Space, place: PlaceId?) -> List<TravelerId> {
 }
 
 pub fn Trip.is_firm(self, tie: Tie, space: Space) -> Bool {
+  // A wish never binds anyone, and sharing a bus never forces two people into one room.
+  claim if result { tie.room == :must or (tie.bus == :must and space == :bus) }
+
   tie.need(space) == :must
     or (space == :bus and tie.room == :must and @rules.roommates_ride_together)
 }
