@@ -49,10 +49,11 @@ pub fn whereabouts(trip: Trip, space: Space, id: TravelerId) -> Text {
   place(trip, space, trip.plan(space).place_of(id) else return "No {space.slot}")
 }
 
-// Says what makes a tie firm, which for a bus may be that the two must share a room.
+// Says what makes a tie firm. For a bus that may be a room, which loosening would give up too.
 pub fn bond(trip: Trip, pair: Pair, space: Space) -> Text {
   tie = trip.web.ties.get(pair) else return ""
-  "{tie.relation.name}, {need(:must, if tie.need(space) == :must { space } else { :room })}"
+  is_by_room = tie.room == :must and trip.rules.roommates_ride_together
+  "{tie.relation.name}, {need(:must, if is_by_room { :room } else { space })}"
 }
 
 pub fn breach(trip: Trip, breach: Breach) -> Text {

@@ -1,9 +1,10 @@
 import json
 import test_tabs { BrowserTab, css, open_tab }
 import ./helpers { person, planeload, saved_trip }
-import ../rules/example { id_of }
+import ../rules/example { id_of, pair_of }
+import ../rules/plan { Place }
 import ../rules/rooming { Rules }
-import ../rules/web { Space }
+import ../rules/web { Space, Tie }
 
 with test_tabs
 
@@ -153,4 +154,24 @@ test "each tie's line runs between the two whom it ties" {
     expect path.starts_with("M{first.spot.x}.0 {first.spot.y}.0 ")
       and path.ends_with(" {second.spot.x}.0 {second.spot.y}.0")
   }
+}
+
+test "a unit that's too large for any bus shows the room ties in its chain too" {
+  var trip = example.trip()
+  trip.tie(pair_of(trip, "Aminah", "Dewi"), Tie { relation: :family, room: :must, bus: :must })
+  trip.loosen(pair_of(trip, "Nurul", "Khadijah"), :room)
+  trip.loosen(pair_of(trip, "Intan", "Halimah"), :bus)
+  for id in trip.buses.places.keys() {
+    expect trip.update_place(:bus, id, Place { name: "Car {Int(id)}", capacity: 3 })
+  }
+
+  tab = open_tab("/")
+  tab.store(:local, "trip", json.encode(trip))
+  expect tab.is_visible("A unit of 4 is too large for any bus")
+  expect tab.texts(css(".chain b")) == ["Aminah – Dewi", "Dewi – Budi", "Budi – Fajar"]
+  expect tab.texts(css(".chain small"))
+    == ["family, must share a room", "family, must share a bus", "family, must share a room"]
+
+  tab.click("Loosen Dewi – Budi")
+  expect tab.count(css(".chain")) == 0
 }
