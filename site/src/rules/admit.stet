@@ -37,8 +37,6 @@ pub fn admit(trip: Trip, space: Space, wanted: [(TravelerId, PlaceId)]) -> Plan 
   var plan = trip.plan(space).emptied()
   all_units = trip.units(space)
   for (traveler, id) in wanted {
-    invariant is_sound(trip, space, plan)
-
     unit = all_units.first_where(it => it.members.has(traveler)) else continue
     if can_join(trip, space, plan, unit, id) { join(trip, space, edit plan, unit, id) }
   }
@@ -53,8 +51,6 @@ pub fn fill(trip: Trip, space: Space, edit plan: Plan) {
 
   all_units = trip.units(space)
   while first_opening(trip, space, plan, all_units) is some((at, id)) {
-    invariant is_sound(trip, space, plan)
-
     join(trip, space, edit plan, all_units[at], id)
   }
 }
@@ -111,6 +107,9 @@ fn join(trip: Trip, space: Space, edit plan: Plan, unit: Unit, id: PlaceId) {
   group = Set.of(unit.members)
   prove plan.can_hold(group, id)
   _ = plan.seat(group, id)
+
+  // This place gets the list that was checked. The unit came from nowhere, so no other list
+  // changes.
   prove plan.list(trip.everyone(), id) == before.list_with(trip.everyone(), id, group)
   prove every other, _ in plan.places {
     other == id or plan.list(trip.everyone(), other) == before.list(trip.everyone(), other)

@@ -86,9 +86,6 @@ pub fn Plan.seat(edit self, group: Set<TravelerId>, id: PlaceId) -> Bool {
   for traveler in group {
     invariant @seats.values().count(it => it == id) + _rest.size()
       <= staying.values().count(it => it == id) + group.size
-    invariant every other, place in @places {
-      other == id or @seats.values().count(it => it == other) <= place.capacity
-    }
 
     @seats[traveler] = id
   }

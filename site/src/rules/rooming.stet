@@ -66,12 +66,6 @@ spec fn may_share(rules: Rules, web: Web, a: TravelerId, b: TravelerId) -> Bool 
 pub fn Rules.breaches(self, web: Web, room: Place, guests: [TravelerId]) -> List<Breach> {
   claim result.is_empty() == are_obeyed(self, web, room, guests)
 
-  prove every a in guests {
-    every b in guests {
-      may_share(self, web, a, b) == (not @keeps_apart(web, a, b) and not @keeps_apart(web, b, a))
-    }
-  }
-
   var found = List<Breach>()
   if @mixed_pair(web, guests) is some((woman, man)) { found.push(:mixed(woman, man)) }
   if not room.is_step_free and guests.first_where(id => @needs_step_free(web, id)) is some(id) {

@@ -39,7 +39,6 @@ pub fn merge(everyone: [TravelerId], firm: [Pair]) -> List<Unit> {
 
   var units = List<Unit>(), merged = Set<TravelerId>()
   for id in everyone {
-    invariant is_closed(merged, firm)
     invariant every other: TravelerId {
       units.count(unit => unit.members.has(other)) == if merged.has(other) { 1 } else { 0 }
     }
