@@ -53,19 +53,25 @@ pub view Thread(strand: Strand, from: Point, to: Point) {
     <path class="line" d={@curve.path()}/>
     <g class="mark" style.translate="{@curve.middle().x}px {@curve.middle().y}px">
       if @is_threatened or (strand.is_parted and strand.need == :must) {
-        <Mark name={icons.scissors}/>
+        <Mark sign={:cut}/>
       } else if strand.mark == :family {
-        <Mark name={icons.heart}/>
+        <Mark sign={:family}/>
       } else if strand.mark == :helper {
-        <Mark name={icons.hand_helping}/>
+        <Mark sign={:helper}/>
       }
     </g>
   </g>
 }
 
-view Mark(name: icons.Drawing) {
-  <circle r="10"/>
-  <g transform="translate(-6 -6) scale(0.5)"><Icon name={name}/></g>
+table Sign | icon: icons.Drawing {
+  cut      | icons.scissors
+  family   | icons.heart
+  helper   | icons.hand_helping
+}
+
+view Mark(sign: Sign) {
+  <circle class={sign.name} r="10"/>
+  <g transform="translate(-6 -6) scale(0.5)"><Icon name={sign.icon}/></g>
 }
 
 pub view Person(id: TravelerId, at: Point) {

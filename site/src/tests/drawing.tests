@@ -160,3 +160,19 @@ test "two fingers zoom, without circling or moving anyone, and a loop then still
   tab.click("Show all")
   expect (tab.bounding_box(person("Dewi")).width - whole).abs() < 0.5
 }
+
+test "two fingers slide the board along with them" {
+  tab = open_tab("/")
+  board = css("#board")
+  before = tab.bounding_box(person("Dewi"))
+  pixels_per_unit = before.width / 61.0  // The ring round a figure is 61 across, with its stroke.
+  tab.finger_down(board, 300.0, 200.0)
+  tab.finger_down(board, 800.0, 200.0, finger: 2)
+  tab.finger_move(board, 300.0, 220.0)
+  tab.finger_up()
+  tab.finger_up(2)
+
+  // One finger went 20 down, so the middle of the two went 10.
+  moved = tab.bounding_box(person("Dewi")).y - before.y
+  expect (moved / pixels_per_unit - 10.0).abs() < 2.0
+}

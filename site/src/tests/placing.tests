@@ -157,3 +157,18 @@ test "the preview of a room goes when Undo takes the room away" {
   tab.press("ctrl+z")
   expect not caption(tab).contains("free beds")
 }
+
+test "a bus that parts two roommates shows their tie as broken, on the web too" {
+  tab = open_tab("/")
+  tab.click("Buses")
+  tab.press_in("Sri", "enter")
+  tab.click(css(".choice b", text: "Bus 2"))
+  expect are_strands(tab, ".must.parted", ["Sri and Ayu must share a bus"])
+
+  // The bus that mends the tie is offered first.
+  tab.press_in("Ayu", "enter")
+  expect tab.texts(css(".choice :is(b, .free, small)"))
+    == ["Bus 2", "15 free", "With Sri", "breaks no ties", "Bus 1", "16 free", "breaks 1 firm tie"]
+  tab.click(role(:tab, "Ties"))
+  expect are_strands(tab, ".must.parted", ["Sri and Ayu must share a room"])
+}

@@ -15,6 +15,10 @@ test "a first visit draws the example's travelers, ties and units" {
   expect tab.count(css(".strand.room.wish")) == 8 and tab.count(css(".strand.bus.wish")) == 5
   expect tab.count(css(".halo.room")) == 9 and tab.count(css(".halo.bus")) == 8
 
+  expect tab.count(css(".mark .family")) == 15 and tab.count(css(".mark .helper")) == 3
+  expect tab.texts(css(".person:has(.wheelchair)")) == ["Aminah", "Darmawan"]
+  expect tab.count(css(".figure.woman")) == 18 and tab.count(css(".figure.elder")) == 11
+
   // The band runs through Fatimah, Nurul, Khadijah, Ratna and Putri.
   expect tab.attribute(css(".halo.oversized"), "d")
     == "M410.0 470.0 L520.0 400.0 M520.0 400.0 L640.0 450.0 M640.0 450.0 L750.0 380.0 M750.0 380.0 L690.0 280.0"
@@ -27,6 +31,7 @@ test "an oversized unit is shown with its chain, and what loosening each tie wou
   expect tab.texts(css(".chain b"))
     == ["Fatimah – Nurul", "Nurul – Khadijah", "Khadijah – Ratna", "Ratna – Putri"]
   expect tab.texts(css(".chain .parts")) == ["1 + 4", "2 + 3", "3 + 2", "4 + 1"]
+  expect tab.count(css(".parts.enough")) == 4
 }
 
 test "a suggestion places all but the oversized unit, and the rest once that's loosened" {
