@@ -32,7 +32,11 @@ view Suggestions() {
   live placed = @spaces.sum(space => store.trip.plan(space).seats.size)
   live wanted = @spaces.size * store.trip.web.travelers.size
 
-  live needs_mending = attention.found.any(problem => problem is :broken(_, _) | :breached(_, _))
+  live needs_mending = attention.found.any(problem => match problem {
+    :broken(space, _) => @spaces.has(space)
+    :breached(_, _) => @spaces.has(:room)
+    else => false
+  })
 
   <section>
     <button class="primary" disabled={@wanted == 0} on.click={edits.suggest_for(@spaces, :afresh)}>

@@ -73,6 +73,9 @@ test "a stricter rule is held against the plan, and the next suggestion keeps it
   tab.click("Save")
   expect tab.count(css(".zone.breached")) == 2
   expect tab.is_visible("The rules allow no room for Slamet and Sumarni")
+  tab.click("Buses")
+  expect tab.is_disabled("Place the rest")
+  tab.click("Rooms")
 
   tab.click("Place the rest")
   expect tab.count(css(".zone.breached")) == 0
