@@ -23,6 +23,7 @@ pub fn wishes(trip: Trip, space: Space) -> List<Pair> {
 }
 
 pub fn unmet_wishes(trip: Trip, space: Space) -> List<Pair> {
+  claim every pair in result { trip.web.ties.has(pair) }
   claim every pair, tie in trip.web.ties {
     seats = trip.plan(space).seats
     is_met = seats.has(pair.first) and seats.get(pair.first) == seats.get(pair.second)
@@ -33,6 +34,7 @@ pub fn unmet_wishes(trip: Trip, space: Space) -> List<Pair> {
 }
 
 pub fn broken_ties(trip: Trip, space: Space) -> List<Pair> {
+  claim every pair in result { trip.web.ties.has(pair) }
   claim every pair, tie in trip.web.ties {
     seats = trip.plan(space).seats
     result.has(pair)

@@ -132,6 +132,7 @@ pub fn Trip.move(edit self, space: Space, group: Set<TravelerId>, place: PlaceId
 
 pub fn Trip.adopt(edit self, space: Space, take arranged: Plan) {
   proved require every id, _ in arranged.seats { @web.travelers.has(id) }
+  claim identical(@plan(space), old arranged)
 
   if space == :room { @rooms = arranged } else { @buses = arranged }
 }
