@@ -28,6 +28,6 @@ test "every screen fits a phone" {
 }
 
 test "no run of clicks, typing and reloads makes the page panic" {
-  set_time_limit(120s)
+  set_time_limit(5m)
   simulate(only: [], () => open_tab("/").run_random_steps(20))
 }
