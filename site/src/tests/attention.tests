@@ -1,0 +1,137 @@
+import json
+import test_tabs { BrowserTab, css, open_tab, role }
+import ./helpers { saved_trip }
+import ../rules/plan { Capacity, Place }
+import ../rules/trip { Trip }
+import ../rules/web { Pair, Tie, Traveler }
+
+with test_tabs
+
+fn trip_with(rooms: [Capacity], buses: [Capacity]) -> Trip {
+  var trip = Trip("Small")
+  for at, capacity in rooms {
+    _ = trip.add_place(:room, Place { name: "Room {at + 1}", capacity })
+  }
+
+  for at, capacity in buses {
+    _ = trip.add_place(:bus, Place { name: "Bus {at + 1}", capacity })
+  }
+
+  trip
+}
+
+fn open_trip(trip: Trip) -> BrowserTab {
+  tab = open_tab("/")
+  tab.store(:local, "trip", json.encode(trip))
+  tab
+}
+
+// All that the panel says under "Needs attention".
+fn attention(tab: BrowserTab) -> List<Text> { tab.texts(css("#attention h3, #attention p")) }
+
+fn shown_screen(tab: BrowserTab) -> List<Text> { tab.texts(css("[role=tab][aria-selected=true]")) }
+
+fn selected(tab: BrowserTab) -> List<Text> { tab.texts(css(".person[aria-pressed=true] .name")) }
+
+test "a man who can't share the only room needs attention until he has a bed" {
+  var trip = trip_with([4], [45])
+  _ = trip.add_traveler(Traveler { name: "Ani", sex: :woman, age: 40 })
+  _ = trip.add_traveler(Traveler { name: "Dewi", sex: :woman, age: 45 })
+  _ = trip.add_traveler(Traveler { name: "Sari", sex: :woman, age: 50 })
+  _ = trip.add_traveler(Traveler { name: "Budi", sex: :man, age: 52 })
+  tab = open_trip(trip)
+  expect attention(tab) == ["Nobody has a bed yet.", "Nobody has a seat yet."]
+  expect tab.count(css(".problem")) == 0
+
+  tab.click("Suggest rooms and buses")
+  expect attention(tab) == ["1 traveler has no bed", "Budi"]
+  tab.click(role(:tab, "Ties"))
+  tab.click("Show on the board")
+  expect shown_screen(tab) == ["Rooms"] and selected(tab) == ["Budi"]
+
+  tab.click("Done")
+  tab.click("Add rooms")
+  tab.type("Beds", "1")
+  tab.click("Add")
+  tab.click("Place the rest")
+  expect attention(tab) == ["Nothing does."]
+  tab.click("Undo")
+  expect attention(tab) == ["1 traveler has no bed", "Budi"]
+}
+
+test "a pair whom neither bus has two seats for needs attention, and is shown on Buses" {
+  var trip = trip_with([2, 2, 2], [3, 3])
+  pairs: List<List<Text>> = [["Ani", "Dewi"], ["Sari", "Sri"], ["Ayu", "Maya"]]
+  for names in pairs {
+    ids = names.map(name => trip.add_traveler(Traveler { name, sex: :woman, age: 40 }))
+    trip.tie(Pair { first: ids[0], second: ids[1] }, Tie { room: :must })
+  }
+
+  tab = open_trip(trip)
+  tab.click("Suggest rooms and buses")
+  expect tab.texts(css(".tally p")) == ["6 of 6 have a bed", "4 of 6 have a seat"]
+  left_out = saved_trip(tab).list(:bus, none).map(id => "{trip.web.travelers[id].name}")
+  expect pairs.has(left_out)
+  expect attention(tab) == ["2 travelers have no seat", left_out.join(" and ")]
+  tab.click("Show on the board")
+  expect shown_screen(tab) == ["Buses"] and selected(tab) == left_out
+}
+
+test "those without a bed are counted even where another card says why" {
+  tab = open_tab("/")
+  tab.click("Suggest rooms and buses")
+  expect attention(tab) == [
+    "5 travelers have no bed",
+    "Fatimah, Nurul, Khadijah, Ratna and Putri",
+    "A unit of 5 is too large for any room",
+    "The largest has 4 beds. This chain of ties binds them:",
+    "Tuti is an elder traveling alone",
+    "No firm tie keeps a relative or a helper near.",
+  ]
+}
+
+test "a late booking ends the all clear" {
+  var trip = trip_with([4], [45])
+  _ = trip.add_traveler(Traveler { name: "Ani", sex: :woman, age: 40 })
+  tab = open_trip(trip)
+  tab.click("Suggest rooms and buses")
+  expect attention(tab) == ["Nothing does."]
+
+  tab.click(role(:tab, "Ties"))
+  tab.click("Add a traveler")
+  tab.type("Name", "Rina")
+  tab.type("Age", "30")
+  tab.click("Woman")
+  tab.click("Add")
+  tab.click("Done")
+  expect attention(tab) == ["1 traveler has no bed", "Rina", "1 traveler has no seat", "Rina"]
+}
+
+test "taking someone out of her room by hand ends the all clear" {
+  var trip = trip_with([4], [45])
+  for name in ["Ani", "Dewi"] {
+    _ = trip.add_traveler(Traveler { name, sex: :woman, age: 40 })
+  }
+
+  tab = open_trip(trip)
+  tab.click("Suggest rooms and buses")
+  tab.press_in("Dewi", "enter")
+  tab.click("Take out of their room")
+  tab.click("Done")
+  expect attention(tab) == ["1 traveler has no bed", "Dewi"]
+}
+
+test "a long list of the unplaced is shortened, but they're all counted and all shown" {
+  var trip = trip_with([9], [9])
+  ids = List.filled_by(7, at => trip.add_traveler(Traveler { name: "P{at}", sex: :man, age: 40 }))
+  expect trip.move(:bus, Set.of([ids[2]]), trip.buses.places.key_at(0))
+  tab = open_trip(trip)
+  expect attention(tab)
+    == ["Nobody has a bed yet.", "6 travelers have no seat", "P0, P1, P3, P4 and 2 others"]
+  tab.click("Show on the board")
+  expect selected(tab) == ["P0", "P1", "P3", "P4", "P5", "P6"]
+}
+
+test "a trip with no travelers needs no attention" {
+  expect attention(open_trip(each(trip_with([], []), trip_with([4], [45])))) == ["Nothing does."]
+}
