@@ -15,6 +15,11 @@ pub type Problem =
   | unattended(TravelerId)
 
 pub fn all(trip: Trip) -> List<Problem> {
+  // The page gives the all clear when there's no problem, so by then nobody may be left out.
+  claim if result.is_empty() {
+    every id, _ in trip.web.travelers { trip.rooms.seats.has(id) and trip.buses.seats.has(id) }
+  }
+
   var found = List<Problem>()
   for space in Space.all {
     found.append(standing.broken_ties(trip, space).map(pair => Problem.broken(space, pair)))

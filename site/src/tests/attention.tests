@@ -135,3 +135,19 @@ test "a long list of the unplaced is shortened, but they're all counted and all 
 test "a trip with no travelers needs no attention" {
   expect attention(open_trip(each(trip_with([], []), trip_with([4], [45])))) == ["Nothing does."]
 }
+
+type Booking { has_bed: Bool, has_seat: Bool }
+type Bookings = List<Booking> where it.size <= 5
+
+// The claims stop at the list of problems, so this holds the panel itself to the rule.
+test "the all clear is given just when everyone has a bed and a seat" (bookings: Bookings) {
+  var trip = trip_with([5], [5])
+  for booking in bookings {
+    one = Set.of([trip.add_traveler(Traveler { name: "Ani", sex: :woman, age: 40 })])
+    if booking.has_bed { expect trip.move(:room, one, trip.rooms.places.key_at(0)) }
+    if booking.has_seat { expect trip.move(:bus, one, trip.buses.places.key_at(0)) }
+  }
+
+  expect open_trip(trip).is_visible("Nothing does.")
+    == bookings.all(booking => booking.has_bed and booking.has_seat)
+}
