@@ -24,6 +24,11 @@ pub view Attention() {
 view Card(problem: Problem) {
   live trip = store.trip
 
+  // Every trip begins with nobody placed, so that gets a quiet line and no card.
+  if problem is :nobody_placed(space) {
+    <p class="note">"Nobody has a {space.slot} yet."</p>
+    return
+  }
   <article class="problem" class.mild={problem is :unattended(_)}>
     match problem {
       :oversized(space, unit) => <Oversized space={space} unit={unit}/>
@@ -50,6 +55,11 @@ view Card(problem: Problem) {
         <h3>"{words.place(@trip, :room, id)} breaks a rooming rule"</h3>
         <p>"{words.breach(@trip, breach)}."</p>
       }
+      :unplaced(space, ids) => {
+        <h3>"{ids.size.with_noun("traveler has", "travelers have")} no {space.slot}"</h3>
+        <p>{words.names(@trip, ids)}</p>
+      }
+      :nobody_placed(_) => {}
       :unattended(id) => {
         <h3>"{words.name(@trip, id)} is an elder traveling alone"</h3>
         <p>"No firm tie keeps a relative or a helper near."</p>
@@ -68,12 +78,18 @@ fn subject(problem: Problem) -> Selection? {
     :broken(_, pair) => :tie(pair)
     :breached(id, _) => :place(:room, id)
     :unattended(id) => :travelers(Set.of([id]))
-    :oversized(_, _) | :short(_, _) => none
+    :unplaced(_, ids) => :travelers(Set.of(ids))
+    :oversized(_, _) | :short(_, _) | :nobody_placed(_) => none
   }
 }
 
 fn show(problem: Problem, selection: Selection) {
-  focus.show(if problem is :breached(_, _) { :rooms } else { :ties })
+  focus.show(match problem {
+    :breached(_, _) | :unplaced(:room, _) => :rooms
+    :unplaced(:bus, _) => :buses
+    else => :ties
+  })
+
   focus.select(selection)
 }
 

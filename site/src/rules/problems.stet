@@ -12,12 +12,19 @@ pub type Problem =
   | short(Space, missing: Int)
   | broken(Space, Pair)
   | breached(PlaceId, Breach)
+  | unplaced(Space, List<TravelerId>)  // These have no place, though others do.
+  | nobody_placed(Space)
   | unattended(TravelerId)
 
 pub fn all(trip: Trip) -> List<Problem> {
   // The page gives the all clear when there's no problem, so by then nobody may be left out.
   claim if result.is_empty() {
     every id, _ in trip.web.travelers { trip.rooms.seats.has(id) and trip.buses.seats.has(id) }
+  }
+
+  // No other problem takes the place of the one that names them.
+  claim every space: Space {
+    if left_out(trip, space) is some(problem) { result.has(problem) }
   }
 
   var found = List<Problem>()
@@ -30,6 +37,7 @@ pub fn all(trip: Trip) -> List<Problem> {
     found.append(breaches.map(breach => Problem.breached(id, breach)))
   }
 
+  found.append(Space.all.filter_map(space => left_out(trip, space)))
   for space in Space.all {
     found.append(oversized(trip, space).map(unit => Problem.oversized(space, unit)))
     missing = trip.web.travelers.size - trip.plan(space).total_capacity()
@@ -41,6 +49,25 @@ pub fn all(trip: Trip) -> List<Problem> {
   }
 
   found + unattended(trip).map(id => Problem.unattended(id))
+}
+
+// Whoever has no bed, or no seat, whatever the reason.
+fn left_out(trip: Trip, space: Space) -> Problem? {
+  spec seats = trip.plan(space).seats
+  claim match result {
+    none => every id, _ in trip.web.travelers { seats.has(id) }
+    some(:nobody_placed(it)) =>
+      it == space and seats.is_empty() and not trip.web.travelers.is_empty()
+    some(:unplaced(it, ids)) => it == space
+      and not seats.is_empty()
+      and not ids.is_empty()
+      and ids == trip.web.travelers.keys().filter(id => not seats.has(id))
+    else => false
+  }
+
+  unplaced = trip.list(space, none)
+  if unplaced.is_empty() { return none }
+  if trip.plan(space).seats.is_empty() { :nobody_placed(space) } else { :unplaced(space, unplaced) }
 }
 
 // The units that no room, or no bus, is large enough for. Until there are any rooms or buses, it's

@@ -2,7 +2,9 @@ import ./example { group_of, id_of, pair_of }
 import ./plan { Place }
 import ./web { Tie }
 
-// The example, with its two problems mended.
+const unbegun: List<Problem> = [:nobody_placed(:room), :nobody_placed(:bus)]
+
+// The example, with its two problems mended. Nobody is placed in it yet.
 fn mended() -> Trip {
   var trip = example.trip()
   trip.loosen(pair_of(trip, "Nurul", "Khadijah"), :room)
@@ -12,10 +14,11 @@ fn mended() -> Trip {
 
 test "the example has an oversized unit and an elder on her own" {
   trip = example.trip()
-  expect all(trip) is [:oversized(:room, unit), :unattended(elder)]
+  expect all(trip)[..2] == unbegun
+  expect all(trip)[2..] is [:oversized(:room, unit), :unattended(elder)]
     and unit.size() == 5
     and elder == id_of(trip, "Tuti")
-  expect all(mended()) == []
+  expect all(mended()) == unbegun
 }
 
 test "a unit that just fills the largest room isn't oversized" {
@@ -28,7 +31,7 @@ test "a companion, or a relative who only wishes to be near, doesn't look after 
   var trip = mended()
   tie = each(Tie { relation: :companion, room: :must }, Tie { relation: :family, room: :wish })
   trip.tie(pair_of(trip, "Tuti", "Maya"), tie)
-  expect all(trip) == [:unattended(id_of(trip, "Tuti"))]
+  expect all(trip) == unbegun + [:unattended(id_of(trip, "Tuti"))]
 }
 
 test "a move by hand is reported if it breaks a tie or a rule" {
@@ -37,13 +40,16 @@ test "a move by hand is reported if it breaks a tie or a rule" {
   expect all(trip) == [
     :broken(:room, pair_of(trip, "Aminah", "Dewi")),
     :breached(PlaceId(2), :steps(id_of(trip, "Aminah"))),
+    :unplaced(:room, trip.everyone().filter(id => id != id_of(trip, "Aminah"))),
+    :nobody_placed(:bus),
   ]
 }
 
 test "couples have no room if men and women may never share" {
   var trip = mended()
   trip.rules.mixing = :apart
-  expect all(trip) is [:unsuited(_, :mixed(first, _)), :unsuited(_, :mixed(second, _))]
+  expect all(trip)[..2] == unbegun
+  expect all(trip)[2..] is [:unsuited(_, :mixed(first, _)), :unsuited(_, :mixed(second, _))]
     and first == id_of(trip, "Sumarni")
     and second == id_of(trip, "Intan")
 }
@@ -51,5 +57,5 @@ test "couples have no room if men and women may never share" {
 test "missing seats are counted" {
   var trip = mended()
   trip.remove_place(:bus, PlaceId(0))
-  expect all(trip) == [:short(:bus, 14)]
+  expect all(trip) == unbegun + [:short(:bus, 14)]
 }

@@ -52,6 +52,8 @@ test "a pen ties two travelers by two presses, and the tie can then be changed a
   expect tab.texts(css(".problem h3")) == ["A unit of 5 is too large for any room"]
   tab.click(css(".strand[aria-label='Nurul and Khadijah must share a room'] .mark"))
   tab.click("Remove this tie")
+  expect tab.count(css(".problem")) == 0
+  tab.click("Suggest rooms and buses")
   expect tab.is_visible("Nothing does.")
 }
 
