@@ -132,6 +132,20 @@ test "a pasted list is added only when every line can be read, and as one step" 
   expect tab.count(css(".person")) == 30
 }
 
+test "a manifest's row numbers are left out of the names, and a passport column is reported" {
+  tab = open_tab("/")
+  tab.click("Paste a list")
+  tab.type("List", "Siti Aminah\tC1234567\tP\t70")
+  expect tab.is_visible("Line 1 needs a name, a sex and an age, in that order.")
+  expect tab.is_disabled("Add 0 travelers")
+  expect tab.has_text(css("dialog small"), "A row number may come first.")
+
+  tab.type("List", "1\tSiti Aminah\tP\t70\n2.;Sri Wahyuni, S.Pd.;P;66;kursi roda")
+  tab.click("Add 2 travelers")
+  expect saved_trip(tab).web.travelers.values()[30..].map(traveler => traveler.name)
+    == ["Siti Aminah", "Sri Wahyuni, S.Pd."]
+}
+
 test "Tidy redraws the web, changes nothing else, and can be undone" {
   tab = open_tab("/")
   tab.click("Tidy")
