@@ -65,3 +65,64 @@ test name_in {
   // Between commas, an extra column can't be told from a title.
   "Siti Aminah, C1234567, P, 70"             => "Siti Aminah, C1234567"
 }
+
+table Separator | text: Str {
+  tab           | "\t"
+  semicolon     | ";"
+  comma         | ","
+}
+
+table Pilgrim | written: Str {
+  plain       | "Siti Aminah"
+  titled      | "Sri, S.Pd."
+  numbered    | "Budi 2"
+}
+
+type Gap = Int where 0 <= it <= 2
+
+// A row of a manifest. `gap` is how many empty columns stand on each side of the name.
+type Row {
+  separator: Separator,
+  number: (u32, Bool)?,
+  pilgrim: Pilgrim?,
+  has_passport: Bool,
+  gap: Gap,
+  is_spaced: Bool,
+  sex: Sex,
+  age: Age,
+  uses_wheelchair: Bool,
+}
+
+// A passport is only written where it can be told from a name: after one, and not between commas.
+fn Row.shows_passport(self) -> Bool {
+  @has_passport and @pilgrim is not none and @separator != :comma
+}
+
+fn Row.line(self) -> Text {
+  var cells = List<Text>()
+  if @number is some((number, has_stop)) { cells.push("{number}{if has_stop { "." } else { "" }}") }
+  cells.grow_by(@gap, "")
+  if @pilgrim is some(pilgrim) { cells.push(pilgrim.written) }
+  cells.grow_by(@gap, "")
+  if @shows_passport() { cells.push("C1234567") }
+  cells.push(if @sex == :woman { "P" } else { "L" })
+  cells.push("{@age}")
+  if @uses_wheelchair { cells.push("kursi roda") }
+  cells.join(if @is_spaced { " {@separator.text} " } else { "{@separator.text}" })
+}
+
+test "each row of a manifest gives just the traveler who was written, or is reported" (
+  rows: List<Row>,
+) {
+  var expected = Roster { travelers: [], unread_lines: [] }
+  for at, row in rows {
+    if row.pilgrim is some(pilgrim) and not row.shows_passport() {
+      (sex, age, uses_wheelchair) = (row.sex, row.age, row.uses_wheelchair)
+      expected.travelers.push(Traveler { name: pilgrim.written, sex, age, uses_wheelchair })
+    } else {
+      expected.unread_lines.push(at + 1)
+    }
+  }
+
+  expect read(rows.map(row => row.line()).join("\n")) == expected
+}
