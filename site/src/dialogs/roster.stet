@@ -29,7 +29,10 @@ pub view PasteList() {
           placeholder={"Siti Rahayu, F, 71, wheelchair\nAhmad Fauzi, M, 43"}
           value={edit @text}
         ></textarea>
-        <small>"Name, sex (F or M, or P or L) and age. Columns from a spreadsheet work too."</small>
+        <small>
+          "Name, sex (F or M, or P or L) and age. A row number may come first. "
+          "Columns from a spreadsheet work too."
+        </small>
       </label>
       if @found.unread_lines.first() is some(line) {
         <p role="status" class="danger">

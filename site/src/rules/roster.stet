@@ -1,10 +1,10 @@
 // Reads a list of travelers that's typed, or pasted from a spreadsheet.
 import unicode
-import ./web { Age, Sex, Traveler }
+import ./web { Age, Name, Sex, Traveler }
 
 pub data Roster { travelers: List<Traveler>, unread_lines: List<Int> }
 
-// Each line is a name, a sex and an age, and may end in "wheelchair".
+// Each line is a name, a sex and an age. It may begin with a row number, and end in "wheelchair".
 pub fn read(text: Str) -> Roster {
   var roster = Roster { travelers: [], unread_lines: [] }
   for at, line in text.lines() {
@@ -27,7 +27,20 @@ fn read_line(line: Str) -> Traveler? {
   if uses_wheelchair { _ = cells.pop() }
   age = try Age.of(try (try cells.pop()).to_int())
   sex = try read_sex(unicode.lower(try cells.pop()))
-  Traveler { name: try web.name_from(cells.join(", ")), sex, age, uses_wheelchair }
+  Traveler { name: try read_name(cells, separator), sex, age, uses_wheelchair }
+}
+
+// Only a comma can split a name. After any other separator, a second cell is some other column.
+fn read_name(cells: [Text], separator: u8) -> Name? {
+  var parts = cells.filter(cell => not cell.is_empty())
+  if is_row_number(try parts.first()) { _ = parts.remove(0) }
+  if parts.size > 1 and separator != ',' { return none }
+  web.name_from(parts.join(", "))
+}
+
+fn is_row_number(cell: Str) -> Bool {
+  digits = cell.strip_suffix(".") else cell
+  not digits.is_empty() and digits.bytes.all(byte => byte.is_digit())
 }
 
 // P is "perempuan", as on Indonesian papers. A list that uses P for "pria" has W for its women, so
