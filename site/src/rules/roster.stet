@@ -6,6 +6,10 @@ pub data Roster { travelers: List<Traveler>, unread_lines: List<Int> }
 
 // Each line is a name, a sex and an age. It may begin with a row number, and end in "wheelchair".
 pub fn read(text: Str) -> Roster {
+  // No line is lost: each that isn't blank is either read as one traveler or reported.
+  claim result.travelers.size + result.unread_lines.size
+    == text.lines().count(line => not unicode.trim(line).is_empty())
+
   var roster = Roster { travelers: [], unread_lines: [] }
   for at, line in text.lines() {
     if unicode.trim(line).is_empty() { continue }
