@@ -1,6 +1,6 @@
 import json
 import test_tabs { BrowserTab, css, open_tab, role }
-import ./helpers { saved_trip }
+import ./helpers { planeload, saved_trip }
 import ../rules/plan { Capacity, Place }
 import ../rules/trip { Trip }
 import ../rules/web { Pair, Tie, Traveler }
@@ -134,6 +134,26 @@ test "a long list of the unplaced is shortened, but they're all counted and all 
 
 test "a trip with no travelers needs no attention" {
   expect attention(open_trip(each(trip_with([], []), trip_with([4], [45])))) == ["Nothing does."]
+}
+
+test "a second planeload is pasted from its manifest, and everyone without a bed is shown" {
+  set_time_limit(120s)
+  var trip = planeload()
+  expect trip.move(:room, Set.of([trip.everyone()[6]]), trip.rooms.places.key_at(0))
+  tab = open_trip(trip)
+  tab.click("Paste a list")
+  tab.paste("List", List.filled_by(448, at => "{at + 1}.\tLate {at}\tP\t40").join("\n"))
+  tab.click("Add 448 travelers")
+  expect saved_trip(tab).web.travelers.values()[448..].map(traveler => "{traveler.name}")
+    == List.filled_by(448, at => "Late {at}")
+  expect attention(tab)[..3] == [
+    "895 travelers have no bed",
+    "Pilgrim 0, Pilgrim 1, Pilgrim 2, Pilgrim 3 and 891 others",
+    "Nobody has a seat yet.",
+  ]
+
+  tab.click("Show on the board")
+  expect shown_screen(tab) == ["Rooms"] and selected(tab).size == 895
 }
 
 type Booking { has_bed: Bool, has_seat: Bool }

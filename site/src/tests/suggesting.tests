@@ -124,6 +124,13 @@ test "a planeload is placed, with not a bed to spare" {
   tab.click("Suggest rooms and buses")
   expect tab.texts(css(".tally p")) == ["448 of 448 have a bed", "448 of 448 have a seat"]
   expect tab.texts(css(".tally small")) == ["128 of 128 wishes met", "64 of 64 wishes met"]
+  expect tab.is_visible("Nothing does.")
+
+  // The bar still looks full with one of them left out.
+  tab.press_in("Pilgrim 6", "enter")
+  tab.click("Take out of their room")
+  tab.click("Done")
+  expect tab.texts(css("#attention h3, #attention p")) == ["1 traveler has no bed", "Pilgrim 6"]
 }
 
 fn middle_of(tab: BrowserTab, target: Str) -> (F64, F64) {
