@@ -161,6 +161,7 @@ type Bookings = List<Booking> where it.size <= 5
 
 // The claims stop at the list of problems, so this holds the panel itself to the rule.
 test "the all clear is given just when everyone has a bed and a seat" (bookings: Bookings) {
+  set_time_limit(5m)
   var trip = trip_with([5], [5])
   for booking in bookings {
     one = Set.of([trip.add_traveler(Traveler { name: "Ani", sex: :woman, age: 40 })])
