@@ -18,7 +18,14 @@ pub fn demand(trip: Trip, tie: Tie, space: Space) -> Need {
   if trip.is_firm(tie, space) { :must } else { tie.need(space) }
 }
 
+// It was drawn as "would like", and the rules don't make it firm.
+pub spec fn is_wish(trip: Trip, tie: Tie, space: Space) -> Bool {
+  (if space == :room { tie.room } else { tie.bus }) == :wish and not trip.is_firm(tie, space)
+}
+
 pub fn wishes(trip: Trip, space: Space) -> List<Pair> {
+  claim result == trip.web.ties.filter((_, tie) => is_wish(trip, tie, space)).keys()
+
   trip.web.ties.filter((_, tie) => demand(trip, tie, space) == :wish).keys()
 }
 
@@ -27,7 +34,7 @@ pub fn unmet_wishes(trip: Trip, space: Space) -> List<Pair> {
   claim every pair, tie in trip.web.ties {
     seats = trip.plan(space).seats
     is_met = seats.has(pair.first) and seats.get(pair.first) == seats.get(pair.second)
-    result.has(pair) == (tie.need(space) == :wish and not trip.is_firm(tie, space) and not is_met)
+    result.has(pair) == (is_wish(trip, tie, space) and not is_met)
   }
 
   wishes(trip, space).filter(pair => standing(trip, space, pair) != :kept)

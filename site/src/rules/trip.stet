@@ -23,6 +23,12 @@ pub fn Trip.new(name: Name, rules: Rules = Rules {}) -> Trip {
 }
 
 pub fn Trip.plan(self, space: Space) -> read Plan {
+  // Most claims name a plan through here, so they wouldn't notice if the two were swapped.
+  claim identical(result, match space {
+    :room => @rooms
+    :bus => @buses
+  })
+
   if space == :room { @rooms } else { @buses }
 }
 
@@ -34,8 +40,11 @@ pub fn Trip.list(self, space: Space, place: PlaceId?) -> List<TravelerId> {
 }
 
 pub fn Trip.is_firm(self, tie: Tie, space: Space) -> Bool {
-  // A wish never binds anyone, and sharing a bus never forces two people into one room.
-  claim if result { tie.room == :must or (tie.bus == :must and space == :bus) }
+  // Every "must" binds, and nothing else does. Sharing a bus never forces two people into one room.
+  claim result == match space {
+    :room => tie.room == :must
+    :bus => tie.bus == :must or (tie.room == :must and @rules.roommates_ride_together)
+  }
 
   tie.need(space) == :must
     or (space == :bus and tie.room == :must and @rules.roommates_ride_together)
