@@ -15,6 +15,19 @@ pub type Trip {
   // No bed or seat is held by someone who isn't traveling.
   claim every id, _ in @rooms.seats { @web.travelers.has(id) }
   claim every id, _ in @buses.seats { @web.travelers.has(id) }
+  // Each part changes only in the methods that are named here, which say how.
+  claim every method except [add_traveler, update_traveler, remove_traveler] {
+    identical(@web.travelers, old @web.travelers)
+  }
+  claim every method except [tie, untie, loosen, remove_traveler] {
+    identical(@web.ties, old @web.ties)
+  }
+  claim every method except [add_place, update_place, remove_place] {
+    identical(@rooms.places, old @rooms.places) and identical(@buses.places, old @buses.places)
+  }
+  claim every method except [move, adopt, remove_traveler, remove_place] {
+    identical(@rooms.seats, old @rooms.seats) and identical(@buses.seats, old @buses.seats)
+  }
 
 pub Trip is Json { is_saved = true }
 
@@ -81,49 +94,149 @@ pub fn Trip.suits(self, space: Space, place: Place, guests: [TravelerId]) -> Boo
   guests.size <= place.capacity and @breaches(space, place, guests).is_empty()
 }
 
-pub fn Trip.add_traveler(edit self, traveler: Traveler) -> TravelerId { @web.add(traveler) }
+// The rules and all the other ties are as they were before.
+spec fn Trip.differs_only_in_tie(self, before: Trip, pair: Pair) -> Bool {
+  @rules == before.rules and every other: Pair {
+    other == pair or @web.ties.get(other) == before.web.ties.get(other)
+  }
+}
+
+// The trip is as it was before, but for one of its two plans.
+pub spec fn Trip.differs_only_in_plan(self, before: Trip, space: Space) -> Bool {
+  @name == before.name
+    and @rules == before.rules
+    and identical(@web, before.web)
+    and if space == :room {
+      identical(@buses, before.buses)
+    } else {
+      identical(@rooms, before.rooms)
+    }
+}
+
+spec fn Trip.differs_only_in_place(self, before: Trip, space: Space, id: PlaceId) -> Bool {
+  @differs_only_in_plan(before, space) and every other: PlaceId {
+    other == id or @plan(space).places.get(other) == before.plan(space).places.get(other)
+  }
+}
+
+pub fn Trip.add_traveler(edit self, traveler: Traveler) -> TravelerId {
+  claim not (old @web.travelers).has(result) and @web.travelers.get(result) == traveler
+  claim every id: TravelerId {
+    id == result or @web.travelers.get(id) == (old @web.travelers).get(id)
+  }
+
+  claim @rules == old @rules
+
+  @web.add(traveler)
+}
 
 pub fn Trip.update_traveler(edit self, id: TravelerId, traveler: Traveler) {
+  claim every other: TravelerId {
+    before = (old @web.travelers).get(other)
+    @web.travelers.get(other) == if other == id and before is not none { traveler } else { before }
+  }
+
+  claim @rules == old @rules
+
   @web.update(id, traveler)
 }
 
 pub fn Trip.remove_traveler(edit self, id: TravelerId) {
+  claim not @web.travelers.has(id) and @rules == old @rules
+
+  // The others keep their details, their beds, their seats and the ties among them.
+  claim every other: TravelerId {
+    if other != id {
+      @web.travelers.get(other) == (old @web.travelers).get(other)
+        and @rooms.seats.get(other) == (old @rooms.seats).get(other)
+        and @buses.seats.get(other) == (old @buses.seats).get(other)
+    }
+  }
+
+  claim every pair: Pair {
+    is_theirs = pair.first == id or pair.second == id
+    @web.ties.get(pair) == if is_theirs { none } else { (old @web.ties).get(pair) }
+  }
+
   @rooms.unseat(Set.of([id]))
   @buses.unseat(Set.of([id]))
   @web.remove(id)
 }
 
-pub fn Trip.tie(edit self, pair: Pair, tie: Tie) { @web.tie(pair, tie) }
+pub fn Trip.tie(edit self, pair: Pair, tie: Tie) {
+  claim if @web.travelers.has(pair.first) and @web.travelers.has(pair.second) {
+    @web.ties.get(pair) == tie
+  }
 
-pub fn Trip.untie(edit self, pair: Pair) { @web.untie(pair) }
+  claim @differs_only_in_tie(old self, pair)
+
+  @web.tie(pair, tie)
+}
+
+pub fn Trip.untie(edit self, pair: Pair) {
+  claim not @web.ties.has(pair) and @differs_only_in_tie(old self, pair)
+
+  @web.untie(pair)
+}
 
 // Turns whatever makes a tie firm in this space into a wish.
 pub fn Trip.loosen(edit self, pair: Pair, space: Space) {
   claim if @web.ties.get(pair) is some(tie) { not @is_firm(tie, space) }
+  claim @differs_only_in_tie(old self, pair)
+
+  // The tie is still there, as a wish, and it gives up a room only if that's what made it firm.
+  claim @web.ties.get(pair) == match (old @web.ties).get(pair) {
+    some(tie) if @is_firm(tie, space) => match space {
+      :room => Tie { ..tie, room: :wish }
+      :bus if tie.room == :must and @rules.roommates_ride_together => Tie {
+        ..tie,
+        room: :wish,
+        bus: :wish,
+      }
+      :bus => Tie { ..tie, bus: :wish }
+    }
+    else => (old @web.ties).get(pair)
+  }
 
   tie = @web.ties.get(pair) else return
+  if not @is_firm(tie, space) { return }  // Another tab may have just changed it.
   var loose = tie.with_need(space, :wish)
   if @is_firm(loose, space) { loose.room = :wish }
   @web.tie(pair, loose)
 }
 
 pub fn Trip.add_place(edit self, space: Space, place: Place) -> PlaceId {
+  claim not (old self).plan(space).places.has(result) and @plan(space).places.get(result) == place
+  claim @differs_only_in_place(old self, space, result)
+
   if space == :room { @rooms.add_place(place) } else { @buses.add_place(place) }
 }
 
 // Returns false if the place would be too small for those who are in it.
 pub fn Trip.update_place(edit self, space: Space, id: PlaceId, place: Place) -> Bool {
+  spec before = (old self).plan(space)
+  claim result
+    == (before.places.has(id) and before.seats.values().count(it => it == id) <= place.capacity)
+  claim @plan(space).places.get(id) == if result { place } else { before.places.get(id) }
+  claim @differs_only_in_place(old self, space, id)
+
   if space == :room { @rooms.update_place(id, place) } else { @buses.update_place(id, place) }
 }
 
 pub fn Trip.remove_place(edit self, space: Space, id: PlaceId) {
+  claim not @plan(space).places.has(id) and @differs_only_in_place(old self, space, id)
+  claim every traveler: TravelerId {
+    before = (old self).plan(space).seats.get(traveler)
+    @plan(space).seats.get(traveler) == if before == id { none } else { before }
+  }
+
   if space == :room { @rooms.remove_place(id) } else { @buses.remove_place(id) }
 }
 
 // Moves a group by hand, to a place or to none. That may break a tie or a rooming rule, which is
 // the agent's choice, but it returns false if there aren't enough beds or seats.
 pub fn Trip.move(edit self, space: Space, group: Set<TravelerId>, place: PlaceId?) -> Bool {
-  claim identical(@web, old @web) and @rules == old @rules
+  claim @differs_only_in_plan(old self, space)
   claim result
     == (every id in group { @web.travelers.has(id) }
       and if place is some(id) { old @plan(space).can_hold(group, id) })
@@ -141,7 +254,8 @@ pub fn Trip.move(edit self, space: Space, group: Set<TravelerId>, place: PlaceId
 
 pub fn Trip.adopt(edit self, space: Space, take arranged: Plan) {
   proved require every id, _ in arranged.seats { @web.travelers.has(id) }
-  claim identical(@plan(space), old arranged)
+  proved require identical(arranged.places, @plan(space).places)
+  claim identical(@plan(space), old arranged) and @differs_only_in_plan(old self, space)
 
   if space == :room { @rooms = arranged } else { @buses = arranged }
 }

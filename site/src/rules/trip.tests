@@ -1,4 +1,4 @@
-import ./example { id_of }
+import ./example { id_of, pair_of }
 
 fn unit_sizes(trip: Trip, space: Space) -> List<Size> {
   trip.units(space).map(unit => unit.size()).filter(size => size > 1)
@@ -30,4 +30,23 @@ test "a saved trip reads back, but not one that has been made to overfill a room
   saved = json.encode(trip)
   expect json.try_decode<Trip>(saved) == trip
   expect json.try_decode<Trip>(saved.replace(`"capacity":2`, `"capacity":1`)) is none
+}
+
+test "loosening a bus tie gives up the room only if the room is what made it firm" {
+  var trip = example.trip()
+  trip.rules.roommates_ride_together = each(true, false)
+  pair = pair_of(trip, "Aminah", "Dewi")
+  trip.tie(pair, Tie { relation: :family, room: :must, bus: :must })
+  trip.loosen(pair, :bus)
+  expect trip.web.ties[pair] == Tie {
+    relation: :family,
+    room: if trip.rules.roommates_ride_together { :wish } else { :must },
+    bus: :wish,
+  }
+}
+
+test "loosening a tie that isn't firm makes up no wish" {
+  var trip = example.trip()
+  trip.loosen(pair_of(trip, "Dewi", "Budi"), :room)
+  expect trip == example.trip()
 }

@@ -86,7 +86,9 @@ pub fn Web.new() -> Web { Web {} }
 
 pub fn Web.add(edit self, traveler: Traveler) -> TravelerId {
   claim not (old @travelers).has(result) and @travelers.get(result) == traveler
-  claim every id, other in old @travelers { @travelers.get(id) == other }
+  claim every id: TravelerId {
+    id == result or @travelers.get(id) == (old @travelers).get(id)
+  }
 
   var number = @travelers.size
   while @travelers.has(TravelerId(number)) { number += 1 }
