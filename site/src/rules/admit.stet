@@ -24,7 +24,7 @@ spec fn keeps_firm_ties(trip: Trip, space: Space, plan: Plan) -> Bool {
   }
 }
 
-spec fn keeps_rooming_rules(trip: Trip, plan: Plan) -> Bool {
+pub spec fn keeps_rooming_rules(trip: Trip, plan: Plan) -> Bool {
   every id, room in plan.places {
     rooming.are_obeyed(trip.rules, trip.web, room, plan.list(trip.everyone(), id))
   }

@@ -1,10 +1,11 @@
 // What the agent should look at before the lists are printed.
+import ./admit
 import ./plan { PlaceId }
 import ./rooming { Breach }
 import ./standing
 import ./trip { Trip }
 import ./units { Unit }
-import ./web { Pair, Space, TravelerId }
+import ./web { Pair, Space, Tie, TravelerId }
 
 pub type Problem =
   | oversized(Space, Unit)
@@ -27,28 +28,135 @@ pub fn all(trip: Trip) -> List<Problem> {
     if left_out(trip, space) is some(problem) { result.has(problem) }
   }
 
-  var found = List<Problem>()
-  for space in Space.all {
-    found.append(standing.broken_ties(trip, space).map(pair => Problem.broken(space, pair)))
+  // Nor does it give the all clear to a plan that breaks a firm tie or a rooming rule.
+  claim if result.is_empty() {
+    admit.is_sound(trip, :room, trip.rooms) and admit.is_sound(trip, :bus, trip.buses)
   }
 
+  // The cards and the printed cautions come from this list, so nothing may be missing from it.
+  claim every space: Space {
+    every unit in oversized(trip, space) { result.has(:oversized(space, unit)) }
+  }
+
+  claim every space: Space {
+    every pair in standing.broken_ties(trip, space) { result.has(:broken(space, pair)) }
+  }
+
+  claim every id, room in trip.rooms.places {
+    every breach in trip.rules.breaches(trip.web, room, guests_of(trip, id)) {
+      result.has(:breached(id, breach))
+    }
+  }
+
+  claim every space: Space {
+    if shortage(trip, space) > 0 { result.has(:short(space, shortage(trip, space))) }
+  }
+
+  claim every unit in trip.units(:room) {
+    if obstacle(trip, unit.members) is some(breach) { result.has(:unsuited(unit, breach)) }
+  }
+
+  claim every id: TravelerId {
+    if is_alone(trip, id) { result.has(:unattended(id)) }
+  }
+
+  // And it raises no false alarm.
+  claim every problem in result { is_real(trip, problem) }
+
+  broken(trip, :room)
+    + broken(trip, :bus)
+    + breached(trip)
+    + Space.all.filter_map(space => left_out(trip, space))
+    + cramped(trip, :room)
+    + cramped(trip, :bus)
+    + unsuited(trip)
+    + unattended(trip).map(id => Problem.unattended(id))
+}
+
+fn broken(trip: Trip, space: Space) -> List<Problem> {
+  claim every pair in standing.broken_ties(trip, space) { result.has(:broken(space, pair)) }
+  claim every problem in result { is_real(trip, problem) }
+
+  standing.broken_ties(trip, space).map(pair => Problem.broken(space, pair))
+}
+
+fn breached(trip: Trip) -> List<Problem> {
+  claim if result.is_empty() { admit.keeps_rooming_rules(trip, trip.rooms) }
+  claim every id, room in trip.rooms.places {
+    every breach in trip.rules.breaches(trip.web, room, guests_of(trip, id)) {
+      result.has(:breached(id, breach))
+    }
+  }
+
+  claim every problem in result { is_real(trip, problem) }
+
+  var found = List<Problem>()
   for id, room in trip.rooms.places {
     breaches = trip.breaches(:room, room, trip.list(:room, id))
     found.append(breaches.map(breach => Problem.breached(id, breach)))
   }
 
-  found.append(Space.all.filter_map(space => left_out(trip, space)))
-  for space in Space.all {
-    found.append(oversized(trip, space).map(unit => Problem.oversized(space, unit)))
-    missing = trip.web.travelers.size - trip.plan(space).total_capacity()
-    if missing > 0 { found.push(:short(space, missing)) }
+  found
+}
+
+// The units that are too large, and the beds or seats that are lacking.
+fn cramped(trip: Trip, space: Space) -> List<Problem> {
+  claim every unit in oversized(trip, space) { result.has(:oversized(space, unit)) }
+  claim if shortage(trip, space) > 0 { result.has(:short(space, shortage(trip, space))) }
+  claim every problem in result { is_real(trip, problem) }
+
+  var found = oversized(trip, space).map(unit => Problem.oversized(space, unit))
+  missing = trip.web.travelers.size - trip.plan(space).total_capacity()
+  if missing > 0 { found.push(:short(space, missing)) }
+  found
+}
+
+fn unsuited(trip: Trip) -> List<Problem> {
+  claim every unit in trip.units(:room) {
+    if obstacle(trip, unit.members) is some(breach) { result.has(:unsuited(unit, breach)) }
   }
 
-  for unit in trip.units(:room) {
-    if obstacle(trip, unit.members) is some(breach) { found.push(:unsuited(unit, breach)) }
-  }
+  claim every problem in result { is_real(trip, problem) }
 
-  found + unattended(trip).map(id => Problem.unattended(id))
+  trip.units(:room).filter_map(unit => Problem.unsuited(unit, try obstacle(trip, unit.members)))
+}
+
+spec fn shortage(trip: Trip, space: Space) -> Int {
+  trip.web.travelers.size - trip.plan(space).places.values().sum(place => Int(place.capacity))
+}
+
+// What a problem says is true of the trip.
+spec fn is_real(trip: Trip, problem: Problem) -> Bool {
+  match problem {
+    :oversized(space, unit) => oversized(trip, space).has(unit)
+    :unsuited(unit, breach) =>
+      trip.units(:room).has(unit) and obstacle(trip, unit.members) == breach
+    :short(space, missing) => missing > 0 and missing == shortage(trip, space)
+    :broken(space, pair) => standing.broken_ties(trip, space).has(pair)
+    :breached(id, breach) => trip.rooms.places.get(id) is some(room)
+      and rooming.is_breach(trip.rules, trip.web, room, guests_of(trip, id), breach)
+    :unplaced(space, _) | :nobody_placed(space) => left_out(trip, space) == problem
+    :unattended(id) => is_alone(trip, id)
+  }
+}
+
+spec fn guests_of(trip: Trip, room: PlaceId) -> [TravelerId] {
+  trip.web.travelers.keys().filter(id => trip.rooms.seats.get(id) == room)
+}
+
+// An elder with no "must" tie to a relative or a helper.
+spec fn is_alone(trip: Trip, id: TravelerId) -> Bool {
+  trip.web.travelers.get(id) is some(traveler)
+    and traveler.age >= trip.rules.elder_age
+    and not is_attended(trip, id)
+}
+
+spec fn is_attended(trip: Trip, id: TravelerId) -> Bool {
+  any pair, tie in trip.web.ties { (pair.first == id or pair.second == id) and keeps_near(tie) }
+}
+
+spec fn keeps_near(tie: Tie) -> Bool {
+  tie.relation is :family | :helper and (tie.room == :must or tie.bus == :must)
 }
 
 // Whoever has no bed, or no seat, whatever the reason.
@@ -84,6 +192,18 @@ pub fn oversized(trip: Trip, space: Space) -> List<Unit> {
 
 // Why the rules keep these guests out of every room that's large enough for them, if they do.
 pub fn obstacle(trip: Trip, guests: [TravelerId]) -> Breach? {
+  spec rooms = trip.rooms.places.values()
+  claim (result is none)
+    == (every room in rooms { room.capacity < guests.size } or any room in rooms {
+      room.capacity >= guests.size and rooming.are_obeyed(trip.rules, trip.web, room, guests)
+    })
+
+  claim if result is some(breach) {
+    any room in rooms {
+      room.capacity >= guests.size and rooming.is_breach(trip.rules, trip.web, room, guests, breach)
+    }
+  }
+
   large_enough = trip.rooms.places.values().filter(room => room.capacity >= guests.size)
   in_each = large_enough.map(room => trip.breaches(:room, room, guests))
   copy (try in_each.min_by(breaches => breaches.size)).first()
@@ -91,8 +211,17 @@ pub fn obstacle(trip: Trip, guests: [TravelerId]) -> Breach? {
 
 // The elders whom no firm tie keeps near a relative or a helper.
 fn unattended(trip: Trip) -> List<TravelerId> {
+  claim every id: TravelerId { result.has(id) == is_alone(trip, id) }
+
   var attended = Set<TravelerId>()
   for pair, tie in trip.web.ties {
+    invariant every id in attended { is_attended(trip, id) }
+    invariant every done, it in trip.web.ties {
+      if not _rest.has(done) and keeps_near(it) {
+        attended.has(done.first) and attended.has(done.second)
+      }
+    }
+
     if tie.relation != :companion and (tie.room == :must or tie.bus == :must) {
       attended.extend([pair.first, pair.second])
     }

@@ -44,14 +44,20 @@ pub fn Rules.keeps_apart(self, web: Web, woman: TravelerId, man: TravelerId) -> 
 
 // The rules as the agency would state them, with none of the helpers that enforce them.
 pub spec fn are_obeyed(rules: Rules, web: Web, room: Place, guests: [TravelerId]) -> Bool {
-  elders = guests.count(id => web.travelers.get(id) is some(it) and it.age >= rules.elder_age)
-  has_wheelchair = any id in guests { web.travelers.get(id) is some(it) and it.uses_wheelchair }
-
   every a in guests {
     every b in guests { may_share(rules, web, a, b) }
   }
-    and if has_wheelchair and rules.wheelchairs_need_step_free { room.is_step_free }
-    and if rules.most_elders is some(most) { elders <= most }
+    and every id in guests { can_reach(rules, web, room, id) }
+    and if rules.most_elders is some(most) { elders_among(rules, web, guests) <= most }
+}
+
+spec fn can_reach(rules: Rules, web: Web, room: Place, id: TravelerId) -> Bool {
+  has_wheelchair = web.travelers.get(id) is some(it) and it.uses_wheelchair
+  room.is_step_free or not (has_wheelchair and rules.wheelchairs_need_step_free)
+}
+
+spec fn elders_among(rules: Rules, web: Web, guests: [TravelerId]) -> Int {
+  guests.count(id => web.travelers.get(id) is some(it) and it.age >= rules.elder_age)
 }
 
 spec fn may_share(rules: Rules, web: Web, a: TravelerId, b: TravelerId) -> Bool {
@@ -62,9 +68,39 @@ spec fn may_share(rules: Rules, web: Web, a: TravelerId, b: TravelerId) -> Bool 
   rules.mixing == :family and web.ties.get(pair) is some(tie) and tie.relation == :family
 }
 
+// What a breach says about these guests in this room is true.
+pub spec fn is_breach(
+  rules: Rules,
+  web: Web,
+  room: Place,
+  guests: [TravelerId],
+  breach: Breach,
+) -> Bool {
+  match breach {
+    :mixed(woman, man) => guests.has(woman)
+      and guests.has(man)
+      and web.travelers.get(woman)?.sex == :woman
+      and not may_share(rules, web, woman, man)
+    :steps(id) => guests.has(id) and not can_reach(rules, web, room, id)
+    :too_many_elders(count) =>
+      count == elders_among(rules, web, guests) and rules.most_elders is some(most) and count > most
+  }
+}
+
 // One breach of each rule that these guests would break in this room.
 pub fn Rules.breaches(self, web: Web, room: Place, guests: [TravelerId]) -> List<Breach> {
   claim result.is_empty() == are_obeyed(self, web, room, guests)
+  claim every breach in result { is_breach(self, web, room, guests, breach) }
+
+  // No breach hides one of another rule.
+  claim result.any(it => it is :mixed(_, _)) or every a in guests {
+    every b in guests { may_share(self, web, a, b) }
+  }
+
+  claim result.any(it => it is :steps(_)) or every id in guests { can_reach(self, web, room, id) }
+  claim if @most_elders is some(most) and elders_among(self, web, guests) > most {
+    result.any(it => it is :too_many_elders(_))
+  }
 
   var found = List<Breach>()
   if @mixed_pair(web, guests) is some((woman, man)) { found.push(:mixed(woman, man)) }
