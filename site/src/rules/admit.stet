@@ -15,7 +15,7 @@ pub spec fn is_sound(trip: Trip, space: Space, plan: Plan) -> Bool {
 }
 
 // The two ends of a firm tie are in the same place, or else are both unplaced.
-spec fn keeps_firm_ties(trip: Trip, space: Space, plan: Plan) -> Bool {
+pub spec fn keeps_firm_ties(trip: Trip, space: Space, plan: Plan) -> Bool {
   every pair, tie in trip.web.ties {
     follows_room = tie.room == :must and (space == :room or trip.rules.roommates_ride_together)
     if follows_room or (space == :bus and tie.bus == :must) {
@@ -30,24 +30,28 @@ pub spec fn keeps_rooming_rules(trip: Trip, plan: Plan) -> Bool {
   }
 }
 
-// Goes through `wanted` in order, and seats each traveler's whole unit if it's allowed there.
-pub fn admit(trip: Trip, space: Space, wanted: [(TravelerId, PlaceId)]) -> Plan {
-  claim is_sound(trip, space, result)
+// Whoever was placed before is still in the same place.
+spec fn moves_nobody(before: Plan, after: Plan) -> Bool {
+  every id, place in before.seats { after.seats.get(id) == place }
+}
 
-  var plan = trip.plan(space).emptied()
+// Goes through `wanted` in order, and seats each traveler's whole unit if it's allowed there.
+pub fn admit(trip: Trip, space: Space, edit plan: Plan, wanted: [(TravelerId, PlaceId)]) {
+  proved require is_sound(trip, space, plan)
+  claim is_sound(trip, space, plan) and moves_nobody(old plan, plan)
+
   all_units = trip.units(space)
   for (traveler, id) in wanted {
     unit = all_units.first_where(it => it.members.has(traveler)) else continue
     if can_join(trip, space, plan, unit, id) { join(trip, space, edit plan, unit, id) }
   }
-
-  plan
 }
 
 // Seats units that are left over, for as long as any has somewhere to go.
 pub fn fill(trip: Trip, space: Space, edit plan: Plan) {
   proved require is_sound(trip, space, plan)
   claim is_sound(trip, space, plan) and is_full(trip, space, plan)
+  claim moves_nobody(old plan, plan)
 
   all_units = trip.units(space)
   while first_opening(trip, space, plan, all_units) is some((at, id)) {
@@ -101,7 +105,7 @@ fn can_join(trip: Trip, space: Space, plan: Plan, unit: Unit, id: PlaceId) -> Bo
 fn join(trip: Trip, space: Space, edit plan: Plan, unit: Unit, id: PlaceId) {
   proved require is_sound(trip, space, plan) and has_opening(trip, space, plan, unit, id)
   proved require trip.is_unit(space, unit)
-  claim is_sound(trip, space, plan)
+  claim is_sound(trip, space, plan) and moves_nobody(old plan, plan)
 
   spec before = plan
   group = Set.of(unit.members)

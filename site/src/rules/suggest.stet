@@ -1,5 +1,6 @@
 // Suggests rooms or buses: the search proposes, and only what's allowed is admitted.
 import ./admit
+import ./keeping
 import ./packing { Piece, Puzzle }
 import ./plan { PlaceId, Plan }
 import ./trip { Trip }
@@ -12,15 +13,22 @@ pub type Start = afresh | around_those_placed
 // A different seed may give a different plan that's just as good.
 pub fn suggest(trip: Trip, space: Space, start: Start, seed: Int) -> Plan {
   claim admit.is_sound(trip, space, result) and admit.is_full(trip, space, result)
+  claim if start == :around_those_placed { keeping.leaves_rightly_placed(trip, space, result) }
 
-  var plan = admit.admit(trip, space, propose(trip, space, start, seed))
+  var plan = if start == :afresh {
+    trip.plan(space).emptied()
+  } else {
+    keeping.keepable(trip, space)
+  }
+
+  wanted = propose(trip, space, plan, seed)
+  admit.admit(trip, space, edit plan, wanted)
   admit.fill(trip, space, edit plan)
   plan
 }
 
-fn propose(trip: Trip, space: Space, start: Start, seed: Int) -> List<(TravelerId, PlaceId)> {
+fn propose(trip: Trip, space: Space, kept: Plan, seed: Int) -> List<(TravelerId, PlaceId)> {
   units = trip.units(space)
-  kept = if start == :afresh { trip.plan(space).emptied() } else { keepable(trip, space, units) }
   var wanted = List<(TravelerId, PlaceId)>()
   for at, bin in packing.solve(puzzle_for(trip, space, units, kept), seed) {
     if bin is some(position) {
@@ -29,23 +37,6 @@ fn propose(trip: Trip, space: Space, start: Start, seed: Int) -> List<(TravelerI
   }
 
   wanted
-}
-
-// As much of the present plan as is allowed. Units that are all in one place come first. One that's
-// split or half placed is then gathered in the place of one of its members.
-fn keepable(trip: Trip, space: Space, units: [Unit]) -> Plan {
-  present = trip.plan(space)
-  var whole = List<(TravelerId, PlaceId)>(), scattered = List<(TravelerId, PlaceId)>()
-  for unit in units {
-    places = unit.members.filter_map(member => present.place_of(member))
-    if places.size == unit.size() and places.all(id => id == places[0]) {
-      whole.push((unit.members[0], places[0]))
-    } else {
-      scattered.append(places.map(id => (unit.members[0], id)))
-    }
-  }
-
-  admit.admit(trip, space, whole + scattered)
 }
 
 fn puzzle_for(trip: Trip, space: Space, units: [Unit], kept: Plan) -> Puzzle {

@@ -1,6 +1,7 @@
 import ./example { id_of, pair_of }
 import ./plan { Place }
 import ./rooming { Mixing, Rules }
+import ./samples { Sample }
 import ./web { Pair, Sex, Tie, Traveler }
 
 fn wishes_met(trip: Trip, space: Space, seats: Map<TravelerId, PlaceId>) -> Int {
@@ -129,8 +130,9 @@ fn merit(trip: Trip, space: Space, seats: Map<TravelerId, PlaceId>) -> (Int, Int
   )
 }
 
-// Tries every way to give each traveler one of the places, or none.
-fn best_merit(trip: Trip, space: Space) -> (Int, Int, Int) {
+// Tries every way to give each traveler one of the places, or none, that leaves `kept` where they
+// are.
+fn best_merit(trip: Trip, space: Space, kept: Plan = Plan()) -> (Int, Int, Int) {
   places = trip.plan(space).places
   firm = trip.firm_pairs(space)
   var best = (0, 0, 0)
@@ -141,6 +143,7 @@ fn best_merit(trip: Trip, space: Space) -> (Int, Int, Int) {
       if digit < places.size { seats[id] = places.key_at(digit) }
     }
 
+    if kept.seats.any((id, place) => seats.get(id) != place) { continue }
     if firm.any(pair => seats.get(pair.first) != seats.get(pair.second)) { continue }
     if places.all(
       (id, place) => trip.suits(space, place, seats.filter((_, at) => at == id).keys())
@@ -161,4 +164,15 @@ test "for five travelers, a suggestion is as good as the best of all plans" (
 ) {
   trip = small_trip(people, ties, places, mixing)
   expect merit(trip, space, suggest(trip, space, :afresh, 1).seats) == best_merit(trip, space)
+}
+
+test "placing the rest is as good as the best plan that keeps the same travelers in place" (
+  sample: Sample,
+  space: Space,
+) {
+  trip = sample.trip()
+  kept = keeping.keepable(trip, space)
+  plan = suggest(trip, space, :around_those_placed, 1)
+  expect kept.seats.all((id, place) => plan.place_of(id) == place)
+  expect merit(trip, space, plan.seats) == best_merit(trip, space, kept: kept)
 }

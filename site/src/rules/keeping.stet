@@ -1,0 +1,149 @@
+// What "Place the rest" keeps of the present plan.
+import ./admit
+import ./plan { PlaceId, Plan }
+import ./rooming
+import ./trip { Trip }
+import ./units { Unit }
+import ./web { Pair, Space, TravelerId }
+
+// Whoever is rightly placed in the trip has the same place in this plan.
+pub spec fn leaves_rightly_placed(trip: Trip, space: Space, plan: Plan) -> Bool {
+  every id, place in trip.plan(space).seats {
+    if is_with_unit(trip, space, id) and is_within_rules(trip, space, trip.plan(space), place) {
+      plan.seats.get(id) == place
+    }
+  }
+}
+
+// All whom firm ties bind to this traveler are in the same place as they are.
+spec fn is_with_unit(trip: Trip, space: Space, id: TravelerId) -> Bool {
+  seats = trip.plan(space).seats
+  every unit in trip.units(space) {
+    if unit.members.has(id) {
+      every member in unit.members { seats.get(member) == seats.get(id) }
+    }
+  }
+}
+
+spec fn is_within_rules(trip: Trip, space: Space, plan: Plan, id: PlaceId) -> Bool {
+  space == :bus
+    or if plan.places.get(id) is some(room) {
+      rooming.are_obeyed(trip.rules, trip.web, room, plan.list(trip.everyone(), id))
+    }
+}
+
+// As much of the present plan as is allowed. Units that are all in one place come first. One that's
+// split or half placed is then gathered in the place of one of its members.
+pub fn keepable(trip: Trip, space: Space) -> Plan {
+  claim admit.is_sound(trip, space, result) and leaves_rightly_placed(trip, space, result)
+
+  units = trip.units(space)
+  present = trip.plan(space)
+  var plan = without_split_units(trip, space)
+  spec whole = plan
+  prove every id, _ in present.places {
+    if is_within_rules(trip, space, present, id) { is_within_rules(trip, space, whole, id) }
+  } by {
+    fewer_guests_obey_too(trip, present, whole, id)
+  }
+
+  empty_breached(trip, space, edit plan)
+  in_turn = units.filter(unit => not is_split(present, unit))
+    + units.filter(unit => is_split(present, unit))
+  wanted = in_turn.flat_map(unit => unit.members).filter_map(id => (id, try present.place_of(id)))
+  admit.admit(trip, space, edit plan, wanted)
+  plan
+}
+
+fn is_split(plan: Plan, unit: Unit) -> Bool {
+  claim result != every a in unit.members {
+    every b in unit.members { plan.seats.get(a) == plan.seats.get(b) }
+  }
+
+  unit.members.any(member => plan.place_of(member) != plan.place_of(unit.members[0]))
+}
+
+fn in_split_units(trip: Trip, space: Space) -> Set<TravelerId> {
+  claim every id: TravelerId { result.has(id) != is_with_unit(trip, space, id) }
+
+  units = trip.units(space)
+  var found = Set<TravelerId>()
+  for at, unit in units {
+    invariant every id: TravelerId {
+      found.has(id)
+        == any done in units[..at] { done.members.has(id) and is_split(trip.plan(space), done) }
+    }
+
+    if is_split(trip.plan(space), unit) { found.extend(unit.members) }
+  }
+
+  found
+}
+
+fn without_split_units(trip: Trip, space: Space) -> Plan {
+  claim identical(result.places, trip.plan(space).places)
+  claim every id: TravelerId {
+    result.seats.get(id)
+      == if is_with_unit(trip, space, id) { trip.plan(space).seats.get(id) } else { none }
+  }
+
+  claim admit.keeps_firm_ties(trip, space, result)
+
+  var plan = copy trip.plan(space)
+  plan.unseat(in_split_units(trip, space))
+  prove every pair in trip.firm_pairs(space) {
+    plan.seats.get(pair.first) == plan.seats.get(pair.second)
+  } by {
+    ends_fare_alike(trip, space, pair)
+  }
+
+  plan
+}
+
+proof fn ends_fare_alike(trip: Trip, space: Space, pair: Pair) {
+  require trip.firm_pairs(space).has(pair)
+
+  spec seats = trip.plan(space).seats
+  claim is_with_unit(trip, space, pair.first) == is_with_unit(trip, space, pair.second)
+  claim if is_with_unit(trip, space, pair.first) { seats.get(pair.first) == seats.get(pair.second) }
+
+  prove every unit in trip.units(space) {
+    unit.members.has(pair.first) == unit.members.has(pair.second)
+  }
+
+  prove trip.web.travelers.has(pair.first)
+  prove any unit in trip.units(space) { unit.members.has(pair.first) }
+}
+
+fn empty_breached(trip: Trip, space: Space, edit plan: Plan) {
+  claim identical(plan.places, old plan.places)
+  claim every id: TravelerId {
+    plan.seats.get(id) == match (old plan.seats).get(id) {
+      some(place) if is_within_rules(trip, space, old plan, place) => place
+      else => none
+    }
+  }
+
+  claim every id, _ in plan.places { is_within_rules(trip, space, plan, id) }
+
+  breached = plan.places.filter((id, place) => {
+    not trip.breaches(space, place, plan.list(trip.everyone(), id)).is_empty()
+  })
+
+  prove every id, _ in plan.places { breached.has(id) != is_within_rules(trip, space, plan, id) }
+  spec before = plan
+  guests = Set.of(plan.seats.filter((_, id) => breached.has(id)).keys())
+  prove every guest, id in plan.seats { guests.has(guest) == breached.has(id) }
+  plan.unseat(guests)
+  prove every id, _ in plan.places { is_within_rules(trip, space, plan, id) } by {
+    fewer_guests_obey_too(trip, before, plan, id)
+    prove if breached.has(id) { plan.list(trip.everyone(), id).is_empty() }
+  }
+}
+
+// Nobody breaks a rooming rule by leaving a room.
+proof fn fewer_guests_obey_too(trip: Trip, more: Plan, fewer: Plan, id: PlaceId) {
+  require identical(fewer.places, more.places)
+  require every guest, place in fewer.seats { more.seats.get(guest) == place }
+  claim if is_within_rules(trip, :room, more, id) { is_within_rules(trip, :room, fewer, id) }
+}

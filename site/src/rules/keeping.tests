@@ -1,0 +1,37 @@
+import ./plan { Place }
+import ./samples { Sample }
+import ./web { Tie, Traveler }
+
+test "a unit that's all in one place loses it only if it can't share with those who stay" (
+  sample: Sample,
+  space: Space,
+) {
+  trip = sample.trip()
+  (present, kept) = (trip.plan(space), keepable(trip, space))
+  for unit in trip.units(space) {
+    id = present.place_of(unit.members[0]) else continue
+    if unit.members.any(member => present.place_of(member) != id) { continue }
+    stayed = trip.list(space, id).filter(guest => kept.place_of(guest) == id)
+    expect kept.place_of(unit.members[0]) == id
+      or not trip.suits(space, present.places[id], stayed + unit.members)
+  }
+}
+
+test "a unit is kept only in a place that one of its members has" (sample: Sample, space: Space) {
+  trip = sample.trip()
+  kept = keepable(trip, space)
+  for unit in trip.units(space) {
+    id = kept.place_of(unit.members[0]) else continue
+    expect unit.members.any(member => trip.plan(space).place_of(member) == id)
+  }
+}
+
+test "a man who's parted from his helper doesn't turn the women out of their room" {
+  var trip = Trip("Four")
+  room = trip.add_place(:room, Place { name: "Quad", capacity: 4 })
+  men = List.filled_by(2, _ => trip.add_traveler(Traveler { name: "M", sex: :man, age: 40 }))
+  women = List.filled_by(2, _ => trip.add_traveler(Traveler { name: "W", sex: :woman, age: 40 }))
+  trip.tie(Pair { first: men[0], second: men[1] }, Tie { relation: :helper, room: :must })
+  expect trip.move(:room, Set.of(women + [men[0]]), room)
+  expect keepable(trip, :room).list(trip.everyone(), room) == women
+}
