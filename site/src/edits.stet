@@ -21,10 +21,7 @@ pub fn suggest_for(spaces: [Space], start: Start) {
   @suggestions_made += 1
   seed = copy @suggestions_made
   before = copy store.trip
-  store.change(trip => {
-    for space in spaces { trip.adopt(space, suggest.suggest(trip, space, start, seed)) }
-  })
-
+  store.change(trip => suggest.arrange(edit trip, spaces, start, seed))
   if store.trip == before { toasts.show("No better arrangement was found.") }
   if focus.screen == :ties { focus.show(:rooms) }
 }

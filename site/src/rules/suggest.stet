@@ -27,6 +27,38 @@ pub fn suggest(trip: Trip, space: Space, start: Start, seed: Int) -> Plan {
   plan
 }
 
+// All that Suggest and Place the rest do to a trip.
+pub fn arrange(edit trip: Trip, spaces: [Space], start: Start, seed: Int) {
+  claim is_arranged(old trip, trip, spaces, start, seed)
+  claim every space in spaces { admit.is_sound(trip, space, trip.plan(space)) }
+
+  rooms: Plan? = if spaces.has(:room) { suggest(trip, :room, start, seed) } else { none }
+  buses: Plan? = if spaces.has(:bus) { suggest(trip, :bus, start, seed) } else { none }
+  if rooms is some(plan) { trip.adopt(:room, plan) }
+  if buses is some(plan) { trip.adopt(:bus, plan) }
+}
+
+// Each plan that was asked for is the suggestion, and all the rest of the trip is as it was.
+pub spec fn is_arranged(
+  before: Trip,
+  after: Trip,
+  spaces: [Space],
+  start: Start,
+  seed: Int,
+) -> Bool {
+  identical(
+    after.rooms,
+    if spaces.has(:room) { suggest(before, :room, start, seed) } else { before.rooms },
+  )
+    and identical(
+      after.buses,
+      if spaces.has(:bus) { suggest(before, :bus, start, seed) } else { before.buses },
+    )
+    and identical(after.web, before.web)
+    and after.rules == before.rules
+    and after.name == before.name
+}
+
 fn propose(trip: Trip, space: Space, kept: Plan, seed: Int) -> List<(TravelerId, PlaceId)> {
   units = trip.units(space)
   var wanted = List<(TravelerId, PlaceId)>()

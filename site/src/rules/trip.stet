@@ -1,5 +1,6 @@
 // All that an agent saves: the web of ties, the rooming rules, and a plan each for rooms and buses.
 import json { Json }
+import ./admit
 import ./plan { Place, PlaceId, Plan }
 import ./rooming { Breach, Rules }
 import ./units { Unit }
@@ -252,9 +253,9 @@ pub fn Trip.move(edit self, space: Space, group: Set<TravelerId>, place: PlaceId
   true
 }
 
+// The only way to replace a whole plan, so no caller can save one that breaks a tie or a rule.
 pub fn Trip.adopt(edit self, space: Space, take arranged: Plan) {
-  proved require every id, _ in arranged.seats { @web.travelers.has(id) }
-  proved require identical(arranged.places, @plan(space).places)
+  proved require admit.is_sound(self, space, arranged)
   claim identical(@plan(space), old arranged) and @differs_only_in_plan(old self, space)
 
   if space == :room { @rooms = arranged } else { @buses = arranged }

@@ -1,9 +1,11 @@
 import json
-import test_tabs { BrowserTab, css, open_tab }
+import test_tabs { BrowserTab, css, open_tab, role }
 import ./helpers { person, planeload, saved_trip }
-import ../rules/example { id_of, pair_of }
-import ../rules/plan { Place }
+import ../rules/example { group_of, id_of, pair_of }
+import ../rules/plan { Place, PlaceId }
 import ../rules/rooming { Rules }
+import ../rules/suggest { Start }
+import ../rules/trip { Trip }
 import ../rules/web { Space, Tie }
 
 with test_tabs
@@ -62,6 +64,41 @@ test "on the buses' screen, the buttons leave the rooms alone" {
   expect tab.texts(css(".zone .title")) == ["Bus 1 · 0/16", "Bus 2 · 0/16", "Unplaced · 30"]
   tab.click("Suggest buses")
   expect saved_trip(tab).rooms == rooms and saved_trip(tab).buses.seats.size == 30
+}
+
+// Both plans are begun, with someone in a place that a fresh suggestion wouldn't give her, and each
+// breaks a firm tie.
+fn begun_by_hand() -> Trip {
+  var trip = example.trip()
+  trip.rules = Rules { elder_age: 70 }
+  _ = trip.move(:room, group_of(trip, ["Maya", "Dewi"]), PlaceId(5))
+  _ = trip.move(:bus, group_of(trip, ["Maya", "Dewi"]), PlaceId(1))
+  _ = trip.move(:bus, group_of(trip, ["Ratna", "Budi"]), PlaceId(0))
+  trip
+}
+
+// The claims stop at `suggest.arrange`, so this follows each button as far as what's saved.
+test "each button saves the suggestion for its screen, and changes nothing else" {
+  set_time_limit(120s)
+  (screen, what) = each(("Ties", "rooms and buses"), ("Rooms", "rooms"), ("Buses", "buses"))
+  start = each(Start.afresh, Start.around_those_placed)
+  before = begun_by_hand()
+  tab = open_tab("/")
+  tab.store(:local, "trip", json.encode(before))
+  tab.click(role(:tab, screen))
+  tab.click(if start == :afresh { "Suggest {what}" } else { "Place the rest" })
+
+  after = saved_trip(tab)
+  expect after.name == before.name and after.rules == before.rules and after.web == before.web
+  for space in Space.all {
+    suggested = suggest.suggest(before, space, start, 1)
+    expect suggested != before.plan(space)
+    expect after.plan(space)
+      == if what.contains(space.plural) { suggested } else { before.plan(space) }
+  }
+
+  tab.click("Undo")
+  expect saved_trip(tab) == before
 }
 
 test "a stricter rule is held against the plan, and the next suggestion keeps it" {
