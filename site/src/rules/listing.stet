@@ -18,6 +18,15 @@ pub fn rolls(trip: Trip, space: Space) -> List<Roll> {
       == trip.web.travelers.keys().filter(id => trip.plan(space).seats.get(id) == roll.place)
   }
 
+  // Every place has its roll, even an empty one. The page takes the last for the unplaced.
+  claim result.size == trip.plan(space).places.size + 1 and result[result.size - 1].place is none
+  claim every at, id in trip.plan(space).places.keys() { result[at].place == id }
+
+  // No list is longer than its room or bus can hold.
+  claim every roll in result {
+    if roll.place is some(id) { roll.travelers.size <= trip.plan(space).places[id].capacity }
+  }
+
   places = trip.plan(space).places.keys()
   var found = List<Roll>()
   for at, place in places {
@@ -29,8 +38,21 @@ pub fn rolls(trip: Trip, space: Space) -> List<Roll> {
     found.push(Roll { place, travelers: trip.list(space, place) })
   }
 
+  prove every id, place in trip.plan(space).places {
+    trip.list(space, id).size <= place.capacity
+  } by {
+    list_fits(trip, space, id)
+  }
+
   found.push(Roll { place: none, travelers: trip.list(space, none) })
   found
+}
+
+proof fn list_fits(trip: Trip, space: Space, id: PlaceId) {
+  claim trip.list(space, id).size <= trip.plan(space).seats.values().count(it => it == id)
+
+  spec seated = trip.plan(space).seats.entry_list().filter(it => it.value == id)
+  pigeonhole(trip.list(space, id), it => it, seated.map(it => it.key))
 }
 
 // What keeps some travelers from having a place together, whoever else is moved.
@@ -48,6 +70,8 @@ fn bound_to(units: [Unit], ids: [TravelerId]) -> List<TravelerId> {
 pub data Unmet { key pair: Pair, barrier: Barrier? }
 
 pub fn unmet(trip: Trip, space: Space) -> List<Unmet> {
+  claim result.map(wish => wish.pair) == standing.unmet_wishes(trip, space)
+
   units = trip.units(space)
   standing.unmet_wishes(trip, space).map(pair => {
     Unmet { pair, barrier: barrier(trip, space, bound_to(units, [pair.first, pair.second])) }

@@ -71,6 +71,24 @@ pub fn Plan.can_hold(self, group: Set<TravelerId>, id: PlaceId) -> Bool {
     <= place.capacity
 }
 
+// A move is refused only if it would overfill the place. Whoever's there already is counted once.
+pub proof fn holds_all_that_fit(plan: Plan, group: Set<TravelerId>, id: PlaceId) {
+  require plan.places.has(id)
+
+  spec arriving = group.keys().count(traveler => plan.seats.get(traveler) != id)
+  claim plan.can_hold(group, id)
+    == (plan.seats.values().count(it => it == id) + arriving <= plan.places[id].capacity)
+
+  spec staying = group.keys().filter(traveler => plan.seats.get(traveler) == id)
+  spec same = plan.seats.entry_list().filter(it => it.value == id and group.has(it.key))
+  pigeonhole(staying, it => it, same.map(it => it.key))
+  pigeonhole(same, it => it.key, staying)
+  prove staying.size + arriving == group.size
+  prove same.size == plan.seats.count((traveler, at) => at == id and group.has(traveler))
+  prove plan.seats.count((traveler, at) => at == id and not group.has(traveler)) + same.size
+    == plan.seats.values().count(it => it == id)
+}
+
 // Moves the whole group, or returns false and moves nobody.
 pub fn Plan.seat(edit self, group: Set<TravelerId>, id: PlaceId) -> Bool {
   claim result == old @can_hold(group, id)

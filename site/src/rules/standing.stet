@@ -25,6 +25,8 @@ pub spec fn is_wish(trip: Trip, tie: Tie, space: Space) -> Bool {
 
 pub fn wishes(trip: Trip, space: Space) -> List<Pair> {
   claim result == trip.web.ties.filter((_, tie) => is_wish(trip, tie, space)).keys()
+  claim every pair, tie in trip.web.ties { result.has(pair) == is_wish(trip, tie, space) }
+  claim every pair in result { trip.web.ties.has(pair) }
 
   trip.web.ties.filter((_, tie) => demand(trip, tie, space) == :wish).keys()
 }
@@ -65,6 +67,13 @@ fn cut_where(trip: Trip, space: Space, is_parted: pure fn(Pair) -> Bool) -> Cut 
 
 // What it would cut to give a group a room or a bus of its own.
 pub fn cut_around(trip: Trip, space: Space, group: Set<TravelerId>) -> Cut {
+  claim every pair in result.firm + result.wished { trip.web.ties.has(pair) }
+  claim every pair, tie in trip.web.ties {
+    crosses = group.has(pair.first) != group.has(pair.second)
+    result.firm.has(pair) == (crosses and trip.is_firm(tie, space))
+      and result.wished.has(pair) == (crosses and is_wish(trip, tie, space))
+  }
+
   cut_where(trip, space, pair => group.has(pair.first) != group.has(pair.second))
 }
 
@@ -72,6 +81,10 @@ pub data Outcome { fits: Bool, cut: Cut, breaches: List<Breach> }
 
 // What would come of moving a group to a place, or to none.
 pub fn preview(trip: Trip, space: Space, group: Set<TravelerId>, target: PlaceId?) -> Outcome {
+  claim every pair in result.cut.firm + result.cut.wished {
+    trip.web.ties.has(pair) and (group.has(pair.first) or group.has(pair.second))
+  }
+
   plan = trip.plan(space)
   cut = cut_where(trip, space, pair => {
     outsider = if group.has(pair.first) { pair.second } else { pair.first }
@@ -99,6 +112,45 @@ pub proof fn preview_is_true(
   spec after = moved(trip, space, group, target)
   claim if outcome.fits {
     outcome.cut.firm.has(pair) == broken_ties(after, space).has(pair)
+  }
+}
+
+// It names exactly those of the group's wishes whose two ends the move leaves apart.
+pub proof fn preview_of_wishes_is_true(
+  trip: Trip,
+  space: Space,
+  group: Set<TravelerId>,
+  target: PlaceId?,
+  pair: Pair,
+) {
+  require every id in group { trip.web.travelers.has(id) }
+  require trip.web.ties.has(pair) and (group.has(pair.first) or group.has(pair.second))
+
+  spec outcome = preview(trip, space, group, target)
+  spec seats = moved(trip, space, group, target).plan(space).seats
+  claim if outcome.fits {
+    outcome.cut.wished.has(pair)
+      == (is_wish(trip, trip.web.ties[pair], space)
+        and seats.get(pair.first) != seats.get(pair.second))
+  }
+}
+
+// It names the rules that the room then breaks, and says that the group fits just if it does.
+pub proof fn preview_of_place_is_true(
+  trip: Trip,
+  space: Space,
+  group: Set<TravelerId>,
+  id: PlaceId,
+) {
+  require every member in group { trip.web.travelers.has(member) }
+  require trip.plan(space).places.has(id)
+
+  spec outcome = preview(trip, space, group, id)
+  spec after = moved(trip, space, group, id)
+  claim outcome.fits == trip.plan(space).can_hold(group, id)
+  claim if outcome.fits and space == :room {
+    outcome.breaches
+      == after.rules.breaches(after.web, after.rooms.places[id], after.list(:room, id))
   }
 }
 
