@@ -52,9 +52,12 @@ pub fn fill(trip: Trip, space: Space, edit plan: Plan) {
   proved require is_sound(trip, space, plan)
   claim is_sound(trip, space, plan) and is_full(trip, space, plan)
   claim moves_nobody(old plan, plan)
+  claim terminates
 
   all_units = trip.units(space)
   while first_opening(trip, space, plan, all_units) is some((at, id)) {
+    decreases trip.everyone().count(traveler => not plan.seats.has(traveler))
+
     join(trip, space, edit plan, all_units[at], id)
   }
 }

@@ -27,6 +27,9 @@ pub fn rolls(trip: Trip, space: Space) -> List<Roll> {
     if roll.place is some(id) { roll.travelers.size <= trip.plan(space).places[id].capacity }
   }
 
+  claim never panics
+  claim terminates
+
   places = trip.plan(space).places.keys()
   var found = List<Roll>()
   for at, place in places {
@@ -71,6 +74,8 @@ pub data Unmet { key pair: Pair, barrier: Barrier? }
 
 pub fn unmet(trip: Trip, space: Space) -> List<Unmet> {
   claim result.map(wish => wish.pair) == standing.unmet_wishes(trip, space)
+  claim never panics
+  claim terminates
 
   units = trip.units(space)
   standing.unmet_wishes(trip, space).map(pair => {

@@ -63,6 +63,10 @@ pub fn all(trip: Trip) -> List<Problem> {
   // And it raises no false alarm.
   claim every problem in result { is_real(trip, problem) }
 
+  // A panic would blank the panel and the cautions, and leave every claim above true.
+  claim never panics
+  claim terminates
+
   broken(trip, :room)
     + broken(trip, :bus)
     + breached(trip)

@@ -60,9 +60,12 @@ fn grow(start: TravelerId, firm: [Pair], edit merged: Set<TravelerId>) -> Unit {
 
   claim every id in result.members { not (old merged).has(id) }
 
+  claim terminates
+
   var unit = Unit { members: [start], chain: [] }
   merged.add(start)
   while firm.first_where(it => merged.has(it.first) != merged.has(it.second)) is some(pair) {
+    decreases firm.count(it => not (merged.has(it.first) and merged.has(it.second)))
     invariant every id: TravelerId {
       merged.has(id) == ((old merged).has(id) or unit.members.has(id))
     }
