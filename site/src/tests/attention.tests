@@ -1,6 +1,5 @@
-import json
 import test_tabs { BrowserTab, css, open_tab, role }
-import ./helpers { planeload, saved_trip }
+import ./helpers { open_trip, planeload, saved_trip }
 import ../rules/plan { Capacity, Place }
 import ../rules/trip { Trip }
 import ../rules/web { Pair, Tie, Traveler }
@@ -18,12 +17,6 @@ fn trip_with(rooms: [Capacity], buses: [Capacity]) -> Trip {
   }
 
   trip
-}
-
-fn open_trip(trip: Trip) -> BrowserTab {
-  tab = open_tab("/")
-  tab.store(:local, "trip", json.encode(trip))
-  tab
 }
 
 // All that the panel says under "Needs attention".

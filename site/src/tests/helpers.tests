@@ -1,9 +1,15 @@
 import json
-import test_tabs { BrowserTab, css }
+import test_tabs { BrowserTab, css, open_tab }
 import ../board/spacing
 import ../rules/plan { Place }
 import ../rules/trip { Trip }
 import ../rules/web { Pair, Sex, Tie, Traveler }
+
+pub fn open_trip(trip: Trip) -> BrowserTab {
+  tab = open_tab("/")
+  tab.store(:local, "trip", json.encode(trip))
+  tab
+}
 
 // What the page has saved, which the tests compare with what it shows.
 pub fn saved_trip(tab: BrowserTab) -> Trip {

@@ -1,6 +1,6 @@
 import json
 import test_tabs { BrowserTab, css, open_tab, role }
-import ./helpers { person, planeload, saved_trip }
+import ./helpers { open_trip, person, planeload, saved_trip }
 import ../rules/example { group_of, id_of, pair_of }
 import ../rules/plan { Place, PlaceId }
 import ../rules/rooming { Rules }
@@ -66,8 +66,7 @@ test "on the buses' screen, the buttons leave the rooms alone" {
   expect saved_trip(tab).rooms == rooms and saved_trip(tab).buses.seats.size == 30
 }
 
-// Both plans are begun, with someone in a place that a fresh suggestion wouldn't give her, and each
-// breaks a firm tie.
+// Both plans are begun, and each breaks a firm tie. The rules aren't the default ones.
 fn begun_by_hand() -> Trip {
   var trip = example.trip()
   trip.rules = Rules { elder_age: 70 }
@@ -83,8 +82,7 @@ test "each button saves the suggestion for its screen, and changes nothing else"
   (screen, what) = each(("Ties", "rooms and buses"), ("Rooms", "rooms"), ("Buses", "buses"))
   start = each(Start.afresh, Start.around_those_placed)
   before = begun_by_hand()
-  tab = open_tab("/")
-  tab.store(:local, "trip", json.encode(before))
+  tab = open_trip(before)
   tab.click(role(:tab, screen))
   tab.click(if start == :afresh { "Suggest {what}" } else { "Place the rest" })
 

@@ -1,0 +1,104 @@
+// The claims stop at the problems and the lists that are found. These follow them onto the page.
+import test_tabs { css, role }
+import ./helpers { open_trip }
+import ../rules/example { group_of }
+import ../rules/plan { Place, PlaceId }
+import ../rules/problems
+import ../rules/samples { Sample }
+import ../rules/standing
+import ../rules/trip { Trip }
+import ../rules/web { Pair, Space }
+
+with test_tabs
+
+// The example, made to have every kind of problem, and most kinds more than once.
+fn troubled() -> Trip {
+  var trip = example.trip()
+  trip.rules.mixing = :apart
+  trip.rules.most_elders = 1
+  _ = trip.update_place(:bus, PlaceId(0), Place { name: "Bus 1", capacity: 4 })
+  _ = trip.update_place(:bus, PlaceId(1), Place { name: "Bus 2", capacity: 4 })
+  _ = trip.move(:room, group_of(trip, ["Aminah", "Tuti", "Zaki"]), PlaceId(2))
+  _ = trip.move(:room, group_of(trip, ["Darmawan"]), PlaceId(3))
+  _ = trip.move(:room, group_of(trip, ["Rizki"]), PlaceId(0))
+  _ = trip.move(:bus, group_of(trip, ["Endang", "Sri"]), PlaceId(0))
+  _ = trip.move(:bus, group_of(trip, ["Hendra"]), PlaceId(1))
+  trip
+}
+
+test "every kind of problem gets its card, however many there are" {
+  expect open_trip(troubled()).texts(css(".problem h3")) == [
+    "Aminah and Dewi must share a room",
+    "Darmawan and Rizki must share a room",
+    "Sri and Ayu must share a bus",
+    "Endang and Hendra must share a bus",
+    "Room 201 breaks a rooming rule",
+    "Room 201 breaks a rooming rule",
+    "Room 201 breaks a rooming rule",
+    "Room 202 breaks a rooming rule",
+    "25 travelers have no bed",
+    "27 travelers have no seat",
+    "A unit of 5 is too large for any room",
+    "A unit of 5 is too large for any bus",
+    "22 seats short",
+    "The rules allow no room for Slamet and Sumarni",
+    "The rules allow no room for Yusuf and Intan",
+    "Tuti is an elder traveling alone",
+  ]
+}
+
+test "each printed sheet cautions of all that its own plan breaks" {
+  tab = open_trip(troubled())
+  tab.click(role(:tab, "Lists"))
+  expect tab.texts(css("[aria-label='Rooming list'] .caution")) == [
+    "Aminah and Dewi must share a room. Aminah is in Room 201, and Dewi has no bed.",
+    "Darmawan and Rizki must share a room. Darmawan is in Room 202, and Rizki is in Room 101.",
+    "Room 201: Aminah and Zaki can't share, as men and women room apart.",
+    "Room 201: Aminah needs a step-free room.",
+    "Room 201: 2 elders are too many for one room.",
+    "Room 202: Darmawan needs a step-free room.",
+  ]
+
+  expect tab.texts(css("[aria-label='Bus lists'] .caution")) == [
+    "Sri and Ayu must share a bus. Sri is in Bus 1, and Ayu has no seat.",
+    "Endang and Hendra must share a bus. Endang is in Bus 1, and Hendra is in Bus 2.",
+  ]
+}
+
+fn names_in(trip: Trip, space: Space, place: PlaceId?) -> List<Text> {
+  trip.web.travelers
+    .filter((id, _) => trip.plan(space).seats.get(id) == place)
+    .map((_, traveler) => "{traveler.name}")
+}
+
+fn names_of(trip: Trip, pair: Pair) -> Text {
+  "{trip.web.travelers[pair.first].name} and {trip.web.travelers[pair.second].name}"
+}
+
+test "the cards and the lists show all that's found in a plan made by hand" (sample: Sample) {
+  set_time_limit(5m)
+  trip = sample.trip()
+  found = problems.all(trip)
+  tab = open_trip(trip)
+  expect tab.count(css(".problem h3")) == found.count(it => it is not :nobody_placed(_))
+  expect tab.texts(css(".chain b")) == found.flat_map(problem => {
+    :oversized(_, unit) = problem else return []
+    unit.chain.map(link => "P{Int(link.from)} – P{Int(link.to)}")
+  })
+
+  tab.click(role(:tab, "Lists"))
+  for (space, sheet) in [(Space.room, "Rooming list"), (Space.bus, "Bus lists")] {
+    for id, place in trip.plan(space).places {
+      expect tab.texts(css("[aria-label='{place.name}'] li b")) == names_in(trip, space, id)
+    }
+
+    expect tab.texts(css("[aria-label='Without a {space.slot}'] li b"))
+      == names_in(trip, space, none)
+    expect tab.texts(css("[aria-label='Unmet {space.name} wishes'] li b"))
+      == standing.unmet_wishes(trip, space).map(pair => names_of(trip, pair))
+
+    breaches = if space == :room { found.count(it => it is :breached(_, _)) } else { 0 }
+    expect tab.count(css("[aria-label='{sheet}'] .caution"))
+      == standing.broken_ties(trip, space).size + breaches
+  }
+}
