@@ -1,4 +1,5 @@
 import ./example { id_of, pair_of }
+import ./samples { Sample }
 
 fn unit_sizes(trip: Trip, space: Space) -> List<Size> {
   trip.units(space).map(unit => unit.size()).filter(size => size > 1)
@@ -30,6 +31,22 @@ test "a saved trip reads back, but not one that has been made to overfill a room
   saved = json.encode(trip)
   expect json.try_decode<Trip>(saved) == trip
   expect json.try_decode<Trip>(saved.replace(`"capacity":2`, `"capacity":1`)) is none
+}
+
+test "a file is refused if a bed is a stranger's, is in no room, or is someone's second" {
+  var trip = Trip("Small")
+  rooms = List.filled_by(2, at => trip.add_place(:room, Place { name: "20{at}", capacity: 2 }))
+  ani = trip.add_traveler(Traveler { name: "Ani", sex: :woman, age: 30 })
+  expect trip.move(:room, Set.of([ani]), rooms[0])
+  saved = json.encode(trip)
+  expect json.try_decode<Trip>(saved.replace("[[0,0]]", "[[0,1]]")) is not none
+  for seats in ["[[7,0]]", "[[0,7]]", "[[0,0],[0,1]]"] {
+    expect json.try_decode<Trip>(saved.replace("[[0,0]]", seats)) is none
+  }
+}
+
+test "any trip reads back as it was saved" (sample: Sample) {
+  expect json.try_decode<Trip>(json.encode(sample.trip())) == sample.trip()
 }
 
 test "loosening a bus tie gives up the room only if the room is what made it firm" {
