@@ -99,6 +99,25 @@ test "each button saves the suggestion for its screen, and changes nothing else"
   expect saved_trip(tab) == before
 }
 
+test "with everyone seated, Place the rest is offered for a broken tie, and mends just that" {
+  var trip = example.trip()
+  suggest.arrange(edit trip, [:bus], :afresh, 1)
+  sound = copy trip.buses
+  ayu = id_of(trip, "Ayu")
+  other_bus = sound.places.keys().first_where(id => sound.place_of(ayu) != id)
+  _ = trip.update_place(:bus, other_bus else panic("there are two"), Place {
+    name: "Big",
+    capacity: 20,
+  })
+
+  expect trip.move(:bus, Set.of([ayu]), other_bus)
+
+  tab = open_trip(trip)
+  tab.click(role(:tab, "Buses"))
+  tab.click("Place the rest")
+  expect saved_trip(tab).buses.seats == sound.seats and tab.is_disabled("Place the rest")
+}
+
 test "a stricter rule is held against the plan, and the next suggestion keeps it" {
   tab = open_tab("/")
   tab.click("Loosen Nurul – Khadijah")
@@ -221,6 +240,7 @@ test "a unit that's too large for any bus shows the room ties in its chain too" 
   expect tab.texts(css(".chain b")) == ["Aminah – Dewi", "Dewi – Budi", "Budi – Fajar"]
   expect tab.texts(css(".chain small"))
     == ["family, must share a room", "family, must share a bus", "family, must share a room"]
+  expect tab.texts(css(".chain .parts")) == ["1 + 3", "2 + 2", "3 + 1"]
 
   tab.click("Loosen Dewi – Budi")
   expect tab.count(css(".chain")) == 0
