@@ -48,6 +48,8 @@ pub fn keepable(trip: Trip, space: Space) -> Plan {
   }
 
   empty_breached(trip, space, edit plan)
+
+  // Those who were taken out get their place back, so far as it's allowed.
   in_turn = units.filter(unit => not is_split(present, unit))
     + units.filter(unit => is_split(present, unit))
   wanted = in_turn.flat_map(unit => unit.members).filter_map(id => (id, try present.place_of(id)))
@@ -55,6 +57,7 @@ pub fn keepable(trip: Trip, space: Space) -> Plan {
   plan
 }
 
+// Its members aren't all in one place, or only some of them are placed.
 fn is_split(plan: Plan, unit: Unit) -> Bool {
   claim result != every a in unit.members {
     every b in unit.members { plan.seats.get(a) == plan.seats.get(b) }
@@ -100,6 +103,7 @@ fn without_split_units(trip: Trip, space: Space) -> Plan {
   plan
 }
 
+// The two ends of a firm tie are in one unit, so they stay together or are both taken out.
 proof fn ends_fare_alike(trip: Trip, space: Space, pair: Pair) {
   require trip.firm_pairs(space).has(pair)
 
@@ -107,14 +111,11 @@ proof fn ends_fare_alike(trip: Trip, space: Space, pair: Pair) {
   claim is_with_unit(trip, space, pair.first) == is_with_unit(trip, space, pair.second)
   claim if is_with_unit(trip, space, pair.first) { seats.get(pair.first) == seats.get(pair.second) }
 
-  prove every unit in trip.units(space) {
-    unit.members.has(pair.first) == unit.members.has(pair.second)
-  }
-
   prove trip.web.travelers.has(pair.first)
   prove any unit in trip.units(space) { unit.members.has(pair.first) }
 }
 
+// Takes everyone out of each room that breaks a rule.
 fn empty_breached(trip: Trip, space: Space, edit plan: Plan) {
   claim identical(plan.places, old plan.places)
   claim every id: TravelerId {

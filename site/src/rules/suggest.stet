@@ -46,14 +46,10 @@ pub spec fn is_arranged(
   start: Start,
   seed: Int,
 ) -> Bool {
-  identical(
-    after.rooms,
-    if spaces.has(:room) { suggest(before, :room, start, seed) } else { before.rooms },
-  )
-    and identical(
-      after.buses,
-      if spaces.has(:bus) { suggest(before, :bus, start, seed) } else { before.buses },
-    )
+  rooms = if spaces.has(:room) { suggest(before, :room, start, seed) } else { before.rooms }
+  buses = if spaces.has(:bus) { suggest(before, :bus, start, seed) } else { before.buses }
+  identical(after.rooms, rooms)
+    and identical(after.buses, buses)
     and identical(after.web, before.web)
     and after.rules == before.rules
     and after.name == before.name
