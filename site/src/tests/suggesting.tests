@@ -181,10 +181,15 @@ test "a planeload is placed, with not a bed to spare" {
   expect tab.is_visible("Nothing does.")
 
   // The bar still looks full with one of them left out.
+  full = saved_trip(tab)
   tab.press_in("Pilgrim 6", "enter")
   tab.click("Take out of their room")
   tab.click("Done")
   expect tab.texts(css("#attention h3, #attention p")) == ["1 traveler has no bed", "Pilgrim 6"]
+
+  // His own bed is the only one that's free, and nobody else may move.
+  tab.click("Place the rest")
+  expect saved_trip(tab) == full
 }
 
 fn middle_of(tab: BrowserTab, target: Str) -> (F64, F64) {
