@@ -1,4 +1,5 @@
-// Small generated trips, placed by hand with no care for ties or rules.
+// Generated trips. A Sample is small, and placed by hand with no care for ties or rules.
+import random
 import ./plan { Place, PlaceId }
 import ./rooming { Mixing, Rules }
 import ./trip { Trip }
@@ -52,6 +53,39 @@ pub fn Sample.trip(self) -> Trip {
 
   for (a, b, tie) in @ties {
     if Pair.between(TravelerId(a), TravelerId(b)) is some(pair) { trip.tie(pair, tie) }
+  }
+
+  trip
+}
+
+// A hotel with no bed to spare, in which everyone is placed within the rules. They're booked in no
+// order, and their wishes are random, so a search can't count on finding as good a plan.
+pub fn full_hotel(rooms: Size, seed: Int) -> Trip {
+  var rng = random.new(seed), trip = Trip("Full")
+  var bookings = List<(Traveler, PlaceId)>()
+  for number in 0..rooms {
+    (capacity, is_step_free) = (2 + rng.below(3), rng.chance(0.3))
+    room = trip.add_place(:room, Place { name: "Room {number}", capacity, is_step_free })
+    sex: Sex = if rng.chance(0.5) { :woman } else { :man }
+    for bed in 0..capacity {
+      age = if bed < 2 { 70 } else { 40 }
+      uses_wheelchair = is_step_free and bed == 0
+      bookings.push((Traveler { name: "P{bookings.size}", sex, age, uses_wheelchair }, room))
+    }
+  }
+
+  rng.shuffle(edit bookings)
+  for (traveler, room) in bookings {
+    _ = trip.move(:room, Set.of([trip.add_traveler(traveler)]), room)
+  }
+
+  for room in trip.rooms.places.keys() {
+    guests = trip.list(:room, room)
+    trip.tie(Pair { first: guests[0], second: guests[1] }, Tie { relation: :helper, room: :must })
+    stranger = TravelerId(rng.below(bookings.size))
+    if Pair.between(guests[0], stranger) is some(pair) and not trip.web.ties.has(pair) {
+      trip.tie(pair, Tie { room: :wish })
+    }
   }
 
   trip

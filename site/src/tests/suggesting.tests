@@ -4,6 +4,7 @@ import ./helpers { open_trip, person, planeload, saved_trip }
 import ../rules/example { group_of, id_of, pair_of }
 import ../rules/plan { Place, PlaceId }
 import ../rules/rooming { Rules }
+import ../rules/samples
 import ../rules/suggest { Start }
 import ../rules/trip { Trip }
 import ../rules/web { Space, Tie }
@@ -168,6 +169,16 @@ test "placing the rest says so if nobody else can be placed" {
   expect not tab.is_visible("No better arrangement was found.")
   tab.click("Place the rest")
   expect tab.is_visible("No better arrangement was found.")
+}
+
+test "in a full hotel, Suggest takes nobody's bed away" {
+  set_time_limit(120s)
+  trip = samples.full_hotel(40, 8)  // From empty rooms, the first search leaves one of these out.
+  tab = open_trip(trip)
+  tab.click(role(:tab, "Rooms"))
+  tab.click("Suggest rooms")
+  expect tab.texts(css(".tally.room p")) == ["122 of 122 have a bed"]
+  expect saved_trip(tab) == trip and tab.is_visible("No better arrangement was found.")
 }
 
 test "a planeload is placed, with not a bed to spare" {
