@@ -9,10 +9,15 @@ import ./web { Pair, Space, TravelerId }
 // Whoever is rightly placed in the trip has the same place in this plan.
 pub spec fn leaves_rightly_placed(trip: Trip, space: Space, plan: Plan) -> Bool {
   every id, place in trip.plan(space).seats {
-    if is_with_unit(trip, space, id) and is_within_rules(trip, space, trip.plan(space), place) {
-      plan.seats.get(id) == place
-    }
+    if is_rightly_placed(trip, space, id) { plan.seats.get(id) == place }
   }
+}
+
+// Their whole unit is on one bus, or in one room that keeps the rules.
+pub spec fn is_rightly_placed(trip: Trip, space: Space, id: TravelerId) -> Bool {
+  trip.plan(space).seats.get(id) is some(place)
+    and is_with_unit(trip, space, id)
+    and is_within_rules(trip, space, trip.plan(space), place)
 }
 
 // All whom firm ties bind to this traveler are in the same place as they are.

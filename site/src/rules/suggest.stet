@@ -3,6 +3,7 @@ import ./admit
 import ./keeping
 import ./packing { Piece, Puzzle }
 import ./plan { PlaceId, Plan }
+import ./standing
 import ./trip { Trip }
 import ./units { Unit }
 import ./web { Space, TravelerId }
@@ -15,6 +16,11 @@ pub fn suggest(trip: Trip, space: Space, start: Start, seed: Int) -> Plan {
   claim admit.is_sound(trip, space, result) and admit.is_full(trip, space, result)
   claim if start == :around_those_placed { keeping.leaves_rightly_placed(trip, space, result) }
 
+  // Asking is never a step back: it doesn't leave more people out than it has to take out.
+  claim trip.everyone().count(id => result.seats.has(id))
+    >= trip.everyone().count(id => keeping.is_rightly_placed(trip, space, id))
+  claim worth(trip, space, result) >= worth(trip, space, keeping.keepable(trip, space))
+
   var plan = if start == :afresh {
     trip.plan(space).emptied()
   } else {
@@ -25,6 +31,17 @@ pub fn suggest(trip: Trip, space: Space, start: Start, seed: Int) -> Plan {
   admit.admit(trip, space, edit plan, wanted)
   admit.fill(trip, space, edit plan)
   plan
+}
+
+// What a suggestion aims for, in order: people placed, elders placed and wishes met.
+fn worth(trip: Trip, space: Space, plan: Plan) -> (Size, Size, Size) {
+  (
+    trip.everyone().count(id => plan.seats.has(id)),
+    trip.everyone().count(id => plan.seats.has(id) and trip.rules.is_elder(trip.web, id)),
+    standing.wishes(trip, space).count(pair => {
+      plan.seats.has(pair.first) and plan.seats.get(pair.first) == plan.seats.get(pair.second)
+    }),
+  )
 }
 
 // All that Suggest and Place the rest do to a trip.
