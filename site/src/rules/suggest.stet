@@ -21,16 +21,44 @@ pub fn suggest(trip: Trip, space: Space, start: Start, seed: Int) -> Plan {
     >= trip.everyone().count(id => keeping.is_rightly_placed(trip, space, id))
   claim worth(trip, space, result) >= worth(trip, space, keeping.keepable(trip, space))
 
-  var plan = if start == :afresh {
-    trip.plan(space).emptied()
-  } else {
-    keeping.keepable(trip, space)
+  // The search can miss a plan as good as the present one, which is then built on instead.
+  kept = keeping.keepable(trip, space)
+  prove every id in trip.everyone() {
+    if keeping.is_rightly_placed(trip, space, id) { kept.seats.has(id) }
   }
 
-  wanted = propose(trip, space, plan, seed)
-  admit.admit(trip, space, edit plan, wanted)
+  prove worth(trip, space, kept).0
+    >= trip.everyone().count(id => keeping.is_rightly_placed(trip, space, id))
+  if start == :afresh {
+    fresh = completed(trip, space, trip.plan(space).emptied(), seed)
+    if worth(trip, space, fresh) >= worth(trip, space, kept) { return fresh }
+  }
+
+  completed(trip, space, kept, seed)
+}
+
+// Places whoever can be placed around those who are in `kept`.
+fn completed(trip: Trip, space: Space, kept: Plan, seed: Int) -> Plan {
+  proved require admit.is_sound(trip, space, kept)
+  claim admit.is_sound(trip, space, result) and admit.is_full(trip, space, result)
+  claim every id, place in kept.seats { result.seats.get(id) == place }
+  claim worth(trip, space, result) >= worth(trip, space, kept)
+
+  var plan = kept
+  admit.admit(trip, space, edit plan, propose(trip, space, kept, seed))
   admit.fill(trip, space, edit plan)
+  proof adding_loses_nothing(trip, space, kept, plan)
   plan
+}
+
+proof fn adding_loses_nothing(trip: Trip, space: Space, fewer: Plan, more: Plan) {
+  require every id, place in fewer.seats { more.seats.get(id) == place }
+
+  spec before = worth(trip, space, fewer)
+  spec after = worth(trip, space, more)
+  claim after.0 >= before.0
+  claim after.1 >= before.1
+  claim after.2 >= before.2
 }
 
 // What a suggestion aims for, in order: people placed, elders placed and wishes met.
