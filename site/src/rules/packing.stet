@@ -67,6 +67,8 @@ fn circles(puzzle: Puzzle) -> List<List<Size>> {
   for first, _ in puzzle.pieces {
     var circle = List<Size>(), invited: List<Size> = [first]
     while invited.pop() is some(piece) {
+      decreases (is_taken.count(it => not it), invited.size)
+
       details = puzzle.pieces[piece]
       if is_taken[piece] or people_in(puzzle, circle) + details.size > largest { continue }
       if circle.any(other => details.clashes[other]) { continue }
@@ -211,7 +213,8 @@ fn Packing.make_way(
   edit rng: Rng,
 ) -> List<Size> {
   var evicted = List<Size>()
-  while not @fits(puzzle, piece, bin) {
+  guests = @bins[bin].pieces.size
+  while evicted.size < guests and not @fits(puzzle, piece, bin) {
     movable = @movable(puzzle, bin)
     clashing = movable.first_where(other => puzzle.pieces[piece].clashes[other])
     other = clashing else (rng.choice(movable) else break)

@@ -21,6 +21,9 @@ pub fn suggest(trip: Trip, space: Space, start: Start, seed: Int) -> Plan {
     >= trip.everyone().count(id => keeping.is_rightly_placed(trip, space, id))
   claim worth(trip, space, result) >= worth(trip, space, keeping.keepable(trip, space))
 
+  // The page can't be used while this runs.
+  claim terminates
+
   // The search can miss a plan as good as the present one, which is then built on instead.
   kept = keeping.keepable(trip, space)
   prove every id in trip.everyone() {
