@@ -48,6 +48,16 @@ test "each room says what it would break, and choosing it does just that" {
     == ["Aminah and Dewi must share a room", "Room 201 breaks a rooming rule"]
 }
 
+test "taking two friends out of the room that they share is said to break their wish" {
+  tab = open_tab("/")
+  tab.press_in("Zaki", "enter")
+  tab.press_in("Bambang", "space")
+  tab.click(css(".choice b", text: "Room 207"))
+  tab.focus("Take out of their room")
+  expect caption(tab) == "Unplaced: breaks 1 wish"
+  expect are_strands(tab, ".threatened", ["Zaki and Bambang would like to share a room"])
+}
+
 test "a group that no room can hold is offered none" {
   tab = open_tab("/")
   tab.press_in("Nurul", "enter")
