@@ -115,7 +115,8 @@ pub proof fn preview_is_true(
   }
 }
 
-// It names exactly those of the group's wishes whose two ends the move leaves apart.
+// It names exactly those of the group's wishes that the move leaves apart, or turns from met to
+// unmet.
 pub proof fn preview_of_wishes_is_true(
   trip: Trip,
   space: Space,
@@ -127,12 +128,12 @@ pub proof fn preview_of_wishes_is_true(
   require trip.web.ties.has(pair) and (group.has(pair.first) or group.has(pair.second))
 
   spec outcome = preview(trip, space, group, target)
-  spec seats = moved(trip, space, group, target).plan(space).seats
-  claim if outcome.fits {
-    outcome.cut.wished.has(pair)
-      == (is_wish(trip, trip.web.ties[pair], space)
-        and seats.get(pair.first) != seats.get(pair.second))
-  }
+  spec after = moved(trip, space, group, target)
+  spec seats = after.plan(space).seats
+  spec is_left_apart =
+    is_wish(trip, trip.web.ties[pair], space) and seats.get(pair.first) != seats.get(pair.second)
+  spec is_lost = unmet_wishes(after, space).has(pair) and not unmet_wishes(trip, space).has(pair)
+  claim if outcome.fits { outcome.cut.wished.has(pair) == (is_left_apart or is_lost) }
 }
 
 // It names the rules that the room then breaks, and says that the group fits just if it does.
