@@ -87,6 +87,13 @@ pub fn preview(trip: Trip, space: Space, group: Set<TravelerId>, target: PlaceId
 
   plan = trip.plan(space)
   cut = cut_where(trip, space, pair => {
+    if group.has(pair.first) and group.has(pair.second) {
+      // A firm tie can wait while both its ends are unplaced, but a wish is no longer met.
+      return target is none
+        and standing(trip, space, pair) == :kept
+        and not trip.is_firm(trip.web.ties[pair], space)
+    }
+
     outsider = if group.has(pair.first) { pair.second } else { pair.first }
     group.has(pair.first) != group.has(pair.second) and plan.place_of(outsider) != target
   })
