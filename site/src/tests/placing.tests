@@ -1,5 +1,7 @@
 import test_tabs { BrowserTab, css, open_tab, role }
-import ./helpers { are_strands, begin_carrying, begin_loop, caption }
+import ./helpers { are_strands, begin_carrying, begin_loop, caption, open_trip }
+import ../rules/example { pair_of }
+import ../rules/web { Tie }
 
 with test_tabs
 
@@ -181,4 +183,17 @@ test "a bus that parts two roommates shows their tie as broken, on the web too" 
     == ["Bus 2", "15 free", "With Sri", "breaks no ties", "Bus 1", "16 free", "breaks 1 firm tie"]
   tab.click(role(:tab, "Ties"))
   expect are_strands(tab, ".must.parted", ["Sri and Ayu must share a room"])
+}
+
+test "a bus cuts no room tie if roommates needn't ride together" {
+  var trip = example.trip()
+  trip.rules.roommates_ride_together = false
+  trip.tie(pair_of(trip, "Sri", "Ayu"), Tie { relation: :family, room: :must, bus: :must })
+  tab = open_trip(trip)
+  tab.press_in("Sri", "enter")
+  tab.click("Bus")
+  tab.focus(css(".choice:first-child"))
+  expect are_strands(tab, ".must.threatened", ["Sri and Ayu must share a bus"])
+  tab.click(css(".choice:first-child"))
+  expect are_strands(tab, ".must.parted", ["Sri and Ayu must share a bus"])
 }
