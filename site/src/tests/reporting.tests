@@ -1,13 +1,13 @@
 // The claims stop at the problems and the lists that are found. These follow them onto the page.
 import test_tabs { css, role }
-import ./helpers { open_trip }
+import ./helpers { are_strands, open_trip }
 import ../rules/example { group_of }
 import ../rules/plan { Place, PlaceId }
 import ../rules/problems
-import ../rules/samples { Sample }
+import ../rules/samples { Sample, Who }
 import ../rules/standing
 import ../rules/trip { Trip }
-import ../rules/web { Pair, Space }
+import ../rules/web { Pair, Space, TravelerId }
 
 with test_tabs
 
@@ -101,4 +101,46 @@ test "the cards and the lists show all that's found in a plan made by hand" (sam
     expect tab.count(css("[aria-label='{sheet}'] .caution"))
       == standing.broken_ties(trip, space).size + breaches
   }
+}
+
+// The labels of the web's lines that are cut, if `is_apart` says which pairs each plan parts.
+fn cut_lines(trip: Trip, is_apart: fn(Pair, Space) -> Bool) -> List<Text> {
+  var labels = List<Text>()
+  for pair, tie in trip.web.ties {
+    (names, in_rooms, on_buses) =
+      (names_of(trip, pair), is_apart(pair, :room), is_apart(pair, :bus))
+    if tie.room == :must and (in_rooms or (on_buses and trip.rules.roommates_ride_together)) {
+      labels.push("{names} must share a room")
+    }
+
+    if tie.room == :wish and in_rooms { labels.push("{names} would like to share a room") }
+    if tie.bus == :must and on_buses { labels.push("{names} must share a bus") }
+    if tie.bus == :wish and on_buses { labels.push("{names} would like to share a bus") }
+  }
+
+  labels
+}
+
+test "the web shows just the lines that the plans cut, and that a circle would" (
+  sample: Sample,
+  first: Who,
+  circled_for: Space,
+) {
+  set_time_limit(5m)
+  trip = sample.trip()
+  tab = open_trip(trip)
+  parted = cut_lines(trip, (pair, space) => {
+    trip.plan(space).seats.get(pair.first) != trip.plan(space).seats.get(pair.second)
+  })
+
+  expect are_strands(tab, ".parted", parted)
+
+  circled = [TravelerId(first), TravelerId((first + 1) % 5)]
+  tab.click("{circled_for.title} tool: Circle")
+  for id in circled { tab.press_in("P{Int(id)}", "space") }
+  threatened = cut_lines(trip, (pair, space) => {
+    space == circled_for and circled.has(pair.first) != circled.has(pair.second)
+  })
+
+  expect are_strands(tab, ".threatened", threatened)
 }
