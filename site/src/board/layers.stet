@@ -34,10 +34,7 @@ fn chain_path(unit: Unit, points: Map<TravelerId, Point>) -> Text {
 pub view Thread(strand: Strand, from: Point, to: Point) {
   live curve = Curve { from, to, bow: strand.bow }
   live label = "{words.both(store.trip, strand.pair)} {words.need(strand.need, strand.space)}"
-
-  // A firm room tie may be cut by a bus too, but no bus tie is cut by a room.
-  live is_threatened = foresight.cut.has(strand.pair)
-    and (strand.space == focus.space or (strand.need == :must and strand.space == :room))
+  live is_threatened = foresight.cut.has(strand.pair) and strand.binds(store.trip, focus.space)
 
   <g
     class="strand {strand.space.name} {strand.need.name}"

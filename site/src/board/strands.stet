@@ -14,14 +14,18 @@ pub fn of_web(trip: Trip) -> List<Strand> {
     var spaces = Space.all.filter(space => tie.need(space) != :free)
     if spaces.is_empty() { spaces.push(:room) }
     for at, space in spaces {
-      strands.push(Strand {
+      var strand = Strand {
         pair,
         space,
         need: tie.need(space),
-        is_parted: is_parted_on_web(trip, pair, tie, space),
+        is_parted: false,
         bow: if spaces.size == 1 { 0.0 } else if at == 0 { 10.0 } else { -10.0 },
         mark: if at == 0 { tie.relation } else { none },
-      })
+      }
+
+      strand.is_parted =
+        Space.all.any(it => strand.binds(trip, it) and standing.standing(trip, it, pair) == :parted)
+      strands.push(strand)
     }
   }
 
@@ -39,10 +43,9 @@ pub fn of_plan(trip: Trip, space: Space, points: Map<TravelerId, Point>) -> List
   })
 }
 
-// A firm room tie also stands for the bus that the two of them may have to share.
-fn is_parted_on_web(trip: Trip, pair: Pair, tie: Tie, space: Space) -> Bool {
-  if tie.need(space) == :free { return false }
-  rides_too = tie.need(space) == :must and trip.is_firm(tie, :bus)
-  standing.standing(trip, space, pair) == :parted
-    or (rides_too and standing.standing(trip, :bus, pair) == :parted)
+// Whether a line is cut when this plan parts its ends. A firm room tie also stands for the bus that
+// the two of them may have to share.
+pub fn Strand.binds(self, trip: Trip, space: Space) -> Bool {
+  if @space == space { return @need != :free }
+  @space == :room and @need == :must and trip.rules.roommates_ride_together
 }
