@@ -37,6 +37,20 @@ test "an oversized unit is shown with its chain, and what loosening each tie wou
   expect tab.count(css(".parts.enough")) == 4
 }
 
+test "a unit that's too large for any step-free room is shown with its chain too" {
+  var trip = example.trip()
+  trip.loosen(pair_of(trip, "Nurul", "Khadijah"), :room)
+  trip.tie(pair_of(trip, "Fajar", "Rizki"), Tie { room: :must })
+  tab = open_trip(trip)
+  expect tab.is_visible("Darmawan needs a step-free room, and none is large enough.")
+  expect tab.texts(css(".chain b")) == ["Budi – Fajar", "Fajar – Rizki", "Rizki – Darmawan"]
+  expect tab.texts(css(".chain .parts")) == ["1 + 3", "2 + 2", "3 + 1"]
+  expect tab.count(css(".parts.enough")) == 0  // Sizes alone don't say if the rules would be kept.
+
+  tab.click("Loosen Fajar – Rizki")
+  expect tab.texts(css(".problem h3")) == ["Tuti is an elder traveling alone"]
+}
+
 test "a suggestion places all but the oversized unit, and the rest once that's loosened" {
   tab = open_tab("/")
   expect tab.texts(css(".tally p")) == ["0 of 30 have a bed", "0 of 30 have a seat"]
