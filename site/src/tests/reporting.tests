@@ -7,6 +7,7 @@ import ../rules/problems
 import ../rules/samples { Sample, Who }
 import ../rules/standing
 import ../rules/trip { Trip }
+import ../rules/units { Unit }
 import ../rules/web { Pair, Space, TravelerId }
 
 with test_tabs
@@ -75,6 +76,10 @@ fn names_of(trip: Trip, pair: Pair) -> Text {
   "{trip.web.travelers[pair.first].name} and {trip.web.travelers[pair.second].name}"
 }
 
+fn links_of(unit: Unit) -> List<Text> {
+  unit.chain.map(link => "P{Int(link.from)} – P{Int(link.to)}")
+}
+
 test "the cards and the lists show all that's found in a plan made by hand" (sample: Sample) {
   set_time_limit(5m)
   trip = sample.trip()
@@ -82,9 +87,17 @@ test "the cards and the lists show all that's found in a plan made by hand" (sam
   tab = open_trip(trip)
   expect tab.count(css(".problem h3")) == found.count(it => it is not :nobody_placed(_))
   expect tab.texts(css(".chain b")) == found.flat_map(problem => {
-    :oversized(_, unit) = problem else return []
-    unit.chain.map(link => "P{Int(link.from)} – P{Int(link.to)}")
+    (:oversized(_, unit) | :unsuited(unit, _)) = problem else return []
+    links_of(unit)
   })
+
+  // Whatever it is that keeps a unit out of every place, the ties that bind it are shown.
+  homeless = Space.all.flat_map(space => {
+    places = trip.plan(space).places.values()
+    trip.units(space).filter(unit => not places.any(it => trip.suits(space, it, unit.members)))
+  })
+
+  expect tab.texts(css(".chain b")).sorted() == homeless.flat_map(links_of).sorted()
 
   tab.click(role(:tab, "Lists"))
   for (space, sheet) in [(Space.room, "Rooming list"), (Space.bus, "Bus lists")] {
