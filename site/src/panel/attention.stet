@@ -35,6 +35,10 @@ view Card(problem: Problem) {
       :unsuited(unit, breach) => {
         <h3>"The rules allow no room for {words.names(@trip, unit.members)}"</h3>
         <p>{words.barrier(@trip, :room, :rule(breach))}</p>
+        if unit.size() > 1 {
+          <p>"This chain of ties binds them:"</p>
+          <Chain space={:room} unit={unit}/>
+        }
       }
       :short(space, missing) => {
         <h3>"{words.slots(missing, space)} short"</h3>
@@ -95,24 +99,30 @@ fn show(problem: Problem, selection: Selection) {
 
 view Oversized(space: Space, unit: Unit) {
   live largest = store.trip.plan(space).largest_capacity() else 0
-  live firm = store.trip.firm_pairs(space)
 
   <h3>"A unit of {unit.size()} is too large for any {space.name}"</h3>
   <p>"The largest has {words.slots(@largest, space)}. This chain of ties binds them:"</p>
+  <Chain space={space} unit={unit} largest={@largest}/>
+}
+
+// Where size is all that's wrong, a split is marked as enough if neither part exceeds `largest`.
+view Chain(space: Space, unit: Unit, largest: Int? = none) {
+  live firm = store.trip.firm_pairs(space)
+
   <ol class="chain">
     for link in unit.chain key link.pair {
       <ChainLink
         space={space}
         link={link}
         parts={unit.split_without(@firm, link)}
-        largest={@largest}
+        largest={largest}
       />
     }
   </ol>
 }
 
 // `parts` are the sizes that loosening this tie would leave.
-view ChainLink(space: Space, link: Link, parts: (Size, Size)?, largest: Int) {
+view ChainLink(space: Space, link: Link, parts: (Size, Size)?, largest: Int?) {
   live ends = "{words.name(store.trip, link.from)} – {words.name(store.trip, link.to)}"
 
   <li>
@@ -125,7 +135,7 @@ view ChainLink(space: Space, link: Link, parts: (Size, Size)?, largest: Int) {
     >
       "Loosen"
       if parts is some((near, far)) {
-        <span class="parts" class.enough={max(near, far) <= largest}>"{near} + {far}"</span>
+        <span class="parts" class.enough={largest is some(most) and max(near, far) <= most}>"{near} + {far}"</span>
       } else {
         <span class="parts">"no split"</span>
       }
