@@ -62,6 +62,15 @@ test name_in {
   ".;P;70"                                   => "."
   "1. Siti;P;70"                             => "1. Siti"
 
+  // A spreadsheet's quotes are no part of a name, but a nickname's are.
+  `"Siti Aminah, S.Pd.",P,70`                => "Siti Aminah, S.Pd."
+  `"1","Budi",L,40`                          => "Budi"
+  `1, "Sri, S.Pd.", P, 66`                   => "Sri, S.Pd."
+  `"Siti ""Ani"" Aminah";P;70`               => `Siti "Ani" Aminah`
+  `Siti "Ani" Aminah, P, 70`                 => `Siti "Ani" Aminah`
+  `"Ani" Aminah, P, 70`                      => `"Ani" Aminah`
+  `"Siti, P, 70`                             => none
+
   // Between commas, an extra column can't be told from a title.
   "Siti Aminah, C1234567, P, 70"             => "Siti Aminah, C1234567"
 }
