@@ -1,4 +1,5 @@
 // Reads a list of travelers that's typed, or pasted from a spreadsheet.
+import csv
 import unicode
 import ./web { Age, Name, Sex, Traveler }
 
@@ -24,14 +25,22 @@ pub fn read(text: Str) -> Roster {
 
 // It's read from the end, since a name may have commas, as in "Siti Aminah, S.Pd.".
 fn read_line(line: Str) -> Traveler? {
-  separator: u8 = if line.has('\t') { '\t' } else if line.has(';') { ';' } else { ',' }
-  var cells: List<Text> = line.split(separator).list().map(cell => "{unicode.trim(cell)}")
+  separator: csv.Separator = if line.has('\t') { '\t' } else if line.has(';') { ';' } else { ',' }
+  var cells = try cells_of(line, separator)
   while cells.last() == "" { _ = cells.pop() }
   uses_wheelchair = unicode.lower(try cells.last()) is "wheelchair" | "kursi roda"
   if uses_wheelchair { _ = cells.pop() }
   age = try Age.of(try (try cells.pop()).to_int())
   sex = try read_sex(unicode.lower(try cells.pop()))
   Traveler { name: try read_name(cells, separator), sex, age, uses_wheelchair }
+}
+
+// A spreadsheet may put quotes round a cell. Any other quote is part of the text.
+fn cells_of(line: Str, separator: csv.Separator) -> List<Text>? {
+  leniency = csv.Leniency { quotes: :allow_stray, trim_around_quotes: true }
+  rows = csv.rows(csv.repair(line, separator, leniency), separator) catch _ { return none }
+  [cells] = rows else return none
+  cells.map(cell => "{unicode.trim(cell)}")
 }
 
 // Only a comma can split a name. After any other separator, a second cell is some other column.

@@ -97,6 +97,7 @@ type Row {
   has_passport: Bool,
   gap: Gap,
   is_spaced: Bool,
+  is_quoted: Bool,
   sex: Sex,
   age: Age,
   uses_wheelchair: Bool,
@@ -117,6 +118,7 @@ fn Row.line(self) -> Text {
   cells.push(if @sex == :woman { "P" } else { "L" })
   cells.push("{@age}")
   if @uses_wheelchair { cells.push("kursi roda") }
+  if @is_quoted { cells = cells.map(cell => "\"{cell}\"") }
   cells.join(if @is_spaced { " {@separator.text} " } else { "{@separator.text}" })
 }
 
