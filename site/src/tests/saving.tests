@@ -1,6 +1,10 @@
-import test_tabs { BrowserTab, css, open_tab }
+import json
+import test_tabs { BrowserTab, css, open_tab, role }
 import ./helpers { saved_trip }
+import ../rules/example
+import ../rules/plan { Place }
 import ../rules/rooming { Rules }
+import ../rules/trip { Trip }
 
 with test_tabs
 
@@ -89,6 +93,22 @@ test "a file that isn't a trip changes nothing" {
   tab.type("Name", "Haji 2027")
   tab.click("Done")
   expect tab.texts(css("h1")) == ["Haji 2027"] and tab.count(css(".person")) == 30
+}
+
+fn choose_file(tab: BrowserTab, trip: Trip) {
+  tab.add_file("trip.json", "application/json", json.encode(trip))
+  tab.click("Trip")
+  tab.type(css("input[type=file]"), "trip.json")
+}
+
+test "a file in which two rooms have one name is refused, and the name is given" {
+  var trip = example.trip()
+  _ = trip.add_place(:room, Place { name: "room 201", capacity: 2 })
+  tab = open_tab("/")
+  choose_file(tab, trip)
+  expect tab.texts(role(:alert))
+    == ["That file has two rooms named “room 201”, so their lists couldn't be told apart."]
+  expect not tab.is_visible("Replace")
 }
 
 test "the page says so if what was saved can't be read" {
