@@ -5,6 +5,7 @@ import ../rules/example
 import ../rules/plan { Place }
 import ../rules/rooming { Rules }
 import ../rules/trip { Trip }
+import ../rules/web { Name }
 
 with test_tabs
 
@@ -109,6 +110,35 @@ test "a file in which two rooms have one name is refused, and the name is given"
   expect tab.texts(role(:alert))
     == ["That file has two rooms named “room 201”, so their lists couldn't be told apart."]
   expect not tab.is_visible("Replace")
+}
+
+// Those with the same `meant` are one name, written in different ways.
+table Spelling | written: Name | meant: Int {
+  plain        | "Melati"      | 1
+  capitals     | "MELATI"      | 1
+  padded       | " melati "    | 1
+  numbered     | "Melati 2"    | 2
+  other        | "Mawar"       | 3
+}
+
+test "a file can be opened just if its rooms' names all differ, and its buses' too" (
+  rooms: [Spelling; 3],
+  buses: [Spelling; 2],
+) {
+  set_time_limit(5m)
+  var trip = Trip("Drawn")
+  for room in rooms {
+    _ = trip.add_place(:room, Place { name: room.written, capacity: 2 })
+  }
+
+  for bus in buses {
+    _ = trip.add_place(:bus, Place { name: bus.written, capacity: 2 })
+  }
+
+  tab = open_tab("/")
+  choose_file(tab, trip)
+  expect tab.is_visible("Replace")
+    == (Set.of(rooms.map(room => room.meant)).size == 3 and buses[0].meant != buses[1].meant)
 }
 
 test "the page says so if what was saved can't be read" {
