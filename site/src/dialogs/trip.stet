@@ -6,8 +6,9 @@ import uploads
 import widgets/dialog
 import ../edits
 import ../rules/example
+import ../rules/numbering
 import ../rules/trip { Trip }
-import ../rules/web { Name }
+import ../rules/web { Name, Space }
 import ../store
 import ./asking
 import ./frame { Frame }
@@ -25,11 +26,19 @@ pub view EditTrip() {
 
     @problem = none
     text = await Files.read_text(file)
-    if json.try_decode<Trip>(text else "") is some(opened) {
-      offer(opened)
-    } else {
+    opened = json.try_decode<Trip>(text else "") else {
       @problem = "That file isn't a trip that this page can read."
+      return
     }
+
+    for space in Space.all {
+      name = numbering.repeated_name(opened.plan(space)) else continue
+      @problem =
+        "That file has two {space.plural} named “{name}”, so their lists couldn't be told apart."
+      return
+    }
+
+    offer(opened)
   }
 
   <Frame title="This trip">

@@ -1,4 +1,4 @@
-// Names for new rooms and buses. No two may share one, or the printed lists couldn't be told apart.
+// The names of rooms and buses. No two may share one, or the printed lists couldn't be told apart.
 import unicode
 import ./plan { PlaceId, Plan }
 import ./web { Name }
@@ -6,6 +6,16 @@ import ./web { Name }
 pub fn place_named(plan: Plan, name: Str) -> PlaceId? {
   plan.places.keys()
     .first_where(id => unicode.name_key(plan.places[id].name) == unicode.name_key(name))
+}
+
+// A name that an earlier place has too, if there is one.
+pub fn repeated_name(plan: Plan) -> Name? {
+  var seen = Set<Text>()
+  for _, place in plan.places {
+    if not seen.add(unicode.name_key(place.name)) { return place.name }
+  }
+
+  none
 }
 
 // Counts up from `first`, as in "Room 209" and "Room 210", past any names that are taken.
