@@ -85,6 +85,41 @@ test "a trip is saved to a file, and opens again after a new one was started" {
   expect saved_trip(tab) == before and tab.count(css(".person")) == 30
 }
 
+test "a name that's typed goes to the new trip, and Undo brings back the old one as it was" {
+  tab = open_tab("/")
+  tab.click("Begin your own")
+  tab.type("Name", "Haji 2027")
+  tab.click("Start a new trip")
+  tab.click("Replace")
+  expect saved_trip(tab) == Trip("Haji 2027")
+  tab.click("Undo")
+  expect saved_trip(tab) == example.trip()
+}
+
+test "a name that's typed is in the file that's then saved" {
+  tab = open_tab("/")
+  tab.click("Trip")
+  tab.type("Name", "Haji 2027")
+  tab.click("Save a file")
+  file = tab.downloads()[0]
+  expect file.name == "Haji 2027.json" and json.try_decode<Trip>(file.text()) == saved_trip(tab)
+  expect saved_trip(tab).name == "Haji 2027"
+}
+
+test "a look at the example doesn't cost the agency its rules" {
+  tab = open_tab("/")
+  tab.click("Rules")
+  tab.click("Never")
+  tab.click("Save")
+  for button in ["Load the example", "Start a new trip"] {
+    tab.click("Trip")
+    tab.click(button)
+    tab.click("Replace")
+  }
+
+  expect saved_trip(tab) == Trip("New trip", rules: Rules { mixing: :apart })
+}
+
 test "a file that isn't a trip changes nothing" {
   tab = open_tab("/")
   tab.add_file("other.json", "application/json", `{"name":"Other"}`)
