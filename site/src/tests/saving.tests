@@ -1,6 +1,6 @@
 import json
 import test_tabs { BrowserTab, css, open_tab, role }
-import ./helpers { saved_trip }
+import ./helpers { open_trip, saved_trip }
 import ../rules/example
 import ../rules/plan { Place }
 import ../rules/rooming { Rules }
@@ -118,6 +118,33 @@ test "a look at the example doesn't cost the agency its rules" {
   }
 
   expect saved_trip(tab) == Trip("New trip", rules: Rules { mixing: :apart })
+}
+
+table Button | label: Str         | asks: Bool {
+  done       | "Done"             | false
+  save       | "Save a file"      | false
+  start      | "Start a new trip" | true
+  load       | "Load the example" | true
+}
+
+test "each of the dialog's buttons keeps the rules, and what's typed names the agent's trip" (
+  rules: Rules,
+  button: Button,
+  is_typed: Bool,
+) {
+  set_time_limit(5m)
+  tab = open_trip(Trip("Umrah", rules: rules))
+  tab.click("Trip")
+  if is_typed { tab.type("Name", " Haji 2027 ") }
+  tab.click(button.label)
+  if button.asks { tab.click("Replace") }
+  expect saved_trip(tab).rules == rules
+  expect saved_trip(tab).name == match button {
+    :load => example.title
+    _ if is_typed => "Haji 2027"
+    :start => "New trip"
+    :done | :save => "Umrah"
+  }
 }
 
 test "a file that isn't a trip changes nothing" {
