@@ -16,9 +16,19 @@ import ./frame { Frame }
 pub view EditTrip() {
   var problem: Text? = none
 
+  // Until something is typed, the field follows another tab's change.
+  var typed: Text? = none
+  live new_name = web.name_from(@typed else "")
+
   fn rename(name: Name) {
     edits.rename(web.name_from(name) else name)
     asking.close()
+  }
+
+  fn save_file() {
+    if @new_name is some(name) { edits.rename(name) }
+    @typed = none
+    Files.download(File([json.encode(store.trip)], "{store.trip.name}.json"))
   }
 
   action open_file(file: File) {
@@ -43,7 +53,15 @@ pub view EditTrip() {
 
   <Frame title="This trip">
     <form on.submit={rename(form)}>
-      <label>"Name" <input name="name" autocomplete="off" value={store.trip.name}/></label>
+      <label>
+        "Name"
+        <input
+          name="name"
+          autocomplete="off"
+          value={@typed else "{store.trip.name}"}
+          on.input={@typed = value}
+        />
+      </label>
       <p class="note">
         "It's kept in this browser only. Save a file to back it up or to pass it on."
       </p>
@@ -58,10 +76,10 @@ pub view EditTrip() {
         >
           <Icon name={icons.folder_open}/>"Open a file"
         </uploads.FileButton>
-        <button type="button" on.click={offer(Trip("New trip", rules: store.trip.rules))}>
+        <button type="button" on.click={begin(Trip(@new_name else "New trip"))}>
           <Icon name={icons.file_plus}/>"Start a new trip"
         </button>
-        <button type="button" on.click={offer(example.trip())}>
+        <button type="button" on.click={begin(example.trip())}>
           <Icon name={icons.users}/>"Load the example"
         </button>
       </div>
@@ -71,8 +89,10 @@ pub view EditTrip() {
   </Frame>
 }
 
-fn save_file() {
-  Files.download(File([json.encode(store.trip)], "{store.trip.name}.json"))
+// The rules are the agency's, so they outlast a trip. Only a file brings its own.
+fn begin(take next: Trip) {
+  next.rules = store.trip.rules
+  offer(next)
 }
 
 action offer(next: Trip) {

@@ -106,6 +106,16 @@ test "a name that's typed is in the file that's then saved" {
   expect saved_trip(tab).name == "Haji 2027"
 }
 
+test "a name that isn't touched doesn't take back another tab's" {
+  tab = open_tab("/")
+  other = open_tab("/")
+  for each_tab in [tab, other] { each_tab.click("Trip") }
+  other.type("Name", "Haji 2027")
+  other.click("Done")
+  tab.click(each("Done", "Save a file"))
+  expect saved_trip(tab).name == "Haji 2027"
+}
+
 test "a look at the example doesn't cost the agency its rules" {
   tab = open_tab("/")
   tab.click("Rules")
