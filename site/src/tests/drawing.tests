@@ -132,6 +132,15 @@ test "a pasted list is added only when every line can be read, and as one step" 
   expect tab.count(css(".person")) == 30
 }
 
+test "a list that's being typed outlasts Escape" {
+  tab = open_tab("/")
+  tab.click("Paste a list")
+  tab.type("List", "Ani, F, 30\nKarto, 88")
+  tab.press("escape")
+  tab.click("Paste a list")
+  expect tab.value("List") == "Ani, F, 30\nKarto, 88"
+}
+
 test "a manifest's row numbers are left out of the names, and a passport column is reported" {
   tab = open_tab("/")
   tab.click("Paste a list")
