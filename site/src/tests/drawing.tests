@@ -1,6 +1,7 @@
 import test_tabs { css, open_tab }
-import ./helpers { are_strands, begin_loop, caption, person, saved_trip }
+import ./helpers { are_strands, begin_loop, caption, open_trip, person, saved_trip }
 import ../rules/example { id_of, pair_of }
+import ../rules/trip { Trip }
 import ../rules/web { Spot, Tie, Traveler }
 
 with test_tabs
@@ -139,6 +140,33 @@ test "a list that's being typed outlasts Escape" {
   tab.press("escape")
   tab.click("Paste a list")
   expect tab.value("List") == "Ani, F, 30\nKarto, 88"
+}
+
+type Exit = escape | reload | cancel | add
+type Exits = List<Exit> where it.size <= 4
+
+test "however the dialog is left, a list goes only when it's added or canceled" (exits: Exits) {
+  set_time_limit(5m)
+  tab = open_trip(Trip("Empty"))
+  var list = "", added = 0
+  for at, exit in exits {
+    tab.click("Paste a list")
+    expect tab.value("List") == list
+    list.add("P{at}, F, 30\n")
+    tab.type("List", list)
+    count = list.lines().size
+    match exit {
+      :escape => tab.press("escape")
+      :reload => tab.reload()
+      :cancel => tab.click("Cancel")
+      :add => tab.click("Add {count.with_noun("traveler", "travelers")}")
+    }
+
+    if exit == :add { added += count }
+    if exit is :add | :cancel { list = "" }
+  }
+
+  expect tab.count(css(".person")) == added
 }
 
 test "a manifest's row numbers are left out of the names, and a passport column is reported" {
