@@ -9,9 +9,14 @@ pub view Frame(title: Str, children: view()) {
   </dialog.AlertDialog>
 }
 
-pub view Buttons(accept: Str, is_ready: Bool = true) {
+pub view Buttons(accept: Str, is_ready: Bool = true, on.cancel) {
+  fn cancel() {
+    on.cancel()
+    asking.close()
+  }
+
   <footer>
-    <button type="button" on.click={asking.close()}>"Cancel"</button>
+    <button type="button" on.click={cancel()}>"Cancel"</button>
     <button class="primary" disabled={not is_ready}>{accept}</button>
   </footer>
 }

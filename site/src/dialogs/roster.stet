@@ -1,12 +1,15 @@
 // The dialog that adds a whole list of travelers.
+import storage
 import ../edits
 import ../rules/roster
 import ./asking
 import ./frame { Buttons, Frame }
 
+// A long list takes a while to type or mend, so this tab keeps it until it's added or canceled.
+live draft = storage.slot<Text>("list", "", area: :session)
+
 pub view PasteList() {
-  var text = ""
-  live found = roster.read(@text)
+  live found = roster.read(@draft.value)
   live count = @found.travelers.size
   live women = @found.travelers.count(traveler => traveler.sex == :woman)
   live is_ready = @count > 0 and @found.unread_lines.is_empty()
@@ -14,6 +17,7 @@ pub view PasteList() {
   fn add() {
     if not @is_ready { return }
     edits.add_travelers(@found.travelers, none)
+    @draft.set("")
     asking.close()
   }
 
@@ -27,7 +31,8 @@ pub view PasteList() {
           style.min-height="9rem"
           style.max-height="45vh"
           placeholder={"Siti Rahayu, F, 71, wheelchair\nAhmad Fauzi, M, 43"}
-          value={edit @text}
+          value={@draft.value}
+          on.input={@draft.set(value)}
         ></textarea>
         <small>
           "Name, sex (F or M, or P or L) and age. A row number may come first. "
@@ -43,7 +48,11 @@ pub view PasteList() {
           "{@women.with_noun("woman", "women")} and {(@count - @women).with_noun("man", "men")}"
         </p>
       }
-      <Buttons accept="Add {@count.with_noun("traveler", "travelers")}" is_ready={@is_ready}/>
+      <Buttons
+        accept="Add {@count.with_noun("traveler", "travelers")}"
+        is_ready={@is_ready}
+        on.cancel={@draft.set("")}
+      />
     </form>
   </Frame>
 }

@@ -142,6 +142,15 @@ test "a list that's being typed outlasts Escape" {
   expect tab.value("List") == "Ani, F, 30\nKarto, 88"
 }
 
+test "a list can be typed and added while the browser's storage is full" {
+  tab = open_tab("/")
+  tab.set_storage_full(true)
+  tab.click("Paste a list")
+  tab.type("List", "Ani, F, 30")
+  tab.click("Add 1 traveler")
+  expect tab.count(css(".person")) == 31
+}
+
 type Exit = escape | reload | cancel | add
 type Exits = List<Exit> where it.size <= 4
 
