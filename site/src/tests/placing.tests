@@ -122,6 +122,20 @@ test "rooms are added in a batch, and a larger one cures the oversized unit" {
   expect tab.texts(css(".problem h3")) == ["Tuti is an elder traveling alone"]
 }
 
+test "rooms with long names keep their numbers on the board" {
+  tab = open_rooms()
+  tab.click("Add rooms")
+  tab.type("Name", "Kamar Madinah 101")
+  tab.type("How many", "2")
+  tab.click("Add")
+  expect tab.texts(css(".zone .title"))[10..12] == ["Kamar Mad… 101 · 0/2", "Kamar Mad… 102 · 0/2"]
+
+  tab.press_in("Maya", "enter")
+  tab.click(css(".choice b", text: "Kamar Madinah 102"))
+  tab.click(role(:tab, "Ties"))
+  expect tab.texts(css(".whereabouts")) == ["Kamar… 102"]
+}
+
 test "a bus can't be made too small or take another's name, and removing it unplaces its riders" {
   tab = open_tab("/")
   tab.click("Buses")
