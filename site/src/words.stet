@@ -23,7 +23,12 @@ pub fn need(need: Need, space: Space) -> Text {
 
 // A name that's cut short to fit on the board.
 pub fn shortened(name: Str, letters: Size) -> Text {
-  if name.char_count() <= letters { name } else { "{name.first_bytes(letters - 1).trim()}…" }
+  if name.char_count() <= letters { name } else { "{name.first_chars(letters - 1).trim()}…" }
+}
+
+// Rooms and buses are told apart by the number at the end, so their names lose their middle.
+pub fn shortened_place(name: Str, letters: Size) -> Text {
+  if name.char_count() <= letters { name } else { shortened(name, letters - 4) + name.last_bytes(4) }
 }
 
 // A few names, as in "Sri, Ayu and 3 others".

@@ -74,7 +74,7 @@ view Mark(sign: Sign) {
 pub view Person(id: TravelerId, at: Point) {
   live places = Space.all
     .filter(space => store.trip.plan(space).seats.has(id))
-    .map(space => words.shortened(words.whereabouts(store.trip, space, id), 10))
+    .map(space => words.shortened_place(words.whereabouts(store.trip, space, id), 10))
 
   traveler = store.trip.web.travelers.get(id) else return
 

@@ -13,7 +13,7 @@ pub view ZoneShape(space: Space, zone: Zone) {
   live box = zone.box
   live target: hand.Target = if zone.place is some(id) { :place(id) } else { :background }
   live title = if @place is some(it) {
-    "{words.shortened(it.name, 14)} · {zone.guests.size}/{it.capacity}{if it.is_step_free { " · step-free" } else { "" }}"
+    "{words.shortened_place(it.name, 14)} · {zone.guests.size}/{it.capacity}{if it.is_step_free { " · step-free" } else { "" }}"
   } else {
     "Unplaced · {zone.guests.size}"
   }
