@@ -35,3 +35,12 @@ test "a man who's parted from his helper doesn't turn the women out of their roo
   expect trip.move(:room, Set.of(women + [men[0]]), room)
   expect keepable(trip, :room).list(trip.everyone(), room) == women
 }
+
+test "one man in a room of three women is the one who leaves it" {
+  var trip = Trip("Four")
+  room = trip.add_place(:room, Place { name: "Quad", capacity: 4 })
+  man = trip.add_traveler(Traveler { name: "M", sex: :man, age: 40 })
+  women = List.filled_by(3, _ => trip.add_traveler(Traveler { name: "W", sex: :woman, age: 40 }))
+  expect trip.move(:room, Set.of(women + [man]), room)
+  expect keepable(trip, :room).list(trip.everyone(), room) == women
+}
