@@ -1,6 +1,6 @@
 import ./plan { Place }
 import ./samples { Sample }
-import ./web { Tie, Traveler }
+import ./web { Sex, Tie, Traveler }
 
 test "a unit that's all in one place loses it only if it can't share with those who stay" (
   sample: Sample,
@@ -43,4 +43,23 @@ test "one man in a room of three women is the one who leaves it" {
   women = List.filled_by(3, _ => trip.add_traveler(Traveler { name: "W", sex: :woman, age: 40 }))
   expect trip.move(:room, Set.of(women + [man]), room)
   expect keepable(trip, :room).list(trip.everyone(), room) == women
+}
+
+type Party { sex: Sex, is_pair: Bool }
+type Parties = List<Party> where it.size <= 5
+
+test "a mixed room stays with the more numerous sex, whoever was booked first" (parties: Parties) {
+  var trip = Trip("Mixed")
+  room = trip.add_place(:room, Place { name: "Hall", capacity: 10 })
+  for party in parties {
+    traveler = Traveler { name: "P", sex: party.sex, age: 40 }
+    first = trip.add_traveler(traveler)
+    if party.is_pair {
+      trip.tie(Pair { first, second: trip.add_traveler(traveler) }, Tie { room: :must })
+    }
+  }
+
+  expect trip.move(:room, Set.of(trip.everyone()), room)
+  women = trip.web.travelers.count((_, traveler) => traveler.sex == :woman)
+  expect keepable(trip, :room).seats.size == max(women, trip.web.travelers.size - women)
 }
