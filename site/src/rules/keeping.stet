@@ -55,11 +55,17 @@ pub fn keepable(trip: Trip, space: Space) -> Plan {
   empty_breached(trip, space, edit plan)
 
   // Those who were taken out get their place back, so far as it's allowed.
-  in_turn = units.filter(unit => not is_split(present, unit))
+  in_turn = units.filter(unit => not is_split(present, unit)).sorted_by(it => displaced(trip, it))
     + units.filter(unit => is_split(present, unit))
   wanted = in_turn.flat_map(unit => unit.members).filter_map(id => (id, try present.place_of(id)))
   admit.admit(trip, space, edit plan, wanted)
   plan
+}
+
+// How many of a unit's roommates would have to leave if it stayed, as men and women room apart.
+fn displaced(trip: Trip, unit: Unit) -> Size {
+  room = trip.rooms.place_of(unit.members[0]) else return 0
+  trip.list(:room, room).count(guest => trip.rules.clash(trip.web, unit.members, [guest]))
 }
 
 // Its members aren't all in one place, or only some of them are placed.

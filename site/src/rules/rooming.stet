@@ -42,6 +42,11 @@ pub fn Rules.keeps_apart(self, web: Web, woman: TravelerId, man: TravelerId) -> 
   }
 }
 
+// Whether some man in one group may not share a room with some woman in the other, or the reverse.
+pub fn Rules.clash(self, web: Web, one: [TravelerId], other: [TravelerId]) -> Bool {
+  one.any(a => other.any(b => @keeps_apart(web, a, b) or @keeps_apart(web, b, a)))
+}
+
 // The rules as the agency would state them, with none of the helpers that enforce them.
 pub spec fn are_obeyed(rules: Rules, web: Web, room: Place, guests: [TravelerId]) -> Bool {
   every a in guests {

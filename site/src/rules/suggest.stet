@@ -143,17 +143,13 @@ fn piece_for(trip: Trip, space: Space, unit: Unit, units: [Unit], kept: Plan) ->
     size: unit.size(),
     elders: unit.members.count(id => trip.rules.is_elder(trip.web, id)),
     suits: kept.places.map((_, place) => trip.suits(space, place, unit.members)),
-    clashes: units.map(other => space == :room and clash(trip, unit, other)),
+    clashes: units.map(other => {
+      space == :room and trip.rules.clash(trip.web, unit.members, other.members)
+    }),
     pinned_to: if kept.place_of(unit.members[0]) is some(id) {
       kept.places.position(id)
     } else {
       none
     },
   }
-}
-
-fn clash(trip: Trip, one: Unit, other: Unit) -> Bool {
-  one.members.any(a => other.members.any(b => {
-    trip.rules.keeps_apart(trip.web, a, b) or trip.rules.keeps_apart(trip.web, b, a)
-  }))
 }
