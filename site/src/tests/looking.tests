@@ -1,0 +1,47 @@
+// Finding one's way round a board that's zoomed in, with no mouse.
+import test_tabs { BrowserTab, css, open_tab, role }
+import ./helpers { person, saved_trip }
+import ../rules/example { id_of }
+import ../rules/web { Spot }
+
+with test_tabs
+
+fn open_zoomed(screen: Str) -> BrowserTab {
+  tab = open_tab("/")
+  tab.set_reduced_motion(true)
+  tab.click(role(:tab, screen))
+  for _ in 0..2 { tab.press_in("Zoom in", "enter") }
+  tab
+}
+
+fn is_in_view(tab: BrowserTab, target: Str) -> Bool {
+  (board, box) = (tab.bounding_box(css("#board")), tab.bounding_box(target))
+  board.x < box.x + box.width / 2.0 < board.x + board.width
+    and board.y < box.y + box.height / 2.0 < board.y + board.height
+}
+
+test "the arrows look around" {
+  tab = open_zoomed("Ties")
+  tab.focus("Aminah")
+  expect not is_in_view(tab, person("Aminah"))
+  for _ in 0..10 { tab.press("left") }
+  for _ in 0..10 { tab.press("up") }
+  expect is_in_view(tab, person("Aminah"))
+  for _ in 0..25 { tab.press("right") }
+  for _ in 0..20 { tab.press("down") }
+  expect is_in_view(tab, person("Bambang")) and tab.is_disabled("Undo")
+}
+
+test "Shift and an arrow slide those who are picked across the web" {
+  tab = open_tab("/")
+  tab.press_in("Dewi", "enter")
+  tab.press_in("Budi", "space")
+  for key in ["right", "right", "down", "left", "down", "up", "down"] { tab.press("shift+{key}") }
+  trip = saved_trip(tab)
+  expect ["Dewi", "Budi", "Fajar"].map(name => trip.web.travelers[id_of(trip, name)].spot)
+    == [Spot { x: 235, y: 190 }, Spot { x: 365, y: 130 }, Spot { x: 460, y: 130 }]
+
+  tab.click(role(:tab, "Rooms"))
+  tab.press_in("Dewi", "shift+right")
+  expect saved_trip(tab) == trip
+}
