@@ -45,3 +45,28 @@ test "Shift and an arrow slide those who are picked across the web" {
   tab.press_in("Dewi", "shift+right")
   expect saved_trip(tab) == trip
 }
+
+test "whatever Tab goes to on the board is in view" {
+  set_time_limit(5m)
+  tab = open_zoomed(each("Ties", "Rooms", "Buses"))
+  stops = tab.count(css("#board [tabindex]"))
+  tab.focus(css(".adders button:last-child"))
+  for key in List.filled(stops, "tab") + List.filled(stops - 1, "shift+tab") {
+    tab.press(key)
+    expect is_in_view(tab, css("#board :focus > :is(.glow, .title)"))
+  }
+}
+
+test "whoever a link leads to on the board is in view" {
+  tab = open_zoomed("Ties")
+  expect not is_in_view(tab, person("Tuti"))
+  if each(true, false) {
+    tab.click("Show on the board")
+  } else {
+    tab.click(role(:tab, "Travelers"))
+    tab.click("Next page")
+    tab.click("Tuti")
+  }
+
+  expect is_in_view(tab, person("Tuti"))
+}
