@@ -13,7 +13,7 @@ import ./zones { ZoneShape }
 pub view Stage() {
   <div class="stage">
     <Toolbar/>
-    <div class="canvas">
+    <div class="canvas" on.keydown={hand.press_key(event)}>
       <Board/>
       <Prompt/>
       <buttons.Buttons
@@ -58,7 +58,7 @@ fn hint() -> Text {
   }
 
   if sight.is_held and sight.frame.width < sight.drawn.bounds.width * 0.8 {
-    return "Drag with the right button, or with two fingers, to look around."
+    return "Drag with the right button or two fingers, or press the arrows, to look around."
   }
 
   if focus.screen.space is some(space) {

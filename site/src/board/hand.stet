@@ -1,4 +1,4 @@
-// What the pointer is doing on the board.
+// What the pointer and the keys are doing on the board.
 import extra/gestures
 import ../dialogs/asking
 import ../edits
@@ -20,6 +20,9 @@ pub type Gesture =
 
 // How near to a traveler a wire has to be let go.
 const reach = 44.0
+
+// How far a key slides a traveler across the web.
+const stride = 25.0
 
 pub var gesture = Gesture.idle
 var pointers = gestures.Pointers.new()
@@ -142,6 +145,29 @@ pub fn turn_wheel(event: PointerEvent) {
   if @gesture is :idle {
     sight.follow(gestures.wheel(event, always_zooms: true), event)
   }
+}
+
+table direction(key: Str) -> (F64, F64)? {
+  "ArrowLeft"  => (-1.0, 0.0)
+  "ArrowRight" => (1.0, 0.0)
+  "ArrowUp"    => (0.0, -1.0)
+  "ArrowDown"  => (0.0, 1.0)
+  else         => none
+}
+
+// An arrow looks around. With Shift, it slides those who are picked across the web.
+pub fn press_key(event: KeyEvent) {
+  (x, y) = direction(event.key) else return
+  if event.ctrl or event.alt or event.meta or @gesture is not :idle { return }
+  if event.shift and focus.screen == :ties {
+    edits.shift(copy focus.group, x * stride, y * stride)
+  } else if sight.is_held {
+    sight.pan(x / 10.0, y / 10.0)
+  } else {
+    return
+  }
+
+  event.prevent_default()
 }
 
 // On an empty part of the web, a double click draws a new traveler.

@@ -10,6 +10,7 @@ import ./figure { Figure }
 import ./foresight
 import ./hand
 import ./geometry { Curve, Point }
+import ./sight
 import ./strands { Strand }
 
 // A band along each unit's chain, which gathers its members into one shape.
@@ -89,6 +90,7 @@ pub view Person(id: TravelerId, at: Point) {
     on.pointerdown={hand.touch(:person(id))}
     on.keydown.enter={hand.tap(:person(id))}
     on.keydown.space.prevent={hand.tap(:person(id), adds: true)}
+    on.keyup={sight.follow_tab(event, at)}
   >
     <circle class="glow" r="29"/>
     <Figure traveler={traveler} is_elder={store.trip.rules.is_elder(store.trip.web, id)}/>

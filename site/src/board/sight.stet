@@ -68,6 +68,19 @@ pub fn zoom(growth: F64) {
   }
 }
 
+// Slides the view by these shares of its size.
+pub fn pan(across: F64, down: F64) {
+  look_at(@frame.middle().shifted(across * @frame.width, down * @frame.height), 1.0)
+}
+
+// The browser scrolls to what Tab goes to, but can't do that inside a drawing.
+pub fn follow_tab(event: KeyEvent, point: Point) {
+  if event.key != "Tab" or not @is_held { return }
+  if @frame.resized(@frame.width * 0.8, @frame.height * 0.8).nearest_to(point) != point {
+    look_at(point, 1.0)
+  }
+}
+
 // As much of a zoom as stays within the limits.
 fn allowed(growth: F64) -> F64 {
   @frame.width / (@frame.width / growth).clamp(narrowest, @drawn.bounds.width * 1.5)

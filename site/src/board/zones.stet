@@ -3,8 +3,10 @@ import ../focus
 import ../rules/web { Space }
 import ../store
 import ../words
+import ./geometry { Point }
 import ./hand
 import ./scene { Zone }
+import ./sight
 
 pub view ZoneShape(space: Space, zone: Zone) {
   live place = if zone.place is some(id) { store.trip.plan(space).places.get(id) } else { none }
@@ -25,6 +27,7 @@ pub view ZoneShape(space: Space, zone: Zone) {
     class.selected={zone.place is some(id) and focus.selection == :place(space, id)}
     on.pointerdown={hand.touch(@target)}
     on.keydown.enter={hand.tap(@target)}
+    on.keyup={sight.follow_tab(event, Point { x: @box.middle().x, y: @box.y })}
     aria-label={@title}
     class.breached={@is_breached}
     class.aimed={hand.aim is some(aim) and aim.place_id() == zone.place}

@@ -1,5 +1,6 @@
 // The cards that say what needs the agent's attention.
 import icons { Icon }
+import ../board/sight
 import ../dialogs/asking
 import ../edits
 import ../focus { Selection }
@@ -95,6 +96,7 @@ fn show(problem: Problem, selection: Selection) {
   })
 
   focus.select(selection)
+  sight.show_all()
 }
 
 view Oversized(space: Space, unit: Unit) {

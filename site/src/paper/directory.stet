@@ -4,6 +4,7 @@ import csv
 import fields
 import icons { Icon }
 import extra/data_table { DataTable }
+import ../board/sight
 import ../focus
 import ../rules/web { TravelerId }
 import ../store
@@ -59,6 +60,7 @@ pub view Directory() {
 fn show_on_web(id: TravelerId) {
   focus.show(:ties)
   focus.select_all([id])
+  sight.show_all()
 }
 
 fn download() {

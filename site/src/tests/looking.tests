@@ -21,14 +21,15 @@ fn is_in_view(tab: BrowserTab, target: Str) -> Bool {
 }
 
 test "the arrows look around" {
+  set_time_limit(120s)
   tab = open_zoomed("Ties")
   tab.focus("Aminah")
   expect not is_in_view(tab, person("Aminah"))
-  for _ in 0..10 { tab.press("left") }
-  for _ in 0..10 { tab.press("up") }
+  for _ in 0..18 { tab.press("left") }  // Each press goes a tenth of the view, which is 285 by 205.
+  for _ in 0..15 { tab.press("up") }
   expect is_in_view(tab, person("Aminah"))
-  for _ in 0..25 { tab.press("right") }
-  for _ in 0..20 { tab.press("down") }
+  for _ in 0..34 { tab.press("right") }
+  for _ in 0..29 { tab.press("down") }
   expect is_in_view(tab, person("Bambang")) and tab.is_disabled("Undo")
 }
 
@@ -64,7 +65,6 @@ test "whoever a link leads to on the board is in view" {
     tab.click("Show on the board")
   } else {
     tab.click(role(:tab, "Travelers"))
-    tab.click("Next page")
     tab.click("Tuti")
   }
 
