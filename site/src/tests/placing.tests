@@ -1,7 +1,8 @@
 import test_tabs { BrowserTab, css, open_tab, role }
 import ./helpers { are_strands, begin_carrying, begin_loop, caption, open_trip }
-import ../rules/example { pair_of }
-import ../rules/web { Tie }
+import ../rules/example { group_of, pair_of }
+import ../rules/plan { PlaceId }
+import ../rules/web { Space, Tie }
 
 with test_tabs
 
@@ -58,6 +59,17 @@ test "taking two friends out of the room that they share is said to break their 
   tab.focus("Take out of their room")
   expect caption(tab) == "Unplaced: breaks 1 wish"
   expect are_strands(tab, ".threatened", ["Zaki and Bambang would like to share a room"])
+}
+
+test "with no pointer to hover, each move in the panel still says what it would break" {
+  var trip = example.trip()
+  space = each(Space.room, Space.bus)
+  expect trip.move(space, group_of(trip, ["Sri", "Ayu"]), PlaceId(0))
+  tab = open_trip(trip)
+  tab.click("{space.title} tool: Circle")
+  tab.press_in("Ayu", "enter")
+  expect tab.texts(css(".leaving .verdict")) == ["breaks 1 firm tie"]
+  expect tab.count(css(".verdict")) == trip.plan(space).places.size + 1
 }
 
 test "a group that no room can hold is offered none" {
