@@ -16,9 +16,10 @@
 .choice small { grid-column: 1 / -1; color: var(--muted-foreground); }
 .free { color: var(--muted-foreground); font-size: 0.8rem; }
 
-.choice .verdict { color: var(--room); }
-.choice .verdict.pity { color: var(--unmet); }
-.choice .verdict.harmful { color: var(--broken); }
+small.verdict { color: var(--room); }
+small.verdict.pity { color: var(--unmet); }
+small.verdict.harmful { color: var(--broken); }
 .verdict::first-letter { text-transform: uppercase; }
 
+.leaving { display: grid; gap: 0.2rem; text-align: center; }
 .bound { min-height: 2.6em; line-height: 1.3; }

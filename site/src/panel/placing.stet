@@ -53,7 +53,10 @@ pub view Placing() {
       for choice in @choices { <PlaceButton choice={choice}/> }
     </div>
     if focus.group.any(id => @plan.seats.has(id)) {
-      <AimButton aim={:unplaced}>"Take out of their {@space.name}"</AimButton>
+      <div class="leaving">
+        <AimButton aim={:unplaced}>"Take out of their {@space.name}"</AimButton>
+        <Verdict outcome={standing.preview(store.trip, @space, focus.group, none)}/>
+      </div>
     }
   </section>
 }
@@ -81,14 +84,14 @@ view PlaceButton(choice: Choice) {
       if @is_current { "here now" } else { "{place.capacity - @plan.head_count(choice.id)} free" }
     </span>
     if not @others.is_empty() { <small>"With {words.names(store.trip, @others)}"</small> }
-    <small
-      class="verdict"
-      class.harmful={harm(choice.outcome).0 > 0}
-      class.pity={harm(choice.outcome).1 > 0}
-    >
-      {words.outcome(store.trip, focus.space, choice.outcome)}
-    </small>
+    <Verdict outcome={choice.outcome}/>
   </AimButton>
+}
+
+view Verdict(outcome: Outcome) {
+  <small class="verdict" class.harmful={harm(outcome).0 > 0} class.pity={harm(outcome).1 > 0}>
+    {words.outcome(store.trip, focus.space, outcome)}
+  </small>
 }
 
 // The board shows what this would break, for as long as the pointer or the focus is on it.
