@@ -28,7 +28,11 @@ pub fn shortened(name: Str, letters: Size) -> Text {
 
 // Rooms and buses are told apart by the number at the end, so their names lose their middle.
 pub fn shortened_place(name: Str, letters: Size) -> Text {
-  if name.char_count() <= letters { name } else { shortened(name, letters - 4) + name.last_bytes(4) }
+  if name.char_count() <= letters {
+    name
+  } else {
+    shortened(name, letters - 4) + name.last_bytes(4)
+  }
 }
 
 // A few names, as in "Sri, Ayu and 3 others".

@@ -137,7 +137,9 @@ view ChainLink(space: Space, link: Link, parts: (Size, Size)?, largest: Int?) {
     >
       "Loosen"
       if parts is some((near, far)) {
-        <span class="parts" class.enough={largest is some(most) and max(near, far) <= most}>"{near} + {far}"</span>
+        <span class="parts" class.enough={largest is some(most) and max(near, far) <= most}>
+          "{near} + {far}"
+        </span>
       } else {
         <span class="parts">"no split"</span>
       }

@@ -8,7 +8,8 @@ import ./trip { Trip }
 import ./units { Unit }
 import ./web { Space, TravelerId }
 
-// With `around_those_placed`, a unit stays where it is, so long as it's allowed there.
+// With `around_those_placed`, a unit stays where it is, so long as it's allowed there. With
+// `afresh` that's the fallback, if starting from nothing does worse.
 pub type Start = afresh | around_those_placed
 
 // A different seed may give a different plan that's just as good.
@@ -16,7 +17,7 @@ pub fn suggest(trip: Trip, space: Space, start: Start, seed: Int) -> Plan {
   claim admit.is_sound(trip, space, result) and admit.is_full(trip, space, result)
   claim if start == :around_those_placed { keeping.leaves_rightly_placed(trip, space, result) }
 
-  // Asking is never a step back: it doesn't leave more people out than it has to take out.
+  // Asking is never a step back from what's rightly placed already.
   claim trip.everyone().count(id => result.seats.has(id))
     >= trip.everyone().count(id => keeping.is_rightly_placed(trip, space, id))
   claim worth(trip, space, result) >= worth(trip, space, keeping.keepable(trip, space))
@@ -24,7 +25,6 @@ pub fn suggest(trip: Trip, space: Space, start: Start, seed: Int) -> Plan {
   // The page can't be used while this runs.
   claim terminates
 
-  // The search can miss a plan as good as the present one, which is then built on instead.
   kept = keeping.keepable(trip, space)
   prove every id in trip.everyone() {
     if keeping.is_rightly_placed(trip, space, id) { kept.seats.has(id) }
@@ -32,6 +32,8 @@ pub fn suggest(trip: Trip, space: Space, start: Start, seed: Int) -> Plan {
 
   prove worth(trip, space, kept).0
     >= trip.everyone().count(id => keeping.is_rightly_placed(trip, space, id))
+
+  // The search can miss a plan as good as the present one.
   if start == :afresh {
     fresh = completed(trip, space, trip.plan(space).emptied(), seed)
     if worth(trip, space, fresh) >= worth(trip, space, kept) { return fresh }

@@ -130,6 +130,13 @@ fn merit(trip: Trip, space: Space, seats: Map<TravelerId, PlaceId>) -> (Int, Int
   )
 }
 
+// `suggest` and its claim both go by `worth`, so they wouldn't notice if it miscounted.
+test "a plan's worth is its merit" (sample: Sample, space: Space) {
+  trip = sample.trip()
+  (people, elders, wishes) = worth(trip, space, trip.plan(space))
+  expect (Int(people), Int(elders), Int(wishes)) == merit(trip, space, trip.plan(space).seats)
+}
+
 // Tries every way to give each traveler one of the places, or none, that leaves `kept` where they
 // are.
 fn best_merit(trip: Trip, space: Space, kept: Plan = Plan()) -> (Int, Int, Int) {
