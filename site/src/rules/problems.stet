@@ -33,6 +33,11 @@ pub fn all(trip: Trip) -> List<Problem> {
     admit.is_sound(trip, :room, trip.rooms) and admit.is_sound(trip, :bus, trip.buses)
   }
 
+  // Nor while an elder has nobody who could look after them.
+  claim if result.is_empty() {
+    every id, _ in trip.web.travelers { not lacks_care(trip, id) }
+  }
+
   // The cards and the printed cautions come from this list, so nothing may be missing from it.
   claim every space: Space {
     every unit in oversized(trip, space) { result.has(:oversized(space, unit)) }
@@ -146,6 +151,25 @@ spec fn is_real(trip: Trip, problem: Problem) -> Bool {
 
 spec fn guests_of(trip: Trip, room: PlaceId) -> [TravelerId] {
   trip.web.travelers.keys().filter(id => trip.rooms.seats.get(id) == room)
+}
+
+// An elder whom no "must" tie joins directly to a relative or a helper who's a younger adult.
+spec fn lacks_care(trip: Trip, id: TravelerId) -> Bool {
+  trip.web.travelers.get(id) is some(traveler)
+    and traveler.age >= trip.rules.elder_age
+    and not is_looked_after(trip, id)
+}
+
+spec fn is_looked_after(trip: Trip, id: TravelerId) -> Bool {
+  any pair, tie in trip.web.ties {
+    keeps_near(tie)
+      and ((pair.first == id and is_younger_adult(trip, pair.second))
+        or (pair.second == id and is_younger_adult(trip, pair.first)))
+  }
+}
+
+spec fn is_younger_adult(trip: Trip, id: TravelerId) -> Bool {
+  trip.web.travelers.get(id) is some(traveler) and 18 <= traveler.age < trip.rules.elder_age
 }
 
 // An elder with no "must" tie to a relative or a helper.
