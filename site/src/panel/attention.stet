@@ -30,7 +30,7 @@ view Card(problem: Problem) {
     <p class="note">"Nobody has a {space.slot} yet."</p>
     return
   }
-  <article class="problem" class.mild={problem is :unattended(_)}>
+  <article class="problem" class.mild={problem is :unattended(_) | :needs_adult(_)}>
     match problem {
       :oversized(space, unit) => <Oversized space={space} unit={unit}/>
       :unsuited(unit, breach) => {
@@ -69,6 +69,12 @@ view Card(problem: Problem) {
         <h3>"{words.name(@trip, id)} is an elder traveling alone"</h3>
         <p>"No firm tie keeps a relative or a helper near."</p>
       }
+      :needs_adult(id) => {
+        <h3>"{words.name(@trip, id)} needs a younger adult near"</h3>
+        <p>
+          "No firm tie keeps a relative or a helper near who is {problems.adult_age} or more and isn't an elder."
+        </p>
+      }
     }
     if subject(problem) is some(selection) {
       <button class="link" on.click={show(problem, selection)}>"Show on the board"</button>
@@ -82,7 +88,7 @@ fn subject(problem: Problem) -> Selection? {
     :unsuited(unit, _) => :travelers(Set.of(unit.members))
     :broken(_, pair) => :tie(pair)
     :breached(id, _) => :place(:room, id)
-    :unattended(id) => :travelers(Set.of([id]))
+    :unattended(id) | :needs_adult(id) => :travelers(Set.of([id]))
     :unplaced(_, ids) => :travelers(Set.of(ids))
     :oversized(_, _) | :short(_, _) | :nobody_placed(_) => none
   }

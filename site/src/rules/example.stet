@@ -1,5 +1,5 @@
-// The made-up group that a first visit shows. One of its units is too large for any room, and one
-// of its elders has nobody to look after her, so that the page has something to point out.
+// The made-up group that a first visit shows. One of its units is too large for any room, and two
+// of its elders have nobody to look after them, so that the page has something to point out.
 import ./plan { Capacity, Place }
 import ./trip { Trip }
 import ./web { Age, Coordinate, Name, Need, Pair, Relation, Sex, Spot, Tie, Traveler, TravelerId }

@@ -7,6 +7,8 @@ import ./trip { Trip }
 import ./units { Unit }
 import ./web { Pair, Space, Tie, TravelerId }
 
+pub const adult_age = 18
+
 pub type Problem =
   | oversized(Space, Unit)
   | unsuited(Unit, Breach)  // Some room is large enough for the unit, but the rules allow it none.
@@ -15,7 +17,8 @@ pub type Problem =
   | breached(PlaceId, Breach)
   | unplaced(Space, List<TravelerId>)  // These have no place, though others do.
   | nobody_placed(Space)
-  | unattended(TravelerId)
+  | unattended(TravelerId)   // An elder with no firm tie to a relative or a helper.
+  | needs_adult(TravelerId)  // An elder who has such ties, but only to children or elders.
 
 pub fn all(trip: Trip) -> List<Problem> {
   // The page gives the all clear when there's no problem, so by then nobody may be left out.
@@ -62,7 +65,8 @@ pub fn all(trip: Trip) -> List<Problem> {
   }
 
   claim every id: TravelerId {
-    if is_alone(trip, id) { result.has(:unattended(id)) }
+    result.has(:unattended(id)) == (lacks_care(trip, id) and not is_attended(trip, id))
+      and result.has(:needs_adult(id)) == (lacks_care(trip, id) and is_attended(trip, id))
   }
 
   // And it raises no false alarm.
@@ -79,7 +83,7 @@ pub fn all(trip: Trip) -> List<Problem> {
     + cramped(trip, :room)
     + cramped(trip, :bus)
     + unsuited(trip)
-    + unattended(trip).map(id => Problem.unattended(id))
+    + uncared_for(trip)
 }
 
 fn broken(trip: Trip, space: Space) -> List<Problem> {
@@ -145,7 +149,8 @@ spec fn is_real(trip: Trip, problem: Problem) -> Bool {
     :breached(id, breach) => trip.rooms.places.get(id) is some(room)
       and rooming.is_breach(trip.rules, trip.web, room, guests_of(trip, id), breach)
     :unplaced(space, _) | :nobody_placed(space) => left_out(trip, space) == problem
-    :unattended(id) => is_alone(trip, id)
+    :unattended(id) => lacks_care(trip, id) and not is_attended(trip, id)
+    :needs_adult(id) => lacks_care(trip, id) and is_attended(trip, id)
   }
 }
 
@@ -172,13 +177,7 @@ spec fn is_younger_adult(trip: Trip, id: TravelerId) -> Bool {
   trip.web.travelers.get(id) is some(traveler) and 18 <= traveler.age < trip.rules.elder_age
 }
 
-// An elder with no "must" tie to a relative or a helper.
-spec fn is_alone(trip: Trip, id: TravelerId) -> Bool {
-  trip.web.travelers.get(id) is some(traveler)
-    and traveler.age >= trip.rules.elder_age
-    and not is_attended(trip, id)
-}
-
+// They have a "must" tie to a relative or a helper, of any age.
 spec fn is_attended(trip: Trip, id: TravelerId) -> Bool {
   any pair, tie in trip.web.ties { (pair.first == id or pair.second == id) and keeps_near(tie) }
 }
@@ -237,23 +236,40 @@ pub fn obstacle(trip: Trip, guests: [TravelerId]) -> Breach? {
   copy (try in_each.min_by(breaches => breaches.size)).first()
 }
 
-// The elders whom no firm tie keeps near a relative or a helper.
-fn unattended(trip: Trip) -> List<TravelerId> {
-  claim every id: TravelerId { result.has(id) == is_alone(trip, id) }
+// The elders whom nobody looks after, beginning with those who have no relative or helper near.
+fn uncared_for(trip: Trip) -> List<Problem> {
+  claim every id: TravelerId {
+    if lacks_care(trip, id) { result.has(:unattended(id)) or result.has(:needs_adult(id)) }
+  }
 
-  var attended = Set<TravelerId>()
+  claim every problem in result { is_real(trip, problem) }
+
+  var attended = Set<TravelerId>(), looked_after = Set<TravelerId>()
   for pair, tie in trip.web.ties {
     invariant every id in attended { is_attended(trip, id) }
+    invariant every id in looked_after { is_looked_after(trip, id) }
     invariant every done, it in trip.web.ties {
       if not _rest.has(done) and keeps_near(it) {
-        attended.has(done.first) and attended.has(done.second)
+        attended.has(done.first)
+          and attended.has(done.second)
+          and (looked_after.has(done.first) or not is_younger_adult(trip, done.second))
+          and (looked_after.has(done.second) or not is_younger_adult(trip, done.first))
       }
     }
 
     if tie.relation != :companion and (tie.room == :must or tie.bus == :must) {
       attended.extend([pair.first, pair.second])
+      if can_give_care(trip, pair.second) { looked_after.add(pair.first) }
+      if can_give_care(trip, pair.first) { looked_after.add(pair.second) }
     }
   }
 
-  trip.everyone().filter(id => trip.rules.is_elder(trip.web, id) and not attended.has(id))
+  elders =
+    trip.everyone().filter(id => trip.rules.is_elder(trip.web, id) and not looked_after.has(id))
+  elders.filter(id => not attended.has(id)).map(id => Problem.unattended(id))
+    + elders.filter(id => attended.has(id)).map(id => Problem.needs_adult(id))
+}
+
+fn can_give_care(trip: Trip, id: TravelerId) -> Bool {
+  trip.web.travelers[id].age >= adult_age and not trip.rules.is_elder(trip.web, id)
 }

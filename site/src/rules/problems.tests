@@ -4,20 +4,22 @@ import ./web { Tie }
 
 const unbegun: List<Problem> = [:nobody_placed(:room), :nobody_placed(:bus)]
 
-// The example, with its two problems mended. Nobody is placed in it yet.
+// The example, with its three problems mended. Nobody is placed in it yet.
 fn mended() -> Trip {
   var trip = example.trip()
   trip.loosen(pair_of(trip, "Nurul", "Khadijah"), :room)
   trip.tie(pair_of(trip, "Tuti", "Maya"), Tie { relation: :helper, bus: :must })
+  trip.tie(pair_of(trip, "Sumarni", "Agus"), Tie { relation: :family, bus: :must })
   trip
 }
 
-test "the example has an oversized unit and an elder on her own" {
+test "the example has an oversized unit, an elder on her own, and one with only her old husband" {
   trip = example.trip()
   expect all(trip)[..2] == unbegun
-  expect all(trip)[2..] is [:oversized(:room, unit), :unattended(elder)]
+  expect all(trip)[2..] is [:oversized(:room, unit), :unattended(elder), :needs_adult(wife)]
     and unit.size() == 5
     and elder == id_of(trip, "Tuti")
+    and wife == id_of(trip, "Sumarni")
   expect all(mended()) == unbegun
 }
 

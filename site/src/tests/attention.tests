@@ -80,6 +80,8 @@ test "those without a bed are counted even where another card says why" {
     "The largest has 4 beds. This chain of ties binds them:",
     "Tuti is an elder traveling alone",
     "No firm tie keeps a relative or a helper near.",
+    "Sumarni needs a younger adult near",
+    "No firm tie keeps a relative or a helper near who is 18 or more and isn't an elder.",
   ]
 }
 

@@ -50,9 +50,15 @@ test "a pen ties two travelers by two presses, and the tie can then be changed a
   ])
 
   tab.click("Done")
-  expect tab.texts(css(".problem h3")) == ["A unit of 5 is too large for any room"]
+  expect tab.texts(css(".problem h3"))
+    == ["A unit of 5 is too large for any room", "Sumarni needs a younger adult near"]
   tab.click(css(".strand[aria-label='Nurul and Khadijah must share a room'] .mark"))
   tab.click("Remove this tie")
+  expect tab.texts(css(".problem h3")) == ["Sumarni needs a younger adult near"]
+  tab.press_in("Sumarni", "enter")
+  tab.press_in("Agus", "enter")
+  tab.click("Family")
+  tab.click("Done")
   expect tab.count(css(".problem")) == 0
   tab.click("Suggest rooms and buses")
   expect tab.is_visible("Nothing does.")

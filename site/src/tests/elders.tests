@@ -1,6 +1,7 @@
 // Who counts as looking after an elder.
 import test_tabs { BrowserTab, css, open_tab }
 import ./helpers { open_trip }
+import ../rules/example
 import ../rules/plan { Place }
 import ../rules/trip { Trip }
 import ../rules/web { Pair, Space, Tie, Traveler }
@@ -28,4 +29,29 @@ test "an elder who's tied only to a child, or to another elder, needs a younger 
     65 => ["Aminah needs a younger adult near", "Nisa needs a younger adult near"]
     else => []
   }
+}
+
+test "in the example, Sumarni's card goes while she's tied to Agus as family" {
+  (tuti, sumarni) = ("Tuti is an elder traveling alone", "Sumarni needs a younger adult near")
+  tab = open_tab("/")
+  expect tab.texts(css(".problem.mild h3")) == [tuti, sumarni]
+
+  tab.click("Bus tool: Must share")
+  tab.press_in("Sumarni", "enter")
+  tab.press_in("Agus", "enter")
+  tab.click("Family")
+  tab.click("Done")
+  expect tab.texts(css(".problem.mild h3")) == [tuti]
+
+  tab.click(css(".strand[aria-label='Sumarni and Agus must share a bus'] .mark"))
+  tab.click("Companions")
+  tab.click("Done")
+  expect tab.texts(css(".problem.mild h3")) == [tuti, sumarni]
+}
+
+test "the agency's own age for elders says who can look after one" {
+  var trip = example.trip()
+  trip.rules.elder_age = 49  // Aminah's daughter is now an elder too, and so is her husband.
+  expect cards(open_trip(trip)).filter(card => card.ends_with("needs a younger adult near"))
+    == ["Aminah", "Dewi", "Sumarni"].map(name => "{name} needs a younger adult near")
 }

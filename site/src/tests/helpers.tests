@@ -57,6 +57,7 @@ pub fn planeload() -> Trip {
   ]
   ties = [
     (0, 1, Tie { relation: :family, room: :must }),
+    (0, 2, Tie { relation: :family, bus: :must }),
     (1, 2, Tie { relation: :family, bus: :must }),
     (2, 3, Tie { relation: :family, room: :wish }),
     (4, 5, Tie { relation: :helper, room: :must }),

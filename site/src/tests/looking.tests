@@ -1,5 +1,5 @@
 // Finding one's way round a board that's zoomed in, with no mouse.
-import test_tabs { BrowserTab, css, open_tab, role }
+import test_tabs { BrowserTab, css, in_row, open_tab, role }
 import ./helpers { person, saved_trip }
 import ../rules/example { id_of }
 import ../rules/web { Spot }
@@ -62,7 +62,7 @@ test "whoever a link leads to on the board is in view" {
   tab = open_zoomed("Ties")
   expect not is_in_view(tab, person("Tuti"))
   if each(true, false) {
-    tab.click("Show on the board")
+    tab.click(in_row("Tuti is an elder traveling alone", "Show on the board"))
   } else {
     tab.click(role(:tab, "Travelers"))
     tab.click("Tuti")

@@ -131,7 +131,8 @@ test "rooms are added in a batch, and a larger one cures the oversized unit" {
   tab.click("Add")
   expect tab.texts(css(".zone .title"))[10..]
     == ["Room 209 · 0/5", "Room 210 · 0/5", "Unplaced · 30"]
-  expect tab.texts(css(".problem h3")) == ["Tuti is an elder traveling alone"]
+  expect tab.texts(css(".problem h3"))
+    == ["Tuti is an elder traveling alone", "Sumarni needs a younger adult near"]
 }
 
 test "rooms with long names keep their numbers on the board" {

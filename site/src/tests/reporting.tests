@@ -45,6 +45,7 @@ test "every kind of problem gets its card, however many there are" {
     "The rules allow no room for Slamet and Sumarni",
     "The rules allow no room for Yusuf and Intan",
     "Tuti is an elder traveling alone",
+    "Sumarni needs a younger adult near",
   ]
 }
 

@@ -18,7 +18,8 @@ test "loosening a tie is saved, and can be undone and redone" {
   expect tab.count(css(".halo.oversized")) == 1
   tab.click("Redo")
   tab.reload()
-  expect tab.texts(css(".problem h3")) == ["Tuti is an elder traveling alone"]
+  expect tab.texts(css(".problem h3"))
+    == ["Tuti is an elder traveling alone", "Sumarni needs a younger adult near"]
 }
 
 test "a change in another tab shows here, and Undo can't erase it" {

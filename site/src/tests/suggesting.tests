@@ -1,5 +1,5 @@
 import json
-import test_tabs { BrowserTab, css, open_tab, role }
+import test_tabs { BrowserTab, css, in_row, open_tab, role }
 import ./helpers { open_trip, person, planeload, saved_trip }
 import ../rules/example { group_of, id_of, pair_of }
 import ../rules/plan { Place, PlaceId }
@@ -29,8 +29,11 @@ test "a first visit draws the example's travelers, ties and units" {
 
 test "an oversized unit is shown with its chain, and what loosening each tie would leave" {
   tab = open_tab("/")
-  expect tab.texts(css(".problem h3"))
-    == ["A unit of 5 is too large for any room", "Tuti is an elder traveling alone"]
+  expect tab.texts(css(".problem h3")) == [
+    "A unit of 5 is too large for any room",
+    "Tuti is an elder traveling alone",
+    "Sumarni needs a younger adult near",
+  ]
   expect tab.texts(css(".chain b"))
     == ["Fatimah – Nurul", "Nurul – Khadijah", "Khadijah – Ratna", "Ratna – Putri"]
   expect tab.texts(css(".chain .parts")) == ["1 + 4", "2 + 3", "3 + 2", "4 + 1"]
@@ -48,7 +51,8 @@ test "a unit that's too large for any step-free room is shown with its chain too
   expect tab.count(css(".parts.enough")) == 0  // Sizes alone don't say if the rules would be kept.
 
   tab.click("Loosen Fajar – Rizki")
-  expect tab.texts(css(".problem h3")) == ["Tuti is an elder traveling alone"]
+  expect tab.texts(css(".problem h3"))
+    == ["Tuti is an elder traveling alone", "Sumarni needs a younger adult near"]
 }
 
 test "a suggestion places all but the oversized unit, and the rest once that's loosened" {
@@ -173,8 +177,10 @@ test "each rule is saved as it was set, and Cancel saves none" {
 
 test "a problem leads to whoever it's about" {
   tab = open_tab("/")
-  tab.click("Show on the board")
-  expect tab.texts(css(".person[aria-pressed=true]")) == ["Tuti"]
+  (elder, lack) =
+    each(("Tuti", "is an elder traveling alone"), ("Sumarni", "needs a younger adult near"))
+  tab.click(in_row("{elder} {lack}", "Show on the board"))
+  expect tab.texts(css(".person[aria-pressed=true]")) == [elder]
 }
 
 test "placing the rest says so if nobody else can be placed" {
