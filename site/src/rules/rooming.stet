@@ -61,7 +61,7 @@ spec fn can_reach(rules: Rules, web: Web, room: Place, id: TravelerId) -> Bool {
   room.is_step_free or not (has_wheelchair and rules.wheelchairs_need_step_free)
 }
 
-spec fn elders_among(rules: Rules, web: Web, guests: [TravelerId]) -> Int {
+pub spec fn elders_among(rules: Rules, web: Web, guests: [TravelerId]) -> Int {
   guests.count(id => web.travelers.get(id) is some(it) and it.age >= rules.elder_age)
 }
 

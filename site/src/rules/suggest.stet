@@ -4,6 +4,7 @@ import ./keeping
 import ./packing { Piece, Puzzle }
 import ./plan { PlaceId, Plan }
 import ./standing
+import ./trading
 import ./trip { Trip }
 import ./units { Unit }
 import ./web { Space, TravelerId }
@@ -16,6 +17,9 @@ pub type Start = afresh | around_those_placed
 pub fn suggest(trip: Trip, space: Space, start: Start, seed: Int) -> Plan {
   claim admit.is_sound(trip, space, result) and admit.is_full(trip, space, result)
   claim if start == :around_those_placed { keeping.leaves_rightly_placed(trip, space, result) }
+
+  // However many wishes it costs, an elder gets a place before someone younger does.
+  claim if start == :afresh { trading.puts_elders_first(trip, space, result, Plan()) }
 
   // Asking is never a step back from what's rightly placed already.
   claim trip.everyone().count(id => result.seats.has(id))

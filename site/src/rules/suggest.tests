@@ -1,5 +1,5 @@
 import ./example { id_of, pair_of }
-import ./plan { Place }
+import ./plan { Capacity, Place }
 import ./rooming { Mixing, Rules }
 import ./samples { Sample }
 import ./web { Pair, Sex, Tie, Traveler }
@@ -182,4 +182,60 @@ test "placing the rest is as good as the best plan that keeps the same travelers
   plan = suggest(trip, space, :around_those_placed, 1)
   expect kept.seats.all((id, place) => plan.place_of(id) == place)
   expect merit(trip, space, plan.seats) == best_merit(trip, space, kept: kept)
+}
+
+type Headcount = Int where 1 <= it <= 14
+type Seats = Int where 1 <= it <= 24
+
+// A unit. Those in friendly ones would all like to ride with each other, within a unit too.
+type Party { size: Headcount, are_elders: Bool, is_friendly: Bool }
+
+// With `singles` friends who each travel alone.
+fn one_bus(parties: [Party], singles: Headcount, seats: Capacity) -> Trip {
+  var trip = Trip("One bus"), friends = List<TravelerId>()
+  _ = trip.add_place(:bus, Place { name: "Bus", capacity: seats })
+  for party in parties
+      + List.filled(singles, Party { size: 1, are_elders: false, is_friendly: true }) {
+    traveler = Traveler { name: "P", sex: :woman, age: if party.are_elders { 70 } else { 40 } }
+    members = List.filled_by(party.size, _ => trip.add_traveler(traveler))
+    if party.is_friendly {
+      for second in members {
+        for first in friends { trip.tie(Pair { first, second }, Tie { bus: :wish }) }
+        friends.push(second)
+      }
+    }
+
+    for second in members[1..] {
+      trip.tie(Pair { first: members[0], second }, Tie { bus: :must })
+    }
+  }
+
+  trip
+}
+
+test "a bus gets the most people, then elders, then wishes, however many there are of each" (
+  parties: [Party; 3],
+  singles: Headcount,
+  seats: Seats,
+) {
+  set_time_limit(2m)
+  trip = one_bus(parties, singles, seats)
+  units = trip.units(:bus)
+
+  // The singles are all alike, so it's enough to try each number of them.
+  var best = (0, 0, 0)
+  for chosen in 0..8 {
+    for count in 0..=singles {
+      var riders = units[3..3 + count].flat_map(unit => unit.members)
+      for at in 0..3 {
+        if (chosen >> at) & 1 == 1 { riders.extend(units[at].members) }
+      }
+
+      if riders.size <= seats {
+        best = max(best, merit(trip, :bus, Map.of(riders, id => (id, PlaceId(0)))))
+      }
+    }
+  }
+
+  expect merit(trip, :bus, suggest(trip, :bus, :afresh, 1).seats) == best
 }
