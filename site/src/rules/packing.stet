@@ -10,32 +10,51 @@ pub data Piece {
   clashes: List<Bool>,
   // The piece at the other end of each of its wishes.
   friends: List<Size> = [],
+  // The wishes between its own members, which are met wherever it goes.
+  own_wishes: Int = 0,
   pinned_to: Size? = none,
 }
 
 pub data Puzzle { pieces: List<Piece>, capacities: List<Int>, most_elders: Int? = none }
 
-// Placing people comes first, and elders before others. Wishes are next. The costs only settle
-// what's otherwise equal, in favor of younger company for elders, and of rooms with few empty beds.
+// Scores are ranked field by field, so no amount of a later one outweighs an earlier one. `comfort`
+// only settles what's otherwise equal, in favor of younger company for elders, and of rooms with
+// few empty beds.
+type Score { people: Int = 0, elders: Int = 0, wishes: Int = 0, comfort: Int = 0 }
+
+Score is Ordered
+
 const points_per_person = 4000
 const points_per_elder = 400
 const points_per_wish = 40
 const cost_of_elders_alone = 8
 const most_cost_of_opening = 6
 
+// How many points it is below a better score, going by the first field in which they differ.
+fn Score.points_below(self, better: Score) -> Int {
+  if @people != better.people { return (better.people - @people) * points_per_person }
+  if @elders != better.elders { return (better.elders - @elders) * points_per_elder }
+  if @wishes != better.wishes { return (better.wishes - @wishes) * points_per_wish }
+  better.comfort - @comfort
+}
+
 const steps_per_piece = 2000
 const most_steps_per_phase = 60_000
 
 // The heat is about how many points a move may lose. The search first trades wishes round its
-// greedy start. It then gets hot enough to try leaving people out, and ends by trading wishes
-// again.
+// greedy start. It then gets hot enough to try leaving out even the largest piece, and ends by
+// trading wishes again.
 type Phase { share: F64, first_heat: F64, last_heat: F64 }
 
-const phases = [
-  Phase { share: 0.35, first_heat: 12.0, last_heat: 1.0 },
-  Phase { share: 0.25, first_heat: 4000.0, last_heat: 40.0 },
-  Phase { share: 0.4, first_heat: 12.0, last_heat: 1.0 },
-]
+fn phases(puzzle: Puzzle) -> [Phase; 3] {
+  largest =
+    puzzle.pieces.filter(piece => piece.suits.has(true)).map(piece => piece.size).max() else 1
+  [
+    Phase { share: 0.35, first_heat: 12.0, last_heat: 1.0 },
+    Phase { share: 0.25, first_heat: F64(largest * points_per_person), last_heat: 40.0 },
+    Phase { share: 0.4, first_heat: 12.0, last_heat: 1.0 },
+  ]
+}
 
 // Returns each piece's bin, or none for one that was left out.
 pub fn solve(puzzle: Puzzle, seed: Int) -> List<Size?> {
@@ -44,7 +63,7 @@ pub fn solve(puzzle: Puzzle, seed: Int) -> List<Size?> {
   var best = packing.bin_of, best_score = packing.score
   if puzzle.capacities.is_empty() { return best }
 
-  for phase in phases {
+  for phase in phases(puzzle) {
     steps = (F64(puzzle.pieces.size * steps_per_piece) * phase.share).to_int_clamped(
       0,
       most_steps_per_phase,
@@ -94,7 +113,7 @@ fn Bin.cost(self) -> Int {
   min(@capacity, most_cost_of_opening) + if @elders == @people { cost_of_elders_alone } else { 0 }
 }
 
-type Packing { bin_of: List<Size?>, bins: List<Bin>, score: Int = 0 }
+type Packing { bin_of: List<Size?>, bins: List<Bin>, score: Score = Score {} }
 
 fn Packing.new(puzzle: Puzzle) -> Packing {
   var packing = Packing {
@@ -135,8 +154,12 @@ fn Packing.try_a_move(edit self, puzzle: Puzzle, heat: F64, edit rng: Rng) {
     @push_a_piece(puzzle, edit rng)
   }
 
-  if not origins.is_empty() { origins.append(@offer_spare_room(puzzle, edit rng)) }
-  if @score < score_before and rng.float() >= (F64(@score - score_before) / heat).exp() {
+  if not origins.is_empty() {
+    origins.append(@offer_spare_room(puzzle, score_before.people - @score.people, edit rng))
+  }
+
+  if @score < score_before
+      and rng.float() >= (-F64(@score.points_below(score_before)) / heat).exp() {
     for (piece, bin) in origins.reversed() { @put(puzzle, piece, bin) }
   }
 }
@@ -176,10 +199,12 @@ fn Packing.swap_bins(edit self, puzzle: Puzzle, edit rng: Rng) -> Origins {
   origins
 }
 
-// A move may have made room for pieces that were left out, so a few of those get a chance too.
-fn Packing.offer_spare_room(edit self, puzzle: Puzzle, edit rng: Rng) -> Origins {
+// A move may have made room for pieces that were left out, so a few of those get a chance too. It
+// may take many small ones to make up for a large one, so there are more chances if more people
+// lost out.
+fn Packing.offer_spare_room(edit self, puzzle: Puzzle, people_lost: Int, edit rng: Rng) -> Origins {
   var origins: Origins = []
-  for _ in 0..4 {
+  for _ in 0..4 * max(people_lost, 1) {
     piece = rng.below(puzzle.pieces.size)
     if @bin_of[piece] is none and @find_bin(puzzle, piece, none, edit rng) is some(bin) {
       @put(puzzle, piece, bin)
@@ -267,10 +292,11 @@ fn Packing.put(edit self, puzzle: Puzzle, piece: Size, target: Size?) {
 // Counts a piece into a bin if `sign` is 1, and out of it if that's -1.
 fn Packing.tally(edit self, details: Piece, bin: Size, sign: Int) {
   wishes = details.friends.count(friend => @bin_of[friend] == bin)
-  points =
-    details.size * points_per_person + details.elders * points_per_elder + wishes * points_per_wish
   cost_before = @bins[bin].cost()
   @bins[bin].people += sign * details.size
   @bins[bin].elders += sign * details.elders
-  @score += sign * points + cost_before - @bins[bin].cost()
+  @score.people += sign * details.size
+  @score.elders += sign * details.elders
+  @score.wishes += sign * (details.own_wishes + wishes)
+  @score.comfort += cost_before - @bins[bin].cost()
 }

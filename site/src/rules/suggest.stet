@@ -128,9 +128,11 @@ fn puzzle_for(trip: Trip, space: Space, units: [Unit], kept: Plan) -> Puzzle {
     for member in unit.members { piece_of[member] = at }
   }
 
-  for pair, tie in trip.web.ties {
+  for pair in standing.wishes(trip, space) {
     (a, b) = (piece_of[pair.first], piece_of[pair.second])
-    if tie.need(space) == :wish and a != b {
+    if a == b {
+      pieces[a].own_wishes += 1
+    } else {
       pieces[a].friends.push(b)
       pieces[b].friends.push(a)
     }

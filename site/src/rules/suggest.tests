@@ -239,3 +239,33 @@ test "a bus gets the most people, then elders, then wishes, however many there a
 
   expect merit(trip, :bus, suggest(trip, :bus, :afresh, 1).seats) == best
 }
+
+test "a unit of ten gives way to two smaller ones, if that seats as many and more elders" {
+  parties = [(10, false), (6, true), (5, false)].map(((size, are_elders)) => Party {
+    size,
+    are_elders,
+    is_friendly: false,
+  })
+
+  trip = one_bus(parties, 4, 14)
+  expect merit(trip, :bus, suggest(trip, :bus, :afresh, each(1..=10)).seats) == (14, 6, 3)
+}
+
+test "the wishes within a unit count too" {
+  is_first = each(true, false)
+  parties =
+    [is_first, not is_first].map(is_friendly => Party { size: 3, are_elders: false, is_friendly })
+  trip = one_bus(parties, 1, 3)
+  expect merit(trip, :bus, suggest(trip, :bus, :afresh, 1).seats) == (3, 0, 1)
+}
+
+test "a unit of eight gives way to eight friends, if that meets more wishes" {
+  parties = [
+    Party { size: 3, are_elders: true, is_friendly: false },
+    Party { size: 6, are_elders: false, is_friendly: false },
+    Party { size: 8, are_elders: false, is_friendly: true },
+  ]
+
+  trip = one_bus(parties, 13, 16)
+  expect merit(trip, :bus, suggest(trip, :bus, :afresh, each(1..=10)).seats) == (16, 3, 78)
+}

@@ -13,7 +13,14 @@ pub spec fn puts_elders_first(trip: Trip, space: Space, plan: Plan, fixed: Plan)
   }
 }
 
-spec fn could_replace(trip: Trip, space: Space, plan: Plan, fixed: Plan, coming: Unit, going: Unit) -> Bool {
+spec fn could_replace(
+  trip: Trip,
+  space: Space,
+  plan: Plan,
+  fixed: Plan,
+  coming: Unit,
+  going: Unit,
+) -> Bool {
   id = plan.seats.get(going.members[0]) else return false
   place = plan.places.get(id) else return false
   guests = trip.everyone().filter(it => {
@@ -23,6 +30,7 @@ spec fn could_replace(trip: Trip, space: Space, plan: Plan, fixed: Plan, coming:
   every member in coming.members { not plan.seats.has(member) }
     and every member in going.members { not fixed.seats.has(member) }
     and coming.members.size == going.members.size
-    and rooming.elders_among(trip.rules, trip.web, coming.members) > rooming.elders_among(trip.rules, trip.web, going.members)
+    and rooming.elders_among(trip.rules, trip.web, coming.members)
+      > rooming.elders_among(trip.rules, trip.web, going.members)
     and (space == :bus or rooming.are_obeyed(trip.rules, trip.web, place, guests))
 }
