@@ -31,7 +31,7 @@ pub spec fn keeps_rooming_rules(trip: Trip, plan: Plan) -> Bool {
 }
 
 // Whoever was placed before is still in the same place.
-spec fn moves_nobody(before: Plan, after: Plan) -> Bool {
+pub spec fn moves_nobody(before: Plan, after: Plan) -> Bool {
   every id, place in before.seats { after.seats.get(id) == place }
 }
 
@@ -69,9 +69,9 @@ pub spec fn is_full(trip: Trip, space: Space, plan: Plan) -> Bool {
   }
 }
 
-spec fn has_opening(trip: Trip, space: Space, plan: Plan, unit: Unit, id: PlaceId) -> Bool {
+pub spec fn has_opening(trip: Trip, space: Space, plan: Plan, unit: Unit, id: PlaceId) -> Bool {
   place = plan.places.get(id) else return false
-  guests = plan.list_with(trip.everyone(), id, Set.of(unit.members))
+  guests = trip.everyone().filter(it => unit.members.has(it) or plan.seats.get(it) == id)
   every member in unit.members { not plan.seats.has(member) }
     and plan.seats.values().count(it => it == id) + unit.members.size <= place.capacity
     and (space == :bus or rooming.are_obeyed(trip.rules, trip.web, place, guests))
@@ -105,10 +105,13 @@ fn can_join(trip: Trip, space: Space, plan: Plan, unit: Unit, id: PlaceId) -> Bo
     and trip.breaches(space, place, plan.list_with(trip.everyone(), id, group)).is_empty()
 }
 
-fn join(trip: Trip, space: Space, edit plan: Plan, unit: Unit, id: PlaceId) {
+pub fn join(trip: Trip, space: Space, edit plan: Plan, unit: Unit, id: PlaceId) {
   proved require is_sound(trip, space, plan) and has_opening(trip, space, plan, unit, id)
   proved require trip.is_unit(space, unit)
   claim is_sound(trip, space, plan) and moves_nobody(old plan, plan)
+  claim every it: TravelerId {
+    plan.seats.has(it) == ((old plan.seats).has(it) or unit.members.has(it))
+  }
 
   spec before = plan
   group = Set.of(unit.members)

@@ -30,7 +30,7 @@ spec fn is_with_unit(trip: Trip, space: Space, id: TravelerId) -> Bool {
   }
 }
 
-spec fn is_within_rules(trip: Trip, space: Space, plan: Plan, id: PlaceId) -> Bool {
+pub spec fn is_within_rules(trip: Trip, space: Space, plan: Plan, id: PlaceId) -> Bool {
   space == :bus
     or if plan.places.get(id) is some(room) {
       rooming.are_obeyed(trip.rules, trip.web, room, plan.list(trip.everyone(), id))
@@ -154,7 +154,7 @@ fn empty_breached(trip: Trip, space: Space, edit plan: Plan) {
 }
 
 // Nobody breaks a rooming rule by leaving a room.
-proof fn fewer_guests_obey_too(trip: Trip, more: Plan, fewer: Plan, id: PlaceId) {
+pub proof fn fewer_guests_obey_too(trip: Trip, more: Plan, fewer: Plan, id: PlaceId) {
   require identical(fewer.places, more.places)
   require every guest, place in fewer.seats { more.seats.get(guest) == place }
   claim if is_within_rules(trip, :room, more, id) { is_within_rules(trip, :room, fewer, id) }

@@ -10,7 +10,7 @@ import ./units { Unit }
 import ./web { Space, TravelerId }
 
 // With `around_those_placed`, a unit stays where it is, so long as it's allowed there. With
-// `afresh` that's the fallback, if starting from nothing does worse.
+// `afresh` the present plan is built on only if starting from nothing does worse.
 pub type Start = afresh | around_those_placed
 
 // A different seed may give a different plan that's just as good.
@@ -19,7 +19,12 @@ pub fn suggest(trip: Trip, space: Space, start: Start, seed: Int) -> Plan {
   claim if start == :around_those_placed { keeping.leaves_rightly_placed(trip, space, result) }
 
   // However many wishes it costs, an elder gets a place before someone younger does.
-  claim if start == :afresh { trading.puts_elders_first(trip, space, result, Plan()) }
+  claim trading.puts_elders_first(
+    trip,
+    space,
+    result,
+    if start == :afresh { Plan() } else { keeping.keepable(trip, space) },
+  )
 
   // Asking is never a step back from what's rightly placed already.
   claim trip.everyone().count(id => result.seats.has(id))
@@ -39,24 +44,26 @@ pub fn suggest(trip: Trip, space: Space, start: Start, seed: Int) -> Plan {
 
   // The search can miss a plan as good as the present one.
   if start == :afresh {
-    fresh = completed(trip, space, trip.plan(space).emptied(), seed)
+    fresh = completed(trip, space, trip.plan(space).emptied(), Plan(), seed)
     if worth(trip, space, fresh) >= worth(trip, space, kept) { return fresh }
   }
 
-  completed(trip, space, kept, seed)
+  completed(trip, space, kept, if start == :afresh { Plan() } else { kept }, seed)
 }
 
-// Places whoever can be placed around those who are in `kept`.
-fn completed(trip: Trip, space: Space, kept: Plan, seed: Int) -> Plan {
-  proved require admit.is_sound(trip, space, kept)
+// Places whoever can be placed around those who are in `kept`. They may then have to give way to
+// elders, unless they're in `fixed` too.
+fn completed(trip: Trip, space: Space, kept: Plan, fixed: Plan, seed: Int) -> Plan {
+  proved require admit.is_sound(trip, space, kept) and admit.moves_nobody(fixed, kept)
   claim admit.is_sound(trip, space, result) and admit.is_full(trip, space, result)
-  claim every id, place in kept.seats { result.seats.get(id) == place }
+  claim admit.moves_nobody(fixed, result) and trading.puts_elders_first(trip, space, result, fixed)
   claim worth(trip, space, result) >= worth(trip, space, kept)
 
   var plan = kept
   admit.admit(trip, space, edit plan, propose(trip, space, kept, seed))
   admit.fill(trip, space, edit plan)
   proof adding_loses_nothing(trip, space, kept, plan)
+  trading.trade(trip, space, edit plan, fixed)
   plan
 }
 
