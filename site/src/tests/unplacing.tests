@@ -1,0 +1,63 @@
+// Place the rest asks before it leaves anyone without the bed or the seat that they had.
+import test_tabs { BrowserTab, css }
+import ./helpers { open_trip, saved_trip }
+import ../rules/example { group_of, id_of, pair_of }
+import ../rules/plan { Place, PlaceId }
+import ../rules/trip { Trip }
+import ../rules/web { Name, Pair, Space, Tie, Traveler }
+
+with test_tabs
+
+const family: List<Name> = ["Ani", "Dewi", "Sari", "Rina", "Wati"]
+
+// A family that's too large for either room has been split over both, and Maya has booked late.
+fn split_by_hand() -> Trip {
+  var trip = Trip("Split")
+  ids = family.map(name => trip.add_traveler(Traveler { name, sex: :woman, age: 40 }))
+  for at in 1..5 {
+    trip.tie(Pair { first: ids[at - 1], second: ids[at] }, Tie { room: :must })
+  }
+
+  for at, guests in [ids[..3], ids[3..]] {
+    room = trip.add_place(:room, Place { name: "Room {at + 1}", capacity: 3 })
+    _ = trip.move(:room, Set.of(guests), room)
+  }
+
+  _ = trip.move(:bus, Set.of(ids), trip.add_place(:bus, Place { name: "Bus 1", capacity: 10 }))
+  _ = trip.add_traveler(Traveler { name: "Maya", sex: :woman, age: 30 })
+  trip
+}
+
+fn question(tab: BrowserTab) -> List<Text> { tab.texts(css("dialog :is(h2, p)")) }
+
+test "a family that was split by hand keeps its beds until the agent says to take them out" {
+  trip = split_by_hand()
+  tab = open_trip(trip)
+  tab.click("Place the rest")
+  expect saved_trip(tab) == trip
+  expect question(tab) == [
+    "Take 5 travelers out of their places?",
+    "5 would lose their beds: Ani, Dewi, Sari, Rina and Wati. Their places break a firm tie or a rule.",
+  ]
+
+  if each(true, false) { tab.click("Cancel") } else { tab.press("escape") }
+  expect saved_trip(tab) == trip and question(tab) == [] and tab.is_disabled("Undo")
+
+  tab.click("Place the rest")
+  tab.click("Take them out")
+  expect saved_trip(tab).rooms.seats.keys() == [id_of(trip, "Maya")]
+  expect saved_trip(tab).buses.seats.size == 6
+  tab.click("Undo")
+  expect saved_trip(tab) == trip and tab.is_disabled("Undo")
+}
+
+test "once their chain is loosened, nothing is asked and none of them moves" {
+  var trip = split_by_hand()
+  trip.loosen(pair_of(trip, "Sari", "Rina"), :room)
+  tab = open_trip(trip)
+  tab.click("Place the rest")
+  expect question(tab) == []
+  expect trip.move(:room, group_of(trip, ["Maya"]), PlaceId(1))
+  expect trip.move(:bus, group_of(trip, ["Maya"]), PlaceId(0))
+  expect saved_trip(tab) == trip
+}
