@@ -93,6 +93,13 @@ pub fn arrange(edit trip: Trip, spaces: [Space], start: Start, seed: Int) {
   claim is_arranged(old trip, trip, spaces, start, seed)
   claim every space in spaces { admit.is_sound(trip, space, trip.plan(space)) }
 
+  // Place the rest leaves nobody newly without a bed or a seat.
+  claim if start == :around_those_placed {
+    every space: Space {
+      every id, _ in (old trip).plan(space).seats { trip.plan(space).seats.has(id) }
+    }
+  }
+
   rooms: Plan? = if spaces.has(:room) { suggest(trip, :room, start, seed) } else { none }
   buses: Plan? = if spaces.has(:bus) { suggest(trip, :bus, start, seed) } else { none }
   if rooms is some(plan) { trip.adopt(:room, plan) }

@@ -3,8 +3,10 @@ import test_tabs { BrowserTab, css }
 import ./helpers { open_trip, saved_trip }
 import ../rules/example { group_of, id_of, pair_of }
 import ../rules/plan { Place, PlaceId }
+import ../rules/samples { Sample }
 import ../rules/trip { Trip }
 import ../rules/web { Name, Pair, Space, Tie, Traveler }
+import ../words
 
 with test_tabs
 
@@ -60,4 +62,33 @@ test "once their chain is loosened, nothing is asked and none of them moves" {
   expect trip.move(:room, group_of(trip, ["Maya"]), PlaceId(1))
   expect trip.move(:bus, group_of(trip, ["Maya"]), PlaceId(0))
   expect saved_trip(tab) == trip
+}
+
+// The claims stop at `suggest.arrange`, so this holds the button itself to the rule.
+test "whatever was placed by hand, it asks just if someone would lose out, and names them" (
+  sample: Sample,
+) {
+  set_time_limit(5m)
+  before = sample.trip()
+  tab = open_trip(before)
+  if not tab.is_visible("Place the rest") or tab.is_disabled("Place the rest") { return }
+  tab.click("Place the rest")
+  asked = question(tab).join(" ")
+  if not asked.is_empty() {
+    expect saved_trip(tab) == before
+    tab.click("Take them out")
+  }
+
+  after = saved_trip(tab)
+  var has_anyone_lost = false
+  for space in Space.all {
+    lost = after.list(space, none).filter(id => before.plan(space).seats.has(id))
+    expect asked.contains("would lose their {space.slot}") == not lost.is_empty()
+    if lost.is_empty() { continue }
+    has_anyone_lost = true
+    places = if lost.size == 1 { space.slot } else { "{space.slot}s" }
+    expect asked.contains("{lost.size} would lose their {places}: {words.names(before, lost)}.")
+  }
+
+  expect has_anyone_lost == not asked.is_empty()
 }
