@@ -1,4 +1,5 @@
 // The changes that the agent can make to the trip. Each is one step of its history.
+import widgets/dialog
 import widgets/toasts
 import ./board/sight
 import ./board/spacing
@@ -17,11 +18,30 @@ pub fn loosen(pair: Pair, space: Space) { store.change(trip => trip.loosen(pair,
 // Each suggestion has a new seed, so asking again may find another arrangement.
 var suggestions_made = 0
 
-pub fn suggest_for(spaces: [Space], start: Start) {
+pub action suggest_for(spaces: List<Space>, start: Start) {
+  skip if running
+
   @suggestions_made += 1
   seed = copy @suggestions_made
   before = copy store.trip
-  store.change(trip => suggest.arrange(edit trip, spaces, start, seed))
+  var losses = store.change(trip => suggest.arrange(edit trip, spaces, start, seed))
+
+  // Another tab may change the trip meanwhile. If others would then lose out, it asks again.
+  while not losses.is_empty() {
+    agreed = losses
+    people = Set.of(agreed.map(loss => loss.id)).size.with_noun("traveler", "travelers")
+    if not await dialog.confirm(
+      "Take {people} out?",
+      detail: words.losses(store.trip, agreed),
+      accept: "Take them out",
+      is_destructive: true,
+    ) {
+      return
+    }
+
+    losses = store.change(trip => suggest.arrange(edit trip, spaces, start, seed, agreed: agreed))
+  }
+
   if store.trip == before { toasts.show("No better arrangement was found.") }
   if focus.screen == :ties { focus.show(:rooms) }
 }

@@ -3,6 +3,7 @@ import ./rules/listing { Barrier, Unmet }
 import ./rules/plan { Place, PlaceId }
 import ./rules/rooming { Breach }
 import ./rules/standing { Cut, Outcome }
+import ./rules/suggest { Loss }
 import ./rules/trip { Trip }
 import ./rules/web { Need, Pair, Relation, Sex, Space, Traveler, TravelerId }
 
@@ -48,6 +49,19 @@ pub fn names(trip: Trip, ids: [TravelerId]) -> Text {
 }
 
 pub fn slots(count: Int, space: Space) -> Text { count.with_noun(space.slot, "{space.slot}s") }
+
+// Who would lose a bed, who would lose a seat, and why.
+pub fn losses(trip: Trip, all: [Loss]) -> Text {
+  var text = ""
+  for space in Space.all {
+    ids = all.filter(loss => loss.space == space).map(loss => loss.id)
+    if ids.is_empty() { continue }
+    what = if ids.size == 1 { "{space.slot}" } else { "{space.slot}s" }
+    text.add("{ids.size} would lose their {what}: {names(trip, ids)}. ")
+  }
+
+  "{text}Their places break a firm tie or a rule."
+}
 
 pub fn place(trip: Trip, space: Space, id: PlaceId) -> Text {
   trip.plan(space).places.get(id)?.name else ""

@@ -7,7 +7,7 @@ import ./standing
 import ./trading
 import ./trip { Trip }
 import ./units { Unit }
-import ./web { Space, TravelerId }
+import ./web { Name, Space, TravelerId }
 
 // With `around_those_placed`, a unit stays where it is, so long as it's allowed there. With
 // `afresh` the present plan is built on only if starting from nothing does worse.
@@ -88,22 +88,83 @@ fn worth(trip: Trip, space: Space, plan: Plan) -> (Size, Size, Size) {
   )
 }
 
-// All that Suggest and Place the rest do to a trip.
-pub fn arrange(edit trip: Trip, spaces: [Space], start: Start, seed: Int) {
-  claim is_arranged(old trip, trip, spaces, start, seed)
-  claim every space in spaces { admit.is_sound(trip, space, trip.plan(space)) }
+// A bed or a seat that someone has, and would be left without. It has their name too, so that a yes
+// can't pass to a stranger who's given their id in another tab.
+pub data Loss { space: Space, id: TravelerId, name: Name }
 
-  // Place the rest leaves nobody newly without a bed or a seat.
+// All that Suggest and Place the rest do to a trip. If Place the rest would cause a loss that isn't
+// among those `agreed` to, this changes nothing, and returns all the losses to ask about.
+pub fn arrange(
+  edit trip: Trip,
+  spaces: [Space],
+  start: Start,
+  seed: Int,
+  agreed: [Loss] = [],
+) -> List<Loss> {
+  claim if result.is_empty() {
+    is_arranged(old trip, trip, spaces, start, seed)
+      and every space in spaces { admit.is_sound(trip, space, trip.plan(space)) }
+  } else {
+    identical(trip, old trip)
+  }
+
+  // Place the rest leaves nobody newly without a bed or a seat, unless that was agreed to.
   claim if start == :around_those_placed {
     every space: Space {
-      every id, _ in (old trip).plan(space).seats { trip.plan(space).seats.has(id) }
+      every id, _ in (old trip).plan(space).seats {
+        trip.plan(space).seats.has(id)
+          or agreed.has(Loss { space, id, name: (old trip).web.travelers[id].name })
+      }
     }
   }
 
+  // It asks only when it has to, and then about exactly those who would lose out.
+  claim if not result.is_empty() {
+    start == :around_those_placed
+      and any loss in result { not agreed.has(loss) }
+      and every loss: Loss {
+        result.has(loss)
+          == (spaces.has(loss.space)
+            and is_loss(old trip, loss, suggest(old trip, loss.space, start, seed)))
+      }
+  }
+
+  // The question says that their places break a firm tie or a rule.
+  claim every loss in result { not keeping.is_rightly_placed(old trip, loss.space, loss.id) }
+
   rooms: Plan? = if spaces.has(:room) { suggest(trip, :room, start, seed) } else { none }
   buses: Plan? = if spaces.has(:bus) { suggest(trip, :bus, start, seed) } else { none }
+  if start == :around_those_placed {
+    beds: List<Loss> = if rooms is some(plan) { losses_in(trip, :room, plan) } else { [] }
+    seats: List<Loss> = if buses is some(plan) { losses_in(trip, :bus, plan) } else { [] }
+    if (beds + seats).any(loss => not agreed.has(loss)) { return beds + seats }
+  }
+
   if rooms is some(plan) { trip.adopt(:room, plan) }
   if buses is some(plan) { trip.adopt(:bus, plan) }
+  []
+}
+
+spec fn is_loss(trip: Trip, loss: Loss, next: Plan) -> Bool {
+  trip.plan(loss.space).seats.has(loss.id)
+    and not next.seats.has(loss.id)
+    and trip.web.travelers.get(loss.id)?.name == loss.name
+}
+
+fn losses_in(trip: Trip, space: Space, next: Plan) -> List<Loss> {
+  proved require keeping.leaves_rightly_placed(trip, space, next)
+  claim every loss: Loss {
+    result.has(loss) == (loss.space == space and is_loss(trip, loss, next))
+  }
+
+  claim every loss in result { not keeping.is_rightly_placed(trip, loss.space, loss.id) }
+  claim every id, _ in trip.plan(space).seats {
+    next.seats.has(id) or result.has(Loss { space, id, name: trip.web.travelers[id].name })
+  }
+
+  trip.everyone()
+    .filter(id => trip.plan(space).seats.has(id) and not next.seats.has(id))
+    .map(id => Loss { space, id, name: trip.web.travelers[id].name })
 }
 
 // Each plan that was asked for is the suggestion, and all the rest of the trip is as it was.

@@ -120,7 +120,7 @@ test "each button saves the suggestion for its screen, and changes nothing else"
 
 test "with everyone seated, Place the rest is offered for a broken tie, and mends just that" {
   var trip = example.trip()
-  suggest.arrange(edit trip, [:bus], :afresh, 1)
+  expect suggest.arrange(edit trip, [:bus], :afresh, 1) == []
   sound = copy trip.buses
   ayu = id_of(trip, "Ayu")
   other_bus = sound.places.keys().first_where(id => sound.place_of(ayu) != id)
@@ -151,6 +151,7 @@ test "a stricter rule is held against the plan, and the next suggestion keeps it
   tab.click("Rooms")
 
   tab.click("Place the rest")
+  tab.click("Take them out")
   expect tab.count(css(".zone.breached")) == 0
   trip = saved_trip(tab)
   expect ["Slamet", "Sumarni", "Yusuf", "Intan"].all(

@@ -1,4 +1,5 @@
 // Place the rest asks before it leaves anyone without the bed or the seat that they had.
+import json
 import test_tabs { BrowserTab, css }
 import ./helpers { open_trip, saved_trip }
 import ../rules/example { group_of, id_of, pair_of }
@@ -38,7 +39,7 @@ test "a family that was split by hand keeps its beds until the agent says to tak
   tab.click("Place the rest")
   expect saved_trip(tab) == trip
   expect question(tab) == [
-    "Take 5 travelers out of their places?",
+    "Take 5 travelers out?",
     "5 would lose their beds: Ani, Dewi, Sari, Rina and Wati. Their places break a firm tie or a rule.",
   ]
 
@@ -91,4 +92,47 @@ test "whatever was placed by hand, it asks just if someone would lose out, and n
   }
 
   expect has_anyone_lost == not asked.is_empty()
+}
+
+test "beds and seats are counted apart, and a long list is shortened" {
+  var trip = split_by_hand()
+  maya = id_of(trip, "Maya")
+  trip.tie(pair_of(trip, "Wati", "Maya"), Tie { room: :must })
+  expect trip.move(:room, Set.of([maya]), PlaceId(1))
+  expect trip.move(:bus, group_of(trip, ["Ani", "Dewi", "Sari", "Rina"]), none)
+  expect trip.update_place(:bus, PlaceId(0), Place { name: "Car", capacity: 4 })
+  tab = open_trip(trip)
+  tab.click("Place the rest")
+  expect question(tab) == [
+    "Take 6 travelers out?",
+    "6 would lose their beds: Ani, Dewi, Sari, Rina and 2 others. 1 would lose their seat: Wati. Their places break a firm tie or a rule.",
+  ]
+}
+
+test "Suggest doesn't ask" {
+  tab = open_trip(split_by_hand())
+  tab.click("Suggest rooms and buses")
+  expect question(tab) == [] and saved_trip(tab).rooms.seats.size == 1
+}
+
+test "a yes covers only those who were named, whatever another tab has done meanwhile" {
+  var trip = split_by_hand()
+  tab = open_trip(trip)
+  tab.click("Place the rest")
+  trip.tie(pair_of(trip, "Wati", "Maya"), Tie { room: :must })
+  has_maya_a_bed = each(true, false)
+  if has_maya_a_bed {
+    expect trip.move(:room, group_of(trip, ["Maya"]), PlaceId(1))
+  }
+
+  tab.store(:local, "trip", json.encode(trip))
+
+  tab.click("Take them out")
+  if has_maya_a_bed {
+    expect saved_trip(tab) == trip and question(tab)[0] == "Take 6 travelers out?"
+    tab.click("Take them out")
+  }
+
+  expect question(tab) == [] and saved_trip(tab).web == trip.web
+  expect saved_trip(tab).rooms.seats.is_empty() and saved_trip(tab).buses.seats.size == 6
 }
