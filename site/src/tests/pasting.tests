@@ -50,3 +50,36 @@ test "those who are already on the trip are skipped, and their namesakes aren't"
 
   expect tab.is_disabled("Add 0 travelers")
 }
+
+// Those with the same `person` have one name, sex and age.
+table Line | text: Str                 | person: Int | booked: Str {
+  siti     | "Siti, P, 70"             | 1           | "Siti: Woman, 70"
+  capitals | "SITI, P, 70, kursi roda" | 1           | "SITI: Woman, 70, wheelchair"
+  older    | "Siti, P, 71"             | 2           | "Siti: Woman, 71"
+  man      | "Siti, L, 70"             | 3           | "Siti: Man, 70"
+  accented | "Éti, P, 70"              | 4           | "Éti: Woman, 70"
+  small    | "éti, P, 70"              | 4           | "éti: Woman, 70"
+}
+
+test "over any lists, each traveler accounts for the first line that matches, and no other" (
+  lists: [[Line; 4]; 2],
+) {
+  set_time_limit(5m)
+  tab = open_trip(Trip("Empty"))
+  var expected = List<Line>()
+  for list in lists {
+    var newcomers: List<Line> = list[..]
+    for traveler in expected {
+      if newcomers.find_where(it => it.person == traveler.person) is some(at) {
+        _ = newcomers.remove(at)
+      }
+    }
+
+    paste(tab, list.map(line => line.text))
+    add = "Add {newcomers.size.with_noun("traveler", "travelers")}"
+    expect tab.is_visible(add) and tab.is_disabled(add) == newcomers.is_empty()
+    if not newcomers.is_empty() { tab.click(add) }
+    expected.extend(newcomers)
+    expect booked(tab) == expected.map(line => "{line.booked}")
+  }
+}
