@@ -7,6 +7,7 @@ import ./focus
 import ./rules/numbering
 import ./rules/plan { Place, PlaceId }
 import ./rules/rooming { Rules }
+import ./rules/roster
 import ./rules/suggest { Start }
 import ./rules/trip { Trip }
 import ./rules/web { Name, Need, Pair, Relation, Space, Spot, Tie, Traveler, TravelerId }
@@ -83,16 +84,31 @@ pub fn relate(pair: Pair, relation: Relation) {
 
 pub fn untie(pair: Pair) { store.change(trip => trip.untie(pair)) }
 
-// They're drawn at `spot` if there's one, and else wherever there's room.
-pub fn add_travelers(newcomers: [Traveler], spot: Spot?) {
+// One who's added by hand may be anyone's namesake.
+pub fn add_traveler(newcomer: Traveler, spot: Spot?) {
+  show_added(store.change(trip => book(edit trip, [newcomer], spot)), spot)
+}
+
+// Skips those who are on the trip by now, even if another tab has only just added them.
+pub fn add_list(listed: [Traveler]) {
   ids = store.change(trip => {
-    free = spacing.free_spots(trip.web, newcomers.size)
-    List.filled_by(newcomers.size, at => trip.add_traveler(Traveler {
-      ..newcomers[at],
-      spot: spot else free[at],
-    }))
+    newcomers = roster.sift(listed, trip.web).newcomers
+    book(edit trip, newcomers, none)
   })
 
+  show_added(ids, none)
+}
+
+// They're drawn at `spot` if there's one, and else wherever there's room.
+fn book(edit trip: Trip, newcomers: [Traveler], spot: Spot?) -> List<TravelerId> {
+  free = spacing.free_spots(trip.web, newcomers.size)
+  List.filled_by(newcomers.size, at => trip.add_traveler(Traveler {
+    ..newcomers[at],
+    spot: spot else free[at],
+  }))
+}
+
+fn show_added(ids: [TravelerId], spot: Spot?) {
   if spot is none { sight.show_all() }
   if ids.size == 1 { focus.select_all(ids) } else { focus.select(:nothing) }
 }

@@ -44,6 +44,11 @@ pub fn names(trip: Trip, ids: [TravelerId]) -> Text {
     parts.push("{ids.size - 4} others")
   }
 
+  all_of(parts)
+}
+
+// As in "Sri, Ayu and Maya", however many there are.
+pub fn all_of(take parts: List<Text>) -> Text {
   last = parts.pop() else return "nobody"
   if parts.is_empty() { last } else { "{parts.join(", ")} and {last}" }
 }

@@ -2,6 +2,9 @@
 import storage
 import ../edits
 import ../rules/roster
+import ../rules/web { Name }
+import ../store
+import ../words
 import ./asking
 import ./frame { Buttons, Frame }
 
@@ -10,13 +13,14 @@ live draft = storage.slot<Text>("list", "", area: :session)
 
 pub view PasteList() {
   live found = roster.read(@draft.value)
-  live count = @found.travelers.size
-  live women = @found.travelers.count(traveler => traveler.sex == :woman)
+  live sifted = roster.sift(@found.travelers, store.trip.web)
+  live count = @sifted.newcomers.size
+  live women = @sifted.newcomers.count(traveler => traveler.sex == :woman)
   live is_ready = @count > 0 and @found.unread_lines.is_empty()
 
   fn add() {
     if not @is_ready { return }
-    edits.add_travelers(@found.travelers, none)
+    edits.add_list(@found.travelers)
     @draft.set("")
     asking.close()
   }
@@ -48,6 +52,7 @@ pub view PasteList() {
           "{@women.with_noun("woman", "women")} and {(@count - @women).with_noun("man", "men")}"
         </p>
       }
+      if not @sifted.skipped.is_empty() { <Skipped names={@sifted.skipped}/> }
       <Buttons
         accept="Add {@count.with_noun("traveler", "travelers")}"
         is_ready={@is_ready}
@@ -55,4 +60,16 @@ pub view PasteList() {
       />
     </form>
   </Frame>
+}
+
+// A whole manifest may be named here, so the names scroll.
+view Skipped(names: [Name]) {
+  <div>
+    <p role="status" style.margin="0">
+      "{names.size.with_noun("is", "are")} already on the trip and will be skipped"
+    </p>
+    <p class="note" tabindex="0" style.max-height="6rem" style.overflow-y="auto">
+      {words.all_of(names.map(name => "{name}"))}
+    </p>
+  </div>
 }

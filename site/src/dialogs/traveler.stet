@@ -7,7 +7,7 @@ import ./frame { Buttons, Frame }
 
 pub view NewTraveler(spot: Spot?) {
   <Frame title="Add a traveler">
-    <TravelerForm accept="Add" on.save={edits.add_travelers([value], spot)}/>
+    <TravelerForm accept="Add" on.save={edits.add_traveler(value, spot)}/>
   </Frame>
 }
 

@@ -1,7 +1,7 @@
-// Reads a list of travelers that's typed, or pasted from a spreadsheet.
+// Reads a list of travelers that's typed, or pasted from a spreadsheet, and finds who's new in it.
 import csv
 import unicode
-import ./web { Age, Name, Sex, Traveler }
+import ./web { Age, Name, Sex, Traveler, Web }
 
 pub data Roster { travelers: List<Traveler>, unread_lines: List<Int> }
 
@@ -62,4 +62,48 @@ table read_sex(word: Str) -> Sex? {
   "f" or "female" or "woman" or "p" or "perempuan" or "wanita" => :woman
   "m" or "male" or "man" or "l" or "laki-laki" or "pria" => :man
   else => none
+}
+
+// What a line has to share with a traveler to be taken for them.
+data Identity { age: Age, sex: Sex, name_key: Text }
+
+fn identity(traveler: Traveler) -> Identity {
+  Identity { age: traveler.age, sex: traveler.sex, name_key: unicode.name_key(traveler.name) }
+}
+
+// `skipped` has the names of those who are on the trip already, as they're spelled there.
+pub data Sifted { newcomers: List<Traveler> = [], skipped: List<Name> = [] }
+
+// Namesakes exist, so each traveler accounts for one line only, the first that matches.
+pub fn sift(listed: [Traveler], booked: Web) -> Sifted {
+  claim result.newcomers.size + result.skipped.size == listed.size
+
+  // It adds just as many of each name, sex and age as the list has more than the trip.
+  claim every who: Identity {
+    result.newcomers.count(it => identity(it) == who) == max(
+      0,
+      listed.count(it => identity(it) == who)
+        - booked.travelers.values().count(it => identity(it) == who),
+    )
+  }
+
+  var unmatched = booked.travelers.values().map(it => (identity(it), it.name))
+  var sifted = Sifted {}
+  for at, line in listed {
+    invariant sifted.newcomers.size + sifted.skipped.size == at
+    invariant every who: Identity {
+      surplus = listed[..at].count(it => identity(it) == who)
+        - booked.travelers.values().count(it => identity(it) == who)
+      sifted.newcomers.count(it => identity(it) == who) == max(0, surplus)
+        and unmatched.count(it => it.0 == who) == max(0, -surplus)
+    }
+
+    wanted = identity(line)
+    match unmatched.find_where(it => it.0 == wanted) {
+      some(position) => sifted.skipped.push(unmatched.remove(position).1)
+      none => sifted.newcomers.push(line)
+    }
+  }
+
+  sifted
 }

@@ -1,6 +1,6 @@
 // The manifest is pasted again whenever it grows.
-import test_tabs { BrowserTab, css }
-import ./helpers { open_trip, saved_trip }
+import test_tabs { BrowserTab, css, open_tab }
+import ./helpers { open_trip, planeload, saved_trip }
 import ../rules/plan { Place }
 import ../rules/trip { Trip }
 import ../rules/web { Space, Traveler }
@@ -82,4 +82,47 @@ test "over any lists, each traveler accounts for the first line that matches, an
     expected.extend(newcomers)
     expect booked(tab) == expected.map(line => "{line.booked}")
   }
+}
+
+test "a namesake can be added by hand" {
+  tab = open_trip(Trip("Empty"))
+  paste(tab, ["Siti, P, 70"])
+  tab.click("Add 1 traveler")
+  paste(tab, ["Siti, P, 70"])
+  expect remarks(tab)[1..] == ["1 is already on the trip and will be skipped", "Siti"]
+  tab.click("Cancel")
+
+  tab.click("Add a traveler")
+  tab.type("Name", "Siti")
+  tab.type("Age", "70")
+  tab.click("Woman")
+  tab.click("Add")
+  expect booked(tab) == ["Siti: Woman, 70", "Siti: Woman, 70"]
+}
+
+test "two tabs that paste one list at once add everyone once" {
+  tab = open_trip(Trip("Empty"))
+  other = open_tab("/")
+  paste(tab, ["Siti, P, 70", "Budi, L, 40"])
+  paste(other, ["Siti, P, 70"])
+  other.click("Add 1 traveler")
+  tab.click("Add 1 traveler")
+  expect booked(tab) == ["Siti: Woman, 70", "Budi: Man, 40"]
+}
+
+test "a planeload's manifest is pasted again with one more line, and all the others are named" {
+  set_time_limit(120s)
+  travelers = planeload().web.travelers.values()
+  tab = open_trip(planeload())
+  tab.click("Paste a list")
+  lines = travelers.map(it => "{it.name}\t{words.sex(it.sex)}\t{it.age}") + ["Late\tP\t40"]
+  tab.paste("List", lines.join("\n"))
+  expect remarks(tab) == [
+    "1 woman and 0 men",
+    "448 are already on the trip and will be skipped",
+    travelers[..447].map(it => "{it.name}").join(", ") + " and Pilgrim 447",
+  ]
+
+  tab.click("Add 1 traveler")
+  expect booked(tab)[448..] == ["Late: Woman, 40"]
 }
