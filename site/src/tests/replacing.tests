@@ -1,0 +1,75 @@
+// Ids begin again in each trip, so an edit that's begun in one mustn't be saved in another.
+import test_tabs { BrowserTab, css, open_tab, role }
+import ./helpers { open_trip, saved_trip }
+import ../rules/example
+import ../rules/plan { Place }
+import ../rules/trip { Trip }
+import ../rules/web { Space, Traveler }
+
+with test_tabs
+
+const message = "Another tab replaced the trip, so your edit wasn't saved."
+
+fn only_siti() -> Trip {
+  var trip = Trip("Mine")
+  _ = trip.add_traveler(Traveler { name: "Siti", sex: :woman, age: 70 })
+  for space in Space.all {
+    _ = trip.add_place(space, Place { name: "My {space.name}", capacity: 2 })
+  }
+
+  trip
+}
+
+// The first traveler, room or bus of whichever trip is open.
+table Subject | screen: Str {
+  traveler    | "Ties"
+  room        | "Rooms"
+  bus         | "Buses"
+}
+
+fn begin_renaming(tab: BrowserTab, subject: Subject) {
+  trip = saved_trip(tab)
+  tab.click(role(:tab, subject.screen))
+  tab.press_in(
+    match subject {
+      :traveler => css(".person[aria-label='{trip.web.travelers.values()[0].name}']")
+      :room => css(".zone[aria-label^='{trip.rooms.places.values()[0].name} ']")
+      :bus => css(".zone[aria-label^='{trip.buses.places.values()[0].name} ']")
+    },
+    "enter",
+  )
+  tab.click("Edit")
+  tab.type("Name", "Siti Aminah")
+}
+
+fn load_example(tab: BrowserTab) {
+  tab.click("Trip")
+  tab.click("Load the example")
+  tab.click("Replace")
+}
+
+test "an Edit dialog closes, and says why, when another tab loads the example" {
+  tab = open_trip(only_siti())
+  begin_renaming(tab, each(Subject.traveler, Subject.room, Subject.bus))
+  load_example(open_tab("/"))
+  expect tab.count(css("dialog")) == 0 and tab.is_visible(message)
+  (saved, fresh) = (saved_trip(tab), example.trip())
+  expect saved.web == fresh.web and saved.rooms == fresh.rooms and saved.buses == fresh.buses
+}
+
+fn add_budi(tab: BrowserTab) {
+  tab.click("Add a traveler")
+  tab.type("Name", "Budi")
+  tab.type("Age", "40")
+  tab.click("Man")
+  tab.click("Add")
+}
+
+test "it stays open if the other tab only adds a traveler" {
+  tab = open_trip(only_siti())
+  begin_renaming(tab, :traveler)
+  add_budi(open_tab("/"))
+  tab.click("Save")
+  expect saved_trip(tab).web.travelers.values().map(it => it.name) == ["Siti Aminah", "Budi"]
+  expect not tab.is_visible(message)
+}
