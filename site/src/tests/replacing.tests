@@ -1,4 +1,5 @@
 // Ids begin again in each trip, so an edit that's begun in one mustn't be saved in another.
+import json
 import test_tabs { BrowserTab, css, open_tab, role }
 import ./helpers { open_trip, saved_trip }
 import ../rules/example
@@ -72,4 +73,55 @@ test "it stays open if the other tab only adds a traveler" {
   tab.click("Save")
   expect saved_trip(tab).web.travelers.values().map(it => it.name) == ["Siti Aminah", "Budi"]
   expect not tab.is_visible(message)
+}
+
+// The file is the very trip that's open, so nothing in it shows that it's another.
+type Step = add_traveler | rename_trip | load_example | start_new | open_file | undo | redo
+
+fn take_step(tab: BrowserTab, step: Step) {
+  if step is :rename_trip | :start_new | :open_file { tab.click("Trip") }
+  match step {
+    :add_traveler => add_budi(tab)
+    :rename_trip => {
+      tab.type("Name", "{saved_trip(tab).name} 2")
+      tab.click("Done")
+    }
+    :load_example => load_example(tab)
+    :start_new => tab.click("Start a new trip")
+    :open_file => {
+      tab.add_file("trip.json", "application/json", json.encode(saved_trip(tab)))
+      tab.type(css("input[type=file]"), "trip.json")
+    }
+    :undo => tab.click("Undo")
+    :redo => tab.click("Redo")
+  }
+
+  if step is :start_new | :open_file { tab.click("Replace") }
+}
+
+test "an edit ends just when another tab replaces the trip, or undoes or redoes that" {
+  set_time_limit(5m)
+  subject = each(Subject.traveler, Subject.room, Subject.bus)
+  (before, step, is_replaced): (List<Step>, Step, Bool) = each(
+    ([], :rename_trip, false),
+    ([:add_traveler], :undo, false),
+    ([:load_example, :rename_trip, :undo], :redo, false),
+    ([], :start_new, true),
+    ([], :open_file, true),
+    ([:open_file], :open_file, true),
+    ([:load_example], :load_example, true),
+    ([:load_example], :undo, true),
+    ([:open_file], :undo, true),
+    ([:load_example, :undo], :redo, true),
+    ([:load_example, :undo], :load_example, true),
+  )
+
+  tab = open_trip(only_siti())
+  other = open_tab("/")
+  for earlier in before { take_step(other, earlier) }
+  begin_renaming(tab, subject)
+  take_step(other, step)
+  expect (tab.count(css("dialog")) == 0) == is_replaced and tab.is_visible(message) == is_replaced
+  if not is_replaced { tab.click("Save") }
+  expect json.encode(saved_trip(tab)).contains("Siti Aminah") == not is_replaced
 }
