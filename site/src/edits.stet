@@ -1,4 +1,5 @@
 // The changes that the agent can make to the trip. Each is one step of its history.
+import uuid { Uuid }
 import widgets/dialog
 import widgets/toasts
 import ./board/sight
@@ -40,6 +41,7 @@ pub action suggest_for(spaces: List<Space>, start: Start) {
       return
     }
 
+    if store.trip.id != before.id { return say_trip_was_replaced("nobody was taken out") }
     losses = store.change(trip => suggest.arrange(edit trip, spaces, start, seed, agreed: agreed))
   }
 
@@ -113,10 +115,11 @@ fn show_added(ids: [TravelerId], spot: Spot?) {
   if ids.size == 1 { focus.select_all(ids) } else { focus.select(:nothing) }
 }
 
-// Changes a traveler's details, but not where they're drawn.
-pub fn describe(id: TravelerId, details: Traveler) {
+// Changes a traveler's details, but not where they're drawn. This tab may not have heard yet that
+// another has replaced the trip, so the caller says which one it means.
+pub fn describe(trip_id: Uuid, id: TravelerId, details: Traveler) {
   store.change(trip => {
-    if copy trip.web.travelers.get(id) is some(saved) {
+    if trip.id == trip_id and copy trip.web.travelers.get(id) is some(saved) {
       trip.update_traveler(id, Traveler { ..details, spot: saved.spot })
     }
   })
@@ -141,9 +144,9 @@ pub fn add_places(space: Space, first: Place, count: Size) {
   sight.show_all()
 }
 
-// Returns false if the place would be too small for those who are in it.
-pub fn update_place(space: Space, id: PlaceId, place: Place) -> Bool {
-  store.change(trip => trip.update_place(space, id, place))
+// Returns false if the place would be too small for those who are in it, or the trip is another.
+pub fn update_place(trip_id: Uuid, space: Space, id: PlaceId, place: Place) -> Bool {
+  store.change(trip => trip.id == trip_id and trip.update_place(space, id, place))
 }
 
 pub fn remove_place(space: Space, id: PlaceId) {
@@ -156,11 +159,17 @@ pub fn set_rules(rules: Rules) { store.change(trip => trip.rules = rules) }
 
 pub fn rename(name: Name) { store.change(trip => trip.name = name) }
 
-pub fn replace_trip(next: Trip) {
-  store.change(trip => trip = next)
+pub fn replace_trip(take next: Trip) {
+  next.id = uuid.v4(Random.bytes(16))
+  store.change(trip => trip = copy next)
   focus.select(:nothing)
   focus.show(:ties)
   sight.show_all()
+}
+
+// The agent is probably in the other tab, so this stays until it's dismissed.
+pub fn say_trip_was_replaced(outcome: Str) {
+  toasts.show("Another tab replaced the trip, so {outcome}.", kind: :warning, duration: 0s)
 }
 
 pub fn tidy() {

@@ -53,6 +53,13 @@ pub live aim: Aim? = match @aimed_at {
   else => @aimed_at
 }
 
+// In another trip, the same ids are other people's.
+task let_go {
+  restart on store.trip.id
+
+  select(:nothing)
+}
+
 pub fn show(next: Screen) {
   (@screen, @tool, @aimed_at) = (next, :circle, none)
   if @picked is :place(_, _) { @picked = :nothing }

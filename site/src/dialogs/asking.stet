@@ -1,4 +1,6 @@
 // Which dialog is open.
+import uuid
+import ../edits
 import ../rules/plan { PlaceId }
 import ../rules/web { Space, Spot, TravelerId }
 import ../store
@@ -14,9 +16,18 @@ pub type Question =
 
 pub var question: Question? = none
 
-pub fn ask(next: Question) { @question = next }
+// The trip that was open when it was asked.
+pub var trip_id = uuid.nil
 
-pub fn close() { @question = none }
+pub fn ask(next: Question) { (@question, @trip_id) = (next, store.trip.id) }
+
+pub fn close() {
+  if @is_about_another_trip { edits.say_trip_was_replaced("your edit wasn't saved") }
+  @question = none
+}
+
+live is_about_another_trip =
+  @question is some(:traveler(_) | :place(_, _)) and @trip_id != store.trip.id
 
 live is_about_something_gone = match @question {
   some(:traveler(id)) => not store.trip.web.travelers.has(id)
@@ -24,9 +35,10 @@ live is_about_something_gone = match @question {
   else => false
 }
 
-// Another tab may remove what a dialog is about, and a newcomer may then be given its id.
+// Another tab may remove what a dialog is about, or replace the trip, and someone else may then
+// have its id.
 task close_if_gone {
-  run while @is_about_something_gone
+  run while @is_about_something_gone or @is_about_another_trip
 
   close()
 }

@@ -59,7 +59,7 @@ pub view EditPlace(space: Space, id: PlaceId) {
     place = Place { name: web.name_from(name) else name, capacity, is_step_free }
     if numbering.place_named(store.trip.plan(space), place.name) is some(other) and other != id {
       @problem = "Another {space.name} has that name."
-    } else if edits.update_place(space, id, place) {
+    } else if edits.update_place(asking.trip_id, space, id, place) {
       asking.close()
     } else {
       in_use = words.slots(store.trip.plan(space).head_count(id), space)

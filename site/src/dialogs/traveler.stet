@@ -15,7 +15,11 @@ pub view EditTraveler(id: TravelerId) {
   traveler = store.trip.web.travelers.get(id) else return
 
   <Frame title="Edit {traveler.name}">
-    <TravelerForm saved={traveler} accept="Save" on.save={edits.describe(id, value)}/>
+    <TravelerForm
+      saved={traveler}
+      accept="Save"
+      on.save={edits.describe(asking.trip_id, id, value)}
+    />
   </Frame>
 }
 

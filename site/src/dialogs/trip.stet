@@ -20,6 +20,13 @@ pub view EditTrip() {
   var typed: Text? = none
   live new_name = web.name_from(@typed else "")
 
+  // What was typed was meant for the trip that was open then.
+  task forget_typed {
+    restart on store.trip.id
+
+    @typed = none
+  }
+
   fn rename(name: Name) {
     edits.rename(web.name_from(name) else name)
     asking.close()

@@ -182,6 +182,7 @@ pub spec fn is_arranged(
     and identical(after.web, before.web)
     and after.rules == before.rules
     and after.name == before.name
+    and after.id == before.id
 }
 
 fn propose(trip: Trip, space: Space, kept: Plan, seed: Int) -> List<(TravelerId, PlaceId)> {

@@ -1,5 +1,6 @@
 // All that an agent saves: the web of ties, the rooming rules, and a plan each for rooms and buses.
 import json { Json }
+import uuid { Uuid }
 import ./admit
 import ./plan { Place, PlaceId, Plan }
 import ./rooming { Breach, Rules }
@@ -7,6 +8,9 @@ import ./units { Unit }
 import ./web { Name, Pair, Space, Tie, Traveler, TravelerId, Web }
 
 pub type Trip {
+  // Every trip numbers its travelers and places from 0, so this tells whose numbers they are. It's
+  // new each time that a trip is started or opened, and nil in one that was saved without it.
+  pub id: Uuid = uuid.nil,
   pub name: Name,
   pub rules: Rules = Rules {},
   pub readonly web: Web,
@@ -104,7 +108,8 @@ spec fn Trip.differs_only_in_tie(self, before: Trip, pair: Pair) -> Bool {
 
 // The trip is as it was before, but for one of its two plans.
 pub spec fn Trip.differs_only_in_plan(self, before: Trip, space: Space) -> Bool {
-  @name == before.name
+  @id == before.id
+    and @name == before.name
     and @rules == before.rules
     and identical(@web, before.web)
     and if space == :room {

@@ -1,5 +1,6 @@
 import json
 import test_tabs { BrowserTab, css, open_tab }
+import uuid
 import ../board/spacing
 import ../rules/plan { Place }
 import ../rules/trip { Trip }
@@ -14,6 +15,13 @@ pub fn open_trip(trip: Trip) -> BrowserTab {
 // What the page has saved, which the tests compare with what it shows.
 pub fn saved_trip(tab: BrowserTab) -> Trip {
   json.try_decode<Trip>(tab.stored(:local, "trip") else "") else panic("no trip has been saved")
+}
+
+// What's saved, less the id that it was given when it replaced another trip.
+pub fn saved_contents(tab: BrowserTab) -> Trip {
+  var trip = saved_trip(tab)
+  trip.id = uuid.nil
+  trip
 }
 
 pub fn caption(tab: BrowserTab) -> Text { tab.texts(css(".caption")).join("") }

@@ -1,6 +1,6 @@
 // Ids begin again in each trip, so an edit that's begun in one mustn't be saved in another.
 import json
-import test_tabs { BrowserTab, css, open_tab, role }
+import test_tabs { BrowserTab, css, open_tab, role, wait }
 import ./helpers { open_trip, saved_trip }
 import ../rules/example
 import ../rules/plan { Place }
@@ -124,4 +124,44 @@ test "an edit ends just when another tab replaces the trip, or undoes or redoes 
   expect (tab.count(css("dialog")) == 0) == is_replaced and tab.is_visible(message) == is_replaced
   if not is_replaced { tab.click("Save") }
   expect json.encode(saved_trip(tab)).contains("Siti Aminah") == not is_replaced
+}
+
+test "the message waits for the agent to come back, and nobody in the new trip is left picked" {
+  tab = open_trip(only_siti())
+  begin_renaming(tab, :traveler)
+  expect tab.count(css(".person[aria-pressed=true]")) == 1
+  load_example(open_tab("/"))
+  wait(10m)
+  expect tab.is_visible(message) and tab.count(css(".person[aria-pressed=true]")) == 0
+}
+
+test "a name that was typed for one trip isn't given to the next" {
+  tab = open_trip(only_siti())
+  tab.click("Trip")
+  tab.type("Name", "Haji 2027")
+  load_example(open_tab("/"))
+  tab.click("Done")
+  expect saved_trip(tab).name == example.title
+}
+
+// As the page saved it, in the browser and in files, before trips had ids.
+const trip_without_id = `{"name":"Old","rules":{"mixing":"family","elder_age":65,"most_elders":2,`
+  + `"wheelchairs_need_step_free":true,"roommates_ride_together":true},"web":{"travelers":[[0,`
+  + `{"name":"Siti","sex":"woman","age":70,"uses_wheelchair":false,"spot":{"x":0,"y":0}}]],`
+  + `"ties":[]},"rooms":{"places":[[0,{"name":"Room 1","capacity":2,"is_step_free":false}]],`
+  + `"seats":[[0,0]]},"buses":{"places":[],"seats":[]}}`
+
+test "a trip that was saved without an id still opens, from the browser and from a file" {
+  tab = open_tab("/")
+  if each(true, false) {
+    tab.store(:local, "trip", trip_without_id)
+  } else {
+    tab.add_file("trip.json", "application/json", trip_without_id)
+    tab.click("Trip")
+    tab.type(css("input[type=file]"), "trip.json")
+    tab.click("Replace")
+  }
+
+  expect tab.texts(css(".person .name")) == ["Siti", "Room 1"]
+  expect tab.texts(css(".tally p")) == ["1 of 1 have a bed", "0 of 1 have a seat"]
 }

@@ -1,6 +1,6 @@
 import json
 import test_tabs { BrowserTab, css, open_tab, role }
-import ./helpers { open_trip, saved_trip }
+import ./helpers { open_trip, saved_contents, saved_trip }
 import ../rules/example
 import ../rules/plan { Place }
 import ../rules/rooming { Rules }
@@ -83,7 +83,7 @@ test "a trip is saved to a file, and opens again after a new one was started" {
   tab.click("Trip")
   tab.type(css("input[type=file]"), "trip.json")
   tab.click("Replace")
-  expect saved_trip(tab) == before and tab.count(css(".person")) == 30
+  expect saved_contents(tab) == before and tab.count(css(".person")) == 30
 }
 
 test "a name that's typed goes to the new trip, and Undo brings back the old one as it was" {
@@ -92,7 +92,7 @@ test "a name that's typed goes to the new trip, and Undo brings back the old one
   tab.type("Name", "Haji 2027")
   tab.click("Start a new trip")
   tab.click("Replace")
-  expect saved_trip(tab) == Trip("Haji 2027")
+  expect saved_contents(tab) == Trip("Haji 2027")
   tab.click("Undo")
   expect saved_trip(tab) == example.trip()
 }
@@ -128,7 +128,7 @@ test "a look at the example doesn't cost the agency its rules" {
     tab.click("Replace")
   }
 
-  expect saved_trip(tab) == Trip("New trip", rules: Rules { mixing: :apart })
+  expect saved_contents(tab) == Trip("New trip", rules: Rules { mixing: :apart })
 }
 
 table Button | label: Str         | asks: Bool {

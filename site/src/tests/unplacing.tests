@@ -1,6 +1,7 @@
 // Place the rest asks before it leaves anyone without the bed or the seat that they had.
 import json
 import test_tabs { BrowserTab, css }
+import uuid
 import ./helpers { open_trip, saved_trip }
 import ../rules/example { group_of, id_of, pair_of }
 import ../rules/plan { Place, PlaceId }
@@ -135,4 +136,15 @@ test "a yes covers only those who were named, whatever another tab has done mean
 
   expect question(tab) == [] and saved_trip(tab).web == trip.web
   expect saved_trip(tab).rooms.seats.is_empty() and saved_trip(tab).buses.seats.size == 6
+}
+
+test "a yes does nothing to a trip that has replaced the one it was about" {
+  var trip = split_by_hand()
+  tab = open_trip(trip)
+  tab.click("Place the rest")
+  trip.id = uuid.max_value
+  tab.store(:local, "trip", json.encode(trip))
+  tab.click("Take them out")
+  expect saved_trip(tab) == trip
+  expect tab.is_visible("Another tab replaced the trip, so nobody was taken out.")
 }
