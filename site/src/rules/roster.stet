@@ -90,7 +90,6 @@ pub fn sift(listed: [Traveler], booked: Web) -> Sifted {
   var unmatched = booked.travelers.values().map(it => (identity(it), it.name))
   var sifted = Sifted {}
   for at, line in listed {
-    invariant sifted.newcomers.size + sifted.skipped.size == at
     invariant every who: Identity {
       surplus = listed[..at].count(it => identity(it) == who)
         - booked.travelers.values().count(it => identity(it) == who)

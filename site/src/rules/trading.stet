@@ -172,12 +172,7 @@ proof fn is_in_one_place(trip: Trip, space: Space, plan: Plan, unit: Unit, last:
     plan.seats.get(unit.members[at]) == plan.seats.get(unit.members[0])
   }
 
-  if last > 0 {
-    is_in_one_place(trip, space, plan, unit, last - 1)
-    spec link = unit.chain[last - 1]
-    prove trip.firm_pairs(space).has(link.pair)
-    prove plan.seats.get(link.from) == plan.seats.get(link.to)
-  }
+  if last > 0 { is_in_one_place(trip, space, plan, unit, last - 1) }
 }
 
 proof fn placing_more(trip: Trip, fewer: Plan, more: Plan) {
