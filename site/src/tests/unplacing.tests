@@ -2,7 +2,7 @@
 import json
 import test_tabs { BrowserTab, css }
 import uuid
-import ./helpers { open_trip, saved_trip }
+import ./helpers { open_trip, planeload, saved_trip }
 import ../rules/example { group_of, id_of, pair_of }
 import ../rules/plan { Place, PlaceId }
 import ../rules/samples { Sample }
@@ -147,4 +147,22 @@ test "a yes does nothing to a trip that has replaced the one it was about" {
   tab.click("Take them out")
   expect saved_trip(tab) == trip
   expect tab.is_visible("Another tab replaced the trip, so nobody was taken out.")
+}
+
+test "a planeload's couples are all counted when a new rule parts them" {
+  set_time_limit(120s)
+  var trip = planeload()
+  for household in 0..64 {
+    couple = trip.everyone()[household * 7..household * 7 + 2]
+    expect trip.move(:room, Set.of(couple), PlaceId(household * 3))
+  }
+
+  trip.rules.mixing = :apart
+  tab = open_trip(trip)
+  tab.click("Place the rest")
+  expect question(tab)[1].starts_with(
+    "128 would lose their beds: Pilgrim 0, Pilgrim 1, Pilgrim 7, Pilgrim 8 and 124 others."
+  )
+  tab.click("Take them out")
+  expect tab.texts(css(".tally p")) == ["320 of 448 have a bed", "448 of 448 have a seat"]
 }
