@@ -15,6 +15,8 @@ pub data Piece {
   pinned_to: Size? = none,
 }
 
+fn Piece.can_be_placed(self) -> Bool { @suits.has(true) }
+
 pub data Puzzle { pieces: List<Piece>, capacities: List<Int>, most_elders: Int? = none }
 
 // Scores are ranked field by field, so no amount of a later one outweighs an earlier one. `comfort`
@@ -48,7 +50,7 @@ type Phase { share: F64, first_heat: F64, last_heat: F64 }
 
 fn phases(puzzle: Puzzle) -> [Phase; 3] {
   largest =
-    puzzle.pieces.filter(piece => piece.suits.has(true)).map(piece => piece.size).max() else 1
+    puzzle.pieces.filter(piece => piece.can_be_placed()).map(piece => piece.size).max() else 1
   [
     Phase { share: 0.35, first_heat: 12.0, last_heat: 1.0 },
     Phase { share: 0.25, first_heat: F64(largest * points_per_person), last_heat: 40.0 },
@@ -113,12 +115,14 @@ fn Bin.cost(self) -> Int {
   min(@capacity, most_cost_of_opening) + if @elders == @people { cost_of_elders_alone } else { 0 }
 }
 
-type Packing { bin_of: List<Size?>, bins: List<Bin>, score: Score = Score {} }
+// `most_people` are those whose pieces could each have a bin.
+type Packing { bin_of: List<Size?>, bins: List<Bin>, most_people: Int, score: Score = Score {} }
 
 fn Packing.new(puzzle: Puzzle) -> Packing {
   var packing = Packing {
     bin_of: List<Size?>.filled(puzzle.pieces.size, none),
     bins: puzzle.capacities.map(capacity => Bin { capacity }),
+    most_people: puzzle.pieces.filter(piece => piece.can_be_placed()).sum(piece => piece.size),
   }
 
   for piece, details in puzzle.pieces { packing.put(puzzle, piece, details.pinned_to) }
@@ -166,7 +170,7 @@ fn Packing.try_a_move(edit self, puzzle: Puzzle, heat: F64, edit rng: Rng) {
 
 // Pushes one piece into a bin, and finds other bins for those that it pushes out.
 fn Packing.push_a_piece(edit self, puzzle: Puzzle, edit rng: Rng) -> Origins {
-  piece = rng.below(puzzle.pieces.size)
+  piece = @pick_piece(puzzle, edit rng)
   details = puzzle.pieces[piece]
   target = @pick_target(details, edit rng)
   source = copy @bin_of[piece]
@@ -187,7 +191,7 @@ fn Packing.push_a_piece(edit self, puzzle: Puzzle, edit rng: Rng) -> Origins {
 // Has two bins trade their pieces. A piece at a time, the women in a double could never change
 // places with the men in a triple.
 fn Packing.swap_bins(edit self, puzzle: Puzzle, edit rng: Rng) -> Origins {
-  (one, other) = (rng.below(@bins.size), rng.below(@bins.size))
+  (one, other) = (@pick_bin(edit rng), rng.below(@bins.size))
   if one == other { return [] }
   origins: Origins =
     (@movable(puzzle, one) + @movable(puzzle, other)).map(piece => (piece, @bin_of[piece]))
@@ -217,6 +221,31 @@ fn Packing.offer_spare_room(edit self, puzzle: Puzzle, people_lost: Int, edit rn
 
 fn Packing.movable(self, puzzle: Puzzle, bin: Size) -> List<Size> {
   @bins[bin].pieces.filter(piece => puzzle.pieces[piece].pinned_to is none)
+}
+
+// In a full hotel, the few moves that could place the last traveler involve either them or the last
+// free bed. So while anyone's left out, this favors their pieces, and `pick_bin` the bins with room.
+fn Packing.pick_piece(self, puzzle: Puzzle, edit rng: Rng) -> Size {
+  start = rng.below(puzzle.pieces.size)
+  if @score.people == @most_people or not rng.chance(0.2) { return start }
+  first_from(start, puzzle.pieces.size, it => @bin_of[it] is none and puzzle.pieces[it].can_be_placed())
+    else start
+}
+
+fn Packing.pick_bin(self, edit rng: Rng) -> Size {
+  start = rng.below(@bins.size)
+  if @score.people == @most_people { return start }
+  first_from(start, @bins.size, bin => @spare(bin) > 0) else start
+}
+
+// The first of `count` positions that's wanted, going round from `start`.
+fn first_from(start: Size, count: Size, is_wanted: fn(Size) -> Bool) -> Size? {
+  for offset in 0..count {
+    at = (start + offset) % count
+    if is_wanted(at) { return at }
+  }
+
+  none
 }
 
 fn Packing.pick_target(self, details: Piece, edit rng: Rng) -> Size {
@@ -258,13 +287,7 @@ fn Packing.find_bin(
   edit rng: Rng,
 ) -> Size? {
   if first_choice is some(bin) and @fits(puzzle, piece, bin) { return bin }
-  start = rng.below(@bins.size)
-  for offset in 0..@bins.size {
-    bin = (start + offset) % @bins.size
-    if @fits(puzzle, piece, bin) { return bin }
-  }
-
-  none
+  first_from(rng.below(@bins.size), @bins.size, bin => @fits(puzzle, piece, bin))
 }
 
 fn Packing.fits(self, puzzle: Puzzle, piece: Size, bin: Size) -> Bool {

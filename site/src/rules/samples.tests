@@ -90,3 +90,45 @@ pub fn full_hotel(rooms: Size, seed: Int) -> Trip {
 
   trip
 }
+
+// A hotel with no bed to spare, built round a plan that places everyone and meets every wish, which
+// is then thrown away. A fifth of its rooms are couples' doubles. The rest are of one sex, and
+// mostly hold elders with their helpers.
+pub fn hotel_of_households(rooms: Size, seed: Int) -> Trip {
+  var rng = random.new(seed), trip = Trip("Households")
+  var people = List<Traveler>(), ties = List<(Size, Size, Tie)>(), roommates = List<(Size, Size)>()
+  for number in 0..rooms {
+    first = people.size
+    if rng.chance(0.2) {
+      ties.push((first, first + 1, Tie { relation: :family, room: :must }))
+      people.extend(Sex.all.map(sex => Traveler { name: "Spouse", sex, age: 50 }))
+    } else {
+      end = first + if rng.chance(0.25) { 3 } else { 4 }
+      sex: Sex = if rng.chance(2.0 / 3.0) { :woman } else { :man }
+      while people.size < end {
+        for earlier in first..people.size { roommates.push((earlier, people.size)) }
+        if people.size + 2 <= end and rng.chance(0.6) {
+          ties.push((people.size, people.size + 1, Tie { relation: :helper, room: :must }))
+          uses_wheelchair = rng.chance(1.0 / 7.0)
+          people.push(Traveler { name: "Elder", sex, age: 75, uses_wheelchair })
+        }
+
+        people.push(Traveler { name: "Adult", sex, age: 40 })
+      }
+    }
+
+    is_step_free = people[first..].any(guest => guest.uses_wheelchair)
+    room = Place { name: "Room {number}", capacity: people.size - first, is_step_free }
+    _ = trip.add_place(:room, room)
+  }
+
+  for (a, b) in rng.sample(roommates, rooms * 7 / 10) { ties.push((a, b, Tie { room: :wish })) }
+  var order = List.filled_by(people.size, at => at)
+  rng.shuffle(edit order)
+  ids = Map.of(order, at => (at, trip.add_traveler(people[at])))
+  for (a, b, tie) in ties {
+    trip.tie(Pair.between(ids[a], ids[b]) else panic("they're two people"), tie)
+  }
+
+  trip
+}

@@ -269,3 +269,9 @@ test "a unit of eight gives way to eight friends, if that meets more wishes" {
   trip = one_bus(parties, 13, 16)
   expect merit(trip, :bus, suggest(trip, :bus, :afresh, each(1..=10)).seats) == (16, 3, 78)
 }
+
+test "a group of about 220 gets every bed of a hotel that has just enough" {
+  set_time_limit(5m)
+  trip = samples.hotel_of_households(65, each(0..120))
+  expect suggest(trip, :room, :afresh, 1).seats.size == trip.web.travelers.size
+}

@@ -194,11 +194,11 @@ test "placing the rest says so if nobody else can be placed" {
 
 test "in a full hotel, Suggest takes nobody's bed away" {
   set_time_limit(120s)
-  trip = samples.full_hotel(40, 25)  // From empty rooms, the first search leaves one of these out.
+  trip = samples.full_hotel(20, 792)  // From empty rooms, the first search leaves one of these out.
   tab = open_trip(trip)
   tab.click(role(:tab, "Rooms"))
   tab.click("Suggest rooms")
-  expect tab.texts(css(".tally.room p")) == ["117 of 117 have a bed"]
+  expect tab.texts(css(".tally.room p")) == ["58 of 58 have a bed"]
   expect saved_trip(tab) == trip and tab.is_visible("No better arrangement was found.")
 }
 
