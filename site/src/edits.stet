@@ -11,6 +11,7 @@ import ./rules/rooming { Rules }
 import ./rules/roster
 import ./rules/suggest { Start }
 import ./rules/trip { Trip }
+import ./rules/venue { Scope, Venue }
 import ./rules/web { Name, Need, Pair, Relation, Space, Spot, Tie, Traveler, TravelerId }
 import ./store
 import ./words
@@ -20,13 +21,13 @@ pub fn loosen(pair: Pair, space: Space) { store.change(trip => trip.loosen(pair,
 // Each suggestion has a new seed, so asking again may find another arrangement.
 var suggestions_made = 0
 
-pub action suggest_for(spaces: List<Space>, start: Start) {
+pub action suggest_for(scope: Scope, start: Start) {
   skip if running
 
   @suggestions_made += 1
   seed = copy @suggestions_made
   before = copy store.trip
-  var losses = store.change(trip => suggest.arrange(edit trip, spaces, start, seed))
+  var losses = store.change(trip => suggest.arrange(edit trip, scope, start, seed))
 
   // Another tab may change the trip meanwhile. If others would then lose out, it asks again.
   while not losses.is_empty() {
@@ -42,24 +43,29 @@ pub action suggest_for(spaces: List<Space>, start: Start) {
     }
 
     if store.trip.id != before.id { return say_trip_was_replaced("nobody was taken out") }
-    losses = store.change(trip => suggest.arrange(edit trip, spaces, start, seed, agreed: agreed))
+    losses = store.change(trip => suggest.arrange(edit trip, scope, start, seed, agreed: agreed))
   }
 
   if store.trip == before { toasts.show("No better arrangement was found.") }
   if focus.screen == :ties { focus.show(:rooms) }
 }
 
-pub fn clear(spaces: [Space]) {
+pub fn clear(scope: Scope) {
   store.change(trip => {
-    for space in spaces { trip.adopt(space, trip.plan(space).emptied()) }
+    for venue in trip.venues() {
+      if scope.covers(venue) { trip.adopt(venue, trip.plan(venue).emptied()) }
+    }
   })
 }
 
 // Moves travelers by hand, to a place or to none.
-pub fn move(space: Space, group: Set<TravelerId>, target: PlaceId?) {
-  if store.change(trip => trip.move(space, group, target)) { return }
-  name = words.destination(store.trip, space, target)
-  toasts.show("{name} hasn't enough free {space.slot}s, so nobody was moved.", kind: :warning)
+pub fn move(venue: Venue, group: Set<TravelerId>, target: PlaceId?) {
+  if store.change(trip => trip.move(venue, group, target)) { return }
+  name = words.destination(store.trip, venue, target)
+  toasts.show(
+    "{name} hasn't enough free {venue.space().slot}s, so nobody was moved.",
+    kind: :warning,
+  )
 }
 
 // Slides travelers across the web.
@@ -134,10 +140,11 @@ pub fn remove_travelers(take ids: List<TravelerId>) {
   focus.select(:nothing)
 }
 
-pub fn add_places(space: Space, first: Place, count: Size) {
+pub fn add_places(venue: Venue, first: Place, count: Size) {
   store.change(trip => {
-    for name in numbering.free_names(trip.plan(space), first.name, count) {
-      _ = trip.add_place(space, Place { ..first, name })
+    if not trip.has(venue) { return }  // Another tab may have just removed the hotel.
+    for name in numbering.free_names(trip.plan(venue), first.name, count) {
+      _ = trip.add_place(venue, Place { ..first, name })
     }
   })
 
@@ -145,13 +152,13 @@ pub fn add_places(space: Space, first: Place, count: Size) {
 }
 
 // Returns false if the place would be too small for those who are in it, or the trip is another.
-pub fn update_place(trip_id: Uuid, space: Space, id: PlaceId, place: Place) -> Bool {
-  store.change(trip => trip.id == trip_id and trip.update_place(space, id, place))
+pub fn update_place(trip_id: Uuid, venue: Venue, id: PlaceId, place: Place) -> Bool {
+  store.change(trip => trip.id == trip_id and trip.update_place(venue, id, place))
 }
 
-pub fn remove_place(space: Space, id: PlaceId) {
-  toasts.show("Removed {words.place(store.trip, space, id)}. Undo brings it back.")
-  store.change(trip => trip.remove_place(space, id))
+pub fn remove_place(venue: Venue, id: PlaceId) {
+  toasts.show("Removed {words.place(store.trip, venue, id)}. Undo brings it back.")
+  store.change(trip => trip.remove_place(venue, id))
   focus.select(:nothing)
 }
 

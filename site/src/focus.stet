@@ -1,5 +1,6 @@
 // What the agent is looking at and working with. None of this is saved.
 import ./rules/plan { PlaceId }
+import ./rules/venue { Scope, Venue }
 import ./rules/web { Need, Pair, Space, TravelerId }
 import ./store
 
@@ -19,7 +20,7 @@ pub table Tool | label: Str   | need: Need? {
   wish         | "Would like" | :wish
 }
 
-pub type Selection = nothing | travelers(Set<TravelerId>) | tie(Pair) | place(Space, PlaceId)
+pub type Selection = nothing | travelers(Set<TravelerId>) | tie(Pair) | place(Venue, PlaceId)
 
 // Where the agent is thinking of putting the selected travelers.
 pub type Aim = place(PlaceId) | unplaced
@@ -31,6 +32,22 @@ pub var space = Space.room
 pub var tool = Tool.circle
 var aimed_at: Aim? = none
 var picked = Selection.nothing
+
+// The hotel that's shown.
+pub live hotel = store.trip.hotels.key_at(0)
+
+pub fn venue_for(kind: Space) -> Venue {
+  if kind == :room { :hotel(@hotel) } else { :bus }
+}
+
+// The plan that circling and moves by hand are about.
+pub live venue = venue_for(@space)
+
+// The plan that the board is laid out by, or none for the web.
+pub live layout: Venue? = @screen.space.map(kind => venue_for(kind))
+
+// The plans that the panel's buttons change.
+pub live scope: Scope = if @layout is some(shown) { :only(shown) } else { :everywhere }
 
 // What was picked, less whatever has been removed since, by Undo or in another tab.
 pub live selection: Selection = match @picked {
@@ -49,7 +66,7 @@ pub live group: Set<TravelerId> = if @selection is :travelers(ids) { ids } else 
 // subject.
 pub live aim: Aim? = match @aimed_at {
   _ if @group.is_empty() => none
-  some(:place(id)) if not store.trip.plan(@space).places.has(id) => none
+  some(:place(id)) if not store.trip.plan(@venue).places.has(id) => none
   else => @aimed_at
 }
 

@@ -5,6 +5,7 @@ import ./rules/rooming { Breach }
 import ./rules/standing { Cut, Outcome }
 import ./rules/suggest { Loss }
 import ./rules/trip { Trip }
+import ./rules/venue { Venue }
 import ./rules/web { Need, Pair, Relation, Sex, Space, Traveler, TravelerId }
 
 // A view can be drawn once more with the id of someone who has just left.
@@ -58,23 +59,23 @@ pub fn slots(count: Int, space: Space) -> Text { count.with_noun(space.slot, "{s
 // Who would lose a bed, who would lose a seat, and why.
 pub fn losses(trip: Trip, all: [Loss]) -> Text {
   var text = ""
-  for space in Space.all {
-    ids = all.filter(loss => loss.space == space).map(loss => loss.id)
+  for venue in trip.venues() {
+    ids = all.filter(loss => loss.venue == venue).map(loss => loss.id)
     if ids.is_empty() { continue }
-    what = if ids.size == 1 { "{space.slot}" } else { "{space.slot}s" }
+    what = if ids.size == 1 { "{venue.space().slot}" } else { "{venue.space().slot}s" }
     text.add("{ids.size} would lose their {what}: {names(trip, ids)}. ")
   }
 
   "{text}Their places break a firm tie or a rule."
 }
 
-pub fn place(trip: Trip, space: Space, id: PlaceId) -> Text {
-  trip.plan(space).places.get(id)?.name else ""
+pub fn place(trip: Trip, venue: Venue, id: PlaceId) -> Text {
+  trip.plan(venue).places.get(id)?.name else ""
 }
 
 // The name of a traveler's room or bus.
-pub fn whereabouts(trip: Trip, space: Space, id: TravelerId) -> Text {
-  place(trip, space, trip.plan(space).place_of(id) else return "No {space.slot}")
+pub fn whereabouts(trip: Trip, venue: Venue, id: TravelerId) -> Text {
+  place(trip, venue, trip.plan(venue).place_of(id) else return "No {venue.space().slot}")
 }
 
 // Says what makes a tie firm. For a bus that may be a room, which loosening would give up too.
@@ -95,8 +96,8 @@ pub fn breach(trip: Trip, breach: Breach) -> Text {
   }
 }
 
-pub fn destination(trip: Trip, space: Space, target: PlaceId?) -> Text {
-  place(trip, space, target else return "Unplaced")
+pub fn destination(trip: Trip, venue: Venue, target: PlaceId?) -> Text {
+  place(trip, venue, target else return "Unplaced")
 }
 
 // As in "breaks 1 firm tie and 2 wishes".
@@ -118,18 +119,18 @@ pub table relation(relation: Relation) -> Str {
   :companion => "Companions"
 }
 
-pub fn where_both_are(trip: Trip, space: Space, pair: Pair) -> Text {
-  match standing.standing(trip, space, pair) {
-    :waiting => "Neither has a {space.slot} yet."
-    :kept => "Both are in {whereabouts(trip, space, pair.first)}."
+pub fn where_both_are(trip: Trip, venue: Venue, pair: Pair) -> Text {
+  match standing.standing(trip, venue, pair) {
+    :waiting => "Neither has a {venue.space().slot} yet."
+    :kept => "Both are in {whereabouts(trip, venue, pair.first)}."
     :parted =>
-      "{where_one_is(trip, space, pair.first)}, and {where_one_is(trip, space, pair.second)}."
+      "{where_one_is(trip, venue, pair.first)}, and {where_one_is(trip, venue, pair.second)}."
   }
 }
 
-fn where_one_is(trip: Trip, space: Space, id: TravelerId) -> Text {
-  at = trip.plan(space).place_of(id) else return "{name(trip, id)} has no {space.slot}"
-  "{name(trip, id)} is in {place(trip, space, at)}"
+fn where_one_is(trip: Trip, venue: Venue, id: TravelerId) -> Text {
+  at = trip.plan(venue).place_of(id) else return "{name(trip, id)} has no {venue.space().slot}"
+  "{name(trip, id)} is in {place(trip, venue, at)}"
 }
 
 pub fn sex(sex: Sex) -> Str {
@@ -153,10 +154,10 @@ pub fn barrier(trip: Trip, space: Space, barrier: Barrier) -> Text {
   }
 }
 
-pub fn why_unmet(trip: Trip, space: Space, wish: Unmet) -> Text {
+pub fn why_unmet(trip: Trip, venue: Venue, wish: Unmet) -> Text {
   if wish.barrier is some(it) {
-    barrier(trip, space, it)
+    barrier(trip, venue.space(), it)
   } else {
-    where_both_are(trip, space, wish.pair)
+    where_both_are(trip, venue, wish.pair)
   }
 }

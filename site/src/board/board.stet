@@ -36,7 +36,7 @@ pub view Stage() {
 // Says how to begin, on a board that has nothing to work with yet.
 view Prompt() {
   if focus.screen.space is some(space) {
-    if store.trip.plan(space).places.is_empty() {
+    if store.trip.plan(focus.venue_for(space)).places.is_empty() {
       <div class="prompt">
         <h2>"There are no {space.plural} yet"</h2><p>"Add those that the agency has booked."</p>
       </div>
@@ -88,9 +88,9 @@ view Board() {
     on.dblclick={hand.double_click(event)}
     on.pointercancel={hand.interrupt(event)}
   >
-    if focus.screen.space is some(space) {
-      for zone in sight.drawn.zones key zone.place { <ZoneShape space={space} zone={zone}/> }
-      <Halos space={space} points={@points} only_oversized/>
+    if focus.layout is some(venue) {
+      for zone in sight.drawn.zones key zone.place { <ZoneShape venue={venue} zone={zone}/> }
+      <Halos space={venue.space()} points={@points} only_oversized/>
     } else {
       <Halos space={:bus} points={@points}/>
       <Halos space={:room} points={@points}/>

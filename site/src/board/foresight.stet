@@ -6,7 +6,7 @@ import ../words
 import ./hand
 
 live outcome: Outcome? = if hand.aim is some(aim) {
-  standing.preview(store.trip, focus.space, hand.group, aim.place_id())
+  standing.preview(store.trip, focus.venue, hand.group, aim.place_id())
 } else {
   none
 }
@@ -30,7 +30,7 @@ pub live is_harmful =
   not @cut.firm.is_empty() or (@outcome is some(it) and (not it.fits or not it.breaches.is_empty()))
 
 pub live caption: Text? = if hand.aim is some(aim) and @outcome is some(aimed) {
-  "{words.destination(store.trip, focus.space, aim.place_id())}: {words.outcome(store.trip, focus.space, aimed)}"
+  "{words.destination(store.trip, focus.venue, aim.place_id())}: {words.outcome(store.trip, focus.space, aimed)}"
 } else if @is_circled {
   "{hand.group.size} circled. A {focus.space.name} of their own {words.cut(@cut)}."
 } else {

@@ -125,8 +125,8 @@ pub fn lift(event: PointerEvent) {
 
 // On the web, travelers stay where they're dropped. Elsewhere they go in what they're dropped on.
 fn put_down(carried: Set<TravelerId>, from: Point, to: Point) {
-  if focus.screen.space is some(space) {
-    if aim_under(to) is some(target) { edits.move(space, carried, target.place_id()) }
+  if focus.layout is some(venue) {
+    if aim_under(to) is some(target) { edits.move(venue, carried, target.place_id()) }
   } else {
     sight.hold_still()
     edits.shift(carried, to.x - from.x, to.y - from.y)
@@ -195,7 +195,7 @@ pub fn tap(target: Target, adds: Bool = false) {
     :person(id) if adds => focus.toggle(id)
     :person(id) => focus.select_all([id])
     :tie(pair) => focus.select(:tie(pair))
-    :place(id) => focus.select(:place(focus.space, id))
+    :place(id) => focus.select(:place(focus.venue, id))
     :background => focus.select(:nothing)
   }
 }

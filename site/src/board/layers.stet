@@ -15,7 +15,10 @@ import ./strands { Strand }
 
 // A band along each unit's chain, which gathers its members into one shape.
 pub view Halos(space: Space, points: Map<TravelerId, Point>, only_oversized: Bool = false) {
-  live oversized = problems.oversized(store.trip, space)
+  // On the web, a unit is marked if it's too large in any hotel.
+  live oversized = store.trip.venues()
+    .filter(venue => venue.space() == space and focus.scope.covers(venue))
+    .flat_map(venue => problems.oversized(store.trip, venue))
   live bound = store.trip.units(space).filter(unit => unit.size() > 1)
 
   for unit in (if only_oversized { @oversized } else { @bound }) key unit.members[0] {
@@ -74,8 +77,9 @@ view Mark(sign: Sign) {
 
 pub view Person(id: TravelerId, at: Point) {
   live places = Space.all
-    .filter(space => store.trip.plan(space).seats.has(id))
-    .map(space => words.shortened_place(words.whereabouts(store.trip, space, id), 10))
+    .map(space => focus.venue_for(space))
+    .filter(venue => store.trip.plan(venue).seats.has(id))
+    .map(venue => words.shortened_place(words.whereabouts(store.trip, venue, id), 10))
 
   traveler = store.trip.web.travelers.get(id) else return
 

@@ -2,7 +2,8 @@
 import math
 import ../rules/plan { PlaceId }
 import ../rules/trip { Trip }
-import ../rules/web { Space, TravelerId }
+import ../rules/venue { Venue }
+import ../rules/web { TravelerId }
 import ./geometry { Box, Point }
 
 // The room that a figure and its name take up.
@@ -39,12 +40,12 @@ pub fn of_web(trip: Trip) -> Scene {
 }
 
 // Each traveler is in their room or bus, beside the others of their unit.
-pub fn of_plan(trip: Trip, space: Space) -> Scene {
-  plan = trip.plan(space)
-  by_unit = trip.units(space).flat_map(unit => unit.members)
+pub fn of_plan(trip: Trip, venue: Venue) -> Scene {
+  plan = trip.plan(venue)
+  by_unit = trip.units(venue.space()).flat_map(unit => unit.members)
   var zones = plan.places.map((id, place) => {
     guests = plan.list(by_unit, id)
-    if space == :room { room(id, place.capacity, guests) } else { bus(id, place.capacity, guests) }
+    if venue == :bus { bus(id, place.capacity, guests) } else { room(id, place.capacity, guests) }
   })
 
   for at, shift in geometry.shelve(zones.map(zone => zone.box), gap, 1.8) { zones[at].shift(shift) }

@@ -9,14 +9,14 @@ import ./strands
 // The width of the closest view, which has room for a few figures.
 const narrowest = 240.0
 
-pub live drawn = match focus.screen.space {
-  some(space) => scene.of_plan(store.trip, space)
+pub live drawn = match focus.layout {
+  some(venue) => scene.of_plan(store.trip, venue)
   none => scene.of_web(store.trip)
 }
 
-pub live threads = match focus.screen.space {
-  some(space) => strands.of_plan(store.trip, space, @drawn.points)
-  none => strands.of_web(store.trip)
+pub live threads = match focus.layout {
+  some(venue) => strands.of_plan(store.trip, venue, @drawn.points)
+  none => strands.of_web(store.trip, focus.hotel)
 }
 
 // What the agent has chosen to look at on each screen. Without a choice, all of a scene shows.

@@ -1,6 +1,7 @@
 // The lines that ties are drawn as.
 import ../rules/standing { Standing }
 import ../rules/trip { Trip }
+import ../rules/venue { HotelId, Venue }
 import ../rules/web { Need, Pair, Relation, Space, Tie, TravelerId }
 import ./geometry { Point }
 
@@ -8,7 +9,8 @@ import ./geometry { Point }
 // first carries the mark for its relation.
 pub data Strand { pair: Pair, space: Space, need: Need, is_parted: Bool, bow: F64, mark: Relation? }
 
-pub fn of_web(trip: Trip) -> List<Strand> {
+// A room tie is shown as it stands in this hotel.
+pub fn of_web(trip: Trip, hotel: HotelId) -> List<Strand> {
   var strands = List<Strand>()
   for pair, tie in trip.web.ties {
     var spaces = Space.all.filter(space => tie.need(space) != :free)
@@ -23,8 +25,10 @@ pub fn of_web(trip: Trip) -> List<Strand> {
         mark: if at == 0 { tie.relation } else { none },
       }
 
-      strand.is_parted =
-        Space.all.any(it => strand.binds(trip, it) and standing.standing(trip, it, pair) == :parted)
+      strand.is_parted = [Venue.hotel(hotel), Venue.bus].any(venue => {
+        strand.binds(trip, venue.space()) and standing.standing(trip, venue, pair) == :parted
+      })
+
       strands.push(strand)
     }
   }
@@ -33,11 +37,12 @@ pub fn of_web(trip: Trip) -> List<Strand> {
 }
 
 // Only the ties that ask something of this space. Long ones bow, to clear the figures in between.
-pub fn of_plan(trip: Trip, space: Space, points: Map<TravelerId, Point>) -> List<Strand> {
+pub fn of_plan(trip: Trip, venue: Venue, points: Map<TravelerId, Point>) -> List<Strand> {
+  space = venue.space()
   trip.web.ties.filter_map((pair, tie) => {
     need = standing.demand(trip, tie, space)
     if need == :free { return none }
-    is_parted = standing.standing(trip, space, pair) == :parted
+    is_parted = standing.standing(trip, venue, pair) == :parted
     is_long = points[pair.first].distance_to(points[pair.second]) > 150.0
     Strand { pair, space, need, is_parted, bow: if is_long { 44.0 } else { 0.0 }, mark: none }
   })

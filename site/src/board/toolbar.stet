@@ -22,7 +22,7 @@ pub view Toolbar() {
 
 view Adders() {
   if focus.screen.space is some(space) {
-    <button class="small" on.click={asking.ask(:new_places(space))}>
+    <button class="small" on.click={asking.ask(:new_places(focus.venue_for(space)))}>
       <Icon name={icons.plus}/>"Add {space.plural}"
     </button>
   } else {

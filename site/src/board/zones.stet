@@ -1,6 +1,6 @@
 // The outlines of rooms and buses, with their empty beds and seats.
 import ../focus
-import ../rules/web { Space }
+import ../rules/venue { Venue }
 import ../store
 import ../words
 import ./geometry { Point }
@@ -8,10 +8,10 @@ import ./hand
 import ./scene { Zone }
 import ./sight
 
-pub view ZoneShape(space: Space, zone: Zone) {
-  live place = if zone.place is some(id) { store.trip.plan(space).places.get(id) } else { none }
+pub view ZoneShape(venue: Venue, zone: Zone) {
+  live place = if zone.place is some(id) { store.trip.plan(venue).places.get(id) } else { none }
   live is_breached =
-    @place is some(it) and not store.trip.breaches(space, it, zone.guests).is_empty()
+    @place is some(it) and not store.trip.breaches(venue.space(), it, zone.guests).is_empty()
   live box = zone.box
   live target: hand.Target = if zone.place is some(id) { :place(id) } else { :background }
   live title = if @place is some(it) {
@@ -24,7 +24,7 @@ pub view ZoneShape(space: Space, zone: Zone) {
     class="zone {zone.shape.name}"
     role={if zone.place is none { "img" } else { "button" }}
     tabindex={zone.place.map(_ => 0)}
-    class.selected={zone.place is some(id) and focus.selection == :place(space, id)}
+    class.selected={zone.place is some(id) and focus.selection == :place(venue, id)}
     on.pointerdown={hand.touch(@target)}
     on.keydown.enter={hand.tap(@target)}
     on.keyup={sight.follow_tab(event, Point { x: @box.middle().x, y: @box.y })}

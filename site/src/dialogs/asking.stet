@@ -2,15 +2,16 @@
 import uuid
 import ../edits
 import ../rules/plan { PlaceId }
-import ../rules/web { Space, Spot, TravelerId }
+import ../rules/venue { Venue }
+import ../rules/web { Spot, TravelerId }
 import ../store
 
 pub type Question =
   | new_traveler(Spot?)
   | traveler(TravelerId)
   | roster
-  | new_places(Space)
-  | place(Space, PlaceId)
+  | new_places(Venue)
+  | place(Venue, PlaceId)
   | rules
   | trip
 
@@ -31,7 +32,7 @@ live is_about_another_trip =
 
 live is_about_something_gone = match @question {
   some(:traveler(id)) => not store.trip.web.travelers.has(id)
-  some(:place(space, id)) => not store.trip.plan(space).places.has(id)
+  some(:place(venue, id)) => not store.trip.plan(venue).places.has(id)
   else => false
 }
 

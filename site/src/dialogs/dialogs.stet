@@ -11,8 +11,8 @@ pub view Dialogs() {
 
   match question {
     :new_traveler(spot) => <NewTraveler spot={spot}/>
-    :new_places(space) => <NewPlaces space={space}/>
-    :place(space, id) => <EditPlace space={space} id={id}/>
+    :new_places(venue) => <NewPlaces venue={venue}/>
+    :place(venue, id) => <EditPlace venue={venue} id={id}/>
     :rules => <EditRules/>
     :trip => <EditTrip/>
     :roster => <PasteList/>

@@ -2,6 +2,7 @@
 import ../edits
 import ../rules/numbering
 import ../rules/plan { Capacity, Place, PlaceId }
+import ../rules/venue { Venue }
 import ../rules/web { Name, Space }
 import ../store
 import ../words
@@ -15,9 +16,9 @@ table first_place(space: Space) -> Place {
   :bus  => Place { name: "Bus 1", capacity: 45 }
 }
 
-pub view NewPlaces(space: Space) {
-  live plan = store.trip.plan(space)
-  live latest = @plan.places.values().last() else first_place(space)
+pub view NewPlaces(venue: Venue) {
+  live plan = store.trip.plan(venue)
+  live latest = @plan.places.values().last() else first_place(venue.space())
   live proposed = Place {
     name: numbering.free_names(@plan, @latest.name, 1)[0],
     capacity: @latest.capacity,
@@ -25,14 +26,14 @@ pub view NewPlaces(space: Space) {
 
   fn add(name: Name, capacity: Capacity, is_step_free: Bool = false, count: Batch) {
     edits.add_places(
-      space,
+      venue,
       Place { name: web.name_from(name) else name, capacity, is_step_free },
       count,
     )
     asking.close()
   }
 
-  <Frame title="Add {space.plural}">
+  <Frame title="Add {venue.space().plural}">
     <form on.submit={add(form)}>
       <label>
         "How many"
@@ -46,32 +47,32 @@ pub view NewPlaces(space: Space) {
         />
         <small>"Their names count up from this one, past any that are taken."</small>
       </label>
-      <PlaceFields space={space} place={@proposed}/>
+      <PlaceFields space={venue.space()} place={@proposed}/>
       <Buttons accept="Add"/>
     </form>
   </Frame>
 }
 
-pub view EditPlace(space: Space, id: PlaceId) {
+pub view EditPlace(venue: Venue, id: PlaceId) {
   var problem: Text? = none
 
   fn save(name: Name, capacity: Capacity, is_step_free: Bool = false) {
     place = Place { name: web.name_from(name) else name, capacity, is_step_free }
-    if numbering.place_named(store.trip.plan(space), place.name) is some(other) and other != id {
-      @problem = "Another {space.name} has that name."
-    } else if edits.update_place(asking.trip_id, space, id, place) {
+    if numbering.place_named(store.trip.plan(venue), place.name) is some(other) and other != id {
+      @problem = "Another {venue.space().name} has that name."
+    } else if edits.update_place(asking.trip_id, venue, id, place) {
       asking.close()
     } else {
-      in_use = words.slots(store.trip.plan(space).head_count(id), space)
+      in_use = words.slots(store.trip.plan(venue).head_count(id), venue.space())
       @problem = "It has {in_use} in use. Move someone out first."
     }
   }
 
-  saved = store.trip.plan(space).places.get(id) else return
+  saved = store.trip.plan(venue).places.get(id) else return
 
   <Frame title="Edit {saved.name}">
     <form on.submit={save(form)}>
-      <PlaceFields space={space} place={saved}/>
+      <PlaceFields space={venue.space()} place={saved}/>
       if @problem is some(message) { <p class="danger" role="alert">{message}</p> }
       <Buttons accept="Save"/>
     </form>

@@ -8,7 +8,7 @@ import ../edits
 import ../rules/example
 import ../rules/numbering
 import ../rules/trip { Trip }
-import ../rules/web { Name, Space }
+import ../rules/web { Name }
 import ../store
 import ./asking
 import ./frame { Frame }
@@ -48,10 +48,9 @@ pub view EditTrip() {
       return
     }
 
-    for space in Space.all {
-      name = numbering.repeated_name(opened.plan(space)) else continue
-      @problem =
-        "That file has two {space.plural} named “{name}”, so their lists couldn't be told apart."
+    for venue in opened.venues() {
+      name = numbering.repeated_name(opened.plan(venue)) else continue
+      @problem = "That file has two {venue.space().plural} named “{name}”, so their lists couldn't be told apart."
       return
     }
 

@@ -6,6 +6,7 @@ import ../edits
 import ../focus { Selection }
 import ../rules/problems { Problem }
 import ../rules/units { Link, Unit }
+import ../rules/venue { Venue }
 import ../rules/web { Space }
 import ../store
 import ../words
@@ -26,14 +27,14 @@ view Card(problem: Problem) {
   live trip = store.trip
 
   // Every trip begins with nobody placed, so that gets a quiet line and no card.
-  if problem is :nobody_placed(space) {
-    <p class="note">"Nobody has a {space.slot} yet."</p>
+  if problem is :nobody_placed(venue) {
+    <p class="note">"Nobody has a {venue.space().slot} yet."</p>
     return
   }
   <article class="problem" class.mild={problem is :unattended(_) | :needs_adult(_)}>
     match problem {
-      :oversized(space, unit) => <Oversized space={space} unit={unit}/>
-      :unsuited(unit, breach) => {
+      :oversized(venue, unit) => <Oversized venue={venue} unit={unit}/>
+      :unsuited(_, unit, breach) => {
         <h3>"The rules allow no room for {words.names(@trip, unit.members)}"</h3>
         <p>{words.barrier(@trip, :room, :rule(breach))}</p>
         if unit.size() > 1 {
@@ -41,27 +42,27 @@ view Card(problem: Problem) {
           <Chain space={:room} unit={unit}/>
         }
       }
-      :short(space, missing) => {
-        <h3>"{words.slots(missing, space)} short"</h3>
-        <p>"There are more travelers than the {space.plural} can hold."</p>
+      :short(venue, missing) => {
+        <h3>"{words.slots(missing, venue.space())} short"</h3>
+        <p>"There are more travelers than the {venue.space().plural} can hold."</p>
         <button
           class="small"
-          aria-label="Add {space.plural} to make up the shortage"
-          on.click={asking.ask(:new_places(space))}
+          aria-label="Add {venue.space().plural} to make up the shortage"
+          on.click={asking.ask(:new_places(venue))}
         >
-          "Add {space.plural}"
+          "Add {venue.space().plural}"
         </button>
       }
-      :broken(space, pair) => {
-        <h3>"{words.both(@trip, pair)} {words.need(:must, space)}"</h3>
-        <p>{words.where_both_are(@trip, space, pair)}</p>
+      :broken(venue, pair) => {
+        <h3>"{words.both(@trip, pair)} {words.need(:must, venue.space())}"</h3>
+        <p>{words.where_both_are(@trip, venue, pair)}</p>
       }
-      :breached(id, breach) => {
-        <h3>"{words.place(@trip, :room, id)} breaks a rooming rule"</h3>
+      :breached(hotel, id, breach) => {
+        <h3>"{words.place(@trip, :hotel(hotel), id)} breaks a rooming rule"</h3>
         <p>"{words.breach(@trip, breach)}."</p>
       }
-      :unplaced(space, ids) => {
-        <h3>"{ids.size.with_noun("traveler has", "travelers have")} no {space.slot}"</h3>
+      :unplaced(venue, ids) => {
+        <h3>"{ids.size.with_noun("traveler has", "travelers have")} no {venue.space().slot}"</h3>
         <p>{words.names(@trip, ids)}</p>
       }
       :nobody_placed(_) => {}
@@ -85,9 +86,9 @@ view Card(problem: Problem) {
 // An oversized unit is marked on the board already.
 fn subject(problem: Problem) -> Selection? {
   match problem {
-    :unsuited(unit, _) => :travelers(Set.of(unit.members))
+    :unsuited(_, unit, _) => :travelers(Set.of(unit.members))
     :broken(_, pair) => :tie(pair)
-    :breached(id, _) => :place(:room, id)
+    :breached(hotel, id, _) => :place(:hotel(hotel), id)
     :unattended(id) | :needs_adult(id) => :travelers(Set.of([id]))
     :unplaced(_, ids) => :travelers(Set.of(ids))
     :oversized(_, _) | :short(_, _) | :nobody_placed(_) => none
@@ -96,7 +97,7 @@ fn subject(problem: Problem) -> Selection? {
 
 fn show(problem: Problem, selection: Selection) {
   focus.show(match problem {
-    :breached(_, _) | :unplaced(:room, _) => :rooms
+    :breached(_, _, _) | :unplaced(:hotel(_), _) => :rooms
     :unplaced(:bus, _) => :buses
     else => :ties
   })
@@ -105,12 +106,12 @@ fn show(problem: Problem, selection: Selection) {
   sight.show_all()
 }
 
-view Oversized(space: Space, unit: Unit) {
-  live largest = store.trip.plan(space).largest_capacity() else 0
+view Oversized(venue: Venue, unit: Unit) {
+  live largest = store.trip.plan(venue).largest_capacity() else 0
 
-  <h3>"A unit of {unit.size()} is too large for any {space.name}"</h3>
-  <p>"The largest has {words.slots(@largest, space)}. This chain of ties binds them:"</p>
-  <Chain space={space} unit={unit} largest={@largest}/>
+  <h3>"A unit of {unit.size()} is too large for any {venue.space().name}"</h3>
+  <p>"The largest has {words.slots(@largest, venue.space())}. This chain of ties binds them:"</p>
+  <Chain space={venue.space()} unit={unit} largest={@largest}/>
 }
 
 // Where size is all that's wrong, a split is marked as enough if neither part exceeds `largest`.

@@ -6,6 +6,7 @@ import ../focus
 import ../rules/example
 import ../rules/listing
 import ../rules/standing
+import ../rules/venue { Venue }
 import ../rules/web { Space }
 import ../store
 import ../words
@@ -22,24 +23,28 @@ pub view Overview() {
   <Suggestions/>
   <Figures/>
   <Attention/>
-  for space in Space.all { <UnmetWishes space={space}/> }
+  for venue in store.trip.venues() key venue { <UnmetWishes venue={venue}/> }
   <Legend/>
 }
 
 view Suggestions() {
-  live spaces: List<Space> = if focus.screen.space is some(space) { [space] } else { Space.all }
-  live what = @spaces.map(space => space.plural).join(" and ")
-  live placed = @spaces.sum(space => store.trip.plan(space).seats.size)
-  live wanted = @spaces.size * store.trip.web.travelers.size
+  live venues = store.trip.venues().filter(venue => focus.scope.covers(venue))
+  live what = focus.screen.space?.plural else "rooms and buses"
+  live placed = @venues.sum(venue => store.trip.plan(venue).seats.size)
+  live wanted = @venues.size * store.trip.web.travelers.size
 
   live needs_mending = attention.found.any(problem => match problem {
-    :broken(space, _) => @spaces.has(space)
-    :breached(_, _) => @spaces.has(:room)
+    :broken(venue, _) => focus.scope.covers(venue)
+    :breached(hotel, _, _) => focus.scope.covers(:hotel(hotel))
     else => false
   })
 
   <section>
-    <button class="primary" disabled={@wanted == 0} on.click={edits.suggest_for(@spaces, :afresh)}>
+    <button
+      class="primary"
+      disabled={@wanted == 0}
+      on.click={edits.suggest_for(focus.scope, :afresh)}
+    >
       <Icon name={icons.sparkles}/>"Suggest {@what}"
     </button>
     if @placed > 0 {
@@ -47,11 +52,11 @@ view Suggestions() {
         <button
           data-tip="Leave who's placed where they are, unless that breaks a tie or a rule"
           disabled={@placed == @wanted and not @needs_mending}
-          on.click={edits.suggest_for(@spaces, :around_those_placed)}
+          on.click={edits.suggest_for(focus.scope, :around_those_placed)}
         >
           "Place the rest"
         </button>
-        <button on.click={edits.clear(@spaces)}>"Unplace everyone"</button>
+        <button on.click={edits.clear(focus.scope)}>"Unplace everyone"</button>
       </div>
     }
   </section>
@@ -59,34 +64,34 @@ view Suggestions() {
 
 view Figures() {
   <div class="halves">
-    for space in Space.all { <Figure space={space}/> }
+    for space in Space.all { <Figure venue={focus.venue_for(space)}/> }
   </div>
 }
 
-view Figure(space: Space) {
+view Figure(venue: Venue) {
   live travelers = store.trip.web.travelers.size
-  live placed = store.trip.plan(space).seats.size
-  live wishes = standing.wishes(store.trip, space).size
-  live met = @wishes - standing.unmet_wishes(store.trip, space).size
+  live placed = store.trip.plan(venue).seats.size
+  live wishes = standing.wishes(store.trip, venue.space()).size
+  live met = @wishes - standing.unmet_wishes(store.trip, venue).size
 
-  <div class="tally {space.name}">
-    <p><b>"{@placed} of {@travelers}"</b>" have a {space.slot}"</p>
+  <div class="tally {venue.space().name}">
+    <p><b>"{@placed} of {@travelers}"</b>" have a {venue.space().slot}"</p>
     <div class="bar"><div style.width="{@placed * 100 / max(@travelers, 1)}%"></div></div>
     <small>"{@met} of {@wishes.with_noun("wish", "wishes")} met"</small>
   </div>
 }
 
 // Until a plan is begun, all of its wishes are unmet, and there's no news in that.
-view UnmetWishes(space: Space) {
-  live unmet = listing.unmet(store.trip, space)
+view UnmetWishes(venue: Venue) {
+  live unmet = listing.unmet(store.trip, venue)
 
-  if store.trip.plan(space).seats.is_empty() or @unmet.is_empty() { return }
+  if store.trip.plan(venue).seats.is_empty() or @unmet.is_empty() { return }
   <section>
-    <h2>"{space.title} wishes left unmet"</h2>
+    <h2>"{venue.space().title} wishes left unmet"</h2>
     for wish in @unmet {
       <button class="plain entry" on.click={focus.select(:tie(wish.pair))}>
         <b>{words.both(store.trip, wish.pair)}</b>
-        <small>{words.why_unmet(store.trip, space, wish)}</small>
+        <small>{words.why_unmet(store.trip, venue, wish)}</small>
       </button>
     }
   </section>

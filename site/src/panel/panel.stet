@@ -9,7 +9,7 @@ pub view SidePanel() {
   <aside class="side-panel" aria-label="Details" tabindex="-1">
     match focus.selection {
       :nothing => <Overview/>
-      :place(space, id) => <PlacePanel space={space} id={id}/>
+      :place(venue, id) => <PlacePanel venue={venue} id={id}/>
       :tie(pair) => <TiePanel pair={pair}/>
       :travelers(ids) if ids.size == 1 => <TravelerPanel id={ids.key_at(0)}/>
       :travelers(ids) => <GroupPanel ids={ids.keys()}/>

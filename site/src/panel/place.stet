@@ -4,25 +4,26 @@ import ../dialogs/asking
 import ../edits
 import ../focus
 import ../rules/plan { PlaceId }
-import ../rules/web { Space }
+import ../rules/venue { Venue }
 import ../store
 import ../words
 import ./heading { Heading }
 
-pub view PlacePanel(space: Space, id: PlaceId) {
-  live guests = store.trip.list(space, id)
+pub view PlacePanel(venue: Venue, id: PlaceId) {
+  live guests = store.trip.list(venue, id)
 
-  place = store.trip.plan(space).places.get(id) else return
+  place = store.trip.plan(venue).places.get(id) else return
 
   <section>
     <Heading>{place.name}</Heading>
-    <p class="note">"{words.occupancy(@guests.size, place, space)}"</p>
-    for breach in store.trip.breaches(space, place, @guests) key words.breach(store.trip, breach) {
+    <p class="note">"{words.occupancy(@guests.size, place, venue.space())}"</p>
+    for breach in store.trip.breaches(venue.space(), place, @guests)
+        key words.breach(store.trip, breach) {
       <p class="alert danger">"{words.breach(store.trip, breach)}."</p>
     }
     <div class="halves">
-      <button on.click={asking.ask(:place(space, id))}><Icon name={icons.pencil}/>"Edit"</button>
-      <button class="ghost danger" on.click={edits.remove_place(space, id)}>
+      <button on.click={asking.ask(:place(venue, id))}><Icon name={icons.pencil}/>"Edit"</button>
+      <button class="ghost danger" on.click={edits.remove_place(venue, id)}>
         <Icon name={icons.trash_2}/>"Remove"
       </button>
     </div>

@@ -10,10 +10,10 @@ import ../words
 data Choice { key id: PlaceId, outcome: Outcome }
 
 // Those that would hold the group, with the least harmful first.
-live choices = store.trip.plan(focus.space).places
+live choices = store.trip.plan(focus.venue).places
   .map((id, _) => Choice {
     id,
-    outcome: standing.preview(store.trip, focus.space, focus.group, id),
+    outcome: standing.preview(store.trip, focus.venue, focus.group, id),
   })
   .filter(choice => choice.outcome.fits)
   .sorted_by(choice => harm(choice.outcome))
@@ -24,7 +24,7 @@ fn harm(outcome: Outcome) -> (Size, Size) {
 
 pub view Placing() {
   live space = focus.space
-  live plan = store.trip.plan(@space)
+  live plan = store.trip.plan(focus.venue)
   live whole_units = store.trip.units(@space)
     .filter(unit => unit.members.any(id => focus.group.has(id)))
     .flat_map(unit => unit.members)
@@ -55,7 +55,7 @@ pub view Placing() {
     if focus.group.any(id => @plan.seats.has(id)) {
       <div class="leaving">
         <AimButton aim={:unplaced}>"Take out of their {@space.name}"</AimButton>
-        <Verdict outcome={standing.preview(store.trip, @space, focus.group, none)}/>
+        <Verdict outcome={standing.preview(store.trip, focus.venue, focus.group, none)}/>
       </div>
     }
   </section>
@@ -72,9 +72,9 @@ view SpaceSwitch() {
 }
 
 view PlaceButton(choice: Choice) {
-  live plan = store.trip.plan(focus.space)
+  live plan = store.trip.plan(focus.venue)
   live is_current = focus.group.all(id => @plan.place_of(id) == choice.id)
-  live others = store.trip.list(focus.space, choice.id).filter(id => not focus.group.has(id))
+  live others = store.trip.list(focus.venue, choice.id).filter(id => not focus.group.has(id))
 
   place = @plan.places.get(choice.id) else return
 
@@ -97,7 +97,7 @@ view Verdict(outcome: Outcome) {
 // The board shows what this would break, for as long as the pointer or the focus is on it.
 view AimButton(aim: Aim, children: view(), ...button) {
   fn move() {
-    edits.move(focus.space, copy focus.group, aim.place_id())
+    edits.move(focus.venue, copy focus.group, aim.place_id())
     focus.aim_at(none)
   }
 

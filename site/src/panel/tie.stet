@@ -3,6 +3,7 @@ import icons { Icon }
 import ../edits
 import ../rules/standing
 import ../rules/web { Need, Pair, Relation, Space, Tie }
+import ../focus
 import ../store
 import ../words
 import ./heading { Heading }
@@ -52,6 +53,6 @@ view NeedChoice(pair: Pair, tie: Tie, space: Space) {
         "They must share a bus anyway, since those who must share a room ride together."
       </p>
     }
-    <p class="note">{words.where_both_are(store.trip, space, pair)}</p>
+    <p class="note">{words.where_both_are(store.trip, focus.venue_for(space), pair)}</p>
   </section>
 }

@@ -24,7 +24,7 @@ live entries = store.trip.web.travelers.map((id, traveler) => {
     sex: words.sex(traveler.sex),
     age: traveler.age,
     care: care.join(", "),
-    room: words.whereabouts(store.trip, :room, id),
+    room: words.whereabouts(store.trip, :hotel(focus.hotel), id),
     bus: words.whereabouts(store.trip, :bus, id),
   }
 })

@@ -4,7 +4,8 @@ import ../focus
 import ../rules/listing { Roll }
 import ../rules/problems
 import ../rules/standing
-import ../rules/web { Space, TravelerId }
+import ../rules/venue { Venue }
+import ../rules/web { TravelerId }
 import ../store
 import ../words
 
@@ -22,10 +23,10 @@ pub view Lists() {
       <p class="note">"Rooms, buses and unmet wishes each print on their own sheets."</p>
       <button class="primary" on.click={print()}><Icon name={icons.printer}/>"Print"</button>
     </div>
-    <Sheet title="Rooming list"><Rolls space={:room}/></Sheet>
-    <Sheet title="Bus lists"><Rolls space={:bus}/></Sheet>
+    <Sheet title="Rooming list"><Rolls venue={:hotel(focus.hotel)}/></Sheet>
+    <Sheet title="Bus lists"><Rolls venue={:bus}/></Sheet>
     <Sheet title="Wishes left unmet">
-      for space in Space.all { <UnmetWishes space={space}/> }
+      for venue in store.trip.venues() key venue { <UnmetWishes venue={venue}/> }
     </Sheet>
   </div>
 }
@@ -37,68 +38,73 @@ view Sheet(title: Str, children: view()) {
   </article>
 }
 
-view Rolls(space: Space) {
-  live rolls = listing.rolls(store.trip, space)
+view Rolls(venue: Venue) {
+  live rolls = listing.rolls(store.trip, venue)
 
-  <Warnings space={space}/>
-  <div class="rolls {space.name}">
+  <Warnings venue={venue}/>
+  <div class="rolls {venue.space().name}">
     for roll in @rolls key roll.place {
-      if roll.place is not none { <PlaceRoll space={space} roll={roll}/> }
+      if roll.place is not none { <PlaceRoll venue={venue} roll={roll}/> }
     }
   </div>
-  if @rolls.last() is some(roll) { <UnplacedRoll space={space} roll={roll}/> }
+  if @rolls.last() is some(roll) { <UnplacedRoll venue={venue} roll={roll}/> }
 }
 
 // Whoever is handed the list should know what has been broken by hand.
-view Warnings(space: Space) {
-  for pair in standing.broken_ties(store.trip, space) key pair {
+view Warnings(venue: Venue) {
+  for pair in standing.broken_ties(store.trip, venue) key pair {
     <p class="caution">
-      "{words.both(store.trip, pair)} {words.need(:must, space)}. {words.where_both_are(store.trip, space, pair)}"
+      "{words.both(store.trip, pair)} {words.need(:must, venue.space())}. {words.where_both_are(store.trip, venue, pair)}"
     </p>
   }
   for at, problem in problems.all(store.trip) key at {
-    if space == :room and problem is :breached(id, breach) {
+    if problem is :breached(hotel, id, breach) and venue == :hotel(hotel) {
       <p class="caution">
-        "{words.place(store.trip, :room, id)}: {words.breach(store.trip, breach)}."
+        "{words.place(store.trip, venue, id)}: {words.breach(store.trip, breach)}."
       </p>
     }
   }
 }
 
-view PlaceRoll(space: Space, roll: Roll) {
-  live other_space: Space = if space == :room { :bus } else { :room }
+view PlaceRoll(venue: Venue, roll: Roll) {
+  live other: Venue = if venue == :bus { :hotel(focus.hotel) } else { :bus }
 
   id = roll.place else return
-  place = store.trip.plan(space).places.get(id) else return
+  place = store.trip.plan(venue).places.get(id) else return
 
   <section class="roll" aria-label={place.name}>
     <header>
-      <h3>{place.name}</h3><small>{words.occupancy(roll.travelers.size, place, space)}</small>
+      <h3>{place.name}</h3>
+      <small>{words.occupancy(roll.travelers.size, place, venue.space())}</small>
     </header>
     <ol>
       for traveler in roll.travelers key traveler {
-        <Line id={traveler} remark={words.whereabouts(store.trip, @other_space, traveler)}/>
+        <Line id={traveler} remark={words.whereabouts(store.trip, @other, traveler)}/>
       }
     </ol>
   </section>
 }
 
-view UnplacedRoll(space: Space, roll: Roll) {
-  live barriers = listing.barriers(store.trip, space)
+view UnplacedRoll(venue: Venue, roll: Roll) {
+  live barriers = listing.barriers(store.trip, venue)
 
   if roll.travelers.is_empty() {
-    <p class="note">"Everyone has a {space.slot}."</p>
+    <p class="note">"Everyone has a {venue.space().slot}."</p>
   } else {
-    <section class="roll unplaced" aria-label="Without a {space.slot}">
+    <section class="roll unplaced" aria-label="Without a {venue.space().slot}">
       <header>
-        <h3>"Unplaced"</h3><small>"{roll.travelers.size} without a {space.slot}"</small>
+        <h3>"Unplaced"</h3><small>"{roll.travelers.size} without a {venue.space().slot}"</small>
       </header>
       <ol>
         for id in roll.travelers key id {
           <Line
             id={id}
             remark={
-              if @barriers.get(id) is some(it) { words.barrier(store.trip, space, it) } else { "" }
+              if @barriers.get(id) is some(it) {
+                words.barrier(store.trip, venue.space(), it)
+              } else {
+                ""
+              }
             }
           />
         }
@@ -116,18 +122,18 @@ view Line(id: TravelerId, remark: Str) {
   </li>
 }
 
-view UnmetWishes(space: Space) {
-  live unmet = listing.unmet(store.trip, space)
+view UnmetWishes(venue: Venue) {
+  live unmet = listing.unmet(store.trip, venue)
 
-  <section class="roll" aria-label="Unmet {space.name} wishes">
+  <section class="roll" aria-label="Unmet {venue.space().name} wishes">
     <header>
-      <h3>"Would like to share a {space.name}"</h3><small>"{@unmet.size} unmet"</small>
+      <h3>"Would like to share a {venue.space().name}"</h3><small>"{@unmet.size} unmet"</small>
     </header>
     <ol>
       for wish in @unmet {
         <li>
           <b>{words.both(store.trip, wish.pair)}</b>
-          <small class="remark">{words.why_unmet(store.trip, space, wish)}</small>
+          <small class="remark">{words.why_unmet(store.trip, venue, wish)}</small>
         </li>
       }
     </ol>

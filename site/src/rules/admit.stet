@@ -4,21 +4,22 @@ import ./plan { PlaceId, Plan }
 import ./rooming
 import ./trip { Trip }
 import ./units { Unit }
-import ./web { Space, TravelerId }
+import ./venue { Venue }
+import ./web { TravelerId }
 
 // Capacities aren't mentioned, since no Plan can exceed one.
-pub spec fn is_sound(trip: Trip, space: Space, plan: Plan) -> Bool {
-  keeps_firm_ties(trip, space, plan)
-    and (space == :bus or keeps_rooming_rules(trip, plan))
-    and identical(plan.places, trip.plan(space).places)
+pub spec fn is_sound(trip: Trip, venue: Venue, plan: Plan) -> Bool {
+  keeps_firm_ties(trip, venue, plan)
+    and (venue == :bus or keeps_rooming_rules(trip, plan))
+    and identical(plan.places, trip.plan(venue).places)
     and every id, _ in plan.seats { trip.web.travelers.has(id) }
 }
 
 // The two ends of a firm tie are in the same place, or else are both unplaced.
-pub spec fn keeps_firm_ties(trip: Trip, space: Space, plan: Plan) -> Bool {
+pub spec fn keeps_firm_ties(trip: Trip, venue: Venue, plan: Plan) -> Bool {
   every pair, tie in trip.web.ties {
-    follows_room = tie.room == :must and (space == :room or trip.rules.roommates_ride_together)
-    if follows_room or (space == :bus and tie.bus == :must) {
+    follows_room = tie.room == :must and (venue != :bus or trip.rules.roommates_ride_together)
+    if follows_room or (venue == :bus and tie.bus == :must) {
       plan.seats.get(pair.first) == plan.seats.get(pair.second)
     }
   }
@@ -36,58 +37,58 @@ pub spec fn moves_nobody(before: Plan, after: Plan) -> Bool {
 }
 
 // Goes through `wanted` in order, and seats each traveler's whole unit if it's allowed there.
-pub fn admit(trip: Trip, space: Space, edit plan: Plan, wanted: [(TravelerId, PlaceId)]) {
-  proved require is_sound(trip, space, plan)
-  claim is_sound(trip, space, plan) and moves_nobody(old plan, plan)
+pub fn admit(trip: Trip, venue: Venue, edit plan: Plan, wanted: [(TravelerId, PlaceId)]) {
+  proved require is_sound(trip, venue, plan)
+  claim is_sound(trip, venue, plan) and moves_nobody(old plan, plan)
 
-  all_units = trip.units(space)
+  all_units = trip.units(venue.space())
   for (traveler, id) in wanted {
     unit = all_units.first_where(it => it.members.has(traveler)) else continue
-    if can_join(trip, space, plan, unit, id) { join(trip, space, edit plan, unit, id) }
+    if can_join(trip, venue, plan, unit, id) { join(trip, venue, edit plan, unit, id) }
   }
 }
 
 // Seats units that are left over, for as long as any has somewhere to go.
-pub fn fill(trip: Trip, space: Space, edit plan: Plan) {
-  proved require is_sound(trip, space, plan)
-  claim is_sound(trip, space, plan) and is_full(trip, space, plan)
+pub fn fill(trip: Trip, venue: Venue, edit plan: Plan) {
+  proved require is_sound(trip, venue, plan)
+  claim is_sound(trip, venue, plan) and is_full(trip, venue, plan)
   claim moves_nobody(old plan, plan)
   claim terminates
 
-  all_units = trip.units(space)
-  while first_opening(trip, space, plan, all_units) is some((at, id)) {
+  all_units = trip.units(venue.space())
+  while first_opening(trip, venue, plan, all_units) is some((at, id)) {
     decreases trip.everyone().count(traveler => not plan.seats.has(traveler))
 
-    join(trip, space, edit plan, all_units[at], id)
+    join(trip, venue, edit plan, all_units[at], id)
   }
 }
 
 // No unit is left unplaced while a place could take it.
-pub spec fn is_full(trip: Trip, space: Space, plan: Plan) -> Bool {
-  every unit in trip.units(space) {
-    every id, _ in plan.places { not has_opening(trip, space, plan, unit, id) }
+pub spec fn is_full(trip: Trip, venue: Venue, plan: Plan) -> Bool {
+  every unit in trip.units(venue.space()) {
+    every id, _ in plan.places { not has_opening(trip, venue, plan, unit, id) }
   }
 }
 
-pub spec fn has_opening(trip: Trip, space: Space, plan: Plan, unit: Unit, id: PlaceId) -> Bool {
+pub spec fn has_opening(trip: Trip, venue: Venue, plan: Plan, unit: Unit, id: PlaceId) -> Bool {
   place = plan.places.get(id) else return false
   guests = trip.everyone().filter(it => unit.members.has(it) or plan.seats.get(it) == id)
   every member in unit.members { not plan.seats.has(member) }
     and plan.seats.values().count(it => it == id) + unit.members.size <= place.capacity
-    and (space == :bus or rooming.are_obeyed(trip.rules, trip.web, place, guests))
+    and (venue == :bus or rooming.are_obeyed(trip.rules, trip.web, place, guests))
 }
 
-fn first_opening(trip: Trip, space: Space, plan: Plan, all_units: [Unit]) -> (Size, PlaceId)? {
+fn first_opening(trip: Trip, venue: Venue, plan: Plan, all_units: [Unit]) -> (Size, PlaceId)? {
   claim match result {
-    some((at, id)) => at < all_units.size and has_opening(trip, space, plan, all_units[at], id)
+    some((at, id)) => at < all_units.size and has_opening(trip, venue, plan, all_units[at], id)
     none => every unit in all_units {
-      every id, _ in plan.places { not has_opening(trip, space, plan, unit, id) }
+      every id, _ in plan.places { not has_opening(trip, venue, plan, unit, id) }
     }
   }
 
   for at, unit in all_units {
     for id, _ in plan.places {
-      if can_join(trip, space, plan, unit, id) { return (at, id) }
+      if can_join(trip, venue, plan, unit, id) { return (at, id) }
     }
   }
 
@@ -95,20 +96,20 @@ fn first_opening(trip: Trip, space: Space, plan: Plan, all_units: [Unit]) -> (Si
 }
 
 // Whether a unit is still unplaced, and this place has room for it within the rules.
-fn can_join(trip: Trip, space: Space, plan: Plan, unit: Unit, id: PlaceId) -> Bool {
-  claim result == has_opening(trip, space, plan, unit, id)
+fn can_join(trip: Trip, venue: Venue, plan: Plan, unit: Unit, id: PlaceId) -> Bool {
+  claim result == has_opening(trip, venue, plan, unit, id)
 
   place = plan.places.get(id) else return false
   if unit.members.any(member => plan.seats.has(member)) { return false }
   group = Set.of(unit.members)
   plan.can_hold(group, id)
-    and trip.breaches(space, place, plan.list_with(trip.everyone(), id, group)).is_empty()
+    and trip.breaches(venue.space(), place, plan.list_with(trip.everyone(), id, group)).is_empty()
 }
 
-pub fn join(trip: Trip, space: Space, edit plan: Plan, unit: Unit, id: PlaceId) {
-  proved require is_sound(trip, space, plan) and has_opening(trip, space, plan, unit, id)
-  proved require trip.is_unit(space, unit)
-  claim is_sound(trip, space, plan) and moves_nobody(old plan, plan)
+pub fn join(trip: Trip, venue: Venue, edit plan: Plan, unit: Unit, id: PlaceId) {
+  proved require is_sound(trip, venue, plan) and has_opening(trip, venue, plan, unit, id)
+  proved require trip.is_unit(venue.space(), unit)
+  claim is_sound(trip, venue, plan) and moves_nobody(old plan, plan)
   claim every it: TravelerId {
     plan.seats.has(it) == ((old plan.seats).has(it) or unit.members.has(it))
   }

@@ -2,6 +2,7 @@
 // of its elders have nobody to look after them, so that the page has something to point out.
 import ./plan { Capacity, Place }
 import ./trip { Trip }
+import ./venue { original_hotel }
 import ./web { Age, Coordinate, Name, Need, Pair, Relation, Sex, Spot, Tie, Traveler, TravelerId }
 
 pub const title = "Umrah Syawal, Surabaya"
@@ -10,7 +11,7 @@ pub fn trip() -> Trip {
   var example = Trip(title)
   for traveler in travelers { _ = example.add_traveler(traveler) }
   for (a, b, tie) in ties { example.tie(pair_of(example, a, b), tie) }
-  for room in rooms { _ = example.add_place(:room, room) }
+  for room in rooms { _ = example.add_place(:hotel(original_hotel), room) }
   for bus in buses { _ = example.add_place(:bus, bus) }
   example
 }

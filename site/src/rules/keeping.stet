@@ -4,34 +4,35 @@ import ./plan { PlaceId, Plan }
 import ./rooming
 import ./trip { Trip }
 import ./units { Unit }
-import ./web { Pair, Space, TravelerId }
+import ./venue { Venue }
+import ./web { Pair, TravelerId }
 
 // Whoever is rightly placed in the trip has the same place in this plan.
-pub spec fn leaves_rightly_placed(trip: Trip, space: Space, plan: Plan) -> Bool {
-  every id, place in trip.plan(space).seats {
-    if is_rightly_placed(trip, space, id) { plan.seats.get(id) == place }
+pub spec fn leaves_rightly_placed(trip: Trip, venue: Venue, plan: Plan) -> Bool {
+  every id, place in trip.plan(venue).seats {
+    if is_rightly_placed(trip, venue, id) { plan.seats.get(id) == place }
   }
 }
 
 // Their whole unit is on one bus, or in one room that keeps the rules.
-pub spec fn is_rightly_placed(trip: Trip, space: Space, id: TravelerId) -> Bool {
-  trip.plan(space).seats.get(id) is some(place)
-    and is_with_unit(trip, space, id)
-    and is_within_rules(trip, space, trip.plan(space), place)
+pub spec fn is_rightly_placed(trip: Trip, venue: Venue, id: TravelerId) -> Bool {
+  trip.plan(venue).seats.get(id) is some(place)
+    and is_with_unit(trip, venue, id)
+    and is_within_rules(trip, venue, trip.plan(venue), place)
 }
 
 // All whom firm ties bind to this traveler are in the same place as they are.
-spec fn is_with_unit(trip: Trip, space: Space, id: TravelerId) -> Bool {
-  seats = trip.plan(space).seats
-  every unit in trip.units(space) {
+spec fn is_with_unit(trip: Trip, venue: Venue, id: TravelerId) -> Bool {
+  seats = trip.plan(venue).seats
+  every unit in trip.units(venue.space()) {
     if unit.members.has(id) {
       every member in unit.members { seats.get(member) == seats.get(id) }
     }
   }
 }
 
-pub spec fn is_within_rules(trip: Trip, space: Space, plan: Plan, id: PlaceId) -> Bool {
-  space == :bus
+pub spec fn is_within_rules(trip: Trip, venue: Venue, plan: Plan, id: PlaceId) -> Bool {
+  venue == :bus
     or if plan.places.get(id) is some(room) {
       rooming.are_obeyed(trip.rules, trip.web, room, plan.list(trip.everyone(), id))
     }
@@ -39,33 +40,36 @@ pub spec fn is_within_rules(trip: Trip, space: Space, plan: Plan, id: PlaceId) -
 
 // As much of the present plan as is allowed. Units that are all in one place come first. One that's
 // split or half placed is then gathered in the place of one of its members.
-pub fn keepable(trip: Trip, space: Space) -> Plan {
-  claim admit.is_sound(trip, space, result) and leaves_rightly_placed(trip, space, result)
+pub fn keepable(trip: Trip, venue: Venue) -> Plan {
+  claim admit.is_sound(trip, venue, result) and leaves_rightly_placed(trip, venue, result)
 
-  units = trip.units(space)
-  present = trip.plan(space)
-  var plan = without_split_units(trip, space)
+  units = trip.units(venue.space())
+  present = trip.plan(venue)
+  var plan = without_split_units(trip, venue)
   spec whole = plan
   prove every id, _ in present.places {
-    if is_within_rules(trip, space, present, id) { is_within_rules(trip, space, whole, id) }
+    if is_within_rules(trip, venue, present, id) { is_within_rules(trip, venue, whole, id) }
   } by {
-    fewer_guests_obey_too(trip, present, whole, id)
+    fewer_guests_obey_too(trip, venue, present, whole, id)
   }
 
-  empty_breached(trip, space, edit plan)
+  empty_breached(trip, venue, edit plan)
 
   // Those who were taken out get their place back, so far as it's allowed.
-  in_turn = units.filter(unit => not is_split(present, unit)).sorted_by(it => displaced(trip, it))
+  in_turn = units
+      .filter(unit => not is_split(present, unit))
+      .sorted_by(it => displaced(trip, venue, it))
     + units.filter(unit => is_split(present, unit))
   wanted = in_turn.flat_map(unit => unit.members).filter_map(id => (id, try present.place_of(id)))
-  admit.admit(trip, space, edit plan, wanted)
+  admit.admit(trip, venue, edit plan, wanted)
   plan
 }
 
 // How many of a unit's roommates would have to leave if it stayed, as men and women room apart.
-fn displaced(trip: Trip, unit: Unit) -> Size {
-  room = trip.rooms.place_of(unit.members[0]) else return 0
-  trip.list(:room, room).count(guest => trip.rules.clash(trip.web, unit.members, [guest]))
+fn displaced(trip: Trip, venue: Venue, unit: Unit) -> Size {
+  if venue == :bus { return 0 }
+  room = trip.plan(venue).place_of(unit.members[0]) else return 0
+  trip.list(venue, room).count(guest => trip.rules.clash(trip.web, unit.members, [guest]))
 }
 
 // Its members aren't all in one place, or only some of them are placed.
@@ -77,85 +81,85 @@ fn is_split(plan: Plan, unit: Unit) -> Bool {
   unit.members.any(member => plan.place_of(member) != plan.place_of(unit.members[0]))
 }
 
-fn in_split_units(trip: Trip, space: Space) -> Set<TravelerId> {
-  claim every id: TravelerId { result.has(id) != is_with_unit(trip, space, id) }
+fn in_split_units(trip: Trip, venue: Venue) -> Set<TravelerId> {
+  claim every id: TravelerId { result.has(id) != is_with_unit(trip, venue, id) }
 
-  units = trip.units(space)
+  units = trip.units(venue.space())
   var found = Set<TravelerId>()
   for at, unit in units {
     invariant every id: TravelerId {
       found.has(id)
-        == any done in units[..at] { done.members.has(id) and is_split(trip.plan(space), done) }
+        == any done in units[..at] { done.members.has(id) and is_split(trip.plan(venue), done) }
     }
 
-    if is_split(trip.plan(space), unit) { found.extend(unit.members) }
+    if is_split(trip.plan(venue), unit) { found.extend(unit.members) }
   }
 
   found
 }
 
-fn without_split_units(trip: Trip, space: Space) -> Plan {
-  claim identical(result.places, trip.plan(space).places)
+fn without_split_units(trip: Trip, venue: Venue) -> Plan {
+  claim identical(result.places, trip.plan(venue).places)
   claim every id: TravelerId {
     result.seats.get(id)
-      == if is_with_unit(trip, space, id) { trip.plan(space).seats.get(id) } else { none }
+      == if is_with_unit(trip, venue, id) { trip.plan(venue).seats.get(id) } else { none }
   }
 
-  claim admit.keeps_firm_ties(trip, space, result)
+  claim admit.keeps_firm_ties(trip, venue, result)
 
-  var plan = copy trip.plan(space)
-  plan.unseat(in_split_units(trip, space))
-  prove every pair in trip.firm_pairs(space) {
+  var plan = copy trip.plan(venue)
+  plan.unseat(in_split_units(trip, venue))
+  prove every pair in trip.firm_pairs(venue.space()) {
     plan.seats.get(pair.first) == plan.seats.get(pair.second)
   } by {
-    ends_fare_alike(trip, space, pair)
+    ends_fare_alike(trip, venue, pair)
   }
 
   plan
 }
 
 // The two ends of a firm tie are in one unit, so they stay together or are both taken out.
-proof fn ends_fare_alike(trip: Trip, space: Space, pair: Pair) {
-  require trip.firm_pairs(space).has(pair)
+proof fn ends_fare_alike(trip: Trip, venue: Venue, pair: Pair) {
+  require trip.firm_pairs(venue.space()).has(pair)
 
-  spec seats = trip.plan(space).seats
-  claim is_with_unit(trip, space, pair.first) == is_with_unit(trip, space, pair.second)
-  claim if is_with_unit(trip, space, pair.first) { seats.get(pair.first) == seats.get(pair.second) }
+  spec seats = trip.plan(venue).seats
+  claim is_with_unit(trip, venue, pair.first) == is_with_unit(trip, venue, pair.second)
+  claim if is_with_unit(trip, venue, pair.first) { seats.get(pair.first) == seats.get(pair.second) }
 
   prove trip.web.travelers.has(pair.first)
-  prove any unit in trip.units(space) { unit.members.has(pair.first) }
+  prove any unit in trip.units(venue.space()) { unit.members.has(pair.first) }
 }
 
 // Takes everyone out of each room that breaks a rule.
-fn empty_breached(trip: Trip, space: Space, edit plan: Plan) {
+fn empty_breached(trip: Trip, venue: Venue, edit plan: Plan) {
   claim identical(plan.places, old plan.places)
   claim every id: TravelerId {
     plan.seats.get(id) == match (old plan.seats).get(id) {
-      some(place) if is_within_rules(trip, space, old plan, place) => place
+      some(place) if is_within_rules(trip, venue, old plan, place) => place
       else => none
     }
   }
 
-  claim every id, _ in plan.places { is_within_rules(trip, space, plan, id) }
+  claim every id, _ in plan.places { is_within_rules(trip, venue, plan, id) }
 
   breached = plan.places.filter((id, place) => {
-    not trip.breaches(space, place, plan.list(trip.everyone(), id)).is_empty()
+    not trip.breaches(venue.space(), place, plan.list(trip.everyone(), id)).is_empty()
   })
 
-  prove every id, _ in plan.places { breached.has(id) != is_within_rules(trip, space, plan, id) }
+  prove every id, _ in plan.places { breached.has(id) != is_within_rules(trip, venue, plan, id) }
   spec before = plan
   guests = Set.of(plan.seats.filter((_, id) => breached.has(id)).keys())
   prove every guest, id in plan.seats { guests.has(guest) == breached.has(id) }
   plan.unseat(guests)
-  prove every id, _ in plan.places { is_within_rules(trip, space, plan, id) } by {
-    fewer_guests_obey_too(trip, before, plan, id)
+  prove every id, _ in plan.places { is_within_rules(trip, venue, plan, id) } by {
+    fewer_guests_obey_too(trip, venue, before, plan, id)
     prove if breached.has(id) { plan.list(trip.everyone(), id).is_empty() }
   }
 }
 
 // Nobody breaks a rooming rule by leaving a room.
-pub proof fn fewer_guests_obey_too(trip: Trip, more: Plan, fewer: Plan, id: PlaceId) {
+pub proof fn fewer_guests_obey_too(trip: Trip, venue: Venue, more: Plan, fewer: Plan, id: PlaceId) {
   require identical(fewer.places, more.places)
   require every guest, place in fewer.seats { more.seats.get(guest) == place }
-  claim if is_within_rules(trip, :room, more, id) { is_within_rules(trip, :room, fewer, id) }
+  claim if is_within_rules(trip, venue, more, id) { is_within_rules(trip, venue, fewer, id) }
 }

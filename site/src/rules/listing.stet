@@ -5,65 +5,66 @@ import ./rooming { Breach }
 import ./standing
 import ./trip { Trip }
 import ./units { Unit }
-import ./web { Pair, Space, TravelerId }
+import ./venue { Venue }
+import ./web { Pair, TravelerId }
 
 // Those who are in a place, or who are unplaced if that's none.
 pub data Roll { place: PlaceId?, travelers: List<TravelerId> }
 
 // A roll for each room or bus, and last the roll of the unplaced.
-pub fn rolls(trip: Trip, space: Space) -> List<Roll> {
+pub fn rolls(trip: Trip, venue: Venue) -> List<Roll> {
   claim every id, _ in trip.web.travelers { result.count(roll => roll.travelers.has(id)) == 1 }
   claim every roll in result {
     roll.travelers
-      == trip.web.travelers.keys().filter(id => trip.plan(space).seats.get(id) == roll.place)
+      == trip.web.travelers.keys().filter(id => trip.plan(venue).seats.get(id) == roll.place)
   }
 
   // Every place has its roll, even an empty one. The page takes the last for the unplaced.
-  claim result.size == trip.plan(space).places.size + 1 and result[result.size - 1].place is none
-  claim every at, id in trip.plan(space).places.keys() { result[at].place == id }
+  claim result.size == trip.plan(venue).places.size + 1 and result[result.size - 1].place is none
+  claim every at, id in trip.plan(venue).places.keys() { result[at].place == id }
 
   // No list is longer than its room or bus can hold.
   claim every roll in result {
-    if roll.place is some(id) { roll.travelers.size <= trip.plan(space).places[id].capacity }
+    if roll.place is some(id) { roll.travelers.size <= trip.plan(venue).places[id].capacity }
   }
 
   claim never panics
   claim terminates
 
-  places = trip.plan(space).places.keys()
+  places = trip.plan(venue).places.keys()
   var found = List<Roll>()
   for at, place in places {
     invariant every id, _ in trip.web.travelers {
-      is_done = trip.plan(space).seats.get(id) is some(seat) and places[..at].has(seat)
+      is_done = trip.plan(venue).seats.get(id) is some(seat) and places[..at].has(seat)
       found.count(roll => roll.travelers.has(id)) == if is_done { 1 } else { 0 }
     }
 
-    found.push(Roll { place, travelers: trip.list(space, place) })
+    found.push(Roll { place, travelers: trip.list(venue, place) })
   }
 
-  prove every id, place in trip.plan(space).places {
-    trip.list(space, id).size <= place.capacity
+  prove every id, place in trip.plan(venue).places {
+    trip.list(venue, id).size <= place.capacity
   } by {
-    list_fits(trip, space, id)
+    list_fits(trip, venue, id)
   }
 
-  found.push(Roll { place: none, travelers: trip.list(space, none) })
+  found.push(Roll { place: none, travelers: trip.list(venue, none) })
   found
 }
 
-proof fn list_fits(trip: Trip, space: Space, id: PlaceId) {
-  claim trip.list(space, id).size <= trip.plan(space).seats.values().count(it => it == id)
+proof fn list_fits(trip: Trip, venue: Venue, id: PlaceId) {
+  claim trip.list(venue, id).size <= trip.plan(venue).seats.values().count(it => it == id)
 
-  spec seated = trip.plan(space).seats.entry_list().filter(it => it.value == id)
-  pigeonhole(trip.list(space, id), it => it, seated.map(it => it.key))
+  spec seated = trip.plan(venue).seats.entry_list().filter(it => it.value == id)
+  pigeonhole(trip.list(venue, id), it => it, seated.map(it => it.key))
 }
 
 // What keeps some travelers from having a place together, whoever else is moved.
 pub type Barrier = too_many(Size) | rule(Breach)
 
-fn barrier(trip: Trip, space: Space, together: [TravelerId]) -> Barrier? {
-  if together.size > try trip.plan(space).largest_capacity() { return :too_many(together.size) }
-  if space == :room { :rule(try problems.obstacle(trip, together)) } else { none }
+fn barrier(trip: Trip, venue: Venue, together: [TravelerId]) -> Barrier? {
+  if together.size > try trip.plan(venue).largest_capacity() { return :too_many(together.size) }
+  if venue is :hotel(id) { :rule(try problems.obstacle(trip, id, together)) } else { none }
 }
 
 fn bound_to(units: [Unit], ids: [TravelerId]) -> List<TravelerId> {
@@ -72,22 +73,22 @@ fn bound_to(units: [Unit], ids: [TravelerId]) -> List<TravelerId> {
 
 pub data Unmet { key pair: Pair, barrier: Barrier? }
 
-pub fn unmet(trip: Trip, space: Space) -> List<Unmet> {
-  claim result.map(wish => wish.pair) == standing.unmet_wishes(trip, space)
+pub fn unmet(trip: Trip, venue: Venue) -> List<Unmet> {
+  claim result.map(wish => wish.pair) == standing.unmet_wishes(trip, venue)
   claim never panics
   claim terminates
 
-  units = trip.units(space)
-  standing.unmet_wishes(trip, space).map(pair => {
-    Unmet { pair, barrier: barrier(trip, space, bound_to(units, [pair.first, pair.second])) }
+  units = trip.units(venue.space())
+  standing.unmet_wishes(trip, venue).map(pair => {
+    Unmet { pair, barrier: barrier(trip, venue, bound_to(units, [pair.first, pair.second])) }
   })
 }
 
 // The barrier for each traveler whose unit can't be placed at all.
-pub fn barriers(trip: Trip, space: Space) -> Map<TravelerId, Barrier> {
+pub fn barriers(trip: Trip, venue: Venue) -> Map<TravelerId, Barrier> {
   var found = Map<TravelerId, Barrier>()
-  for unit in trip.units(space) {
-    reason = barrier(trip, space, unit.members) else continue
+  for unit in trip.units(venue.space()) {
+    reason = barrier(trip, venue, unit.members) else continue
     for id in unit.members { found[id] = reason }
   }
 

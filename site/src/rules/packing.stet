@@ -224,12 +224,16 @@ fn Packing.movable(self, puzzle: Puzzle, bin: Size) -> List<Size> {
 }
 
 // In a full hotel, the few moves that could place the last traveler involve either them or the last
-// free bed. So while anyone's left out, this favors their pieces, and `pick_bin` the bins with room.
+// free bed. So while anyone's left out, this favors their pieces, and `pick_bin` the bins with
+// room.
 fn Packing.pick_piece(self, puzzle: Puzzle, edit rng: Rng) -> Size {
   start = rng.below(puzzle.pieces.size)
   if @score.people == @most_people or not rng.chance(0.2) { return start }
-  first_from(start, puzzle.pieces.size, it => @bin_of[it] is none and puzzle.pieces[it].can_be_placed())
-    else start
+  first_from(
+    start,
+    puzzle.pieces.size,
+    it => @bin_of[it] is none and puzzle.pieces[it].can_be_placed(),
+  ) else start
 }
 
 fn Packing.pick_bin(self, edit rng: Rng) -> Size {

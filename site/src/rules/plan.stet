@@ -1,4 +1,5 @@
-// Who sleeps in which room, or who rides which bus. A trip has one plan for each.
+// Who sleeps in which room, or who rides which bus. A trip has a plan for each hotel, and one for
+// its buses.
 import json { Json }
 import ./web { Name, TravelerId }
 

@@ -5,35 +5,48 @@ import ./rooming { Breach }
 import ./standing
 import ./trip { Trip }
 import ./units { Unit }
-import ./web { Pair, Space, Tie, TravelerId }
+import ./venue { HotelId, Venue }
+import ./web { Pair, Tie, TravelerId }
 
 pub const adult_age = 18
 
 pub type Problem =
-  | oversized(Space, Unit)
-  | unsuited(Unit, Breach)  // Some room is large enough for the unit, but the rules allow it none.
-  | short(Space, missing: Int)
-  | broken(Space, Pair)
-  | breached(PlaceId, Breach)
-  | unplaced(Space, List<TravelerId>)  // These have no place, though others do.
-  | nobody_placed(Space)
+  | oversized(Venue, Unit)
+  | unsuited(HotelId, Unit, Breach)  // Some room is large enough, but the rules allow it none.
+  | short(Venue, missing: Int)
+  | broken(Venue, Pair)
+  | breached(HotelId, PlaceId, Breach)
+  | unplaced(Venue, List<TravelerId>)  // These have no place, though others do.
+  | nobody_placed(Venue)
   | unattended(TravelerId)   // An elder with no firm tie to a relative or a helper.
   | needs_adult(TravelerId)  // An elder who has such ties, but only to children or elders.
+
+// Where it is, unless it's about an elder's ties.
+pub fn Problem.venue(self) -> Venue? {
+  match self {
+    :oversized(venue, _) | :short(venue, _) | :broken(venue, _) => venue
+    :unplaced(venue, _) | :nobody_placed(venue) => venue
+    :unsuited(hotel, _, _) | :breached(hotel, _, _) => :hotel(hotel)
+    :unattended(_) | :needs_adult(_) => none
+  }
+}
 
 pub fn all(trip: Trip) -> List<Problem> {
   // The page gives the all clear when there's no problem, so by then nobody may be left out.
   claim if result.is_empty() {
-    every id, _ in trip.web.travelers { trip.rooms.seats.has(id) and trip.buses.seats.has(id) }
+    every id, _ in trip.web.travelers {
+      trip.buses.seats.has(id) and every _, hotel in trip.hotels { hotel.rooms.seats.has(id) }
+    }
   }
 
   // No other problem takes the place of the one that names them.
-  claim every space: Space {
-    if left_out(trip, space) is some(problem) { result.has(problem) }
+  claim every venue in trip.venues() {
+    if left_out(trip, venue) is some(problem) { result.has(problem) }
   }
 
   // Nor does it give the all clear to a plan that breaks a firm tie or a rooming rule.
   claim if result.is_empty() {
-    admit.is_sound(trip, :room, trip.rooms) and admit.is_sound(trip, :bus, trip.buses)
+    every venue in trip.venues() { admit.is_sound(trip, venue, trip.plan(venue)) }
   }
 
   // Nor while an elder has nobody who could look after them.
@@ -42,26 +55,32 @@ pub fn all(trip: Trip) -> List<Problem> {
   }
 
   // The cards and the printed cautions come from this list, so nothing may be missing from it.
-  claim every space: Space {
-    every unit in oversized(trip, space) { result.has(:oversized(space, unit)) }
+  claim every venue in trip.venues() {
+    every unit in oversized(trip, venue) { result.has(:oversized(venue, unit)) }
   }
 
-  claim every space: Space {
-    every pair in standing.broken_ties(trip, space) { result.has(:broken(space, pair)) }
+  claim every venue in trip.venues() {
+    every pair in standing.broken_ties(trip, venue) { result.has(:broken(venue, pair)) }
   }
 
-  claim every id, room in trip.rooms.places {
-    every breach in trip.rules.breaches(trip.web, room, guests_of(trip, id)) {
-      result.has(:breached(id, breach))
+  claim every hotel, _ in trip.hotels {
+    every id, room in trip.plan(:hotel(hotel)).places {
+      every breach in trip.rules.breaches(trip.web, room, guests_of(trip, hotel, id)) {
+        result.has(:breached(hotel, id, breach))
+      }
     }
   }
 
-  claim every space: Space {
-    if shortage(trip, space) > 0 { result.has(:short(space, shortage(trip, space))) }
+  claim every venue in trip.venues() {
+    if shortage(trip, venue) > 0 { result.has(:short(venue, shortage(trip, venue))) }
   }
 
-  claim every unit in trip.units(:room) {
-    if obstacle(trip, unit.members) is some(breach) { result.has(:unsuited(unit, breach)) }
+  claim every hotel, _ in trip.hotels {
+    every unit in trip.units(:room) {
+      if obstacle(trip, hotel, unit.members) is some(breach) {
+        result.has(:unsuited(hotel, unit, breach))
+      }
+    }
   }
 
   claim every id: TravelerId {
@@ -76,86 +95,92 @@ pub fn all(trip: Trip) -> List<Problem> {
   claim never panics
   claim terminates
 
-  broken(trip, :room)
-    + broken(trip, :bus)
-    + breached(trip)
-    + Space.all.filter_map(space => left_out(trip, space))
-    + cramped(trip, :room)
-    + cramped(trip, :bus)
-    + unsuited(trip)
+  (venues, hotels) = (trip.venues(), trip.hotels.keys())
+  venues.flat_map(venue => broken(trip, venue))
+    + hotels.flat_map(hotel => breached(trip, hotel))
+    + venues.filter_map(venue => left_out(trip, venue))
+    + venues.flat_map(venue => cramped(trip, venue))
+    + hotels.flat_map(hotel => unsuited(trip, hotel))
     + uncared_for(trip)
 }
 
-fn broken(trip: Trip, space: Space) -> List<Problem> {
-  claim every pair in standing.broken_ties(trip, space) { result.has(:broken(space, pair)) }
+fn broken(trip: Trip, venue: Venue) -> List<Problem> {
+  proved require trip.has(venue)
+  claim every pair in standing.broken_ties(trip, venue) { result.has(:broken(venue, pair)) }
   claim every problem in result { is_real(trip, problem) }
 
-  standing.broken_ties(trip, space).map(pair => Problem.broken(space, pair))
+  standing.broken_ties(trip, venue).map(pair => Problem.broken(venue, pair))
 }
 
-fn breached(trip: Trip) -> List<Problem> {
-  claim if result.is_empty() { admit.keeps_rooming_rules(trip, trip.rooms) }
-  claim every id, room in trip.rooms.places {
-    every breach in trip.rules.breaches(trip.web, room, guests_of(trip, id)) {
-      result.has(:breached(id, breach))
+fn breached(trip: Trip, hotel: HotelId) -> List<Problem> {
+  proved require trip.hotels.has(hotel)
+  claim if result.is_empty() { admit.keeps_rooming_rules(trip, trip.plan(:hotel(hotel))) }
+  claim every id, room in trip.plan(:hotel(hotel)).places {
+    every breach in trip.rules.breaches(trip.web, room, guests_of(trip, hotel, id)) {
+      result.has(:breached(hotel, id, breach))
     }
   }
 
   claim every problem in result { is_real(trip, problem) }
 
   var found = List<Problem>()
-  for id, room in trip.rooms.places {
-    breaches = trip.breaches(:room, room, trip.list(:room, id))
-    found.append(breaches.map(breach => Problem.breached(id, breach)))
+  for id, room in trip.plan(:hotel(hotel)).places {
+    breaches = trip.breaches(:room, room, trip.list(:hotel(hotel), id))
+    found.append(breaches.map(breach => Problem.breached(hotel, id, breach)))
   }
 
   found
 }
 
 // The units that are too large, and the beds or seats that are lacking.
-fn cramped(trip: Trip, space: Space) -> List<Problem> {
-  claim every unit in oversized(trip, space) { result.has(:oversized(space, unit)) }
-  claim if shortage(trip, space) > 0 { result.has(:short(space, shortage(trip, space))) }
+fn cramped(trip: Trip, venue: Venue) -> List<Problem> {
+  proved require trip.has(venue)
+  claim every unit in oversized(trip, venue) { result.has(:oversized(venue, unit)) }
+  claim if shortage(trip, venue) > 0 { result.has(:short(venue, shortage(trip, venue))) }
   claim every problem in result { is_real(trip, problem) }
 
-  var found = oversized(trip, space).map(unit => Problem.oversized(space, unit))
-  missing = trip.web.travelers.size - trip.plan(space).total_capacity()
-  if missing > 0 { found.push(:short(space, missing)) }
+  var found = oversized(trip, venue).map(unit => Problem.oversized(venue, unit))
+  missing = trip.web.travelers.size - trip.plan(venue).total_capacity()
+  if missing > 0 { found.push(:short(venue, missing)) }
   found
 }
 
-fn unsuited(trip: Trip) -> List<Problem> {
+fn unsuited(trip: Trip, hotel: HotelId) -> List<Problem> {
+  proved require trip.hotels.has(hotel)
   claim every unit in trip.units(:room) {
-    if obstacle(trip, unit.members) is some(breach) { result.has(:unsuited(unit, breach)) }
+    if obstacle(trip, hotel, unit.members) is some(breach) {
+      result.has(:unsuited(hotel, unit, breach))
+    }
   }
 
   claim every problem in result { is_real(trip, problem) }
 
-  trip.units(:room).filter_map(unit => Problem.unsuited(unit, try obstacle(trip, unit.members)))
+  trip.units(:room)
+    .filter_map(unit => Problem.unsuited(hotel, unit, try obstacle(trip, hotel, unit.members)))
 }
 
-spec fn shortage(trip: Trip, space: Space) -> Int {
-  trip.web.travelers.size - trip.plan(space).places.values().sum(place => Int(place.capacity))
+spec fn shortage(trip: Trip, venue: Venue) -> Int {
+  trip.web.travelers.size - trip.plan(venue).places.values().sum(place => Int(place.capacity))
 }
 
 // What a problem says is true of the trip.
 spec fn is_real(trip: Trip, problem: Problem) -> Bool {
-  match problem {
-    :oversized(space, unit) => oversized(trip, space).has(unit)
-    :unsuited(unit, breach) =>
-      trip.units(:room).has(unit) and obstacle(trip, unit.members) == breach
-    :short(space, missing) => missing > 0 and missing == shortage(trip, space)
-    :broken(space, pair) => standing.broken_ties(trip, space).has(pair)
-    :breached(id, breach) => trip.rooms.places.get(id) is some(room)
-      and rooming.is_breach(trip.rules, trip.web, room, guests_of(trip, id), breach)
-    :unplaced(space, _) | :nobody_placed(space) => left_out(trip, space) == problem
+  (if problem.venue() is some(venue) { trip.has(venue) }) and match problem {
+    :oversized(venue, unit) => oversized(trip, venue).has(unit)
+    :unsuited(hotel, unit, breach) =>
+      trip.units(:room).has(unit) and obstacle(trip, hotel, unit.members) == breach
+    :short(venue, missing) => missing > 0 and missing == shortage(trip, venue)
+    :broken(venue, pair) => standing.broken_ties(trip, venue).has(pair)
+    :breached(hotel, id, breach) => trip.plan(:hotel(hotel)).places.get(id) is some(room)
+      and rooming.is_breach(trip.rules, trip.web, room, guests_of(trip, hotel, id), breach)
+    :unplaced(venue, _) | :nobody_placed(venue) => left_out(trip, venue) == problem
     :unattended(id) => lacks_care(trip, id) and not is_attended(trip, id)
     :needs_adult(id) => lacks_care(trip, id) and is_attended(trip, id)
   }
 }
 
-spec fn guests_of(trip: Trip, room: PlaceId) -> [TravelerId] {
-  trip.web.travelers.keys().filter(id => trip.rooms.seats.get(id) == room)
+spec fn guests_of(trip: Trip, hotel: HotelId, room: PlaceId) -> [TravelerId] {
+  trip.web.travelers.keys().filter(id => trip.plan(:hotel(hotel)).seats.get(id) == room)
 }
 
 // An elder whom no "must" tie joins directly to a relative or a helper who's a younger adult.
@@ -187,39 +212,40 @@ spec fn keeps_near(tie: Tie) -> Bool {
 }
 
 // Whoever has no bed, or no seat, whatever the reason.
-fn left_out(trip: Trip, space: Space) -> Problem? {
-  spec seats = trip.plan(space).seats
+fn left_out(trip: Trip, venue: Venue) -> Problem? {
+  spec seats = trip.plan(venue).seats
   claim match result {
     none => every id, _ in trip.web.travelers { seats.has(id) }
     some(:nobody_placed(it)) =>
-      it == space and seats.is_empty() and not trip.web.travelers.is_empty()
-    some(:unplaced(it, ids)) => it == space
+      it == venue and seats.is_empty() and not trip.web.travelers.is_empty()
+    some(:unplaced(it, ids)) => it == venue
       and not seats.is_empty()
       and not ids.is_empty()
       and ids == trip.web.travelers.keys().filter(id => not seats.has(id))
     else => false
   }
 
-  unplaced = trip.list(space, none)
+  unplaced = trip.list(venue, none)
   if unplaced.is_empty() { return none }
-  if trip.plan(space).seats.is_empty() { :nobody_placed(space) } else { :unplaced(space, unplaced) }
+  if trip.plan(venue).seats.is_empty() { :nobody_placed(venue) } else { :unplaced(venue, unplaced) }
 }
 
 // The units that no room, or no bus, is large enough for. Until there are any rooms or buses, it's
 // those that are missing, and not the units that are too large.
-pub fn oversized(trip: Trip, space: Space) -> List<Unit> {
-  spec places = trip.plan(space).places
-  claim result == trip.units(space).filter(unit => {
+pub fn oversized(trip: Trip, venue: Venue) -> List<Unit> {
+  spec places = trip.plan(venue).places
+  claim result == trip.units(venue.space()).filter(unit => {
     not places.is_empty() and every _, place in places { place.capacity < unit.members.size }
   })
 
-  largest = trip.plan(space).largest_capacity() else return []
-  trip.units(space).filter(unit => unit.size() > largest)
+  largest = trip.plan(venue).largest_capacity() else return []
+  trip.units(venue.space()).filter(unit => unit.size() > largest)
 }
 
-// Why the rules keep these guests out of every room that's large enough for them, if they do.
-pub fn obstacle(trip: Trip, guests: [TravelerId]) -> Breach? {
-  spec rooms = trip.rooms.places.values()
+// Why the rules keep these guests out of every room of a hotel that's large enough for them, if
+// they do.
+pub fn obstacle(trip: Trip, hotel: HotelId, guests: [TravelerId]) -> Breach? {
+  spec rooms = trip.plan(:hotel(hotel)).places.values()
   claim (result is none)
     == (every room in rooms { room.capacity < guests.size } or any room in rooms {
       room.capacity >= guests.size and rooming.are_obeyed(trip.rules, trip.web, room, guests)
@@ -231,7 +257,8 @@ pub fn obstacle(trip: Trip, guests: [TravelerId]) -> Breach? {
     }
   }
 
-  large_enough = trip.rooms.places.values().filter(room => room.capacity >= guests.size)
+  large_enough =
+    trip.plan(:hotel(hotel)).places.values().filter(room => room.capacity >= guests.size)
   in_each = large_enough.map(room => trip.breaches(:room, room, guests))
   copy (try in_each.min_by(breaches => breaches.size)).first()
 }

@@ -1,8 +1,10 @@
 import ./example { group_of, id_of, pair_of }
 import ./plan { Place }
+import ./samples { hotel }
+import ./venue { original_hotel }
 import ./web { Tie }
 
-const unbegun: List<Problem> = [:nobody_placed(:room), :nobody_placed(:bus)]
+const unbegun: List<Problem> = [:nobody_placed(hotel), :nobody_placed(:bus)]
 
 // The example, with its three problems mended. Nobody is placed in it yet.
 fn mended() -> Trip {
@@ -16,7 +18,8 @@ fn mended() -> Trip {
 test "the example has an oversized unit, an elder on her own, and one with only her old husband" {
   trip = example.trip()
   expect all(trip)[..2] == unbegun
-  expect all(trip)[2..] is [:oversized(:room, unit), :unattended(elder), :needs_adult(wife)]
+  expect all(trip)[2..] is [:oversized(venue, unit), :unattended(elder), :needs_adult(wife)]
+    and venue == hotel
     and unit.size() == 5
     and elder == id_of(trip, "Tuti")
     and wife == id_of(trip, "Sumarni")
@@ -25,8 +28,8 @@ test "the example has an oversized unit, an elder on her own, and one with only 
 
 test "a unit that just fills the largest room isn't oversized" {
   var trip = example.trip()
-  _ = trip.add_place(:room, Place { name: "Suite", capacity: 5 })
-  expect oversized(trip, :room) == []
+  _ = trip.add_place(hotel, Place { name: "Suite", capacity: 5 })
+  expect oversized(trip, hotel) == []
 }
 
 test "a companion, or a relative who only wishes to be near, doesn't look after an elder" {
@@ -38,11 +41,11 @@ test "a companion, or a relative who only wishes to be near, doesn't look after 
 
 test "a move by hand is reported if it breaks a tie or a rule" {
   var trip = mended()
-  expect trip.move(:room, group_of(trip, ["Aminah"]), PlaceId(2))
+  expect trip.move(hotel, group_of(trip, ["Aminah"]), PlaceId(2))
   expect all(trip) == [
-    :broken(:room, pair_of(trip, "Aminah", "Dewi")),
-    :breached(PlaceId(2), :steps(id_of(trip, "Aminah"))),
-    :unplaced(:room, trip.everyone().filter(id => id != id_of(trip, "Aminah"))),
+    :broken(hotel, pair_of(trip, "Aminah", "Dewi")),
+    :breached(original_hotel, PlaceId(2), :steps(id_of(trip, "Aminah"))),
+    :unplaced(hotel, trip.everyone().filter(id => id != id_of(trip, "Aminah"))),
     :nobody_placed(:bus),
   ]
 }
@@ -51,7 +54,7 @@ test "couples have no room if men and women may never share" {
   var trip = mended()
   trip.rules.mixing = :apart
   expect all(trip)[..2] == unbegun
-  expect all(trip)[2..] is [:unsuited(_, :mixed(first, _)), :unsuited(_, :mixed(second, _))]
+  expect all(trip)[2..] is [:unsuited(_, _, :mixed(first, _)), :unsuited(_, _, :mixed(second, _))]
     and first == id_of(trip, "Sumarni")
     and second == id_of(trip, "Intan")
 }

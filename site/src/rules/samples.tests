@@ -3,7 +3,15 @@ import random
 import ./plan { Place, PlaceId }
 import ./rooming { Mixing, Rules }
 import ./trip { Trip }
+import ./venue { Venue, original_hotel }
 import ./web { Pair, Sex, Space, Tie, Traveler, TravelerId }
+
+// The rooms of a trip that has just the hotel that it began with.
+pub const hotel = Venue.hotel(original_hotel)
+
+pub fn venue_of(space: Space) -> Venue {
+  if space == :room { hotel } else { :bus }
+}
 
 pub type Who = Int where 0 <= it <= 4
 pub type Beds = Int where 1 <= it <= 4
@@ -30,7 +38,7 @@ pub fn Sample.trip(self) -> Trip {
   })
 
   for at, (capacity, is_step_free) in @rooms {
-    _ = trip.add_place(:room, Place { name: "Room {at + 1}", capacity, is_step_free })
+    _ = trip.add_place(hotel, Place { name: "Room {at + 1}", capacity, is_step_free })
   }
 
   for at, capacity in @buses {
@@ -47,7 +55,9 @@ pub fn Sample.trip(self) -> Trip {
 
     // Whoever finds their place full stays unplaced.
     for (space, choice) in [(Space.room, guest.room), (Space.bus, guest.bus)] {
-      if choice != :nowhere { _ = trip.move(space, Set.of([id]), PlaceId(Int(choice))) }
+      if choice != :nowhere {
+        _ = trip.move(venue_of(space), Set.of([id]), PlaceId(Int(choice)))
+      }
     }
   }
 
@@ -65,7 +75,7 @@ pub fn full_hotel(rooms: Size, seed: Int) -> Trip {
   var bookings = List<(Traveler, PlaceId)>()
   for number in 0..rooms {
     (capacity, is_step_free) = (2 + rng.below(3), rng.chance(0.3))
-    room = trip.add_place(:room, Place { name: "Room {number}", capacity, is_step_free })
+    room = trip.add_place(hotel, Place { name: "Room {number}", capacity, is_step_free })
     sex: Sex = if rng.chance(0.5) { :woman } else { :man }
     for bed in 0..capacity {
       age = if bed < 2 { 70 } else { 40 }
@@ -76,11 +86,11 @@ pub fn full_hotel(rooms: Size, seed: Int) -> Trip {
 
   rng.shuffle(edit bookings)
   for (traveler, room) in bookings {
-    _ = trip.move(:room, Set.of([trip.add_traveler(traveler)]), room)
+    _ = trip.move(hotel, Set.of([trip.add_traveler(traveler)]), room)
   }
 
-  for room in trip.rooms.places.keys() {
-    guests = trip.list(:room, room)
+  for room in trip.plan(hotel).places.keys() {
+    guests = trip.list(hotel, room)
     trip.tie(Pair { first: guests[0], second: guests[1] }, Tie { relation: :helper, room: :must })
     stranger = TravelerId(rng.below(bookings.size))
     if Pair.between(guests[0], stranger) is some(pair) and not trip.web.ties.has(pair) {
@@ -119,7 +129,7 @@ pub fn hotel_of_households(rooms: Size, seed: Int) -> Trip {
 
     is_step_free = people[first..].any(guest => guest.uses_wheelchair)
     room = Place { name: "Room {number}", capacity: people.size - first, is_step_free }
-    _ = trip.add_place(:room, room)
+    _ = trip.add_place(hotel, room)
   }
 
   for (a, b) in rng.sample(roommates, rooms * 7 / 10) { ties.push((a, b, Tie { room: :wish })) }

@@ -2,14 +2,15 @@
 import ./plan { PlaceId }
 import ./rooming { Breach }
 import ./trip { Trip }
+import ./venue { Venue }
 import ./web { Need, Pair, Space, Tie, TravelerId }
 
 // A tie is waiting while neither of its ends is placed, and parted as soon as they differ.
 pub type Standing = waiting | kept | parted
 
-pub fn standing(trip: Trip, space: Space, pair: Pair) -> Standing {
-  first = trip.plan(space).place_of(pair.first)
-  if first != trip.plan(space).place_of(pair.second) { return :parted }
+pub fn standing(trip: Trip, venue: Venue, pair: Pair) -> Standing {
+  first = trip.plan(venue).place_of(pair.first)
+  if first != trip.plan(venue).place_of(pair.second) { return :parted }
   if first is none { :waiting } else { :kept }
 }
 
@@ -31,26 +32,26 @@ pub fn wishes(trip: Trip, space: Space) -> List<Pair> {
   trip.web.ties.filter((_, tie) => demand(trip, tie, space) == :wish).keys()
 }
 
-pub fn unmet_wishes(trip: Trip, space: Space) -> List<Pair> {
+pub fn unmet_wishes(trip: Trip, venue: Venue) -> List<Pair> {
   claim every pair in result { trip.web.ties.has(pair) }
   claim every pair, tie in trip.web.ties {
-    seats = trip.plan(space).seats
+    seats = trip.plan(venue).seats
     is_met = seats.has(pair.first) and seats.get(pair.first) == seats.get(pair.second)
-    result.has(pair) == (is_wish(trip, tie, space) and not is_met)
+    result.has(pair) == (is_wish(trip, tie, venue.space()) and not is_met)
   }
 
-  wishes(trip, space).filter(pair => standing(trip, space, pair) != :kept)
+  wishes(trip, venue.space()).filter(pair => standing(trip, venue, pair) != :kept)
 }
 
-pub fn broken_ties(trip: Trip, space: Space) -> List<Pair> {
+pub fn broken_ties(trip: Trip, venue: Venue) -> List<Pair> {
   claim every pair in result { trip.web.ties.has(pair) }
   claim every pair, tie in trip.web.ties {
-    seats = trip.plan(space).seats
+    seats = trip.plan(venue).seats
     result.has(pair)
-      == (trip.is_firm(tie, space) and seats.get(pair.first) != seats.get(pair.second))
+      == (trip.is_firm(tie, venue.space()) and seats.get(pair.first) != seats.get(pair.second))
   }
 
-  trip.firm_pairs(space).filter(pair => standing(trip, space, pair) == :parted)
+  trip.firm_pairs(venue.space()).filter(pair => standing(trip, venue, pair) == :parted)
 }
 
 // The firm ties and the wishes of a group that an arrangement would part.
@@ -80,18 +81,18 @@ pub fn cut_around(trip: Trip, space: Space, group: Set<TravelerId>) -> Cut {
 pub data Outcome { fits: Bool, cut: Cut, breaches: List<Breach> }
 
 // What would come of moving a group to a place, or to none.
-pub fn preview(trip: Trip, space: Space, group: Set<TravelerId>, target: PlaceId?) -> Outcome {
+pub fn preview(trip: Trip, venue: Venue, group: Set<TravelerId>, target: PlaceId?) -> Outcome {
   claim every pair in result.cut.firm + result.cut.wished {
     trip.web.ties.has(pair) and (group.has(pair.first) or group.has(pair.second))
   }
 
-  plan = trip.plan(space)
-  cut = cut_where(trip, space, pair => {
+  plan = trip.plan(venue)
+  cut = cut_where(trip, venue.space(), pair => {
     if group.has(pair.first) and group.has(pair.second) {
       // A firm tie can wait while both its ends are unplaced, but a wish is no longer met.
       return target is none
-        and standing(trip, space, pair) == :kept
-        and not trip.is_firm(trip.web.ties[pair], space)
+        and standing(trip, venue, pair) == :kept
+        and not trip.is_firm(trip.web.ties[pair], venue.space())
     }
 
     outsider = if group.has(pair.first) { pair.second } else { pair.first }
@@ -100,25 +101,25 @@ pub fn preview(trip: Trip, space: Space, group: Set<TravelerId>, target: PlaceId
 
   id = target else return Outcome { fits: true, cut, breaches: [] }
   place = plan.places.get(id) else return Outcome { fits: false, cut, breaches: [] }
-  breaches = trip.breaches(space, place, plan.list_with(trip.everyone(), id, group))
+  breaches = trip.breaches(venue.space(), place, plan.list_with(trip.everyone(), id, group))
   Outcome { fits: plan.can_hold(group, id), cut, breaches }
 }
 
 // The preview names exactly those of the group's firm ties that the move then leaves broken.
 pub proof fn preview_is_true(
   trip: Trip,
-  space: Space,
+  venue: Venue,
   group: Set<TravelerId>,
   target: PlaceId?,
   pair: Pair,
 ) {
-  require every id in group { trip.web.travelers.has(id) }
+  require trip.has(venue) and every id in group { trip.web.travelers.has(id) }
   require trip.web.ties.has(pair) and (group.has(pair.first) or group.has(pair.second))
 
-  spec outcome = preview(trip, space, group, target)
-  spec after = moved(trip, space, group, target)
+  spec outcome = preview(trip, venue, group, target)
+  spec after = moved(trip, venue, group, target)
   claim if outcome.fits {
-    outcome.cut.firm.has(pair) == broken_ties(after, space).has(pair)
+    outcome.cut.firm.has(pair) == broken_ties(after, venue).has(pair)
   }
 }
 
@@ -126,44 +127,44 @@ pub proof fn preview_is_true(
 // unmet.
 pub proof fn preview_of_wishes_is_true(
   trip: Trip,
-  space: Space,
+  venue: Venue,
   group: Set<TravelerId>,
   target: PlaceId?,
   pair: Pair,
 ) {
-  require every id in group { trip.web.travelers.has(id) }
+  require trip.has(venue) and every id in group { trip.web.travelers.has(id) }
   require trip.web.ties.has(pair) and (group.has(pair.first) or group.has(pair.second))
 
-  spec outcome = preview(trip, space, group, target)
-  spec after = moved(trip, space, group, target)
-  spec seats = after.plan(space).seats
-  spec is_left_apart =
-    is_wish(trip, trip.web.ties[pair], space) and seats.get(pair.first) != seats.get(pair.second)
-  spec is_lost = unmet_wishes(after, space).has(pair) and not unmet_wishes(trip, space).has(pair)
+  spec outcome = preview(trip, venue, group, target)
+  spec after = moved(trip, venue, group, target)
+  spec seats = after.plan(venue).seats
+  spec is_left_apart = is_wish(trip, trip.web.ties[pair], venue.space())
+    and seats.get(pair.first) != seats.get(pair.second)
+  spec is_lost = unmet_wishes(after, venue).has(pair) and not unmet_wishes(trip, venue).has(pair)
   claim if outcome.fits { outcome.cut.wished.has(pair) == (is_left_apart or is_lost) }
 }
 
 // It names the rules that the room then breaks, and says that the group fits just if it does.
 pub proof fn preview_of_place_is_true(
   trip: Trip,
-  space: Space,
+  venue: Venue,
   group: Set<TravelerId>,
   id: PlaceId,
 ) {
   require every member in group { trip.web.travelers.has(member) }
-  require trip.plan(space).places.has(id)
+  require trip.plan(venue).places.has(id)
 
-  spec outcome = preview(trip, space, group, id)
-  spec after = moved(trip, space, group, id)
-  claim outcome.fits == trip.plan(space).can_hold(group, id)
-  claim if outcome.fits and space == :room {
+  spec outcome = preview(trip, venue, group, id)
+  spec after = moved(trip, venue, group, id)
+  claim outcome.fits == trip.plan(venue).can_hold(group, id)
+  claim if outcome.fits and venue != :bus {
     outcome.breaches
-      == after.rules.breaches(after.web, after.rooms.places[id], after.list(:room, id))
+      == after.rules.breaches(after.web, after.plan(venue).places[id], after.list(venue, id))
   }
 }
 
-fn moved(trip: Trip, space: Space, group: Set<TravelerId>, target: PlaceId?) -> Trip {
+fn moved(trip: Trip, venue: Venue, group: Set<TravelerId>, target: PlaceId?) -> Trip {
   var after = trip
-  _ = after.move(space, group, target)
+  _ = after.move(venue, group, target)
   after
 }

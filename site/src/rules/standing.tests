@@ -1,4 +1,5 @@
 import ./example { group_of, pair_of }
+import ./samples { hotel }
 
 const room_101 = PlaceId(0)
 const room_201 = PlaceId(2)
@@ -15,23 +16,23 @@ test "a circle cuts the ties that cross it, and a bus counts the room ties too" 
 
 test "a move cuts no tie to someone who's already there" {
   var trip = example.trip()
-  expect trip.move(:room, group_of(trip, ["Aminah"]), room_101)
-  expect broken_ties(trip, :room) == [pair_of(trip, "Aminah", "Dewi")]
+  expect trip.move(hotel, group_of(trip, ["Aminah"]), room_101)
+  expect broken_ties(trip, hotel) == [pair_of(trip, "Aminah", "Dewi")]
   dewi = group_of(trip, ["Dewi"])
-  expect preview(trip, :room, dewi, room_101).cut.firm == []
-  expect preview(trip, :room, dewi, room_201).cut.firm == [pair_of(trip, "Aminah", "Dewi")]
+  expect preview(trip, hotel, dewi, room_101).cut.firm == []
+  expect preview(trip, hotel, dewi, room_201).cut.firm == [pair_of(trip, "Aminah", "Dewi")]
 }
 
 test "a preview tells of too few beds and of a broken rule" {
   trip = example.trip()
-  expect not preview(trip, :room, group_of(trip, ["Sri", "Ayu", "Tuti"]), room_207).fits
+  expect not preview(trip, hotel, group_of(trip, ["Sri", "Ayu", "Tuti"]), room_207).fits
   aminah = group_of(trip, ["Aminah"])
-  expect preview(trip, :room, aminah, room_201).breaches == [:steps(aminah.key_at(0))]
+  expect preview(trip, hotel, aminah, room_201).breaches == [:steps(aminah.key_at(0))]
 }
 
 test "a wish between two unplaced travelers isn't met" {
   var trip = example.trip()
-  expect unmet_wishes(trip, :room).size == 8
-  expect trip.move(:room, group_of(trip, ["Zaki", "Bambang"]), room_207)
-  expect unmet_wishes(trip, :room).size == 7
+  expect unmet_wishes(trip, hotel).size == 8
+  expect trip.move(hotel, group_of(trip, ["Zaki", "Bambang"]), room_207)
+  expect unmet_wishes(trip, hotel).size == 7
 }

@@ -1,8 +1,8 @@
 import ./example { id_of, pair_of }
 import ./plan { Capacity, Place }
 import ./rooming { Mixing, Rules }
-import ./samples { Sample }
-import ./web { Pair, Sex, Tie, Traveler }
+import ./samples { Sample, hotel, venue_of }
+import ./web { Pair, Sex, Space, Tie, Traveler }
 
 fn wishes_met(trip: Trip, space: Space, seats: Map<TravelerId, PlaceId>) -> Int {
   trip.web.ties.count((pair, tie) => {
@@ -13,7 +13,7 @@ fn wishes_met(trip: Trip, space: Space, seats: Map<TravelerId, PlaceId>) -> Int 
 
 test "the example's oversized unit is left whole and unplaced" {
   trip = example.trip()
-  unplaced = suggest(trip, :room, :afresh, 1).list(trip.everyone(), none)
+  unplaced = suggest(trip, hotel, :afresh, 1).list(trip.everyone(), none)
   expect unplaced.map(id => trip.web.travelers[id].name)
     == ["Fatimah", "Nurul", "Khadijah", "Ratna", "Putri"]
 }
@@ -22,14 +22,14 @@ test "once that unit is loosened, everyone has a bed" {
   seed = each(1, 2, 3)
   var trip = example.trip()
   trip.loosen(pair_of(trip, "Nurul", "Khadijah"), :room)
-  expect suggest(trip, :room, :afresh, seed).seats.size == 30
+  expect suggest(trip, hotel, :afresh, seed).seats.size == 30
 }
 
 test "filling in keeps who's placed, and brings the rest of a unit to them" {
   var trip = example.trip()
-  expect trip.move(:room, Set.of([id_of(trip, "Maya")]), PlaceId(9))
-  expect trip.move(:room, Set.of([id_of(trip, "Ilham")]), PlaceId(0))
-  plan = suggest(trip, :room, :around_those_placed, 1)
+  expect trip.move(hotel, Set.of([id_of(trip, "Maya")]), PlaceId(9))
+  expect trip.move(hotel, Set.of([id_of(trip, "Ilham")]), PlaceId(0))
+  plan = suggest(trip, hotel, :around_those_placed, 1)
   expect plan.place_of(id_of(trip, "Maya")) == PlaceId(9)
   expect plan.place_of(id_of(trip, "Ilham")) == PlaceId(0)
   expect plan.place_of(id_of(trip, "Usman")) == PlaceId(0)
@@ -37,8 +37,8 @@ test "filling in keeps who's placed, and brings the rest of a unit to them" {
 
 test "gathering a half-placed unit doesn't push out a unit that's all there" {
   var trip = example.trip()
-  expect trip.move(:room, Set.of([id_of(trip, "Budi"), id_of(trip, "Zaki")]), PlaceId(9))
-  plan = suggest(trip, :room, :around_those_placed, 1)
+  expect trip.move(hotel, Set.of([id_of(trip, "Budi"), id_of(trip, "Zaki")]), PlaceId(9))
+  plan = suggest(trip, hotel, :around_those_placed, 1)
   expect plan.place_of(id_of(trip, "Zaki")) == PlaceId(9)
   expect plan.place_of(id_of(trip, "Budi")) is some(id) and id != PlaceId(9)
 }
@@ -60,9 +60,9 @@ test "a couple is given the double, and not the quad" {
     _ = trip.add_traveler(Traveler { name, sex: :woman, age: 40 })
   }
 
-  _ = trip.add_place(:room, Place { name: "Quad", capacity: 4 })
-  double = trip.add_place(:room, Place { name: "Double", capacity: 2 })
-  expect suggest(trip, :room, :afresh, each(1, 2, 3)).head_count(double) == 2
+  _ = trip.add_place(hotel, Place { name: "Quad", capacity: 4 })
+  double = trip.add_place(hotel, Place { name: "Double", capacity: 2 })
+  expect suggest(trip, hotel, :afresh, each(1, 2, 3)).head_count(double) == 2
 }
 
 test "three women get the triple and two men the double, whoever got there first" {
@@ -71,8 +71,8 @@ test "three women get the triple and two men the double, whoever got there first
     _ = trip.add_traveler(Traveler { name: "P", sex, age })
   }
 
-  for capacity in [3, 2] { _ = trip.add_place(:room, Place { name: "R", capacity }) }
-  expect suggest(trip, :room, :afresh, each(1..=10)).seats.size == 5
+  for capacity in [3, 2] { _ = trip.add_place(hotel, Place { name: "R", capacity }) }
+  expect suggest(trip, hotel, :afresh, each(1..=10)).seats.size == 5
 }
 
 test "the only step-free room goes to the men if that gets an elder a bed" {
@@ -82,9 +82,9 @@ test "the only step-free room goes to the men if that gets an elder a bed" {
   }
 
   _ = trip.add_traveler(Traveler { name: "P", sex: :woman, age: 30 })
-  _ = trip.add_place(:room, Place { name: "Triple", capacity: 3, is_step_free: true })
-  _ = trip.add_place(:room, Place { name: "Single", capacity: 1 })
-  expect merit(trip, :room, suggest(trip, :room, :afresh, each(1..=10)).seats) == (3, 1, 0)
+  _ = trip.add_place(hotel, Place { name: "Triple", capacity: 3, is_step_free: true })
+  _ = trip.add_place(hotel, Place { name: "Single", capacity: 1 })
+  expect merit(trip, :room, suggest(trip, hotel, :afresh, each(1..=10)).seats) == (3, 1, 0)
 }
 
 type Who = Int where 0 <= it <= 4
@@ -114,7 +114,7 @@ fn small_trip(
 
   for (capacity, is_step_free) in places {
     for space in Space.all {
-      _ = trip.add_place(space, Place { name: "R", capacity, is_step_free })
+      _ = trip.add_place(venue_of(space), Place { name: "R", capacity, is_step_free })
     }
   }
 
@@ -133,14 +133,15 @@ fn merit(trip: Trip, space: Space, seats: Map<TravelerId, PlaceId>) -> (Int, Int
 // `suggest` and its claim both go by `worth`, so they wouldn't notice if it miscounted.
 test "a plan's worth is its merit" (sample: Sample, space: Space) {
   trip = sample.trip()
-  (people, elders, wishes) = worth(trip, space, trip.plan(space))
-  expect (Int(people), Int(elders), Int(wishes)) == merit(trip, space, trip.plan(space).seats)
+  (people, elders, wishes) = worth(trip, venue_of(space), trip.plan(venue_of(space)))
+  expect (Int(people), Int(elders), Int(wishes))
+    == merit(trip, space, trip.plan(venue_of(space)).seats)
 }
 
 // Tries every way to give each traveler one of the places, or none, that leaves `kept` where they
 // are.
 fn best_merit(trip: Trip, space: Space, kept: Plan = Plan()) -> (Int, Int, Int) {
-  places = trip.plan(space).places
+  places = trip.plan(venue_of(space)).places
   firm = trip.firm_pairs(space)
   var best = (0, 0, 0)
   for code in 0..(places.size + 1).pow(trip.web.travelers.size) {
@@ -170,7 +171,8 @@ test "for five travelers, a suggestion is as good as the best of all plans" (
   space: Space,
 ) {
   trip = small_trip(people, ties, places, mixing)
-  expect merit(trip, space, suggest(trip, space, :afresh, 1).seats) == best_merit(trip, space)
+  expect merit(trip, space, suggest(trip, venue_of(space), :afresh, 1).seats)
+    == best_merit(trip, space)
 }
 
 test "placing the rest is as good as the best plan that keeps the same travelers in place" (
@@ -178,8 +180,8 @@ test "placing the rest is as good as the best plan that keeps the same travelers
   space: Space,
 ) {
   trip = sample.trip()
-  kept = keeping.keepable(trip, space)
-  plan = suggest(trip, space, :around_those_placed, 1)
+  kept = keeping.keepable(trip, venue_of(space))
+  plan = suggest(trip, venue_of(space), :around_those_placed, 1)
   expect kept.seats.all((id, place) => plan.place_of(id) == place)
   expect merit(trip, space, plan.seats) == best_merit(trip, space, kept: kept)
 }
@@ -273,5 +275,5 @@ test "a unit of eight gives way to eight friends, if that meets more wishes" {
 test "a group of about 220 gets every bed of a hotel that has just enough" {
   set_time_limit(5m)
   trip = samples.hotel_of_households(65, each(0..120))
-  expect suggest(trip, :room, :afresh, 1).seats.size == trip.web.travelers.size
+  expect suggest(trip, hotel, :afresh, 1).seats.size == trip.web.travelers.size
 }

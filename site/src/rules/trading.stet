@@ -5,19 +5,22 @@ import ./plan { PlaceId, Plan }
 import ./rooming
 import ./trip { Trip }
 import ./units { Unit }
-import ./web { Space, TravelerId }
+import ./venue { Venue }
+import ./web { TravelerId }
 
 // No unit is left out that could replace one of the same size with fewer elders, unless that one
 // has a place in `fixed`.
-pub spec fn puts_elders_first(trip: Trip, space: Space, plan: Plan, fixed: Plan) -> Bool {
-  every coming in trip.units(space) {
-    every going in trip.units(space) { not could_replace(trip, space, plan, fixed, coming, going) }
+pub spec fn puts_elders_first(trip: Trip, venue: Venue, plan: Plan, fixed: Plan) -> Bool {
+  every coming in trip.units(venue.space()) {
+    every going in trip.units(venue.space()) {
+      not could_replace(trip, venue, plan, fixed, coming, going)
+    }
   }
 }
 
 spec fn could_replace(
   trip: Trip,
-  space: Space,
+  venue: Venue,
   plan: Plan,
   fixed: Plan,
   coming: Unit,
@@ -34,7 +37,7 @@ spec fn could_replace(
     and coming.members.size == going.members.size
     and rooming.elders_among(trip.rules, trip.web, coming.members)
       > rooming.elders_among(trip.rules, trip.web, going.members)
-    and (space == :bus or rooming.are_obeyed(trip.rules, trip.web, place, guests))
+    and (venue == :bus or rooming.are_obeyed(trip.rules, trip.web, place, guests))
 }
 
 // How many people a plan places, and how many elders.
@@ -46,49 +49,49 @@ pub spec fn placed(trip: Trip, plan: Plan) -> (Int, Int) {
 }
 
 // Trades places, and fills those that it opens, until there's nothing left to gain.
-pub fn trade(trip: Trip, space: Space, edit plan: Plan, fixed: Plan) {
-  proved require admit.is_sound(trip, space, plan) and admit.is_full(trip, space, plan)
+pub fn trade(trip: Trip, venue: Venue, edit plan: Plan, fixed: Plan) {
+  proved require admit.is_sound(trip, venue, plan) and admit.is_full(trip, venue, plan)
   proved require admit.moves_nobody(fixed, plan)
-  claim admit.is_sound(trip, space, plan) and admit.is_full(trip, space, plan)
-  claim admit.moves_nobody(fixed, plan) and puts_elders_first(trip, space, plan, fixed)
+  claim admit.is_sound(trip, venue, plan) and admit.is_full(trip, venue, plan)
+  claim admit.moves_nobody(fixed, plan) and puts_elders_first(trip, venue, plan, fixed)
   claim identical(plan, old plan) or placed(trip, plan) > placed(trip, old plan)
   claim terminates
 
-  while trade_round(trip, space, edit plan, fixed) {
+  while trade_round(trip, venue, edit plan, fixed) {
     decreases (
       trip.everyone().size - placed(trip, plan).0,
       trip.everyone().size - placed(trip, plan).1,
     )
 
     spec traded = plan
-    admit.fill(trip, space, edit plan)
+    admit.fill(trip, venue, edit plan)
     proof placing_more(trip, traded, plan)
   }
 }
 
 // Gives each unit that's left out one chance. Returns whether any of them got a place.
-fn trade_round(trip: Trip, space: Space, edit plan: Plan, fixed: Plan) -> Bool {
-  proved require admit.is_sound(trip, space, plan) and admit.moves_nobody(fixed, plan)
-  claim admit.is_sound(trip, space, plan) and admit.moves_nobody(fixed, plan)
+fn trade_round(trip: Trip, venue: Venue, edit plan: Plan, fixed: Plan) -> Bool {
+  proved require admit.is_sound(trip, venue, plan) and admit.moves_nobody(fixed, plan)
+  claim admit.is_sound(trip, venue, plan) and admit.moves_nobody(fixed, plan)
   claim if result {
     placed(trip, plan) > placed(trip, old plan)
   } else {
-    identical(plan, old plan) and puts_elders_first(trip, space, plan, fixed)
+    identical(plan, old plan) and puts_elders_first(trip, venue, plan, fixed)
   }
 
-  units = trip.units(space)
+  units = trip.units(venue.space())
   var has_traded = false
   for at, coming in units {
     invariant if has_traded {
       placed(trip, plan) > placed(trip, old plan)
     } else {
       identical(plan, old plan) and every done in units[..at] {
-        every other in units { not could_replace(trip, space, plan, fixed, done, other) }
+        every other in units { not could_replace(trip, venue, plan, fixed, done, other) }
       }
     }
 
-    going = units.first_where(it => can_replace(trip, space, plan, fixed, coming, it)) else continue
-    swap(trip, space, edit plan, fixed, coming, going)
+    going = units.first_where(it => can_replace(trip, venue, plan, fixed, coming, it)) else continue
+    swap(trip, venue, edit plan, fixed, coming, going)
     has_traded = true
   }
 
@@ -97,56 +100,56 @@ fn trade_round(trip: Trip, space: Space, edit plan: Plan, fixed: Plan) -> Bool {
 
 fn can_replace(
   trip: Trip,
-  space: Space,
+  venue: Venue,
   plan: Plan,
   fixed: Plan,
   coming: Unit,
   going: Unit,
 ) -> Bool {
-  claim result == could_replace(trip, space, plan, fixed, coming, going)
+  claim result == could_replace(trip, venue, plan, fixed, coming, going)
 
   if coming.size() != going.size() or coming.members.any(it => plan.seats.has(it)) { return false }
   id = plan.place_of(going.members[0]) else return false
   if going.members.any(it => fixed.seats.has(it)) { return false }
   if elders_in(trip, coming) <= elders_in(trip, going) { return false }
-  if space == :bus { return true }
+  if venue == :bus { return true }
   guests = trip.everyone().filter(it => {
     coming.members.has(it) or (plan.place_of(it) == id and not going.members.has(it))
   })
 
-  trip.breaches(space, plan.places[id], guests).is_empty()
+  trip.breaches(venue.space(), plan.places[id], guests).is_empty()
 }
 
 fn elders_in(trip: Trip, unit: Unit) -> Size {
   unit.members.count(id => trip.rules.is_elder(trip.web, id))
 }
 
-fn swap(trip: Trip, space: Space, edit plan: Plan, fixed: Plan, coming: Unit, going: Unit) {
-  proved require admit.is_sound(trip, space, plan) and admit.moves_nobody(fixed, plan)
-  proved require trip.is_unit(space, coming) and trip.is_unit(space, going)
-  proved require could_replace(trip, space, plan, fixed, coming, going)
-  claim admit.is_sound(trip, space, plan) and admit.moves_nobody(fixed, plan)
+fn swap(trip: Trip, venue: Venue, edit plan: Plan, fixed: Plan, coming: Unit, going: Unit) {
+  proved require admit.is_sound(trip, venue, plan) and admit.moves_nobody(fixed, plan)
+  proved require trip.is_unit(venue.space(), coming) and trip.is_unit(venue.space(), going)
+  proved require could_replace(trip, venue, plan, fixed, coming, going)
+  claim admit.is_sound(trip, venue, plan) and admit.moves_nobody(fixed, plan)
   claim placed(trip, plan) > placed(trip, old plan)
 
   id = copy plan.seats[going.members[0]]
   spec before = plan
-  proof is_in_one_place(trip, space, plan, going, going.chain.size)
-  vacate(trip, space, edit plan, going, id)
+  proof is_in_one_place(trip, venue, plan, going, going.chain.size)
+  vacate(trip, venue, edit plan, going, id)
   spec between = plan
   prove trip.everyone().filter(it => coming.members.has(it) or plan.seats.get(it) == id)
     == trip.everyone().filter(it => {
       coming.members.has(it) or (before.seats.get(it) == id and not going.members.has(it))
     })
 
-  admit.join(trip, space, edit plan, coming, id)
+  admit.join(trip, venue, edit plan, coming, id)
   proof counts_a_unit(trip, between, before, going)
   proof counts_a_unit(trip, between, plan, coming)
 }
 
-fn vacate(trip: Trip, space: Space, edit plan: Plan, unit: Unit, id: PlaceId) {
-  proved require admit.is_sound(trip, space, plan) and trip.is_unit(space, unit)
+fn vacate(trip: Trip, venue: Venue, edit plan: Plan, unit: Unit, id: PlaceId) {
+  proved require admit.is_sound(trip, venue, plan) and trip.is_unit(venue.space(), unit)
   proved require every member in unit.members { plan.seats.get(member) == id }
-  claim admit.is_sound(trip, space, plan)
+  claim admit.is_sound(trip, venue, plan)
   claim every it: TravelerId {
     plan.seats.get(it) == if unit.members.has(it) { none } else { (old plan.seats).get(it) }
   }
@@ -159,20 +162,20 @@ fn vacate(trip: Trip, space: Space, edit plan: Plan, unit: Unit, id: PlaceId) {
   proof pigeonhole(unit.members, it => it, leaving.map(it => it.key))
   prove leaving.size == before.seats.count((it, at) => at == id and unit.members.has(it))
   prove plan.head_count(id) == before.seats.count((it, at) => at == id and not unit.members.has(it))
-  prove every other, _ in plan.places { keeping.is_within_rules(trip, space, plan, other) } by {
-    keeping.fewer_guests_obey_too(trip, before, plan, other)
+  prove every other, _ in plan.places { keeping.is_within_rules(trip, venue, plan, other) } by {
+    keeping.fewer_guests_obey_too(trip, venue, before, plan, other)
   }
 }
 
 // A unit's chain leads from its first member to all those up to `last`.
-proof fn is_in_one_place(trip: Trip, space: Space, plan: Plan, unit: Unit, last: Int) {
-  require admit.keeps_firm_ties(trip, space, plan) and trip.is_unit(space, unit)
+proof fn is_in_one_place(trip: Trip, venue: Venue, plan: Plan, unit: Unit, last: Int) {
+  require admit.keeps_firm_ties(trip, venue, plan) and trip.is_unit(venue.space(), unit)
   require 0 <= last < unit.members.size
   claim every at in 0..=last {
     plan.seats.get(unit.members[at]) == plan.seats.get(unit.members[0])
   }
 
-  if last > 0 { is_in_one_place(trip, space, plan, unit, last - 1) }
+  if last > 0 { is_in_one_place(trip, venue, plan, unit, last - 1) }
 }
 
 proof fn placing_more(trip: Trip, fewer: Plan, more: Plan) {

@@ -1,10 +1,12 @@
-// All that an agent saves: the web of ties, the rooming rules, and a plan each for rooms and buses.
+// All that an agent saves: the web of ties, the rooming rules, the hotels and the buses.
 import json { Json }
+import unicode
 import uuid { Uuid }
 import ./admit
 import ./plan { Place, PlaceId, Plan }
 import ./rooming { Breach, Rules }
 import ./units { Unit }
+import ./venue { Hotel, HotelId, Venue, original_hotel }
 import ./web { Name, Pair, Space, Tie, Traveler, TravelerId, Web }
 
 pub type Trip {
@@ -14,11 +16,21 @@ pub type Trip {
   pub name: Name,
   pub rules: Rules = Rules {},
   pub readonly web: Web,
-  pub readonly rooms: Plan,
+  pub readonly hotels: Map<HotelId, Hotel>,  // In the order that they were added.
   pub readonly buses: Plan,
 }
+  // There's always a hotel, and no two have one name.
+  claim not @hotels.is_empty()
+  // allow(slow-guard): a trip has only a few hotels.
+  claim every a, one in @hotels {
+    every b, other in @hotels {
+      a == b or unicode.name_key(one.name) != unicode.name_key(other.name)
+    }
+  }
   // No bed or seat is held by someone who isn't traveling.
-  claim every id, _ in @rooms.seats { @web.travelers.has(id) }
+  claim every _, hotel in @hotels {
+    every id, _ in hotel.rooms.seats { @web.travelers.has(id) }
+  }
   claim every id, _ in @buses.seats { @web.travelers.has(id) }
   // Each part changes only in the methods that are named here, which say how.
   claim every method except [add_traveler, update_traveler, remove_traveler] {
@@ -28,33 +40,78 @@ pub type Trip {
     identical(@web.ties, old @web.ties)
   }
   claim every method except [add_place, update_place, remove_place] {
-    identical(@rooms.places, old @rooms.places) and identical(@buses.places, old @buses.places)
+    identical(@buses.places, old @buses.places) and every id, before in old @hotels {
+      @hotels.get(id) is some(hotel) and identical(hotel.rooms.places, before.rooms.places)
+    }
   }
   claim every method except [move, adopt, remove_traveler, remove_place] {
-    identical(@rooms.seats, old @rooms.seats) and identical(@buses.seats, old @buses.seats)
+    identical(@buses.seats, old @buses.seats) and every id, before in old @hotels {
+      @hotels.get(id) is some(hotel) and identical(hotel.rooms.seats, before.rooms.seats)
+    }
   }
 
-pub Trip is Json { is_saved = true }
-
-pub fn Trip.new(name: Name, rules: Rules = Rules {}) -> Trip {
-  Trip { name, rules, web: Web(), rooms: Plan(), buses: Plan() }
+pub Trip is Json {
+  is_saved = true
+  version = 2
+  fn upgrade(take old: TripV1) -> Trip {
+    hotels = one_hotel(old.rooms)
+    Trip { id: old.id, name: old.name, rules: old.rules, web: old.web, hotels, buses: old.buses }
+  }
 }
 
-pub fn Trip.plan(self, space: Space) -> read Plan {
-  // Most claims name a plan through here, so they wouldn't notice if the two were swapped.
-  claim identical(result, match space {
-    :room => @rooms
-    :bus => @buses
-  })
+// A trip as it was saved while it could have only one hotel.
+type TripV1 {
+  id: Uuid = uuid.nil,
+  name: Name,
+  rules: Rules = Rules {},
+  web: Web,
+  rooms: Plan,
+  buses: Plan,
+}
+  claim every id, _ in @rooms.seats { @web.travelers.has(id) }
+  claim every id, _ in @buses.seats { @web.travelers.has(id) }
 
-  if space == :room { @rooms } else { @buses }
+pub TripV1 is Json
+
+fn one_hotel(rooms: Plan) -> Map<HotelId, Hotel> {
+  Map.of([original_hotel], id => (id, Hotel { name: "Hotel", rooms }))
+}
+
+pub fn Trip.new(name: Name, rules: Rules = Rules {}) -> Trip {
+  Trip { name, rules, web: Web(), hotels: one_hotel(Plan()), buses: Plan() }
+}
+
+// Each hotel in order, and then the buses.
+pub fn Trip.venues(self) -> List<Venue> {
+  claim every venue: Venue { result.has(venue) == @has(venue) }
+
+  @hotels.keys().map(id => Venue.hotel(id)) + [Venue.bus]
+}
+
+pub fn Trip.has(self, venue: Venue) -> Bool {
+  if venue is :hotel(id) { @hotels.has(id) } else { true }
+}
+
+const no_rooms = Plan()
+
+// A view can be drawn once more with a hotel that has just been removed, which then has no rooms.
+pub fn Trip.plan(self, venue: Venue) -> read Plan {
+  // Most claims name a plan through here, so they wouldn't notice if two were swapped.
+  claim match venue {
+    :hotel(id) if @hotels.has(id) => identical(result, @hotels[id].rooms)
+    :hotel(_) => result.places.is_empty() and result.seats.is_empty()
+    :bus => identical(result, @buses)
+  }
+
+  :hotel(id) = venue else return @buses
+  if @hotels.has(id) { @hotels[id].rooms } else { no_rooms }
 }
 
 pub fn Trip.everyone(self) -> List<TravelerId> { @web.travelers.keys() }
 
 // Those who are in a room or on a bus, or who have none if `place` is none.
-pub fn Trip.list(self, space: Space, place: PlaceId?) -> List<TravelerId> {
-  @plan(space).list(@everyone(), place)
+pub fn Trip.list(self, venue: Venue, place: PlaceId?) -> List<TravelerId> {
+  @plan(venue).list(@everyone(), place)
 }
 
 pub fn Trip.is_firm(self, tie: Tie, space: Space) -> Bool {
@@ -106,22 +163,26 @@ spec fn Trip.differs_only_in_tie(self, before: Trip, pair: Pair) -> Bool {
   }
 }
 
-// The trip is as it was before, but for one of its two plans.
-pub spec fn Trip.differs_only_in_plan(self, before: Trip, space: Space) -> Bool {
+// The trip is as it was before, but for its plans.
+pub spec fn Trip.differs_only_in_plans(self, before: Trip) -> Bool {
   @id == before.id
     and @name == before.name
     and @rules == before.rules
     and identical(@web, before.web)
-    and if space == :room {
-      identical(@buses, before.buses)
-    } else {
-      identical(@rooms, before.rooms)
-    }
+    and @hotels.keys() == before.hotels.keys()
+    and every id, hotel in before.hotels { @hotels.get(id)?.name == hotel.name }
 }
 
-spec fn Trip.differs_only_in_place(self, before: Trip, space: Space, id: PlaceId) -> Bool {
-  @differs_only_in_plan(before, space) and every other: PlaceId {
-    other == id or @plan(space).places.get(other) == before.plan(space).places.get(other)
+// What's done in one hotel changes no other, nor the buses, and what's done to those changes none.
+pub spec fn Trip.differs_only_in_plan(self, before: Trip, venue: Venue) -> Bool {
+  @differs_only_in_plans(before) and every other: Venue {
+    other == venue or identical(@plan(other), before.plan(other))
+  }
+}
+
+spec fn Trip.differs_only_in_place(self, before: Trip, venue: Venue, id: PlaceId) -> Bool {
+  @differs_only_in_plan(before, venue) and every other: PlaceId {
+    other == id or @plan(venue).places.get(other) == before.plan(venue).places.get(other)
   }
 }
 
@@ -153,9 +214,9 @@ pub fn Trip.remove_traveler(edit self, id: TravelerId) {
   // The others keep their details, their beds, their seats and the ties among them.
   claim every other: TravelerId {
     if other != id {
-      @web.travelers.get(other) == (old @web.travelers).get(other)
-        and @rooms.seats.get(other) == (old @rooms.seats).get(other)
-        and @buses.seats.get(other) == (old @buses.seats).get(other)
+      @web.travelers.get(other) == (old @web.travelers).get(other) and every venue: Venue {
+        @plan(venue).seats.get(other) == (old self).plan(venue).seats.get(other)
+      }
     }
   }
 
@@ -164,7 +225,7 @@ pub fn Trip.remove_traveler(edit self, id: TravelerId) {
     @web.ties.get(pair) == if is_theirs { none } else { (old @web.ties).get(pair) }
   }
 
-  @rooms.unseat(Set.of([id]))
+  for hotel in @hotels.keys() { @hotels[hotel].rooms.unseat(Set.of([id])) }
   @buses.unseat(Set.of([id]))
   @web.remove(id)
 }
@@ -211,57 +272,64 @@ pub fn Trip.loosen(edit self, pair: Pair, space: Space) {
   @web.tie(pair, loose)
 }
 
-pub fn Trip.add_place(edit self, space: Space, place: Place) -> PlaceId {
-  claim not (old self).plan(space).places.has(result) and @plan(space).places.get(result) == place
-  claim @differs_only_in_place(old self, space, result)
+pub fn Trip.add_place(edit self, venue: Venue, place: Place) -> PlaceId {
+  require @has(venue)
+  claim not (old self).plan(venue).places.has(result) and @plan(venue).places.get(result) == place
+  claim @differs_only_in_place(old self, venue, result)
 
-  if space == :room { @rooms.add_place(place) } else { @buses.add_place(place) }
+  edit chosen = if venue is :hotel(hotel) { @hotels[hotel].rooms } else { @buses }
+  chosen.add_place(place)
 }
 
 // Returns false if the place would be too small for those who are in it.
-pub fn Trip.update_place(edit self, space: Space, id: PlaceId, place: Place) -> Bool {
-  spec before = (old self).plan(space)
+pub fn Trip.update_place(edit self, venue: Venue, id: PlaceId, place: Place) -> Bool {
+  spec before = (old self).plan(venue)
   claim result
     == (before.places.has(id) and before.seats.values().count(it => it == id) <= place.capacity)
-  claim @plan(space).places.get(id) == if result { place } else { before.places.get(id) }
-  claim @differs_only_in_place(old self, space, id)
+  claim @plan(venue).places.get(id) == if result { place } else { before.places.get(id) }
+  claim @differs_only_in_place(old self, venue, id)
 
-  if space == :room { @rooms.update_place(id, place) } else { @buses.update_place(id, place) }
+  if not @has(venue) { return false }
+  edit chosen = if venue is :hotel(hotel) { @hotels[hotel].rooms } else { @buses }
+  chosen.update_place(id, place)
 }
 
-pub fn Trip.remove_place(edit self, space: Space, id: PlaceId) {
-  claim not @plan(space).places.has(id) and @differs_only_in_place(old self, space, id)
+pub fn Trip.remove_place(edit self, venue: Venue, id: PlaceId) {
+  claim not @plan(venue).places.has(id) and @differs_only_in_place(old self, venue, id)
   claim every traveler: TravelerId {
-    before = (old self).plan(space).seats.get(traveler)
-    @plan(space).seats.get(traveler) == if before == id { none } else { before }
+    before = (old self).plan(venue).seats.get(traveler)
+    @plan(venue).seats.get(traveler) == if before == id { none } else { before }
   }
 
-  if space == :room { @rooms.remove_place(id) } else { @buses.remove_place(id) }
+  if not @has(venue) { return }
+  edit chosen = if venue is :hotel(hotel) { @hotels[hotel].rooms } else { @buses }
+  chosen.remove_place(id)
 }
 
 // Moves a group by hand, to a place or to none. That may break a tie or a rooming rule, which is
 // the agent's choice, but it returns false if there aren't enough beds or seats.
-pub fn Trip.move(edit self, space: Space, group: Set<TravelerId>, place: PlaceId?) -> Bool {
-  claim @differs_only_in_plan(old self, space)
+pub fn Trip.move(edit self, venue: Venue, group: Set<TravelerId>, place: PlaceId?) -> Bool {
+  claim @differs_only_in_plan(old self, venue)
   claim result
-    == (every id in group { @web.travelers.has(id) }
-      and if place is some(id) { old @plan(space).can_hold(group, id) })
+    == (@has(venue)
+      and every id in group { @web.travelers.has(id) }
+      and if place is some(id) { old @plan(venue).can_hold(group, id) })
   claim every id: TravelerId {
-    @plan(space).seats.get(id)
-      == if result and group.has(id) { place } else { (old self).plan(space).seats.get(id) }
+    @plan(venue).seats.get(id)
+      == if result and group.has(id) { place } else { (old self).plan(venue).seats.get(id) }
   }
 
-  if not group.all(id => @web.travelers.has(id)) { return false }
-  edit chosen = if space == :room { @rooms } else { @buses }
+  if not @has(venue) or not group.all(id => @web.travelers.has(id)) { return false }
+  edit chosen = if venue is :hotel(hotel) { @hotels[hotel].rooms } else { @buses }
   if place is some(id) { return chosen.seat(group, id) }
   chosen.unseat(group)
   true
 }
 
 // The only way to replace a whole plan, so no caller can save one that breaks a tie or a rule.
-pub fn Trip.adopt(edit self, space: Space, take arranged: Plan) {
-  proved require admit.is_sound(self, space, arranged)
-  claim identical(@plan(space), old arranged) and @differs_only_in_plan(old self, space)
+pub fn Trip.adopt(edit self, venue: Venue, take arranged: Plan) {
+  proved require @has(venue) and admit.is_sound(self, venue, arranged)
+  claim identical(@plan(venue), old arranged) and @differs_only_in_plan(old self, venue)
 
-  if space == :room { @rooms = arranged } else { @buses = arranged }
+  if venue is :hotel(hotel) { @hotels[hotel].rooms = arranged } else { @buses = arranged }
 }

@@ -1,5 +1,5 @@
 import ./example { id_of, pair_of }
-import ./samples { Sample }
+import ./samples { Sample, hotel, venue_of }
 
 fn unit_sizes(trip: Trip, space: Space) -> List<Size> {
   trip.units(space).map(unit => unit.size()).filter(size => size > 1)
@@ -16,18 +16,21 @@ test "those who must share a room ride together too, unless the rules say otherw
 test "a traveler who leaves frees a bed and a seat, which a newcomer doesn't inherit" {
   var trip = example.trip()
   maya = id_of(trip, "Maya")
-  for space in Space.all { expect trip.move(space, Set.of([maya]), PlaceId(0)) }
+  for space in Space.all {
+    expect trip.move(venue_of(space), Set.of([maya]), PlaceId(0))
+  }
+
   trip.remove_traveler(maya)
-  expect not trip.move(:room, Set.of([maya]), PlaceId(0))
+  expect not trip.move(hotel, Set.of([maya]), PlaceId(0))
   _ = trip.add_traveler(Traveler { name: "Ani", sex: :woman, age: 30 })
-  for space in Space.all { expect trip.list(space, PlaceId(0)) == [] }
+  for space in Space.all { expect trip.list(venue_of(space), PlaceId(0)) == [] }
 }
 
 test "a saved trip reads back, but not one that has been made to overfill a room" {
   var trip = Trip("Small")
-  room = trip.add_place(:room, Place { name: "201", capacity: 2 })
+  room = trip.add_place(hotel, Place { name: "201", capacity: 2 })
   guests = List.filled_by(2, _ => trip.add_traveler(Traveler { name: "Ani", sex: :woman, age: 30 }))
-  expect trip.move(:room, Set.of(guests), room)
+  expect trip.move(hotel, Set.of(guests), room)
   saved = json.encode(trip)
   expect json.try_decode<Trip>(saved) == trip
   expect json.try_decode<Trip>(saved.replace(`"capacity":2`, `"capacity":1`)) is none
@@ -35,9 +38,9 @@ test "a saved trip reads back, but not one that has been made to overfill a room
 
 test "a file is refused if a bed is a stranger's, is in no room, or is someone's second" {
   var trip = Trip("Small")
-  rooms = List.filled_by(2, at => trip.add_place(:room, Place { name: "20{at}", capacity: 2 }))
+  rooms = List.filled_by(2, at => trip.add_place(hotel, Place { name: "20{at}", capacity: 2 }))
   ani = trip.add_traveler(Traveler { name: "Ani", sex: :woman, age: 30 })
-  expect trip.move(:room, Set.of([ani]), rooms[0])
+  expect trip.move(hotel, Set.of([ani]), rooms[0])
   saved = json.encode(trip)
   expect json.try_decode<Trip>(saved.replace("[[0,0]]", "[[0,1]]")) is not none
   for seats in ["[[7,0]]", "[[0,7]]", "[[0,0],[0,1]]"] {

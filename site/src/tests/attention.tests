@@ -1,6 +1,7 @@
 import test_tabs { BrowserTab, css, open_tab, role }
 import ./helpers { open_trip, planeload, saved_trip }
 import ../rules/plan { Capacity, Place }
+import ../rules/samples { hotel }
 import ../rules/trip { Trip }
 import ../rules/web { Pair, Tie, Traveler }
 
@@ -9,7 +10,7 @@ with test_tabs
 fn trip_with(rooms: [Capacity], buses: [Capacity]) -> Trip {
   var trip = Trip("Small")
   for at, capacity in rooms {
-    _ = trip.add_place(:room, Place { name: "Room {at + 1}", capacity })
+    _ = trip.add_place(hotel, Place { name: "Room {at + 1}", capacity })
   }
 
   for at, capacity in buses {
@@ -134,7 +135,7 @@ test "a trip with no travelers needs no attention" {
 test "a second planeload is pasted from its manifest, and everyone without a bed is shown" {
   set_time_limit(120s)
   var trip = planeload()
-  expect trip.move(:room, Set.of([trip.everyone()[6]]), trip.rooms.places.key_at(0))
+  expect trip.move(hotel, Set.of([trip.everyone()[6]]), trip.plan(hotel).places.key_at(0))
   tab = open_trip(trip)
   tab.click("Paste a list")
   tab.paste("List", List.filled_by(448, at => "{at + 1}.\tLate {at}\tP\t40").join("\n"))
@@ -160,7 +161,10 @@ test "the all clear is given just when everyone has a bed and a seat" (bookings:
   var trip = trip_with([5], [5])
   for booking in bookings {
     one = Set.of([trip.add_traveler(Traveler { name: "Ani", sex: :woman, age: 40 })])
-    if booking.has_bed { expect trip.move(:room, one, trip.rooms.places.key_at(0)) }
+    if booking.has_bed {
+      expect trip.move(hotel, one, trip.plan(hotel).places.key_at(0))
+    }
+
     if booking.has_seat { expect trip.move(:bus, one, trip.buses.places.key_at(0)) }
   }
 

@@ -3,6 +3,7 @@ import test_tabs { BrowserTab, css, open_tab }
 import ./helpers { open_trip }
 import ../rules/example
 import ../rules/plan { Place }
+import ../rules/samples { venue_of }
 import ../rules/trip { Trip }
 import ../rules/web { Pair, Space, Tie, Traveler }
 
@@ -17,7 +18,7 @@ test "an elder who's tied only to a child, or to another elder, needs a younger 
   nisa = trip.add_traveler(Traveler { name: "Nisa", sex: :woman, age })
   trip.tie(Pair { first: aminah, second: nisa }, Tie { relation: :family, room: :must })
   for space in Space.all {
-    _ = trip.add_place(space, Place { name: space.title, capacity: 2 })
+    _ = trip.add_place(venue_of(space), Place { name: space.title, capacity: 2 })
   }
 
   tab = open_trip(trip)

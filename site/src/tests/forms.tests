@@ -4,6 +4,7 @@ import ./helpers { open_trip, saved_trip }
 import ../rules/example { group_of, id_of }
 import ../rules/plan { Place, PlaceId }
 import ../rules/rooming { Rules }
+import ../rules/samples { hotel, venue_of }
 import ../rules/web { Space, Traveler }
 
 with test_tabs
@@ -40,19 +41,19 @@ test "a room is step-free just when its form says so" {
   tab.click("Edit")
   tab.type("Beds", "4")
   tab.click("Save")
-  expect saved_trip(tab).rooms.places[PlaceId(0)]
+  expect saved_trip(tab).plan(hotel).places[PlaceId(0)]
     == Place { name: "Room 101", capacity: 4, is_step_free: true }
 
   tab.click("Edit")
   tab.click("Step-free")
   tab.click("Save")
-  expect saved_trip(tab).rooms.places[PlaceId(0)] == Place { name: "Room 101", capacity: 4 }
+  expect saved_trip(tab).plan(hotel).places[PlaceId(0)] == Place { name: "Room 101", capacity: 4 }
 
   tab.click("Add rooms")
   tab.type("How many", "2")
   tab.click("Step-free")
   tab.click("Add")
-  expect saved_trip(tab).rooms.places.values()[10..] == [
+  expect saved_trip(tab).plan(hotel).places.values()[10..] == [
     Place { name: "Room 209", capacity: 2, is_step_free: true },
     Place { name: "Room 210", capacity: 2, is_step_free: true },
   ]
@@ -61,20 +62,20 @@ test "a room is step-free just when its form says so" {
 test "removing a room unplaces its guests, who keep their seats" {
   var trip = example.trip()
   for space in Space.all {
-    expect trip.move(space, group_of(trip, ["Sri", "Ayu"]), PlaceId(0))
+    expect trip.move(venue_of(space), group_of(trip, ["Sri", "Ayu"]), PlaceId(0))
   }
 
   tab = open_trip(trip)
   pick_room(tab, "Room 101")
   tab.click("Remove")
   saved = saved_trip(tab)
-  expect saved.rooms.places.values() == trip.rooms.places.values()[1..]
-  expect saved.rooms.seats.is_empty() and saved.buses == trip.buses
+  expect saved.plan(hotel).places.values() == trip.plan(hotel).places.values()[1..]
+  expect saved.plan(hotel).seats.is_empty() and saved.buses == trip.buses
 }
 
 test "correcting a traveler's sex is saved, and held against their room" {
   var trip = example.trip()
-  expect trip.move(:room, group_of(trip, ["Maya", "Yanti"]), PlaceId(2))
+  expect trip.move(hotel, group_of(trip, ["Maya", "Yanti"]), PlaceId(2))
   maya = id_of(trip, "Maya")
   tab = open_trip(trip)
   tab.press_in("Maya", "enter")
@@ -89,7 +90,7 @@ test "correcting a traveler's sex is saved, and held against their room" {
 test "removing several travelers removes them all, and the others keep their places" {
   var trip = example.trip()
   for space in Space.all {
-    expect trip.move(space, group_of(trip, ["Maya", "Yanti", "Tuti"]), PlaceId(0))
+    expect trip.move(venue_of(space), group_of(trip, ["Maya", "Yanti", "Tuti"]), PlaceId(0))
   }
 
   tab = open_trip(trip)
@@ -100,6 +101,6 @@ test "removing several travelers removes them all, and the others keep their pla
   expect saved.everyone()
     == trip.everyone().filter(id => not group_of(trip, ["Maya", "Tuti"]).has(id))
   for space in Space.all {
-    expect saved.plan(space).seats.keys() == [id_of(trip, "Yanti")]
+    expect saved.plan(venue_of(space)).seats.keys() == [id_of(trip, "Yanti")]
   }
 }

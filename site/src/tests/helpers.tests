@@ -3,6 +3,7 @@ import test_tabs { BrowserTab, css, open_tab }
 import uuid
 import ../board/spacing
 import ../rules/plan { Place }
+import ../rules/samples { hotel }
 import ../rules/trip { Trip }
 import ../rules/web { Pair, Sex, Tie, Traveler }
 
@@ -86,7 +87,7 @@ pub fn planeload() -> Trip {
 
     for (a, b, tie) in ties { trip.tie(Pair { first: ids[a], second: ids[b] }, tie) }
     for capacity in [2, 2, 3] {
-      _ = trip.add_place(:room, Place { name: "Room {trip.rooms.places.size + 1}", capacity })
+      _ = trip.add_place(hotel, Place { name: "Room {trip.plan(hotel).places.size + 1}", capacity })
     }
   }
 

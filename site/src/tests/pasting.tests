@@ -2,6 +2,7 @@
 import test_tabs { BrowserTab, css, open_tab }
 import ./helpers { open_trip, planeload, saved_trip }
 import ../rules/plan { Place }
+import ../rules/samples { hotel, venue_of }
 import ../rules/trip { Trip }
 import ../rules/web { Space, Traveler }
 import ../words
@@ -24,8 +25,8 @@ test "those who are already on the trip are skipped, and their namesakes aren't"
   _ = trip.add_traveler(Traveler { name: "Siti Aminah", sex: :woman, age: 70 })
   _ = trip.add_traveler(Traveler { name: "Budi", sex: :man, age: 40 })
   for space in Space.all {
-    place = trip.add_place(space, Place { name: space.title, capacity: 2 })
-    expect trip.move(space, Set.of(trip.everyone()), place)
+    place = trip.add_place(venue_of(space), Place { name: space.title, capacity: 2 })
+    expect trip.move(venue_of(space), Set.of(trip.everyone()), place)
   }
 
   tab = open_trip(trip)
@@ -39,7 +40,7 @@ test "those who are already on the trip are skipped, and their namesakes aren't"
   tab.click("Add 2 travelers")
   expect booked(tab)
     == ["Siti Aminah: Woman, 70", "Budi: Man, 40", "Budi: Man, 41", "Siti Aminah: Woman, 70"]
-  expect saved_trip(tab).rooms == trip.rooms and saved_trip(tab).buses == trip.buses
+  expect saved_trip(tab).plan(hotel) == trip.plan(hotel) and saved_trip(tab).buses == trip.buses
 
   paste(tab, lines)
   expect remarks(tab) == [

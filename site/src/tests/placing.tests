@@ -2,6 +2,7 @@ import test_tabs { BrowserTab, css, open_tab, role }
 import ./helpers { are_strands, begin_carrying, begin_loop, caption, open_trip }
 import ../rules/example { group_of, pair_of }
 import ../rules/plan { PlaceId }
+import ../rules/samples { venue_of }
 import ../rules/web { Space, Tie }
 
 with test_tabs
@@ -64,12 +65,12 @@ test "taking two friends out of the room that they share is said to break their 
 test "with no pointer to hover, each move in the panel still says what it would break" {
   var trip = example.trip()
   space = each(Space.room, Space.bus)
-  expect trip.move(space, group_of(trip, ["Sri", "Ayu"]), PlaceId(0))
+  expect trip.move(venue_of(space), group_of(trip, ["Sri", "Ayu"]), PlaceId(0))
   tab = open_trip(trip)
   tab.click("{space.title} tool: Circle")
   tab.press_in("Ayu", "enter")
   expect tab.texts(css(".leaving .verdict")) == ["breaks 1 firm tie"]
-  expect tab.count(css(".verdict")) == trip.plan(space).places.size + 1
+  expect tab.count(css(".verdict")) == trip.plan(venue_of(space)).places.size + 1
 }
 
 test "a group that no room can hold is offered none" {

@@ -4,6 +4,7 @@ import test_tabs { BrowserTab, css, open_tab, role, wait }
 import ./helpers { open_trip, saved_trip }
 import ../rules/example
 import ../rules/plan { Place }
+import ../rules/samples { hotel, venue_of }
 import ../rules/trip { Trip }
 import ../rules/web { Space, Traveler }
 
@@ -15,7 +16,7 @@ fn only_siti() -> Trip {
   var trip = Trip("Mine")
   _ = trip.add_traveler(Traveler { name: "Siti", sex: :woman, age: 70 })
   for space in Space.all {
-    _ = trip.add_place(space, Place { name: "My {space.name}", capacity: 2 })
+    _ = trip.add_place(venue_of(space), Place { name: "My {space.name}", capacity: 2 })
   }
 
   trip
@@ -34,7 +35,7 @@ fn begin_renaming(tab: BrowserTab, subject: Subject) {
   tab.press_in(
     match subject {
       :traveler => css(".person[aria-label='{trip.web.travelers.values()[0].name}']")
-      :room => css(".zone[aria-label^='{trip.rooms.places.values()[0].name} ']")
+      :room => css(".zone[aria-label^='{trip.plan(hotel).places.values()[0].name} ']")
       :bus => css(".zone[aria-label^='{trip.buses.places.values()[0].name} ']")
     },
     "enter",
@@ -55,7 +56,9 @@ test "an Edit dialog closes, and says why, when another tab loads the example" {
   load_example(open_tab("/"))
   expect tab.count(css("dialog")) == 0 and tab.is_visible(message)
   (saved, fresh) = (saved_trip(tab), example.trip())
-  expect saved.web == fresh.web and saved.rooms == fresh.rooms and saved.buses == fresh.buses
+  expect saved.web == fresh.web
+    and saved.plan(hotel) == fresh.plan(hotel)
+    and saved.buses == fresh.buses
 }
 
 fn add_budi(tab: BrowserTab) {

@@ -4,7 +4,7 @@ import ./helpers { are_strands, open_trip }
 import ../rules/example { group_of }
 import ../rules/plan { Place, PlaceId }
 import ../rules/problems
-import ../rules/samples { Sample, Who }
+import ../rules/samples { Sample, Who, hotel, venue_of }
 import ../rules/standing
 import ../rules/trip { Trip }
 import ../rules/units { Unit }
@@ -19,9 +19,9 @@ fn troubled() -> Trip {
   trip.rules.most_elders = 1
   _ = trip.update_place(:bus, PlaceId(0), Place { name: "Bus 1", capacity: 4 })
   _ = trip.update_place(:bus, PlaceId(1), Place { name: "Bus 2", capacity: 4 })
-  _ = trip.move(:room, group_of(trip, ["Aminah", "Tuti", "Zaki"]), PlaceId(2))
-  _ = trip.move(:room, group_of(trip, ["Darmawan"]), PlaceId(3))
-  _ = trip.move(:room, group_of(trip, ["Rizki"]), PlaceId(0))
+  _ = trip.move(hotel, group_of(trip, ["Aminah", "Tuti", "Zaki"]), PlaceId(2))
+  _ = trip.move(hotel, group_of(trip, ["Darmawan"]), PlaceId(3))
+  _ = trip.move(hotel, group_of(trip, ["Rizki"]), PlaceId(0))
   _ = trip.move(:bus, group_of(trip, ["Endang", "Sri"]), PlaceId(0))
   _ = trip.move(:bus, group_of(trip, ["Hendra"]), PlaceId(1))
   trip
@@ -69,7 +69,7 @@ test "each printed sheet cautions of all that its own plan breaks" {
 
 fn names_in(trip: Trip, space: Space, place: PlaceId?) -> List<Text> {
   trip.web.travelers
-    .filter((id, _) => trip.plan(space).seats.get(id) == place)
+    .filter((id, _) => trip.plan(venue_of(space)).seats.get(id) == place)
     .map((_, traveler) => "{traveler.name}")
 }
 
@@ -88,13 +88,13 @@ test "the cards and the lists show all that's found in a plan made by hand" (sam
   tab = open_trip(trip)
   expect tab.count(css(".problem h3")) == found.count(it => it is not :nobody_placed(_))
   expect tab.texts(css(".chain b")) == found.flat_map(problem => {
-    (:oversized(_, unit) | :unsuited(unit, _)) = problem else return []
+    (:oversized(_, unit) | :unsuited(_, unit, _)) = problem else return []
     links_of(unit)
   })
 
   // Whatever it is that keeps a unit out of every place, the ties that bind it are shown.
   homeless = Space.all.flat_map(space => {
-    places = trip.plan(space).places.values()
+    places = trip.plan(venue_of(space)).places.values()
     trip.units(space).filter(unit => not places.any(it => trip.suits(space, it, unit.members)))
   })
 
@@ -102,18 +102,18 @@ test "the cards and the lists show all that's found in a plan made by hand" (sam
 
   tab.click(role(:tab, "Lists"))
   for (space, sheet) in [(Space.room, "Rooming list"), (Space.bus, "Bus lists")] {
-    for id, place in trip.plan(space).places {
+    for id, place in trip.plan(venue_of(space)).places {
       expect tab.texts(css("[aria-label='{place.name}'] li b")) == names_in(trip, space, id)
     }
 
     expect tab.texts(css("[aria-label='Without a {space.slot}'] li b"))
       == names_in(trip, space, none)
     expect tab.texts(css("[aria-label='Unmet {space.name} wishes'] li b"))
-      == standing.unmet_wishes(trip, space).map(pair => names_of(trip, pair))
+      == standing.unmet_wishes(trip, venue_of(space)).map(pair => names_of(trip, pair))
 
-    breaches = if space == :room { found.count(it => it is :breached(_, _)) } else { 0 }
+    breaches = if space == :room { found.count(it => it is :breached(_, _, _)) } else { 0 }
     expect tab.count(css("[aria-label='{sheet}'] .caution"))
-      == standing.broken_ties(trip, space).size + breaches
+      == standing.broken_ties(trip, venue_of(space)).size + breaches
   }
 }
 
@@ -144,7 +144,8 @@ test "the web shows just the lines that the plans cut, and that a circle would" 
   trip = sample.trip()
   tab = open_trip(trip)
   parted = cut_lines(trip, (pair, space) => {
-    trip.plan(space).seats.get(pair.first) != trip.plan(space).seats.get(pair.second)
+    trip.plan(venue_of(space)).seats.get(pair.first)
+      != trip.plan(venue_of(space)).seats.get(pair.second)
   })
 
   expect are_strands(tab, ".parted", parted)

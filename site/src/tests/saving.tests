@@ -4,6 +4,7 @@ import ./helpers { open_trip, saved_contents, saved_trip }
 import ../rules/example
 import ../rules/plan { Place }
 import ../rules/rooming { Rules }
+import ../rules/samples { hotel }
 import ../rules/trip { Trip }
 import ../rules/web { Name }
 
@@ -177,7 +178,7 @@ fn choose_file(tab: BrowserTab, trip: Trip) {
 
 test "a file in which two rooms have one name is refused, and the name is given" {
   var trip = example.trip()
-  _ = trip.add_place(:room, Place { name: "room 201", capacity: 2 })
+  _ = trip.add_place(hotel, Place { name: "room 201", capacity: 2 })
   tab = open_tab("/")
   choose_file(tab, trip)
   expect tab.texts(role(:alert))
@@ -201,7 +202,7 @@ test "a file can be opened just if its rooms' names all differ, and its buses' t
   set_time_limit(5m)
   var trip = Trip("Drawn")
   for room in rooms {
-    _ = trip.add_place(:room, Place { name: room.written, capacity: 2 })
+    _ = trip.add_place(hotel, Place { name: room.written, capacity: 2 })
   }
 
   for bus in buses {

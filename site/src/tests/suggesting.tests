@@ -4,7 +4,7 @@ import ./helpers { open_trip, person, planeload, saved_trip }
 import ../rules/example { group_of, id_of, pair_of }
 import ../rules/plan { Place, PlaceId }
 import ../rules/rooming { Rules }
-import ../rules/samples
+import ../rules/samples { hotel, venue_of }
 import ../rules/suggest { Start }
 import ../rules/trip { Trip }
 import ../rules/web { Space, Tie }
@@ -65,9 +65,9 @@ test "a suggestion places all but the oversized unit, and the rest once that's l
   expect tab.count(css(".vacancy")) == 7
 
   tab.click("Loosen Nurul – Khadijah")
-  before = saved_trip(tab).rooms.seats
+  before = saved_trip(tab).plan(hotel).seats
   tab.click("Place the rest")
-  expect before.all((id, room) => saved_trip(tab).rooms.place_of(id) == room)
+  expect before.all((id, room) => saved_trip(tab).plan(hotel).place_of(id) == room)
   tab.click("Suggest rooms")
   expect tab.texts(css(".tray .title")) == ["Unplaced · 0"]
   expect tab.count(css(".strand.must.parted")) == 0
@@ -77,19 +77,19 @@ test "a suggestion places all but the oversized unit, and the rest once that's l
 test "on the buses' screen, the buttons leave the rooms alone" {
   tab = open_tab("/")
   tab.click("Suggest rooms and buses")
-  rooms = saved_trip(tab).rooms
+  rooms = saved_trip(tab).plan(hotel)
   tab.click("Buses")
   tab.click("Unplace everyone")
   expect tab.texts(css(".zone .title")) == ["Bus 1 · 0/16", "Bus 2 · 0/16", "Unplaced · 30"]
   tab.click("Suggest buses")
-  expect saved_trip(tab).rooms == rooms and saved_trip(tab).buses.seats.size == 30
+  expect saved_trip(tab).plan(hotel) == rooms and saved_trip(tab).buses.seats.size == 30
 }
 
 // Both plans are begun, and each breaks a firm tie. The rules aren't the default ones.
 fn begun_by_hand() -> Trip {
   var trip = example.trip()
   trip.rules = Rules { elder_age: 70 }
-  _ = trip.move(:room, group_of(trip, ["Maya", "Dewi"]), PlaceId(5))
+  _ = trip.move(hotel, group_of(trip, ["Maya", "Dewi"]), PlaceId(5))
   _ = trip.move(:bus, group_of(trip, ["Maya", "Dewi"]), PlaceId(1))
   _ = trip.move(:bus, group_of(trip, ["Ratna", "Budi"]), PlaceId(0))
   trip
@@ -108,10 +108,10 @@ test "each button saves the suggestion for its screen, and changes nothing else"
   after = saved_trip(tab)
   expect after.name == before.name and after.rules == before.rules and after.web == before.web
   for space in Space.all {
-    suggested = suggest.suggest(before, space, start, 1)
-    expect suggested != before.plan(space)
-    expect after.plan(space)
-      == if what.contains(space.plural) { suggested } else { before.plan(space) }
+    suggested = suggest.suggest(before, venue_of(space), start, 1)
+    expect suggested != before.plan(venue_of(space))
+    expect after.plan(venue_of(space))
+      == if what.contains(space.plural) { suggested } else { before.plan(venue_of(space)) }
   }
 
   tab.click("Undo")
@@ -120,7 +120,7 @@ test "each button saves the suggestion for its screen, and changes nothing else"
 
 test "with everyone seated, Place the rest is offered for a broken tie, and mends just that" {
   var trip = example.trip()
-  expect suggest.arrange(edit trip, [:bus], :afresh, 1) == []
+  expect suggest.arrange(edit trip, :only(:bus), :afresh, 1) == []
   sound = copy trip.buses
   ayu = id_of(trip, "Ayu")
   other_bus = sound.places.keys().first_where(id => sound.place_of(ayu) != id)
@@ -155,7 +155,7 @@ test "a stricter rule is held against the plan, and the next suggestion keeps it
   expect tab.count(css(".zone.breached")) == 0
   trip = saved_trip(tab)
   expect ["Slamet", "Sumarni", "Yusuf", "Intan"].all(
-    name => trip.rooms.place_of(id_of(trip, name)) is none
+    name => trip.plan(hotel).place_of(id_of(trip, name)) is none
   )
 }
 
@@ -237,8 +237,8 @@ test "each traveler is drawn inside their own room and their own bus" {
   for (space, screen) in [(Space.room, "Rooms"), (:bus, "Buses")] {
     tab.click(screen)
     for id, traveler in trip.web.travelers {
-      title = if trip.plan(space).seats.get(id) is some(at) {
-        trip.plan(space).places[at].name
+      title = if trip.plan(venue_of(space)).seats.get(id) is some(at) {
+        trip.plan(venue_of(space)).places[at].name
       } else {
         "Unplaced"
       }

@@ -5,7 +5,7 @@ import uuid
 import ./helpers { open_trip, planeload, saved_trip }
 import ../rules/example { group_of, id_of, pair_of }
 import ../rules/plan { Place, PlaceId }
-import ../rules/samples { Sample }
+import ../rules/samples { Sample, hotel, venue_of }
 import ../rules/trip { Trip }
 import ../rules/web { Name, Pair, Space, Tie, Traveler }
 import ../words
@@ -23,8 +23,8 @@ fn split_by_hand() -> Trip {
   }
 
   for at, guests in [ids[..3], ids[3..]] {
-    room = trip.add_place(:room, Place { name: "Room {at + 1}", capacity: 3 })
-    _ = trip.move(:room, Set.of(guests), room)
+    room = trip.add_place(hotel, Place { name: "Room {at + 1}", capacity: 3 })
+    _ = trip.move(hotel, Set.of(guests), room)
   }
 
   _ = trip.move(:bus, Set.of(ids), trip.add_place(:bus, Place { name: "Bus 1", capacity: 10 }))
@@ -49,7 +49,7 @@ test "a family that was split by hand keeps its beds until the agent says to tak
 
   tab.click("Place the rest")
   tab.click("Take them out")
-  expect saved_trip(tab).rooms.seats.keys() == [id_of(trip, "Maya")]
+  expect saved_trip(tab).plan(hotel).seats.keys() == [id_of(trip, "Maya")]
   expect saved_trip(tab).buses.seats.size == 6
   tab.click("Undo")
   expect saved_trip(tab) == trip and tab.is_disabled("Undo")
@@ -61,7 +61,7 @@ test "once their chain is loosened, nothing is asked and none of them moves" {
   tab = open_trip(trip)
   tab.click("Place the rest")
   expect question(tab) == []
-  expect trip.move(:room, group_of(trip, ["Maya"]), PlaceId(1))
+  expect trip.move(hotel, group_of(trip, ["Maya"]), PlaceId(1))
   expect trip.move(:bus, group_of(trip, ["Maya"]), PlaceId(0))
   expect saved_trip(tab) == trip
 }
@@ -84,7 +84,8 @@ test "whatever was placed by hand, it asks just if someone would lose out, and n
   after = saved_trip(tab)
   var has_anyone_lost = false
   for space in Space.all {
-    lost = after.list(space, none).filter(id => before.plan(space).seats.has(id))
+    lost =
+      after.list(venue_of(space), none).filter(id => before.plan(venue_of(space)).seats.has(id))
     expect asked.contains("would lose their {space.slot}") == not lost.is_empty()
     if lost.is_empty() { continue }
     has_anyone_lost = true
@@ -99,7 +100,7 @@ test "beds and seats are counted apart, and a long list is shortened" {
   var trip = split_by_hand()
   maya = id_of(trip, "Maya")
   trip.tie(pair_of(trip, "Wati", "Maya"), Tie { room: :must })
-  expect trip.move(:room, Set.of([maya]), PlaceId(1))
+  expect trip.move(hotel, Set.of([maya]), PlaceId(1))
   expect trip.move(:bus, group_of(trip, ["Ani", "Dewi", "Sari", "Rina"]), none)
   expect trip.update_place(:bus, PlaceId(0), Place { name: "Car", capacity: 4 })
   tab = open_trip(trip)
@@ -113,7 +114,7 @@ test "beds and seats are counted apart, and a long list is shortened" {
 test "Suggest doesn't ask" {
   tab = open_trip(split_by_hand())
   tab.click("Suggest rooms and buses")
-  expect question(tab) == [] and saved_trip(tab).rooms.seats.size == 1
+  expect question(tab) == [] and saved_trip(tab).plan(hotel).seats.size == 1
 }
 
 test "a yes covers only those who were named, whatever another tab has done meanwhile" {
@@ -123,7 +124,7 @@ test "a yes covers only those who were named, whatever another tab has done mean
   trip.tie(pair_of(trip, "Wati", "Maya"), Tie { room: :must })
   has_maya_a_bed = each(true, false)
   if has_maya_a_bed {
-    expect trip.move(:room, group_of(trip, ["Maya"]), PlaceId(1))
+    expect trip.move(hotel, group_of(trip, ["Maya"]), PlaceId(1))
   }
 
   tab.store(:local, "trip", json.encode(trip))
@@ -135,7 +136,7 @@ test "a yes covers only those who were named, whatever another tab has done mean
   }
 
   expect question(tab) == [] and saved_trip(tab).web == trip.web
-  expect saved_trip(tab).rooms.seats.is_empty() and saved_trip(tab).buses.seats.size == 6
+  expect saved_trip(tab).plan(hotel).seats.is_empty() and saved_trip(tab).buses.seats.size == 6
 }
 
 test "a yes does nothing to a trip that has replaced the one it was about" {
@@ -154,7 +155,7 @@ test "a planeload's couples are all counted when a new rule parts them" {
   var trip = planeload()
   for household in 0..64 {
     couple = trip.everyone()[household * 7..household * 7 + 2]
-    expect trip.move(:room, Set.of(couple), PlaceId(household * 3))
+    expect trip.move(hotel, Set.of(couple), PlaceId(household * 3))
   }
 
   trip.rules.mixing = :apart
