@@ -6,12 +6,12 @@ import ./board/sight
 import ./board/spacing
 import ./focus
 import ./rules/numbering
-import ./rules/plan { Place, PlaceId }
+import ./rules/plan { Place, PlaceId, Plan }
 import ./rules/rooming { Rules }
 import ./rules/roster
 import ./rules/suggest { Start }
 import ./rules/trip { Trip }
-import ./rules/venue { Scope, Venue }
+import ./rules/venue { HotelId, Scope, Venue }
 import ./rules/web { Name, Need, Pair, Relation, Space, Spot, Tie, Traveler, TravelerId }
 import ./store
 import ./words
@@ -138,6 +138,31 @@ pub fn remove_travelers(take ids: List<TravelerId>) {
   })
 
   focus.select(:nothing)
+}
+
+// Returns false if another hotel has that name, or the one whose rooms it was to copy is gone.
+pub fn add_hotel(name: Name, copied: HotelId?) -> Bool {
+  // The id is random, so that no other tab can take it for that of a hotel that was removed.
+  id = HotelId(1 + Random.below(1_000_000_000_000))
+  is_added = store.change(trip => {
+    rooms = if copied is some(from) { copy (trip.hotels.get(from)?.rooms else return false) } else { Plan() }
+    trip.add_hotel(id, name, rooms: rooms)
+  })
+
+  if is_added { focus.show_hotel(id) }
+  is_added
+}
+
+// Returns false if another hotel has that name, or the trip is another.
+pub fn rename_hotel(trip_id: Uuid, id: HotelId, name: Name) -> Bool {
+  store.change(trip => trip.id == trip_id and trip.rename_hotel(id, name))
+}
+
+pub fn remove_hotel(id: HotelId) {
+  name = words.hotel(store.trip, id)
+  if store.change(trip => trip.remove_hotel(id)) {
+    toasts.show("Removed {name}. Undo brings it back.")
+  }
 }
 
 pub fn add_places(venue: Venue, first: Place, count: Size) {

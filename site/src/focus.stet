@@ -1,6 +1,6 @@
 // What the agent is looking at and working with. None of this is saved.
 import ./rules/plan { PlaceId }
-import ./rules/venue { Scope, Venue }
+import ./rules/venue { HotelId, Scope, Venue }
 import ./rules/web { Need, Pair, Space, TravelerId }
 import ./store
 
@@ -32,9 +32,20 @@ pub var space = Space.room
 pub var tool = Tool.circle
 var aimed_at: Aim? = none
 var picked = Selection.nothing
+var chosen_hotel: HotelId? = none
 
-// The hotel that's shown.
-pub live hotel = store.trip.hotels.key_at(0)
+// The hotel that's shown, which is the first until another is chosen.
+pub live hotel: HotelId = match @chosen_hotel {
+  some(id) if store.trip.hotels.has(id) => id
+  else => store.trip.hotels.key_at(0)
+}
+
+// Undo may bring a removed hotel back, but the agent has moved on from it.
+task forget_removed_hotel {
+  run while @chosen_hotel is some(id) and not store.trip.hotels.has(id)
+
+  @chosen_hotel = none
+}
 
 pub fn venue_for(kind: Space) -> Venue {
   if kind == :room { :hotel(@hotel) } else { :bus }
@@ -56,7 +67,7 @@ pub live selection: Selection = match @picked {
     if present.is_empty() { :nothing } else { :travelers(present) }
   }
   :tie(pair) if store.trip.web.ties.has(pair) => :tie(pair)
-  :place(kind, id) if store.trip.plan(kind).places.has(id) => :place(kind, id)
+  :place(at, id) if at == venue_for(at.space()) and store.trip.plan(at).places.has(id) => @picked
   else => :nothing
 }
 
@@ -74,6 +85,7 @@ pub live aim: Aim? = match @aimed_at {
 task let_go {
   restart on store.trip.id
 
+  @chosen_hotel = none
   select(:nothing)
 }
 
@@ -81,6 +93,12 @@ pub fn show(next: Screen) {
   (@screen, @tool, @aimed_at) = (next, :circle, none)
   if @picked is :place(_, _) { @picked = :nothing }
   if next.space is some(shown) { work_on(shown) }
+}
+
+// Those who are picked stay picked, so that they can be given a room in each hotel in turn.
+pub fn show_hotel(id: HotelId) {
+  if id != @hotel and @picked is :place(_, _) { @picked = :nothing }
+  (@chosen_hotel, @aimed_at) = (id, none)
 }
 
 pub fn choose_tool(next: Tool) { @tool = next }

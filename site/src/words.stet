@@ -5,7 +5,7 @@ import ./rules/rooming { Breach }
 import ./rules/standing { Cut, Outcome }
 import ./rules/suggest { Loss }
 import ./rules/trip { Trip }
-import ./rules/venue { Venue }
+import ./rules/venue { HotelId, Venue }
 import ./rules/web { Need, Pair, Relation, Sex, Space, Traveler, TravelerId }
 
 // A view can be drawn once more with the id of someone who has just left.
@@ -67,6 +67,13 @@ pub fn losses(trip: Trip, all: [Loss]) -> Text {
   }
 
   "{text}Their places break a firm tie or a rule."
+}
+
+pub fn hotel(trip: Trip, id: HotelId) -> Text { trip.hotels.get(id)?.name else "" }
+
+// As in " in Madinah", to follow what's said of beds or rooms. An only hotel needs no naming.
+pub fn in_hotel(trip: Trip, venue: Venue) -> Text {
+  if venue is :hotel(id) and trip.hotels.size > 1 { " in {hotel(trip, id)}" } else { "" }
 }
 
 pub fn place(trip: Trip, venue: Venue, id: PlaceId) -> Text {

@@ -3,6 +3,7 @@ import extra/zoomable/buttons
 import ../focus
 import ../store
 import ../words
+import ./hotels { HotelBar }
 import ./toolbar { Toolbar }
 import ./foresight
 import ./hand
@@ -12,6 +13,7 @@ import ./zones { ZoneShape }
 
 pub view Stage() {
   <div class="stage">
+    if focus.screen != :buses { <HotelBar/> }
     <Toolbar/>
     <div class="canvas" on.keydown={hand.press_key(event)}>
       <Board/>

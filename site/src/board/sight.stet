@@ -1,6 +1,7 @@
 // What the board shows of the trip.
 import extra/gestures { Motion }
-import ../focus { Screen }
+import ../focus
+import ../rules/venue { Venue }
 import ../store
 import ./geometry { Box, Point }
 import ./scene
@@ -19,18 +20,18 @@ pub live threads = match focus.layout {
   none => strands.of_web(store.trip, focus.hotel)
 }
 
-// What the agent has chosen to look at on each screen. Without a choice, all of a scene shows.
-var held = Map<Screen, Box>()
+// What the agent has chosen to look at in each layout. Without a choice, all of a scene shows.
+var held = Map<Venue?, Box>()
 
 // The part of the scene that's in view. It's centered in the board, as large as will fit.
-pub live frame: Box = @held.get(focus.screen) else @drawn.bounds
+pub live frame: Box = @held.get(focus.layout) else @drawn.bounds
 
 pub live can_zoom_in = @frame.width > narrowest + 1.0
-pub live is_held = @held.has(focus.screen)
+pub live is_held = @held.has(focus.layout)
 
 // Keeps the view from shifting under the pointer when a change is about to alter the scene's
 // bounds.
-pub fn hold_still() { @held[focus.screen] = copy @frame }
+pub fn hold_still() { @held[focus.layout] = copy @frame }
 
 pub fn show_all() { @held.clear() }
 
@@ -62,7 +63,7 @@ pub fn follow(motion: Motion, event: PointerEvent) {
 // A `growth` of 0 shows the whole scene.
 pub fn zoom(growth: F64) {
   if growth == 0.0 {
-    _ = @held.swap_remove(focus.screen)
+    _ = @held.swap_remove(focus.layout)
   } else {
     look_at(@frame.middle(), allowed(growth))
   }
@@ -89,5 +90,5 @@ fn allowed(growth: F64) -> F64 {
 // The middle of the view stays over the scene, so that it can't be lost.
 fn look_at(point: Point, growth: F64) {
   middle = @drawn.bounds.nearest_to(point)
-  @held[focus.screen] = Box.around([middle]).resized(@frame.width / growth, @frame.height / growth)
+  @held[focus.layout] = Box.around([middle]).resized(@frame.width / growth, @frame.height / growth)
 }

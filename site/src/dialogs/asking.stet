@@ -2,7 +2,7 @@
 import uuid
 import ../edits
 import ../rules/plan { PlaceId }
-import ../rules/venue { Venue }
+import ../rules/venue { HotelId, Venue }
 import ../rules/web { Spot, TravelerId }
 import ../store
 
@@ -10,6 +10,8 @@ pub type Question =
   | new_traveler(Spot?)
   | traveler(TravelerId)
   | roster
+  | new_hotel(shown: HotelId)
+  | hotel(HotelId)
   | new_places(Venue)
   | place(Venue, PlaceId)
   | rules
@@ -28,10 +30,12 @@ pub fn close() {
 }
 
 live is_about_another_trip =
-  @question is some(:traveler(_) | :place(_, _)) and @trip_id != store.trip.id
+  @question is some(:traveler(_) | :hotel(_) | :place(_, _)) and @trip_id != store.trip.id
 
 live is_about_something_gone = match @question {
   some(:traveler(id)) => not store.trip.web.travelers.has(id)
+  some(:new_hotel(id) | :hotel(id)) => not store.trip.hotels.has(id)
+  some(:new_places(venue)) => not store.trip.has(venue)
   some(:place(venue, id)) => not store.trip.plan(venue).places.has(id)
   else => false
 }

@@ -1,4 +1,5 @@
 import ./asking
+import ./hotel { NewHotel, RenameHotel }
 import ./place { EditPlace, NewPlaces }
 import ./roster { PasteList }
 import ./rules { EditRules }
@@ -11,6 +12,8 @@ pub view Dialogs() {
 
   match question {
     :new_traveler(spot) => <NewTraveler spot={spot}/>
+    :new_hotel(shown) => <NewHotel shown={shown}/>
+    :hotel(id) => <RenameHotel id={id}/>
     :new_places(venue) => <NewPlaces venue={venue}/>
     :place(venue, id) => <EditPlace venue={venue} id={id}/>
     :rules => <EditRules/>

@@ -33,7 +33,7 @@ pub view NewPlaces(venue: Venue) {
     asking.close()
   }
 
-  <Frame title="Add {venue.space().plural}">
+  <Frame title="Add {venue.space().plural}{words.in_hotel(store.trip, venue)}">
     <form on.submit={add(form)}>
       <label>
         "How many"
@@ -70,7 +70,7 @@ pub view EditPlace(venue: Venue, id: PlaceId) {
 
   saved = store.trip.plan(venue).places.get(id) else return
 
-  <Frame title="Edit {saved.name}">
+  <Frame title="Edit {saved.name}{words.in_hotel(store.trip, venue)}">
     <form on.submit={save(form)}>
       <PlaceFields space={venue.space()} place={saved}/>
       if @problem is some(message) { <p class="danger" role="alert">{message}</p> }

@@ -10,6 +10,7 @@ import ../rules/numbering
 import ../rules/trip { Trip }
 import ../rules/web { Name }
 import ../store
+import ../words
 import ./asking
 import ./frame { Frame }
 
@@ -50,7 +51,7 @@ pub view EditTrip() {
 
     for venue in opened.venues() {
       name = numbering.repeated_name(opened.plan(venue)) else continue
-      @problem = "That file has two {venue.space().plural} named “{name}”, so their lists couldn't be told apart."
+      @problem = "That file has two {venue.space().plural} named “{name}”{words.in_hotel(opened, venue)}, so their lists couldn't be told apart."
       return
     }
 

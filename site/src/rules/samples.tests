@@ -1,16 +1,40 @@
 // Generated trips. A Sample is small, and placed by hand with no care for ties or rules.
 import random
-import ./plan { Place, PlaceId }
+import ./example { group_of }
+import ./plan { Capacity, Place, PlaceId }
 import ./rooming { Mixing, Rules }
 import ./trip { Trip }
-import ./venue { Venue, original_hotel }
-import ./web { Pair, Sex, Space, Tie, Traveler, TravelerId }
+import ./venue { HotelId, Venue, original_hotel }
+import ./web { Name, Pair, Sex, Space, Tie, Traveler, TravelerId }
 
 // The rooms of a trip that has just the hotel that it began with.
 pub const hotel = Venue.hotel(original_hotel)
 
 pub fn venue_of(space: Space) -> Venue {
   if space == :room { hotel } else { :bus }
+}
+
+pub const madinah_id = HotelId(1)
+pub const makkah = hotel
+pub const madinah = Venue.hotel(madinah_id)
+
+// Women of 40 with no ties, and rooms of these sizes, which each hotel numbers from 101.
+pub fn two_hotels(names: [Name], in_makkah: [Capacity], in_madinah: [Capacity]) -> Trip {
+  var trip = Trip("Two hotels")
+  expect trip.rename_hotel(original_hotel, "Makkah") and trip.add_hotel(madinah_id, "Madinah")
+  for name in names { _ = trip.add_traveler(Traveler { name, sex: :woman, age: 40 }) }
+  for (venue, capacities) in [(makkah, in_makkah), (madinah, in_madinah)] {
+    for at, capacity in capacities {
+      _ = trip.add_place(venue, Place { name: "Room {101 + at}", capacity })
+    }
+  }
+
+  trip
+}
+
+// Puts each group in the next room or bus, as by hand.
+pub fn deal(edit trip: Trip, venue: Venue, groups: [List<Str>]) {
+  for at, names in groups { expect trip.move(venue, group_of(trip, names), PlaceId(at)) }
 }
 
 pub type Who = Int where 0 <= it <= 4

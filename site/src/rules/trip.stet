@@ -39,12 +39,16 @@ pub type Trip {
   claim every method except [tie, untie, loosen, remove_traveler] {
     identical(@web.ties, old @web.ties)
   }
-  claim every method except [add_place, update_place, remove_place] {
+  claim every method except [add_hotel, rename_hotel, remove_hotel] {
+    @hotels.keys() == old @hotels.keys()
+      and every id, before in old @hotels { @hotels.get(id)?.name == before.name }
+  }
+  claim every method except [add_place, update_place, remove_place, remove_hotel] {
     identical(@buses.places, old @buses.places) and every id, before in old @hotels {
       @hotels.get(id) is some(hotel) and identical(hotel.rooms.places, before.rooms.places)
     }
   }
-  claim every method except [move, adopt, remove_traveler, remove_place] {
+  claim every method except [move, adopt, remove_traveler, remove_place, remove_hotel] {
     identical(@buses.seats, old @buses.seats) and every id, before in old @hotels {
       @hotels.get(id) is some(hotel) and identical(hotel.rooms.seats, before.rooms.seats)
     }
@@ -270,6 +274,67 @@ pub fn Trip.loosen(edit self, pair: Pair, space: Space) {
   var loose = tie.with_need(space, :wish)
   if @is_firm(loose, space) { loose.room = :wish }
   @web.tie(pair, loose)
+}
+
+// Whether a hotel other than this one has the name, ignoring capitals.
+fn Trip.is_taken(self, name: Name, id: HotelId) -> Bool {
+  @hotels.any((other, it) => other != id and unicode.name_key(it.name) == unicode.name_key(name))
+}
+
+// It comes last, with empty copies of `rooms`. Returns false if its id or its name is taken.
+pub fn Trip.add_hotel(edit self, id: HotelId, name: Name, rooms: Plan = Plan()) -> Bool {
+  claim result == every other, hotel in old @hotels {
+    other != id and unicode.name_key(hotel.name) != unicode.name_key(name)
+  }
+
+  claim if result {
+    @hotels.keys() == old @hotels.keys() + [id]
+      and @hotels[id].name == name
+      and identical(@hotels[id].rooms.places, rooms.places)
+      and @hotels[id].rooms.seats.is_empty()
+      and @differs_only_in_hotel(old self, id)
+  } else {
+    identical(self, old self)
+  }
+
+  if @hotels.has(id) or @is_taken(name, id) { return false }
+  @hotels[id] = Hotel { name, rooms: rooms.emptied() }
+  true
+}
+
+// Returns false if the hotel is gone, or another has that name.
+pub fn Trip.rename_hotel(edit self, id: HotelId, name: Name) -> Bool {
+  claim result == ((old @hotels).has(id) and every other, hotel in old @hotels {
+    other == id or unicode.name_key(hotel.name) != unicode.name_key(name)
+  })
+
+  claim if result { @hotels.get(id)?.name == name } else { identical(self, old self) }
+  claim @hotels.keys() == old @hotels.keys() and @differs_only_in_hotel(old self, id)
+
+  if not @hotels.has(id) or @is_taken(name, id) { return false }
+  @hotels[id].name = name
+  true
+}
+
+// Returns false if the hotel is gone already, or is the only one.
+pub fn Trip.remove_hotel(edit self, id: HotelId) -> Bool {
+  claim result == ((old @hotels).has(id) and old @hotels.size > 1)
+  claim if result {
+    @hotels.keys() == (old @hotels).keys().filter(other => other != id)
+      and @differs_only_in_hotel(old self, id)
+  } else {
+    identical(self, old self)
+  }
+
+  if not @hotels.has(id) or @hotels.size == 1 { return false }
+  @hotels.retain((other, _) => other != id)
+  true
+}
+
+spec fn Trip.differs_only_in_hotel(self, before: Trip, id: HotelId) -> Bool {
+  @rules == before.rules and identical(@buses, before.buses) and every other, hotel in before.hotels {
+    other == id or (@hotels.has(other) and identical(@hotels[other], hotel))
+  }
 }
 
 pub fn Trip.add_place(edit self, venue: Venue, place: Place) -> PlaceId {

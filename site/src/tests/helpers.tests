@@ -25,6 +25,12 @@ pub fn saved_contents(tab: BrowserTab) -> Trip {
   trip
 }
 
+pub fn choose_hotel(tab: BrowserTab, name: Str) { tab.click(css(".hotels button", text: name)) }
+
+pub fn shown_hotel(tab: BrowserTab) -> Text {
+  tab.texts(css(".hotels [aria-pressed=true]")).join(", ")
+}
+
 pub fn caption(tab: BrowserTab) -> Text { tab.texts(css(".caption")).join("") }
 
 // Draws a loop round a box of the board, and keeps the pointer down.
