@@ -101,6 +101,11 @@ pub fn show_hotel(id: HotelId) {
   (@chosen_hotel, @aimed_at) = (id, none)
 }
 
+// The buses are the same whichever hotel is shown.
+pub fn go_to(next: Venue?) {
+  if next is some(:hotel(id)) { show_hotel(id) }
+}
+
 pub fn choose_tool(next: Tool) { @tool = next }
 
 pub fn work_on(next: Space) { (@space, @aimed_at) = (next, none) }

@@ -76,6 +76,11 @@ pub fn in_hotel(trip: Trip, venue: Venue) -> Text {
   if venue is :hotel(id) and trip.hotels.size > 1 { " in {hotel(trip, id)}" } else { "" }
 }
 
+// As in "Madinah: Room 101", where several hotels are listed together.
+pub fn labeled(trip: Trip, venue: Venue, text: Str) -> Text {
+  if venue is :hotel(id) and trip.hotels.size > 1 { "{hotel(trip, id)}: {text}" } else { text }
+}
+
 pub fn place(trip: Trip, venue: Venue, id: PlaceId) -> Text {
   trip.plan(venue).places.get(id)?.name else ""
 }

@@ -25,17 +25,18 @@ pub view Attention() {
 
 view Card(problem: Problem) {
   live trip = store.trip
+  live there = if problem.venue() is some(venue) { words.in_hotel(@trip, venue) } else { "" }
 
   // Every trip begins with nobody placed, so that gets a quiet line and no card.
   if problem is :nobody_placed(venue) {
-    <p class="note">"Nobody has a {venue.space().slot} yet."</p>
+    <p class="note">"Nobody has a {venue.space().slot}{@there} yet."</p>
     return
   }
   <article class="problem" class.mild={problem is :unattended(_) | :needs_adult(_)}>
     match problem {
       :oversized(venue, unit) => <Oversized venue={venue} unit={unit}/>
       :unsuited(_, unit, breach) => {
-        <h3>"The rules allow no room for {words.names(@trip, unit.members)}"</h3>
+        <h3>"The rules allow no room{@there} for {words.names(@trip, unit.members)}"</h3>
         <p>{words.barrier(@trip, :room, :rule(breach))}</p>
         if unit.size() > 1 {
           <p>"This chain of ties binds them:"</p>
@@ -43,26 +44,26 @@ view Card(problem: Problem) {
         }
       }
       :short(venue, missing) => {
-        <h3>"{words.slots(missing, venue.space())} short"</h3>
+        <h3>"{words.slots(missing, venue.space())} short{@there}"</h3>
         <p>"There are more travelers than the {venue.space().plural} can hold."</p>
         <button
           class="small"
-          aria-label="Add {venue.space().plural} to make up the shortage"
-          on.click={asking.ask(:new_places(venue))}
+          aria-label="Add {venue.space().plural}{@there} to make up the shortage"
+          on.click={add_places(venue)}
         >
           "Add {venue.space().plural}"
         </button>
       }
       :broken(venue, pair) => {
-        <h3>"{words.both(@trip, pair)} {words.need(:must, venue.space())}"</h3>
+        <h3>"{words.both(@trip, pair)} {words.need(:must, venue.space())}{@there}"</h3>
         <p>{words.where_both_are(@trip, venue, pair)}</p>
       }
       :breached(hotel, id, breach) => {
-        <h3>"{words.place(@trip, :hotel(hotel), id)} breaks a rooming rule"</h3>
+        <h3>"{words.place(@trip, :hotel(hotel), id)}{@there} breaks a rooming rule"</h3>
         <p>"{words.breach(@trip, breach)}."</p>
       }
       :unplaced(venue, ids) => {
-        <h3>"{ids.size.with_noun("traveler has", "travelers have")} no {venue.space().slot}"</h3>
+        <h3>"{ids.size.with_noun("traveler has", "travelers have")} no {venue.space().slot}{@there}"</h3>
         <p>{words.names(@trip, ids)}</p>
       }
       :nobody_placed(_) => {}
@@ -96,6 +97,7 @@ fn subject(problem: Problem) -> Selection? {
 }
 
 fn show(problem: Problem, selection: Selection) {
+  focus.go_to(problem.venue())
   focus.show(match problem {
     :breached(_, _, _) | :unplaced(:hotel(_), _) => :rooms
     :unplaced(:bus, _) => :buses
@@ -106,10 +108,15 @@ fn show(problem: Problem, selection: Selection) {
   sight.show_all()
 }
 
+fn add_places(venue: Venue) {
+  focus.go_to(venue)
+  asking.ask(:new_places(venue))
+}
+
 view Oversized(venue: Venue, unit: Unit) {
   live largest = store.trip.plan(venue).largest_capacity() else 0
 
-  <h3>"A unit of {unit.size()} is too large for any {venue.space().name}"</h3>
+  <h3>"A unit of {unit.size()} is too large for any {venue.space().name}{words.in_hotel(store.trip, venue)}"</h3>
   <p>"The largest has {words.slots(@largest, venue.space())}. This chain of ties binds them:"</p>
   <Chain space={venue.space()} unit={unit} largest={@largest}/>
 }

@@ -7,7 +7,7 @@ import ../rules/example
 import ../rules/listing
 import ../rules/standing
 import ../rules/venue { Venue }
-import ../rules/web { Space }
+import ../rules/web { Pair, Space }
 import ../store
 import ../words
 import ./attention { Attention }
@@ -75,7 +75,7 @@ view Figure(venue: Venue) {
   live met = @wishes - standing.unmet_wishes(store.trip, venue).size
 
   <div class="tally {venue.space().name}">
-    <p><b>"{@placed} of {@travelers}"</b>" have a {venue.space().slot}"</p>
+    <p><b>"{@placed} of {@travelers}"</b>" have a {venue.space().slot}{words.in_hotel(store.trip, venue)}"</p>
     <div class="bar"><div style.width="{@placed * 100 / max(@travelers, 1)}%"></div></div>
     <small>"{@met} of {@wishes.with_noun("wish", "wishes")} met"</small>
   </div>
@@ -85,11 +85,16 @@ view Figure(venue: Venue) {
 view UnmetWishes(venue: Venue) {
   live unmet = listing.unmet(store.trip, venue)
 
+  fn show(pair: Pair) {
+    focus.go_to(venue)
+    focus.select(:tie(pair))
+  }
+
   if store.trip.plan(venue).seats.is_empty() or @unmet.is_empty() { return }
   <section>
-    <h2>"{venue.space().title} wishes left unmet"</h2>
+    <h2>"{venue.space().title} wishes left unmet{words.in_hotel(store.trip, venue)}"</h2>
     for wish in @unmet {
-      <button class="plain entry" on.click={focus.select(:tie(wish.pair))}>
+      <button class="plain entry" on.click={show(wish.pair)}>
         <b>{words.both(store.trip, wish.pair)}</b>
         <small>{words.why_unmet(store.trip, venue, wish)}</small>
       </button>

@@ -32,7 +32,7 @@ pub view Placing() {
 
   <section>
     <header>
-      <h3>"Put in a {@space.name}"</h3>
+      <h3>"Put in a {@space.name}{words.in_hotel(store.trip, focus.venue)}"</h3>
       if focus.screen.space is none { <SpaceSwitch/> }
     </header>
     // The note keeps its room when it's shorter, so that no choice slides under the pointer.

@@ -3,7 +3,6 @@ import icons { Icon }
 import ../edits
 import ../rules/standing
 import ../rules/web { Need, Pair, Relation, Space, Tie }
-import ../focus
 import ../store
 import ../words
 import ./heading { Heading }
@@ -53,6 +52,8 @@ view NeedChoice(pair: Pair, tie: Tie, space: Space) {
         "They must share a bus anyway, since those who must share a room ride together."
       </p>
     }
-    <p class="note">{words.where_both_are(store.trip, focus.venue_for(space), pair)}</p>
+    for venue in store.trip.venues().filter(it => it.space() == space) key venue {
+      <p class="note">{words.labeled(store.trip, venue, words.where_both_are(store.trip, venue, pair))}</p>
+    }
   </section>
 }

@@ -1,6 +1,6 @@
 // Generated trips. A Sample is small, and placed by hand with no care for ties or rules.
 import random
-import ./example { group_of }
+import ./example { group_of, pair_of }
 import ./plan { Capacity, Place, PlaceId }
 import ./rooming { Mixing, Rules }
 import ./trip { Trip }
@@ -35,6 +35,22 @@ pub fn two_hotels(names: [Name], in_makkah: [Capacity], in_madinah: [Capacity]) 
 // Puts each group in the next room or bus, as by hand.
 pub fn deal(edit trip: Trip, venue: Venue, groups: [List<Str>]) {
   for at, names in groups { expect trip.move(venue, group_of(trip, names), PlaceId(at)) }
+}
+
+// Who shares with whom, whichever rooms they're in.
+pub fn rooms_of(trip: Trip, venue: Venue) -> List<List<Text>> {
+  trip.plan(venue).places
+    .map((id, _) => trip.list(venue, id).map(guest => "{trip.web.travelers[guest].name}"))
+    .filter(guests => not guests.is_empty())
+    .sorted()
+}
+
+// A unit of three, which fits Makkah's room and the bus, but neither of Madinah's rooms.
+pub fn chain_of_three() -> Trip {
+  var trip = two_hotels(["Ani", "Dewi", "Sari"], [4], [2, 2])
+  for name in ["Ani", "Sari"] { trip.tie(pair_of(trip, name, "Dewi"), Tie { room: :must }) }
+  _ = trip.add_place(:bus, Place { name: "Bus 1", capacity: 4 })
+  trip
 }
 
 pub type Who = Int where 0 <= it <= 4
