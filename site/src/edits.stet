@@ -9,7 +9,7 @@ import ./rules/numbering
 import ./rules/plan { Place, PlaceId, Plan }
 import ./rules/rooming { Rules }
 import ./rules/roster
-import ./rules/suggest { Start }
+import ./rules/suggest { Loss, Start }
 import ./rules/trip { Trip }
 import ./rules/venue { HotelId, Scope, Venue }
 import ./rules/web { Name, Need, Pair, Relation, Space, Spot, Tie, Traveler, TravelerId }
@@ -21,9 +21,23 @@ pub fn loosen(pair: Pair, space: Space) { store.change(trip => trip.loosen(pair,
 // Each suggestion has a new seed, so asking again may find another arrangement.
 var suggestions_made = 0
 
+// The losses that Place the rest last asked about, and the trip that they were in.
+var asked: (Uuid, List<Loss>)? = none
+
+// Another tab may remove a hotel that the question names.
+task withdraw_question {
+  run while suggest_for.running
+    and @asked is some((trip_id, losses))
+    and trip_id == store.trip.id
+    and losses.any(loss => not store.trip.has(loss.venue))
+
+  suggest_for.stop()
+}
+
 pub action suggest_for(scope: Scope, start: Start) {
   skip if running
 
+  @asked = none
   @suggestions_made += 1
   seed = copy @suggestions_made
   before = copy store.trip
@@ -32,6 +46,7 @@ pub action suggest_for(scope: Scope, start: Start) {
   // Another tab may change the trip meanwhile. If others would then lose out, it asks again.
   while not losses.is_empty() {
     agreed = losses
+    @asked = (before.id, agreed)
     people = Set.of(agreed.map(loss => loss.id)).size.with_noun("traveler", "travelers")
     if not await dialog.confirm(
       "Take {people} out?",

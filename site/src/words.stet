@@ -56,14 +56,14 @@ pub fn all_of(take parts: List<Text>) -> Text {
 
 pub fn slots(count: Int, space: Space) -> Text { count.with_noun(space.slot, "{space.slot}s") }
 
-// Who would lose a bed, who would lose a seat, and why.
+// Who would lose a bed in which hotel, who would lose a seat, and why.
 pub fn losses(trip: Trip, all: [Loss]) -> Text {
   var text = ""
   for venue in trip.venues() {
     ids = all.filter(loss => loss.venue == venue).map(loss => loss.id)
     if ids.is_empty() { continue }
     what = if ids.size == 1 { "{venue.space().slot}" } else { "{venue.space().slot}s" }
-    text.add("{ids.size} would lose their {what}: {names(trip, ids)}. ")
+    text.add("{ids.size} would lose their {what}{in_hotel(trip, venue)}: {names(trip, ids)}. ")
   }
 
   "{text}Their places break a firm tie or a rule."
