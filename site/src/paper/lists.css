@@ -30,6 +30,7 @@ li { display: flex; align-items: baseline; gap: 0.5rem; margin: 0; padding: 0.2r
 li::before { counter-increment: line; content: counter(line); flex: none; min-width: 1.5em; color: var(--muted-foreground); font-size: 0.75rem; text-align: end; }
 li b { font-weight: 600; }
 .remark { margin-left: auto; text-align: end; overflow-wrap: normal; }
+.remark > span { display: block; }
 
 @media print {
   .lists { display: block; padding: 0; overflow: visible; background: none; }

@@ -1,8 +1,8 @@
 // The lists, as they're shown and printed.
 import icons { Icon }
 import ../focus
+import ../panel/attention
 import ../rules/listing { Roll }
-import ../rules/problems
 import ../rules/standing
 import ../rules/venue { Venue }
 import ../rules/web { TravelerId }
@@ -23,7 +23,11 @@ pub view Lists() {
       <p class="note">"Rooms, buses and unmet wishes each print on their own sheets."</p>
       <button class="primary" on.click={print()}><Icon name={icons.printer}/>"Print"</button>
     </div>
-    <Sheet title="Rooming list"><Rolls venue={:hotel(focus.hotel)}/></Sheet>
+    for id in store.trip.hotels.keys() key id {
+      <Sheet title={words.labeled(store.trip, :hotel(id), "Rooming list")}>
+        <Rolls venue={:hotel(id)}/>
+      </Sheet>
+    }
     <Sheet title="Bus lists"><Rolls venue={:bus}/></Sheet>
     <Sheet title="Wishes left unmet">
       for venue in store.trip.venues() key venue { <UnmetWishes venue={venue}/> }
@@ -57,7 +61,7 @@ view Warnings(venue: Venue) {
       "{words.both(store.trip, pair)} {words.need(:must, venue.space())}. {words.where_both_are(store.trip, venue, pair)}"
     </p>
   }
-  for at, problem in problems.all(store.trip) key at {
+  for at, problem in attention.found key at {
     if problem is :breached(hotel, id, breach) and venue == :hotel(hotel) {
       <p class="caution">
         "{words.place(store.trip, venue, id)}: {words.breach(store.trip, breach)}."
@@ -67,7 +71,8 @@ view Warnings(venue: Venue) {
 }
 
 view PlaceRoll(venue: Venue, roll: Roll) {
-  live other: Venue = if venue == :bus { :hotel(focus.hotel) } else { :bus }
+  // A room's list gives each guest's bus, and a bus's gives each rider's room in every hotel.
+  live others = store.trip.venues().filter(other => other.space() != venue.space())
 
   id = roll.place else return
   place = store.trip.plan(venue).places.get(id) else return
@@ -79,7 +84,13 @@ view PlaceRoll(venue: Venue, roll: Roll) {
     </header>
     <ol>
       for traveler in roll.travelers key traveler {
-        <Line id={traveler} remark={words.whereabouts(store.trip, @other, traveler)}/>
+        <Line id={traveler}>
+          for other in @others key other {
+            <span>
+              {words.labeled(store.trip, other, words.whereabouts(store.trip, other, traveler))}
+            </span>
+          }
+        </Line>
       }
     </ol>
   </section>
@@ -97,37 +108,31 @@ view UnplacedRoll(venue: Venue, roll: Roll) {
       </header>
       <ol>
         for id in roll.travelers key id {
-          <Line
-            id={id}
-            remark={
-              if @barriers.get(id) is some(it) {
-                words.barrier(store.trip, venue.space(), it)
-              } else {
-                ""
-              }
-            }
-          />
+          <Line id={id}>
+            if @barriers.get(id) is some(it) { {words.barrier(store.trip, venue.space(), it)} }
+          </Line>
         }
       </ol>
     </section>
   }
 }
 
-view Line(id: TravelerId, remark: Str) {
+view Line(id: TravelerId, children: view()) {
   traveler = store.trip.web.travelers.get(id) else return
 
   <li>
     <span><b>{traveler.name}</b>" "<small>{words.description(traveler)}</small></span>
-    <small class="remark">{remark}</small>
+    <small class="remark">children()</small>
   </li>
 }
 
 view UnmetWishes(venue: Venue) {
   live unmet = listing.unmet(store.trip, venue)
+  live there = words.in_hotel(store.trip, venue)
 
-  <section class="roll" aria-label="Unmet {venue.space().name} wishes">
+  <section class="roll" aria-label="Unmet {venue.space().name} wishes{@there}">
     <header>
-      <h3>"Would like to share a {venue.space().name}"</h3><small>"{@unmet.size} unmet"</small>
+      <h3>"Would like to share a {venue.space().name}{@there}"</h3><small>"{@unmet.size} unmet"</small>
     </header>
     <ol>
       for wish in @unmet {
