@@ -5,8 +5,9 @@ import ../edits
 import ../focus
 import ../rules/example
 import ../rules/listing
+import ../rules/roommates
 import ../rules/standing
-import ../rules/venue { Venue }
+import ../rules/venue { HotelId, Venue }
 import ../rules/web { Pair, Space }
 import ../store
 import ../words
@@ -65,7 +66,18 @@ view Suggestions() {
 view Figures() {
   <div class="halves">
     for space in Space.all { <Figure venue={focus.venue_for(space)}/> }
+    if store.trip.hotel_before(:hotel(focus.hotel)) is some(id) { <Roommates before={id}/> }
   </div>
+}
+
+view Roommates(before: HotelId) {
+  live previous = store.trip.plan(:hotel(before))
+  live pairs = roommates.pairs(@previous).size
+  live kept = roommates.kept(@previous, store.trip.plan(:hotel(focus.hotel)))
+
+  <p class="note roommates">
+    "{@kept} of {@pairs.with_noun("pair", "pairs")} of roommates kept from {words.hotel(store.trip, before)}"
+  </p>
 }
 
 view Figure(venue: Venue) {

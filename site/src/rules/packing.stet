@@ -12,23 +12,32 @@ pub data Piece {
   friends: List<Size> = [],
   // The wishes between its own members, which are met wherever it goes.
   own_wishes: Int = 0,
+  // The room of each member who had one in the hotel before.
+  former_rooms: List<Size> = [],
   pinned_to: Size? = none,
 }
 
 fn Piece.can_be_placed(self) -> Bool { @suits.has(true) }
 
-pub data Puzzle { pieces: List<Piece>, capacities: List<Int>, most_elders: Int? = none }
+pub data Puzzle {
+  pieces: List<Piece>,
+  capacities: List<Int>,
+  most_elders: Int? = none,
+  // The piece of each guest, for each room of the hotel before.
+  former_rooms: List<List<Size>> = [],
+}
 
-// Scores are ranked field by field, so no amount of a later one outweighs an earlier one. `comfort`
-// only settles what's otherwise equal, in favor of younger company for elders, and of rooms with
-// few empty beds.
-type Score { people: Int = 0, elders: Int = 0, wishes: Int = 0, comfort: Int = 0 }
+// Scores are ranked field by field, so no amount of a later one outweighs an earlier one. `pairs`
+// are the former roommates who share a bin. `comfort` only settles what's otherwise equal, in favor
+// of younger company for elders, and of rooms with few empty beds.
+type Score { people: Int = 0, elders: Int = 0, wishes: Int = 0, pairs: Int = 0, comfort: Int = 0 }
 
 Score is Ordered
 
 const points_per_person = 4000
 const points_per_elder = 400
 const points_per_wish = 40
+const points_per_pair = 8
 const cost_of_elders_alone = 8
 const most_cost_of_opening = 6
 
@@ -37,16 +46,16 @@ fn Score.points_below(self, better: Score) -> Int {
   if @people != better.people { return (better.people - @people) * points_per_person }
   if @elders != better.elders { return (better.elders - @elders) * points_per_elder }
   if @wishes != better.wishes { return (better.wishes - @wishes) * points_per_wish }
+  if @pairs != better.pairs { return (better.pairs - @pairs) * points_per_pair }
   better.comfort - @comfort
 }
 
 const steps_per_piece = 2000
-const most_steps_per_phase = 60_000
 
 // The heat is about how many points a move may lose. The search first trades wishes round its
 // greedy start. It then gets hot enough to try leaving out even the largest piece, and ends by
 // trading wishes again.
-type Phase { share: F64, first_heat: F64, last_heat: F64 }
+type Phase { share: F64, first_heat: F64, last_heat: F64, most_steps: Size = 60_000 }
 
 fn phases(puzzle: Puzzle) -> [Phase; 3] {
   largest =
@@ -58,17 +67,47 @@ fn phases(puzzle: Puzzle) -> [Phase; 3] {
   ]
 }
 
+// This is too cool to give up a wish, so it only trades pairs of roommates.
+const regrouping = Phase { share: 0.2, first_heat: 3.0, last_heat: 1.0, most_steps: 30_000 }
+
 // Returns each piece's bin, or none for one that was left out.
+//
+// Holding on to roommates makes it harder to find beds and wishes, which mustn't suffer for them. So
+// unless the former rooms lead to all of those, they have to match a search that ignores them.
 pub fn solve(puzzle: Puzzle, seed: Int) -> List<Size?> {
-  var packing = Packing(puzzle), rng = random.new(seed)
-  packing.start_greedily(puzzle)
+  if puzzle.former_rooms.all(guests => guests.size < 2) { return search(puzzle, seed) }
+
+  var rng = random.new(seed), start = Packing(puzzle)
+  start.start_greedily(puzzle, former_circles(puzzle))
+  var best = Packing(puzzle, bins: anneal(puzzle, start, [regrouping], edit rng))
+  if best.score.people < best.most_people or best.score.wishes < puzzle.most_wishes() {
+    other = Packing(puzzle, bins: search(puzzle, seed))
+    if other.score > best.score { best = other }
+  }
+
+  // A small group has time to give up wishes and beds on the way to more pairs.
+  detours = phases(puzzle).map(phase => Phase { ..phase, most_steps: 5000 })
+  anneal(puzzle, best, [regrouping] + detours, edit rng)
+}
+
+// Looks for the most people, elders and wishes, as if there were no hotel before.
+fn search(whole: Puzzle, seed: Int) -> List<Size?> {
+  var puzzle = Puzzle { ..whole, former_rooms: [] }
+  for edit piece in puzzle.pieces { piece.former_rooms.clear() }
+  var start = Packing(puzzle), rng = random.new(seed)
+  start.start_greedily(puzzle, circles(puzzle))
+  anneal(puzzle, start, phases(puzzle), edit rng)
+}
+
+// Returns the bins of the best packing that it comes across.
+fn anneal(puzzle: Puzzle, take packing: Packing, schedule: [Phase], edit rng: Rng) -> List<Size?> {
   var best = packing.bin_of, best_score = packing.score
   if puzzle.capacities.is_empty() { return best }
 
-  for phase in phases(puzzle) {
+  for phase in schedule {
     steps = (F64(puzzle.pieces.size * steps_per_piece) * phase.share).to_int_clamped(
       0,
-      most_steps_per_phase,
+      phase.most_steps,
     )
     for step in 0..steps {
       heat = phase.first_heat * (phase.last_heat / phase.first_heat).pow(F64(step) / F64(steps))
@@ -78,6 +117,33 @@ pub fn solve(puzzle: Puzzle, seed: Int) -> List<Size?> {
   }
 
   best
+}
+
+fn Puzzle.most_wishes(self) -> Int {
+  @pieces.sum(piece => 2 * piece.own_wishes + piece.friends.size) / 2
+}
+
+// The pieces that aren't pinned, by their former rooms. First come those with a pinned roommate to
+// join, and then those that fewest bins would take.
+fn former_circles(puzzle: Puzzle) -> List<List<Size>> {
+  bins: List<Size> = List.filled_by(puzzle.capacities.size, bin => bin)
+  var found = List<(Bool, Size, List<Size>)>()
+  for room, guests in puzzle.former_rooms {
+    circle = Set.of(guests).keys().filter(piece => {
+      details = puzzle.pieces[piece]
+      details.pinned_to is none and details.can_be_placed() and details.former_rooms[0] == room
+    })
+
+    if circle.is_empty() { continue }
+    people = people_in(puzzle, circle)
+    choices = bins.count(bin => {
+      puzzle.capacities[bin] >= people and circle.all(piece => puzzle.pieces[piece].suits[bin])
+    })
+
+    found.push((guests.all(piece => puzzle.pieces[piece].pinned_to is none), choices, circle))
+  }
+
+  found.sorted().map(it => it.2)
 }
 
 // The pieces that aren't pinned, in circles of friends that could each share a bin, largest first.
@@ -108,7 +174,13 @@ fn people_in(puzzle: Puzzle, circle: [Size]) -> Int {
   circle.sum(piece => puzzle.pieces[piece].size)
 }
 
-type Bin { capacity: Int, pieces: List<Size> = [], people: Int = 0, elders: Int = 0 }
+type Bin {
+  capacity: Int,
+  pieces: List<Size> = [],
+  people: Int = 0,
+  elders: Int = 0,
+  from_each_room: List<Int>,  // How many of its people were in each room of the hotel before.
+}
 
 fn Bin.cost(self) -> Int {
   if @people == 0 { return 0 }
@@ -118,30 +190,36 @@ fn Bin.cost(self) -> Int {
 // `most_people` are those whose pieces could each have a bin.
 type Packing { bin_of: List<Size?>, bins: List<Bin>, most_people: Int, score: Score = Score {} }
 
-fn Packing.new(puzzle: Puzzle) -> Packing {
+// Each piece is in the bin that it's given, or else is left out unless it's pinned.
+fn Packing.new(puzzle: Puzzle, bins: List<Size?>? = none) -> Packing {
   var packing = Packing {
     bin_of: List<Size?>.filled(puzzle.pieces.size, none),
-    bins: puzzle.capacities.map(capacity => Bin { capacity }),
+    bins: puzzle.capacities.map(capacity => Bin { capacity, from_each_room: List.filled(puzzle.former_rooms.size, 0) }),
     most_people: puzzle.pieces.filter(piece => piece.can_be_placed()).sum(piece => piece.size),
   }
 
-  for piece, details in puzzle.pieces { packing.put(puzzle, piece, details.pinned_to) }
+  for piece, bin in (bins else puzzle.pieces.map(it => it.pinned_to)) { packing.put(puzzle, piece, bin) }
   packing
 }
 
-// Gives each circle of friends the bin that it fills best. Once a hotel is full, moving one piece
-// at a time can no longer decide which of its rooms are the women's and which the men's.
-fn Packing.start_greedily(edit self, puzzle: Puzzle) {
+// Gives each circle the bin of its former roommates, or else the one that it fills best. Once a
+// hotel is full, moving one piece at a time can no longer decide which of its rooms are the women's
+// and which the men's.
+fn Packing.start_greedily(edit self, puzzle: Puzzle, in_turn: [List<Size>]) {
   bins: List<Size> = List.filled_by(@bins.size, bin => bin)
-  for circle in circles(puzzle) {
+  for circle in in_turn {
     people = people_in(puzzle, circle)
     open =
       bins.filter(bin => @spare(bin) >= people and circle.all(piece => @fits(puzzle, piece, bin)))
-    bin = open.min_by(it => @spare(it)) else continue
+    bin = open.min_by(it => (-@roommates_in(puzzle, it, circle), @spare(it))) else continue
     for piece in circle {
       if @fits(puzzle, piece, bin) { @put(puzzle, piece, bin) }
     }
   }
+}
+
+fn Packing.roommates_in(self, puzzle: Puzzle, bin: Size, circle: [Size]) -> Int {
+  circle.sum(piece => puzzle.pieces[piece].former_rooms.sum(room => @bins[bin].from_each_room[room]))
 }
 
 fn Packing.spare(self, bin: Size) -> Int { @bins[bin].capacity - @bins[bin].people }
@@ -172,7 +250,7 @@ fn Packing.try_a_move(edit self, puzzle: Puzzle, heat: F64, edit rng: Rng) {
 fn Packing.push_a_piece(edit self, puzzle: Puzzle, edit rng: Rng) -> Origins {
   piece = @pick_piece(puzzle, edit rng)
   details = puzzle.pieces[piece]
-  target = @pick_target(details, edit rng)
+  target = @pick_target(puzzle, details, edit rng)
   source = copy @bin_of[piece]
   if details.pinned_to is not none or source == target or not details.suits[target] { return [] }
 
@@ -252,10 +330,18 @@ fn first_from(start: Size, count: Size, is_wanted: fn(Size) -> Bool) -> Size? {
   none
 }
 
-fn Packing.pick_target(self, details: Piece, edit rng: Rng) -> Size {
+fn Packing.pick_target(self, puzzle: Puzzle, details: Piece, edit rng: Rng) -> Size {
   if rng.chance(0.4)
       and rng.choice(details.friends) is some(friend)
       and @bin_of[friend] is some(bin) {
+    return bin
+  }
+
+  if not details.former_rooms.is_empty()
+      and rng.chance(0.6)
+      and rng.choice(details.former_rooms) is some(room)
+      and rng.choice(puzzle.former_rooms[room]) is some(roommate)
+      and @bin_of[roommate] is some(bin) {
     return bin
   }
 
@@ -326,4 +412,9 @@ fn Packing.tally(edit self, details: Piece, bin: Size, sign: Int) {
   @score.elders += sign * details.elders
   @score.wishes += sign * (details.own_wishes + wishes)
   @score.comfort += cost_before - @bins[bin].cost()
+  for room in details.former_rooms {
+    before = copy @bins[bin].from_each_room[room]
+    @bins[bin].from_each_room[room] += sign
+    @score.pairs += sign * min(before, before + sign)  // They pair with each of the others.
+  }
 }

@@ -1,7 +1,7 @@
 // Who sleeps in which room, or who rides which bus. A trip has a plan for each hotel, and one for
 // its buses.
 import json { Json }
-import ./web { Name, TravelerId }
+import ./web { Name, Pair, TravelerId }
 
 pub const max_capacity = 99
 
@@ -25,6 +25,10 @@ pub Plan is Json
 pub fn Plan.new() -> Plan { Plan {} }
 
 pub fn Plan.place_of(self, traveler: TravelerId) -> PlaceId? { @seats.get(traveler) }
+
+pub fn Plan.are_together(self, pair: Pair) -> Bool {
+  @seats.has(pair.first) and @seats.get(pair.first) == @seats.get(pair.second)
+}
 
 pub fn Plan.head_count(self, id: PlaceId) -> Int { @seats.values().count(it => it == id) }
 

@@ -108,6 +108,41 @@ pub fn Sample.trip(self) -> Trip {
   trip
 }
 
+// A Sample that goes on to a second hotel, which is filled by hand too.
+pub data Journey { sample: Sample, rooms: [(Beds, Bool); 2], beds: [Where; 5] }
+
+pub fn Journey.trip(self) -> Trip {
+  var trip = @sample.trip()
+  expect trip.rename_hotel(original_hotel, "Makkah") and trip.add_hotel(madinah_id, "Madinah")
+  for at, (capacity, is_step_free) in @rooms {
+    _ = trip.add_place(madinah, Place { name: "Room {at + 1}", capacity, is_step_free })
+  }
+
+  for at, choice in @beds {
+    if choice != :nowhere { _ = trip.move(madinah, Set.of([TravelerId(at)]), PlaceId(Int(choice))) }
+  }
+
+  trip
+}
+
+// 440 women, who are dealt out at random to fill Makkah. Madinah has rooms of the same sizes, with
+// other names and in another order.
+pub fn dealt_planeload(seed: Int) -> Trip {
+  var rng = random.new(seed)
+  var sizes = List<Capacity>.filled(40, 2) + List<Capacity>.filled(40, 3) + List<Capacity>.filled(60, 4)
+  var trip = two_hotels(List<Name>.filled_by(440, at => "P{at}"), sizes, [])
+  var waiting = trip.everyone()
+  rng.shuffle(edit waiting)
+  for at, size in sizes {
+    expect trip.move(makkah, Set.of(waiting[..size]), PlaceId(at))
+    waiting.remove_range(0, size)
+  }
+
+  rng.shuffle(edit sizes)
+  for at, capacity in sizes { _ = trip.add_place(madinah, Place { name: "Kamar {at}", capacity }) }
+  trip
+}
+
 // A hotel with no bed to spare, in which everyone is placed within the rules. They're booked in no
 // order, and their wishes are random, so a search can't count on finding as good a plan.
 pub fn full_hotel(rooms: Size, seed: Int) -> Trip {

@@ -3,6 +3,7 @@ import ./admit
 import ./keeping
 import ./packing { Piece, Puzzle }
 import ./plan { PlaceId, Plan }
+import ./roommates
 import ./standing
 import ./trading
 import ./trip { Trip }
@@ -14,8 +15,9 @@ import ./web { Name, TravelerId }
 // `afresh` the present plan is built on only if starting from nothing does worse.
 pub type Start = afresh | around_those_placed
 
-// A different seed may give a different plan that's just as good.
-pub fn suggest(trip: Trip, venue: Venue, start: Start, seed: Int) -> Plan {
+// A different seed may give a different plan that's just as good. `previous` is the plan of the
+// hotel before, whose roommates it tries to keep together.
+pub fn suggest(trip: Trip, venue: Venue, start: Start, seed: Int, previous: Plan = Plan()) -> Plan {
   claim admit.is_sound(trip, venue, result) and admit.is_full(trip, venue, result)
   claim if start == :around_those_placed { keeping.leaves_rightly_placed(trip, venue, result) }
 
@@ -30,7 +32,8 @@ pub fn suggest(trip: Trip, venue: Venue, start: Start, seed: Int) -> Plan {
   // Asking is never a step back from what's rightly placed already.
   claim trip.everyone().count(id => result.seats.has(id))
     >= trip.everyone().count(id => keeping.is_rightly_placed(trip, venue, id))
-  claim worth(trip, venue, result) >= worth(trip, venue, keeping.keepable(trip, venue))
+  claim worth(trip, venue, previous, result)
+    >= worth(trip, venue, previous, keeping.keepable(trip, venue))
 
   // The page can't be used while this runs.
   claim terminates
@@ -40,52 +43,53 @@ pub fn suggest(trip: Trip, venue: Venue, start: Start, seed: Int) -> Plan {
     if keeping.is_rightly_placed(trip, venue, id) { kept.seats.has(id) }
   }
 
-  prove worth(trip, venue, kept).0
+  prove worth(trip, venue, previous, kept).0
     >= trip.everyone().count(id => keeping.is_rightly_placed(trip, venue, id))
 
   // The search can miss a plan as good as the present one.
   if start == :afresh {
-    fresh = completed(trip, venue, trip.plan(venue).emptied(), Plan(), seed)
-    if worth(trip, venue, fresh) >= worth(trip, venue, kept) { return fresh }
+    fresh = completed(trip, venue, previous, trip.plan(venue).emptied(), Plan(), seed)
+    if worth(trip, venue, previous, fresh) >= worth(trip, venue, previous, kept) { return fresh }
   }
 
-  completed(trip, venue, kept, if start == :afresh { Plan() } else { kept }, seed)
+  completed(trip, venue, previous, kept, if start == :afresh { Plan() } else { kept }, seed)
 }
 
 // Places whoever can be placed around those who are in `kept`. They may then have to give way to
 // elders, unless they're in `fixed` too.
-fn completed(trip: Trip, venue: Venue, kept: Plan, fixed: Plan, seed: Int) -> Plan {
+fn completed(trip: Trip, venue: Venue, previous: Plan, kept: Plan, fixed: Plan, seed: Int) -> Plan {
   proved require admit.is_sound(trip, venue, kept) and admit.moves_nobody(fixed, kept)
   claim admit.is_sound(trip, venue, result) and admit.is_full(trip, venue, result)
   claim admit.moves_nobody(fixed, result) and trading.puts_elders_first(trip, venue, result, fixed)
-  claim worth(trip, venue, result) >= worth(trip, venue, kept)
+  claim worth(trip, venue, previous, result) >= worth(trip, venue, previous, kept)
 
   var plan = kept
-  admit.admit(trip, venue, edit plan, propose(trip, venue, kept, seed))
+  admit.admit(trip, venue, edit plan, propose(trip, venue, previous, kept, seed))
   admit.fill(trip, venue, edit plan)
-  proof adding_loses_nothing(trip, venue, kept, plan)
+  proof adding_loses_nothing(trip, venue, previous, kept, plan)
   trading.trade(trip, venue, edit plan, fixed)
   plan
 }
 
-proof fn adding_loses_nothing(trip: Trip, venue: Venue, fewer: Plan, more: Plan) {
+proof fn adding_loses_nothing(trip: Trip, venue: Venue, previous: Plan, fewer: Plan, more: Plan) {
   require every id, place in fewer.seats { more.seats.get(id) == place }
 
-  spec before = worth(trip, venue, fewer)
-  spec after = worth(trip, venue, more)
+  spec before = worth(trip, venue, previous, fewer)
+  spec after = worth(trip, venue, previous, more)
   claim after.0 >= before.0
   claim after.1 >= before.1
   claim after.2 >= before.2
+  claim after.3 >= before.3
 }
 
-// What a suggestion aims for, in order: people placed, elders placed and wishes met.
-fn worth(trip: Trip, venue: Venue, plan: Plan) -> (Size, Size, Size) {
+// What a suggestion aims for, in order: people placed, elders placed, wishes met, and pairs of
+// roommates kept.
+fn worth(trip: Trip, venue: Venue, previous: Plan, plan: Plan) -> (Size, Size, Size, Size) {
   (
     trip.everyone().count(id => plan.seats.has(id)),
     trip.everyone().count(id => plan.seats.has(id) and trip.rules.is_elder(trip.web, id)),
-    standing.wishes(trip, venue.space()).count(pair => {
-      plan.seats.has(pair.first) and plan.seats.get(pair.first) == plan.seats.get(pair.second)
-    }),
+    standing.wishes(trip, venue.space()).count(pair => plan.are_together(pair)),
+    roommates.kept(previous, plan),
   )
 }
 
@@ -147,18 +151,25 @@ fn arranged(trip: Trip, scope: Scope, start: Start, seed: Int) -> Trip {
 
   var next = trip
   for venue in trip.venues() {
-    if scope.covers(venue) { next.adopt(venue, suggest(trip, venue, start, seed)) }
+    if not scope.covers(venue) { continue }
+    plan = suggest(trip, venue, start, seed, previous: next.plan_before(venue))
+    next.adopt(venue, plan)
   }
 
   next
 }
 
-// Each plan that was asked for is the suggestion, and all the rest of the trip is as it was.
+// Each plan that was asked for is the suggestion, and all the rest of the trip is as it was. A
+// hotel follows the one before it as that ends up.
 pub spec fn is_arranged(before: Trip, after: Trip, scope: Scope, start: Start, seed: Int) -> Bool {
   after.differs_only_in_plans(before) and every venue in before.venues() {
     identical(
       after.plan(venue),
-      if scope.covers(venue) { suggest(before, venue, start, seed) } else { before.plan(venue) },
+      if scope.covers(venue) {
+        suggest(before, venue, start, seed, previous: after.plan_before(venue))
+      } else {
+        before.plan(venue)
+      },
     )
   }
 }
@@ -179,10 +190,16 @@ fn losses_between(before: Trip, after: Trip) -> List<Loss> {
   })
 }
 
-fn propose(trip: Trip, venue: Venue, kept: Plan, seed: Int) -> List<(TravelerId, PlaceId)> {
+fn propose(
+  trip: Trip,
+  venue: Venue,
+  previous: Plan,
+  kept: Plan,
+  seed: Int,
+) -> List<(TravelerId, PlaceId)> {
   units = trip.units(venue.space())
   var wanted = List<(TravelerId, PlaceId)>()
-  for at, bin in packing.solve(puzzle_for(trip, venue, units, kept), seed) {
+  for at, bin in packing.solve(puzzle_for(trip, venue, previous, units, kept), seed) {
     if bin is some(position) {
       wanted.push((units[at].members[0], kept.places.key_at(position)))
     }
@@ -191,7 +208,7 @@ fn propose(trip: Trip, venue: Venue, kept: Plan, seed: Int) -> List<(TravelerId,
   wanted
 }
 
-fn puzzle_for(trip: Trip, venue: Venue, units: [Unit], kept: Plan) -> Puzzle {
+fn puzzle_for(trip: Trip, venue: Venue, previous: Plan, units: [Unit], kept: Plan) -> Puzzle {
   var pieces = units.map(unit => piece_for(trip, venue, unit, units, kept))
   var piece_of = Map<TravelerId, Size>()
   for at, unit in units {
@@ -208,10 +225,18 @@ fn puzzle_for(trip: Trip, venue: Venue, units: [Unit], kept: Plan) -> Puzzle {
     }
   }
 
+  var former_rooms = List<List<Size>>.filled(previous.places.size, [])
+  for guest, room in previous.seats {
+    at = previous.places.position(room) else panic("every bed is in a room")
+    former_rooms[at].push(piece_of[guest])
+    pieces[piece_of[guest]].former_rooms.push(at)
+  }
+
   capacities = kept.places.map((_, place) => Int(place.capacity))
   Puzzle {
     pieces,
     capacities,
+    former_rooms,
     most_elders: if venue != :bus { trip.rules.most_elders } else { none },
   }
 }

@@ -1,7 +1,7 @@
 import ./example { id_of, pair_of }
 import ./plan { Capacity, Place }
 import ./rooming { Mixing, Rules }
-import ./samples { Sample, hotel, venue_of }
+import ./samples { Journey, Sample, hotel, madinah, madinah_id, makkah, venue_of }
 import ./web { Pair, Sex, Space, Tie, Traveler }
 
 fn wishes_met(trip: Trip, space: Space, seats: Map<TravelerId, PlaceId>) -> Int {
@@ -133,17 +133,17 @@ fn merit(trip: Trip, space: Space, seats: Map<TravelerId, PlaceId>) -> (Int, Int
 // `suggest` and its claim both go by `worth`, so they wouldn't notice if it miscounted.
 test "a plan's worth is its merit" (sample: Sample, space: Space) {
   trip = sample.trip()
-  (people, elders, wishes) = worth(trip, venue_of(space), trip.plan(venue_of(space)))
+  (people, elders, wishes, _) = worth(trip, venue_of(space), Plan(), trip.plan(venue_of(space)))
   expect (Int(people), Int(elders), Int(wishes))
     == merit(trip, space, trip.plan(venue_of(space)).seats)
 }
 
-// Tries every way to give each traveler one of the places, or none, that leaves `kept` where they
-// are.
-fn best_merit(trip: Trip, space: Space, kept: Plan = Plan()) -> (Int, Int, Int) {
-  places = trip.plan(venue_of(space)).places
-  firm = trip.firm_pairs(space)
-  var best = (0, 0, 0)
+// Every way to give each traveler one of the places, or none, that's allowed and leaves `kept`
+// where they are.
+fn allowed_plans(trip: Trip, venue: Venue, kept: Plan) -> List<Map<TravelerId, PlaceId>> {
+  places = trip.plan(venue).places
+  firm = trip.firm_pairs(venue.space())
+  var found = List<Map<TravelerId, PlaceId>>()
   for code in 0..(places.size + 1).pow(trip.web.travelers.size) {
     var seats = Map<TravelerId, PlaceId>()
     for at, id in trip.everyone() {
@@ -154,13 +154,17 @@ fn best_merit(trip: Trip, space: Space, kept: Plan = Plan()) -> (Int, Int, Int) 
     if kept.seats.any((id, place) => seats.get(id) != place) { continue }
     if firm.any(pair => seats.get(pair.first) != seats.get(pair.second)) { continue }
     if places.all(
-      (id, place) => trip.suits(space, place, seats.filter((_, at) => at == id).keys())
+      (id, place) => trip.suits(venue.space(), place, seats.filter((_, at) => at == id).keys())
     ) {
-      best = max(best, merit(trip, space, seats))
+      found.push(seats)
     }
   }
 
-  best
+  found
+}
+
+fn best_merit(trip: Trip, space: Space, kept: Plan = Plan()) -> (Int, Int, Int)? {
+  allowed_plans(trip, venue_of(space), kept).map(seats => merit(trip, space, seats)).max()
 }
 
 test "for five travelers, a suggestion is as good as the best of all plans" (
@@ -184,6 +188,58 @@ test "placing the rest is as good as the best plan that keeps the same travelers
   plan = suggest(trip, venue_of(space), :around_those_placed, 1)
   expect kept.seats.all((id, place) => plan.place_of(id) == place)
   expect merit(trip, space, plan.seats) == best_merit(trip, space, kept: kept)
+}
+
+// In Madinah there's a fourth aim, which is the pairs who share a room in Makkah too.
+fn merit_in_madinah(trip: Trip, seats: Map<TravelerId, PlaceId>) -> ((Int, Int, Int), Int) {
+  before = trip.plan(makkah).seats
+  var pairs = 0
+  for a, room in seats {
+    pairs += seats.count((b, other) => {
+      a < b and other == room and before.has(a) and before.get(a) == before.get(b)
+    })
+  }
+
+  (merit(trip, :room, seats), pairs)
+}
+
+test "in a second hotel, each button does as well as the best of all plans, roommates included" (
+  journey: Journey,
+  start: Start,
+) {
+  trip = journey.trip()
+  kept = if start == :afresh { Plan() } else { keeping.keepable(trip, madinah) }
+  best = allowed_plans(trip, madinah, kept).map(seats => merit_in_madinah(trip, seats)).max()
+  plan = suggest(trip, madinah, start, 1, previous: trip.plan(makkah))
+  expect merit_in_madinah(trip, plan.seats) == best
+  expect worth(trip, madinah, trip.plan(makkah), plan).3 == merit_in_madinah(trip, plan.seats).1
+}
+
+test "two roommates are brought together, though each has to bring a friend" {
+  var trip = samples.two_hotels(["Ani", "Dewi", "Sari", "Rina", "Maya"], [2, 1], [2, 4])
+  samples.deal(edit trip, makkah, [["Ani", "Dewi"], ["Sari"]])
+  trip.tie(pair_of(trip, "Dewi", "Rina"), Tie { room: :wish })
+  trip.tie(pair_of(trip, "Ani", "Sari"), Tie { room: :wish })
+  plan = suggest(trip, madinah, :afresh, each(1..=10), previous: trip.plan(makkah))
+  expect merit_in_madinah(trip, plan.seats) == ((5, 0, 2), 1)
+}
+
+test "in a large, full hotel of other rooms, roommates cost nobody a bed or a wish" {
+  set_time_limit(5m)
+  seed = each(0..12)
+  var trip = samples.hotel_of_households(65, seed)
+  expect arrange(edit trip, :everywhere, :afresh, 1) == [] and trip.add_hotel(madinah_id, "Madinah")
+
+  // Twelve quads become sixteen triples.
+  var rooms = trip.plan(makkah).places.values().sorted_by(it => (it.is_step_free, -it.capacity))
+  for edit room in rooms[..12] { room.capacity = 3 }
+  rooms.grow_by(4, Place { name: "Annex", capacity: 3 })
+  for room in rooms { _ = trip.add_place(madinah, room) }
+
+  ignoring = merit_in_madinah(trip, suggest(trip, madinah, :afresh, 1).seats)
+  minding =
+    merit_in_madinah(trip, suggest(trip, madinah, :afresh, 1, previous: trip.plan(makkah)).seats)
+  expect minding.0 >= ignoring.0 and minding.1 > ignoring.1
 }
 
 type Headcount = Int where 1 <= it <= 14

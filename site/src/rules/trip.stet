@@ -111,6 +111,25 @@ pub fn Trip.plan(self, venue: Venue) -> read Plan {
   if @hotels.has(id) { @hotels[id].rooms } else { no_rooms }
 }
 
+// The hotel just before this one. The first has none, and nor have the buses.
+pub fn Trip.hotel_before(self, venue: Venue) -> HotelId? {
+  claim match result {
+    some(id) => any at in 1..@hotels.size {
+      venue == :hotel(@hotels.keys()[at]) and id == @hotels.keys()[at - 1]
+    }
+    none => every at in 1..@hotels.size { venue != :hotel(@hotels.keys()[at]) }
+  }
+
+  ids = @hotels.keys()
+  at = try ids.find_where(id => venue == :hotel(id))
+  if at == 0 { none } else { ids[at - 1] }
+}
+
+// The plan whose roommates a suggestion for this venue tries to keep together.
+pub fn Trip.plan_before(self, venue: Venue) -> read Plan {
+  if @hotel_before(venue) is some(id) { @plan(:hotel(id)) } else { no_rooms }
+}
+
 pub fn Trip.everyone(self) -> List<TravelerId> { @web.travelers.keys() }
 
 // Those who are in a room or on a bus, or who have none if `place` is none.

@@ -35,6 +35,7 @@ test "a unit that's too large in one hotel gets a card for that one, and is red 
   expect saved_trip(tab).plan(makkah) == before.plan(makkah)
   expect samples.rooms_of(saved_trip(tab), madinah) == [["Ani", "Dewi"], ["Sari"]]
   expect attention(tab) == ["Nothing does."]
+  expect tab.is_visible("1 of 3 pairs of roommates kept from Makkah")
 }
 
 // All is well in Makkah and on the bus, and Madinah has every other kind of problem.
