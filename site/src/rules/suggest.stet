@@ -1,5 +1,6 @@
 // Suggests rooms or buses: the search proposes, and only what's allowed is admitted.
 import ./admit
+import ./copying
 import ./keeping
 import ./packing { Piece, Puzzle }
 import ./plan { PlaceId, Plan }
@@ -35,6 +36,11 @@ pub fn suggest(trip: Trip, venue: Venue, start: Start, seed: Int, previous: Plan
   claim worth(trip, venue, previous, result)
     >= worth(trip, venue, previous, keeping.keepable(trip, venue))
 
+  // Where the plan of the hotel before could be copied, Suggest does at least as well as that.
+  claim if start == :afresh and copying.can_copy(trip, venue, previous) {
+    worth(trip, venue, previous, result) >= worth(trip, venue, previous, previous)
+  }
+
   // The page can't be used while this runs.
   claim terminates
 
@@ -46,13 +52,17 @@ pub fn suggest(trip: Trip, venue: Venue, start: Start, seed: Int, previous: Plan
   prove worth(trip, venue, previous, kept).0
     >= trip.everyone().count(id => keeping.is_rightly_placed(trip, venue, id))
 
-  // The search can miss a plan as good as the present one.
-  if start == :afresh {
-    fresh = completed(trip, venue, previous, trip.plan(venue).emptied(), Plan(), seed)
-    if worth(trip, venue, previous, fresh) >= worth(trip, venue, previous, kept) { return fresh }
+  if start == :around_those_placed { return completed(trip, venue, previous, kept, kept, seed) }
+
+  // The search can miss a plan as good as the present one, or as a copy of the hotel before.
+  known = match copying.copied(trip, venue, previous) {
+    some(plan) if worth(trip, venue, previous, plan) > worth(trip, venue, previous, kept) => plan
+    else => kept
   }
 
-  completed(trip, venue, previous, kept, if start == :afresh { Plan() } else { kept }, seed)
+  fresh = completed(trip, venue, previous, trip.plan(venue).emptied(), Plan(), seed)
+  if worth(trip, venue, previous, fresh) >= worth(trip, venue, previous, known) { return fresh }
+  completed(trip, venue, previous, known, Plan(), seed)
 }
 
 // Places whoever can be placed around those who are in `kept`. They may then have to give way to

@@ -215,6 +215,15 @@ test "in a second hotel, each button does as well as the best of all plans, room
   expect worth(trip, madinah, trip.plan(makkah), plan).3 == merit_in_madinah(trip, plan.seats).1
 }
 
+test "a hotel whose rooms match a full one, in another order, does at least as well" {
+  var trip = samples.full_hotel(20, 792)
+  expect trip.add_hotel(madinah_id, "Madinah")
+  for room in trip.plan(makkah).places.values().reversed() { _ = trip.add_place(madinah, room) }
+  expect arrange(edit trip, :only(madinah), :afresh, each(1..=3)) == []
+  expect merit_in_madinah(trip, trip.plan(madinah).seats)
+    >= merit_in_madinah(trip, trip.plan(makkah).seats)
+}
+
 test "two roommates are brought together, though each has to bring a friend" {
   var trip = samples.two_hotels(["Ani", "Dewi", "Sari", "Rina", "Maya"], [2, 1], [2, 4])
   samples.deal(edit trip, makkah, [["Ani", "Dewi"], ["Sari"]])
