@@ -22,6 +22,9 @@
 .sample.wish { border-top: 2px dashed var(--tone); }
 
 @media (width <= 56rem) {
-  .tools { flex-wrap: nowrap; overflow-x: auto; padding-bottom: 0.25rem; }
+  .tools { gap: 0.35rem; padding-bottom: 0.25rem; }
+  .kit { flex-wrap: wrap; }
+  .kit b { min-width: 3.1rem; }
+  .adders { flex-wrap: wrap; margin-left: 0; }
   .adders button { white-space: nowrap; }
 }

@@ -1,5 +1,6 @@
 .tally.room { --tone: var(--room); }
 .tally.bus { --tone: var(--bus); }
+.tally { align-self: end; }
 .tally p { margin: 0; font-size: 0.85rem; }
 .tally b { color: var(--tone); font-size: 1.05rem; }
 .tally small { color: var(--muted-foreground); }
