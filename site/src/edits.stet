@@ -160,7 +160,12 @@ pub fn add_hotel(name: Name, copied: HotelId?) -> Bool {
   // The id is random, so that no other tab can take it for that of a hotel that was removed.
   id = HotelId(1 + Random.below(1_000_000_000_000))
   is_added = store.change(trip => {
-    rooms = if copied is some(from) { copy (trip.hotels.get(from)?.rooms else return false) } else { Plan() }
+    rooms = if copied is some(from) {
+      copy (trip.hotels.get(from)?.rooms else return false)
+    } else {
+      Plan()
+    }
+
     trip.add_hotel(id, name, rooms: rooms)
   })
 

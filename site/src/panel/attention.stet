@@ -63,7 +63,9 @@ view Card(problem: Problem) {
         <p>"{words.breach(@trip, breach)}."</p>
       }
       :unplaced(venue, ids) => {
-        <h3>"{ids.size.with_noun("traveler has", "travelers have")} no {venue.space().slot}{@there}"</h3>
+        <h3>
+          "{ids.size.with_noun("traveler has", "travelers have")} no {venue.space().slot}{@there}"
+        </h3>
         <p>{words.names(@trip, ids)}</p>
       }
       :nobody_placed(_) => {}
@@ -116,7 +118,9 @@ fn add_places(venue: Venue) {
 view Oversized(venue: Venue, unit: Unit) {
   live largest = store.trip.plan(venue).largest_capacity() else 0
 
-  <h3>"A unit of {unit.size()} is too large for any {venue.space().name}{words.in_hotel(store.trip, venue)}"</h3>
+  <h3>
+    "A unit of {unit.size()} is too large for any {venue.space().name}{words.in_hotel(store.trip, venue)}"
+  </h3>
   <p>"The largest has {words.slots(@largest, venue.space())}. This chain of ties binds them:"</p>
   <Chain space={venue.space()} unit={unit} largest={@largest}/>
 }

@@ -72,7 +72,7 @@ view Figures() {
 
 view Roommates(before: HotelId) {
   live previous = store.trip.plan(:hotel(before))
-  live pairs = roommates.pairs(@previous).size
+  live pairs = Int(roommates.kept(@previous, @previous))
   live kept = roommates.kept(@previous, store.trip.plan(:hotel(focus.hotel)))
 
   <p class="note roommates">
@@ -87,7 +87,10 @@ view Figure(venue: Venue) {
   live met = @wishes - standing.unmet_wishes(store.trip, venue).size
 
   <div class="tally {venue.space().name}">
-    <p><b>"{@placed} of {@travelers}"</b>" have a {venue.space().slot}{words.in_hotel(store.trip, venue)}"</p>
+    <p>
+      <b>"{@placed} of {@travelers}"</b>
+      " have a {venue.space().slot}{words.in_hotel(store.trip, venue)}"
+    </p>
     <div class="bar"><div style.width="{@placed * 100 / max(@travelers, 1)}%"></div></div>
     <small>"{@met} of {@wishes.with_noun("wish", "wishes")} met"</small>
   </div>

@@ -53,7 +53,9 @@ view NeedChoice(pair: Pair, tie: Tie, space: Space) {
       </p>
     }
     for venue in store.trip.venues().filter(it => it.space() == space) key venue {
-      <p class="note">{words.labeled(store.trip, venue, words.where_both_are(store.trip, venue, pair))}</p>
+      <p class="note">
+        {words.labeled(store.trip, venue, words.where_both_are(store.trip, venue, pair))}
+      </p>
     }
   </section>
 }

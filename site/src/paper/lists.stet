@@ -132,7 +132,8 @@ view UnmetWishes(venue: Venue) {
 
   <section class="roll" aria-label="Unmet {venue.space().name} wishes{@there}">
     <header>
-      <h3>"Would like to share a {venue.space().name}{@there}"</h3><small>"{@unmet.size} unmet"</small>
+      <h3>"Would like to share a {venue.space().name}{@there}"</h3>
+      <small>"{@unmet.size} unmet"</small>
     </header>
     <ol>
       for wish in @unmet {

@@ -72,8 +72,8 @@ const regrouping = Phase { share: 0.2, first_heat: 3.0, last_heat: 1.0, most_ste
 
 // Returns each piece's bin, or none for one that was left out.
 //
-// Holding on to roommates makes it harder to find beds and wishes, which mustn't suffer for them. So
-// unless the former rooms lead to all of those, they have to match a search that ignores them.
+// Holding on to roommates makes it harder to find beds and wishes, which mustn't suffer for them.
+// So unless the former rooms lead to all of those, they have to match a search that ignores them.
 pub fn solve(puzzle: Puzzle, seed: Int) -> List<Size?> {
   if puzzle.former_rooms.all(guests => guests.size < 2) { return search(puzzle, seed) }
 
@@ -105,10 +105,8 @@ fn anneal(puzzle: Puzzle, take packing: Packing, schedule: [Phase], edit rng: Rn
   if puzzle.capacities.is_empty() { return best }
 
   for phase in schedule {
-    steps = (F64(puzzle.pieces.size * steps_per_piece) * phase.share).to_int_clamped(
-      0,
-      phase.most_steps,
-    )
+    steps =
+      (F64(puzzle.pieces.size * steps_per_piece) * phase.share).to_int_clamped(0, phase.most_steps)
     for step in 0..steps {
       heat = phase.first_heat * (phase.last_heat / phase.first_heat).pow(F64(step) / F64(steps))
       packing.try_a_move(puzzle, heat, edit rng)
@@ -194,11 +192,17 @@ type Packing { bin_of: List<Size?>, bins: List<Bin>, most_people: Int, score: Sc
 fn Packing.new(puzzle: Puzzle, bins: List<Size?>? = none) -> Packing {
   var packing = Packing {
     bin_of: List<Size?>.filled(puzzle.pieces.size, none),
-    bins: puzzle.capacities.map(capacity => Bin { capacity, from_each_room: List.filled(puzzle.former_rooms.size, 0) }),
+    bins: puzzle.capacities.map(capacity => Bin {
+      capacity,
+      from_each_room: List.filled(puzzle.former_rooms.size, 0),
+    }),
     most_people: puzzle.pieces.filter(piece => piece.can_be_placed()).sum(piece => piece.size),
   }
 
-  for piece, bin in (bins else puzzle.pieces.map(it => it.pinned_to)) { packing.put(puzzle, piece, bin) }
+  for piece, bin in (bins else puzzle.pieces.map(it => it.pinned_to)) {
+    packing.put(puzzle, piece, bin)
+  }
+
   packing
 }
 
@@ -219,7 +223,9 @@ fn Packing.start_greedily(edit self, puzzle: Puzzle, in_turn: [List<Size>]) {
 }
 
 fn Packing.roommates_in(self, puzzle: Puzzle, bin: Size, circle: [Size]) -> Int {
-  circle.sum(piece => puzzle.pieces[piece].former_rooms.sum(room => @bins[bin].from_each_room[room]))
+  circle.sum(
+    piece => puzzle.pieces[piece].former_rooms.sum(room => @bins[bin].from_each_room[room])
+  )
 }
 
 fn Packing.spare(self, bin: Size) -> Int { @bins[bin].capacity - @bins[bin].people }

@@ -63,26 +63,12 @@ pub fn all(trip: Trip) -> List<Problem> {
     every pair in standing.broken_ties(trip, venue) { result.has(:broken(venue, pair)) }
   }
 
-  claim every hotel, _ in trip.hotels {
-    every id, room in trip.plan(:hotel(hotel)).places {
-      every breach in trip.rules.breaches(trip.web, room, guests_of(trip, hotel, id)) {
-        result.has(:breached(hotel, id, breach))
-      }
-    }
-  }
-
+  claim every hotel, _ in trip.hotels { has_breaches(trip, hotel, result) }
   claim every venue in trip.venues() {
     if shortage(trip, venue) > 0 { result.has(:short(venue, shortage(trip, venue))) }
   }
 
-  claim every hotel, _ in trip.hotels {
-    every unit in trip.units(:room) {
-      if obstacle(trip, hotel, unit.members) is some(breach) {
-        result.has(:unsuited(hotel, unit, breach))
-      }
-    }
-  }
-
+  claim every hotel, _ in trip.hotels { has_obstacles(trip, hotel, result) }
   claim every id: TravelerId {
     result.has(:unattended(id)) == (lacks_care(trip, id) and not is_attended(trip, id))
       and result.has(:needs_adult(id)) == (lacks_care(trip, id) and is_attended(trip, id))
@@ -95,45 +81,125 @@ pub fn all(trip: Trip) -> List<Problem> {
   claim never panics
   claim terminates
 
-  (venues, hotels) = (trip.venues(), trip.hotels.keys())
-  venues.flat_map(venue => broken(trip, venue))
-    + hotels.flat_map(hotel => breached(trip, hotel))
-    + venues.filter_map(venue => left_out(trip, venue))
-    + venues.flat_map(venue => cramped(trip, venue))
-    + hotels.flat_map(hotel => unsuited(trip, hotel))
+  found = broken(trip)
+    + breached(trip)
+    + unplaced(trip)
+    + cramped(trip)
+    + unsuited(trip)
     + uncared_for(trip)
+  prove every hotel, _ in trip.hotels { trip.venues().has(:hotel(hotel)) }
+  prove trip.venues().has(:bus)
+  found
 }
 
-fn broken(trip: Trip, venue: Venue) -> List<Problem> {
+fn broken(trip: Trip) -> List<Problem> {
+  claim if result.is_empty() {
+    every venue in trip.venues() { admit.keeps_firm_ties(trip, venue, trip.plan(venue)) }
+  }
+
+  claim every venue in trip.venues() {
+    every pair in standing.broken_ties(trip, venue) { result.has(:broken(venue, pair)) }
+  }
+
+  claim every problem in result { is_real(trip, problem) }
+
+  var found = List<Problem>()
+  for venue in trip.venues() { found.append(broken_in(trip, venue)) }
+  found
+}
+
+fn broken_in(trip: Trip, venue: Venue) -> List<Problem> {
   proved require trip.has(venue)
+  claim if result.is_empty() { admit.keeps_firm_ties(trip, venue, trip.plan(venue)) }
   claim every pair in standing.broken_ties(trip, venue) { result.has(:broken(venue, pair)) }
   claim every problem in result { is_real(trip, problem) }
 
   standing.broken_ties(trip, venue).map(pair => Problem.broken(venue, pair))
 }
 
-fn breached(trip: Trip, hotel: HotelId) -> List<Problem> {
-  proved require trip.hotels.has(hotel)
-  claim if result.is_empty() { admit.keeps_rooming_rules(trip, trip.plan(:hotel(hotel))) }
-  claim every id, room in trip.plan(:hotel(hotel)).places {
-    every breach in trip.rules.breaches(trip.web, room, guests_of(trip, hotel, id)) {
-      result.has(:breached(hotel, id, breach))
-    }
+fn breached(trip: Trip) -> List<Problem> {
+  claim if result.is_empty() {
+    every hotel, _ in trip.hotels { admit.keeps_rooming_rules(trip, trip.plan(:hotel(hotel))) }
   }
 
+  claim every hotel, _ in trip.hotels { has_breaches(trip, hotel, result) }
   claim every problem in result { is_real(trip, problem) }
 
   var found = List<Problem>()
-  for id, room in trip.plan(:hotel(hotel)).places {
-    breaches = trip.breaches(:room, room, trip.list(:hotel(hotel), id))
-    found.append(breaches.map(breach => Problem.breached(hotel, id, breach)))
+  for hotel, _ in trip.hotels { found.append(breached_in(trip, hotel)) }
+  found
+}
+
+// The list has each rule that each of a hotel's rooms breaks.
+spec fn has_breaches(trip: Trip, hotel: HotelId, found: [Problem]) -> Bool {
+  every id, room in trip.plan(:hotel(hotel)).places {
+    every breach in trip.rules.breaches(trip.web, room, guests_of(trip, hotel, id)) {
+      found.has(:breached(hotel, id, breach))
+    }
+  }
+}
+
+fn breached_in(trip: Trip, hotel: HotelId) -> List<Problem> {
+  proved require trip.hotels.has(hotel)
+  claim if result.is_empty() { admit.keeps_rooming_rules(trip, trip.plan(:hotel(hotel))) }
+  claim has_breaches(trip, hotel, result)
+  claim every problem in result { is_real(trip, problem) }
+
+  rooms = trip.plan(:hotel(hotel))
+  var found = List<Problem>()
+  for id, room in rooms.places {
+    invariant every done, it in rooms.places {
+      if not _rest.has(done) {
+        every breach in trip.rules.breaches(trip.web, it, guests_of(trip, hotel, done)) {
+          found.has(:breached(hotel, done, breach))
+        }
+      }
+    }
+
+    guests = trip.list(:hotel(hotel), id)
+    prove guests == guests_of(trip, hotel, id)
+    found.append(
+      trip.breaches(:room, room, guests).map(breach => Problem.breached(hotel, id, breach))
+    )
   }
 
   found
 }
 
+fn unplaced(trip: Trip) -> List<Problem> {
+  claim if result.is_empty() {
+    every venue in trip.venues() {
+      every id, _ in trip.web.travelers { trip.plan(venue).seats.has(id) }
+    }
+  }
+
+  claim every venue in trip.venues() {
+    if left_out(trip, venue) is some(problem) { result.has(problem) }
+  }
+
+  claim every problem in result { is_real(trip, problem) }
+
+  trip.venues().filter_map(venue => left_out(trip, venue))
+}
+
 // The units that are too large, and the beds or seats that are lacking.
-fn cramped(trip: Trip, venue: Venue) -> List<Problem> {
+fn cramped(trip: Trip) -> List<Problem> {
+  claim every venue in trip.venues() {
+    every unit in oversized(trip, venue) { result.has(:oversized(venue, unit)) }
+  }
+
+  claim every venue in trip.venues() {
+    if shortage(trip, venue) > 0 { result.has(:short(venue, shortage(trip, venue))) }
+  }
+
+  claim every problem in result { is_real(trip, problem) }
+
+  var found = List<Problem>()
+  for venue in trip.venues() { found.append(cramped_in(trip, venue)) }
+  found
+}
+
+fn cramped_in(trip: Trip, venue: Venue) -> List<Problem> {
   proved require trip.has(venue)
   claim every unit in oversized(trip, venue) { result.has(:oversized(venue, unit)) }
   claim if shortage(trip, venue) > 0 { result.has(:short(venue, shortage(trip, venue))) }
@@ -145,14 +211,27 @@ fn cramped(trip: Trip, venue: Venue) -> List<Problem> {
   found
 }
 
-fn unsuited(trip: Trip, hotel: HotelId) -> List<Problem> {
-  proved require trip.hotels.has(hotel)
-  claim every unit in trip.units(:room) {
+fn unsuited(trip: Trip) -> List<Problem> {
+  claim every hotel, _ in trip.hotels { has_obstacles(trip, hotel, result) }
+  claim every problem in result { is_real(trip, problem) }
+
+  var found = List<Problem>()
+  for hotel, _ in trip.hotels { found.append(unsuited_in(trip, hotel)) }
+  found
+}
+
+// The list has each unit that the rules allow no room in a hotel.
+spec fn has_obstacles(trip: Trip, hotel: HotelId, found: [Problem]) -> Bool {
+  every unit in trip.units(:room) {
     if obstacle(trip, hotel, unit.members) is some(breach) {
-      result.has(:unsuited(hotel, unit, breach))
+      found.has(:unsuited(hotel, unit, breach))
     }
   }
+}
 
+fn unsuited_in(trip: Trip, hotel: HotelId) -> List<Problem> {
+  proved require trip.hotels.has(hotel)
+  claim has_obstacles(trip, hotel, result)
   claim every problem in result { is_real(trip, problem) }
 
   trip.units(:room)
@@ -165,6 +244,8 @@ spec fn shortage(trip: Trip, venue: Venue) -> Int {
 
 // What a problem says is true of the trip.
 spec fn is_real(trip: Trip, problem: Problem) -> Bool {
+  opaque
+
   (if problem.venue() is some(venue) { trip.has(venue) }) and match problem {
     :oversized(venue, unit) => oversized(trip, venue).has(unit)
     :unsuited(hotel, unit, breach) =>
@@ -225,9 +306,9 @@ fn left_out(trip: Trip, venue: Venue) -> Problem? {
     else => false
   }
 
-  unplaced = trip.list(venue, none)
-  if unplaced.is_empty() { return none }
-  if trip.plan(venue).seats.is_empty() { :nobody_placed(venue) } else { :unplaced(venue, unplaced) }
+  waiting = trip.list(venue, none)
+  if waiting.is_empty() { return none }
+  if trip.plan(venue).seats.is_empty() { :nobody_placed(venue) } else { :unplaced(venue, waiting) }
 }
 
 // The units that no room, or no bus, is large enough for. Until there are any rooms or buses, it's

@@ -1,22 +1,32 @@
-// Who shared a room in the hotel before, and how many of those pairs a plan keeps together.
+// How many of those who shared a room in the hotel before still do.
 import ./plan { Plan }
-import ./web { Pair, TravelerId }
+import ./web { TravelerId }
 
-// Each two travelers who share a room, once.
-pub fn pairs(plan: Plan) -> List<Pair> {
-  claim every pair: Pair { result.has(pair) == plan.are_together(pair) }
+// The pairs who share a room in `previous`, and in `plan` too. Each is counted from its lower id.
+pub fn kept(previous: Plan, plan: Plan) -> i128 {
+  claim never panics
 
-  guests = plan.seats.keys()
-  plan.places.keys().flat_map(room => pairs_among(plan.list(guests, room)))
+  previous.seats.keys().sum(guest => i128(kept_by(previous, plan, guest)))
 }
 
-fn pairs_among(guests: [TravelerId]) -> List<Pair> {
-  claim every pair: Pair { result.has(pair) == (guests.has(pair.first) and guests.has(pair.second)) }
-
-  guests.flat_map(first => guests.filter(it => first < it).map(second => Pair { first, second }))
+fn kept_by(previous: Plan, plan: Plan, guest: TravelerId) -> Size {
+  (before, after) = (previous.place_of(guest), plan.place_of(guest))
+  previous.seats.count((other, room) => {
+    room == before and guest < other and after is not none and plan.place_of(other) == after
+  })
 }
 
-// How many of the pairs who share a room in `previous` share one in `plan` too.
-pub fn kept(previous: Plan, plan: Plan) -> Size {
-  pairs(previous).count(pair => plan.are_together(pair))
+// Whoever shares a room in `fewer` does in `more`, so that keeps as many pairs.
+pub proof fn kept_grows(previous: Plan, fewer: Plan, more: Plan) {
+  require every a, room in fewer.seats {
+    more.seats.has(a) and every b, other in fewer.seats {
+      if other == room { more.seats.get(b) == more.seats.get(a) }
+    }
+  }
+
+  claim kept(previous, more) >= kept(previous, fewer)
+
+  prove every guest in previous.seats.keys() {
+    kept_by(previous, more, guest) >= kept_by(previous, fewer, guest)
+  }
 }

@@ -22,7 +22,10 @@ pub const madinah = Venue.hotel(madinah_id)
 pub fn two_hotels(names: [Name], in_makkah: [Capacity], in_madinah: [Capacity]) -> Trip {
   var trip = Trip("Two hotels")
   expect trip.rename_hotel(original_hotel, "Makkah") and trip.add_hotel(madinah_id, "Madinah")
-  for name in names { _ = trip.add_traveler(Traveler { name, sex: :woman, age: 40 }) }
+  for name in names {
+    _ = trip.add_traveler(Traveler { name, sex: :woman, age: 40 })
+  }
+
   for (venue, capacities) in [(makkah, in_makkah), (madinah, in_madinah)] {
     for at, capacity in capacities {
       _ = trip.add_place(venue, Place { name: "Room {101 + at}", capacity })
@@ -119,7 +122,9 @@ pub fn Journey.trip(self) -> Trip {
   }
 
   for at, choice in @beds {
-    if choice != :nowhere { _ = trip.move(madinah, Set.of([TravelerId(at)]), PlaceId(Int(choice))) }
+    if choice != :nowhere {
+      _ = trip.move(madinah, Set.of([TravelerId(at)]), PlaceId(Int(choice)))
+    }
   }
 
   trip
@@ -129,7 +134,8 @@ pub fn Journey.trip(self) -> Trip {
 // other names and in another order.
 pub fn dealt_planeload(seed: Int) -> Trip {
   var rng = random.new(seed)
-  var sizes = List<Capacity>.filled(40, 2) + List<Capacity>.filled(40, 3) + List<Capacity>.filled(60, 4)
+  var sizes =
+    List<Capacity>.filled(40, 2) + List<Capacity>.filled(40, 3) + List<Capacity>.filled(60, 4)
   var trip = two_hotels(List<Name>.filled_by(440, at => "P{at}"), sizes, [])
   var waiting = trip.everyone()
   rng.shuffle(edit waiting)
@@ -139,7 +145,10 @@ pub fn dealt_planeload(seed: Int) -> Trip {
   }
 
   rng.shuffle(edit sizes)
-  for at, capacity in sizes { _ = trip.add_place(madinah, Place { name: "Kamar {at}", capacity }) }
+  for at, capacity in sizes {
+    _ = trip.add_place(madinah, Place { name: "Kamar {at}", capacity })
+  }
+
   trip
 }
 

@@ -10,7 +10,7 @@ import ./trading
 import ./trip { Trip }
 import ./units { Unit }
 import ./venue { Scope, Venue }
-import ./web { Name, TravelerId }
+import ./web { Name, Pair, TravelerId }
 
 // With `around_those_placed`, a unit stays where it is, so long as it's allowed there. With
 // `afresh` the present plan is built on only if starting from nothing does worse.
@@ -49,17 +49,23 @@ pub fn suggest(trip: Trip, venue: Venue, start: Start, seed: Int, previous: Plan
     if keeping.is_rightly_placed(trip, venue, id) { kept.seats.has(id) }
   }
 
-  prove worth(trip, venue, previous, kept).0
+  prove trip.everyone().count(id => kept.seats.has(id))
     >= trip.everyone().count(id => keeping.is_rightly_placed(trip, venue, id))
 
   if start == :around_those_placed { return completed(trip, venue, previous, kept, kept, seed) }
 
   // The search can miss a plan as good as the present one, or as a copy of the hotel before.
-  known = match copying.copied(trip, venue, previous) {
+  copied = copying.copied(trip, venue, previous)
+  if copied is some(plan) {
+    proof copy_is_as_good(trip, venue, previous, plan)
+  }
+
+  known = match copied {
     some(plan) if worth(trip, venue, previous, plan) > worth(trip, venue, previous, kept) => plan
     else => kept
   }
 
+  prove worth(trip, venue, previous, known).0 >= trip.everyone().count(id => kept.seats.has(id))
   fresh = completed(trip, venue, previous, trip.plan(venue).emptied(), Plan(), seed)
   if worth(trip, venue, previous, fresh) >= worth(trip, venue, previous, known) { return fresh }
   completed(trip, venue, previous, known, Plan(), seed)
@@ -77,7 +83,9 @@ fn completed(trip: Trip, venue: Venue, previous: Plan, kept: Plan, fixed: Plan, 
   admit.admit(trip, venue, edit plan, propose(trip, venue, previous, kept, seed))
   admit.fill(trip, venue, edit plan)
   proof adding_loses_nothing(trip, venue, previous, kept, plan)
+  spec filled = plan
   trading.trade(trip, venue, edit plan, fixed)
+  proof placing_comes_first(trip, venue, previous, filled, plan)
   plan
 }
 
@@ -90,11 +98,37 @@ proof fn adding_loses_nothing(trip: Trip, venue: Venue, previous: Plan, fewer: P
   claim after.1 >= before.1
   claim after.2 >= before.2
   claim after.3 >= before.3
+
+  prove every pair: Pair {
+    if fewer.are_together(pair) { more.are_together(pair) }
+  }
+
+  roommates.kept_grows(previous, fewer, more)
+}
+
+proof fn placing_comes_first(trip: Trip, venue: Venue, previous: Plan, one: Plan, other: Plan) {
+  claim if trading.placed(trip, other) > trading.placed(trip, one) {
+    worth(trip, venue, previous, other) > worth(trip, venue, previous, one)
+  }
+}
+
+proof fn copy_is_as_good(trip: Trip, venue: Venue, previous: Plan, plan: Plan) {
+  require copying.is_copy(previous, plan)
+
+  spec before = worth(trip, venue, previous, previous)
+  spec after = worth(trip, venue, previous, plan)
+  claim after.0 == before.0
+  claim after.1 == before.1
+  claim after.2 == before.2
+  claim after.3 >= before.3
+
+  prove every pair: Pair { plan.are_together(pair) == previous.are_together(pair) }
+  roommates.kept_grows(previous, previous, plan)
 }
 
 // What a suggestion aims for, in order: people placed, elders placed, wishes met, and pairs of
 // roommates kept.
-fn worth(trip: Trip, venue: Venue, previous: Plan, plan: Plan) -> (Size, Size, Size, Size) {
+fn worth(trip: Trip, venue: Venue, previous: Plan, plan: Plan) -> (Size, Size, Size, i128) {
   (
     trip.everyone().count(id => plan.seats.has(id)),
     trip.everyone().count(id => plan.seats.has(id) and trip.rules.is_elder(trip.web, id)),
@@ -152,17 +186,31 @@ pub fn arrange(
     if losses.any(loss => not agreed.has(loss)) { return losses }
   }
 
+  prove every venue in next.venues() {
+    if scope.covers(venue) { admit.is_sound(next, venue, next.plan(venue)) }
+  } by {
+    stays_sound(trip, next, venue, next.plan(venue))
+  }
+
   trip = next
   []
 }
 
 fn arranged(trip: Trip, scope: Scope, start: Start, seed: Int) -> Trip {
   claim is_arranged(trip, result, scope, start, seed)
+  claim every venue in trip.venues() { is_allowed(trip, venue, result.plan(venue), scope, start) }
 
+  venues = trip.venues()
   var next = trip
-  for venue in trip.venues() {
+  for done, venue in venues {
+    invariant next.differs_only_in_plans(trip)
+    invariant every it in venues[done..] { identical(next.plan(it), trip.plan(it)) }
+    invariant every it in venues[..done] { is_allowed(trip, it, next.plan(it), scope, start) }
+    invariant every it in venues[..done] { has_its_plan(trip, next, it, scope, start, seed) }
+
     if not scope.covers(venue) { continue }
     plan = suggest(trip, venue, start, seed, previous: next.plan_before(venue))
+    proof stays_sound(trip, next, venue, plan)
     next.adopt(venue, plan)
   }
 
@@ -172,16 +220,36 @@ fn arranged(trip: Trip, scope: Scope, start: Start, seed: Int) -> Trip {
 // Each plan that was asked for is the suggestion, and all the rest of the trip is as it was. A
 // hotel follows the one before it as that ends up.
 pub spec fn is_arranged(before: Trip, after: Trip, scope: Scope, start: Start, seed: Int) -> Bool {
-  after.differs_only_in_plans(before) and every venue in before.venues() {
-    identical(
-      after.plan(venue),
-      if scope.covers(venue) {
-        suggest(before, venue, start, seed, previous: after.plan_before(venue))
-      } else {
-        before.plan(venue)
-      },
-    )
-  }
+  after.differs_only_in_plans(before)
+    and every venue in before.venues() { has_its_plan(before, after, venue, scope, start, seed) }
+}
+
+spec fn has_its_plan(
+  before: Trip,
+  after: Trip,
+  venue: Venue,
+  scope: Scope,
+  start: Start,
+  seed: Int,
+) -> Bool {
+  identical(
+    after.plan(venue),
+    if scope.covers(venue) {
+      suggest(before, venue, start, seed, previous: after.plan_before(venue))
+    } else {
+      before.plan(venue)
+    },
+  )
+}
+
+spec fn is_allowed(trip: Trip, venue: Venue, plan: Plan, scope: Scope, start: Start) -> Bool {
+  (if scope.covers(venue) { admit.is_sound(trip, venue, plan) })
+    and if start == :around_those_placed { keeping.leaves_rightly_placed(trip, venue, plan) }
+}
+
+proof fn stays_sound(before: Trip, after: Trip, venue: Venue, plan: Plan) {
+  require after.differs_only_in_plans(before) and identical(after.plan(venue).places, plan.places)
+  claim if admit.is_sound(before, venue, plan) { admit.is_sound(after, venue, plan) }
 }
 
 spec fn is_loss(before: Trip, after: Trip, loss: Loss) -> Bool {
@@ -193,11 +261,27 @@ spec fn is_loss(before: Trip, after: Trip, loss: Loss) -> Bool {
 fn losses_between(before: Trip, after: Trip) -> List<Loss> {
   claim every loss: Loss { result.has(loss) == is_loss(before, after, loss) }
 
-  before.venues().flat_map(venue => {
-    before.everyone()
-      .filter(id => before.plan(venue).seats.has(id) and not after.plan(venue).seats.has(id))
-      .map(id => Loss { venue, id, name: before.web.travelers[id].name })
-  })
+  venues = before.venues()
+  var losses = List<Loss>()
+  for done, venue in venues {
+    invariant every loss: Loss {
+      losses.has(loss) == (venues[..done].has(loss.venue) and is_loss(before, after, loss))
+    }
+
+    losses.append(losses_in(before, after, venue))
+  }
+
+  losses
+}
+
+fn losses_in(before: Trip, after: Trip, venue: Venue) -> List<Loss> {
+  claim every loss: Loss {
+    result.has(loss) == (loss.venue == venue and is_loss(before, after, loss))
+  }
+
+  before.everyone()
+    .filter(id => before.plan(venue).seats.has(id) and not after.plan(venue).seats.has(id))
+    .map(id => Loss { venue, id, name: before.web.travelers[id].name })
 }
 
 fn propose(

@@ -212,7 +212,8 @@ test "in a second hotel, each button does as well as the best of all plans, room
   best = allowed_plans(trip, madinah, kept).map(seats => merit_in_madinah(trip, seats)).max()
   plan = suggest(trip, madinah, start, 1, previous: trip.plan(makkah))
   expect merit_in_madinah(trip, plan.seats) == best
-  expect worth(trip, madinah, trip.plan(makkah), plan).3 == merit_in_madinah(trip, plan.seats).1
+  expect Int(worth(trip, madinah, trip.plan(makkah), plan).3)
+    == merit_in_madinah(trip, plan.seats).1
 }
 
 test "a hotel whose rooms match a full one, in another order, does at least as well" {

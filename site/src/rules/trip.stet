@@ -58,6 +58,8 @@ pub Trip is Json {
   is_saved = true
   version = 2
   fn upgrade(take old: TripV1) -> Trip {
+    claim never panics
+
     hotels = one_hotel(old.rooms)
     Trip { id: old.id, name: old.name, rules: old.rules, web: old.web, hotels, buses: old.buses }
   }
@@ -127,6 +129,11 @@ pub fn Trip.hotel_before(self, venue: Venue) -> HotelId? {
 
 // The plan whose roommates a suggestion for this venue tries to keep together.
 pub fn Trip.plan_before(self, venue: Venue) -> read Plan {
+  claim match @hotel_before(venue) {
+    some(id) => identical(result, @hotels[id].rooms)
+    none => result.seats.is_empty()
+  }
+
   if @hotel_before(venue) is some(id) { @plan(:hotel(id)) } else { no_rooms }
 }
 
@@ -248,7 +255,22 @@ pub fn Trip.remove_traveler(edit self, id: TravelerId) {
     @web.ties.get(pair) == if is_theirs { none } else { (old @web.ties).get(pair) }
   }
 
-  for hotel in @hotels.keys() { @hotels[hotel].rooms.unseat(Set.of([id])) }
+  hotels = @hotels.keys()
+  for done, hotel in hotels {
+    invariant @hotels.keys() == hotels
+    invariant every other, before in old @hotels {
+      after = @hotels[other]
+      after.name == before.name
+        and identical(after.rooms.places, before.rooms.places)
+        and every guest: TravelerId {
+          is_out = guest == id and hotels[..done].has(other)
+          after.rooms.seats.get(guest) == if is_out { none } else { before.rooms.seats.get(guest) }
+        }
+    }
+
+    @hotels[hotel].rooms.unseat(Set.of([id]))
+  }
+
   @buses.unseat(Set.of([id]))
   @web.remove(id)
 }
@@ -323,9 +345,10 @@ pub fn Trip.add_hotel(edit self, id: HotelId, name: Name, rooms: Plan = Plan()) 
 
 // Returns false if the hotel is gone, or another has that name.
 pub fn Trip.rename_hotel(edit self, id: HotelId, name: Name) -> Bool {
-  claim result == ((old @hotels).has(id) and every other, hotel in old @hotels {
-    other == id or unicode.name_key(hotel.name) != unicode.name_key(name)
-  })
+  claim result
+    == ((old @hotels).has(id) and every other, hotel in old @hotels {
+      other == id or unicode.name_key(hotel.name) != unicode.name_key(name)
+    })
 
   claim if result { @hotels.get(id)?.name == name } else { identical(self, old self) }
   claim @hotels.keys() == old @hotels.keys() and @differs_only_in_hotel(old self, id)
@@ -351,9 +374,11 @@ pub fn Trip.remove_hotel(edit self, id: HotelId) -> Bool {
 }
 
 spec fn Trip.differs_only_in_hotel(self, before: Trip, id: HotelId) -> Bool {
-  @rules == before.rules and identical(@buses, before.buses) and every other, hotel in before.hotels {
-    other == id or (@hotels.has(other) and identical(@hotels[other], hotel))
-  }
+  @rules == before.rules
+    and identical(@buses, before.buses)
+    and every other, hotel in before.hotels {
+      other == id or (@hotels.has(other) and identical(@hotels[other], hotel))
+    }
 }
 
 pub fn Trip.add_place(edit self, venue: Venue, place: Place) -> PlaceId {
