@@ -81,7 +81,6 @@ proof fn obeys_as_its_counterpart(
     rules_go_by_kind(trip, from.places[source], to.places[id], from.list(trip.everyone(), source))
   } else {
     prove every _, room in to.seats { room != id }
-    prove to.list(trip.everyone(), id).is_empty()
   }
 }
 
@@ -161,7 +160,6 @@ fn moved(from: Plan, to: Plan, targets: Map<PlaceId, PlaceId>) -> Plan {
 
   var plan = to.emptied()
   for id, target in targets {
-    invariant identical(plan.places, to.places)
     invariant every guest: TravelerId {
       plan.seats.get(guest) == match from.seats.get(guest) {
         some(room) if not _rest.has(room) => targets.get(room)
@@ -170,9 +168,7 @@ fn moved(from: Plan, to: Plan, targets: Map<PlaceId, PlaceId>) -> Plan {
     }
 
     guests = guests_in(from, id)
-    prove from.places[id].capacity == to.places[target].capacity
     prove every _, room in plan.seats { room != target }
-    prove plan.seats.count((guest, room) => room == target and not guests.has(guest)) == 0
     prove plan.can_hold(guests, target)
     _ = plan.seat(guests, target)
   }

@@ -211,7 +211,16 @@ fn arranged(trip: Trip, scope: Scope, start: Start, seed: Int) -> Trip {
     if not scope.covers(venue) { continue }
     plan = suggest(trip, venue, start, seed, previous: next.plan_before(venue))
     proof stays_sound(trip, next, venue, plan)
+    spec earlier = next
     next.adopt(venue, plan)
+
+    // This plan is none of those to come, and none of those so far has followed it.
+    prove every it in venues[done + 1..] { it != venue }
+    prove every it in venues[..done + 1] {
+      identical(next.plan_before(it), earlier.plan_before(it))
+    } by {
+      follows_no_later(trip, earlier, next, done, it)
+    }
   }
 
   next
@@ -245,6 +254,16 @@ spec fn has_its_plan(
 spec fn is_allowed(trip: Trip, venue: Venue, plan: Plan, scope: Scope, start: Start) -> Bool {
   (if scope.covers(venue) { admit.is_sound(trip, venue, plan) })
     and if start == :around_those_placed { keeping.leaves_rightly_placed(trip, venue, plan) }
+}
+
+proof fn follows_no_later(trip: Trip, before: Trip, after: Trip, at: Size, venue: Venue) {
+  require at < trip.venues().size and trip.venues()[..at + 1].has(venue)
+  require before.differs_only_in_plans(trip)
+    and after.differs_only_in_plan(before, trip.venues()[at])
+  claim identical(after.plan_before(venue), before.plan_before(venue))
+
+  prove after.hotel_before(venue) == before.hotel_before(venue)
+  prove if before.hotel_before(venue) is some(id) { trip.venues()[at] != :hotel(id) }
 }
 
 proof fn stays_sound(before: Trip, after: Trip, venue: Venue, plan: Plan) {

@@ -90,6 +90,8 @@ pub fn Trip.new(name: Name, rules: Rules = Rules {}) -> Trip {
 // Each hotel in order, and then the buses.
 pub fn Trip.venues(self) -> List<Venue> {
   claim every venue: Venue { result.has(venue) == @has(venue) }
+  claim result.all_distinct(venue => venue)
+  claim every at, id in @hotels.keys() { result.get(at) == :hotel(id) }
 
   @hotels.keys().map(id => Venue.hotel(id)) + [Venue.bus]
 }
