@@ -15,6 +15,7 @@ pub data Piece {
   // The room of each member who had one in the hotel before.
   former_rooms: List<Size> = [],
   pinned_to: Size? = none,
+  present_bin: Size? = none,  // Where it is now, which may be against the rules.
 }
 
 fn Piece.can_be_placed(self) -> Bool { @suits.has(true) }
@@ -84,6 +85,11 @@ pub fn solve(puzzle: Puzzle, seed: Int) -> List<Size?> {
     other = Packing(puzzle, bins: search(puzzle, seed))
     if other.score > best.score { best = other }
   }
+
+  // The present plan may have been luckier with wishes, and still have pairs to gain.
+  var present = Packing(puzzle)
+  present.start_as_now(puzzle)
+  if present.score > best.score { best = present }
 
   // A small group has time to give up wishes and beds on the way to more pairs.
   detours = phases(puzzle).map(phase => Phase { ..phase, most_steps: 5000 })
@@ -219,6 +225,13 @@ fn Packing.start_greedily(edit self, puzzle: Puzzle, in_turn: [List<Size>]) {
     for piece in circle {
       if @fits(puzzle, piece, bin) { @put(puzzle, piece, bin) }
     }
+  }
+}
+
+fn Packing.start_as_now(edit self, puzzle: Puzzle) {
+  for piece, details in puzzle.pieces {
+    bin = details.present_bin else continue
+    if @bin_of[piece] is none and @fits(puzzle, piece, bin) { @put(puzzle, piece, bin) }
   }
 }
 

@@ -362,10 +362,11 @@ fn piece_for(trip: Trip, venue: Venue, unit: Unit, units: [Unit], kept: Plan) ->
     clashes: units.map(other => {
       venue != :bus and trip.rules.clash(trip.web, unit.members, other.members)
     }),
-    pinned_to: if kept.place_of(unit.members[0]) is some(id) {
-      kept.places.position(id)
-    } else {
-      none
-    },
+    pinned_to: bin_of(kept, unit),
+    present_bin: bin_of(trip.plan(venue), unit),
   }
+}
+
+fn bin_of(plan: Plan, unit: Unit) -> Size? {
+  plan.places.position(try plan.place_of(unit.members[0]))
 }

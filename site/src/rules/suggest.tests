@@ -1,3 +1,4 @@
+import random
 import ./example { id_of, pair_of }
 import ./plan { Capacity, Place }
 import ./rooming { Mixing, Rules }
@@ -250,6 +251,25 @@ test "in a large, full hotel of other rooms, roommates cost nobody a bed or a wi
   minding =
     merit_in_madinah(trip, suggest(trip, madinah, :afresh, 1, previous: trip.plan(makkah)).seats)
   expect minding.0 >= ignoring.0 and minding.1 > ignoring.1
+}
+
+test "roommates are regrouped in the present plan, if that meets more wishes than a new one would" {
+  set_time_limit(2m)
+  var trip = samples.dealt_planeload(1), rng = random.new(1)
+  for _ in 0..300 {
+    if Pair.between(TravelerId(rng.below(440)), TravelerId(rng.below(440))) is some(pair) {
+      trip.tie(pair, Tie { room: :wish })
+    }
+  }
+
+  // The luckiest of several searches that ignore Makkah, and then the seed of the least lucky.
+  plans = List
+    .filled_by(6, seed => (seed, suggest(trip, madinah, :afresh, seed)))
+    .sorted_by(it => merit(trip, :room, it.1.seats))
+  trip.adopt(madinah, plans[5].1)
+  plan = suggest(trip, madinah, :afresh, plans[0].0, previous: trip.plan(makkah))
+  (before, after) = (merit_in_madinah(trip, plans[5].1.seats), merit_in_madinah(trip, plan.seats))
+  expect after.0 >= before.0 and after.1 > before.1
 }
 
 type Headcount = Int where 1 <= it <= 14
