@@ -4,7 +4,7 @@ import ./helpers { are_strands, open_trip }
 import ../rules/example { group_of }
 import ../rules/plan { Place, PlaceId }
 import ../rules/problems
-import ../rules/samples { Sample, Who, hotel, venue_of }
+import ../rules/samples { Journey, Sample, Who, hotel, venue_of }
 import ../rules/standing
 import ../rules/trip { Trip }
 import ../rules/units { Unit }
@@ -114,6 +114,37 @@ test "the cards and the lists show all that's found in a plan made by hand" (sam
     breaches = if space == :room { found.count(it => it is :breached(_, _, _)) } else { 0 }
     expect tab.count(css("[aria-label='{sheet}'] .caution"))
       == standing.broken_ties(trip, venue_of(space)).size + breaches
+  }
+}
+
+test "each of two hotels has its own cards and lists, whatever was placed by hand" (
+  journey: Journey,
+) {
+  set_time_limit(5m)
+  trip = journey.trip()
+  found = problems.all(trip)
+  tab = open_trip(trip)
+  headings = tab.texts(css("#attention > .note, .problem h3"))
+  expect headings.size == found.size
+  tab.click(role(:tab, "Lists"))
+  for id, it in trip.hotels {
+    own = found.filter(problem => problem.venue() == :hotel(id))
+    expect headings.count(heading => heading.contains(" in {it.name}")) == own.size
+
+    sheet = "[aria-label='{it.name}: Rooming list']"
+    names =
+      trip.web.travelers.map((guest, traveler) => (it.rooms.place_of(guest), "{traveler.name}"))
+    for room, place in it.rooms.places {
+      expect tab.texts(css("{sheet} [aria-label='{place.name}'] li b"))
+        == names.filter(name => name.0 == room).map(name => name.1)
+    }
+
+    expect tab.texts(css("{sheet} .unplaced li b"))
+      == names.filter(name => name.0 is none).map(name => name.1)
+    expect tab.count(css("{sheet} .caution"))
+      == own.count(problem => problem is :broken(_, _) | :breached(_, _, _))
+    expect tab.texts(css("[aria-label='Unmet room wishes in {it.name}'] li b"))
+      == standing.unmet_wishes(trip, :hotel(id)).map(pair => names_of(trip, pair))
   }
 }
 
