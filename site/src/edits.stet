@@ -201,6 +201,10 @@ pub fn update_place(trip_id: Uuid, venue: Venue, id: PlaceId, place: Place) -> B
   store.change(trip => trip.id == trip_id and trip.update_place(venue, id, place))
 }
 
+pub fn set_lock(venue: Venue, id: PlaceId, is_locked: Bool) {
+  store.change(trip => trip.set_lock(venue, id, is_locked))
+}
+
 pub fn remove_place(venue: Venue, id: PlaceId) {
   toasts.show("Removed {words.place(store.trip, venue, id)}. Undo brings it back.")
   store.change(trip => trip.remove_place(venue, id))

@@ -13,3 +13,8 @@
 
 .title rect { fill: var(--edge); }
 .title text { fill: var(--paper); font-size: 15px; font-weight: 600; text-anchor: middle; }
+.padlock { color: var(--paper); }
+.padlock :global(svg) { stroke-width: 3; }
+
+/* A padlock is too small to see in a large hotel, so the whole title changes color. */
+.zone:not(.breached) .title:has(.padlock) > rect { fill: var(--foreground); }

@@ -11,5 +11,6 @@ pub view Legend() {
     <li><span class="ring"></span>"Elder"</li>
     <li><span class="thread broken"></span>"Broken firm tie"</li>
     <li><span class="thread unmet"></span>"Unmet wish"</li>
+    <li><Icon name={icons.lock}/>"Locked"</li>
   </ul>
 }

@@ -21,6 +21,10 @@ pub view PlacePanel(venue: Venue, id: PlaceId) {
         key words.breach(store.trip, breach) {
       <p class="alert danger">"{words.breach(store.trip, breach)}."</p>
     }
+    <button on.click={edits.set_lock(venue, id, not place.is_locked)}>
+      <Icon name={if place.is_locked { icons.lock_open } else { icons.lock }}/>
+      if place.is_locked { "Unlock" } else { "Lock" }
+    </button>
     <div class="halves">
       <button on.click={asking.ask(:place(venue, id))}><Icon name={icons.pencil}/>"Edit"</button>
       <button class="ghost danger" on.click={edits.remove_place(venue, id)}>

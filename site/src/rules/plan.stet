@@ -8,8 +8,13 @@ pub const max_capacity = 99
 pub type PlaceId = distinct Int
 pub type Capacity = Int where 1 <= it <= max_capacity, "That has to be from 1 to 99."
 
-// A room or a bus.
-pub data Place { name: Name, capacity: Capacity, is_step_free: Bool = false }
+// A room or a bus. While it's locked, only a change by hand moves anyone in or out.
+pub data Place {
+  name: Name,
+  capacity: Capacity,
+  is_step_free: Bool = false,
+  is_locked: Bool = false,
+}
 
 // `seats` is keyed by traveler, so nobody can be in two places. Whoever it lacks is unplaced.
 pub type Plan {
@@ -30,6 +35,10 @@ pub fn Plan.are_together(self, pair: Pair) -> Bool {
   @seats.has(pair.first) and @seats.get(pair.first) == @seats.get(pair.second)
 }
 
+pub fn Plan.is_locked(self, id: PlaceId) -> Bool {
+  @places.get(id) is some(place) and place.is_locked
+}
+
 pub fn Plan.head_count(self, id: PlaceId) -> Int { @seats.values().count(it => it == id) }
 
 pub fn Plan.total_capacity(self) -> Int { @places.values().sum(place => Int(place.capacity)) }
@@ -48,14 +57,21 @@ pub fn Plan.add_place(edit self, place: Place) -> PlaceId {
   PlaceId(number)
 }
 
-// Returns false, and changes nothing, if the place would be too small for those who are in it.
+// Leaves its lock as it is. Returns false, and changes nothing, if the place would be too small for
+// those who are in it.
 pub fn Plan.update_place(edit self, id: PlaceId, place: Place) -> Bool {
   claim result == ((old @places).has(id) and old @head_count(id) <= place.capacity)
   claim identical(@seats, old @seats)
 
   if not @places.has(id) or @head_count(id) > place.capacity { return false }
-  @places[id] = place
+  @places[id] = Place { ..place, is_locked: @places[id].is_locked }
   true
+}
+
+pub fn Plan.set_lock(edit self, id: PlaceId, is_locked: Bool) {
+  claim identical(@seats, old @seats)
+
+  if @places.has(id) { @places[id].is_locked = is_locked }
 }
 
 // Whoever was in the place becomes unplaced.
@@ -130,6 +146,21 @@ pub fn Plan.emptied(self) -> Plan {
   claim identical(result.places, @places) and result.seats.is_empty()
 
   Plan { places: @places }
+}
+
+// The same places, with nobody in them and no locks.
+pub fn Plan.blank_copy(self) -> Plan {
+  claim is_blank_copy(self, result)
+
+  Plan { places: Map.of(@places.keys(), id => (id, Place { ..@places[id], is_locked: false })) }
+}
+
+pub spec fn is_blank_copy(original: Plan, plan: Plan) -> Bool {
+  plan.seats.is_empty()
+    and plan.places.keys() == original.places.keys()
+    and every id, place in original.places {
+      plan.places.get(id) == Place { ..place, is_locked: false }
+    }
 }
 
 // One of the lists that's printed: those of `everyone` who are in a place, or else are unplaced.

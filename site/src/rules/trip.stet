@@ -43,7 +43,7 @@ pub type Trip {
     @hotels.keys() == old @hotels.keys()
       and every id, before in old @hotels { @hotels.get(id)?.name == before.name }
   }
-  claim every method except [add_place, update_place, remove_place, remove_hotel] {
+  claim every method except [add_place, update_place, set_lock, remove_place, remove_hotel] {
     identical(@buses.places, old @buses.places) and every id, before in old @hotels {
       @hotels.get(id) is some(hotel) and identical(hotel.rooms.places, before.rooms.places)
     }
@@ -324,7 +324,7 @@ fn Trip.is_taken(self, name: Name, id: HotelId) -> Bool {
   @hotels.any((other, it) => other != id and unicode.name_key(it.name) == unicode.name_key(name))
 }
 
-// It comes last, with empty copies of `rooms`. Returns false if its id or its name is taken.
+// It comes last, with empty, unlocked copies of `rooms`. Returns false if its id or name is taken.
 pub fn Trip.add_hotel(edit self, id: HotelId, name: Name, rooms: Plan = Plan()) -> Bool {
   claim result == every other, hotel in old @hotels {
     other != id and unicode.name_key(hotel.name) != unicode.name_key(name)
@@ -333,15 +333,14 @@ pub fn Trip.add_hotel(edit self, id: HotelId, name: Name, rooms: Plan = Plan()) 
   claim if result {
     @hotels.keys() == old @hotels.keys() + [id]
       and @hotels[id].name == name
-      and identical(@hotels[id].rooms.places, rooms.places)
-      and @hotels[id].rooms.seats.is_empty()
+      and plan.is_blank_copy(rooms, @hotels[id].rooms)
       and @differs_only_in_hotel(old self, id)
   } else {
     identical(self, old self)
   }
 
   if @hotels.has(id) or @is_taken(name, id) { return false }
-  @hotels[id] = Hotel { name, rooms: rooms.emptied() }
+  @hotels[id] = Hotel { name, rooms: rooms.blank_copy() }
   true
 }
 
@@ -392,17 +391,37 @@ pub fn Trip.add_place(edit self, venue: Venue, place: Place) -> PlaceId {
   chosen.add_place(place)
 }
 
-// Returns false if the place would be too small for those who are in it.
+// Leaves its lock as it is. Returns false if the place would be too small for those who are in it.
 pub fn Trip.update_place(edit self, venue: Venue, id: PlaceId, place: Place) -> Bool {
   spec before = (old self).plan(venue)
   claim result
     == (before.places.has(id) and before.seats.values().count(it => it == id) <= place.capacity)
-  claim @plan(venue).places.get(id) == if result { place } else { before.places.get(id) }
+  claim @plan(venue).places.get(id)
+    == if result {
+      Place { ..place, is_locked: before.places[id].is_locked }
+    } else {
+      before.places.get(id)
+    }
+
   claim @differs_only_in_place(old self, venue, id)
 
   if not @has(venue) { return false }
   edit chosen = if venue is :hotel(hotel) { @hotels[hotel].rooms } else { @buses }
   chosen.update_place(id, place)
+}
+
+// Does nothing if the place is gone, as it may be in another tab.
+pub fn Trip.set_lock(edit self, venue: Venue, id: PlaceId, is_locked: Bool) {
+  claim @plan(venue).places.get(id) == match (old self).plan(venue).places.get(id) {
+    some(place) => Place { ..place, is_locked }
+    none => none
+  }
+
+  claim @differs_only_in_place(old self, venue, id)
+
+  if not @has(venue) { return }
+  edit chosen = if venue is :hotel(hotel) { @hotels[hotel].rooms } else { @buses }
+  chosen.set_lock(id, is_locked)
 }
 
 pub fn Trip.remove_place(edit self, venue: Venue, id: PlaceId) {

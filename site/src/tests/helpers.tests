@@ -25,6 +25,12 @@ pub fn saved_contents(tab: BrowserTab) -> Trip {
   trip
 }
 
+pub fn choose_file(tab: BrowserTab, text: Str) {
+  tab.add_file("trip.json", "application/json", text)
+  tab.click("Trip")
+  tab.type(css("input[type=file]"), "trip.json")
+}
+
 pub fn choose_hotel(tab: BrowserTab, name: Str) { tab.click(css(".hotels button", text: name)) }
 
 pub fn shown_hotel(tab: BrowserTab) -> Text {

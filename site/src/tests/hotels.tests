@@ -1,7 +1,7 @@
 // Adding, renaming, removing and choosing hotels, and how they're saved.
 import json
 import test_tabs { BrowserTab, css, open_tab, role }
-import ./helpers { choose_hotel, open_trip, saved_trip, shown_hotel }
+import ./helpers { choose_file, choose_hotel, open_trip, saved_trip, shown_hotel }
 import ../rules/example { id_of }
 import ../rules/plan { Place, PlaceId, Plan }
 import ../rules/samples { deal, hotel, madinah, makkah, two_hotels }
@@ -12,12 +12,6 @@ with test_tabs
 
 // The example after "Suggest rooms and buses", as the page saved it while a trip had one hotel.
 const old_example: Str = embed "one-hotel-example.json"
-
-fn choose_file(tab: BrowserTab, text: Str) {
-  tab.add_file("trip.json", "application/json", text)
-  tab.click("Trip")
-  tab.type(css("input[type=file]"), "trip.json")
-}
 
 fn hotel_names(tab: BrowserTab) -> List<Text> { saved_trip(tab).hotels.map((_, it) => "{it.name}") }
 
