@@ -5,6 +5,7 @@ import widgets/toasts
 import ./board/sight
 import ./board/spacing
 import ./focus
+import ./rules/locks
 import ./rules/numbering
 import ./rules/plan { Place, PlaceId, Plan }
 import ./rules/rooming { Rules }
@@ -66,11 +67,7 @@ pub action suggest_for(scope: Scope, start: Start) {
 }
 
 pub fn clear(scope: Scope) {
-  store.change(trip => {
-    for venue in trip.venues() {
-      if scope.covers(venue) { trip.adopt(venue, trip.plan(venue).emptied()) }
-    }
-  })
+  store.change(trip => locks.unplace_everyone(edit trip, scope))
 }
 
 // Moves travelers by hand, to a place or to none.

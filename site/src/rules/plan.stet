@@ -39,6 +39,15 @@ pub fn Plan.is_locked(self, id: PlaceId) -> Bool {
   @places.get(id) is some(place) and place.is_locked
 }
 
+// Those who have a place that isn't locked.
+pub fn Plan.unlocked_travelers(self) -> Set<TravelerId> {
+  claim every traveler: TravelerId {
+    result.has(traveler) == (@seats.get(traveler) is some(id) and not @places[id].is_locked)
+  }
+
+  Set.of(@seats.filter((_, id) => not @is_locked(id)).keys())
+}
+
 pub fn Plan.head_count(self, id: PlaceId) -> Int { @seats.values().count(it => it == id) }
 
 pub fn Plan.total_capacity(self) -> Int { @places.values().sum(place => Int(place.capacity)) }
