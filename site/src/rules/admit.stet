@@ -1,5 +1,6 @@
-// Turns any proposal into a plan that breaks no firm tie and no rooming rule. All suggestions come
-// through here, so the search that makes the proposals needs no proof.
+// Turns any proposal into a plan that keeps the firm ties, the rooming rules and the locks. All
+// suggestions come through here, so the search that makes the proposals needs no proof.
+import ./locks
 import ./plan { PlaceId, Plan }
 import ./rooming
 import ./trip { Trip }
@@ -10,7 +11,8 @@ import ./web { TravelerId }
 // Capacities aren't mentioned, since no Plan can exceed one.
 pub spec fn is_sound(trip: Trip, venue: Venue, plan: Plan) -> Bool {
   keeps_firm_ties(trip, venue, plan)
-    and (venue == :bus or keeps_rooming_rules(trip, plan))
+    and (venue == :bus or unlocked_rooms_keep_rules(trip, plan))
+    and locks.are_kept(trip.plan(venue), plan)
     and identical(plan.places, trip.plan(venue).places)
     and every id, _ in plan.seats { trip.web.travelers.has(id) }
 }
@@ -28,6 +30,13 @@ pub spec fn keeps_firm_ties(trip: Trip, venue: Venue, plan: Plan) -> Bool {
 pub spec fn keeps_rooming_rules(trip: Trip, plan: Plan) -> Bool {
   every id, room in plan.places {
     rooming.are_obeyed(trip.rules, trip.web, room, plan.list(trip.everyone(), id))
+  }
+}
+
+// Who is in a locked room is the agent's choice, which may be against the rules.
+spec fn unlocked_rooms_keep_rules(trip: Trip, plan: Plan) -> Bool {
+  every id, room in plan.places {
+    room.is_locked or rooming.are_obeyed(trip.rules, trip.web, room, plan.list(trip.everyone(), id))
   }
 }
 
@@ -73,7 +82,8 @@ pub spec fn is_full(trip: Trip, venue: Venue, plan: Plan) -> Bool {
 pub spec fn has_opening(trip: Trip, venue: Venue, plan: Plan, unit: Unit, id: PlaceId) -> Bool {
   place = plan.places.get(id) else return false
   guests = trip.everyone().filter(it => unit.members.has(it) or plan.seats.get(it) == id)
-  every member in unit.members { not plan.seats.has(member) }
+  not place.is_locked
+    and every member in unit.members { not plan.seats.has(member) }
     and plan.seats.values().count(it => it == id) + unit.members.size <= place.capacity
     and (venue == :bus or rooming.are_obeyed(trip.rules, trip.web, place, guests))
 }
@@ -95,12 +105,13 @@ fn first_opening(trip: Trip, venue: Venue, plan: Plan, all_units: [Unit]) -> (Si
   none
 }
 
-// Whether a unit is still unplaced, and this place has room for it within the rules.
+// Whether a unit is still unplaced, and this place is unlocked and has room for it within the
+// rules.
 fn can_join(trip: Trip, venue: Venue, plan: Plan, unit: Unit, id: PlaceId) -> Bool {
   claim result == has_opening(trip, venue, plan, unit, id)
 
   place = plan.places.get(id) else return false
-  if unit.members.any(member => plan.seats.has(member)) { return false }
+  if place.is_locked or unit.members.any(member => plan.seats.has(member)) { return false }
   group = Set.of(unit.members)
   plan.can_hold(group, id)
     and trip.breaches(venue.space(), place, plan.list_with(trip.everyone(), id, group)).is_empty()

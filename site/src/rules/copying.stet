@@ -7,7 +7,7 @@ import ./trip { Trip }
 import ./venue { Venue }
 import ./web { TravelerId }
 
-// All that matters of a room but its name.
+// All that matters of a room but its name and its lock.
 data Kind { capacity: Capacity, is_step_free: Bool }
 
 fn kind_of(room: Place) -> Kind {
@@ -22,9 +22,12 @@ pub spec fn rooms_match(one: Plan, other: Plan) -> Bool {
   }
 }
 
-// This hotel's rooms match those of `previous`, which breaks no firm tie and no rule.
+// This hotel's rooms are unlocked and match those of `previous`, which breaks no firm tie or rule.
 pub spec fn can_copy(trip: Trip, venue: Venue, previous: Plan) -> Bool {
-  venue != :bus and rooms_match(previous, trip.plan(venue)) and is_faultless(trip, venue, previous)
+  venue != :bus
+    and every _, room in trip.plan(venue).places { not room.is_locked }
+    and rooms_match(previous, trip.plan(venue))
+    and is_faultless(trip, venue, previous)
 }
 
 spec fn is_faultless(trip: Trip, venue: Venue, plan: Plan) -> Bool {
@@ -49,6 +52,7 @@ pub fn copied(trip: Trip, venue: Venue, previous: Plan) -> Plan? {
     admit.is_sound(trip, venue, plan) and is_copy(previous, plan)
   }
 
+  if trip.plan(venue).places.any((_, room) => room.is_locked) { return none }
   if venue == :bus or has_fault(trip, venue, previous) { return none }
   targets = try counterparts(previous, trip.plan(venue))
   plan = moved(previous, trip.plan(venue), targets)

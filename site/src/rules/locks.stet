@@ -1,8 +1,10 @@
 // What a lock holds in place, and Unplace everyone, which leaves just that.
+import ./admit
 import ./plan { Plan }
+import ./standing
 import ./trip { Trip }
-import ./venue { Scope }
-import ./web { TravelerId }
+import ./venue { Scope, Venue }
+import ./web { Pair, TravelerId }
 
 // Each place that's locked in `before` has just the same travelers in `after`.
 pub spec fn are_kept(before: Plan, after: Plan) -> Bool {
@@ -13,6 +15,33 @@ pub spec fn are_kept(before: Plan, after: Plan) -> Bool {
       }
     }
   }
+}
+
+// The firm ties between someone in a locked place and someone who isn't in it. Every plan that
+// keeps the locks breaks these, so while there are any there can be no suggestion.
+pub fn parted_ties(trip: Trip, venue: Venue) -> List<Pair> {
+  claim every pair in result { trip.web.ties.has(pair) }
+  claim every pair, tie in trip.web.ties {
+    result.has(pair)
+      == (trip.is_firm(tie, venue.space()) and any id, place in trip.plan(venue).places {
+        seats = trip.plan(venue).seats
+        place.is_locked and (seats.get(pair.first) == id) != (seats.get(pair.second) == id)
+      })
+  }
+
+  plan = trip.plan(venue)
+  standing.broken_ties(trip, venue)
+    .filter(pair => plan.is_locked_in(pair.first) or plan.is_locked_in(pair.second))
+}
+
+// The present plan with only those who are locked in, which is where Suggest starts from.
+pub fn locked_part(trip: Trip, venue: Venue) -> Plan {
+  proved require parted_ties(trip, venue).is_empty()
+  claim admit.is_sound(trip, venue, result)
+
+  var plan = copy trip.plan(venue)
+  plan.unseat(trip.plan(venue).unlocked_travelers())
+  plan
 }
 
 // All that Unplace everyone does to a trip.

@@ -39,6 +39,10 @@ pub fn Plan.is_locked(self, id: PlaceId) -> Bool {
   @places.get(id) is some(place) and place.is_locked
 }
 
+pub fn Plan.is_locked_in(self, traveler: TravelerId) -> Bool {
+  @seats.get(traveler) is some(id) and @is_locked(id)
+}
+
 // Those who have a place that isn't locked.
 pub fn Plan.unlocked_travelers(self) -> Set<TravelerId> {
   claim every traveler: TravelerId {

@@ -49,6 +49,11 @@ pub fn all(trip: Trip) -> List<Problem> {
     every venue in trip.venues() { admit.is_sound(trip, venue, trip.plan(venue)) }
   }
 
+  // That goes for locked rooms too.
+  claim if result.is_empty() {
+    every hotel, _ in trip.hotels { admit.keeps_rooming_rules(trip, trip.plan(:hotel(hotel))) }
+  }
+
   // Nor while an elder has nobody who could look after them.
   claim if result.is_empty() {
     every id, _ in trip.web.travelers { not lacks_care(trip, id) }

@@ -2,8 +2,9 @@
 import ./admit
 import ./copying
 import ./keeping
+import ./locks
 import ./packing { Piece, Puzzle }
-import ./plan { PlaceId, Plan }
+import ./plan { Place, PlaceId, Plan }
 import ./roommates
 import ./standing
 import ./trading
@@ -13,12 +14,13 @@ import ./venue { Scope, Venue }
 import ./web { Name, Pair, TravelerId }
 
 // With `around_those_placed`, a unit stays where it is, so long as it's allowed there. With
-// `afresh` the present plan is built on only if starting from nothing does worse.
+// `afresh` the present plan is built on only if starting from what's locked does worse.
 pub type Start = afresh | around_those_placed
 
 // A different seed may give a different plan that's just as good. `previous` is the plan of the
 // hotel before, whose roommates it tries to keep together.
 pub fn suggest(trip: Trip, venue: Venue, start: Start, seed: Int, previous: Plan = Plan()) -> Plan {
+  proved require locks.parted_ties(trip, venue).is_empty()
   claim admit.is_sound(trip, venue, result) and admit.is_full(trip, venue, result)
   claim if start == :around_those_placed { keeping.leaves_rightly_placed(trip, venue, result) }
 
@@ -66,7 +68,7 @@ pub fn suggest(trip: Trip, venue: Venue, start: Start, seed: Int, previous: Plan
   }
 
   prove worth(trip, venue, previous, known).0 >= trip.everyone().count(id => kept.seats.has(id))
-  fresh = completed(trip, venue, previous, trip.plan(venue).emptied(), Plan(), seed)
+  fresh = completed(trip, venue, previous, locks.locked_part(trip, venue), Plan(), seed)
   if worth(trip, venue, previous, fresh) >= worth(trip, venue, previous, known) { return fresh }
   completed(trip, venue, previous, known, Plan(), seed)
 }
@@ -152,10 +154,16 @@ pub fn arrange(
 ) -> List<Loss> {
   claim if result.is_empty() {
     is_arranged(old trip, trip, scope, start, seed) and every venue in trip.venues() {
-      if scope.covers(venue) { admit.is_sound(trip, venue, trip.plan(venue)) }
+      if is_due(old trip, scope, venue) { admit.is_sound(trip, venue, trip.plan(venue)) }
     }
   } else {
     identical(trip, old trip)
+  }
+
+  // Whatever comes of it, each locked room and bus has just those whom it had, and is still locked.
+  claim every venue in (old trip).venues() {
+    locks.are_kept((old trip).plan(venue), trip.plan(venue))
+      and identical(trip.plan(venue).places, (old trip).plan(venue).places)
   }
 
   // Place the rest leaves nobody newly without a bed or a seat, unless that was agreed to.
@@ -187,13 +195,18 @@ pub fn arrange(
   }
 
   prove every venue in next.venues() {
-    if scope.covers(venue) { admit.is_sound(next, venue, next.plan(venue)) }
+    if is_due(trip, scope, venue) { admit.is_sound(next, venue, next.plan(venue)) }
   } by {
     stays_sound(trip, next, venue, next.plan(venue))
   }
 
   trip = next
   []
+}
+
+// The plan was asked for, and can be had without breaking a firm tie or a lock.
+fn is_due(trip: Trip, scope: Scope, venue: Venue) -> Bool {
+  scope.covers(venue) and locks.parted_ties(trip, venue).is_empty()
 }
 
 fn arranged(trip: Trip, scope: Scope, start: Start, seed: Int) -> Trip {
@@ -208,7 +221,7 @@ fn arranged(trip: Trip, scope: Scope, start: Start, seed: Int) -> Trip {
     invariant every it in venues[..done] { is_allowed(trip, it, next.plan(it), scope, start) }
     invariant every it in venues[..done] { has_its_plan(trip, next, it, scope, start, seed) }
 
-    if not scope.covers(venue) { continue }
+    if not is_due(trip, scope, venue) { continue }
     plan = suggest(trip, venue, start, seed, previous: next.plan_before(venue))
     proof stays_sound(trip, next, venue, plan)
     spec earlier = next
@@ -226,7 +239,7 @@ fn arranged(trip: Trip, scope: Scope, start: Start, seed: Int) -> Trip {
   next
 }
 
-// Each plan that was asked for is the suggestion, and all the rest of the trip is as it was. A
+// Each plan that's due is the suggestion, and all the rest of the trip is as it was. A
 // hotel follows the one before it as that ends up.
 pub spec fn is_arranged(before: Trip, after: Trip, scope: Scope, start: Start, seed: Int) -> Bool {
   after.differs_only_in_plans(before)
@@ -243,7 +256,7 @@ spec fn has_its_plan(
 ) -> Bool {
   identical(
     after.plan(venue),
-    if scope.covers(venue) {
+    if is_due(before, scope, venue) {
       suggest(before, venue, start, seed, previous: after.plan_before(venue))
     } else {
       before.plan(venue)
@@ -252,7 +265,7 @@ spec fn has_its_plan(
 }
 
 spec fn is_allowed(trip: Trip, venue: Venue, plan: Plan, scope: Scope, start: Start) -> Bool {
-  (if scope.covers(venue) { admit.is_sound(trip, venue, plan) })
+  (if is_due(trip, scope, venue) { admit.is_sound(trip, venue, plan) })
     and if start == :around_those_placed { keeping.leaves_rightly_placed(trip, venue, plan) }
 }
 
@@ -268,6 +281,7 @@ proof fn follows_no_later(trip: Trip, before: Trip, after: Trip, at: Size, venue
 
 proof fn stays_sound(before: Trip, after: Trip, venue: Venue, plan: Plan) {
   require after.differs_only_in_plans(before) and identical(after.plan(venue).places, plan.places)
+  require identical(after.plan(venue), before.plan(venue)) or identical(after.plan(venue), plan)
   claim if admit.is_sound(before, venue, plan) { admit.is_sound(after, venue, plan) }
 }
 
@@ -303,6 +317,7 @@ fn losses_in(before: Trip, after: Trip, venue: Venue) -> List<Loss> {
     .map(id => Loss { venue, id, name: before.web.travelers[id].name })
 }
 
+// The search is told nothing of the locked places, or of those who are in them.
 fn propose(
   trip: Trip,
   venue: Venue,
@@ -310,25 +325,32 @@ fn propose(
   kept: Plan,
   seed: Int,
 ) -> List<(TravelerId, PlaceId)> {
-  units = trip.units(venue.space())
+  units = trip.units(venue.space()).filter(unit => not kept.is_locked_in(unit.members[0]))
+  bins = kept.places.filter((_, place) => not place.is_locked)
   var wanted = List<(TravelerId, PlaceId)>()
-  for at, bin in packing.solve(puzzle_for(trip, venue, previous, units, kept), seed) {
-    if bin is some(position) {
-      wanted.push((units[at].members[0], kept.places.key_at(position)))
-    }
+  for at, bin in packing.solve(puzzle_for(trip, venue, previous, units, bins, kept), seed) {
+    if bin is some(position) { wanted.push((units[at].members[0], bins.key_at(position))) }
   }
 
   wanted
 }
 
-fn puzzle_for(trip: Trip, venue: Venue, previous: Plan, units: [Unit], kept: Plan) -> Puzzle {
-  var pieces = units.map(unit => piece_for(trip, venue, unit, units, kept))
+fn puzzle_for(
+  trip: Trip,
+  venue: Venue,
+  previous: Plan,
+  units: [Unit],
+  bins: Map<PlaceId, Place>,
+  kept: Plan,
+) -> Puzzle {
+  var pieces = units.map(unit => piece_for(trip, venue, unit, units, bins, kept))
   var piece_of = Map<TravelerId, Size>()
   for at, unit in units {
     for member in unit.members { piece_of[member] = at }
   }
 
   for pair in standing.wishes(trip, venue.space()) {
+    if kept.is_locked_in(pair.first) or kept.is_locked_in(pair.second) { continue }
     (a, b) = (piece_of[pair.first], piece_of[pair.second])
     if a == b {
       pieces[a].own_wishes += 1
@@ -340,12 +362,13 @@ fn puzzle_for(trip: Trip, venue: Venue, previous: Plan, units: [Unit], kept: Pla
 
   var former_rooms = List<List<Size>>.filled(previous.places.size, [])
   for guest, room in previous.seats {
+    if kept.is_locked_in(guest) { continue }
     at = previous.places.position(room) else panic("every bed is in a room")
     former_rooms[at].push(piece_of[guest])
     pieces[piece_of[guest]].former_rooms.push(at)
   }
 
-  capacities = kept.places.map((_, place) => Int(place.capacity))
+  capacities = bins.map((_, place) => Int(place.capacity))
   Puzzle {
     pieces,
     capacities,
@@ -354,19 +377,26 @@ fn puzzle_for(trip: Trip, venue: Venue, previous: Plan, units: [Unit], kept: Pla
   }
 }
 
-fn piece_for(trip: Trip, venue: Venue, unit: Unit, units: [Unit], kept: Plan) -> Piece {
+fn piece_for(
+  trip: Trip,
+  venue: Venue,
+  unit: Unit,
+  units: [Unit],
+  bins: Map<PlaceId, Place>,
+  kept: Plan,
+) -> Piece {
   Piece {
     size: unit.size(),
     elders: unit.members.count(id => trip.rules.is_elder(trip.web, id)),
-    suits: kept.places.map((_, place) => trip.suits(venue.space(), place, unit.members)),
+    suits: bins.map((_, place) => trip.suits(venue.space(), place, unit.members)),
     clashes: units.map(other => {
       venue != :bus and trip.rules.clash(trip.web, unit.members, other.members)
     }),
-    pinned_to: bin_of(kept, unit),
-    present_bin: bin_of(trip.plan(venue), unit),
+    pinned_to: bin_of(kept, unit, bins),
+    present_bin: bin_of(trip.plan(venue), unit, bins),
   }
 }
 
-fn bin_of(plan: Plan, unit: Unit) -> Size? {
-  plan.places.position(try plan.place_of(unit.members[0]))
+fn bin_of(plan: Plan, unit: Unit, bins: Map<PlaceId, Place>) -> Size? {
+  bins.position(try plan.place_of(unit.members[0]))
 }

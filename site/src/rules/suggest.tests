@@ -140,7 +140,7 @@ test "a plan's worth is its merit" (sample: Sample, space: Space) {
 }
 
 // Every way to give each traveler one of the places, or none, that's allowed and leaves `kept`
-// where they are.
+// where they are. A locked place has to have just those whom it has now.
 fn allowed_plans(trip: Trip, venue: Venue, kept: Plan) -> List<Map<TravelerId, PlaceId>> {
   places = trip.plan(venue).places
   firm = trip.firm_pairs(venue.space())
@@ -154,9 +154,14 @@ fn allowed_plans(trip: Trip, venue: Venue, kept: Plan) -> List<Map<TravelerId, P
 
     if kept.seats.any((id, place) => seats.get(id) != place) { continue }
     if firm.any(pair => seats.get(pair.first) != seats.get(pair.second)) { continue }
-    if places.all(
-      (id, place) => trip.suits(venue.space(), place, seats.filter((_, at) => at == id).keys())
-    ) {
+    if places.all((id, place) => {
+      guests = seats.filter((_, at) => at == id).keys()
+      if place.is_locked {
+        guests == trip.list(venue, id)
+      } else {
+        trip.suits(venue.space(), place, guests)
+      }
+    }) {
       found.push(seats)
     }
   }
@@ -215,6 +220,52 @@ test "in a second hotel, each button does as well as the best of all plans, room
   expect merit_in_madinah(trip, plan.seats) == best
   expect Int(worth(trip, madinah, trip.plan(makkah), plan).3)
     == merit_in_madinah(trip, plan.seats).1
+}
+
+test "with locks, each button does as well as the best plan that keeps them, if any plan does" (
+  journey: Journey,
+  space: Space,
+  start: Start,
+  are_locked: [Bool; 3],
+  is_locked_in_makkah: Bool,
+) {
+  var trip = journey.trip()
+  venue = if space == :room { madinah } else { Venue.bus }
+  _ = trip.add_place(venue, Place { name: "Third", capacity: 2 })
+  for at, is_locked in are_locked { trip.set_lock(venue, PlaceId(at), is_locked) }
+  trip.set_lock(makkah, PlaceId(0), is_locked_in_makkah)
+  before = copy trip
+  losses = arrange(edit trip, :only(venue), start, 1)
+  if not losses.is_empty() {
+    expect arrange(edit trip, :only(venue), start, 1, agreed: losses) == []
+  }
+
+  allowed = allowed_plans(before, venue, Plan())
+  expect allowed.is_empty() != locks.parted_ties(before, venue).is_empty()
+  if allowed.is_empty() {
+    expect trip == before
+    return
+  }
+
+  seats = trip.plan(venue).seats
+  kept = if start == :afresh { Plan() } else { keeping.keepable(before, venue) }
+  rivals = allowed_plans(before, venue, kept)
+  expect rivals.has(seats)
+  if space == :room {
+    expect merit_in_madinah(trip, seats) == rivals.map(it => merit_in_madinah(trip, it)).max()
+  } else {
+    expect merit(trip, :bus, seats) == rivals.map(it => merit(trip, :bus, it)).max()
+  }
+}
+
+test "a planeload keeps all its pairs round the third of its rooms that are locked" {
+  set_time_limit(2m)
+  var trip = samples.dealt_planeload(1)
+  expect arrange(edit trip, :only(madinah), :afresh, 1) == []
+  for at in 0..140 by 3 { trip.set_lock(madinah, PlaceId(at), true) }
+  locks.unplace_everyone(edit trip, :only(madinah))
+  expect arrange(edit trip, :only(madinah), each(Start.afresh, :around_those_placed), 2) == []
+  expect merit_in_madinah(trip, trip.plan(madinah).seats) == ((440, 0, 0), 520)
 }
 
 test "a hotel whose rooms match a full one, in another order, does at least as well" {

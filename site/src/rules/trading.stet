@@ -9,7 +9,7 @@ import ./venue { Venue }
 import ./web { TravelerId }
 
 // No unit is left out that could replace one of the same size with fewer elders, unless that one
-// has a place in `fixed`.
+// is locked in or has a place in `fixed`.
 pub spec fn puts_elders_first(trip: Trip, venue: Venue, plan: Plan, fixed: Plan) -> Bool {
   every coming in trip.units(venue.space()) {
     every going in trip.units(venue.space()) {
@@ -32,7 +32,8 @@ spec fn could_replace(
     coming.members.has(it) or (plan.seats.get(it) == id and not going.members.has(it))
   })
 
-  every member in coming.members { not plan.seats.has(member) }
+  not place.is_locked
+    and every member in coming.members { not plan.seats.has(member) }
     and every member in going.members { not fixed.seats.has(member) }
     and coming.members.size == going.members.size
     and rooming.elders_among(trip.rules, trip.web, coming.members)
@@ -110,7 +111,7 @@ fn can_replace(
 
   if coming.size() != going.size() or coming.members.any(it => plan.seats.has(it)) { return false }
   id = plan.place_of(going.members[0]) else return false
-  if going.members.any(it => fixed.seats.has(it)) { return false }
+  if plan.is_locked(id) or going.members.any(it => fixed.seats.has(it)) { return false }
   if elders_in(trip, coming) <= elders_in(trip, going) { return false }
   if venue == :bus { return true }
   guests = trip.everyone().filter(it => {

@@ -456,7 +456,8 @@ pub fn Trip.move(edit self, venue: Venue, group: Set<TravelerId>, place: PlaceId
   true
 }
 
-// The only way to replace a whole plan, so no caller can save one that breaks a tie or a rule.
+// The only way to replace a whole plan, so no caller can save one that breaks a tie, a rule or a
+// lock.
 pub fn Trip.adopt(edit self, venue: Venue, take arranged: Plan) {
   proved require @has(venue) and admit.is_sound(self, venue, arranged)
   claim identical(@plan(venue), old arranged) and @differs_only_in_plan(old self, venue)

@@ -37,6 +37,11 @@ pub fn shown_hotel(tab: BrowserTab) -> Text {
   tab.texts(css(".hotels [aria-pressed=true]")).join(", ")
 }
 
+// Opens the panel of a room or a bus.
+pub fn pick(tab: BrowserTab, place: Str) {
+  tab.press_in(css(".zone[aria-label^='{place} ']"), "enter")
+}
+
 pub fn caption(tab: BrowserTab) -> Text { tab.texts(css(".caption")).join("") }
 
 // Draws a loop round a box of the board, and keeps the pointer down.

@@ -1,13 +1,41 @@
 // What Suggest, Place the rest and Unplace everyone do when something is locked.
+import json
 import test_tabs { BrowserTab, css, role }
-import ./helpers { open_trip, saved_trip }
+import ./helpers { begin_carrying, choose_hotel, open_trip, pick, saved_trip }
 import ../rules/example { pair_of }
-import ../rules/plan { Place, PlaceId }
-import ../rules/samples { deal, madinah, makkah, rooms_of, two_hotels }
+import ../rules/plan { Capacity, Place, PlaceId }
+import ../rules/samples { deal, hotel, madinah, madinah_id, makkah, rooms_of, two_hotels }
 import ../rules/trip { Trip }
-import ../rules/web { Tie }
+import ../rules/venue { Venue }
+import ../rules/web { Name, Tie, Traveler }
+import ../words
 
 with test_tabs
+
+// Women of 40 with no ties, and rooms of these sizes from Room 101 on.
+fn one_hotel(names: [Name], rooms: [Capacity]) -> Trip {
+  var trip = two_hotels(names, rooms, [])
+  expect trip.remove_hotel(madinah_id)
+  trip
+}
+
+fn open_screen(trip: Trip, screen: Str) -> BrowserTab {
+  tab = open_trip(trip)
+  tab.click(role(:tab, screen))
+  tab
+}
+
+fn press_in_panel(tab: BrowserTab, place: Str, button: Str) {
+  pick(tab, place)
+  tab.click(button)
+  tab.click("Done")
+}
+
+// Who is in each room or bus, in order.
+fn lists(tab: BrowserTab, venue: Venue) -> List<List<Text>> {
+  trip = saved_trip(tab)
+  trip.plan(venue).places.map((id, _) => trip.list(venue, id).map(it => words.name(trip, it)))
+}
 
 test "Unplace everyone leaves just those who are locked in, whatever their ties, as one step" {
   var trip = two_hotels(["Ani", "Rina", "Dewi"], [2, 2], [2, 2])
@@ -26,4 +54,95 @@ test "Unplace everyone leaves just those who are locked in, whatever their ties,
   expect rooms_of(saved, madinah) == [] and rooms_of(saved, :bus) == [["Dewi"]]
   tab.click("Undo")
   expect saved_trip(tab) == trip and tab.is_disabled("Undo")
+}
+
+test "the spare beds of a locked room stay empty at every press, until it's unlocked" {
+  var trip = one_hotel(["Ani", "Rina", "Dewi", "Sari", "Maya"], [4, 2])
+  deal(edit trip, hotel, [["Ani", "Rina"]])
+  trip.tie(pair_of(trip, "Dewi", "Sari"), Tie { room: :wish })
+  tab = open_screen(trip, "Rooms")
+  press_in_panel(tab, "Room 101", "Lock")
+  for button in List.filled(8, "Suggest rooms") + ["Place the rest"] {
+    tab.click(button)
+    expect lists(tab, hotel) == [["Ani", "Rina"], ["Dewi", "Sari"]]
+  }
+
+  expect tab.texts(css(".problem :is(h3, p)"))[..2] == ["1 traveler has no bed", "Maya"]
+  press_in_panel(tab, "Room 101", "Unlock")
+  tab.click("Place the rest")
+  expect lists(tab, hotel) == [["Ani", "Rina", "Maya"], ["Dewi", "Sari"]]
+}
+
+test "a wish that leads out of a locked room is left unmet, until it's unlocked" {
+  var trip = one_hotel(["Ani", "Rina", "Dewi", "Sari"], [2, 2])
+  deal(edit trip, hotel, [["Ani", "Rina"], ["Dewi", "Sari"]])
+  trip.tie(pair_of(trip, "Ani", "Dewi"), Tie { room: :wish })
+  trip.set_lock(hotel, PlaceId(0), true)
+  tab = open_screen(trip, "Rooms")
+  tab.click("Suggest rooms")
+  expect saved_trip(tab) == trip and tab.is_visible("No better arrangement was found.")
+  expect tab.texts(css(".side-panel h2, .entry b"))
+    == ["Needs attention", "Room wishes left unmet", "Ani and Dewi"]
+
+  press_in_panel(tab, "Room 101", "Unlock")
+  tab.click("Suggest rooms")
+  expect rooms_of(saved_trip(tab), hotel) == [["Ani", "Dewi"], ["Rina", "Sari"]]
+}
+
+test "a late booker gets on a locked bus only by hand, and Unplace everyone then leaves her" {
+  set_time_limit(120s)
+  var trip = one_hotel(["Ani", "Rina", "Dewi", "Sari", "Maya"], [])
+  for number in 1..=2 {
+    _ = trip.add_place(:bus, Place { name: "Bus {number}", capacity: 3 })
+  }
+
+  deal(edit trip, :bus, [["Ani", "Rina"]])
+  trip.set_lock(:bus, PlaceId(0), true)
+  tab = open_screen(trip, "Buses")
+  tab.click("Suggest buses")
+  expect lists(tab, :bus) == [["Ani", "Rina"], ["Dewi", "Sari", "Maya"]]
+
+  var joined = saved_trip(tab)
+  _ = joined.add_traveler(Traveler { name: "Lina", sex: :woman, age: 40 })
+  tab.store(:local, "trip", json.encode(joined))
+  tab.click("Place the rest")
+  expect saved_trip(tab) == joined
+
+  begin_carrying(tab, "Lina", "Bus 1")
+  tab.pointer_up()
+  expect tab.is_visible("Bus 1 · 3/3 · locked")
+  tab.press("escape")
+  tab.click("Unplace everyone")
+  expect lists(tab, :bus) == [["Ani", "Rina", "Lina"], []]
+}
+
+test "an elder gets neither a locked room's bed nor a spare room, until it's unlocked" {
+  var trip = one_hotel(["Ani"], [1, 1])
+  deal(edit trip, hotel, [["Ani"]])
+  _ = trip.add_traveler(Traveler { name: "Aminah", sex: :woman, age: 80 })
+  tab = open_screen(trip, "Rooms")
+  for room in ["Room 101", "Room 102"] { press_in_panel(tab, room, "Lock") }
+  tab.click("Suggest rooms")
+  expect lists(tab, hotel) == [["Ani"], []]
+  press_in_panel(tab, "Room 102", "Unlock")
+  tab.click("Suggest rooms")
+  expect lists(tab, hotel) == [["Ani"], ["Aminah"]]
+}
+
+test "each hotel is arranged round its own locks, and keeps what pairs it can" {
+  var trip = two_hotels(["Ani", "Rina", "Dewi", "Sari"], [2, 2], [2, 2, 2])
+  _ = trip.add_place(:bus, Place { name: "Bus 1", capacity: 4 })
+  deal(edit trip, makkah, [["Ani", "Rina"]])
+  deal(edit trip, madinah, [[], [], ["Sari"]])
+  trip.set_lock(makkah, PlaceId(0), true)
+  trip.set_lock(madinah, PlaceId(2), true)
+  tab = open_trip(trip)
+  tab.click("Suggest rooms and buses")
+  expect lists(tab, makkah) == [["Ani", "Rina"], ["Dewi", "Sari"]]
+  expect lists(tab, madinah)[2] == ["Sari"]
+  expect rooms_of(saved_trip(tab), madinah) == [["Ani", "Rina"], ["Dewi"], ["Sari"]]
+  choose_hotel(tab, "Madinah")
+  expect tab.is_visible("1 of 2 pairs of roommates kept from Makkah")
+  expect tab.texts(css(".tally.bus p")) == ["4 of 4 have a seat"]
+    and tab.is_visible("Nothing does.")
 }

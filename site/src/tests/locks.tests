@@ -1,7 +1,7 @@
 // Locking a room or a bus, what the board then shows, and how a lock is kept.
 import json
 import test_tabs { BrowserTab, css, open_tab, role }
-import ./helpers { choose_file, choose_hotel, open_trip, saved_contents, saved_trip }
+import ./helpers { choose_file, choose_hotel, open_trip, pick, saved_contents, saved_trip }
 import ../rules/example
 import ../rules/plan { Place, PlaceId, Plan }
 import ../rules/samples { deal, madinah, makkah, two_hotels }
@@ -26,8 +26,6 @@ fn marked(tab: BrowserTab) -> List<Text> {
   expect tab.texts(css(".title:has(.padlock)")) == titles
   titles
 }
-
-fn pick(tab: BrowserTab, place: Str) { tab.press_in(css(".zone[aria-label^='{place} ']"), "enter") }
 
 test "a lock is one step of Undo, and outlasts an edit, a reload and a file, but isn't copied" {
   set_time_limit(120s)
