@@ -62,7 +62,14 @@ pub action suggest_for(scope: Scope, start: Start) {
     losses = store.change(trip => suggest.arrange(edit trip, scope, start, seed, agreed: agreed))
   }
 
-  if store.trip == before { toasts.show("No better arrangement was found.") }
+  refusals = store.trip.venues()
+    .filter(venue => scope.covers(venue))
+    .filter_map(venue => words.why_not_arranged(store.trip, venue))
+  for refusal in refusals { toasts.show(refusal, kind: :warning, duration: 20s) }
+  if store.trip == before and refusals.is_empty() {
+    toasts.show("No better arrangement was found.")
+  }
+
   if focus.screen == :ties { focus.show(:rooms) }
 }
 

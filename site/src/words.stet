@@ -1,5 +1,6 @@
 // How the page puts things into words.
 import ./rules/listing { Barrier, Unmet }
+import ./rules/locks
 import ./rules/plan { Place, PlaceId }
 import ./rules/rooming { Breach }
 import ./rules/standing { Cut, Outcome }
@@ -67,6 +68,17 @@ pub fn losses(trip: Trip, all: [Loss]) -> Text {
   }
 
   "{text}Their places break a firm tie or a rule."
+}
+
+// Why a plan gets no suggestion, if a lock parts a firm tie there.
+pub fn why_not_arranged(trip: Trip, venue: Venue) -> Text? {
+  parted = locks.parted_ties(trip, venue)
+  pair = try parted.first()
+  inside = if trip.plan(venue).is_locked_in(pair.first) { pair.first } else { pair.second }
+  others = if parted.size > 1 { " Locks part {parted.size} firm ties there in all." } else { "" }
+  "The {venue.space().plural}{in_hotel(trip, venue)} were left as they are. "
+    + "{both(trip, pair)} {need(:must, venue.space())}, but only {name(trip, inside)} is in {whereabouts(trip, venue, inside)}, which is locked. "
+    + "Put them together, loosen their tie, or unlock it.{others}"
 }
 
 pub fn hotel(trip: Trip, id: HotelId) -> Text { trip.hotels.get(id)?.name else "" }

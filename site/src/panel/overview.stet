@@ -36,7 +36,8 @@ view Suggestions() {
 
   live needs_mending = attention.found.any(problem => match problem {
     :broken(venue, _) => focus.scope.covers(venue)
-    :breached(hotel, _, _) => focus.scope.covers(:hotel(hotel))
+    :breached(hotel, id, _) =>
+      focus.scope.covers(:hotel(hotel)) and not store.trip.plan(:hotel(hotel)).is_locked(id)
     else => false
   })
 

@@ -1,10 +1,10 @@
 // What Suggest, Place the rest and Unplace everyone do when something is locked.
 import json
-import test_tabs { BrowserTab, css, role }
+import test_tabs { BrowserTab, css, role, wait }
 import ./helpers { begin_carrying, choose_hotel, open_trip, pick, saved_trip }
 import ../rules/example { pair_of }
 import ../rules/plan { Capacity, Place, PlaceId }
-import ../rules/samples { deal, hotel, madinah, madinah_id, makkah, rooms_of, two_hotels }
+import ../rules/samples { Journey, deal, hotel, madinah, madinah_id, makkah, rooms_of, two_hotels }
 import ../rules/trip { Trip }
 import ../rules/venue { Venue }
 import ../rules/web { Name, Tie, Traveler }
@@ -145,4 +145,94 @@ test "each hotel is arranged round its own locks, and keeps what pairs it can" {
   expect tab.is_visible("1 of 2 pairs of roommates kept from Makkah")
   expect tab.texts(css(".tally.bus p")) == ["4 of 4 have a seat"]
     and tab.is_visible("Nothing does.")
+}
+
+// The toasts, oldest first, without their buttons.
+fn messages(tab: BrowserTab) -> List<Text> {
+  tab.texts(css(".toasts [data-kind]")).reversed().map(it => it.replace(" ×", ""))
+}
+
+test "while a lock parts a firm tie, neither button changes that hotel, and each says why" {
+  var trip = one_hotel(["Ani", "Rina", "Dewi", "Maya"], [3, 3])
+  trip.tie(pair_of(trip, "Ani", "Dewi"), Tie { room: :must })
+  deal(edit trip, hotel, [["Rina", "Dewi"], if each(true, false) { ["Ani"] } else { [] }])
+  trip.set_lock(hotel, PlaceId(0), true)
+  tab = open_screen(trip, "Rooms")
+  button = each("Suggest rooms", "Place the rest")
+  tab.click(button)
+  expect saved_trip(tab) == trip and tab.is_disabled("Undo")
+  expect messages(tab) == [
+    "The rooms were left as they are. Ani and Dewi must share a room, but only Dewi is in Room 101, which is locked. Put them together, loosen their tie, or unlock it.",
+  ]
+
+  wait(21s)
+  tab.press_in("Ani", "enter")
+  tab.click(css(".choice b", text: "Room 101"))
+  tab.click("Done")
+  tab.click(button)
+  expect lists(tab, hotel) == [["Ani", "Rina", "Dewi"], ["Maya"]] and messages(tab) == []
+}
+
+test "on Ties, the plans that no lock stands in the way of are still arranged" {
+  var trip = two_hotels(["Ani", "Dewi", "Sari"], [3], [3])
+  for name in ["Dewi", "Sari"] { trip.tie(pair_of(trip, "Ani", name), Tie { room: :must }) }
+  _ = trip.add_place(:bus, Place { name: "Bus 1", capacity: 3 })
+  for venue in [makkah, :bus] {
+    deal(edit trip, venue, [["Ani"]])
+    trip.set_lock(venue, PlaceId(0), true)
+  }
+
+  tab = open_trip(trip)
+  tab.click(each("Suggest rooms and buses", "Place the rest"))
+  expect trip.venues().map(venue => lists(tab, venue)[0])
+    == [["Ani"], ["Ani", "Dewi", "Sari"], ["Ani"]]
+  expect messages(tab) == [
+    "The rooms in Makkah were left as they are. Ani and Dewi must share a room, but only Ani is in Room 101, which is locked. Put them together, loosen their tie, or unlock it. Locks part 2 firm ties there in all.",
+    "The buses were left as they are. Ani and Dewi must share a bus, but only Ani is in Bus 1, which is locked. Put them together, loosen their tie, or unlock it. Locks part 2 firm ties there in all.",
+  ]
+
+  wait(21s)
+  choose_hotel(tab, "Madinah")
+  tab.click("Suggest rooms")
+  expect messages(tab) == ["No better arrangement was found."]
+}
+
+test "a locked room that breaks a rooming rule keeps its guests and its card, and nothing is asked" {
+  var trip = one_hotel(["Ani", "Dewi"], [2, 2])
+  _ = trip.add_traveler(Traveler { name: "Budi", sex: :man, age: 40 })
+  deal(edit trip, hotel, [["Ani", "Budi"]])
+  trip.set_lock(hotel, PlaceId(0), true)
+  tab = open_screen(trip, "Rooms")
+  tab.click(each("Suggest rooms", "Place the rest"))
+  expect lists(tab, hotel) == [["Ani", "Budi"], ["Dewi"]]
+  expect tab.is_visible("Room 101 breaks a rooming rule") and tab.is_disabled("Place the rest")
+  press_in_panel(tab, "Room 101", "Unlock")
+  expect not tab.is_disabled("Place the rest")
+}
+
+// The claims stop at the trip, so this holds the buttons themselves to the rule.
+test "whatever was placed and locked by hand, no button changes who is in a locked place" (
+  journey: Journey,
+  are_locked: [[Bool; 2]; 3],
+) {
+  set_time_limit(5m)
+  var trip = journey.trip()
+  for at, venue in trip.venues() {
+    for id, is_locked in are_locked[at] { trip.set_lock(venue, PlaceId(id), is_locked) }
+  }
+
+  tab = open_trip(trip)
+  for button in ["Place the rest", "Suggest rooms and buses", "Unplace everyone"] {
+    tab.click(role(:tab, "Ties"))
+    if not tab.is_visible(button) or tab.is_disabled(button) { continue }
+    tab.click(button)
+    if tab.is_visible("Take them out") { tab.click("Take them out") }
+    saved = saved_trip(tab)
+    for venue in trip.venues() {
+      expect saved.plan(venue).places == trip.plan(venue).places
+      for id, place in trip.plan(venue).places {
+        if place.is_locked { expect saved.list(venue, id) == trip.list(venue, id) }
+      }
+    }
+  }
 }
