@@ -68,11 +68,20 @@ pub fn fill(trip: Trip, venue: Venue, edit plan: Plan) {
   while first_opening(trip, venue, plan, all_units) is some((at, id)) {
     decreases trip.everyone().count(traveler => not plan.seats.has(traveler))
 
+    spec before = plan
     join(trip, venue, edit plan, all_units[at], id)
+    proof fewer_are_waiting(trip, before, plan, all_units[at].members[0])
   }
 }
 
-// No unit is left unplaced while a place could take it.
+proof fn fewer_are_waiting(trip: Trip, before: Plan, after: Plan, seated: TravelerId) {
+  require moves_nobody(before, after) and trip.web.travelers.has(seated)
+  require not before.seats.has(seated) and after.seats.has(seated)
+  claim trip.everyone().count(id => not after.seats.has(id))
+    < trip.everyone().count(id => not before.seats.has(id))
+}
+
+// No unit is left unplaced while an unlocked place could take it.
 pub spec fn is_full(trip: Trip, venue: Venue, plan: Plan) -> Bool {
   every unit in trip.units(venue.space()) {
     every id, _ in plan.places { not has_opening(trip, venue, plan, unit, id) }

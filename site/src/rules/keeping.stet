@@ -3,6 +3,7 @@ import ./admit
 import ./locks
 import ./plan { PlaceId, Plan }
 import ./rooming
+import ./trading
 import ./trip { Trip }
 import ./units { Unit }
 import ./venue { Venue }
@@ -51,6 +52,12 @@ pub fn keepable(trip: Trip, venue: Venue) -> Plan {
   present = trip.plan(venue)
   var plan = without_split_units(trip, venue)
   spec whole = plan
+  prove every id, _ in present.seats {
+    if present.is_locked_in(id) { is_with_unit(trip, venue, id) }
+  } by {
+    locked_units_are_whole(trip, venue, id)
+  }
+
   prove every id, _ in present.places {
     if is_within_rules(trip, venue, present, id) { is_within_rules(trip, venue, whole, id) }
   } by {
@@ -67,6 +74,21 @@ pub fn keepable(trip: Trip, venue: Venue) -> Plan {
   wanted = in_turn.flat_map(unit => unit.members).filter_map(id => (id, try present.place_of(id)))
   admit.admit(trip, venue, edit plan, wanted)
   plan
+}
+
+// No firm tie leads out of a locked place, so it has the whole unit of each traveler who's in it.
+proof fn locked_units_are_whole(trip: Trip, venue: Venue, id: TravelerId) {
+  require locks.parted_ties(trip, venue).is_empty()
+  claim if trip.plan(venue).is_locked_in(id) { is_with_unit(trip, venue, id) }
+
+  spec locked = locks.locked_part(trip, venue)
+  prove every unit in trip.units(venue.space()) {
+    every member in unit.members {
+      locked.seats.get(member) == locked.seats.get(unit.members[0])
+    }
+  } by {
+    trading.is_in_one_place(trip, venue, locked, unit, unit.chain.size)
+  }
 }
 
 // How many of a unit's roommates would have to leave if it stayed, as men and women room apart.

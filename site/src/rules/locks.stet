@@ -38,6 +38,10 @@ pub fn parted_ties(trip: Trip, venue: Venue) -> List<Pair> {
 pub fn locked_part(trip: Trip, venue: Venue) -> Plan {
   proved require parted_ties(trip, venue).is_empty()
   claim admit.is_sound(trip, venue, result)
+  claim every id: TravelerId {
+    result.seats.get(id)
+      == if trip.plan(venue).is_locked_in(id) { trip.plan(venue).seats.get(id) } else { none }
+  }
 
   var plan = copy trip.plan(venue)
   plan.unseat(trip.plan(venue).unlocked_travelers())
@@ -51,7 +55,14 @@ pub fn unplace_everyone(edit trip: Trip, scope: Scope) {
     is_cleared((old trip).plan(venue), trip.plan(venue), scope.covers(venue))
   }
 
-  for venue in trip.venues() {
+  venues = trip.venues()
+  for done, venue in venues {
+    invariant trip.differs_only_in_plans(old trip)
+    invariant every it in venues[done..] { identical(trip.plan(it), (old trip).plan(it)) }
+    invariant every it in venues[..done] {
+      is_cleared((old trip).plan(it), trip.plan(it), scope.covers(it))
+    }
+
     if scope.covers(venue) {
       _ = trip.move(venue, trip.plan(venue).unlocked_travelers(), none)
     }

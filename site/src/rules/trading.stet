@@ -150,6 +150,7 @@ fn swap(trip: Trip, venue: Venue, edit plan: Plan, fixed: Plan, coming: Unit, go
 fn vacate(trip: Trip, venue: Venue, edit plan: Plan, unit: Unit, id: PlaceId) {
   proved require admit.is_sound(trip, venue, plan) and trip.is_unit(venue.space(), unit)
   proved require every member in unit.members { plan.seats.get(member) == id }
+  proved require not plan.is_locked(id)
   claim admit.is_sound(trip, venue, plan)
   claim every it: TravelerId {
     plan.seats.get(it) == if unit.members.has(it) { none } else { (old plan.seats).get(it) }
@@ -169,7 +170,7 @@ fn vacate(trip: Trip, venue: Venue, edit plan: Plan, unit: Unit, id: PlaceId) {
 }
 
 // A unit's chain leads from its first member to all those up to `last`.
-proof fn is_in_one_place(trip: Trip, venue: Venue, plan: Plan, unit: Unit, last: Int) {
+pub proof fn is_in_one_place(trip: Trip, venue: Venue, plan: Plan, unit: Unit, last: Int) {
   require admit.keeps_firm_ties(trip, venue, plan) and trip.is_unit(venue.space(), unit)
   require 0 <= last < unit.members.size
   claim every at in 0..=last {
