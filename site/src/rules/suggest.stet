@@ -216,6 +216,7 @@ fn arranged(trip: Trip, scope: Scope, start: Start, seed: Int) -> Trip {
   venues = trip.venues()
   var next = trip
   for done, venue in venues {
+    // Only plans change, so each suggestion can be made from the trip as it was.
     invariant next.differs_only_in_plans(trip)
     invariant every it in venues[done..] { identical(next.plan(it), trip.plan(it)) }
     invariant every it in venues[..done] { is_allowed(trip, it, next.plan(it), scope, start) }
@@ -275,7 +276,6 @@ proof fn follows_no_later(trip: Trip, before: Trip, after: Trip, at: Size, venue
     and after.differs_only_in_plan(before, trip.venues()[at])
   claim identical(after.plan_before(venue), before.plan_before(venue))
 
-  prove after.hotel_before(venue) == before.hotel_before(venue)
   prove if before.hotel_before(venue) is some(id) { trip.venues()[at] != :hotel(id) }
 }
 
