@@ -33,3 +33,50 @@ Each was seen, and each is deliberate or a known gap, but could hurt an agent. T
 6. **One firm tie that a lock parts stops Suggest for everyone** in that hotel, or on the buses. This is README.md's open question. The message does name the tie.
 7. **Suggest can miss a wish in a group as small as 21,** when there's no bed to spare. It missed one or two in 7 of 145 groups of about 20 to 30, and in 7 of 25 groups of about 40. Of five that were tried again, four met every wish within six presses, and one hadn't after ten. Nothing on the page says that asking again may help.
 8. **Very large rooms are slow.** With 450 travelers in two hotels, each with five rooms of 99, Suggest freezes the page for about 25 s.
+
+## 2027-01-09, a second look, at 7c37116
+
+Three small bugs were found. No proved rule was seen to fail. The code hasn't changed since the review above, so its bug and its questions stand.
+
+### What was tried
+
+All of it was on the built page, in Chromium.
+
+- About 3,000 random clicks, drags and form entries, in 12 sittings. Nothing panicked. At the end of each, the lists matched what was saved, and Undo and Redo went through every earlier state.
+- 72 groups of 80 to 450 on two to ten buses, built from a known answer. Everyone got a seat, and no firm tie or capacity was broken. Six groups with no seat to spare had one to four wishes missed.
+- Place the rest for 450 in two hotels, with a fifth of the rooms and buses locked. It placed everyone, moved nobody, and took about 1 s.
+- A change in one tab while another is busy, has a dialog open, or has been left and comes back by the Back button.
+- Touch on an emulated phone, with a second finger or a canceled touch during a drag. Also shortcuts inside dialogs, odd ages and room names, and the table's search, sorting and filters.
+- Printing to PDF in dark mode, and for 450 travelers.
+
+### The bugs
+
+**1. A change that's made in one tab while Suggest is running in another is lost without a word.**
+
+- **Input.** Start a trip, and paste 450 travelers. Add 120 rooms of 4, a second hotel with copies of them, and 10 buses of 45. In a second window, fill in Add a traveler for Aminah, a woman of 70. Press "Suggest rooms and buses" in the first window, and Add in the second before that finishes.
+- **The right answer.** The trip has 451 travelers, or the page says that she wasn't saved. README.md says that several tabs can be open on the trip, and that Suggest leaves the travelers as they were.
+- **What it did.** The second window showed Aminah as added. When Suggest finished, both windows had 450 travelers and no message. Undo was disabled in the second, and didn't bring her back in the first. This happened in four tries of four, and not when she was added afterward. It takes quick hands: Suggest ran for 1.1 s, or 4.5 s with the processor slowed four times.
+
+**2. On a zoomed board, a pen that's let go off the board ties someone who's out of sight.** This is like the first review's bug, but with a pen.
+
+- **Input.** In a window of 1400 by 900, open the example on Ties, and press Zoom in once. Take the room pen "Must share", drag from Fatimah, and let go over the side panel, at (1386, 152).
+- **The right answer.** No tie is made, since the pen wasn't let go on anyone.
+- **What it did.** It saved a tie between Fatimah and Intan, who can't be seen. The panel then shows that tie.
+
+**3. An unmet wish is blamed on firm ties that don't exist.**
+
+- **Input.** Ani and Rina would like to share a room, and have no other tie. The hotel has just two rooms, of 1 bed each. Press Suggest, and open Lists.
+- **The right answer.** A true reason, such as that no room has two beds.
+- **What it did.** The panel and Lists both say "Firm ties make them 2, too many for any room."
+
+### For the owner to decide
+
+Each was seen, and each may be deliberate, but could hurt an agent. The worst comes first.
+
+1. **"Nothing does." is shown while an elder or a child sleeps alone.** Aminah is 85, uses a wheelchair, and must share a bus with her son. Suggest put her alone in one room, and a boy of 6 with no ties alone in another, and there was no card. Should a bus tie count as looking after her, and should a child alone get a card?
+2. **A manifest that's pasted again can miss a correction, or book someone twice.** A line that has gained "kursi roda" is skipped, and nothing says that it differs. But once "Ahmad Fauzi" loses a doubled or a no-break space, he's added again, and the two look the same on the lists. "Ma'rufah" and "Ma’rufah" count as two people as well, and so does someone who has had a birthday.
+3. **Only the first printed page of a list names its hotel or its bus.** With 450 travelers in two hotels, a later page of rooms could belong to either. Two buses of 45 print side by side and run on to pages with no heading, so a driver can't be handed just his own list.
+4. **Searching Travelers for "Bus 2" finds riders of Bus 1 too.** In the example, after Suggest, it finds 28 of the 30, though 14 are on Bus 2. Aminah, on Bus 1 and in Room 102, comes first.
+5. **Suggest can take beds away without a message.** Three who must share a room are split by hand over two rooms of 2, as there's no larger one. Suggest leaves all three with no bed, including an elder. Place the rest asks first in such a case, but if seven would lose out it names only four, "and 3 others".
+6. **By default, a family of four can be refused a room.** Tie the mother firmly, as family, to her husband, her son of 10 and her daughter of 8. None gets a bed, and the card says that the daughter and the father "have no family tie". It doesn't say that the brother and sister need one too.
+7. **A ring of ties gets no advice.** Four who are tied in a ring, with rooms of 2, are shown three of their four ties, and each says "no split".
