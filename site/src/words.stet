@@ -70,15 +70,30 @@ pub fn losses(trip: Trip, all: [Loss]) -> Text {
   "{text}Their places break a firm tie or a rule."
 }
 
-// Why a plan gets no suggestion, if a lock parts a firm tie there.
+// Why a plan gets no suggestion, if its locks are in the way.
 pub fn why_not_arranged(trip: Trip, venue: Venue) -> Text? {
+  reasons = [parted_tie(trip, venue), locked_breach(trip, venue)].filter_map(reason => reason)
+  if reasons.is_empty() { return none }
+  "The {venue.space().plural}{in_hotel(trip, venue)} were left as they are. {reasons.join(" ")}"
+}
+
+fn parted_tie(trip: Trip, venue: Venue) -> Text? {
   parted = locks.parted_ties(trip, venue)
   pair = try parted.first()
   inside = if trip.plan(venue).is_locked_in(pair.first) { pair.first } else { pair.second }
   others = if parted.size > 1 { " Locks part {parted.size} firm ties there in all." } else { "" }
-  "The {venue.space().plural}{in_hotel(trip, venue)} were left as they are. "
-    + "{both(trip, pair)} {need(:must, venue.space())}, but only {name(trip, inside)} is in {whereabouts(trip, venue, inside)}, which is locked. "
+  "{both(trip, pair)} {need(:must, venue.space())}, but only {name(trip, inside)} is in {whereabouts(trip, venue, inside)}, which is locked. "
     + "Put them together, loosen their tie, or unlock it.{others}"
+}
+
+fn locked_breach(trip: Trip, venue: Venue) -> Text? {
+  rooms = locks.breached_rooms(trip, venue)
+  id = try rooms.first()
+  room = trip.plan(venue).places[id]
+  breaches = trip.breaches(:room, room, trip.list(venue, id)).map(it => breach(trip, it))
+  others = if rooms.size > 1 { " In all, {rooms.size} locked rooms there break a rule." } else { "" }
+  "{room.name} is locked, and breaks the rooming rules: {breaches.join("; ")}. "
+    + "Put that right, or unlock it.{others}"
 }
 
 pub fn hotel(trip: Trip, id: HotelId) -> Text { trip.hotels.get(id)?.name else "" }

@@ -36,8 +36,7 @@ view Suggestions() {
 
   live needs_mending = attention.found.any(problem => match problem {
     :broken(venue, _) => focus.scope.covers(venue)
-    :breached(hotel, id, _) =>
-      focus.scope.covers(:hotel(hotel)) and not store.trip.plan(:hotel(hotel)).is_locked(id)
+    :breached(hotel, _, _) => focus.scope.covers(:hotel(hotel))
     else => false
   })
 

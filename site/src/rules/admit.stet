@@ -11,7 +11,7 @@ import ./web { TravelerId }
 // Capacities aren't mentioned, since no Plan can exceed one.
 pub spec fn is_sound(trip: Trip, venue: Venue, plan: Plan) -> Bool {
   keeps_firm_ties(trip, venue, plan)
-    and (venue == :bus or unlocked_rooms_keep_rules(trip, plan))
+    and (venue == :bus or keeps_rooming_rules(trip, plan))
     and locks.are_kept(trip.plan(venue), plan)
     and identical(plan.places, trip.plan(venue).places)
     and every id, _ in plan.seats { trip.web.travelers.has(id) }
@@ -30,13 +30,6 @@ pub spec fn keeps_firm_ties(trip: Trip, venue: Venue, plan: Plan) -> Bool {
 pub spec fn keeps_rooming_rules(trip: Trip, plan: Plan) -> Bool {
   every id, room in plan.places {
     rooming.are_obeyed(trip.rules, trip.web, room, plan.list(trip.everyone(), id))
-  }
-}
-
-// Who is in a locked room is the agent's choice, which may be against the rules.
-spec fn unlocked_rooms_keep_rules(trip: Trip, plan: Plan) -> Bool {
-  every id, room in plan.places {
-    room.is_locked or rooming.are_obeyed(trip.rules, trip.web, room, plan.list(trip.everyone(), id))
   }
 }
 

@@ -16,7 +16,7 @@ pub spec fn leaves_rightly_placed(trip: Trip, venue: Venue, plan: Plan) -> Bool 
   }
 }
 
-// Their whole unit is on one bus, or in one room that keeps the rules or is locked.
+// Their whole unit is on one bus, or in one room that keeps the rules.
 pub spec fn is_rightly_placed(trip: Trip, venue: Venue, id: TravelerId) -> Bool {
   trip.plan(venue).seats.get(id) is some(place)
     and is_with_unit(trip, venue, id)
@@ -33,19 +33,17 @@ spec fn is_with_unit(trip: Trip, venue: Venue, id: TravelerId) -> Bool {
   }
 }
 
-// The rooming rules turn nobody out of a locked room.
 pub spec fn is_within_rules(trip: Trip, venue: Venue, plan: Plan, id: PlaceId) -> Bool {
   venue == :bus
     or if plan.places.get(id) is some(room) {
-      room.is_locked
-        or rooming.are_obeyed(trip.rules, trip.web, room, plan.list(trip.everyone(), id))
+      rooming.are_obeyed(trip.rules, trip.web, room, plan.list(trip.everyone(), id))
     }
 }
 
 // As much of the present plan as is allowed. Units that are all in one place come first. One that's
 // split or half placed is then gathered in the place of one of its members.
 pub fn keepable(trip: Trip, venue: Venue) -> Plan {
-  proved require locks.parted_ties(trip, venue).is_empty()
+  proved require not locks.are_in_the_way(trip, venue)
   claim admit.is_sound(trip, venue, result) and leaves_rightly_placed(trip, venue, result)
 
   units = trip.units(venue.space())
@@ -78,7 +76,7 @@ pub fn keepable(trip: Trip, venue: Venue) -> Plan {
 
 // No firm tie leads out of a locked place, so it has the whole unit of each traveler who's in it.
 proof fn locked_units_are_whole(trip: Trip, venue: Venue, id: TravelerId) {
-  require locks.parted_ties(trip, venue).is_empty()
+  require not locks.are_in_the_way(trip, venue)
   claim if trip.plan(venue).is_locked_in(id) { is_with_unit(trip, venue, id) }
 
   spec locked = locks.locked_part(trip, venue)
@@ -156,7 +154,7 @@ proof fn ends_fare_alike(trip: Trip, venue: Venue, pair: Pair) {
   prove any unit in trip.units(venue.space()) { unit.members.has(pair.first) }
 }
 
-// Takes everyone out of each unlocked room that breaks a rule.
+// Takes everyone out of each room that breaks a rule.
 fn empty_breached(trip: Trip, venue: Venue, edit plan: Plan) {
   claim identical(plan.places, old plan.places)
   claim every id: TravelerId {
@@ -169,8 +167,7 @@ fn empty_breached(trip: Trip, venue: Venue, edit plan: Plan) {
   claim every id, _ in plan.places { is_within_rules(trip, venue, plan, id) }
 
   breached = plan.places.filter((id, place) => {
-    not place.is_locked
-      and not trip.breaches(venue.space(), place, plan.list(trip.everyone(), id)).is_empty()
+    not trip.breaches(venue.space(), place, plan.list(trip.everyone(), id)).is_empty()
   })
 
   prove every id, _ in plan.places { breached.has(id) != is_within_rules(trip, venue, plan, id) }

@@ -1,6 +1,7 @@
 // What a lock holds in place, and Unplace everyone, which leaves just that.
 import ./admit
-import ./plan { Plan }
+import ./plan { PlaceId, Plan }
+import ./rooming
 import ./standing
 import ./trip { Trip }
 import ./venue { Scope, Venue }
@@ -17,8 +18,12 @@ pub spec fn are_kept(before: Plan, after: Plan) -> Bool {
   }
 }
 
-// The firm ties between someone in a locked place and someone who isn't in it. Every plan that
-// keeps the locks breaks these, so while there are any there can be no suggestion.
+// Every plan that keeps the locks breaks a firm tie or a rule, so there can be no suggestion.
+pub fn are_in_the_way(trip: Trip, venue: Venue) -> Bool {
+  not parted_ties(trip, venue).is_empty() or not breached_rooms(trip, venue).is_empty()
+}
+
+// The firm ties between someone in a locked place and someone who isn't in it.
 pub fn parted_ties(trip: Trip, venue: Venue) -> List<Pair> {
   claim every pair in result { trip.web.ties.has(pair) }
   claim every pair, tie in trip.web.ties {
@@ -34,9 +39,26 @@ pub fn parted_ties(trip: Trip, venue: Venue) -> List<Pair> {
     .filter(pair => plan.is_locked_in(pair.first) or plan.is_locked_in(pair.second))
 }
 
+// The locked rooms that break a rooming rule.
+pub fn breached_rooms(trip: Trip, venue: Venue) -> List<PlaceId> {
+  claim every id in result { trip.plan(venue).places.has(id) }
+  claim every id, room in trip.plan(venue).places {
+    result.has(id)
+      == (venue != :bus
+        and room.is_locked
+        and not rooming.are_obeyed(trip.rules, trip.web, room, trip.list(venue, id)))
+  }
+
+  trip.plan(venue).places
+    .filter((id, place) => {
+      place.is_locked and not trip.breaches(venue.space(), place, trip.list(venue, id)).is_empty()
+    })
+    .keys()
+}
+
 // The present plan with only those who are locked in, which is where Suggest starts from.
 pub fn locked_part(trip: Trip, venue: Venue) -> Plan {
-  proved require parted_ties(trip, venue).is_empty()
+  proved require not are_in_the_way(trip, venue)
   claim admit.is_sound(trip, venue, result)
   claim every id: TravelerId {
     result.seats.get(id)

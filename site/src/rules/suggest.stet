@@ -20,7 +20,7 @@ pub type Start = afresh | around_those_placed
 // A different seed may give a different plan that's just as good. `previous` is the plan of the
 // hotel before, whose roommates it tries to keep together.
 pub fn suggest(trip: Trip, venue: Venue, start: Start, seed: Int, previous: Plan = Plan()) -> Plan {
-  proved require locks.parted_ties(trip, venue).is_empty()
+  proved require not locks.are_in_the_way(trip, venue)
   claim admit.is_sound(trip, venue, result) and admit.is_full(trip, venue, result)
   claim if start == :around_those_placed { keeping.leaves_rightly_placed(trip, venue, result) }
 
@@ -204,9 +204,9 @@ pub fn arrange(
   []
 }
 
-// The plan was asked for, and can be had without breaking a firm tie or a lock.
+// The plan was asked for, and can be had without breaking a firm tie, a rule or a lock.
 fn is_due(trip: Trip, scope: Scope, venue: Venue) -> Bool {
-  scope.covers(venue) and locks.parted_ties(trip, venue).is_empty()
+  scope.covers(venue) and not locks.are_in_the_way(trip, venue)
 }
 
 fn arranged(trip: Trip, scope: Scope, start: Start, seed: Int) -> Trip {

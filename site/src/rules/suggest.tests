@@ -156,11 +156,8 @@ fn allowed_plans(trip: Trip, venue: Venue, kept: Plan) -> List<Map<TravelerId, P
     if firm.any(pair => seats.get(pair.first) != seats.get(pair.second)) { continue }
     if places.all((id, place) => {
       guests = seats.filter((_, at) => at == id).keys()
-      if place.is_locked {
-        guests == trip.list(venue, id)
-      } else {
-        trip.suits(venue.space(), place, guests)
-      }
+      (not place.is_locked or guests == trip.list(venue, id))
+        and trip.suits(venue.space(), place, guests)
     }) {
       found.push(seats)
     }
@@ -241,7 +238,7 @@ test "with locks, each button does as well as the best plan that keeps them, if 
   }
 
   allowed = allowed_plans(before, venue, Plan())
-  expect allowed.is_empty() != locks.parted_ties(before, venue).is_empty()
+  expect allowed.is_empty() == locks.are_in_the_way(before, venue)
   if allowed.is_empty() {
     expect trip == before
     return

@@ -197,17 +197,57 @@ test "on Ties, the plans that no lock stands in the way of are still arranged" {
   expect messages(tab) == ["No better arrangement was found."]
 }
 
-test "a locked room that breaks a rooming rule keeps its guests and its card, and nothing is asked" {
-  var trip = one_hotel(["Ani", "Dewi"], [2, 2])
+test "while a locked room breaks a rule, neither button changes that hotel, and each says why" {
+  var trip = one_hotel(["Ani", "Rina", "Dewi", "Sari"], [3, 2])
   _ = trip.add_traveler(Traveler { name: "Budi", sex: :man, age: 40 })
-  deal(edit trip, hotel, [["Ani", "Budi"]])
+  _ = trip.add_place(:bus, Place { name: "Bus 1", capacity: 9 })
+  deal(edit trip, hotel, [["Ani", "Rina", "Budi"]])
   trip.set_lock(hotel, PlaceId(0), true)
+  tab = open_trip(trip)
+  for button in ["Suggest rooms and buses", "Place the rest"] {
+    tab.click(button)
+    expect saved_trip(tab).plan(hotel) == trip.plan(hotel) and saved_trip(tab).buses.seats.size == 5
+    expect messages(tab) == [
+      "The rooms were left as they are. Room 101 is locked, and breaks the rooming rules: Ani and Budi have no family tie. Put that right, or unlock it.",
+    ]
+
+    wait(21s)
+  }
+
+  expect tab.is_visible("Room 101 breaks a rooming rule")
+  var tied = saved_trip(tab)
+  for name in ["Ani", "Rina"] {
+    tied.tie(pair_of(tied, name, "Budi"), Tie { relation: :family })
+  }
+
+  tab.store(:local, "trip", json.encode(tied))
+  tab.click("Suggest rooms")
+  expect lists(tab, hotel) == [["Ani", "Rina", "Budi"], ["Dewi", "Sari"]] and messages(tab) == []
+}
+
+test "a message gives all that stops one hotel, even if it's full, and the other is still arranged" {
+  var trip = two_hotels(["Ani", "Dewi"], [2, 2], [2, 2])
+  for name in ["Budi", "Karto"] {
+    _ = trip.add_traveler(Traveler { name, sex: :man, age: 40, uses_wheelchair: name == "Budi" })
+  }
+
+  deal(edit trip, madinah, [["Ani", "Budi"], ["Dewi", "Karto"]])
+  for id in 0..2 { trip.set_lock(madinah, PlaceId(id), true) }
+  is_parted = each(false, true)
+  if is_parted { trip.tie(pair_of(trip, "Ani", "Dewi"), Tie { room: :must }) }
   tab = open_screen(trip, "Rooms")
-  tab.click(each("Suggest rooms", "Place the rest"))
-  expect lists(tab, hotel) == [["Ani", "Budi"], ["Dewi"]]
-  expect tab.is_visible("Room 101 breaks a rooming rule") and tab.is_disabled("Place the rest")
-  press_in_panel(tab, "Room 101", "Unlock")
-  expect not tab.is_disabled("Place the rest")
+  choose_hotel(tab, "Madinah")
+  tab.click("Place the rest")
+  tie = "Ani and Dewi must share a room, but only Ani is in Room 101, which is locked. Put them together, loosen their tie, or unlock it. "
+  expect saved_trip(tab) == trip
+    and messages(tab) == [
+      "The rooms in Madinah were left as they are. {if is_parted { tie } else { "" }}Room 101 is locked, and breaks the rooming rules: Ani and Budi have no family tie; Budi needs a step-free room. Put that right, or unlock it. In all, 2 locked rooms there break a rule.",
+    ]
+
+  tab.click(role(:tab, "Ties"))
+  tab.click("Suggest rooms and buses")
+  expect rooms_of(saved_trip(tab), makkah) == [["Ani", "Dewi"], ["Karto"]]
+  expect saved_trip(tab).plan(madinah) == trip.plan(madinah)
 }
 
 // The claims stop at the trip, so this holds the buttons themselves to the rule.
