@@ -62,7 +62,13 @@ pub fn keepable(trip: Trip, venue: Venue) -> Plan {
     fewer_guests_obey_too(trip, venue, present, whole, id)
   }
 
+  // No locked room breaks a rule, so none of them is emptied.
+  prove every id, place in present.places {
+    if place.is_locked { is_within_rules(trip, venue, present, id) }
+  }
+
   empty_breached(trip, venue, edit plan)
+  prove locks.are_kept(present, plan)
 
   // Those who were taken out get their place back, so far as it's allowed.
   in_turn = units

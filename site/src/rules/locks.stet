@@ -1,5 +1,6 @@
 // What a lock holds in place, and Unplace everyone, which leaves just that.
 import ./admit
+import ./keeping
 import ./plan { PlaceId, Plan }
 import ./rooming
 import ./standing
@@ -67,6 +68,13 @@ pub fn locked_part(trip: Trip, venue: Venue) -> Plan {
 
   var plan = copy trip.plan(venue)
   plan.unseat(trip.plan(venue).unlocked_travelers())
+
+  // A locked room keeps the rules already, and any other is now empty.
+  prove every id, _ in plan.places { keeping.is_within_rules(trip, venue, plan, id) } by {
+    keeping.fewer_guests_obey_too(trip, venue, trip.plan(venue), plan, id)
+    prove if not plan.is_locked(id) { plan.list(trip.everyone(), id).is_empty() }
+  }
+
   plan
 }
 
