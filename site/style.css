@@ -18,6 +18,7 @@
 }
 
 .app { display: flex; flex-direction: column; }
+.catching-up :is(main, .top-buttons) { pointer-events: none; }
 
 .top {
   display: flex;

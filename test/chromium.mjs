@@ -2,7 +2,8 @@
 // the same time, and sheets of paper.
 import { spawn } from "node:child_process";
 import { once } from "node:events";
-import { mkdtempSync, readFileSync, rmSync } from "node:fs";
+import { mkdtempSync, readFileSync } from "node:fs";
+import { rm } from "node:fs/promises";
 import { createServer } from "node:http";
 import { tmpdir } from "node:os";
 import { join } from "node:path";
@@ -139,8 +140,8 @@ export async function withChromium(use) {
     await Promise.race([use(open), exited.then(() => Promise.reject(new Error("Chromium ended.")))]);
   } finally {
     server.close();
-    chromium.kill();
+    send("Browser.close");
     await exited;
-    rmSync(profile, { recursive: true, force: true, maxRetries: 10 });
+    await rm(profile, { recursive: true, force: true, maxRetries: 10 });
   }
 }

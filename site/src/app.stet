@@ -46,7 +46,11 @@ view Page() {
 
   <div
     class="app"
-    on.keydown={if @listener.press(event, @commands) is some(command) { run(command) }}
+    class.catching-up={store.is_catching_up}
+    on.keydown={
+      if store.is_catching_up { return event.prevent_default() }
+      if @listener.press(event, @commands) is some(command) { run(command) }
+    }
   >
     <TopBar/>
     if store.is_unreadable {

@@ -4,7 +4,7 @@ import ./rules/plan { Place }
 import ./rules/samples
 import ./rules/venue { HotelId }
 import ./rules/web { Space }
-import ./tests/helpers { open_trip }
+import ./tests/helpers { carry_out, open_trip }
 
 with test_tabs
 
@@ -26,7 +26,7 @@ test "every screen of an empty trip can be shown" {
 test "every screen fits a phone" {
   tab = open_tab("/")
   tab.resize(360, 740)
-  tab.click("Suggest rooms and buses")
+  carry_out(tab, "Suggest rooms and buses")
   for screen in Screen.all {
     tab.click(role(:tab, screen.label))
     expect not tab.overflows_horizontally(css("html"))
@@ -40,7 +40,7 @@ test "on a phone, every pen and every hotel shows without scrolling sideways" {
   _ = trip.add_place(:bus, Place { name: "Bus 1", capacity: 2 })
   tab = open_trip(trip)
   tab.resize(390, 800)
-  tab.click("Suggest rooms and buses")
+  carry_out(tab, "Suggest rooms and buses")
   for (screen, spaces) in [("Ties", Space.all[..]), ("Rooms", Space.all[..1])] {
     tab.click(role(:tab, screen))
     var targets = List.filled_by(4, at => css(".hotels .segmented > :nth-child({at + 1})"))

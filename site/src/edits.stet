@@ -42,7 +42,8 @@ pub action suggest_for(scope: Scope, start: Start) {
   @suggestions_made += 1
   seed = copy @suggestions_made
   before = copy store.trip
-  var losses = store.change(trip => suggest.arrange(edit trip, scope, start, seed))
+  var losses = await store.change_slowly(trip => suggest.arrange(edit trip, scope, start, seed))
+    else return say_trip_was_changed("the suggestion wasn't saved")
 
   // Another tab may change the trip meanwhile. If others would then lose out, it asks again.
   while not losses.is_empty() {
@@ -58,8 +59,11 @@ pub action suggest_for(scope: Scope, start: Start) {
       return
     }
 
+    @asked = none
     if store.trip.id != before.id { return say_trip_was_replaced("nobody was taken out") }
-    losses = store.change(trip => suggest.arrange(edit trip, scope, start, seed, agreed: agreed))
+    losses = await store.change_slowly(
+      trip => suggest.arrange(edit trip, scope, start, seed, agreed: agreed)
+    ) else return say_trip_was_changed("the suggestion wasn't saved")
   }
 
   refusals = store.trip.venues()
@@ -232,12 +236,22 @@ pub fn say_trip_was_replaced(outcome: Str) {
   toasts.show("Another tab replaced the trip, so {outcome}.", kind: :warning, duration: 0s)
 }
 
-pub fn tidy() {
-  store.change(trip => {
+fn say_trip_was_changed(outcome: Str) {
+  toasts.show(
+    "Another tab changed the trip meanwhile, so {outcome}. Please try again.",
+    kind: :warning,
+    duration: 0s,
+  )
+}
+
+pub action tidy() {
+  skip if running
+
+  await store.change_slowly(trip => {
     for id, spot in spacing.tidied(trip.web) {
       trip.update_traveler(id, Traveler { ..trip.web.travelers[id], spot })
     }
-  })
+  }) else return say_trip_was_changed("the web wasn't tidied")
 
   sight.show_all()
 }

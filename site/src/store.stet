@@ -16,10 +16,41 @@ pub live can_redo = @history.can_redo()
 
 // Saves a change as one step of the history, unless it comes to nothing.
 pub fn change<R: Owned>(make_change: pure fn(edit Trip) -> R) -> R {
-  before = copy @trip
-  answer = @saved.change(make_change)
+  // The slot may have a newer trip than this tab has heard of, and Undo mustn't go back past that.
+  (before, answer) = @saved.change(trip => {
+    newest = copy trip
+    (newest, make_change(edit trip))
+  })
+
   if @trip != before { @history.record(before) }
   answer
+}
+
+// Meanwhile the page mustn't act on a click or a key, which could save an outdated trip.
+pub var is_catching_up = false
+
+// A busy tab hears nothing from the others, and even what it reads from storage is out of date. The
+// news then comes a piece at a time, and a redraw can use up a whole pause, so there are several.
+fn catch_up() {
+  @is_catching_up = true
+  on_exit(() => @is_catching_up = false)
+  for _ in 0..4 { await sleep(15ms) }
+}
+
+// For a change that takes long to work out. If the trip has changed by then, this saves nothing,
+// and returns none.
+pub fn change_slowly<R: Owned>(make_change: pure fn(edit Trip) -> R) -> R? {
+  before = copy @trip
+  var after = copy before
+  answer = make_change(edit after)
+  await catch_up()
+  is_current = change(trip => {
+    if trip != before { return false }
+    trip = copy after
+    true
+  })
+
+  if is_current { answer } else { none }
 }
 
 pub fn undo_step() {

@@ -91,7 +91,12 @@ fn locked_breach(trip: Trip, venue: Venue) -> Text? {
   id = try rooms.first()
   room = trip.plan(venue).places[id]
   breaches = trip.breaches(:room, room, trip.list(venue, id)).map(it => breach(trip, it))
-  others = if rooms.size > 1 { " In all, {rooms.size} locked rooms there break a rule." } else { "" }
+  others = if rooms.size > 1 {
+    " In all, {rooms.size} locked rooms there break a rule."
+  } else {
+    ""
+  }
+
   "{room.name} is locked, and breaks the rooming rules: {breaches.join("; ")}. "
     + "Put that right, or unlock it.{others}"
 }

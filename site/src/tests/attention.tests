@@ -1,5 +1,5 @@
 import test_tabs { BrowserTab, css, open_tab, role }
-import ./helpers { open_trip, planeload, saved_trip }
+import ./helpers { carry_out, open_trip, planeload, saved_trip }
 import ../rules/plan { Capacity, Place }
 import ../rules/samples { hotel }
 import ../rules/trip { Trip }
@@ -37,7 +37,7 @@ test "a man who can't share the only room needs attention until he has a bed" {
   expect attention(tab) == ["Nobody has a bed yet.", "Nobody has a seat yet."]
   expect tab.count(css(".problem")) == 0
 
-  tab.click("Suggest rooms and buses")
+  carry_out(tab, "Suggest rooms and buses")
   expect attention(tab) == ["1 traveler has no bed", "Budi"]
   tab.click(role(:tab, "Ties"))
   tab.click("Show on the board")
@@ -47,7 +47,7 @@ test "a man who can't share the only room needs attention until he has a bed" {
   tab.click("Add rooms")
   tab.type("Beds", "1")
   tab.click("Add")
-  tab.click("Place the rest")
+  carry_out(tab, "Place the rest")
   expect attention(tab) == ["Nothing does."]
   tab.click("Undo")
   expect attention(tab) == ["1 traveler has no bed", "Budi"]
@@ -62,7 +62,7 @@ test "a pair whom neither bus has two seats for needs attention, and is shown on
   }
 
   tab = open_trip(trip)
-  tab.click("Suggest rooms and buses")
+  carry_out(tab, "Suggest rooms and buses")
   expect tab.texts(css(".tally p")) == ["6 of 6 have a bed", "4 of 6 have a seat"]
   left_out = saved_trip(tab).list(:bus, none).map(id => "{trip.web.travelers[id].name}")
   expect pairs.has(left_out)
@@ -73,7 +73,7 @@ test "a pair whom neither bus has two seats for needs attention, and is shown on
 
 test "those without a bed are counted even where another card says why" {
   tab = open_tab("/")
-  tab.click("Suggest rooms and buses")
+  carry_out(tab, "Suggest rooms and buses")
   expect attention(tab) == [
     "5 travelers have no bed",
     "Fatimah, Nurul, Khadijah, Ratna and Putri",
@@ -90,7 +90,7 @@ test "a late booking ends the all clear" {
   var trip = trip_with([4], [45])
   _ = trip.add_traveler(Traveler { name: "Ani", sex: :woman, age: 40 })
   tab = open_trip(trip)
-  tab.click("Suggest rooms and buses")
+  carry_out(tab, "Suggest rooms and buses")
   expect attention(tab) == ["Nothing does."]
 
   tab.click(role(:tab, "Ties"))
@@ -110,7 +110,7 @@ test "taking someone out of her room by hand ends the all clear" {
   }
 
   tab = open_trip(trip)
-  tab.click("Suggest rooms and buses")
+  carry_out(tab, "Suggest rooms and buses")
   tab.press_in("Dewi", "enter")
   tab.click("Take out of their room")
   tab.click("Done")

@@ -1,5 +1,5 @@
 import test_tabs { css, open_tab }
-import ./helpers { are_strands, begin_loop, caption, open_trip, person, saved_trip }
+import ./helpers { are_strands, begin_loop, caption, carry_out, open_trip, person, saved_trip }
 import ../rules/example { id_of, pair_of }
 import ../rules/trip { Trip }
 import ../rules/web { Spot, Tie, Traveler }
@@ -60,7 +60,7 @@ test "a pen ties two travelers by two presses, and the tie can then be changed a
   tab.click("Family")
   tab.click("Done")
   expect tab.count(css(".problem")) == 0
-  tab.click("Suggest rooms and buses")
+  carry_out(tab, "Suggest rooms and buses")
   expect tab.is_visible("Nothing does.")
 }
 
@@ -109,7 +109,7 @@ test "a double click draws a traveler just there" {
 
 test "removing a traveler frees their places and ties, and Undo brings it all back" {
   tab = open_tab("/")
-  tab.click("Suggest rooms and buses")
+  carry_out(tab, "Suggest rooms and buses")
   before = saved_trip(tab)
   tab.press_in("Dewi", "enter")
   expect tab.texts(css(".entry b")) == ["Aminah", "Budi", "Lestari"]
@@ -200,7 +200,7 @@ test "a manifest's row numbers are left out of the names, and a passport column 
 
 test "Tidy redraws the web, changes nothing else, and can be undone" {
   tab = open_tab("/")
-  tab.click("Tidy")
+  carry_out(tab, "Tidy")
   (tidy, before) = (saved_trip(tab).web, example.trip().web)
   expect tidy.ties == before.ties and tidy.travelers != before.travelers
   expect tidy.travelers.all(

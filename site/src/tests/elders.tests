@@ -1,6 +1,6 @@
 // Who counts as looking after an elder.
 import test_tabs { BrowserTab, css, open_tab }
-import ./helpers { open_trip }
+import ./helpers { carry_out, open_trip }
 import ../rules/example
 import ../rules/plan { Place }
 import ../rules/samples { venue_of }
@@ -22,7 +22,7 @@ test "an elder who's tied only to a child, or to another elder, needs a younger 
   }
 
   tab = open_trip(trip)
-  tab.click("Suggest rooms and buses")
+  carry_out(tab, "Suggest rooms and buses")
   expect tab.texts(css(".tally p")) == ["2 of 2 have a bed", "2 of 2 have a seat"]
   expect tab.is_visible("Nothing does.") == (age is 18 | 64)
   expect cards(tab) == match age {

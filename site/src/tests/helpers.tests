@@ -1,5 +1,5 @@
 import json
-import test_tabs { BrowserTab, css, open_tab }
+import test_tabs { BrowserTab, css, open_tab, wait }
 import uuid
 import ../board/spacing
 import ../rules/plan { Place }
@@ -23,6 +23,12 @@ pub fn saved_contents(tab: BrowserTab) -> Trip {
   var trip = saved_trip(tab)
   trip.id = uuid.nil
   trip
+}
+
+// Clicks a button whose work is saved only after a pause, such as Suggest, and waits for that.
+pub fn carry_out(tab: BrowserTab, button: Str) {
+  tab.click(button)
+  wait(100ms)
 }
 
 pub fn choose_file(tab: BrowserTab, text: Str) {

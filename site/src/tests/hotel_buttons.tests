@@ -1,7 +1,7 @@
 // Which hotels Suggest, Place the rest and Unplace everyone change, and what Place the rest asks.
 import json
 import test_tabs { BrowserTab, css, open_tab, role }
-import ./helpers { choose_hotel, open_trip, saved_trip, shown_hotel }
+import ./helpers { carry_out, choose_hotel, open_trip, saved_trip, shown_hotel }
 import ../rules/example { id_of }
 import ../rules/plan { Place, PlaceId }
 import ../rules/samples { deal, madinah, makkah, rooms_of, two_hotels }
@@ -32,7 +32,7 @@ test "on Ties a button covers every plan as one step, and elsewhere just the one
   tab = open_trip(trip)
   choose_hotel(tab, hotel)
   tab.click(role(:tab, screen))
-  tab.click(css(".side-panel section > {button}"))
+  carry_out(tab, css(".side-panel section > {button}"))
   for at, venue in trip.venues() {
     plan = copy saved_trip(tab).plan(venue)
     expect if covered.has(at) { plan.seats.size == count } else { plan == trip.plan(venue) }
@@ -54,7 +54,7 @@ fn split_in_madinah() -> Trip {
 test "Place the rest asks once about the beds in Madinah, and not at all when it's for Makkah" {
   trip = split_in_madinah()
   tab = open_trip(trip)
-  tab.click("Place the rest")
+  carry_out(tab, "Place the rest")
   expect question(tab) == [
     "Take 3 travelers out?",
     "3 would lose their beds in Madinah: Ani, Dewi and Sari. Their places break a firm tie or a rule.",
@@ -62,8 +62,8 @@ test "Place the rest asks once about the beds in Madinah, and not at all when it
 
   tab.click("Cancel")
   expect saved_trip(tab) == trip and tab.is_disabled("Undo")
-  tab.click("Place the rest")
-  tab.click("Take them out")
+  carry_out(tab, "Place the rest")
+  carry_out(tab, "Take them out")
   expect question(tab) == [] and placed(saved_trip(tab)) == [4, 1, 4]
   expect rooms_of(saved_trip(tab), madinah) == [["Maya"]]
   tab.click("Undo")
@@ -71,7 +71,7 @@ test "Place the rest asks once about the beds in Madinah, and not at all when it
 
   tab.click(role(:tab, "Rooms"))
   expect shown_hotel(tab) == "Makkah"
-  tab.click("Place the rest")
+  carry_out(tab, "Place the rest")
   var expected = copy trip
   expect expected.move(makkah, Set.of([id_of(trip, "Maya")]), PlaceId(0))
   expect question(tab) == [] and saved_trip(tab) == expected
@@ -80,18 +80,18 @@ test "Place the rest asks once about the beds in Madinah, and not at all when it
 test "a yes for one hotel doesn't cover the same travelers' beds in another" {
   var trip = split_in_madinah()
   tab = open_trip(trip)
-  tab.click("Place the rest")
+  carry_out(tab, "Place the rest")
   expect trip.move(makkah, Set.of([id_of(trip, "Sari")]), none)
   expect trip.update_place(makkah, PlaceId(0), Place { name: "Room 101", capacity: 2 })
   tab.store(:local, "trip", json.encode(trip))
-  tab.click("Take them out")
+  carry_out(tab, "Take them out")
   expect saved_trip(tab) == trip
     and question(tab) == [
       "Take 3 travelers out?",
       "2 would lose their beds in Makkah: Ani and Dewi. 3 would lose their beds in Madinah: Ani, Dewi and Sari. Their places break a firm tie or a rule.",
     ]
 
-  tab.click("Take them out")
+  carry_out(tab, "Take them out")
   expect placed(saved_trip(tab)) == [1, 1, 4]
 }
 
@@ -101,12 +101,12 @@ test "the question goes if another tab removes the hotel that it names, and can 
   other = open_tab("/")
   for it in [tab, other] { choose_hotel(it, "Madinah") }
   tab.click(role(:tab, each("Ties", "Rooms")))
-  tab.click("Place the rest")
+  carry_out(tab, "Place the rest")
   other.click("Remove hotel")
   expect question(tab) == [] and shown_hotel(tab) == "Makkah" and placed(saved_trip(tab)) == [3, 3]
 
   other.click("Undo")
   choose_hotel(tab, "Madinah")
-  tab.click("Place the rest")
+  carry_out(tab, "Place the rest")
   expect question(tab)[0] == "Take 3 travelers out?" and saved_trip(tab) == trip
 }

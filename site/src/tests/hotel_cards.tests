@@ -1,6 +1,6 @@
 // Needs attention covers every hotel, whichever is shown.
 import test_tabs { BrowserTab, css, in_row, role }
-import ./helpers { are_strands, choose_hotel, open_trip, saved_trip, shown_hotel }
+import ./helpers { are_strands, carry_out, choose_hotel, open_trip, saved_trip, shown_hotel }
 import ../rules/example { pair_of }
 import ../rules/plan { Place, PlaceId }
 import ../rules/samples { deal, madinah, makkah, two_hotels }
@@ -14,7 +14,7 @@ fn attention(tab: BrowserTab) -> List<Text> { tab.texts(css("#attention h3, #att
 test "a unit that's too large in one hotel gets a card for that one, and is red on Ties" {
   tab = open_trip(samples.chain_of_three())
   expect tab.count(css(".halo.oversized")) == 1
-  tab.click("Suggest rooms and buses")
+  carry_out(tab, "Suggest rooms and buses")
   expect saved_trip(tab).venues().map(venue => saved_trip(tab).plan(venue).seats.size) == [3, 0, 3]
   expect shown_hotel(tab) == "Makkah" and tab.count(css(".halo.oversized")) == 0
   expect tab.count(css(".problem")) == 1
@@ -31,7 +31,7 @@ test "a unit that's too large in one hotel gets a card for that one, and is red 
   before = saved_trip(tab)
   tab.click("Loosen Dewi – Sari")
   tab.click(role(:tab, "Ties"))
-  tab.click("Place the rest")
+  carry_out(tab, "Place the rest")
   expect saved_trip(tab).plan(makkah) == before.plan(makkah)
   expect samples.rooms_of(saved_trip(tab), madinah) == [["Ani", "Dewi"], ["Sari"]]
   expect attention(tab) == ["Nothing does."]

@@ -1,6 +1,6 @@
 // The sheets, the table and the download of a trip that has several hotels.
 import test_tabs { BrowserTab, css, open_tab, role, wait }
-import ./helpers { choose_hotel, open_trip }
+import ./helpers { carry_out, choose_hotel, open_trip }
 import ../rules/example { group_of, pair_of }
 import ../rules/plan { Place }
 import ../rules/samples { deal, madinah, makkah, two_hotels }
@@ -27,7 +27,7 @@ fn on_sheet(tab: BrowserTab, hotel: Str, selector: Str) -> List<Text> {
 
 test "a pair who have a room in just one hotel are listed so, until the other's is step-free" {
   tab = open_trip(aminah_and_dewi())
-  tab.click("Suggest rooms and buses")
+  carry_out(tab, "Suggest rooms and buses")
   expect tab.texts(css(".problem h3")) == ["The rules allow no room in Madinah for Aminah and Dewi"]
 
   tab.click(role(:tab, "Lists"))
@@ -57,7 +57,7 @@ test "a pair who have a room in just one hotel are listed so, until the other's 
   tab.click("Step-free")
   tab.click("Save")
   tab.click(role(:tab, "Ties"))
-  tab.click("Place the rest")
+  carry_out(tab, "Place the rest")
   expect tab.is_visible("Nothing does.")
 
   tab.press_in("Dewi", "enter")

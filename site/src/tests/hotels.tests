@@ -1,7 +1,7 @@
 // Adding, renaming, removing and choosing hotels, and how they're saved.
 import json
 import test_tabs { BrowserTab, css, open_tab, role }
-import ./helpers { choose_file, choose_hotel, open_trip, saved_trip, shown_hotel }
+import ./helpers { carry_out, choose_file, choose_hotel, open_trip, saved_trip, shown_hotel }
 import ../rules/example { id_of }
 import ../rules/plan { Place, PlaceId, Plan }
 import ../rules/samples { deal, hotel, madinah, makkah, two_hotels }
@@ -75,7 +75,7 @@ test "the old example gets a second hotel, which is filled, removed and brought 
   expect tab.count(css(".problem h3", text: "Tuti is an elder traveling alone")) == 1
 
   tab.click(role(:tab, "Rooms"))
-  tab.click("Suggest rooms")
+  carry_out(tab, "Suggest rooms")
   filled = saved_trip(tab)
   expect filled.plan(added).seats.size == 25
   expect filled.plan(hotel) == opened.plan(hotel) and filled.buses == opened.buses

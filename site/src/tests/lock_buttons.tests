@@ -1,7 +1,7 @@
 // What Suggest, Place the rest and Unplace everyone do when something is locked.
 import json
 import test_tabs { BrowserTab, css, role, wait }
-import ./helpers { begin_carrying, choose_hotel, open_trip, pick, saved_trip }
+import ./helpers { begin_carrying, carry_out, choose_hotel, open_trip, pick, saved_trip }
 import ../rules/example { pair_of }
 import ../rules/plan { Capacity, Place, PlaceId }
 import ../rules/samples { Journey, deal, hotel, madinah, madinah_id, makkah, rooms_of, two_hotels }
@@ -27,7 +27,7 @@ fn open_screen(trip: Trip, screen: Str) -> BrowserTab {
 
 fn press_in_panel(tab: BrowserTab, place: Str, button: Str) {
   pick(tab, place)
-  tab.click(button)
+  carry_out(tab, button)
   tab.click("Done")
 }
 
@@ -63,13 +63,13 @@ test "the spare beds of a locked room stay empty at every press, until it's unlo
   tab = open_screen(trip, "Rooms")
   press_in_panel(tab, "Room 101", "Lock")
   for button in List.filled(8, "Suggest rooms") + ["Place the rest"] {
-    tab.click(button)
+    carry_out(tab, button)
     expect lists(tab, hotel) == [["Ani", "Rina"], ["Dewi", "Sari"]]
   }
 
   expect tab.texts(css(".problem :is(h3, p)"))[..2] == ["1 traveler has no bed", "Maya"]
   press_in_panel(tab, "Room 101", "Unlock")
-  tab.click("Place the rest")
+  carry_out(tab, "Place the rest")
   expect lists(tab, hotel) == [["Ani", "Rina", "Maya"], ["Dewi", "Sari"]]
 }
 
@@ -79,13 +79,13 @@ test "a wish that leads out of a locked room is left unmet, until it's unlocked"
   trip.tie(pair_of(trip, "Ani", "Dewi"), Tie { room: :wish })
   trip.set_lock(hotel, PlaceId(0), true)
   tab = open_screen(trip, "Rooms")
-  tab.click("Suggest rooms")
+  carry_out(tab, "Suggest rooms")
   expect saved_trip(tab) == trip and tab.is_visible("No better arrangement was found.")
   expect tab.texts(css(".side-panel h2, .entry b"))
     == ["Needs attention", "Room wishes left unmet", "Ani and Dewi"]
 
   press_in_panel(tab, "Room 101", "Unlock")
-  tab.click("Suggest rooms")
+  carry_out(tab, "Suggest rooms")
   expect rooms_of(saved_trip(tab), hotel) == [["Ani", "Dewi"], ["Rina", "Sari"]]
 }
 
@@ -99,13 +99,13 @@ test "a late booker gets on a locked bus only by hand, and Unplace everyone then
   deal(edit trip, :bus, [["Ani", "Rina"]])
   trip.set_lock(:bus, PlaceId(0), true)
   tab = open_screen(trip, "Buses")
-  tab.click("Suggest buses")
+  carry_out(tab, "Suggest buses")
   expect lists(tab, :bus) == [["Ani", "Rina"], ["Dewi", "Sari", "Maya"]]
 
   var joined = saved_trip(tab)
   _ = joined.add_traveler(Traveler { name: "Lina", sex: :woman, age: 40 })
   tab.store(:local, "trip", json.encode(joined))
-  tab.click("Place the rest")
+  carry_out(tab, "Place the rest")
   expect saved_trip(tab) == joined
 
   begin_carrying(tab, "Lina", "Bus 1")
@@ -122,10 +122,10 @@ test "an elder gets neither a locked room's bed nor a spare room, until it's unl
   _ = trip.add_traveler(Traveler { name: "Aminah", sex: :woman, age: 80 })
   tab = open_screen(trip, "Rooms")
   for room in ["Room 101", "Room 102"] { press_in_panel(tab, room, "Lock") }
-  tab.click("Suggest rooms")
+  carry_out(tab, "Suggest rooms")
   expect lists(tab, hotel) == [["Ani"], []]
   press_in_panel(tab, "Room 102", "Unlock")
-  tab.click("Suggest rooms")
+  carry_out(tab, "Suggest rooms")
   expect lists(tab, hotel) == [["Ani"], ["Aminah"]]
 }
 
@@ -137,7 +137,7 @@ test "each hotel is arranged round its own locks, and keeps what pairs it can" {
   trip.set_lock(makkah, PlaceId(0), true)
   trip.set_lock(madinah, PlaceId(2), true)
   tab = open_trip(trip)
-  tab.click("Suggest rooms and buses")
+  carry_out(tab, "Suggest rooms and buses")
   expect lists(tab, makkah) == [["Ani", "Rina"], ["Dewi", "Sari"]]
   expect lists(tab, madinah)[2] == ["Sari"]
   expect rooms_of(saved_trip(tab), madinah) == [["Ani", "Rina"], ["Dewi"], ["Sari"]]
@@ -159,7 +159,7 @@ test "while a lock parts a firm tie, neither button changes that hotel, and each
   trip.set_lock(hotel, PlaceId(0), true)
   tab = open_screen(trip, "Rooms")
   button = each("Suggest rooms", "Place the rest")
-  tab.click(button)
+  carry_out(tab, button)
   expect saved_trip(tab) == trip and tab.is_disabled("Undo")
   expect messages(tab) == [
     "The rooms were left as they are. Ani and Dewi must share a room, but only Dewi is in Room 101, which is locked. Put them together, loosen their tie, or unlock it.",
@@ -169,7 +169,7 @@ test "while a lock parts a firm tie, neither button changes that hotel, and each
   tab.press_in("Ani", "enter")
   tab.click(css(".choice b", text: "Room 101"))
   tab.click("Done")
-  tab.click(button)
+  carry_out(tab, button)
   expect lists(tab, hotel) == [["Ani", "Rina", "Dewi"], ["Maya"]] and messages(tab) == []
 }
 
@@ -183,7 +183,7 @@ test "on Ties, the plans that no lock stands in the way of are still arranged" {
   }
 
   tab = open_trip(trip)
-  tab.click(each("Suggest rooms and buses", "Place the rest"))
+  carry_out(tab, each("Suggest rooms and buses", "Place the rest"))
   expect trip.venues().map(venue => lists(tab, venue)[0])
     == [["Ani"], ["Ani", "Dewi", "Sari"], ["Ani"]]
   expect messages(tab) == [
@@ -193,7 +193,7 @@ test "on Ties, the plans that no lock stands in the way of are still arranged" {
 
   wait(21s)
   choose_hotel(tab, "Madinah")
-  tab.click("Suggest rooms")
+  carry_out(tab, "Suggest rooms")
   expect messages(tab) == ["No better arrangement was found."]
 }
 
@@ -205,7 +205,7 @@ test "while a locked room breaks a rule, neither button changes that hotel, and 
   trip.set_lock(hotel, PlaceId(0), true)
   tab = open_trip(trip)
   for button in ["Suggest rooms and buses", "Place the rest"] {
-    tab.click(button)
+    carry_out(tab, button)
     expect saved_trip(tab).plan(hotel) == trip.plan(hotel) and saved_trip(tab).buses.seats.size == 5
     expect messages(tab) == [
       "The rooms were left as they are. Room 101 is locked, and breaks the rooming rules: Ani and Budi have no family tie. Put that right, or unlock it.",
@@ -221,7 +221,7 @@ test "while a locked room breaks a rule, neither button changes that hotel, and 
   }
 
   tab.store(:local, "trip", json.encode(tied))
-  tab.click("Suggest rooms")
+  carry_out(tab, "Suggest rooms")
   expect lists(tab, hotel) == [["Ani", "Rina", "Budi"], ["Dewi", "Sari"]] and messages(tab) == []
 }
 
@@ -237,7 +237,7 @@ test "a message gives all that stops one hotel, even if it's full, and the other
   if is_parted { trip.tie(pair_of(trip, "Ani", "Dewi"), Tie { room: :must }) }
   tab = open_screen(trip, "Rooms")
   choose_hotel(tab, "Madinah")
-  tab.click("Place the rest")
+  carry_out(tab, "Place the rest")
   tie = "Ani and Dewi must share a room, but only Ani is in Room 101, which is locked. Put them together, loosen their tie, or unlock it. "
   expect saved_trip(tab) == trip
     and messages(tab) == [
@@ -245,7 +245,7 @@ test "a message gives all that stops one hotel, even if it's full, and the other
     ]
 
   tab.click(role(:tab, "Ties"))
-  tab.click("Suggest rooms and buses")
+  carry_out(tab, "Suggest rooms and buses")
   expect rooms_of(saved_trip(tab), makkah) == [["Ani", "Dewi"], ["Karto"]]
   expect saved_trip(tab).plan(madinah) == trip.plan(madinah)
 }
@@ -265,8 +265,8 @@ test "whatever was placed and locked by hand, no button changes who is in a lock
   for button in ["Place the rest", "Suggest rooms and buses", "Unplace everyone"] {
     tab.click(role(:tab, "Ties"))
     if not tab.is_visible(button) or tab.is_disabled(button) { continue }
-    tab.click(button)
-    if tab.is_visible("Take them out") { tab.click("Take them out") }
+    carry_out(tab, button)
+    if tab.is_visible("Take them out") { carry_out(tab, "Take them out") }
     saved = saved_trip(tab)
     for venue in trip.venues() {
       expect saved.plan(venue).places == trip.plan(venue).places

@@ -1,7 +1,9 @@
 // Locking a room or a bus, what the board then shows, and how a lock is kept.
 import json
 import test_tabs { BrowserTab, css, open_tab, role }
-import ./helpers { choose_file, choose_hotel, open_trip, pick, saved_contents, saved_trip }
+import ./helpers {
+  carry_out, choose_file, choose_hotel, open_trip, pick, saved_contents, saved_trip,
+}
 import ../rules/example
 import ../rules/plan { Place, PlaceId, Plan }
 import ../rules/samples { deal, madinah, makkah, two_hotels }
@@ -30,7 +32,7 @@ fn marked(tab: BrowserTab) -> List<Text> {
 test "a lock is one step of Undo, and outlasts an edit, a reload and a file, but isn't copied" {
   set_time_limit(120s)
   tab = open_tab("/")
-  tab.click("Suggest rooms and buses")
+  carry_out(tab, "Suggest rooms and buses")
   suggested = saved_trip(tab)
   pick(tab, "Room 201")
   tab.click("Lock")

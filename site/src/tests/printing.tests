@@ -1,4 +1,5 @@
 import test_tabs { BrowserTab, css, open_tab, wait }
+import ./helpers { carry_out }
 import ../rules/example
 import ../rules/rooming { Rules }
 
@@ -40,7 +41,7 @@ test "the lists show a plan that was made by hand, with what it breaks and leave
 
 test "after a suggestion, each list names everyone once, and paper shows only the lists" {
   tab = open_tab("/")
-  tab.click("Suggest rooms and buses")
+  carry_out(tab, "Suggest rooms and buses")
   tab.click("Lists")
   tab.set_printing(true)
   everyone = example.trip().web.travelers.values().map(traveler => traveler.name).sorted()

@@ -1,7 +1,7 @@
 // In each hotel after the first, the buttons keep together those who shared a room just before.
 import json
 import test_tabs { BrowserTab, css, role }
-import ./helpers { choose_hotel, open_trip, saved_trip }
+import ./helpers { carry_out, choose_hotel, open_trip, saved_trip }
 import ../rules/example { pair_of }
 import ../rules/plan { Capacity }
 import ../rules/samples { deal, madinah, makkah, rooms_of, two_hotels }
@@ -32,7 +32,7 @@ test "every press keeps Makkah's pairs, and the first hotel has no figure" {
   tab = open_rooms(two_pairs(), "Madinah")
   expect figure(tab) == "0 of 2 pairs of roommates kept from Makkah"
   for _ in 0..8 {
-    tab.click("Suggest rooms")
+    carry_out(tab, "Suggest rooms")
     expect rooms_of(saved_trip(tab), madinah) == [["Ani", "Rina"], ["Dewi", "Sari"]]
     expect figure(tab) == "2 of 2 pairs of roommates kept from Makkah"
   }
@@ -46,7 +46,7 @@ test "one wish outweighs both pairs, and is unmet only in Makkah" {
   deal(edit trip, madinah, [["Ani", "Rina"], ["Dewi", "Sari"]])
   trip.tie(pair_of(trip, "Ani", "Dewi"), Tie { room: :wish })
   tab = open_rooms(trip, "Madinah")
-  tab.click("Suggest rooms")
+  carry_out(tab, "Suggest rooms")
   expect rooms_of(saved_trip(tab), madinah) == [["Ani", "Dewi"], ["Sari", "Rina"]]
   expect figure(tab) == "0 of 2 pairs of roommates kept from Makkah"
   expect saved_trip(tab).plan(makkah) == trip.plan(makkah)
@@ -60,7 +60,7 @@ test "in rooms of other sizes, as many pairs are kept as can be" {
   var trip = two_hotels(six, [3, 3], sizes)
   deal(edit trip, makkah, [["Ani", "Sari", "Wati"], ["Dewi", "Rina", "Maya"]])
   tab = open_rooms(trip, "Madinah")
-  tab.click("Suggest rooms")
+  carry_out(tab, "Suggest rooms")
   expect tab.texts(css(".tally.room p")) == ["6 of 6 have a bed in Madinah"]
   expect figure(tab) == "{kept} of 6 pairs of roommates kept from Makkah"
 }
@@ -71,7 +71,7 @@ test "a third hotel follows the second, and the first once the second is removed
   expect trip.add_hotel(HotelId(2), "Jeddah", rooms: copy trip.plan(makkah))
   jeddah = Venue.hotel(HotelId(2))
   tab = open_rooms(trip, "Jeddah")
-  tab.click("Suggest rooms")
+  carry_out(tab, "Suggest rooms")
   expect rooms_of(saved_trip(tab), jeddah) == rooms_of(trip, madinah)
   expect figure(tab) == "2 of 2 pairs of roommates kept from Madinah"
 
@@ -86,7 +86,7 @@ test "on Ties, each hotel follows the new plan of the one before" {
   deal(edit trip, makkah, [["Ani"], ["Dewi"]])
   expect trip.add_hotel(HotelId(2), "Jeddah", rooms: copy trip.plan(makkah))
   tab = open_trip(trip)
-  tab.click(each("Suggest rooms and buses", "Place the rest"))
+  carry_out(tab, each("Suggest rooms and buses", "Place the rest"))
   saved = saved_trip(tab)
   expect saved.plan(makkah).seats.size == 6
   for venue in saved.venues()[1..3] { expect rooms_of(saved, venue) == rooms_of(saved, makkah) }
@@ -96,13 +96,13 @@ test "a planeload keeps all its pairs in rooms that match, and Place the rest pu
   set_time_limit(120s)
   trip = samples.dealt_planeload(each(1, 2))
   tab = open_rooms(trip, "Madinah")
-  tab.click("Suggest rooms")
+  carry_out(tab, "Suggest rooms")
   expect tab.texts(css(".tally.room p")) == ["440 of 440 have a bed in Madinah"]
   expect figure(tab) == "520 of 520 pairs of roommates kept from Makkah"
 
   var half = saved_trip(tab)
   expect half.move(madinah, Set.of(half.everyone()[..220]), none)
   tab.store(:local, "trip", json.encode(half))
-  tab.click("Place the rest")
+  carry_out(tab, "Place the rest")
   expect figure(tab) == "520 of 520 pairs of roommates kept from Makkah"
 }

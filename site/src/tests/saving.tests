@@ -1,6 +1,6 @@
 import json
 import test_tabs { BrowserTab, css, open_tab, role }
-import ./helpers { open_trip, saved_contents, saved_trip }
+import ./helpers { carry_out, open_trip, saved_contents, saved_trip }
 import ../rules/example
 import ../rules/plan { Place }
 import ../rules/rooming { Rules }
@@ -65,7 +65,7 @@ test "a dialog about someone who's removed in another tab closes for good" {
 
 test "a trip is saved to a file, and opens again after a new one was started" {
   tab = open_tab("/")
-  tab.click("Suggest rooms and buses")
+  carry_out(tab, "Suggest rooms and buses")
   tab.click("Rules")
   tab.click("Always")
   tab.click("Save")

@@ -1,6 +1,6 @@
 // Who gets a place when there aren't enough for everyone.
 import test_tabs { BrowserTab, css, role }
-import ./helpers { open_trip, saved_trip }
+import ./helpers { carry_out, open_trip, saved_trip }
 import ../rules/example { id_of }
 import ../rules/plan { Place, PlaceId }
 import ../rules/trip { Trip }
@@ -42,11 +42,11 @@ test "twelve friends' wishes don't cost an elder her seat" {
 
   tab = open_buses(trip)
   if are_friends_seated {
-    tab.click("Place the rest")
+    carry_out(tab, "Place the rest")
     expect tab.count(css("dialog")) == 0 and saved_trip(tab) == trip
   }
 
-  tab.click("Suggest buses")
+  carry_out(tab, "Suggest buses")
   expect saved_trip(tab).buses.seats.has(id_of(trip, "Aminah"))
   expect tally(tab) == ["12 of 13 have a seat", "55 of 66 wishes met"]
 }
@@ -57,7 +57,7 @@ test "nor do they if she needs a second seat for her daughter" {
   dewi = trip.add_traveler(Traveler { name: "Dewi", sex: :woman, age: 50 })
   trip.tie(Pair { first: aminah, second: dewi }, Tie { relation: :family, bus: :must })
   tab = open_buses(trip)
-  tab.click("Suggest buses")
+  carry_out(tab, "Suggest buses")
   expect [aminah, dewi].all(id => saved_trip(tab).buses.seats.has(id))
   expect tally(tab) == ["12 of 14 have a seat", "45 of 66 wishes met"]
 }
@@ -74,6 +74,6 @@ test "twenty elders don't get a bus that twenty-one others would fill" {
 
   bus = trip.add_place(:bus, Place { name: "Bus 1", capacity: 21 })
   tab = open_buses(trip)
-  tab.click("Suggest buses")
+  carry_out(tab, "Suggest buses")
   expect saved_trip(tab).list(:bus, bus) == others
 }

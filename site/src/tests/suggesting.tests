@@ -1,6 +1,6 @@
 import json
 import test_tabs { BrowserTab, css, in_row, open_tab, role }
-import ./helpers { open_trip, person, planeload, saved_trip }
+import ./helpers { carry_out, open_trip, person, planeload, saved_trip }
 import ../rules/example { group_of, id_of, pair_of }
 import ../rules/plan { Place, PlaceId }
 import ../rules/rooming { Rules }
@@ -59,16 +59,16 @@ test "a suggestion places all but the oversized unit, and the rest once that's l
   tab = open_tab("/")
   expect tab.texts(css(".tally p")) == ["0 of 30 have a bed", "0 of 30 have a seat"]
   expect tab.texts(css(".tally small")) == ["0 of 8 wishes met", "0 of 5 wishes met"]
-  tab.click("Suggest rooms and buses")
+  carry_out(tab, "Suggest rooms and buses")
   expect tab.texts(css(".tally p")) == ["25 of 30 have a bed", "30 of 30 have a seat"]
   expect tab.texts(css(".tray .title")) == ["Unplaced · 5"]
   expect tab.count(css(".vacancy")) == 7
 
   tab.click("Loosen Nurul – Khadijah")
   before = saved_trip(tab).plan(hotel).seats
-  tab.click("Place the rest")
+  carry_out(tab, "Place the rest")
   expect before.all((id, room) => saved_trip(tab).plan(hotel).place_of(id) == room)
-  tab.click("Suggest rooms")
+  carry_out(tab, "Suggest rooms")
   expect tab.texts(css(".tray .title")) == ["Unplaced · 0"]
   expect tab.count(css(".strand.must.parted")) == 0
   expect tab.is_disabled("Place the rest")
@@ -76,12 +76,12 @@ test "a suggestion places all but the oversized unit, and the rest once that's l
 
 test "on the buses' screen, the buttons leave the rooms alone" {
   tab = open_tab("/")
-  tab.click("Suggest rooms and buses")
+  carry_out(tab, "Suggest rooms and buses")
   rooms = saved_trip(tab).plan(hotel)
   tab.click("Buses")
   tab.click("Unplace everyone")
   expect tab.texts(css(".zone .title")) == ["Bus 1 · 0/16", "Bus 2 · 0/16", "Unplaced · 30"]
-  tab.click("Suggest buses")
+  carry_out(tab, "Suggest buses")
   expect saved_trip(tab).plan(hotel) == rooms and saved_trip(tab).buses.seats.size == 30
 }
 
@@ -103,7 +103,7 @@ test "each button saves the suggestion for its screen, and changes nothing else"
   before = begun_by_hand()
   tab = open_trip(before)
   tab.click(role(:tab, screen))
-  tab.click(if start == :afresh { "Suggest {what}" } else { "Place the rest" })
+  carry_out(tab, if start == :afresh { "Suggest {what}" } else { "Place the rest" })
 
   after = saved_trip(tab)
   expect after.name == before.name and after.rules == before.rules and after.web == before.web
@@ -133,14 +133,14 @@ test "with everyone seated, Place the rest is offered for a broken tie, and mend
 
   tab = open_trip(trip)
   tab.click(role(:tab, "Buses"))
-  tab.click("Place the rest")
+  carry_out(tab, "Place the rest")
   expect saved_trip(tab).buses.seats == sound.seats and tab.is_disabled("Place the rest")
 }
 
 test "a stricter rule is held against the plan, and the next suggestion keeps it" {
   tab = open_tab("/")
   tab.click("Loosen Nurul – Khadijah")
-  tab.click("Suggest rooms and buses")
+  carry_out(tab, "Suggest rooms and buses")
   tab.click("Rules")
   tab.click("Never")
   tab.click("Save")
@@ -150,8 +150,8 @@ test "a stricter rule is held against the plan, and the next suggestion keeps it
   expect tab.is_disabled("Place the rest")
   tab.click("Rooms")
 
-  tab.click("Place the rest")
-  tab.click("Take them out")
+  carry_out(tab, "Place the rest")
+  carry_out(tab, "Take them out")
   expect tab.count(css(".zone.breached")) == 0
   trip = saved_trip(tab)
   expect ["Slamet", "Sumarni", "Yusuf", "Intan"].all(
@@ -186,9 +186,9 @@ test "a problem leads to whoever it's about" {
 
 test "placing the rest says so if nobody else can be placed" {
   tab = open_tab("/")
-  tab.click("Suggest rooms and buses")
+  carry_out(tab, "Suggest rooms and buses")
   expect not tab.is_visible("No better arrangement was found.")
-  tab.click("Place the rest")
+  carry_out(tab, "Place the rest")
   expect tab.is_visible("No better arrangement was found.")
 }
 
@@ -197,7 +197,7 @@ test "in a full hotel, Suggest takes nobody's bed away" {
   trip = samples.full_hotel(20, 792)  // From empty rooms, the first search leaves one of these out.
   tab = open_trip(trip)
   tab.click(role(:tab, "Rooms"))
-  tab.click("Suggest rooms")
+  carry_out(tab, "Suggest rooms")
   expect tab.texts(css(".tally.room p")) == ["58 of 58 have a bed"]
   expect saved_trip(tab) == trip and tab.is_visible("No better arrangement was found.")
 }
@@ -206,8 +206,8 @@ test "a planeload is placed, with not a bed to spare" {
   set_time_limit(120s)
   tab = open_tab("/")
   tab.store(:local, "trip", json.encode(planeload()))
-  tab.click("Tidy")
-  tab.click("Suggest rooms and buses")
+  carry_out(tab, "Tidy")
+  carry_out(tab, "Suggest rooms and buses")
   expect tab.texts(css(".tally p")) == ["448 of 448 have a bed", "448 of 448 have a seat"]
   expect tab.texts(css(".tally small")) == ["128 of 128 wishes met", "64 of 64 wishes met"]
   expect tab.is_visible("Nothing does.")
@@ -220,7 +220,7 @@ test "a planeload is placed, with not a bed to spare" {
   expect tab.texts(css("#attention h3, #attention p")) == ["1 traveler has no bed", "Pilgrim 6"]
 
   // His own bed is the only one that's free, and nobody else may move.
-  tab.click("Place the rest")
+  carry_out(tab, "Place the rest")
   expect saved_trip(tab) == full
 }
 
@@ -232,7 +232,7 @@ fn middle_of(tab: BrowserTab, target: Str) -> (F64, F64) {
 test "each traveler is drawn inside their own room and their own bus" {
   tab = open_tab("/")
   tab.set_reduced_motion(true)
-  tab.click("Suggest rooms and buses")
+  carry_out(tab, "Suggest rooms and buses")
   trip = saved_trip(tab)
   for (space, screen) in [(Space.room, "Rooms"), (:bus, "Buses")] {
     tab.click(screen)

@@ -2,7 +2,7 @@
 import json
 import test_tabs { BrowserTab, css }
 import uuid
-import ./helpers { open_trip, planeload, saved_trip }
+import ./helpers { carry_out, open_trip, planeload, saved_trip }
 import ../rules/example { group_of, id_of, pair_of }
 import ../rules/plan { Place, PlaceId }
 import ../rules/samples { Sample, hotel, venue_of }
@@ -37,7 +37,7 @@ fn question(tab: BrowserTab) -> List<Text> { tab.texts(css("dialog :is(h2, p)"))
 test "a family that was split by hand keeps its beds until the agent says to take them out" {
   trip = split_by_hand()
   tab = open_trip(trip)
-  tab.click("Place the rest")
+  carry_out(tab, "Place the rest")
   expect saved_trip(tab) == trip
   expect question(tab) == [
     "Take 5 travelers out?",
@@ -47,8 +47,8 @@ test "a family that was split by hand keeps its beds until the agent says to tak
   if each(true, false) { tab.click("Cancel") } else { tab.press("escape") }
   expect saved_trip(tab) == trip and question(tab) == [] and tab.is_disabled("Undo")
 
-  tab.click("Place the rest")
-  tab.click("Take them out")
+  carry_out(tab, "Place the rest")
+  carry_out(tab, "Take them out")
   expect saved_trip(tab).plan(hotel).seats.keys() == [id_of(trip, "Maya")]
   expect saved_trip(tab).buses.seats.size == 6
   tab.click("Undo")
@@ -59,7 +59,7 @@ test "once their chain is loosened, nothing is asked and none of them moves" {
   var trip = split_by_hand()
   trip.loosen(pair_of(trip, "Sari", "Rina"), :room)
   tab = open_trip(trip)
-  tab.click("Place the rest")
+  carry_out(tab, "Place the rest")
   expect question(tab) == []
   expect trip.move(hotel, group_of(trip, ["Maya"]), PlaceId(1))
   expect trip.move(:bus, group_of(trip, ["Maya"]), PlaceId(0))
@@ -74,11 +74,11 @@ test "whatever was placed by hand, it asks just if someone would lose out, and n
   before = sample.trip()
   tab = open_trip(before)
   if not tab.is_visible("Place the rest") or tab.is_disabled("Place the rest") { return }
-  tab.click("Place the rest")
+  carry_out(tab, "Place the rest")
   asked = question(tab).join(" ")
   if not asked.is_empty() {
     expect saved_trip(tab) == before
-    tab.click("Take them out")
+    carry_out(tab, "Take them out")
   }
 
   after = saved_trip(tab)
@@ -104,7 +104,7 @@ test "beds and seats are counted apart, and a long list is shortened" {
   expect trip.move(:bus, group_of(trip, ["Ani", "Dewi", "Sari", "Rina"]), none)
   expect trip.update_place(:bus, PlaceId(0), Place { name: "Car", capacity: 4 })
   tab = open_trip(trip)
-  tab.click("Place the rest")
+  carry_out(tab, "Place the rest")
   expect question(tab) == [
     "Take 6 travelers out?",
     "6 would lose their beds: Ani, Dewi, Sari, Rina and 2 others. 1 would lose their seat: Wati. Their places break a firm tie or a rule.",
@@ -113,14 +113,14 @@ test "beds and seats are counted apart, and a long list is shortened" {
 
 test "Suggest doesn't ask" {
   tab = open_trip(split_by_hand())
-  tab.click("Suggest rooms and buses")
+  carry_out(tab, "Suggest rooms and buses")
   expect question(tab) == [] and saved_trip(tab).plan(hotel).seats.size == 1
 }
 
 test "a yes covers only those who were named, whatever another tab has done meanwhile" {
   var trip = split_by_hand()
   tab = open_trip(trip)
-  tab.click("Place the rest")
+  carry_out(tab, "Place the rest")
   trip.tie(pair_of(trip, "Wati", "Maya"), Tie { room: :must })
   has_maya_a_bed = each(true, false)
   if has_maya_a_bed {
@@ -129,10 +129,10 @@ test "a yes covers only those who were named, whatever another tab has done mean
 
   tab.store(:local, "trip", json.encode(trip))
 
-  tab.click("Take them out")
+  carry_out(tab, "Take them out")
   if has_maya_a_bed {
     expect saved_trip(tab) == trip and question(tab)[0] == "Take 6 travelers out?"
-    tab.click("Take them out")
+    carry_out(tab, "Take them out")
   }
 
   expect question(tab) == [] and saved_trip(tab).web == trip.web
@@ -142,10 +142,10 @@ test "a yes covers only those who were named, whatever another tab has done mean
 test "a yes does nothing to a trip that has replaced the one it was about" {
   var trip = split_by_hand()
   tab = open_trip(trip)
-  tab.click("Place the rest")
+  carry_out(tab, "Place the rest")
   trip.id = uuid.max_value
   tab.store(:local, "trip", json.encode(trip))
-  tab.click("Take them out")
+  carry_out(tab, "Take them out")
   expect saved_trip(tab) == trip
   expect tab.is_visible("Another tab replaced the trip, so nobody was taken out.")
 }
@@ -160,10 +160,10 @@ test "a planeload's couples are all counted when a new rule parts them" {
 
   trip.rules.mixing = :apart
   tab = open_trip(trip)
-  tab.click("Place the rest")
+  carry_out(tab, "Place the rest")
   expect question(tab)[1].starts_with(
     "128 would lose their beds: Pilgrim 0, Pilgrim 1, Pilgrim 7, Pilgrim 8 and 124 others."
   )
-  tab.click("Take them out")
+  carry_out(tab, "Take them out")
   expect tab.texts(css(".tally p")) == ["320 of 448 have a bed", "448 of 448 have a seat"]
 }
