@@ -127,3 +127,53 @@ test "a planeload's manifest is pasted again with one more line, and all the oth
   tab.click("Add 1 traveler")
   expect booked(tab)[448..] == ["Late: Woman, 40"]
 }
+
+test "a list that's renumbered, respaced or has other apostrophes adds only who is new" {
+  tab = open_trip(Trip("Empty"))
+  paste(tab, ["1. Siti Aminah, P, 71", "2) Ahmad  Fauzi, L, 43", "3.Ma'rufah, P, 60"])
+  tab.click("Add 3 travelers")
+  three: List<Text> = ["Siti Aminah: Woman, 71", "Ahmad  Fauzi: Man, 43", "Ma'rufah: Woman, 60"]
+  expect booked(tab) == three
+
+  paste(tab, [
+    "1. Dewi, P, 40",
+    "2. Ma’rufah, P, 60",
+    "3. Siti\u{a0}Aminah, P, 71",
+    "4. Ahmad Fauzi, L, 43",
+  ])
+  expect remarks(tab)[1] == "3 are already on the trip and will be skipped"
+  tab.click("Add 1 traveler")
+  expect booked(tab) == three + ["Dewi: Woman, 40"]
+}
+
+test "a number that was saved in a name stays there, and doesn't hide her" {
+  var trip = Trip("Numbered")
+  _ = trip.add_traveler(Traveler { name: "1. Siti Aminah", sex: :woman, age: 71 })
+  tab = open_trip(trip)
+  paste(tab, ["5. Siti Aminah, P, 71"])
+  expect remarks(tab)[1..] == ["1 is already on the trip and will be skipped", "1. Siti Aminah"]
+  expect tab.is_disabled("Add 0 travelers") and saved_trip(tab) == trip
+}
+
+test "a skipped line that has gained a wheelchair is warned of, and changes nobody" {
+  var trip = Trip("Two")
+  _ = trip.add_traveler(Traveler { name: "Siti Aminah", sex: :woman, age: 71 })
+  _ = trip.add_traveler(Traveler { name: "Sri", sex: :woman, age: 80, uses_wheelchair: true })
+  tab = open_trip(trip)
+  lines = ["Siti Aminah, P, 71, kursi roda", "Sri, P, 80", "Dewi, P, 40"]
+  has_dewi = each(true, false)
+  paste(tab, lines[..if has_dewi { 3 } else { 2 }])
+  expect remarks(tab)[1..] == [
+    "2 are already on the trip and will be skipped",
+    "Siti Aminah and Sri",
+    "The list gives Siti Aminah a wheelchair, and the trip doesn't. Pasting changes nobody, so use Edit to add it.",
+  ]
+
+  if not has_dewi {
+    expect tab.is_disabled("Add 0 travelers")
+    return
+  }
+
+  tab.click("Add 1 traveler")
+  expect booked(tab) == ["Siti Aminah: Woman, 71", "Sri: Woman, 80, wheelchair", "Dewi: Woman, 40"]
+}
