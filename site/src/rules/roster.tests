@@ -137,3 +137,72 @@ test "each row of a manifest gives just the traveler who was written, or is repo
 
   expect read(rows.map(row => row.line()).join("\n")) == expected
 }
+
+// No two of these are the same person.
+table Person | name: Str          | age: Age {
+  siti       | "Siti Aminah"      | 71
+  older      | "Siti Aminah"      | 72
+  joined     | "SitiAminah"       | 71
+  second     | "Siti Aminah 2"    | 71
+  marufah    | "Ma'rufah Nur'ain" | 60
+  bare       | "Marufah Nurain"   | 60
+}
+
+// Ways to write one line, none of which makes it another person's.
+data Style { number: (u8, Ending)?, space: Spacing, apostrophe: Apostrophe, separator: Separator }
+
+table Ending | text: Str {
+  stop       | ". "
+  bracket    | ") "
+  tight      | "."
+  wide       | ")\u{a0} "
+}
+
+table Spacing | text: Str {
+  single      | " "
+  double      | "  "
+  no_break    | "\u{a0}"
+  mixed       | " \u{202f}\u{a0}"
+}
+
+table Apostrophe | text: Str {
+  straight       | "'"
+  opening        | "‘"
+  closing        | "’"
+  backtick       | "`"
+}
+
+fn Style.name(self, person: Person) -> Text {
+  person.name.replace(" ", @space.text).replace("'", @apostrophe.text)
+}
+
+fn Style.numbered(self, person: Person) -> Text {
+  (if @number is some((number, ending)) { "{number}{ending.text}" } else { "" }) + @name(person)
+}
+
+fn Style.line(self, person: Person) -> Text {
+  [@numbered(person), "P", "{person.age}", "kursi{@space.text}roda"].join(@separator.text)
+}
+
+test "however a list is numbered, spaced or punctuated, it adds just those who aren't booked" (
+  booked: List<(Person, Style)>,
+  listed: List<(Person, Style)>,
+) {
+  var trip_web = Web(), unmatched = List<Person>()
+  for (person, style) in booked {
+    _ = trip_web.add(Traveler { name: style.numbered(person), sex: :woman, age: person.age })
+    unmatched.push(person)
+  }
+
+  var expected = List<Text>()
+  for (person, style) in listed {
+    match unmatched.find(person) {
+      some(at) => _ = unmatched.remove(at)
+      none => expected.push(style.name(person))
+    }
+  }
+
+  roster = read(listed.map(((person, style)) => style.line(person)).join("\n"))
+  expect roster.unread_lines == []
+  expect sift(roster.travelers, trip_web).newcomers.map(it => "{it.name}") == expected
+}

@@ -177,3 +177,25 @@ test "a skipped line that has gained a wheelchair is warned of, and changes nobo
   tab.click("Add 1 traveler")
   expect booked(tab) == ["Siti Aminah: Woman, 71", "Sri: Woman, 80, wheelchair", "Dewi: Woman, 40"]
 }
+
+test "even among namesakes, it warns just if the skipped lines have more wheelchairs than the trip" {
+  set_time_limit(5m)
+  patterns: List<List<Bool>> = [[false], [true], [false, false], [false, true], [true, false]]
+  (on_trip, on_list) = (each(patterns), each(patterns + [[true, true]]))
+  var trip = Trip("Namesakes")
+  for uses_wheelchair in on_trip {
+    _ = trip.add_traveler(Traveler { name: "Siti", sex: :woman, age: 70, uses_wheelchair })
+  }
+
+  tab = open_trip(trip)
+  paste(tab, on_list.map(has => if has { "SITI, P, 70, wheelchair" } else { "SITI, P, 70" }))
+  missing = on_list[..min(on_list.size, on_trip.size)].count(has => has) - on_trip.count(has => has)
+  warning = remarks(tab)[3..].join("")
+  expect if missing <= 0 {
+    warning == ""
+  } else {
+    warning.starts_with(
+      "The list gives {if missing == 1 { "Siti" } else { "Siti and Siti" }} a wheel"
+    )
+  }
+}
