@@ -53,6 +53,9 @@ pub view PasteList() {
         </p>
       }
       if not @sifted.skipped.is_empty() { <Skipped names={@sifted.skipped}/> }
+      if not @sifted.lacking_wheelchairs.is_empty() {
+        <WheelchairWarning names={@sifted.lacking_wheelchairs}/>
+      }
       <Buttons
         accept="Add {@count.with_noun("traveler", "travelers")}"
         is_ready={@is_ready}
@@ -72,4 +75,11 @@ view Skipped(names: [Name]) {
       {words.all_of(names.map(name => "{name}"))}
     </p>
   </div>
+}
+
+view WheelchairWarning(names: [Name]) {
+  <p role="alert" class="alert warning" tabindex="0" style.max-height="7rem" style.overflow-y="auto">
+    "The list gives {words.all_of(names.map(name => "{name}"))} a wheelchair, and the trip doesn't. "
+    "Pasting changes nobody, so use Edit to add it."
+  </p>
 }

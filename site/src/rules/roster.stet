@@ -24,15 +24,18 @@ pub fn read(text: Str) -> Roster {
 }
 
 // It's read from the end, since a name may have commas, as in "Siti Aminah, S.Pd.".
-fn read_line(line: Str) -> Traveler? {
+fn read_line(written: Str) -> Traveler? {
+  unnumbered = after_row_number(written)
+  line = unnumbered else written
   separator: csv.Separator = if line.has('\t') { '\t' } else if line.has(';') { ';' } else { ',' }
   var cells = try cells_of(line, separator)
   while cells.last() == "" { _ = cells.pop() }
-  uses_wheelchair = unicode.lower(try cells.last()) is "wheelchair" | "kursi roda"
+  uses_wheelchair = unicode.lower(single_spaced(try cells.last())) is "wheelchair" | "kursi roda"
   if uses_wheelchair { _ = cells.pop() }
   age = try Age.of(try (try cells.pop()).to_int())
   sex = try read_sex(unicode.lower(try cells.pop()))
-  Traveler { name: try read_name(cells, separator), sex, age, uses_wheelchair }
+  name = try read_name(cells, separator, may_have_number: unnumbered is none)
+  Traveler { name, sex, age, uses_wheelchair }
 }
 
 // A spreadsheet may put quotes round a cell. Any other quote is part of the text.
@@ -44,16 +47,37 @@ fn cells_of(line: Str, separator: csv.Separator) -> List<Text>? {
 }
 
 // Only a comma can split a name. After any other separator, a second cell is some other column.
-fn read_name(cells: [Text], separator: u8) -> Name? {
+fn read_name(cells: [Text], separator: u8, may_have_number: Bool) -> Name? {
   var parts = cells.filter(cell => not cell.is_empty())
-  if is_row_number(try parts.first()) { _ = parts.remove(0) }
+  if may_have_number and parts.first() is some(first) {
+    parts[0] = if first.bytes.all(it => it.is_digit()) {
+      ""
+    } else {
+      after_row_number(first) else first
+    }
+
+    parts.retain(part => not part.is_empty())
+  }
+
   if parts.size > 1 and separator != ',' { return none }
   web.name_from(parts.join(", "))
 }
 
-fn is_row_number(cell: Str) -> Bool {
-  digits = cell.strip_suffix(".") else cell
-  not digits.is_empty() and digits.bytes.all(byte => byte.is_digit())
+// What follows a number such as "1." or "2)", if the text begins with one.
+fn after_row_number(text: Str) -> Str? {
+  (digits, rest) = unicode.split_prefix_where(unicode.trim(text), c => c.is_digit())
+  if digits.is_empty() { return none }
+  unicode.trim(rest.strip_prefix(".") else try rest.strip_prefix(")"))
+}
+
+// Its words, with one plain space between them, whatever spaces there were.
+fn single_spaced(text: Str) -> Text {
+  var plain = ""
+  for c in text.chars {
+    plain.push_char(if c.is_space() { ' ' } else { c })
+  }
+
+  plain.words().list().join(" ")
 }
 
 // P is "perempuan", as on Indonesian papers. A list that uses P for "pria" has W for its women, so
@@ -68,11 +92,23 @@ table read_sex(word: Str) -> Sex? {
 data Identity { age: Age, sex: Sex, name_key: Text }
 
 fn identity(traveler: Traveler) -> Identity {
-  Identity { age: traveler.age, sex: traveler.sex, name_key: unicode.name_key(traveler.name) }
+  Identity { age: traveler.age, sex: traveler.sex, name_key: name_key(traveler.name) }
+}
+
+// A saved name may begin with a row number, even one that had its own cell, as in "1), Siti".
+fn name_key(name: Str) -> Text {
+  var bare = name
+  while after_row_number(bare) is some(rest) { bare = rest.strip_prefix(",") else rest }
+  unicode.name_key(single_spaced(bare)).replace("‘", "'").replace("’", "'").replace("`", "'")
 }
 
 // `skipped` has the names of those who are on the trip already, as they're spelled there.
-pub data Sifted { newcomers: List<Traveler> = [], skipped: List<Name> = [] }
+// `lacking_wheelchairs` has those of them who have no wheelchair, though their line gives them one.
+pub data Sifted {
+  newcomers: List<Traveler> = [],
+  skipped: List<Name> = [],
+  lacking_wheelchairs: List<Name> = [],
+}
 
 // Namesakes exist, so each traveler accounts for one line only, the first that matches.
 pub fn sift(listed: [Traveler], booked: Web) -> Sifted {
@@ -87,7 +123,7 @@ pub fn sift(listed: [Traveler], booked: Web) -> Sifted {
     )
   }
 
-  var unmatched = booked.travelers.values().map(it => (identity(it), it.name))
+  var unmatched = booked.travelers.values().map(it => (identity(it), it))
   var sifted = Sifted {}
   for at, line in listed {
     invariant every who: Identity {
@@ -97,10 +133,19 @@ pub fn sift(listed: [Traveler], booked: Web) -> Sifted {
         and unmatched.count(it => it.0 == who) == max(0, -surplus)
     }
 
+    // Of several namesakes, a line is taken for one who agrees with it about a wheelchair.
     wanted = identity(line)
-    match unmatched.find_where(it => it.0 == wanted) {
-      some(position) => sifted.skipped.push(unmatched.remove(position).1)
-      none => sifted.newcomers.push(line)
+    agreeing =
+      unmatched.find_where(it => it.0 == wanted and it.1.uses_wheelchair == line.uses_wheelchair)
+    position = agreeing else unmatched.find_where(it => it.0 == wanted) else {
+      sifted.newcomers.push(line)
+      continue
+    }
+
+    traveler = unmatched.remove(position).1
+    sifted.skipped.push(traveler.name)
+    if line.uses_wheelchair and not traveler.uses_wheelchair {
+      sifted.lacking_wheelchairs.push(traveler.name)
     }
   }
 

@@ -39,6 +39,8 @@ test "a line with a column too many, or with a row number and no name, is report
     "7\tP\t70",
     "\t7\tP\t70",
     "7., P, 70",
+    "7) , P, 70",
+    "1.\t2\tSiti Aminah\tP\t70",
     "7,,,P,70",
   )
   expect read(line) == Roster { travelers: [], unread_lines: [1] }
@@ -56,11 +58,21 @@ test name_in {
   "Siti Aminah, S.Pd., P, 71"                => "Siti Aminah, S.Pd."
   "123456789012345678901234567890;Siti;P;70" => "Siti"
 
-  // None of these is only digits, and so none is a row number.
+  // With a full stop or a bracket, a row number needs no cell of its own.
+  "1. Siti;P;70"                             => "Siti"
+  "1..;P;70"                                 => "."
+  " 12)Siti;P;70"                            => "Siti"
+  "1);Siti;P;70"                             => "Siti"
+  "1.\tSiti, P, 70"                          => "Siti"
+  ";1) Siti;P;70"                            => "Siti"
+  `"1. Sri, S.Pd.",P,66`                     => "Sri, S.Pd."
+  `1. "Sri, S.Pd.", P, 66`                   => "Sri, S.Pd."
+
+  // None of these begins with a row number.
   "-1;P;70"                                  => "-1"
-  "1..;P;70"                                 => "1.."
   ".;P;70"                                   => "."
-  "1. Siti;P;70"                             => "1. Siti"
+  "1 Siti;P;70"                              => "1 Siti"
+  "Siti 2.;P;70"                             => "Siti 2."
 
   // A spreadsheet's quotes are no part of a name, but a nickname's are.
   `"Siti Aminah, S.Pd.",P,70`                => "Siti Aminah, S.Pd."
@@ -205,4 +217,11 @@ test "however a list is numbered, spaced or punctuated, it adds just those who a
   roster = read(listed.map(((person, style)) => style.line(person)).join("\n"))
   expect roster.unread_lines == []
   expect sift(roster.travelers, trip_web).newcomers.map(it => "{it.name}") == expected
+}
+
+test "a line finds whoever was saved with its row number, wherever that stood" {
+  saved: Name = each("1), Siti", "1. 2. Siti")
+  var trip_web = Web()
+  _ = trip_web.add(Traveler { name: saved, sex: :woman, age: 70 })
+  expect sift(read("{saved}, P, 70").travelers, trip_web) == Sifted { skipped: [saved] }
 }

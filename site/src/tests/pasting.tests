@@ -36,6 +36,7 @@ test "those who are already on the trip are skipped, and their namesakes aren't"
     "1 woman and 1 man",
     "2 are already on the trip and will be skipped",
     "Siti Aminah and Budi",
+    "The list gives Siti Aminah a wheelchair, and the trip doesn't. Pasting changes nobody, so use Edit to add it.",
   ]
   tab.click("Add 2 travelers")
   expect booked(tab)
@@ -47,6 +48,7 @@ test "those who are already on the trip are skipped, and their namesakes aren't"
     "0 women and 0 men",
     "4 are already on the trip and will be skipped",
     "Siti Aminah, Budi, Budi and Siti Aminah",
+    "The list gives Siti Aminah a wheelchair, and the trip doesn't. Pasting changes nobody, so use Edit to add it.",
   ]
 
   expect tab.is_disabled("Add 0 travelers")
