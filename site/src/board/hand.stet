@@ -30,18 +30,21 @@ var pointers = gestures.Pointers.new()
 // What a press began on. That hears of the press just before the board does.
 var touched = Target.background
 
+// Where a traveler or a wire would be let go, or none while that's out of sight.
+var drop_point: Point? = none
+
 // The travelers who would be placed: those being circled or carried, or else the selected.
 pub live group: Set<TravelerId> = match @gesture {
   :circling(outline) =>
     Set.of(sight.drawn.points.filter((_, at) => geometry.encloses(outline, at)).keys())
   :carrying(carried, _, _) => carried
-  :wiring(from, to) => Set.of([from, person_at(to) else from])
+  :wiring(from, _) => Set.of([from, wire_end() else from])
   else => focus.group
 }
 
 // Where they would go.
 pub live aim: Aim? = match @gesture {
-  :carrying(_, _, to) => aim_under(to)
+  :carrying(_, _, _) => drop_aim()
   :circling(_) => none
   else => focus.aim
 }
@@ -71,7 +74,10 @@ fn person_at(point: Point) -> TravelerId? {
   if distance <= reach { id } else { none }
 }
 
-fn aim_under(point: Point) -> Aim? {
+fn wire_end() -> TravelerId? { person_at(try @drop_point) }
+
+fn drop_aim() -> Aim? {
+  point = try @drop_point
   zone = try sight.drawn.zones.first_where(it => it.contains(point))
   if zone.place is some(id) { :place(id) } else { :unplaced }
 }
@@ -94,6 +100,7 @@ pub fn press(event: PointerEvent) {
 pub fn move(event: PointerEvent) {
   motion = @pointers.move(event) else return
   if copy @gesture is :pressing(target, start) { @gesture = drag_from(target, start) }
+  take_aim(event)
   point = sight.point_of(event)
   match edit @gesture {
     :circling(outline) => outline.push(point)
@@ -101,6 +108,10 @@ pub fn move(event: PointerEvent) {
     :panning => sight.follow(motion, event)
     else => {}
   }
+}
+
+fn take_aim(event: PointerEvent) {
+  if @gesture is :carrying(_, _, _) | :wiring(_, _) { @drop_point = sight.visible_point_of(event) }
 }
 
 fn drag_from(target: Target, start: Point) -> Gesture {
@@ -112,11 +123,12 @@ fn drag_from(target: Target, start: Point) -> Gesture {
 
 pub fn lift(event: PointerEvent) {
   @pointers.lift(event)
+  take_aim(event)
   match copy @gesture {
     :pressing(target, _) => tap(target, adds: event.shift or event.ctrl or event.meta)
     :circling(_) => focus.select(:travelers(copy @group))
     :carrying(carried, from, to) => put_down(carried, from, to)
-    :wiring(from, to) => if person_at(to) is some(id) { wire(from, id) }
+    :wiring(from, _) => if wire_end() is some(id) { wire(from, id) }
     :idle | :panning => {}
   }
 
@@ -126,7 +138,7 @@ pub fn lift(event: PointerEvent) {
 // On the web, travelers stay where they're dropped. Elsewhere they go in what they're dropped on.
 fn put_down(carried: Set<TravelerId>, from: Point, to: Point) {
   if focus.layout is some(venue) {
-    if aim_under(to) is some(target) { edits.move(venue, carried, target.place_id()) }
+    if drop_aim() is some(target) { edits.move(venue, carried, target.place_id()) }
   } else {
     sight.hold_still()
     edits.shift(carried, to.x - from.x, to.y - from.y)

@@ -1,4 +1,5 @@
 // What the board shows of the trip.
+import browser
 import extra/gestures { Motion }
 import ../focus
 import ../rules/venue { Venue }
@@ -44,6 +45,12 @@ pub fn point_of(event: PointerEvent) -> Point {
   scale = pixels_per_unit(event)
   @frame.middle()
     .shifted((event.x - event.width / 2.0) / scale, (event.y - event.height / 2.0) / scale)
+}
+
+// The scene goes on beyond the board's edges, and under whatever lies over it. There this is none.
+pub fn visible_point_of(event: PointerEvent) -> Point? {
+  under = try document.element_from_point(event.client_x, event.client_y)
+  if under.closest("#board") is none { none } else { point_of(event) }
 }
 
 // Zooms about the gesture, and slides with it. `event` gives the board's size.
