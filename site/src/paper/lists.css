@@ -13,14 +13,14 @@
 
 header { display: flex; flex-wrap: wrap; align-items: baseline; justify-content: space-between; gap: 0 1rem; }
 header > * { margin: 0; }
-.paper > header { margin-bottom: 1.25rem; padding-bottom: 0.5rem; border-bottom: 3px double var(--gold); }
+.paper > .heading header { margin-bottom: 1.25rem; padding-bottom: 0.5rem; border-bottom: 3px double var(--gold); }
 .paper h2 { font: 700 1.7rem/1.2 var(--font-heading); }
 .caution { margin: 0 0 0.75rem; padding-left: 0.6rem; border-left: 3px solid var(--broken); color: var(--broken); font-size: 0.9rem; }
 
 .rolls { display: grid; grid-template-columns: repeat(auto-fill, minmax(min(100%, 19rem), 1fr)); gap: 0 2rem; }
 .roll { margin-bottom: 1.25rem; }
 .room .roll { break-inside: avoid; }
-.roll header { border-bottom: 1.5px solid var(--foreground); break-after: avoid; }
+.roll header { border-bottom: 1.5px solid var(--foreground); }
 .roll h3 { font-size: 1.05rem; }
 .roll small { color: var(--muted-foreground); }
 .unplaced h3 { color: var(--broken); }
@@ -35,7 +35,17 @@ li b { font-weight: 600; }
 @media print {
   .lists { display: block; padding: 0; overflow: visible; background: none; }
   .print-bar { display: none; }
-  .paper { width: auto; padding: 0; border: 0; box-shadow: none; }
+  .paper { padding: 0; border: 0; box-shadow: none; }
   .paper + .paper { break-before: page; }
   .rolls { grid-template-columns: 1fr 1fr; }
+
+  /* A browser repeats only a table's header, and only if that takes under a quarter of the page. */
+  .paper, .roll { display: table; table-layout: fixed; width: 100%; }
+  .heading { display: table-header-group; break-inside: avoid; break-after: avoid; }
+  .paper h2 { font-size: 1.3rem; }
+
+  /* Each driver gets pages of his own, apart from the cautions and the unplaced. */
+  .rolls.bus { display: block; }
+  .bus > .roll + .roll, .caution + .bus > .roll, .bus:has(.roll) + .unplaced { break-before: page; }
+  .bus .remark > span { display: inline-block; margin-left: 1rem; }
 }

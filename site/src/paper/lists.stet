@@ -37,9 +37,14 @@ pub view Lists() {
 
 view Sheet(title: Str, children: view()) {
   <article class="paper" aria-label={title}>
-    <header><h2>{title}</h2><p>{store.trip.name}</p></header>
+    <Heading><h2>{title}</h2><p>{store.trip.name}</p></Heading>
     children()
   </article>
+}
+
+// On paper, it's repeated on each page that its sheet or its roll runs on to.
+view Heading(children: view()) {
+  <div class="heading"><header>children()</header></div>
 }
 
 view Rolls(venue: Venue) {
@@ -78,10 +83,10 @@ view PlaceRoll(venue: Venue, roll: Roll) {
   place = store.trip.plan(venue).places.get(id) else return
 
   <section class="roll" aria-label={place.name}>
-    <header>
+    <Heading>
       <h3>{place.name}</h3>
       <small>{words.occupancy(roll.travelers.size, place, venue.space())}</small>
-    </header>
+    </Heading>
     <ol>
       for traveler in roll.travelers key traveler {
         <Line id={traveler}>
@@ -103,9 +108,9 @@ view UnplacedRoll(venue: Venue, roll: Roll) {
     <p class="note">"Everyone has a {venue.space().slot}."</p>
   } else {
     <section class="roll unplaced" aria-label="Without a {venue.space().slot}">
-      <header>
+      <Heading>
         <h3>"Unplaced"</h3><small>"{roll.travelers.size} without a {venue.space().slot}"</small>
-      </header>
+      </Heading>
       <ol>
         for id in roll.travelers key id {
           <Line id={id}>
@@ -131,10 +136,10 @@ view UnmetWishes(venue: Venue) {
   live there = words.in_hotel(store.trip, venue)
 
   <section class="roll" aria-label="Unmet {venue.space().name} wishes{@there}">
-    <header>
+    <Heading>
       <h3>"Would like to share a {venue.space().name}{@there}"</h3>
       <small>"{@unmet.size} unmet"</small>
-    </header>
+    </Heading>
     <ol>
       for wish in @unmet {
         <li>
