@@ -2,10 +2,12 @@
 import test_tabs { css, role }
 import ./helpers { carry_out, open_trip }
 import ../rules/example { pair_of }
+import ../rules/listing
 import ../rules/plan { Place }
-import ../rules/samples { madinah_id, two_hotels }
+import ../rules/samples { Sample, madinah_id, two_hotels, venue_of }
 import ../rules/trip { Trip }
-import ../rules/web { Tie }
+import ../rules/web { Space, Tie }
+import ../words
 
 // What the panel and Lists both say after a suggestion.
 fn reasons(take trip: Trip) -> List<Text> {
@@ -34,4 +36,34 @@ test "two who each have to bring someone are told that it's their firm ties" wit
   trip.tie(pair_of(trip, "Dewi", "Sari"), Tie { room: :must })
   trip.tie(pair_of(trip, "Rina", "Dewi"), Tie { room: :wish })
   expect reasons(trip) == ["Firm ties make them 4, too many for any room."]
+}
+
+test "firm ties are blamed just if they add someone, and size just if no place is large enough" (
+  sample: Sample,
+  space: Space,
+  has_only_singles: Bool,
+) {
+  var drawn = sample
+  if has_only_singles {
+    (drawn.rooms, drawn.buses) = ([(1, true), (1, false)], [1, 1])
+  }
+
+  (trip, venue) = (drawn.trip(), venue_of(space))
+  for wish in listing.unmet(trip, venue) {
+    var together = Set.of([wish.pair.first, wish.pair.second])
+    for _ in trip.everyone() {
+      for pair in trip.firm_pairs(space) {
+        if together.any(id => pair.has(id)) { together.extend([pair.first, pair.second]) }
+      }
+    }
+
+    reason = words.why_unmet(trip, venue, wish)
+    if trip.plan(venue).places.any((_, place) => place.capacity >= together.size) {
+      expect not reason.starts_with("No ") and not reason.starts_with("Firm ties")
+    } else if together.size > 2 {
+      expect reason == "Firm ties make them {together.size}, too many for any {space.name}."
+    } else {
+      expect reason == "No {space.name} has 2 {space.slot}s."
+    }
+  }
 }
