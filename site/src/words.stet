@@ -193,6 +193,7 @@ pub fn occupancy(guests: Size, place: Place, space: Space) -> Text {
 pub fn barrier(trip: Trip, space: Space, barrier: Barrier) -> Text {
   match barrier {
     :too_many(count) => "Firm ties make them {count}, too many for any {space.name}."
+    :only_singles => "No {space.name} has {slots(2, space)}."
     :rule(:steps(id)) => "{name(trip, id)} needs a step-free room, and none is large enough."
     :rule(broken) => "{breach(trip, broken)}."
   }

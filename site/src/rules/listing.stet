@@ -59,8 +59,9 @@ proof fn list_fits(trip: Trip, venue: Venue, id: PlaceId) {
   pigeonhole(trip.list(venue, id), it => it, seated.map(it => it.key))
 }
 
-// What keeps some travelers from having a place together, whoever else is moved.
-pub type Barrier = too_many(Size) | rule(Breach)
+// What keeps some travelers from having a place together, whoever else is moved. They're `too_many`
+// when firm ties make them so, and `only_singles` is for two who have nothing but a wish.
+pub type Barrier = too_many(Size) | only_singles | rule(Breach)
 
 fn barrier(trip: Trip, venue: Venue, together: [TravelerId]) -> Barrier? {
   if together.size > try trip.plan(venue).largest_capacity() { return :too_many(together.size) }
@@ -80,7 +81,8 @@ pub fn unmet(trip: Trip, venue: Venue) -> List<Unmet> {
 
   units = trip.units(venue.space())
   standing.unmet_wishes(trip, venue).map(pair => {
-    Unmet { pair, barrier: barrier(trip, venue, bound_to(units, [pair.first, pair.second])) }
+    found = barrier(trip, venue, bound_to(units, [pair.first, pair.second]))
+    Unmet { pair, barrier: if found == :too_many(2) { :only_singles } else { found } }
   })
 }
 
