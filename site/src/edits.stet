@@ -59,7 +59,7 @@ pub action suggest_for(scope: Scope, start: Start) {
       return
     }
 
-    @asked = none
+    @asked = none  // It has been answered, so it's too late to withdraw it.
     if store.trip.id != before.id { return say_trip_was_replaced("nobody was taken out") }
     losses = await store.change_slowly(
       trip => suggest.arrange(edit trip, scope, start, seed, agreed: agreed)

@@ -78,7 +78,13 @@ view Skipped(names: [Name]) {
 }
 
 view WheelchairWarning(names: [Name]) {
-  <p role="alert" class="alert warning" tabindex="0" style.max-height="7rem" style.overflow-y="auto">
+  <p
+    role="alert"
+    class="alert warning"
+    tabindex="0"
+    style.max-height="7rem"
+    style.overflow-y="auto"
+  >
     "The list gives {words.all_of(names.map(name => "{name}"))} a wheelchair, and the trip doesn't. "
     "Pasting changes nobody, so use Edit to add it."
   </p>
