@@ -1,6 +1,5 @@
 import test_tabs { css, open_tab, role }
 import ./focus { Tool }
-import ./rules/plan { Place }
 import ./rules/samples
 import ./rules/venue { HotelId }
 import ./rules/web { Space }
@@ -34,10 +33,9 @@ test "every screen fits a phone" {
 }
 
 test "on a phone, every pen and every hotel shows without scrolling sideways" {
-  var trip = samples.two_hotels(["Ani"], [2], [2])
+  var trip = samples.two_hotels(["Ani"], [2], [2], buses: [2])
   expect trip.add_hotel(HotelId(2), "Dar Al Tawhid Intercontinental, by the King Fahd Gate, Makkah")
   expect trip.add_hotel(HotelId(3), "Jeddah")
-  _ = trip.add_place(:bus, Place { name: "Bus 1", capacity: 2 })
   tab = open_trip(trip)
   tab.resize(390, 800)
   carry_out(tab, "Suggest rooms and buses")

@@ -25,10 +25,6 @@ pub fn pair_of(example: Trip, a: Str, b: Str) -> Pair {
   Pair.between(id_of(example, a), id_of(example, b)) else panic("a pair is two people")
 }
 
-pub fn group_of(example: Trip, names: [Str]) -> Set<TravelerId> {
-  Set.of(names.map(name => id_of(example, name)))
-}
-
 const travelers: List<Traveler> = [
   Traveler { ..woman("Aminah", 78, 90, 90), uses_wheelchair: true },
   woman("Dewi", 49, 210, 140),

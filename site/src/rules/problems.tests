@@ -1,6 +1,6 @@
-import ./example { group_of, id_of, pair_of }
+import ./example { id_of, pair_of }
 import ./plan { Place }
-import ./samples { hotel }
+import ./samples { group_of, hotel }
 import ./venue { original_hotel }
 import ./web { Tie }
 

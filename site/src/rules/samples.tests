@@ -1,6 +1,6 @@
 // Generated trips. A Sample is small, and placed by hand with no care for ties or rules.
 import random
-import ./example { group_of, pair_of }
+import ./example { id_of, pair_of }
 import ./plan { Capacity, Place, PlaceId }
 import ./rooming { Mixing, Rules }
 import ./trip { Trip }
@@ -18,21 +18,45 @@ pub const madinah_id = HotelId(1)
 pub const makkah = hotel
 pub const madinah = Venue.hotel(madinah_id)
 
-// Women of 40 with no ties, and rooms of these sizes, which each hotel numbers from 101.
-pub fn two_hotels(names: [Name], in_makkah: [Capacity], in_madinah: [Capacity]) -> Trip {
-  var trip = Trip("Two hotels")
-  expect trip.rename_hotel(original_hotel, "Makkah") and trip.add_hotel(madinah_id, "Madinah")
+// Women of 40 with no ties, and rooms and buses of these sizes.
+pub fn one_hotel(names: [Name], rooms: [Capacity] = [], buses: [Capacity] = []) -> Trip {
+  var trip = Trip("Small")
   for name in names {
     _ = trip.add_traveler(Traveler { name, sex: :woman, age: 40 })
   }
 
-  for (venue, capacities) in [(makkah, in_makkah), (madinah, in_madinah)] {
-    for at, capacity in capacities {
-      _ = trip.add_place(venue, Place { name: "Room {101 + at}", capacity })
-    }
-  }
-
+  add_places(edit trip, hotel, rooms)
+  add_places(edit trip, :bus, buses)
   trip
+}
+
+// The same, in Makkah and then in Madinah.
+pub fn two_hotels(
+  names: [Name],
+  in_makkah: [Capacity],
+  in_madinah: [Capacity],
+  buses: [Capacity] = [],
+) -> Trip {
+  var trip = one_hotel(names, rooms: in_makkah, buses: buses)
+  add_madinah(edit trip)
+  add_places(edit trip, madinah, in_madinah)
+  trip
+}
+
+fn add_madinah(edit trip: Trip) {
+  expect trip.rename_hotel(original_hotel, "Makkah") and trip.add_hotel(madinah_id, "Madinah")
+}
+
+// They're numbered from Room 101, or from Bus 1, after any that there are.
+pub fn add_places(edit trip: Trip, venue: Venue, capacities: [Capacity]) {
+  first = (if venue == :bus { 1 } else { 101 }) + trip.plan(venue).places.size
+  for at, capacity in capacities {
+    _ = trip.add_place(venue, Place { name: "{venue.space().title} {first + at}", capacity })
+  }
+}
+
+pub fn group_of(trip: Trip, names: [Str]) -> Set<TravelerId> {
+  Set.of(names.map(name => id_of(trip, name)))
 }
 
 // Puts each group in the next room or bus, as by hand.
@@ -50,9 +74,8 @@ pub fn rooms_of(trip: Trip, venue: Venue) -> List<List<Text>> {
 
 // A unit of three, which fits Makkah's room and the bus, but neither of Madinah's rooms.
 pub fn chain_of_three() -> Trip {
-  var trip = two_hotels(["Ani", "Dewi", "Sari"], [4], [2, 2])
+  var trip = two_hotels(["Ani", "Dewi", "Sari"], [4], [2, 2], buses: [4])
   for name in ["Ani", "Sari"] { trip.tie(pair_of(trip, name, "Dewi"), Tie { room: :must }) }
-  _ = trip.add_place(:bus, Place { name: "Bus 1", capacity: 4 })
   trip
 }
 
@@ -84,10 +107,7 @@ pub fn Sample.trip(self) -> Trip {
     _ = trip.add_place(hotel, Place { name: "Room {at + 1}", capacity, is_step_free })
   }
 
-  for at, capacity in @buses {
-    _ = trip.add_place(:bus, Place { name: "Bus {at + 1}", capacity })
-  }
-
+  add_places(edit trip, :bus, @buses.map(it => Capacity(it)))
   for at, guest in @guests {
     id = trip.add_traveler(Traveler {
       name: "P{at}",
@@ -116,7 +136,7 @@ pub data Journey { sample: Sample, rooms: [(Beds, Bool); 2], beds: [Where; 5] }
 
 pub fn Journey.trip(self) -> Trip {
   var trip = @sample.trip()
-  expect trip.rename_hotel(original_hotel, "Makkah") and trip.add_hotel(madinah_id, "Madinah")
+  add_madinah(edit trip)
   for at, (capacity, is_step_free) in @rooms {
     _ = trip.add_place(madinah, Place { name: "Room {at + 1}", capacity, is_step_free })
   }

@@ -1,5 +1,5 @@
-import ./example { group_of, pair_of }
-import ./samples { hotel }
+import ./example { pair_of }
+import ./samples { group_of, hotel }
 
 const room_101 = PlaceId(0)
 const room_201 = PlaceId(2)

@@ -1,24 +1,10 @@
 import test_tabs { BrowserTab, css, open_tab, role }
 import ./helpers { carry_out, open_trip, planeload, saved_trip }
-import ../rules/plan { Capacity, Place }
-import ../rules/samples { hotel }
-import ../rules/trip { Trip }
-import ../rules/web { Pair, Tie, Traveler }
+import ../rules/example { pair_of }
+import ../rules/samples { hotel, one_hotel }
+import ../rules/web { Tie, Traveler }
 
 with test_tabs
-
-fn trip_with(rooms: [Capacity], buses: [Capacity]) -> Trip {
-  var trip = Trip("Small")
-  for at, capacity in rooms {
-    _ = trip.add_place(hotel, Place { name: "Room {at + 1}", capacity })
-  }
-
-  for at, capacity in buses {
-    _ = trip.add_place(:bus, Place { name: "Bus {at + 1}", capacity })
-  }
-
-  trip
-}
 
 // All that the panel says under "Needs attention".
 fn attention(tab: BrowserTab) -> List<Text> { tab.texts(css("#attention h3, #attention p")) }
@@ -28,10 +14,7 @@ fn shown_screen(tab: BrowserTab) -> List<Text> { tab.texts(css("[role=tab][aria-
 fn selected(tab: BrowserTab) -> List<Text> { tab.texts(css(".person[aria-pressed=true] .name")) }
 
 test "a man who can't share the only room needs attention until he has a bed" {
-  var trip = trip_with([4], [45])
-  _ = trip.add_traveler(Traveler { name: "Ani", sex: :woman, age: 40 })
-  _ = trip.add_traveler(Traveler { name: "Dewi", sex: :woman, age: 45 })
-  _ = trip.add_traveler(Traveler { name: "Sari", sex: :woman, age: 50 })
+  var trip = one_hotel(["Ani", "Dewi", "Sari"], rooms: [4], buses: [45])
   _ = trip.add_traveler(Traveler { name: "Budi", sex: :man, age: 52 })
   tab = open_trip(trip)
   expect attention(tab) == ["Nobody has a bed yet.", "Nobody has a seat yet."]
@@ -54,11 +37,11 @@ test "a man who can't share the only room needs attention until he has a bed" {
 }
 
 test "a pair whom neither bus has two seats for needs attention, and is shown on Buses" {
-  var trip = trip_with([2, 2, 2], [3, 3])
+  var trip =
+    one_hotel(["Ani", "Dewi", "Sari", "Sri", "Ayu", "Maya"], rooms: [2, 2, 2], buses: [3, 3])
   pairs: List<List<Text>> = [["Ani", "Dewi"], ["Sari", "Sri"], ["Ayu", "Maya"]]
   for names in pairs {
-    ids = names.map(name => trip.add_traveler(Traveler { name, sex: :woman, age: 40 }))
-    trip.tie(Pair { first: ids[0], second: ids[1] }, Tie { room: :must })
+    trip.tie(pair_of(trip, names[0], names[1]), Tie { room: :must })
   }
 
   tab = open_trip(trip)
@@ -87,9 +70,7 @@ test "those without a bed are counted even where another card says why" {
 }
 
 test "a late booking ends the all clear" {
-  var trip = trip_with([4], [45])
-  _ = trip.add_traveler(Traveler { name: "Ani", sex: :woman, age: 40 })
-  tab = open_trip(trip)
+  tab = open_trip(one_hotel(["Ani"], rooms: [4], buses: [45]))
   carry_out(tab, "Suggest rooms and buses")
   expect attention(tab) == ["Nothing does."]
 
@@ -104,12 +85,7 @@ test "a late booking ends the all clear" {
 }
 
 test "taking someone out of her room by hand ends the all clear" {
-  var trip = trip_with([4], [45])
-  for name in ["Ani", "Dewi"] {
-    _ = trip.add_traveler(Traveler { name, sex: :woman, age: 40 })
-  }
-
-  tab = open_trip(trip)
+  tab = open_trip(one_hotel(["Ani", "Dewi"], rooms: [4], buses: [45]))
   carry_out(tab, "Suggest rooms and buses")
   tab.press_in("Dewi", "enter")
   tab.click("Take out of their room")
@@ -118,7 +94,7 @@ test "taking someone out of her room by hand ends the all clear" {
 }
 
 test "a long list of the unplaced is shortened, but they're all counted and all shown" {
-  var trip = trip_with([9], [9])
+  var trip = one_hotel([], rooms: [9], buses: [9])
   ids = List.filled_by(7, at => trip.add_traveler(Traveler { name: "P{at}", sex: :man, age: 40 }))
   expect trip.move(:bus, Set.of([ids[2]]), trip.buses.places.key_at(0))
   tab = open_trip(trip)
@@ -129,7 +105,8 @@ test "a long list of the unplaced is shortened, but they're all counted and all 
 }
 
 test "a trip with no travelers needs no attention" {
-  expect attention(open_trip(each(trip_with([], []), trip_with([4], [45])))) == ["Nothing does."]
+  trip = each(one_hotel([]), one_hotel([], rooms: [4], buses: [45]))
+  expect attention(open_trip(trip)) == ["Nothing does."]
 }
 
 test "a second planeload is pasted from its manifest, and everyone without a bed is shown" {
@@ -158,7 +135,7 @@ type Bookings = List<Booking> where it.size <= 5
 // The claims stop at the list of problems, so this holds the panel itself to the rule.
 test "the all clear is given just when everyone has a bed and a seat" (bookings: Bookings) {
   set_time_limit(5m)
-  var trip = trip_with([5], [5])
+  var trip = one_hotel([], rooms: [5], buses: [5])
   for booking in bookings {
     one = Set.of([trip.add_traveler(Traveler { name: "Ani", sex: :woman, age: 40 })])
     if booking.has_bed {

@@ -2,10 +2,8 @@
 import test_tabs { BrowserTab, css, open_tab }
 import ./helpers { carry_out, open_trip }
 import ../rules/example
-import ../rules/plan { Place }
-import ../rules/samples { venue_of }
-import ../rules/trip { Trip }
-import ../rules/web { Pair, Space, Tie, Traveler }
+import ../rules/samples { one_hotel }
+import ../rules/web { Pair, Tie, Traveler }
 
 with test_tabs
 
@@ -13,14 +11,10 @@ fn cards(tab: BrowserTab) -> List<Text> { tab.texts(css(".problem h3")) }
 
 test "an elder who's tied only to a child, or to another elder, needs a younger adult" {
   age = each(3, 17, 18, 64, 65)
-  var trip = Trip("Two")
+  var trip = one_hotel([], rooms: [2], buses: [2])
   aminah = trip.add_traveler(Traveler { name: "Aminah", sex: :woman, age: 90 })
   nisa = trip.add_traveler(Traveler { name: "Nisa", sex: :woman, age })
   trip.tie(Pair { first: aminah, second: nisa }, Tie { relation: :family, room: :must })
-  for space in Space.all {
-    _ = trip.add_place(venue_of(space), Place { name: space.title, capacity: 2 })
-  }
-
   tab = open_trip(trip)
   carry_out(tab, "Suggest rooms and buses")
   expect tab.texts(css(".tally p")) == ["2 of 2 have a bed", "2 of 2 have a seat"]

@@ -1,10 +1,10 @@
 // A suggestion keeps only the rules that were saved, so the forms must save just what they're told.
 import test_tabs { BrowserTab, css, open_tab, role }
 import ./helpers { open_trip, saved_trip }
-import ../rules/example { group_of, id_of }
+import ../rules/example { id_of }
 import ../rules/plan { Place, PlaceId }
 import ../rules/rooming { Rules }
-import ../rules/samples { hotel, venue_of }
+import ../rules/samples { group_of, hotel, venue_of }
 import ../rules/web { Space, Traveler }
 
 with test_tabs

@@ -2,8 +2,8 @@ import json
 import test_tabs { BrowserTab, css, open_tab, wait }
 import uuid
 import ../board/spacing
-import ../rules/plan { Place }
-import ../rules/samples { hotel }
+import ../rules/plan { Capacity }
+import ../rules/samples { add_places, hotel }
 import ../rules/trip { Trip }
 import ../rules/web { Pair, Sex, Tie, Traveler }
 
@@ -109,14 +109,9 @@ pub fn planeload() -> Trip {
     })
 
     for (a, b, tie) in ties { trip.tie(Pair { first: ids[a], second: ids[b] }, tie) }
-    for capacity in [2, 2, 3] {
-      _ = trip.add_place(hotel, Place { name: "Room {trip.plan(hotel).places.size + 1}", capacity })
-    }
+    add_places(edit trip, hotel, [2, 2, 3])
   }
 
-  for number in 1..=10 {
-    _ = trip.add_place(:bus, Place { name: "Bus {number}", capacity: 45 })
-  }
-
+  add_places(edit trip, :bus, List<Capacity>.filled(10, 45))
   trip
 }

@@ -16,8 +16,7 @@ fn placed(trip: Trip) -> List<Size> { trip.venues().map(venue => trip.plan(venue
 
 test "on Ties a button covers every plan as one step, and elsewhere just the one that's shown" {
   set_time_limit(120s)
-  var trip = two_hotels(["Ani", "Dewi"], [2], [2])
-  _ = trip.add_place(:bus, Place { name: "Bus 1", capacity: 2 })
+  var trip = two_hotels(["Ani", "Dewi"], [2], [2], buses: [2])
   for venue in trip.venues() { deal(edit trip, venue, [["Ani"]]) }
   (screen, hotel, covered): (Str, Str, List<Int>) = each(
     ("Ties", "Makkah", [0, 1, 2]),

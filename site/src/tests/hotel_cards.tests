@@ -40,7 +40,7 @@ test "a unit that's too large in one hotel gets a card for that one, and is red 
 
 // All is well in Makkah and on the bus, and Madinah has every other kind of problem.
 fn troubled_in_madinah() -> Trip {
-  var trip = two_hotels(["Ani", "Dewi", "Sari"], [4], [2, 1])
+  var trip = two_hotels(["Ani", "Dewi", "Sari"], [4], [2, 1], buses: [4])
   _ = trip.add_traveler(Traveler { name: "Tuti", sex: :woman, age: 70, uses_wheelchair: true })
   trip.tie(pair_of(trip, "Ani", "Dewi"), Tie { room: :must })
   _ = trip.update_place(makkah, PlaceId(0), Place {
@@ -49,7 +49,6 @@ fn troubled_in_madinah() -> Trip {
     is_step_free: true,
   })
 
-  _ = trip.add_place(:bus, Place { name: "Bus 1", capacity: 4 })
   for venue in [makkah, :bus] { deal(edit trip, venue, [["Ani", "Dewi", "Sari", "Tuti"]]) }
   deal(edit trip, madinah, [["Ani", "Tuti"], ["Dewi"]])
   trip
@@ -117,8 +116,7 @@ test "an unmet wish is listed under its hotel, and leads there" {
 }
 
 test "the all clear needs a bed in every hotel" {
-  var trip = two_hotels(["Ani"], [1], [1])
-  _ = trip.add_place(:bus, Place { name: "Bus 1", capacity: 1 })
+  var trip = two_hotels(["Ani"], [1], [1], buses: [1])
   lacking = each(0..4)
   for at, venue in trip.venues() {
     if at != lacking { deal(edit trip, venue, [["Ani"]]) }

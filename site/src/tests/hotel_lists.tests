@@ -1,9 +1,9 @@
 // The sheets, the table and the download of a trip that has several hotels.
 import test_tabs { BrowserTab, css, open_tab, role, wait }
 import ./helpers { carry_out, choose_hotel, open_trip }
-import ../rules/example { group_of, pair_of }
+import ../rules/example { pair_of }
 import ../rules/plan { Place }
-import ../rules/samples { deal, madinah, makkah, two_hotels }
+import ../rules/samples { deal, group_of, madinah, makkah, two_hotels }
 import ../rules/trip { Trip }
 import ../rules/venue { HotelId }
 import ../rules/web { Tie, Traveler }
@@ -12,12 +12,11 @@ with test_tabs
 
 // Each hotel has a Room 101, but only Makkah's is step-free.
 fn aminah_and_dewi() -> Trip {
-  var trip = two_hotels([], [], [2])
+  var trip = two_hotels([], [], [2], buses: [2])
   _ = trip.add_traveler(Traveler { name: "Aminah", sex: :woman, age: 80, uses_wheelchair: true })
   _ = trip.add_traveler(Traveler { name: "Dewi", sex: :woman, age: 50 })
   trip.tie(pair_of(trip, "Aminah", "Dewi"), Tie { relation: :family, room: :must })
   _ = trip.add_place(makkah, Place { name: "Room 101", capacity: 2, is_step_free: true })
-  _ = trip.add_place(:bus, Place { name: "Bus 1", capacity: 2 })
   trip
 }
 

@@ -3,7 +3,7 @@ import json
 import test_tabs { BrowserTab, css, open_tab, role }
 import ./helpers { carry_out, choose_file, choose_hotel, open_trip, saved_trip, shown_hotel }
 import ../rules/example { id_of }
-import ../rules/plan { Place, PlaceId, Plan }
+import ../rules/plan { PlaceId, Plan }
 import ../rules/samples { deal, hotel, madinah, makkah, two_hotels }
 import ../rules/trip { Trip }
 import ../rules/venue { Venue }

@@ -3,9 +3,9 @@
 import json
 import test_tabs { css, wait }
 import ./helpers { carry_out, open_trip, saved_trip }
-import ../rules/example { group_of, id_of, pair_of }
+import ../rules/example { id_of, pair_of }
 import ../rules/plan { PlaceId }
-import ../rules/samples { hotel, madinah_id }
+import ../rules/samples { group_of, hotel, madinah_id }
 import ../rules/trip { Trip }
 import ../rules/web { Tie, Traveler }
 

@@ -3,21 +3,14 @@ import json
 import test_tabs { BrowserTab, css, role, wait }
 import ./helpers { begin_carrying, carry_out, choose_hotel, open_trip, pick, saved_trip }
 import ../rules/example { pair_of }
-import ../rules/plan { Capacity, Place, PlaceId }
-import ../rules/samples { Journey, deal, hotel, madinah, madinah_id, makkah, rooms_of, two_hotels }
+import ../rules/plan { PlaceId }
+import ../rules/samples { Journey, deal, hotel, madinah, makkah, one_hotel, rooms_of, two_hotels }
 import ../rules/trip { Trip }
 import ../rules/venue { Venue }
-import ../rules/web { Name, Tie, Traveler }
+import ../rules/web { Tie, Traveler }
 import ../words
 
 with test_tabs
-
-// Women of 40 with no ties, and rooms of these sizes from Room 101 on.
-fn one_hotel(names: [Name], rooms: [Capacity]) -> Trip {
-  var trip = two_hotels(names, rooms, [])
-  expect trip.remove_hotel(madinah_id)
-  trip
-}
 
 fn open_screen(trip: Trip, screen: Str) -> BrowserTab {
   tab = open_trip(trip)
@@ -38,11 +31,7 @@ fn lists(tab: BrowserTab, venue: Venue) -> List<List<Text>> {
 }
 
 test "Unplace everyone leaves just those who are locked in, whatever their ties, as one step" {
-  var trip = two_hotels(["Ani", "Rina", "Dewi"], [2, 2], [2, 2])
-  for number in 1..=2 {
-    _ = trip.add_place(:bus, Place { name: "Bus {number}", capacity: 2 })
-  }
-
+  var trip = two_hotels(["Ani", "Rina", "Dewi"], [2, 2], [2, 2], buses: [2, 2])
   for venue in trip.venues() { deal(edit trip, venue, [["Ani", "Rina"], ["Dewi"]]) }
   trip.set_lock(makkah, PlaceId(0), true)
   trip.set_lock(:bus, PlaceId(1), true)
@@ -57,7 +46,7 @@ test "Unplace everyone leaves just those who are locked in, whatever their ties,
 }
 
 test "the spare beds of a locked room stay empty at every press, until it's unlocked" {
-  var trip = one_hotel(["Ani", "Rina", "Dewi", "Sari", "Maya"], [4, 2])
+  var trip = one_hotel(["Ani", "Rina", "Dewi", "Sari", "Maya"], rooms: [4, 2])
   deal(edit trip, hotel, [["Ani", "Rina"]])
   trip.tie(pair_of(trip, "Dewi", "Sari"), Tie { room: :wish })
   tab = open_screen(trip, "Rooms")
@@ -74,7 +63,7 @@ test "the spare beds of a locked room stay empty at every press, until it's unlo
 }
 
 test "a wish that leads out of a locked room is left unmet, until it's unlocked" {
-  var trip = one_hotel(["Ani", "Rina", "Dewi", "Sari"], [2, 2])
+  var trip = one_hotel(["Ani", "Rina", "Dewi", "Sari"], rooms: [2, 2])
   deal(edit trip, hotel, [["Ani", "Rina"], ["Dewi", "Sari"]])
   trip.tie(pair_of(trip, "Ani", "Dewi"), Tie { room: :wish })
   trip.set_lock(hotel, PlaceId(0), true)
@@ -91,11 +80,7 @@ test "a wish that leads out of a locked room is left unmet, until it's unlocked"
 
 test "a late booker gets on a locked bus only by hand, and Unplace everyone then leaves her" {
   set_time_limit(120s)
-  var trip = one_hotel(["Ani", "Rina", "Dewi", "Sari", "Maya"], [])
-  for number in 1..=2 {
-    _ = trip.add_place(:bus, Place { name: "Bus {number}", capacity: 3 })
-  }
-
+  var trip = one_hotel(["Ani", "Rina", "Dewi", "Sari", "Maya"], buses: [3, 3])
   deal(edit trip, :bus, [["Ani", "Rina"]])
   trip.set_lock(:bus, PlaceId(0), true)
   tab = open_screen(trip, "Buses")
@@ -117,7 +102,7 @@ test "a late booker gets on a locked bus only by hand, and Unplace everyone then
 }
 
 test "an elder gets neither a locked room's bed nor a spare room, until it's unlocked" {
-  var trip = one_hotel(["Ani"], [1, 1])
+  var trip = one_hotel(["Ani"], rooms: [1, 1])
   deal(edit trip, hotel, [["Ani"]])
   _ = trip.add_traveler(Traveler { name: "Aminah", sex: :woman, age: 80 })
   tab = open_screen(trip, "Rooms")
@@ -130,8 +115,7 @@ test "an elder gets neither a locked room's bed nor a spare room, until it's unl
 }
 
 test "each hotel is arranged round its own locks, and keeps what pairs it can" {
-  var trip = two_hotels(["Ani", "Rina", "Dewi", "Sari"], [2, 2], [2, 2, 2])
-  _ = trip.add_place(:bus, Place { name: "Bus 1", capacity: 4 })
+  var trip = two_hotels(["Ani", "Rina", "Dewi", "Sari"], [2, 2], [2, 2, 2], buses: [4])
   deal(edit trip, makkah, [["Ani", "Rina"]])
   deal(edit trip, madinah, [[], [], ["Sari"]])
   trip.set_lock(makkah, PlaceId(0), true)
@@ -153,7 +137,7 @@ fn messages(tab: BrowserTab) -> List<Text> {
 }
 
 test "while a lock parts a firm tie, neither button changes that hotel, and each says why" {
-  var trip = one_hotel(["Ani", "Rina", "Dewi", "Maya"], [3, 3])
+  var trip = one_hotel(["Ani", "Rina", "Dewi", "Maya"], rooms: [3, 3])
   trip.tie(pair_of(trip, "Ani", "Dewi"), Tie { room: :must })
   deal(edit trip, hotel, [["Rina", "Dewi"], if each(true, false) { ["Ani"] } else { [] }])
   trip.set_lock(hotel, PlaceId(0), true)
@@ -174,9 +158,8 @@ test "while a lock parts a firm tie, neither button changes that hotel, and each
 }
 
 test "on Ties, the plans that no lock stands in the way of are still arranged" {
-  var trip = two_hotels(["Ani", "Dewi", "Sari"], [3], [3])
+  var trip = two_hotels(["Ani", "Dewi", "Sari"], [3], [3], buses: [3])
   for name in ["Dewi", "Sari"] { trip.tie(pair_of(trip, "Ani", name), Tie { room: :must }) }
-  _ = trip.add_place(:bus, Place { name: "Bus 1", capacity: 3 })
   for venue in [makkah, :bus] {
     deal(edit trip, venue, [["Ani"]])
     trip.set_lock(venue, PlaceId(0), true)
@@ -198,9 +181,8 @@ test "on Ties, the plans that no lock stands in the way of are still arranged" {
 }
 
 test "while a locked room breaks a rule, neither button changes that hotel, and each says why" {
-  var trip = one_hotel(["Ani", "Rina", "Dewi", "Sari"], [3, 2])
+  var trip = one_hotel(["Ani", "Rina", "Dewi", "Sari"], rooms: [3, 2], buses: [9])
   _ = trip.add_traveler(Traveler { name: "Budi", sex: :man, age: 40 })
-  _ = trip.add_place(:bus, Place { name: "Bus 1", capacity: 9 })
   deal(edit trip, hotel, [["Ani", "Rina", "Budi"]])
   trip.set_lock(hotel, PlaceId(0), true)
   tab = open_trip(trip)

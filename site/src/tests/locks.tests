@@ -4,9 +4,8 @@ import test_tabs { BrowserTab, css, open_tab, role }
 import ./helpers {
   carry_out, choose_file, choose_hotel, open_trip, pick, saved_contents, saved_trip,
 }
-import ../rules/example
-import ../rules/plan { Place, PlaceId, Plan }
-import ../rules/samples { deal, madinah, makkah, two_hotels }
+import ../rules/plan { Place, PlaceId }
+import ../rules/samples { deal, makkah, two_hotels }
 import ../rules/trip { Trip }
 
 with test_tabs
@@ -93,11 +92,7 @@ test "a trip from before there were locks has its hotels, beds and seats, and no
 }
 
 fn with_two_buses() -> Trip {
-  var trip = two_hotels(["Ani", "Dewi"], [2, 2], [2, 2])
-  for number in 1..=2 {
-    _ = trip.add_place(:bus, Place { name: "Bus {number}", capacity: 2 })
-  }
-
+  var trip = two_hotels(["Ani", "Dewi"], [2, 2], [2, 2], buses: [2, 2])
   for venue in trip.venues() { deal(edit trip, venue, [["Ani"]]) }
   trip
 }

@@ -1,10 +1,9 @@
 // The manifest is pasted again whenever it grows.
 import test_tabs { BrowserTab, css, open_tab }
 import ./helpers { open_trip, planeload, saved_trip }
-import ../rules/plan { Place }
-import ../rules/samples { hotel, venue_of }
+import ../rules/samples { deal, hotel, one_hotel }
 import ../rules/trip { Trip }
-import ../rules/web { Space, Traveler }
+import ../rules/web { Traveler }
 import ../words
 
 with test_tabs
@@ -21,14 +20,10 @@ fn booked(tab: BrowserTab) -> List<Text> {
 }
 
 test "those who are already on the trip are skipped, and their namesakes aren't" {
-  var trip = Trip("Two")
+  var trip = one_hotel([], rooms: [2], buses: [2])
   _ = trip.add_traveler(Traveler { name: "Siti Aminah", sex: :woman, age: 70 })
   _ = trip.add_traveler(Traveler { name: "Budi", sex: :man, age: 40 })
-  for space in Space.all {
-    place = trip.add_place(venue_of(space), Place { name: space.title, capacity: 2 })
-    expect trip.move(venue_of(space), Set.of(trip.everyone()), place)
-  }
-
+  for venue in trip.venues() { deal(edit trip, venue, [["Siti Aminah", "Budi"]]) }
   tab = open_trip(trip)
   lines = ["SITI AMINAH, P, 70, kursi roda", "Budi, L, 40", "Budi, L, 41", "Siti Aminah, P, 70"]
   paste(tab, lines)

@@ -1,8 +1,8 @@
 import test_tabs { BrowserTab, css, open_tab, role }
 import ./helpers { are_strands, begin_carrying, begin_loop, caption, open_trip }
-import ../rules/example { group_of, pair_of }
+import ../rules/example { pair_of }
 import ../rules/plan { PlaceId }
-import ../rules/samples { venue_of }
+import ../rules/samples { group_of, venue_of }
 import ../rules/web { Space, Tie }
 
 with test_tabs

@@ -1,7 +1,6 @@
 import test_tabs { BrowserTab, css, open_tab, wait }
 import ./helpers { carry_out }
 import ../rules/example
-import ../rules/rooming { Rules }
 
 with test_tabs
 

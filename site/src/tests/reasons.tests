@@ -3,15 +3,13 @@ import test_tabs { css, role }
 import ./helpers { carry_out, open_trip }
 import ../rules/example { pair_of }
 import ../rules/listing
-import ../rules/plan { Place }
-import ../rules/samples { Sample, madinah_id, two_hotels, venue_of }
+import ../rules/samples { Sample, one_hotel, venue_of }
 import ../rules/trip { Trip }
 import ../rules/web { Space, Tie }
 import ../words
 
 // What the panel and Lists both say after a suggestion.
-fn reasons(take trip: Trip) -> List<Text> {
-  expect trip.remove_hotel(madinah_id)
+fn reasons(trip: Trip) -> List<Text> {
   tab = open_trip(trip)
   carry_out(tab, "Suggest rooms and buses")
   in_panel = tab.texts(css(".entry small"))
@@ -21,17 +19,13 @@ fn reasons(take trip: Trip) -> List<Text> {
 }
 
 test "two who have just a wish are told that no place holds two" with test_tabs {
-  var trip = two_hotels(["Ani", "Rina"], [1, 1], [])
-  for number in 1..=2 {
-    _ = trip.add_place(:bus, Place { name: "Bus {number}", capacity: 1 })
-  }
-
+  var trip = one_hotel(["Ani", "Rina"], rooms: [1, 1], buses: [1, 1])
   trip.tie(pair_of(trip, "Ani", "Rina"), Tie { room: :wish, bus: :wish })
   expect reasons(trip) == ["No room has 2 beds.", "No bus has 2 seats."]
 }
 
 test "two who each have to bring someone are told that it's their firm ties" with test_tabs {
-  var trip = two_hotels(["Ani", "Rina", "Dewi", "Sari"], [2, 2], [])
+  var trip = one_hotel(["Ani", "Rina", "Dewi", "Sari"], rooms: [2, 2])
   trip.tie(pair_of(trip, "Ani", "Rina"), Tie { room: :must })
   trip.tie(pair_of(trip, "Dewi", "Sari"), Tie { room: :must })
   trip.tie(pair_of(trip, "Rina", "Dewi"), Tie { room: :wish })

@@ -3,24 +3,14 @@ import json
 import test_tabs { BrowserTab, css, open_tab, role, wait }
 import ./helpers { open_trip, saved_trip }
 import ../rules/example
-import ../rules/plan { Place }
-import ../rules/samples { hotel, venue_of }
+import ../rules/samples { hotel, one_hotel }
 import ../rules/trip { Trip }
-import ../rules/web { Space, Traveler }
 
 with test_tabs
 
 const message = "Another tab replaced the trip, so your edit wasn't saved."
 
-fn only_siti() -> Trip {
-  var trip = Trip("Mine")
-  _ = trip.add_traveler(Traveler { name: "Siti", sex: :woman, age: 70 })
-  for space in Space.all {
-    _ = trip.add_place(venue_of(space), Place { name: "My {space.name}", capacity: 2 })
-  }
-
-  trip
-}
+fn only_siti() -> Trip { one_hotel(["Siti"], rooms: [2], buses: [2]) }
 
 // The first traveler, room or bus of whichever trip is open.
 table Subject | screen: Str {

@@ -1,10 +1,10 @@
 // The claims stop at the problems and the lists that are found. These follow them onto the page.
 import test_tabs { css, role }
 import ./helpers { are_strands, open_trip }
-import ../rules/example { group_of }
+import ../rules/example
 import ../rules/plan { Place, PlaceId }
 import ../rules/problems
-import ../rules/samples { Journey, Sample, Who, hotel, venue_of }
+import ../rules/samples { Journey, Sample, Who, group_of, hotel, venue_of }
 import ../rules/standing
 import ../rules/trip { Trip }
 import ../rules/units { Unit }

@@ -2,7 +2,8 @@
 import test_tabs { BrowserTab, css, role }
 import ./helpers { carry_out, open_trip, saved_trip }
 import ../rules/example { id_of }
-import ../rules/plan { Place, PlaceId }
+import ../rules/plan { PlaceId }
+import ../rules/samples { one_hotel }
 import ../rules/trip { Trip }
 import ../rules/web { Age, Pair, Tie, Traveler, TravelerId }
 
@@ -14,14 +15,13 @@ fn add_women(edit trip: Trip, count: Size, age: Age) -> List<TravelerId> {
 
 // Twelve women who would all like to ride together, an elder, and one bus of 12.
 fn friends_and_aminah() -> Trip {
-  var trip = Trip("Friends")
+  var trip = one_hotel([], buses: [12])
   friends = add_women(edit trip, 12, 40)
   for at, second in friends {
     for first in friends[..at] { trip.tie(Pair { first, second }, Tie { bus: :wish }) }
   }
 
   _ = trip.add_traveler(Traveler { name: "Aminah", sex: :woman, age: 80 })
-  _ = trip.add_place(:bus, Place { name: "Bus 1", capacity: 12 })
   trip
 }
 
@@ -63,7 +63,7 @@ test "nor do they if she needs a second seat for her daughter" {
 }
 
 test "twenty elders don't get a bus that twenty-one others would fill" {
-  var trip = Trip("Two units")
+  var trip = one_hotel([], buses: [21])
   elders = add_women(edit trip, 20, 70)
   others = add_women(edit trip, 21, 40)
   for unit in [elders, others] {
@@ -72,8 +72,7 @@ test "twenty elders don't get a bus that twenty-one others would fill" {
     }
   }
 
-  bus = trip.add_place(:bus, Place { name: "Bus 1", capacity: 21 })
   tab = open_buses(trip)
   carry_out(tab, "Suggest buses")
-  expect saved_trip(tab).list(:bus, bus) == others
+  expect saved_trip(tab).list(:bus, PlaceId(0)) == others
 }

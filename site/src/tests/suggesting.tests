@@ -1,10 +1,10 @@
 import json
 import test_tabs { BrowserTab, css, in_row, open_tab, role }
 import ./helpers { carry_out, open_trip, person, planeload, saved_trip }
-import ../rules/example { group_of, id_of, pair_of }
+import ../rules/example { id_of, pair_of }
 import ../rules/plan { Place, PlaceId }
 import ../rules/rooming { Rules }
-import ../rules/samples { hotel, venue_of }
+import ../rules/samples { group_of, hotel, venue_of }
 import ../rules/suggest { Start }
 import ../rules/trip { Trip }
 import ../rules/web { Space, Tie }

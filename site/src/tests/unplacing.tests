@@ -3,11 +3,11 @@ import json
 import test_tabs { BrowserTab, css }
 import uuid
 import ./helpers { carry_out, open_trip, planeload, saved_trip }
-import ../rules/example { group_of, id_of, pair_of }
+import ../rules/example { id_of, pair_of }
 import ../rules/plan { Place, PlaceId }
-import ../rules/samples { Sample, hotel, venue_of }
+import ../rules/samples { Sample, deal, group_of, hotel, one_hotel, venue_of }
 import ../rules/trip { Trip }
-import ../rules/web { Name, Pair, Space, Tie, Traveler }
+import ../rules/web { Name, Space, Tie }
 import ../words
 
 with test_tabs
@@ -16,19 +16,13 @@ const family: List<Name> = ["Ani", "Dewi", "Sari", "Rina", "Wati"]
 
 // A family that's too large for either room has been split over both, and Maya has booked late.
 fn split_by_hand() -> Trip {
-  var trip = Trip("Split")
-  ids = family.map(name => trip.add_traveler(Traveler { name, sex: :woman, age: 40 }))
+  var trip = one_hotel(family + ["Maya"], rooms: [3, 3], buses: [10])
   for at in 1..5 {
-    trip.tie(Pair { first: ids[at - 1], second: ids[at] }, Tie { room: :must })
+    trip.tie(pair_of(trip, family[at - 1], family[at]), Tie { room: :must })
   }
 
-  for at, guests in [ids[..3], ids[3..]] {
-    room = trip.add_place(hotel, Place { name: "Room {at + 1}", capacity: 3 })
-    _ = trip.move(hotel, Set.of(guests), room)
-  }
-
-  _ = trip.move(:bus, Set.of(ids), trip.add_place(:bus, Place { name: "Bus 1", capacity: 10 }))
-  _ = trip.add_traveler(Traveler { name: "Maya", sex: :woman, age: 30 })
+  deal(edit trip, hotel, [["Ani", "Dewi", "Sari"], ["Rina", "Wati"]])
+  deal(edit trip, :bus, [["Ani", "Dewi", "Sari", "Rina", "Wati"]])
   trip
 }
 
