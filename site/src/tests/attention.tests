@@ -1,13 +1,10 @@
 import test_tabs { BrowserTab, css, open_tab, role }
-import ./helpers { carry_out, open_trip, planeload, saved_trip }
+import ./helpers { attention, carry_out, open_trip, planeload, saved_trip }
 import ../rules/example { pair_of }
 import ../rules/samples { hotel, one_hotel }
 import ../rules/web { Tie, Traveler }
 
 with test_tabs
-
-// All that the panel says under "Needs attention".
-fn attention(tab: BrowserTab) -> List<Text> { tab.texts(css("#attention h3, #attention p")) }
 
 fn shown_screen(tab: BrowserTab) -> List<Text> { tab.texts(css("[role=tab][aria-selected=true]")) }
 

@@ -1,6 +1,6 @@
 // A suggestion keeps only the rules that were saved, so the forms must save just what they're told.
-import test_tabs { BrowserTab, css, open_tab, role }
-import ./helpers { open_trip, saved_trip }
+import test_tabs
+import ./helpers { open_screen, open_trip, pick, saved_trip }
 import ../rules/example { id_of }
 import ../rules/plan { Place, PlaceId }
 import ../rules/rooming { Rules }
@@ -30,14 +30,9 @@ test "the rules' form keeps the rules that aren't touched" {
   expect saved_trip(tab).rules == Rules { ..trip.rules, wheelchairs_need_step_free: true }
 }
 
-fn pick_room(tab: BrowserTab, name: Str) {
-  tab.click(role(:tab, "Rooms"))
-  tab.press_in(css(".zone[aria-label^='{name} ']"), "enter")
-}
-
 test "a room is step-free just when its form says so" {
-  tab = open_tab("/")
-  pick_room(tab, "Room 101")
+  tab = open_screen(example.trip(), "Rooms")
+  pick(tab, "Room 101")
   tab.click("Edit")
   tab.type("Beds", "4")
   tab.click("Save")
@@ -65,8 +60,8 @@ test "removing a room unplaces its guests, who keep their seats" {
     expect trip.move(venue_of(space), group_of(trip, ["Sri", "Ayu"]), PlaceId(0))
   }
 
-  tab = open_trip(trip)
-  pick_room(tab, "Room 101")
+  tab = open_screen(trip, "Rooms")
+  pick(tab, "Room 101")
   tab.click("Remove")
   saved = saved_trip(tab)
   expect saved.plan(hotel).places.values() == trip.plan(hotel).places.values()[1..]

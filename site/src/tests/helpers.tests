@@ -1,5 +1,5 @@
 import json
-import test_tabs { BrowserTab, css, open_tab, wait }
+import test_tabs { BrowserTab, css, open_tab, role, wait }
 import uuid
 import ../board/spacing
 import ../rules/plan { Capacity }
@@ -10,6 +10,14 @@ import ../rules/web { Pair, Sex, Tie, Traveler }
 pub fn open_trip(trip: Trip) -> BrowserTab {
   tab = open_tab("/")
   tab.store(:local, "trip", json.encode(trip))
+  tab
+}
+
+// Figures that stand still can be measured and picked up at once, but that takes Chromium.
+pub fn open_screen(trip: Trip, screen: Str, is_still: Bool = false) -> BrowserTab {
+  tab = open_trip(trip)
+  if is_still { tab.set_reduced_motion(true) }
+  tab.click(role(:tab, screen))
   tab
 }
 
@@ -47,6 +55,12 @@ pub fn shown_hotel(tab: BrowserTab) -> Text {
 pub fn pick(tab: BrowserTab, place: Str) {
   tab.press_in(css(".zone[aria-label^='{place} ']"), "enter")
 }
+
+// All that the panel says under "Needs attention".
+pub fn attention(tab: BrowserTab) -> List<Text> { tab.texts(css("#attention h3, #attention p")) }
+
+// The title and the text of the dialog that's open.
+pub fn question(tab: BrowserTab) -> List<Text> { tab.texts(css("dialog :is(h2, p)")) }
 
 pub fn caption(tab: BrowserTab) -> Text { tab.texts(css(".caption")).join("") }
 

@@ -1,7 +1,7 @@
 // Which hotels Suggest, Place the rest and Unplace everyone change, and what Place the rest asks.
 import json
-import test_tabs { BrowserTab, css, open_tab, role }
-import ./helpers { carry_out, choose_hotel, open_trip, saved_trip, shown_hotel }
+import test_tabs { css, open_tab, role }
+import ./helpers { carry_out, choose_hotel, open_trip, question, saved_trip, shown_hotel }
 import ../rules/example { id_of }
 import ../rules/plan { Place, PlaceId }
 import ../rules/samples { deal, madinah, makkah, rooms_of, two_hotels }
@@ -9,8 +9,6 @@ import ../rules/trip { Trip }
 import ../rules/web { Traveler }
 
 with test_tabs
-
-fn question(tab: BrowserTab) -> List<Text> { tab.texts(css("dialog :is(h2, p)")) }
 
 fn placed(trip: Trip) -> List<Size> { trip.venues().map(venue => trip.plan(venue).seats.size) }
 

@@ -1,6 +1,8 @@
 // Needs attention covers every hotel, whichever is shown.
-import test_tabs { BrowserTab, css, in_row, role }
-import ./helpers { are_strands, carry_out, choose_hotel, open_trip, saved_trip, shown_hotel }
+import test_tabs { css, in_row, role }
+import ./helpers {
+  are_strands, attention, carry_out, choose_hotel, open_screen, open_trip, saved_trip, shown_hotel,
+}
 import ../rules/example { pair_of }
 import ../rules/plan { Place, PlaceId }
 import ../rules/samples { deal, madinah, makkah, two_hotels }
@@ -8,8 +10,6 @@ import ../rules/trip { Trip }
 import ../rules/web { Tie, Traveler }
 
 with test_tabs
-
-fn attention(tab: BrowserTab) -> List<Text> { tab.texts(css("#attention h3, #attention p")) }
 
 test "a unit that's too large in one hotel gets a card for that one, and is red on Ties" {
   tab = open_trip(samples.chain_of_three())
@@ -75,8 +75,7 @@ test "each card's link leads to its hotel" {
     ("The rules allow no room in Madinah for Tuti", "Tuti"),
   )
 
-  tab = open_trip(troubled_in_madinah())
-  tab.click(role(:tab, each("Ties", "Buses")))
+  tab = open_screen(troubled_in_madinah(), each("Ties", "Buses"))
   tab.click(in_row(card, "Show on the board"))
   expect shown_hotel(tab) == "Madinah" and tab.texts(css(".side-panel h2")) == [panel]
 }

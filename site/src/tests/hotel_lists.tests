@@ -1,6 +1,6 @@
 // The sheets, the table and the download of a trip that has several hotels.
 import test_tabs { BrowserTab, css, open_tab, role, wait }
-import ./helpers { carry_out, choose_hotel, open_trip }
+import ./helpers { carry_out, choose_hotel, open_screen, open_trip }
 import ../rules/example { pair_of }
 import ../rules/plan { Place }
 import ../rules/samples { deal, group_of, madinah, makkah, two_hotels }
@@ -79,8 +79,7 @@ fn dealt_by_hand() -> Trip {
 }
 
 test "each hotel has its own cautions, unplaced and unmet wishes" {
-  tab = open_trip(dealt_by_hand())
-  tab.click(role(:tab, "Lists"))
+  tab = open_screen(dealt_by_hand(), "Lists")
   expect on_sheet(tab, "Makkah", ".caution")
     == ["Ani and Dewi must share a room. Ani is in Room 101, and Dewi is in Room 102."]
   expect on_sheet(tab, "Madinah", ".caution") == ["Room 101: Sari and Budi have no family tie."]
@@ -96,8 +95,7 @@ test "each hotel has its own cautions, unplaced and unmet wishes" {
 }
 
 test "the table sorts and searches by each hotel's rooms, and follows the hotels as they change" {
-  tab = open_trip(dealt_by_hand())
-  tab.click(role(:tab, "Travelers"))
+  tab = open_screen(dealt_by_hand(), "Travelers")
   tab.click(css("th button", text: "Room in Madinah"))
   expect tab.texts(css("tbody .link")) == ["Sari", "Budi", "Ani", "Dewi"]
   tab.type("Search", "no bed")
@@ -113,8 +111,7 @@ test "the table sorts and searches by each hotel's rooms, and follows the hotels
 }
 
 test "the table can be shown for two hotels while nobody is traveling" {
-  tab = open_trip(two_hotels([], [], []))
-  tab.click(role(:tab, "Travelers"))
+  tab = open_screen(two_hotels([], [], []), "Travelers")
   expect tab.is_visible("Nobody is traveling yet.")
 }
 
@@ -127,8 +124,7 @@ test "each of a dozen hotels has its column, which is searched and downloaded" {
     expect trip.move(venue, group_of(trip, ["Dewi"]), room)
   }
 
-  tab = open_trip(trip)
-  tab.click(role(:tab, "Travelers"))
+  tab = open_screen(trip, "Travelers")
   tab.type("Search", "suite 12")
   wait(1s)
   row: List<Text> = ["Dewi", "Woman", "40", "", "No bed", "No bed"]

@@ -228,9 +228,7 @@ test "a file is refused if it has no hotel, two of one name, or a second that's 
   choose_file(tab, sound.replace(right, wrong))
   expect tab.texts(role(:alert)) == [message] and saved_trip(tab) == example.trip()
   tab.click("Done")
-  tab.add_file("sound.json", "application/json", sound)
-  tab.click("Trip")
-  tab.type(css("input[type=file]"), "sound.json")
+  choose_file(tab, sound)
   tab.click("Replace")
   expect saved_trip(tab).hotels == trip.hotels
 }

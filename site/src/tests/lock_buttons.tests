@@ -1,22 +1,17 @@
 // What Suggest, Place the rest and Unplace everyone do when something is locked.
 import json
 import test_tabs { BrowserTab, css, role, wait }
-import ./helpers { begin_carrying, carry_out, choose_hotel, open_trip, pick, saved_trip }
+import ./helpers {
+  begin_carrying, carry_out, choose_hotel, open_screen, open_trip, pick, saved_trip,
+}
 import ../rules/example { pair_of }
 import ../rules/plan { PlaceId }
 import ../rules/samples { Journey, deal, hotel, madinah, makkah, one_hotel, rooms_of, two_hotels }
-import ../rules/trip { Trip }
 import ../rules/venue { Venue }
 import ../rules/web { Tie, Traveler }
 import ../words
 
 with test_tabs
-
-fn open_screen(trip: Trip, screen: Str) -> BrowserTab {
-  tab = open_trip(trip)
-  tab.click(role(:tab, screen))
-  tab
-}
 
 fn press_in_panel(tab: BrowserTab, place: Str, button: Str) {
   pick(tab, place)

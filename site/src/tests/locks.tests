@@ -2,7 +2,7 @@
 import json
 import test_tabs { BrowserTab, css, open_tab, role }
 import ./helpers {
-  carry_out, choose_file, choose_hotel, open_trip, pick, saved_contents, saved_trip,
+  carry_out, choose_file, choose_hotel, open_screen, open_trip, pick, saved_contents, saved_trip,
 }
 import ../rules/plan { Place, PlaceId }
 import ../rules/samples { deal, makkah, two_hotels }
@@ -99,8 +99,7 @@ fn with_two_buses() -> Trip {
 
 test "a lock belongs to one room of one hotel, or to one bus, which may be empty" {
   trip = with_two_buses()
-  tab = open_trip(trip)
-  tab.click(role(:tab, "Rooms"))
+  tab = open_screen(trip, "Rooms")
   choose_hotel(tab, "Madinah")
   pick(tab, "Room 101")
   tab.click("Lock")
@@ -119,8 +118,7 @@ test "a lock belongs to one room of one hotel, or to one bus, which may be empty
 test "a locked room stays locked as people come and go by hand, and its lock goes with it" {
   var trip = with_two_buses()
   trip.set_lock(makkah, PlaceId(1), true)
-  tab = open_trip(trip)
-  tab.click(role(:tab, "Rooms"))
+  tab = open_screen(trip, "Rooms")
   for name in ["Ani", "Dewi"] {
     tab.press_in(name, "enter")
     tab.click(css(".choice b", text: "Room 102"))

@@ -1,17 +1,13 @@
 // Finding one's way round a board that's zoomed in, with no mouse.
 import test_tabs { BrowserTab, css, in_row, open_tab, role }
-import ./helpers { person, saved_trip }
+import ./helpers { open_screen, person, saved_trip }
 import ../rules/example { id_of }
 import ../rules/web { Spot }
 
 with test_tabs
 
-fn open_zoomed(screen: Str) -> BrowserTab {
-  tab = open_tab("/")
-  tab.set_reduced_motion(true)
-  tab.click(role(:tab, screen))
+fn zoom_in_twice(tab: BrowserTab) {
   for _ in 0..2 { tab.press_in("Zoom in", "enter") }
-  tab
 }
 
 fn is_in_view(tab: BrowserTab, target: Str) -> Bool {
@@ -22,7 +18,8 @@ fn is_in_view(tab: BrowserTab, target: Str) -> Bool {
 
 test "the arrows look around" {
   set_time_limit(120s)
-  tab = open_zoomed("Ties")
+  tab = open_screen(example.trip(), "Ties", is_still: true)
+  zoom_in_twice(tab)
   tab.focus("Aminah")
   expect not is_in_view(tab, person("Aminah"))
   for _ in 0..18 { tab.press("left") }  // Each press goes a tenth of the view, which is 285 by 205.
@@ -49,7 +46,8 @@ test "Shift and an arrow slide those who are picked across the web" {
 
 test "whatever Tab goes to on the board is in view" {
   set_time_limit(5m)
-  tab = open_zoomed(each("Ties", "Rooms", "Buses"))
+  tab = open_screen(example.trip(), each("Ties", "Rooms", "Buses"), is_still: true)
+  zoom_in_twice(tab)
   stops = tab.count(css("#board [tabindex]"))
   tab.focus(css(".adders button:last-child"))
   for key in List.filled(stops, "tab") + List.filled(stops - 1, "shift+tab") {
@@ -59,7 +57,8 @@ test "whatever Tab goes to on the board is in view" {
 }
 
 test "whoever a link leads to on the board is in view" {
-  tab = open_zoomed("Ties")
+  tab = open_screen(example.trip(), "Ties", is_still: true)
+  zoom_in_twice(tab)
   expect not is_in_view(tab, person("Tuti"))
   if each(true, false) {
     tab.click(in_row("Tuti is an elder traveling alone", "Show on the board"))

@@ -1,5 +1,5 @@
-import test_tabs { BrowserTab, css, open_tab, role }
-import ./helpers { are_strands, begin_carrying, begin_loop, caption, open_trip }
+import test_tabs { css, open_tab, role }
+import ./helpers { are_strands, begin_carrying, begin_loop, caption, open_screen, open_trip }
 import ../rules/example { pair_of }
 import ../rules/plan { PlaceId }
 import ../rules/samples { group_of, venue_of }
@@ -80,16 +80,8 @@ test "a group that no room can hold is offered none" {
   expect tab.is_visible("No room has 5 beds free.") and tab.count(css(".choice")) == 0
 }
 
-// Opens the rooms' screen with the figures standing still, so that they can be picked up at once.
-fn open_rooms() -> BrowserTab {
-  tab = open_tab("/")
-  tab.set_reduced_motion(true)
-  tab.click("Rooms")
-  tab
-}
-
 test "carrying someone over a room tells what would break, and dropping them puts them in it" {
-  tab = open_rooms()
+  tab = open_screen(example.trip(), "Rooms", is_still: true)
   begin_carrying(tab, "Sri", "Room 207")
   expect caption(tab) == "Room 207: breaks 1 firm tie and 1 wish"
   tab.pointer_up()
@@ -112,7 +104,7 @@ test "carrying someone over a room tells what would break, and dropping them put
 }
 
 test "someone who's dropped outside every room, or let go with Escape, stays where they were" {
-  tab = open_rooms()
+  tab = open_screen(example.trip(), "Rooms", is_still: true)
   begin_carrying(tab, "Sri", "Room 207")
   tab.press("escape")
   tab.pointer_up()
@@ -123,8 +115,7 @@ test "someone who's dropped outside every room, or let go with Escape, stays whe
 }
 
 test "rooms are added in a batch, and a larger one cures the oversized unit" {
-  tab = open_tab("/")
-  tab.click("Rooms")
+  tab = open_screen(example.trip(), "Rooms")
   tab.click("Add rooms")
   expect tab.value("Name") == "Room 209"
   tab.type("How many", "2")
@@ -137,7 +128,7 @@ test "rooms are added in a batch, and a larger one cures the oversized unit" {
 }
 
 test "rooms with long names keep their numbers on the board" {
-  tab = open_rooms()
+  tab = open_screen(example.trip(), "Rooms", is_still: true)
   tab.click("Add rooms")
   tab.type("Name", "Kamar Madinah 101")
   tab.type("How many", "2")
@@ -151,8 +142,7 @@ test "rooms with long names keep their numbers on the board" {
 }
 
 test "a bus can't be made too small or take another's name, and removing it unplaces its riders" {
-  tab = open_tab("/")
-  tab.click("Buses")
+  tab = open_screen(example.trip(), "Buses")
   tab.press_in("Dewi", "enter")
   tab.click("Take them along")
   tab.click(css(".choice:first-child"))
@@ -188,7 +178,7 @@ test "a loop that's interrupted by printing is forgotten" {
 }
 
 test "the preview of a room goes when Undo takes the room away" {
-  tab = open_rooms()
+  tab = open_screen(example.trip(), "Rooms", is_still: true)
   tab.click("Add rooms")
   tab.click("Add")
   tab.press_in("Maya", "enter")
@@ -199,8 +189,7 @@ test "the preview of a room goes when Undo takes the room away" {
 }
 
 test "a bus that parts two roommates shows their tie as broken, on the web too" {
-  tab = open_tab("/")
-  tab.click("Buses")
+  tab = open_screen(example.trip(), "Buses")
   tab.press_in("Sri", "enter")
   tab.click(css(".choice b", text: "Bus 2"))
   expect are_strands(tab, ".must.parted", ["Sri and Ayu must share a bus"])

@@ -1,7 +1,7 @@
 // Ids begin again in each trip, so an edit that's begun in one mustn't be saved in another.
 import json
 import test_tabs { BrowserTab, css, open_tab, role, wait }
-import ./helpers { open_trip, saved_trip }
+import ./helpers { choose_file, open_trip, pick, saved_trip }
 import ../rules/example
 import ../rules/samples { hotel, one_hotel }
 import ../rules/trip { Trip }
@@ -22,14 +22,12 @@ table Subject | screen: Str {
 fn begin_renaming(tab: BrowserTab, subject: Subject) {
   trip = saved_trip(tab)
   tab.click(role(:tab, subject.screen))
-  tab.press_in(
-    match subject {
-      :traveler => css(".person[aria-label='{trip.web.travelers.values()[0].name}']")
-      :room => css(".zone[aria-label^='{trip.plan(hotel).places.values()[0].name} ']")
-      :bus => css(".zone[aria-label^='{trip.buses.places.values()[0].name} ']")
-    },
-    "enter",
-  )
+  match subject {
+    :traveler => tab.press_in(trip.web.travelers.values()[0].name, "enter")
+    :room => pick(tab, trip.plan(hotel).places.values()[0].name)
+    :bus => pick(tab, trip.buses.places.values()[0].name)
+  }
+
   tab.click("Edit")
   tab.type("Name", "Siti Aminah")
 }
@@ -72,7 +70,7 @@ test "it stays open if the other tab only adds a traveler" {
 type Step = add_traveler | rename_trip | load_example | start_new | open_file | undo | redo
 
 fn take_step(tab: BrowserTab, step: Step) {
-  if step is :rename_trip | :start_new | :open_file { tab.click("Trip") }
+  if step is :rename_trip | :start_new { tab.click("Trip") }
   match step {
     :add_traveler => add_budi(tab)
     :rename_trip => {
@@ -81,10 +79,7 @@ fn take_step(tab: BrowserTab, step: Step) {
     }
     :load_example => load_example(tab)
     :start_new => tab.click("Start a new trip")
-    :open_file => {
-      tab.add_file("trip.json", "application/json", json.encode(saved_trip(tab)))
-      tab.type(css("input[type=file]"), "trip.json")
-    }
+    :open_file => choose_file(tab, json.encode(saved_trip(tab)))
     :undo => tab.click("Undo")
     :redo => tab.click("Redo")
   }
@@ -149,9 +144,7 @@ test "a trip that was saved without an id still opens, from the browser and from
   if each(true, false) {
     tab.store(:local, "trip", trip_without_id)
   } else {
-    tab.add_file("trip.json", "application/json", trip_without_id)
-    tab.click("Trip")
-    tab.type(css("input[type=file]"), "trip.json")
+    choose_file(tab, trip_without_id)
     tab.click("Replace")
   }
 

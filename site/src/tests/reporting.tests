@@ -1,6 +1,6 @@
 // The claims stop at the problems and the lists that are found. These follow them onto the page.
 import test_tabs { css, role }
-import ./helpers { are_strands, open_trip }
+import ./helpers { are_strands, open_screen, open_trip }
 import ../rules/example
 import ../rules/plan { Place, PlaceId }
 import ../rules/problems
@@ -50,8 +50,7 @@ test "every kind of problem gets its card, however many there are" {
 }
 
 test "each printed sheet cautions of all that its own plan breaks" {
-  tab = open_trip(troubled())
-  tab.click(role(:tab, "Lists"))
+  tab = open_screen(troubled(), "Lists")
   expect tab.texts(css("[aria-label='Rooming list'] .caution")) == [
     "Aminah and Dewi must share a room. Aminah is in Room 201, and Dewi has no bed.",
     "Darmawan and Rizki must share a room. Darmawan is in Room 202, and Rizki is in Room 101.",

@@ -1,7 +1,7 @@
 // In each hotel after the first, the buttons keep together those who shared a room just before.
 import json
-import test_tabs { BrowserTab, css, role }
-import ./helpers { carry_out, choose_hotel, open_trip, saved_trip }
+import test_tabs { BrowserTab, css }
+import ./helpers { carry_out, choose_hotel, open_screen, open_trip, saved_trip }
 import ../rules/example { pair_of }
 import ../rules/plan { Capacity }
 import ../rules/samples { deal, madinah, makkah, rooms_of, two_hotels }
@@ -13,13 +13,6 @@ with test_tabs
 
 const six: List<Name> = ["Ani", "Dewi", "Sari", "Rina", "Wati", "Maya"]
 
-fn open_rooms(trip: Trip, hotel: Str) -> BrowserTab {
-  tab = open_trip(trip)
-  tab.click(role(:tab, "Rooms"))
-  choose_hotel(tab, hotel)
-  tab
-}
-
 fn figure(tab: BrowserTab) -> Text { tab.texts(css(".roommates")).join("") }
 
 fn two_pairs() -> Trip {
@@ -29,7 +22,8 @@ fn two_pairs() -> Trip {
 }
 
 test "every press keeps Makkah's pairs, and the first hotel has no figure" {
-  tab = open_rooms(two_pairs(), "Madinah")
+  tab = open_screen(two_pairs(), "Rooms")
+  choose_hotel(tab, "Madinah")
   expect figure(tab) == "0 of 2 pairs of roommates kept from Makkah"
   for _ in 0..8 {
     carry_out(tab, "Suggest rooms")
@@ -45,7 +39,8 @@ test "one wish outweighs both pairs, and is unmet only in Makkah" {
   var trip = two_pairs()
   deal(edit trip, madinah, [["Ani", "Rina"], ["Dewi", "Sari"]])
   trip.tie(pair_of(trip, "Ani", "Dewi"), Tie { room: :wish })
-  tab = open_rooms(trip, "Madinah")
+  tab = open_screen(trip, "Rooms")
+  choose_hotel(tab, "Madinah")
   carry_out(tab, "Suggest rooms")
   expect rooms_of(saved_trip(tab), madinah) == [["Ani", "Dewi"], ["Sari", "Rina"]]
   expect figure(tab) == "0 of 2 pairs of roommates kept from Makkah"
@@ -59,7 +54,8 @@ test "in rooms of other sizes, as many pairs are kept as can be" {
   (sizes, kept): (List<Capacity>, Int) = each(([4, 2], 4), ([2, 2, 2], 2))
   var trip = two_hotels(six, [3, 3], sizes)
   deal(edit trip, makkah, [["Ani", "Sari", "Wati"], ["Dewi", "Rina", "Maya"]])
-  tab = open_rooms(trip, "Madinah")
+  tab = open_screen(trip, "Rooms")
+  choose_hotel(tab, "Madinah")
   carry_out(tab, "Suggest rooms")
   expect tab.texts(css(".tally.room p")) == ["6 of 6 have a bed in Madinah"]
   expect figure(tab) == "{kept} of 6 pairs of roommates kept from Makkah"
@@ -70,7 +66,8 @@ test "a third hotel follows the second, and the first once the second is removed
   deal(edit trip, madinah, [["Ani", "Dewi"], ["Sari", "Rina"]])
   expect trip.add_hotel(HotelId(2), "Jeddah", rooms: copy trip.plan(makkah))
   jeddah = Venue.hotel(HotelId(2))
-  tab = open_rooms(trip, "Jeddah")
+  tab = open_screen(trip, "Rooms")
+  choose_hotel(tab, "Jeddah")
   carry_out(tab, "Suggest rooms")
   expect rooms_of(saved_trip(tab), jeddah) == rooms_of(trip, madinah)
   expect figure(tab) == "2 of 2 pairs of roommates kept from Madinah"
@@ -95,7 +92,8 @@ test "on Ties, each hotel follows the new plan of the one before" {
 test "a planeload keeps all its pairs in rooms that match, and Place the rest puts them back" {
   set_time_limit(120s)
   trip = samples.dealt_planeload(each(1, 2))
-  tab = open_rooms(trip, "Madinah")
+  tab = open_screen(trip, "Rooms")
+  choose_hotel(tab, "Madinah")
   carry_out(tab, "Suggest rooms")
   expect tab.texts(css(".tally.room p")) == ["440 of 440 have a bed in Madinah"]
   expect figure(tab) == "520 of 520 pairs of roommates kept from Makkah"

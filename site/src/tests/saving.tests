@@ -1,6 +1,6 @@
 import json
 import test_tabs { BrowserTab, css, open_tab, role }
-import ./helpers { carry_out, open_trip, saved_contents, saved_trip }
+import ./helpers { carry_out, choose_file, open_trip, saved_contents, saved_trip }
 import ../rules/example
 import ../rules/plan { Place }
 import ../rules/rooming { Rules }
@@ -80,9 +80,7 @@ test "a trip is saved to a file, and opens again after a new one was started" {
   tab.click("Replace")
   expect tab.is_visible("Nobody is traveling yet") and saved_trip(tab).rules.mixing == :anyone
 
-  tab.add_file("trip.json", "application/json", tab.downloads()[0].body)
-  tab.click("Trip")
-  tab.type(css("input[type=file]"), "trip.json")
+  choose_file(tab, tab.downloads()[0].text())
   tab.click("Replace")
   expect saved_contents(tab) == before and tab.count(css(".person")) == 30
 }
@@ -161,26 +159,18 @@ test "each of the dialog's buttons keeps the rules, and what's typed names the a
 
 test "a file that isn't a trip changes nothing" {
   tab = open_tab("/")
-  tab.add_file("other.json", "application/json", `{"name":"Other"}`)
-  tab.click("Trip")
-  tab.type(css("input[type=file]"), "other.json")
+  choose_file(tab, `{"name":"Other"}`)
   expect tab.is_visible("That file isn't a trip that this page can read.")
   tab.type("Name", "Haji 2027")
   tab.click("Done")
   expect tab.texts(css("h1")) == ["Haji 2027"] and tab.count(css(".person")) == 30
 }
 
-fn choose_file(tab: BrowserTab, trip: Trip) {
-  tab.add_file("trip.json", "application/json", json.encode(trip))
-  tab.click("Trip")
-  tab.type(css("input[type=file]"), "trip.json")
-}
-
 test "a file in which two rooms have one name is refused, and the name is given" {
   var trip = example.trip()
   _ = trip.add_place(hotel, Place { name: "room 201", capacity: 2 })
   tab = open_tab("/")
-  choose_file(tab, trip)
+  choose_file(tab, json.encode(trip))
   expect tab.texts(role(:alert))
     == ["That file has two rooms named “room 201”, so their lists couldn't be told apart."]
   expect not tab.is_visible("Replace")
@@ -210,7 +200,7 @@ test "a file can be opened just if its rooms' names all differ, and its buses' t
   }
 
   tab = open_tab("/")
-  choose_file(tab, trip)
+  choose_file(tab, json.encode(trip))
   expect tab.is_visible("Replace")
     == (Set.of(rooms.map(room => room.meant)).size == 3 and buses[0].meant != buses[1].meant)
 }

@@ -1,6 +1,6 @@
 // Who gets a place when there aren't enough for everyone.
-import test_tabs { BrowserTab, css, role }
-import ./helpers { carry_out, open_trip, saved_trip }
+import test_tabs { BrowserTab, css }
+import ./helpers { carry_out, open_screen, saved_trip }
 import ../rules/example { id_of }
 import ../rules/plan { PlaceId }
 import ../rules/samples { one_hotel }
@@ -25,12 +25,6 @@ fn friends_and_aminah() -> Trip {
   trip
 }
 
-fn open_buses(trip: Trip) -> BrowserTab {
-  tab = open_trip(trip)
-  tab.click(role(:tab, "Buses"))
-  tab
-}
-
 fn tally(tab: BrowserTab) -> List<Text> { tab.texts(css(".tally.bus :is(p, small)")) }
 
 test "twelve friends' wishes don't cost an elder her seat" {
@@ -40,7 +34,7 @@ test "twelve friends' wishes don't cost an elder her seat" {
     expect trip.move(:bus, Set.of(trip.everyone()[..12]), PlaceId(0))
   }
 
-  tab = open_buses(trip)
+  tab = open_screen(trip, "Buses")
   if are_friends_seated {
     carry_out(tab, "Place the rest")
     expect tab.count(css("dialog")) == 0 and saved_trip(tab) == trip
@@ -56,7 +50,7 @@ test "nor do they if she needs a second seat for her daughter" {
   aminah = id_of(trip, "Aminah")
   dewi = trip.add_traveler(Traveler { name: "Dewi", sex: :woman, age: 50 })
   trip.tie(Pair { first: aminah, second: dewi }, Tie { relation: :family, bus: :must })
-  tab = open_buses(trip)
+  tab = open_screen(trip, "Buses")
   carry_out(tab, "Suggest buses")
   expect [aminah, dewi].all(id => saved_trip(tab).buses.seats.has(id))
   expect tally(tab) == ["12 of 14 have a seat", "45 of 66 wishes met"]
@@ -72,7 +66,7 @@ test "twenty elders don't get a bus that twenty-one others would fill" {
     }
   }
 
-  tab = open_buses(trip)
+  tab = open_screen(trip, "Buses")
   carry_out(tab, "Suggest buses")
   expect saved_trip(tab).list(:bus, PlaceId(0)) == others
 }

@@ -1,22 +1,16 @@
 // A drag that's let go off a zoomed board, where the scene goes on out of sight.
-import test_tabs { BrowserTab, css, open_tab, role }
-import ./helpers { begin_carrying, caption, carry_out, person, pick, saved_trip }
+import test_tabs { BrowserTab, css, role }
+import ./helpers { begin_carrying, caption, carry_out, open_screen, person, pick, saved_trip }
+import ../rules/example
 
 with test_tabs
-
-fn open_screen(screen: Str) -> BrowserTab {
-  tab = open_tab("/")
-  tab.resize(1400, 900)
-  tab.set_reduced_motion(true)
-  tab.click(role(:tab, screen))
-  tab
-}
 
 fn point_in_window(tab: BrowserTab, x: F64, y: F64) { tab.point_at(css(".app"), x, y) }
 
 test "someone who's let go over the side panel or the caption keeps their bed" {
   set_time_limit(120s)
-  tab = open_screen("Rooms")
+  tab = open_screen(example.trip(), "Rooms", is_still: true)
+  tab.resize(1400, 900)
   begin_carrying(tab, "Maya", "Room 206")
   tab.pointer_up()
   pick(tab, "Room 208")
@@ -39,7 +33,8 @@ test "someone who's let go over the side panel or the caption keeps their bed" {
 }
 
 test "a pen that's let go over the side panel ties nobody" {
-  tab = open_screen("Ties")
+  tab = open_screen(example.trip(), "Ties", is_still: true)
+  tab.resize(1400, 900)
   tab.click("Zoom in")
   tab.click("Room tool: Must share")
   tab.hover(person("Fatimah"))
@@ -59,7 +54,8 @@ fn middles(tab: BrowserTab, selector: Str) -> List<(F64, F64)> {
 test "wherever the board doesn't show, a drag promises nothing and does nothing, until it's back" {
   set_time_limit(5m)
   screen = each("Ties", "Rooms", "Buses")
-  tab = open_screen("Ties")
+  tab = open_screen(example.trip(), "Ties", is_still: true)
+  tab.resize(1400, 900)
   carry_out(tab, "Suggest rooms and buses")
   tab.click(role(:tab, screen))
   tab.click("Zoom in")

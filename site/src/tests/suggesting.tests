@@ -1,6 +1,5 @@
-import json
-import test_tabs { BrowserTab, css, in_row, open_tab, role }
-import ./helpers { carry_out, open_trip, person, planeload, saved_trip }
+import test_tabs { BrowserTab, css, in_row, open_tab }
+import ./helpers { attention, carry_out, open_screen, open_trip, person, planeload, saved_trip }
 import ../rules/example { id_of, pair_of }
 import ../rules/plan { Place, PlaceId }
 import ../rules/rooming { Rules }
@@ -101,8 +100,7 @@ test "each button saves the suggestion for its screen, and changes nothing else"
   (screen, what) = each(("Ties", "rooms and buses"), ("Rooms", "rooms"), ("Buses", "buses"))
   start = each(Start.afresh, Start.around_those_placed)
   before = begun_by_hand()
-  tab = open_trip(before)
-  tab.click(role(:tab, screen))
+  tab = open_screen(before, screen)
   carry_out(tab, if start == :afresh { "Suggest {what}" } else { "Place the rest" })
 
   after = saved_trip(tab)
@@ -131,8 +129,7 @@ test "with everyone seated, Place the rest is offered for a broken tie, and mend
 
   expect trip.move(:bus, Set.of([ayu]), other_bus)
 
-  tab = open_trip(trip)
-  tab.click(role(:tab, "Buses"))
+  tab = open_screen(trip, "Buses")
   carry_out(tab, "Place the rest")
   expect saved_trip(tab).buses.seats == sound.seats and tab.is_disabled("Place the rest")
 }
@@ -195,8 +192,7 @@ test "placing the rest says so if nobody else can be placed" {
 test "in a full hotel, Suggest takes nobody's bed away" {
   set_time_limit(120s)
   trip = samples.full_hotel(20, 792)  // From empty rooms, the first search leaves one of these out.
-  tab = open_trip(trip)
-  tab.click(role(:tab, "Rooms"))
+  tab = open_screen(trip, "Rooms")
   carry_out(tab, "Suggest rooms")
   expect tab.texts(css(".tally.room p")) == ["58 of 58 have a bed"]
   expect saved_trip(tab) == trip and tab.is_visible("No better arrangement was found.")
@@ -204,8 +200,7 @@ test "in a full hotel, Suggest takes nobody's bed away" {
 
 test "a planeload is placed, with not a bed to spare" {
   set_time_limit(120s)
-  tab = open_tab("/")
-  tab.store(:local, "trip", json.encode(planeload()))
+  tab = open_trip(planeload())
   carry_out(tab, "Tidy")
   carry_out(tab, "Suggest rooms and buses")
   expect tab.texts(css(".tally p")) == ["448 of 448 have a bed", "448 of 448 have a seat"]
@@ -217,7 +212,7 @@ test "a planeload is placed, with not a bed to spare" {
   tab.press_in("Pilgrim 6", "enter")
   tab.click("Take out of their room")
   tab.click("Done")
-  expect tab.texts(css("#attention h3, #attention p")) == ["1 traveler has no bed", "Pilgrim 6"]
+  expect attention(tab) == ["1 traveler has no bed", "Pilgrim 6"]
 
   // His own bed is the only one that's free, and nobody else may move.
   carry_out(tab, "Place the rest")
@@ -271,8 +266,7 @@ test "a unit that's too large for any bus shows the room ties in its chain too" 
     expect trip.update_place(:bus, id, Place { name: "Car {Int(id)}", capacity: 3 })
   }
 
-  tab = open_tab("/")
-  tab.store(:local, "trip", json.encode(trip))
+  tab = open_trip(trip)
   expect tab.is_visible("A unit of 4 is too large for any bus")
   expect tab.texts(css(".chain b")) == ["Aminah – Dewi", "Dewi – Budi", "Budi – Fajar"]
   expect tab.texts(css(".chain small"))

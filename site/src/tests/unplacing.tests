@@ -1,8 +1,8 @@
 // Place the rest asks before it leaves anyone without the bed or the seat that they had.
 import json
-import test_tabs { BrowserTab, css }
+import test_tabs { css }
 import uuid
-import ./helpers { carry_out, open_trip, planeload, saved_trip }
+import ./helpers { carry_out, open_trip, planeload, question, saved_trip }
 import ../rules/example { id_of, pair_of }
 import ../rules/plan { Place, PlaceId }
 import ../rules/samples { Sample, deal, group_of, hotel, one_hotel, venue_of }
@@ -25,8 +25,6 @@ fn split_by_hand() -> Trip {
   deal(edit trip, :bus, [["Ani", "Dewi", "Sari", "Rina", "Wati"]])
   trip
 }
-
-fn question(tab: BrowserTab) -> List<Text> { tab.texts(css("dialog :is(h2, p)")) }
 
 test "a family that was split by hand keeps its beds until the agent says to take them out" {
   trip = split_by_hand()
