@@ -1,3 +1,4 @@
+// Needs attention names whoever has no bed or no seat, and gives the all clear only after that.
 import test_tabs { BrowserTab, css, open_tab, role }
 import ./helpers { attention, carry_out, open_trip, planeload, saved_trip }
 import ../rules/example { pair_of }

@@ -1,5 +1,5 @@
 // Who counts as looking after an elder.
-import test_tabs { BrowserTab, css, open_tab }
+import test_tabs { BrowserTab, css, in_row, open_tab }
 import ./helpers { carry_out, open_trip }
 import ../rules/example
 import ../rules/samples { one_hotel }
@@ -49,4 +49,12 @@ test "the agency's own age for elders says who can look after one" {
   trip.rules.elder_age = 49  // Aminah's daughter is now an elder too, and so is her husband.
   expect cards(open_trip(trip)).filter(card => card.ends_with("needs a younger adult near"))
     == ["Aminah", "Dewi", "Sumarni"].map(name => "{name} needs a younger adult near")
+}
+
+test "a problem leads to whoever it's about" {
+  tab = open_tab("/")
+  (elder, lack) =
+    each(("Tuti", "is an elder traveling alone"), ("Sumarni", "needs a younger adult near"))
+  tab.click(in_row("{elder} {lack}", "Show on the board"))
+  expect tab.texts(css(".person[aria-pressed=true]")) == [elder]
 }

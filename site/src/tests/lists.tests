@@ -1,3 +1,4 @@
+// The printed lists, and the table of travelers.
 import test_tabs { BrowserTab, css, open_tab, wait }
 import ./helpers { carry_out }
 import ../rules/example

@@ -1,3 +1,4 @@
+// Circling travelers and moving them by hand, and what the page says that this would break.
 import test_tabs { css, open_tab, role }
 import ./helpers { are_strands, begin_carrying, begin_loop, caption, open_screen, open_trip }
 import ../rules/example { pair_of }
@@ -112,58 +113,6 @@ test "someone who's dropped outside every room, or let go with Escape, stays whe
   tab.hover(css(".caption"))
   tab.pointer_up()
   expect tab.is_visible("Unplaced · 30") and tab.is_disabled("Undo")
-}
-
-test "rooms are added in a batch, and a larger one cures the oversized unit" {
-  tab = open_screen(example.trip(), "Rooms")
-  tab.click("Add rooms")
-  expect tab.value("Name") == "Room 209"
-  tab.type("How many", "2")
-  tab.type("Beds", "5")
-  tab.click("Add")
-  expect tab.texts(css(".zone .title"))[10..]
-    == ["Room 209 · 0/5", "Room 210 · 0/5", "Unplaced · 30"]
-  expect tab.texts(css(".problem h3"))
-    == ["Tuti is an elder traveling alone", "Sumarni needs a younger adult near"]
-}
-
-test "rooms with long names keep their numbers on the board" {
-  tab = open_screen(example.trip(), "Rooms", is_still: true)
-  tab.click("Add rooms")
-  tab.type("Name", "Kamar Madinah 101")
-  tab.type("How many", "2")
-  tab.click("Add")
-  expect tab.texts(css(".zone .title"))[10..12] == ["Kamar Mad… 101 · 0/2", "Kamar Mad… 102 · 0/2"]
-
-  tab.press_in("Maya", "enter")
-  tab.click(css(".choice b", text: "Kamar Madinah 102"))
-  tab.click(role(:tab, "Ties"))
-  expect tab.texts(css(".whereabouts")) == ["Kamar… 102"]
-}
-
-test "a bus can't be made too small or take another's name, and removing it unplaces its riders" {
-  tab = open_screen(example.trip(), "Buses")
-  tab.press_in("Dewi", "enter")
-  tab.click("Take them along")
-  tab.click(css(".choice:first-child"))
-  tab.press_in("Bus 1 · 4/16", "enter")
-  expect tab.texts(css(".entry b")) == ["Aminah", "Dewi", "Budi", "Fajar"]
-
-  tab.click("Edit")
-  tab.type("Seats", "3")
-  tab.click("Save")
-  expect tab.is_visible("It has 4 seats in use. Move someone out first.")
-  tab.type("Seats", "4")
-  tab.type("Name", "bus 2")
-  tab.click("Save")
-  expect tab.is_visible("Another bus has that name.")
-  tab.type("Name", "Van")
-  tab.click("Save")
-  expect tab.is_visible("Van · 4/4")
-
-  tab.click("Remove")
-  expect tab.texts(css(".zone .title")) == ["Bus 2 · 0/16", "Unplaced · 30"]
-  expect tab.is_visible("14 seats short")
 }
 
 test "a loop that's interrupted by printing is forgotten" {

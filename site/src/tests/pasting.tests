@@ -1,4 +1,4 @@
-// The manifest is pasted again whenever it grows.
+// Pasting a list of travelers, and pasting it again as the manifest grows.
 import test_tabs { BrowserTab, css, open_tab }
 import ./helpers { open_trip, planeload, saved_trip }
 import ../rules/samples { deal, hotel, one_hotel }
@@ -17,6 +17,79 @@ fn remarks(tab: BrowserTab) -> List<Text> { tab.texts(css("dialog p")) }
 
 fn booked(tab: BrowserTab) -> List<Text> {
   saved_trip(tab).web.travelers.values().map(it => "{it.name}: {words.description(it)}")
+}
+
+test "a pasted list is added only when every line can be read, and as one step" {
+  tab = open_tab("/")
+  tab.click("Paste a list")
+  tab.type("List", "Ani, F, 30\nKarto, 88\nSari, P, 61")
+  expect tab.is_visible("Line 2 needs a name, a sex and an age, in that order.")
+  expect tab.is_disabled("Add 2 travelers")
+  tab.type("List", "Ani, F, 30\nKarto, L, 88\nSari, P, 61")
+  expect tab.is_visible("2 women and 1 man")
+  tab.click("Add 3 travelers")
+  expect tab.count(css(".person")) == 33 and tab.is_visible("1 bed short")
+  tab.click("Undo")
+  expect tab.count(css(".person")) == 30
+}
+
+test "a list that's being typed outlasts Escape" {
+  tab = open_tab("/")
+  tab.click("Paste a list")
+  tab.type("List", "Ani, F, 30\nKarto, 88")
+  tab.press("escape")
+  tab.click("Paste a list")
+  expect tab.value("List") == "Ani, F, 30\nKarto, 88"
+}
+
+test "a list can be typed and added while the browser's storage is full" {
+  tab = open_tab("/")
+  tab.set_storage_full(true)
+  tab.click("Paste a list")
+  tab.type("List", "Ani, F, 30")
+  tab.click("Add 1 traveler")
+  expect tab.count(css(".person")) == 31
+}
+
+type Exit = escape | reload | cancel | add
+type Exits = List<Exit> where it.size <= 4
+
+test "however the dialog is left, a list goes only when it's added or canceled" (exits: Exits) {
+  set_time_limit(5m)
+  tab = open_trip(Trip("Empty"))
+  var list = "", added = 0
+  for at, exit in exits {
+    tab.click("Paste a list")
+    expect tab.value("List") == list
+    list.add("P{at}, F, 30\n")
+    tab.type("List", list)
+    count = list.lines().size
+    match exit {
+      :escape => tab.press("escape")
+      :reload => tab.reload()
+      :cancel => tab.click("Cancel")
+      :add => tab.click("Add {count.with_noun("traveler", "travelers")}")
+    }
+
+    if exit == :add { added += count }
+    if exit is :add | :cancel { list = "" }
+  }
+
+  expect tab.count(css(".person")) == added
+}
+
+test "a manifest's row numbers are left out of the names, and a passport column is reported" {
+  tab = open_tab("/")
+  tab.click("Paste a list")
+  tab.type("List", "Siti Aminah\tC1234567\tP\t70")
+  expect tab.is_visible("Line 1 needs a name, a sex and an age, in that order.")
+  expect tab.is_disabled("Add 0 travelers")
+  expect tab.has_text(css("dialog small"), "A row number may come first.")
+
+  tab.type("List", "1\tSiti Aminah\tP\t70\n2.;Sri Wahyuni, S.Pd.;P;66;kursi roda")
+  tab.click("Add 2 travelers")
+  expect saved_trip(tab).web.travelers.values()[30..].map(traveler => traveler.name)
+    == ["Siti Aminah", "Sri Wahyuni, S.Pd."]
 }
 
 test "those who are already on the trip are skipped, and their namesakes aren't" {

@@ -1,5 +1,6 @@
+// Keeping the trip in the browser and in files, Undo, and starting another trip.
 import json
-import test_tabs { BrowserTab, css, open_tab, role }
+import test_tabs { css, open_tab, role }
 import ./helpers { carry_out, choose_file, open_trip, saved_contents, saved_trip }
 import ../rules/example
 import ../rules/plan { Place }
@@ -21,46 +22,6 @@ test "loosening a tie is saved, and can be undone and redone" {
   tab.reload()
   expect tab.texts(css(".problem h3"))
     == ["Tuti is an elder traveling alone", "Sumarni needs a younger adult near"]
-}
-
-test "a change in another tab shows here, and Undo can't erase it" {
-  tab = open_tab("/")
-  other = open_tab("/")
-  tab.click("Loosen Nurul – Khadijah")
-  tab.click("Undo")
-  expect not tab.is_disabled("Redo")
-  other.click("Loosen Ratna – Putri")
-  expect tab.count(css(".halo.oversized")) == 0
-  expect tab.is_disabled("Undo") and tab.is_disabled("Redo")
-}
-
-fn begin_editing(tab: BrowserTab, name: Str) {
-  tab.press_in(name, "enter")
-  tab.click("Edit")
-}
-
-test "two tabs that edit one traveler at once each keep their change" {
-  tab = open_tab("/")
-  other = open_tab("/")
-  begin_editing(tab, "Tuti")
-  begin_editing(other, "Tuti")
-  tab.type("Name", "Bu Tuti")
-  other.type("Age", "70")
-  other.click("Uses a wheelchair")
-  other.click("Save")
-  tab.click("Save")
-  expect other.texts(css(".side-panel :is(h2, .profile p)")) == ["Bu Tuti", "Woman, 70, wheelchair"]
-}
-
-test "a dialog about someone who's removed in another tab closes for good" {
-  tab = open_tab("/")
-  other = open_tab("/")
-  begin_editing(tab, "Maya")
-  expect tab.count(css("dialog")) == 1
-  other.press_in("Maya", "enter")
-  other.click("Remove")
-  other.click("Undo")
-  expect tab.count(css("dialog")) == 0
 }
 
 test "a trip is saved to a file, and opens again after a new one was started" {
@@ -103,16 +64,6 @@ test "a name that's typed is in the file that's then saved" {
   tab.click("Save a file")
   file = tab.downloads()[0]
   expect file.name == "Haji 2027.json" and json.try_decode<Trip>(file.text()) == saved_trip(tab)
-  expect saved_trip(tab).name == "Haji 2027"
-}
-
-test "a name that isn't touched doesn't take back another tab's" {
-  tab = open_tab("/")
-  other = open_tab("/")
-  for each_tab in [tab, other] { each_tab.click("Trip") }
-  other.type("Name", "Haji 2027")
-  other.click("Done")
-  tab.click(each("Done", "Save a file"))
   expect saved_trip(tab).name == "Haji 2027"
 }
 

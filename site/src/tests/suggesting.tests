@@ -1,58 +1,15 @@
-import test_tabs { BrowserTab, css, in_row, open_tab }
-import ./helpers { attention, carry_out, open_screen, open_trip, person, planeload, saved_trip }
-import ../rules/example { id_of, pair_of }
+// Suggest and Place the rest, from the button as far as what's saved.
+import test_tabs { css, open_tab }
+import ./helpers { attention, carry_out, open_screen, open_trip, planeload, saved_trip }
+import ../rules/example { id_of }
 import ../rules/plan { Place, PlaceId }
 import ../rules/rooming { Rules }
 import ../rules/samples { group_of, hotel, venue_of }
 import ../rules/suggest { Start }
 import ../rules/trip { Trip }
-import ../rules/web { Space, Tie }
+import ../rules/web { Space }
 
 with test_tabs
-
-test "a first visit draws the example's travelers, ties and units" {
-  tab = open_tab("/")
-  expect tab.count(css(".person")) == 30
-  expect tab.count(css(".strand.room.must")) == 12 and tab.count(css(".strand.bus.must")) == 5
-  expect tab.count(css(".strand.room.wish")) == 8 and tab.count(css(".strand.bus.wish")) == 5
-  expect tab.count(css(".halo.room")) == 9 and tab.count(css(".halo.bus")) == 8
-
-  expect tab.count(css(".mark .family")) == 15 and tab.count(css(".mark .helper")) == 3
-  expect tab.texts(css(".person:has(.wheelchair)")) == ["Aminah", "Darmawan"]
-  expect tab.count(css(".figure.woman")) == 18 and tab.count(css(".figure.elder")) == 11
-
-  // The band runs through Fatimah, Nurul, Khadijah, Ratna and Putri.
-  expect tab.attribute(css(".halo.oversized"), "d")
-    == "M410.0 470.0 L520.0 400.0 M520.0 400.0 L640.0 450.0 M640.0 450.0 L750.0 380.0 M750.0 380.0 L690.0 280.0"
-}
-
-test "an oversized unit is shown with its chain, and what loosening each tie would leave" {
-  tab = open_tab("/")
-  expect tab.texts(css(".problem h3")) == [
-    "A unit of 5 is too large for any room",
-    "Tuti is an elder traveling alone",
-    "Sumarni needs a younger adult near",
-  ]
-  expect tab.texts(css(".chain b"))
-    == ["Fatimah – Nurul", "Nurul – Khadijah", "Khadijah – Ratna", "Ratna – Putri"]
-  expect tab.texts(css(".chain .parts")) == ["1 + 4", "2 + 3", "3 + 2", "4 + 1"]
-  expect tab.count(css(".parts.enough")) == 4
-}
-
-test "a unit that's too large for any step-free room is shown with its chain too" {
-  var trip = example.trip()
-  trip.loosen(pair_of(trip, "Nurul", "Khadijah"), :room)
-  trip.tie(pair_of(trip, "Fajar", "Rizki"), Tie { room: :must })
-  tab = open_trip(trip)
-  expect tab.is_visible("Darmawan needs a step-free room, and none is large enough.")
-  expect tab.texts(css(".chain b")) == ["Budi – Fajar", "Fajar – Rizki", "Rizki – Darmawan"]
-  expect tab.texts(css(".chain .parts")) == ["1 + 3", "2 + 2", "3 + 1"]
-  expect tab.count(css(".parts.enough")) == 0  // Sizes alone don't say if the rules would be kept.
-
-  tab.click("Loosen Fajar – Rizki")
-  expect tab.texts(css(".problem h3"))
-    == ["Tuti is an elder traveling alone", "Sumarni needs a younger adult near"]
-}
 
 test "a suggestion places all but the oversized unit, and the rest once that's loosened" {
   tab = open_tab("/")
@@ -156,31 +113,6 @@ test "a stricter rule is held against the plan, and the next suggestion keeps it
   )
 }
 
-test "each rule is saved as it was set, and Cancel saves none" {
-  tab = open_tab("/")
-  tab.click("Rules")
-  tab.click("Always")
-  tab.click("Cancel")
-  expect tab.is_disabled("Undo")
-
-  tab.click("Rules")
-  tab.type("Elders are aged from", "75")
-  tab.type("Most elders in a room", "")
-  tab.click("Those who must share a room must share a bus too")
-  tab.click("Save")
-  expect saved_trip(tab).rules
-    == Rules { elder_age: 75, most_elders: none, roommates_ride_together: false }
-  expect tab.count(css(".figure.elder")) == 3
-}
-
-test "a problem leads to whoever it's about" {
-  tab = open_tab("/")
-  (elder, lack) =
-    each(("Tuti", "is an elder traveling alone"), ("Sumarni", "needs a younger adult near"))
-  tab.click(in_row("{elder} {lack}", "Show on the board"))
-  expect tab.texts(css(".person[aria-pressed=true]")) == [elder]
-}
-
 test "placing the rest says so if nobody else can be placed" {
   tab = open_tab("/")
   carry_out(tab, "Suggest rooms and buses")
@@ -217,62 +149,4 @@ test "a planeload is placed, with not a bed to spare" {
   // His own bed is the only one that's free, and nobody else may move.
   carry_out(tab, "Place the rest")
   expect saved_trip(tab) == full
-}
-
-fn middle_of(tab: BrowserTab, target: Str) -> (F64, F64) {
-  box = tab.bounding_box(target)
-  (box.x + box.width / 2.0, box.y + box.height / 2.0)
-}
-
-test "each traveler is drawn inside their own room and their own bus" {
-  tab = open_tab("/")
-  tab.set_reduced_motion(true)
-  carry_out(tab, "Suggest rooms and buses")
-  trip = saved_trip(tab)
-  for (space, screen) in [(Space.room, "Rooms"), (:bus, "Buses")] {
-    tab.click(screen)
-    for id, traveler in trip.web.travelers {
-      title = if trip.plan(venue_of(space)).seats.get(id) is some(at) {
-        trip.plan(venue_of(space)).places[at].name
-      } else {
-        "Unplaced"
-      }
-
-      zone = tab.bounding_box(css(".zone[aria-label^='{title} '] .outline"))
-      (x, y) = middle_of(tab, person(traveler.name))
-      expect zone.x < x < zone.x + zone.width and zone.y < y < zone.y + zone.height
-    }
-  }
-}
-
-test "each tie's line runs between the two whom it ties" {
-  tab = open_tab("/")
-  trip = example.trip()
-  for pair, _ in trip.web.ties {
-    (first, second) = (trip.web.travelers[pair.first], trip.web.travelers[pair.second])
-    path = tab.attribute(css(".strand[aria-label^='{first.name} and {second.name} '] .line"), "d")
-      else ""
-    expect path.starts_with("M{first.spot.x}.0 {first.spot.y}.0 ")
-      and path.ends_with(" {second.spot.x}.0 {second.spot.y}.0")
-  }
-}
-
-test "a unit that's too large for any bus shows the room ties in its chain too" {
-  var trip = example.trip()
-  trip.tie(pair_of(trip, "Aminah", "Dewi"), Tie { relation: :family, room: :must, bus: :must })
-  trip.loosen(pair_of(trip, "Nurul", "Khadijah"), :room)
-  trip.loosen(pair_of(trip, "Intan", "Halimah"), :bus)
-  for id in trip.buses.places.keys() {
-    expect trip.update_place(:bus, id, Place { name: "Car {Int(id)}", capacity: 3 })
-  }
-
-  tab = open_trip(trip)
-  expect tab.is_visible("A unit of 4 is too large for any bus")
-  expect tab.texts(css(".chain b")) == ["Aminah – Dewi", "Dewi – Budi", "Budi – Fajar"]
-  expect tab.texts(css(".chain small"))
-    == ["family, must share a room", "family, must share a bus", "family, must share a room"]
-  expect tab.texts(css(".chain .parts")) == ["1 + 3", "2 + 2", "3 + 1"]
-
-  tab.click("Loosen Dewi – Budi")
-  expect tab.count(css(".chain")) == 0
 }

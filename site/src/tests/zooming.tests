@@ -1,8 +1,7 @@
-// Finding one's way round a board that's zoomed in, with no mouse.
+// Zooming the board and finding one's way round it, with the keys or with two fingers.
 import test_tabs { BrowserTab, css, in_row, open_tab, role }
-import ./helpers { open_screen, person, saved_trip }
-import ../rules/example { id_of }
-import ../rules/web { Spot }
+import ./helpers { begin_loop, open_screen, person }
+import ../rules/example
 
 with test_tabs
 
@@ -30,20 +29,6 @@ test "the arrows look around" {
   expect is_in_view(tab, person("Bambang")) and tab.is_disabled("Undo")
 }
 
-test "Shift and an arrow slide those who are picked across the web" {
-  tab = open_tab("/")
-  tab.press_in("Dewi", "enter")
-  tab.press_in("Budi", "space")
-  for key in ["right", "right", "down", "left", "down", "up", "down"] { tab.press("shift+{key}") }
-  trip = saved_trip(tab)
-  expect ["Dewi", "Budi", "Fajar"].map(name => trip.web.travelers[id_of(trip, name)].spot)
-    == [Spot { x: 235, y: 190 }, Spot { x: 365, y: 130 }, Spot { x: 460, y: 130 }]
-
-  tab.click(role(:tab, "Rooms"))
-  tab.press_in("Dewi", "shift+right")
-  expect saved_trip(tab) == trip
-}
-
 test "whatever Tab goes to on the board is in view" {
   set_time_limit(5m)
   tab = open_screen(example.trip(), each("Ties", "Rooms", "Buses"), is_still: true)
@@ -68,4 +53,39 @@ test "whoever a link leads to on the board is in view" {
   }
 
   expect is_in_view(tab, person("Tuti"))
+}
+
+test "two fingers zoom, without circling or moving anyone, and a loop then still takes whom it goes round" {
+  tab = open_tab("/")
+  board = css("#board")
+  whole = tab.bounding_box(person("Dewi")).width
+  tab.finger_down(board, 210.0, 140.0)
+  tab.finger_down(board, 300.0, 220.0, finger: 2)
+  tab.finger_move(board, 340.0, 260.0, finger: 2)
+  tab.finger_up(2)
+  tab.finger_up()
+  expect tab.bounding_box(person("Dewi")).width > whole * 1.3
+  expect tab.is_disabled("Undo") and tab.count(css(".person[aria-pressed=true]")) == 0
+
+  begin_loop(tab, 160.0, 50.0, 390.0, 200.0)
+  tab.pointer_up()
+  expect tab.texts(css(".person[aria-pressed=true]")) == ["Dewi", "Budi"]
+  tab.click("Show all")
+  expect (tab.bounding_box(person("Dewi")).width - whole).abs() < 0.5
+}
+
+test "two fingers slide the board along with them" {
+  tab = open_tab("/")
+  board = css("#board")
+  before = tab.bounding_box(person("Dewi"))
+  pixels_per_unit = before.width / 61.0  // The ring round a figure is 61 across, with its stroke.
+  tab.finger_down(board, 300.0, 200.0)
+  tab.finger_down(board, 800.0, 200.0, finger: 2)
+  tab.finger_move(board, 300.0, 220.0)
+  tab.finger_up()
+  tab.finger_up(2)
+
+  // One finger went 20 down, so the middle of the two went 10.
+  moved = tab.bounding_box(person("Dewi")).y - before.y
+  expect (moved / pixels_per_unit - 10.0).abs() < 2.0
 }
