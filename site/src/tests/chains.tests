@@ -3,6 +3,7 @@ import test_tabs { css, open_tab }
 import ./helpers { open_trip }
 import ../rules/example { pair_of }
 import ../rules/plan { Place }
+import ../rules/samples { one_hotel }
 import ../rules/web { Tie }
 
 with test_tabs
@@ -53,4 +54,17 @@ test "a unit that's too large for any bus shows the room ties in its chain too" 
 
   tab.click("Loosen Dewi – Budi")
   expect tab.count(css(".chain")) == 0
+}
+
+test "a ring's chain leaves out the tie that closes it, and splits once another is loosened" {
+  var trip = one_hotel(["Ani", "Rina", "Dewi", "Sari"], rooms: [2, 2], buses: [4])
+  for (a, b) in [("Ani", "Rina"), ("Rina", "Dewi"), ("Dewi", "Sari"), ("Sari", "Ani")] {
+    trip.tie(pair_of(trip, a, b), Tie { room: :must })
+  }
+
+  tab = open_trip(trip)
+  expect tab.texts(css(".chain .parts")) == ["no split", "no split", "no split"]
+  tab.click("Loosen Ani – Rina")
+  expect tab.texts(css(".chain :is(b, .parts)"))
+    == ["Ani – Sari", "1 + 3", "Sari – Dewi", "2 + 2", "Dewi – Rina", "3 + 1"]
 }

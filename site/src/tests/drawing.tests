@@ -142,6 +142,24 @@ test "a pen ties nobody to themselves or to thin air" {
   expect tab.is_disabled("Undo") and tab.count(css(".wire")) == 0
 }
 
+test "Escape lets go of whoever is picked, and then of the pen, once any tooltip is closed" {
+  tab = open_tab("/")
+  tab.click("Room tool: Must share")
+  tab.press_in("Tuti", "enter")
+
+  // Her tooltip shows while she has the focus, and takes an Escape of its own.
+  expect tab.is_visible("Tuti, 69")
+  if each(true, false) { tab.focus("Done") } else { tab.press("escape") }
+  expect tab.texts(css(".person[aria-pressed=true]")) == ["Tuti"] and not tab.is_visible("Tuti, 69")
+
+  tab.press("escape")
+  expect tab.count(css(".person[aria-pressed=true]")) == 0
+  expect tab.attribute("Room tool: Must share", "aria-pressed") == "true"
+  tab.press("escape")
+  expect tab.attribute("Room tool: Circle", "aria-pressed") == "true"
+  expect tab.stored(:local, "trip") is none
+}
+
 test "Tidy redraws the web, changes nothing else, and can be undone" {
   tab = open_tab("/")
   carry_out(tab, "Tidy")

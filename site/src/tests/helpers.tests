@@ -62,6 +62,11 @@ pub fn attention(tab: BrowserTab) -> List<Text> { tab.texts(css("#attention h3, 
 // The title and the text of the dialog that's open.
 pub fn question(tab: BrowserTab) -> List<Text> { tab.texts(css("dialog :is(h2, p)")) }
 
+// The toasts, oldest first, without their buttons.
+pub fn messages(tab: BrowserTab) -> List<Text> {
+  tab.texts(css(".toasts [data-kind]")).reversed().map(it => it.replace(" ×", ""))
+}
+
 pub fn caption(tab: BrowserTab) -> Text { tab.texts(css(".caption")).join("") }
 
 // Draws a loop round a box of the board, and keeps the pointer down.

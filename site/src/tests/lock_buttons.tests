@@ -2,7 +2,7 @@
 import json
 import test_tabs { BrowserTab, css, role, wait }
 import ./helpers {
-  begin_carrying, carry_out, choose_hotel, open_screen, open_trip, pick, saved_trip,
+  begin_carrying, carry_out, choose_hotel, messages, open_screen, open_trip, pick, saved_trip,
 }
 import ../rules/example { pair_of }
 import ../rules/plan { PlaceId }
@@ -124,11 +124,6 @@ test "each hotel is arranged round its own locks, and keeps what pairs it can" {
   expect tab.is_visible("1 of 2 pairs of roommates kept from Makkah")
   expect tab.texts(css(".tally.bus p")) == ["4 of 4 have a seat"]
     and tab.is_visible("Nothing does.")
-}
-
-// The toasts, oldest first, without their buttons.
-fn messages(tab: BrowserTab) -> List<Text> {
-  tab.texts(css(".toasts [data-kind]")).reversed().map(it => it.replace(" ×", ""))
 }
 
 test "while a lock parts a firm tie, neither button changes that hotel, and each says why" {

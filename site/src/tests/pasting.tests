@@ -225,6 +225,16 @@ test "a number that was saved in a name stays there, and doesn't hide her" {
   expect tab.is_disabled("Add 0 travelers") and saved_trip(tab) == trip
 }
 
+test "a line loses just one row number, but a match ignores the next too" {
+  tab = open_trip(Trip("Empty"))
+  paste(tab, ["2. 3. Siti, P, 70"])
+  tab.click("Add 1 traveler")
+  expect booked(tab) == ["3. Siti: Woman, 70"]
+  paste(tab, ["Siti, P, 70"])
+  expect remarks(tab)[1..] == ["1 is already on the trip and will be skipped", "3. Siti"]
+  expect tab.is_disabled("Add 0 travelers")
+}
+
 test "a skipped line that has gained a wheelchair is warned of, and changes nobody" {
   var trip = Trip("Two")
   _ = trip.add_traveler(Traveler { name: "Siti Aminah", sex: :woman, age: 71 })

@@ -1,4 +1,4 @@
-// The reason that's given for a wish which no room or bus is large enough for.
+// The reasons that are given for a wish, or a unit, which no room or bus is large enough for.
 import test_tabs { css, role }
 import ./helpers { carry_out, open_trip }
 import ../rules/example { pair_of }
@@ -30,6 +30,18 @@ test "two who each have to bring someone are told that it's their firm ties" wit
   trip.tie(pair_of(trip, "Dewi", "Sari"), Tie { room: :must })
   trip.tie(pair_of(trip, "Rina", "Dewi"), Tie { room: :wish })
   expect reasons(trip) == ["Firm ties make them 4, too many for any room."]
+}
+
+test "two who must share, where there are only singles, are told that it's their tie"
+    with test_tabs {
+  var trip = one_hotel(["Ani", "Rina"], rooms: [1, 1], buses: [2])
+  trip.tie(pair_of(trip, "Ani", "Rina"), Tie { room: :must })
+  tab = open_trip(trip)
+  carry_out(tab, "Suggest rooms and buses")
+  tab.click(role(:tab, "Lists"))
+  reason = "Firm ties make them 2, too many for any room."
+  expect tab.texts(css("[aria-label='Without a bed'] :is(b, .remark)"))
+    == ["Ani", reason, "Rina", reason]
 }
 
 test "firm ties are blamed just if they add someone, and size just if no place is large enough" (

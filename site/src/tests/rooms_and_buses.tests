@@ -1,5 +1,5 @@
 // Adding, editing and removing rooms and buses, and how their names show on the board.
-import test_tabs { css, role }
+import test_tabs { BrowserTab, css, role }
 import ./helpers { open_screen, open_trip, pick, saved_trip }
 import ../rules/example
 import ../rules/numbering
@@ -21,6 +21,31 @@ test "rooms are added in a batch, and a larger one cures the oversized unit" {
     == ["Room 209 · 0/5", "Room 210 · 0/5", "Unplaced · 30"]
   expect tab.texts(css(".problem h3"))
     == ["Tuti is an elder traveling alone", "Sumarni needs a younger adult near"]
+}
+
+fn added_rooms(tab: BrowserTab) -> List<Text> {
+  saved_trip(tab).plan(hotel).places.values()[10..].map(room => "{room.name}")
+}
+
+test "at most 100 rooms are added at a time, and a name loses the spaces round it" {
+  tab = open_screen(example.trip(), "Rooms")
+  tab.click("Add rooms")
+  tab.type("Name", " Kamar 9 ")
+  tab.type("How many", "101")
+  tab.click("Add")
+  expect tab.is_visible("Add from 1 to 100 at a time.") and added_rooms(tab) == []
+  tab.type("How many", "2")
+  tab.click("Add")
+  expect added_rooms(tab) == ["Kamar 9", "Kamar 10"]
+
+  pick(tab, "Kamar 10")
+  tab.click("Edit")
+  tab.type("Name", " kamar 9 ")
+  tab.click("Save")
+  expect tab.is_visible("Another room has that name.") and added_rooms(tab)[1] == "Kamar 10"
+  tab.type("Name", " Melati ")
+  tab.click("Save")
+  expect added_rooms(tab) == ["Kamar 9", "Melati"]
 }
 
 test "a room is step-free just when its form says so" {

@@ -1,8 +1,8 @@
 // Keeping the trip in the browser and in files, Undo, and starting another trip.
 import json
 import test_tabs { css, open_tab, role }
-import ./helpers { carry_out, choose_file, open_trip, saved_contents, saved_trip }
-import ../rules/example
+import ./helpers { carry_out, choose_file, messages, open_trip, pick, saved_contents, saved_trip }
+import ../rules/example { id_of, pair_of }
 import ../rules/plan { Place }
 import ../rules/rooming { Rules }
 import ../rules/samples { hotel }
@@ -22,6 +22,34 @@ test "loosening a tie is saved, and can be undone and redone" {
   tab.reload()
   expect tab.texts(css(".problem h3"))
     == ["Tuti is an elder traveling alone", "Sumarni needs a younger adult near"]
+}
+
+fn x_of(trip: Trip, name: Str) -> Int { trip.web.travelers[id_of(trip, name)].spot.x }
+
+test "Undo goes back 200 steps, and no further" {
+  set_time_limit(5m)
+  tab = open_trip(example.trip())
+  expect x_of(saved_trip(tab), "Dewi") == 210
+  tab.press_in("Dewi", "enter")
+  for _ in 0..201 { tab.press("shift+right") }
+  expect x_of(saved_trip(tab), "Dewi") == 5235
+  for _ in 0..200 {
+    expect not tab.is_disabled("Undo")
+    tab.click("Undo")
+  }
+
+  expect tab.is_disabled("Undo") and x_of(saved_trip(tab), "Dewi") == 235
+}
+
+test "removing a traveler or a room says that Undo brings them back" {
+  tab = open_tab("/")
+  tab.press_in("Maya", "enter")
+  tab.click("Remove")
+  tab.click(role(:tab, "Rooms"))
+  pick(tab, "Room 208")
+  tab.click("Remove")
+  expect messages(tab)
+    == ["Removed Maya. Undo brings them back.", "Removed Room 208. Undo brings it back."]
 }
 
 test "a trip is saved to a file, and opens again after a new one was started" {
@@ -161,4 +189,19 @@ test "the page says so if what was saved can't be read" {
   expect tab.count(css(".alert")) == 0
   tab.store(:local, "trip", "\{")
   expect tab.has_text(css(".alert"), "The trip that was saved here can't be read")
+}
+
+test "a saved trip that can't be read is left until the next change, and is then set aside" {
+  tab = open_tab("/")
+  tab.store(:local, "trip", "\{")
+  tab.reload()
+  expect tab.texts(css(".alert"))
+    == ["The trip that was saved here can't be read, so this is the example."]
+  expect tab.count(css(".person")) == 30 and tab.stored(:local, "trip") == "\{"
+
+  tab.click("Loosen Nurul – Khadijah")
+  var loosened = example.trip()
+  loosened.loosen(pair_of(loosened, "Nurul", "Khadijah"), :room)
+  expect tab.count(css(".alert")) == 0 and saved_trip(tab) == loosened
+  expect tab.stored(:local, "trip.unread") == "\{"
 }

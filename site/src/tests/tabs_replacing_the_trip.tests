@@ -1,7 +1,8 @@
 // Ids begin again in each trip, so an edit that's begun in one mustn't be saved in another.
 import json
 import test_tabs { BrowserTab, css, open_tab, role, wait }
-import ./helpers { choose_file, open_trip, pick, saved_trip }
+import uuid
+import ./helpers { choose_file, messages, open_trip, pick, saved_trip }
 import ../rules/example
 import ../rules/samples { hotel, one_hotel }
 import ../rules/trip { Trip }
@@ -47,6 +48,23 @@ test "an Edit dialog closes, and says why, when another tab loads the example" {
   expect saved.web == fresh.web
     and saved.plan(hotel) == fresh.plan(hotel)
     and saved.buses == fresh.buses
+}
+
+test "an edit isn't saved in a trip that this tab hadn't yet heard had replaced its own" {
+  tab = open_trip(only_siti())
+  if each(Subject.traveler, Subject.room, Subject.bus, none) is some(subject) {
+    begin_renaming(tab, subject)
+  } else {
+    tab.click("Rename hotel")
+    tab.type("Name", "Makkah")
+  }
+
+  var theirs = only_siti()
+  theirs.id = uuid.max_value
+  tab.store(:local, "trip", json.encode(theirs), is_heard: false)
+  expect tab.count(css("dialog")) == 1
+  tab.click("Save")
+  expect saved_trip(tab) == theirs and tab.count(css("dialog")) == 0 and messages(tab) == [message]
 }
 
 fn add_budi(tab: BrowserTab) {
