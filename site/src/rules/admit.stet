@@ -1,47 +1,17 @@
 // Turns any proposal into a plan that keeps the firm ties, the rooming rules and the locks. All
 // suggestions come through here, so the search that makes the proposals needs no proof.
-import ./locks
 import ./plan { PlaceId, Plan }
 import ./rooming
+import ./soundness
 import ./trip { Trip }
 import ./units { Unit }
 import ./venue { Venue }
 import ./web { TravelerId }
 
-// Capacities aren't mentioned, since no Plan can exceed one.
-pub spec fn is_sound(trip: Trip, venue: Venue, plan: Plan) -> Bool {
-  keeps_firm_ties(trip, venue, plan)
-    and (venue == :bus or keeps_rooming_rules(trip, plan))
-    and locks.are_kept(trip.plan(venue), plan)
-    and identical(plan.places, trip.plan(venue).places)
-    and every id, _ in plan.seats { trip.web.travelers.has(id) }
-}
-
-// The two ends of a firm tie are in the same place, or else are both unplaced.
-pub spec fn keeps_firm_ties(trip: Trip, venue: Venue, plan: Plan) -> Bool {
-  every pair, tie in trip.web.ties {
-    follows_room = tie.room == :must and (venue != :bus or trip.rules.roommates_ride_together)
-    if follows_room or (venue == :bus and tie.bus == :must) {
-      plan.seats.get(pair.first) == plan.seats.get(pair.second)
-    }
-  }
-}
-
-pub spec fn keeps_rooming_rules(trip: Trip, plan: Plan) -> Bool {
-  every id, room in plan.places {
-    rooming.are_obeyed(trip.rules, trip.web, room, plan.list(trip.everyone(), id))
-  }
-}
-
-// Whoever was placed before is still in the same place.
-pub spec fn moves_nobody(before: Plan, after: Plan) -> Bool {
-  every id, place in before.seats { after.seats.get(id) == place }
-}
-
 // Goes through `wanted` in order, and seats each traveler's whole unit if it's allowed there.
 pub fn admit(trip: Trip, venue: Venue, edit plan: Plan, wanted: [(TravelerId, PlaceId)]) {
-  proved require is_sound(trip, venue, plan)
-  claim is_sound(trip, venue, plan) and moves_nobody(old plan, plan)
+  proved require soundness.is_sound(trip, venue, plan)
+  claim soundness.is_sound(trip, venue, plan) and soundness.moves_nobody(old plan, plan)
 
   all_units = trip.units(venue.space())
   for (traveler, id) in wanted {
@@ -52,9 +22,9 @@ pub fn admit(trip: Trip, venue: Venue, edit plan: Plan, wanted: [(TravelerId, Pl
 
 // Seats units that are left over, for as long as any has somewhere to go.
 pub fn fill(trip: Trip, venue: Venue, edit plan: Plan) {
-  proved require is_sound(trip, venue, plan)
-  claim is_sound(trip, venue, plan) and is_full(trip, venue, plan)
-  claim moves_nobody(old plan, plan)
+  proved require soundness.is_sound(trip, venue, plan)
+  claim soundness.is_sound(trip, venue, plan) and is_full(trip, venue, plan)
+  claim soundness.moves_nobody(old plan, plan)
   claim terminates
 
   all_units = trip.units(venue.space())
@@ -68,7 +38,7 @@ pub fn fill(trip: Trip, venue: Venue, edit plan: Plan) {
 }
 
 proof fn fewer_are_waiting(trip: Trip, before: Plan, after: Plan, seated: TravelerId) {
-  require moves_nobody(before, after) and trip.web.travelers.has(seated)
+  require soundness.moves_nobody(before, after) and trip.web.travelers.has(seated)
   require not before.seats.has(seated) and after.seats.has(seated)
   claim trip.everyone().count(id => not after.seats.has(id))
     < trip.everyone().count(id => not before.seats.has(id))
@@ -120,9 +90,9 @@ fn can_join(trip: Trip, venue: Venue, plan: Plan, unit: Unit, id: PlaceId) -> Bo
 }
 
 pub fn join(trip: Trip, venue: Venue, edit plan: Plan, unit: Unit, id: PlaceId) {
-  proved require is_sound(trip, venue, plan) and has_opening(trip, venue, plan, unit, id)
+  proved require soundness.is_sound(trip, venue, plan) and has_opening(trip, venue, plan, unit, id)
   proved require trip.is_unit(venue.space(), unit)
-  claim is_sound(trip, venue, plan) and moves_nobody(old plan, plan)
+  claim soundness.is_sound(trip, venue, plan) and soundness.moves_nobody(old plan, plan)
   claim every it: TravelerId {
     plan.seats.has(it) == ((old plan.seats).has(it) or unit.members.has(it))
   }

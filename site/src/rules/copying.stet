@@ -1,8 +1,7 @@
 // Copies one hotel's plan into another whose rooms match, which a suggestion then has to equal.
-import ./admit
-import ./keeping
 import ./plan { Capacity, Place, PlaceId, Plan }
 import ./rooming
+import ./soundness
 import ./trip { Trip }
 import ./venue { Venue }
 import ./web { TravelerId }
@@ -31,8 +30,8 @@ pub spec fn can_copy(trip: Trip, venue: Venue, previous: Plan) -> Bool {
 }
 
 spec fn is_faultless(trip: Trip, venue: Venue, plan: Plan) -> Bool {
-  admit.keeps_firm_ties(trip, venue, plan)
-    and admit.keeps_rooming_rules(trip, plan)
+  soundness.keeps_firm_ties(trip, venue, plan)
+    and soundness.keeps_rooming_rules(trip, plan)
     and every id, _ in plan.seats { trip.web.travelers.has(id) }
 }
 
@@ -49,14 +48,14 @@ pub spec fn is_copy(previous: Plan, plan: Plan) -> Bool {
 pub fn copied(trip: Trip, venue: Venue, previous: Plan) -> Plan? {
   claim if can_copy(trip, venue, previous) { result is not none }
   claim if result is some(plan) {
-    admit.is_sound(trip, venue, plan) and is_copy(previous, plan)
+    soundness.is_sound(trip, venue, plan) and is_copy(previous, plan)
   }
 
   if trip.plan(venue).places.any((_, room) => room.is_locked) { return none }
   if venue == :bus or has_fault(trip, venue, previous) { return none }
   targets = try counterparts(previous, trip.plan(venue))
   plan = moved(previous, trip.plan(venue), targets)
-  prove every id, _ in plan.places { keeping.is_within_rules(trip, venue, plan, id) } by {
+  prove every id, _ in plan.places { soundness.is_within_rules(trip, venue, plan, id) } by {
     obeys_as_its_counterpart(trip, venue, previous, plan, targets, id)
   }
 
@@ -73,8 +72,8 @@ proof fn obeys_as_its_counterpart(
   id: PlaceId,
 ) {
   require are_counterparts(from, to, targets) and is_moved(from, to, targets)
-  require admit.keeps_rooming_rules(trip, from) and to.places.has(id)
-  claim keeping.is_within_rules(trip, venue, to, id)
+  require soundness.keeps_rooming_rules(trip, from) and to.places.has(id)
+  claim soundness.is_within_rules(trip, venue, to, id)
 
   if targets.keys().first_where(it => targets[it] == id) is some(source) {
     prove every guest: TravelerId {

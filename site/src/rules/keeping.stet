@@ -2,8 +2,7 @@
 import ./admit
 import ./locks
 import ./plan { PlaceId, Plan }
-import ./rooming
-import ./trading
+import ./soundness
 import ./trip { Trip }
 import ./units { Unit }
 import ./venue { Venue }
@@ -20,7 +19,7 @@ pub spec fn leaves_rightly_placed(trip: Trip, venue: Venue, plan: Plan) -> Bool 
 pub spec fn is_rightly_placed(trip: Trip, venue: Venue, id: TravelerId) -> Bool {
   trip.plan(venue).seats.get(id) is some(place)
     and is_with_unit(trip, venue, id)
-    and is_within_rules(trip, venue, trip.plan(venue), place)
+    and soundness.is_within_rules(trip, venue, trip.plan(venue), place)
 }
 
 // All whom firm ties bind to this traveler are in the same place as they are.
@@ -33,18 +32,11 @@ spec fn is_with_unit(trip: Trip, venue: Venue, id: TravelerId) -> Bool {
   }
 }
 
-pub spec fn is_within_rules(trip: Trip, venue: Venue, plan: Plan, id: PlaceId) -> Bool {
-  venue == :bus
-    or if plan.places.get(id) is some(room) {
-      rooming.are_obeyed(trip.rules, trip.web, room, plan.list(trip.everyone(), id))
-    }
-}
-
 // As much of the present plan as is allowed. Units that are all in one place come first. One that's
 // split or half placed is then gathered in the place of one of its members.
 pub fn keepable(trip: Trip, venue: Venue) -> Plan {
   proved require not locks.are_in_the_way(trip, venue)
-  claim admit.is_sound(trip, venue, result) and leaves_rightly_placed(trip, venue, result)
+  claim soundness.is_sound(trip, venue, result) and leaves_rightly_placed(trip, venue, result)
 
   units = trip.units(venue.space())
   present = trip.plan(venue)
@@ -57,18 +49,20 @@ pub fn keepable(trip: Trip, venue: Venue) -> Plan {
   }
 
   prove every id, _ in present.places {
-    if is_within_rules(trip, venue, present, id) { is_within_rules(trip, venue, whole, id) }
+    if soundness.is_within_rules(trip, venue, present, id) {
+      soundness.is_within_rules(trip, venue, whole, id)
+    }
   } by {
-    fewer_guests_obey_too(trip, venue, present, whole, id)
+    soundness.fewer_guests_obey_too(trip, venue, present, whole, id)
   }
 
   // No locked room breaks a rule, so none of them is emptied.
   prove every id, place in present.places {
-    if place.is_locked { is_within_rules(trip, venue, present, id) }
+    if place.is_locked { soundness.is_within_rules(trip, venue, present, id) }
   }
 
   empty_breached(trip, venue, edit plan)
-  prove locks.are_kept(present, plan)
+  prove soundness.keeps_locks(present, plan)
 
   // Those who were taken out get their place back, so far as it's allowed.
   in_turn = units
@@ -91,7 +85,7 @@ proof fn locked_units_are_whole(trip: Trip, venue: Venue, id: TravelerId) {
       locked.seats.get(member) == locked.seats.get(unit.members[0])
     }
   } by {
-    trading.is_in_one_place(trip, venue, locked, unit, unit.chain.size)
+    soundness.is_in_one_place(trip, venue, locked, unit, unit.chain.size)
   }
 }
 
@@ -135,7 +129,7 @@ fn without_split_units(trip: Trip, venue: Venue) -> Plan {
       == if is_with_unit(trip, venue, id) { trip.plan(venue).seats.get(id) } else { none }
   }
 
-  claim admit.keeps_firm_ties(trip, venue, result)
+  claim soundness.keeps_firm_ties(trip, venue, result)
 
   var plan = copy trip.plan(venue)
   plan.unseat(in_split_units(trip, venue))
@@ -165,31 +159,27 @@ fn empty_breached(trip: Trip, venue: Venue, edit plan: Plan) {
   claim identical(plan.places, old plan.places)
   claim every id: TravelerId {
     plan.seats.get(id) == match (old plan.seats).get(id) {
-      some(place) if is_within_rules(trip, venue, old plan, place) => place
+      some(place) if soundness.is_within_rules(trip, venue, old plan, place) => place
       else => none
     }
   }
 
-  claim every id, _ in plan.places { is_within_rules(trip, venue, plan, id) }
+  claim every id, _ in plan.places { soundness.is_within_rules(trip, venue, plan, id) }
 
   breached = plan.places.filter((id, place) => {
     not trip.breaches(venue.space(), place, plan.list(trip.everyone(), id)).is_empty()
   })
 
-  prove every id, _ in plan.places { breached.has(id) != is_within_rules(trip, venue, plan, id) }
+  prove every id, _ in plan.places {
+    breached.has(id) != soundness.is_within_rules(trip, venue, plan, id)
+  }
+
   spec before = plan
   guests = Set.of(plan.seats.filter((_, id) => breached.has(id)).keys())
   prove every guest, id in plan.seats { guests.has(guest) == breached.has(id) }
   plan.unseat(guests)
-  prove every id, _ in plan.places { is_within_rules(trip, venue, plan, id) } by {
-    fewer_guests_obey_too(trip, venue, before, plan, id)
+  prove every id, _ in plan.places { soundness.is_within_rules(trip, venue, plan, id) } by {
+    soundness.fewer_guests_obey_too(trip, venue, before, plan, id)
     prove if breached.has(id) { plan.list(trip.everyone(), id).is_empty() }
   }
-}
-
-// Nobody breaks a rooming rule by leaving a room.
-pub proof fn fewer_guests_obey_too(trip: Trip, venue: Venue, more: Plan, fewer: Plan, id: PlaceId) {
-  require identical(fewer.places, more.places)
-  require every guest, place in fewer.seats { more.seats.get(guest) == place }
-  claim if is_within_rules(trip, venue, more, id) { is_within_rules(trip, venue, fewer, id) }
 }

@@ -1,23 +1,11 @@
 // What a lock holds in place, and Unplace everyone, which leaves just that.
-import ./admit
-import ./keeping
 import ./plan { PlaceId, Plan }
 import ./rooming
+import ./soundness
 import ./standing
 import ./trip { Trip }
 import ./venue { Scope, Venue }
 import ./web { Pair, TravelerId }
-
-// Each place that's locked in `before` has just the same travelers in `after`.
-pub spec fn are_kept(before: Plan, after: Plan) -> Bool {
-  every id, place in before.places {
-    if place.is_locked {
-      every traveler: TravelerId {
-        (after.seats.get(traveler) == id) == (before.seats.get(traveler) == id)
-      }
-    }
-  }
-}
 
 // Every plan that keeps the locks breaks a firm tie or a rule, so there can be no suggestion.
 pub fn are_in_the_way(trip: Trip, venue: Venue) -> Bool {
@@ -60,7 +48,7 @@ pub fn breached_rooms(trip: Trip, venue: Venue) -> List<PlaceId> {
 // The present plan with only those who are locked in, which is where Suggest starts from.
 pub fn locked_part(trip: Trip, venue: Venue) -> Plan {
   proved require not are_in_the_way(trip, venue)
-  claim admit.is_sound(trip, venue, result)
+  claim soundness.is_sound(trip, venue, result)
   claim every id: TravelerId {
     result.seats.get(id)
       == if trip.plan(venue).is_locked_in(id) { trip.plan(venue).seats.get(id) } else { none }
@@ -70,8 +58,8 @@ pub fn locked_part(trip: Trip, venue: Venue) -> Plan {
   plan.unseat(trip.plan(venue).unlocked_travelers())
 
   // A locked room keeps the rules already, and any other is now empty.
-  prove every id, _ in plan.places { keeping.is_within_rules(trip, venue, plan, id) } by {
-    keeping.fewer_guests_obey_too(trip, venue, trip.plan(venue), plan, id)
+  prove every id, _ in plan.places { soundness.is_within_rules(trip, venue, plan, id) } by {
+    soundness.fewer_guests_obey_too(trip, venue, trip.plan(venue), plan, id)
     prove if not plan.is_locked(id) { plan.list(trip.everyone(), id).is_empty() }
   }
 
@@ -102,7 +90,7 @@ pub fn unplace_everyone(edit trip: Trip, scope: Scope) {
 spec fn is_cleared(before: Plan, after: Plan, is_asked_for: Bool) -> Bool {
   if not is_asked_for { return identical(after, before) }
   identical(after.places, before.places)
-    and are_kept(before, after)
+    and soundness.keeps_locks(before, after)
     and every _, id in after.seats { before.places[id].is_locked }
     and parts_nobody(before, after)
 }

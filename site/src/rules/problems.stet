@@ -1,7 +1,7 @@
 // What the agent should look at before the lists are printed.
-import ./admit
 import ./plan { PlaceId }
 import ./rooming { Breach }
+import ./soundness
 import ./standing
 import ./trip { Trip }
 import ./units { Unit }
@@ -46,12 +46,14 @@ pub fn all(trip: Trip) -> List<Problem> {
 
   // Nor does it give the all clear to a plan that breaks a firm tie or a rooming rule.
   claim if result.is_empty() {
-    every venue in trip.venues() { admit.is_sound(trip, venue, trip.plan(venue)) }
+    every venue in trip.venues() { soundness.is_sound(trip, venue, trip.plan(venue)) }
   }
 
   // That goes for locked rooms too.
   claim if result.is_empty() {
-    every hotel, _ in trip.hotels { admit.keeps_rooming_rules(trip, trip.plan(:hotel(hotel))) }
+    every hotel, _ in trip.hotels {
+      soundness.keeps_rooming_rules(trip, trip.plan(:hotel(hotel)))
+    }
   }
 
   // Nor while an elder has nobody who could look after them.
@@ -99,7 +101,7 @@ pub fn all(trip: Trip) -> List<Problem> {
 
 fn broken(trip: Trip) -> List<Problem> {
   claim if result.is_empty() {
-    every venue in trip.venues() { admit.keeps_firm_ties(trip, venue, trip.plan(venue)) }
+    every venue in trip.venues() { soundness.keeps_firm_ties(trip, venue, trip.plan(venue)) }
   }
 
   claim every venue in trip.venues() {
@@ -115,7 +117,7 @@ fn broken(trip: Trip) -> List<Problem> {
 
 fn broken_in(trip: Trip, venue: Venue) -> List<Problem> {
   proved require trip.has(venue)
-  claim if result.is_empty() { admit.keeps_firm_ties(trip, venue, trip.plan(venue)) }
+  claim if result.is_empty() { soundness.keeps_firm_ties(trip, venue, trip.plan(venue)) }
   claim every pair in standing.broken_ties(trip, venue) { result.has(:broken(venue, pair)) }
   claim every problem in result { is_real(trip, problem) }
 
@@ -124,7 +126,9 @@ fn broken_in(trip: Trip, venue: Venue) -> List<Problem> {
 
 fn breached(trip: Trip) -> List<Problem> {
   claim if result.is_empty() {
-    every hotel, _ in trip.hotels { admit.keeps_rooming_rules(trip, trip.plan(:hotel(hotel))) }
+    every hotel, _ in trip.hotels {
+      soundness.keeps_rooming_rules(trip, trip.plan(:hotel(hotel)))
+    }
   }
 
   claim every hotel, _ in trip.hotels { has_breaches(trip, hotel, result) }
@@ -146,7 +150,10 @@ spec fn has_breaches(trip: Trip, hotel: HotelId, found: [Problem]) -> Bool {
 
 fn breached_in(trip: Trip, hotel: HotelId) -> List<Problem> {
   proved require trip.hotels.has(hotel)
-  claim if result.is_empty() { admit.keeps_rooming_rules(trip, trip.plan(:hotel(hotel))) }
+  claim if result.is_empty() {
+    soundness.keeps_rooming_rules(trip, trip.plan(:hotel(hotel)))
+  }
+
   claim has_breaches(trip, hotel, result)
   claim every problem in result { is_real(trip, problem) }
 

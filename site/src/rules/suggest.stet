@@ -6,6 +6,7 @@ import ./locks
 import ./packing { Piece, Puzzle }
 import ./plan { Place, PlaceId, Plan }
 import ./roommates
+import ./soundness
 import ./standing
 import ./trading
 import ./trip { Trip }
@@ -21,7 +22,7 @@ pub type Start = afresh | around_those_placed
 // hotel before, whose roommates it tries to keep together.
 pub fn suggest(trip: Trip, venue: Venue, start: Start, seed: Int, previous: Plan = Plan()) -> Plan {
   proved require not locks.are_in_the_way(trip, venue)
-  claim admit.is_sound(trip, venue, result) and admit.is_full(trip, venue, result)
+  claim soundness.is_sound(trip, venue, result) and admit.is_full(trip, venue, result)
   claim if start == :around_those_placed { keeping.leaves_rightly_placed(trip, venue, result) }
 
   // However many wishes it costs, an elder gets a place before someone younger does.
@@ -76,9 +77,10 @@ pub fn suggest(trip: Trip, venue: Venue, start: Start, seed: Int, previous: Plan
 // Places whoever can be placed around those who are in `kept`. They may then have to give way to
 // elders, unless they're in `fixed` too.
 fn completed(trip: Trip, venue: Venue, previous: Plan, kept: Plan, fixed: Plan, seed: Int) -> Plan {
-  proved require admit.is_sound(trip, venue, kept) and admit.moves_nobody(fixed, kept)
-  claim admit.is_sound(trip, venue, result) and admit.is_full(trip, venue, result)
-  claim admit.moves_nobody(fixed, result) and trading.puts_elders_first(trip, venue, result, fixed)
+  proved require soundness.is_sound(trip, venue, kept) and soundness.moves_nobody(fixed, kept)
+  claim soundness.is_sound(trip, venue, result) and admit.is_full(trip, venue, result)
+  claim soundness.moves_nobody(fixed, result)
+    and trading.puts_elders_first(trip, venue, result, fixed)
   claim worth(trip, venue, previous, result) >= worth(trip, venue, previous, kept)
 
   var plan = kept
@@ -154,7 +156,7 @@ pub fn arrange(
 ) -> List<Loss> {
   claim if result.is_empty() {
     is_arranged(old trip, trip, scope, start, seed) and every venue in trip.venues() {
-      if is_due(old trip, scope, venue) { admit.is_sound(trip, venue, trip.plan(venue)) }
+      if is_due(old trip, scope, venue) { soundness.is_sound(trip, venue, trip.plan(venue)) }
     }
   } else {
     identical(trip, old trip)
@@ -162,7 +164,7 @@ pub fn arrange(
 
   // Whatever comes of it, each locked room and bus has just those whom it had, and is still locked.
   claim every venue in (old trip).venues() {
-    locks.are_kept((old trip).plan(venue), trip.plan(venue))
+    soundness.keeps_locks((old trip).plan(venue), trip.plan(venue))
       and identical(trip.plan(venue).places, (old trip).plan(venue).places)
   }
 
@@ -195,7 +197,7 @@ pub fn arrange(
   }
 
   prove every venue in next.venues() {
-    if is_due(trip, scope, venue) { admit.is_sound(next, venue, next.plan(venue)) }
+    if is_due(trip, scope, venue) { soundness.is_sound(next, venue, next.plan(venue)) }
   } by {
     stays_sound(trip, next, venue, next.plan(venue))
   }
@@ -266,7 +268,7 @@ spec fn has_its_plan(
 }
 
 spec fn is_allowed(trip: Trip, venue: Venue, plan: Plan, scope: Scope, start: Start) -> Bool {
-  (if is_due(trip, scope, venue) { admit.is_sound(trip, venue, plan) })
+  (if is_due(trip, scope, venue) { soundness.is_sound(trip, venue, plan) })
     and if start == :around_those_placed { keeping.leaves_rightly_placed(trip, venue, plan) }
 }
 
@@ -282,7 +284,7 @@ proof fn follows_no_later(trip: Trip, before: Trip, after: Trip, at: Size, venue
 proof fn stays_sound(before: Trip, after: Trip, venue: Venue, plan: Plan) {
   require after.differs_only_in_plans(before) and identical(after.plan(venue).places, plan.places)
   require identical(after.plan(venue), before.plan(venue)) or identical(after.plan(venue), plan)
-  claim if admit.is_sound(before, venue, plan) { admit.is_sound(after, venue, plan) }
+  claim if soundness.is_sound(before, venue, plan) { soundness.is_sound(after, venue, plan) }
 }
 
 spec fn is_loss(before: Trip, after: Trip, loss: Loss) -> Bool {

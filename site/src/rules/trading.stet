@@ -1,8 +1,8 @@
 // Gives elders the places of those who are younger, wherever the search has missed that it could.
 import ./admit
-import ./keeping
 import ./plan { PlaceId, Plan }
 import ./rooming
+import ./soundness
 import ./trip { Trip }
 import ./units { Unit }
 import ./venue { Venue }
@@ -51,10 +51,10 @@ pub spec fn placed(trip: Trip, plan: Plan) -> (Int, Int) {
 
 // Trades places, and fills those that it opens, until there's nothing left to gain.
 pub fn trade(trip: Trip, venue: Venue, edit plan: Plan, fixed: Plan) {
-  proved require admit.is_sound(trip, venue, plan) and admit.is_full(trip, venue, plan)
-  proved require admit.moves_nobody(fixed, plan)
-  claim admit.is_sound(trip, venue, plan) and admit.is_full(trip, venue, plan)
-  claim admit.moves_nobody(fixed, plan) and puts_elders_first(trip, venue, plan, fixed)
+  proved require soundness.is_sound(trip, venue, plan) and admit.is_full(trip, venue, plan)
+  proved require soundness.moves_nobody(fixed, plan)
+  claim soundness.is_sound(trip, venue, plan) and admit.is_full(trip, venue, plan)
+  claim soundness.moves_nobody(fixed, plan) and puts_elders_first(trip, venue, plan, fixed)
   claim identical(plan, old plan) or placed(trip, plan) > placed(trip, old plan)
   claim terminates
 
@@ -72,8 +72,8 @@ pub fn trade(trip: Trip, venue: Venue, edit plan: Plan, fixed: Plan) {
 
 // Gives each unit that's left out one chance. Returns whether any of them got a place.
 fn trade_round(trip: Trip, venue: Venue, edit plan: Plan, fixed: Plan) -> Bool {
-  proved require admit.is_sound(trip, venue, plan) and admit.moves_nobody(fixed, plan)
-  claim admit.is_sound(trip, venue, plan) and admit.moves_nobody(fixed, plan)
+  proved require soundness.is_sound(trip, venue, plan) and soundness.moves_nobody(fixed, plan)
+  claim soundness.is_sound(trip, venue, plan) and soundness.moves_nobody(fixed, plan)
   claim if result {
     placed(trip, plan) > placed(trip, old plan)
   } else {
@@ -126,15 +126,15 @@ fn elders_in(trip: Trip, unit: Unit) -> Size {
 }
 
 fn swap(trip: Trip, venue: Venue, edit plan: Plan, fixed: Plan, coming: Unit, going: Unit) {
-  proved require admit.is_sound(trip, venue, plan) and admit.moves_nobody(fixed, plan)
+  proved require soundness.is_sound(trip, venue, plan) and soundness.moves_nobody(fixed, plan)
   proved require trip.is_unit(venue.space(), coming) and trip.is_unit(venue.space(), going)
   proved require could_replace(trip, venue, plan, fixed, coming, going)
-  claim admit.is_sound(trip, venue, plan) and admit.moves_nobody(fixed, plan)
+  claim soundness.is_sound(trip, venue, plan) and soundness.moves_nobody(fixed, plan)
   claim placed(trip, plan) > placed(trip, old plan)
 
   id = copy plan.seats[going.members[0]]
   spec before = plan
-  proof is_in_one_place(trip, venue, plan, going, going.chain.size)
+  proof soundness.is_in_one_place(trip, venue, plan, going, going.chain.size)
   vacate(trip, venue, edit plan, going, id)
   spec between = plan
   prove trip.everyone().filter(it => coming.members.has(it) or plan.seats.get(it) == id)
@@ -148,10 +148,10 @@ fn swap(trip: Trip, venue: Venue, edit plan: Plan, fixed: Plan, coming: Unit, go
 }
 
 fn vacate(trip: Trip, venue: Venue, edit plan: Plan, unit: Unit, id: PlaceId) {
-  proved require admit.is_sound(trip, venue, plan) and trip.is_unit(venue.space(), unit)
+  proved require soundness.is_sound(trip, venue, plan) and trip.is_unit(venue.space(), unit)
   proved require every member in unit.members { plan.seats.get(member) == id }
   proved require not plan.is_locked(id)
-  claim admit.is_sound(trip, venue, plan)
+  claim soundness.is_sound(trip, venue, plan)
   claim every it: TravelerId {
     plan.seats.get(it) == if unit.members.has(it) { none } else { (old plan.seats).get(it) }
   }
@@ -164,24 +164,13 @@ fn vacate(trip: Trip, venue: Venue, edit plan: Plan, unit: Unit, id: PlaceId) {
   proof pigeonhole(unit.members, it => it, leaving.map(it => it.key))
   prove leaving.size == before.seats.count((it, at) => at == id and unit.members.has(it))
   prove plan.head_count(id) == before.seats.count((it, at) => at == id and not unit.members.has(it))
-  prove every other, _ in plan.places { keeping.is_within_rules(trip, venue, plan, other) } by {
-    keeping.fewer_guests_obey_too(trip, venue, before, plan, other)
+  prove every other, _ in plan.places { soundness.is_within_rules(trip, venue, plan, other) } by {
+    soundness.fewer_guests_obey_too(trip, venue, before, plan, other)
   }
-}
-
-// A unit's chain leads from its first member to all those up to `last`.
-pub proof fn is_in_one_place(trip: Trip, venue: Venue, plan: Plan, unit: Unit, last: Int) {
-  require admit.keeps_firm_ties(trip, venue, plan) and trip.is_unit(venue.space(), unit)
-  require 0 <= last < unit.members.size
-  claim every at in 0..=last {
-    plan.seats.get(unit.members[at]) == plan.seats.get(unit.members[0])
-  }
-
-  if last > 0 { is_in_one_place(trip, venue, plan, unit, last - 1) }
 }
 
 proof fn placing_more(trip: Trip, fewer: Plan, more: Plan) {
-  require admit.moves_nobody(fewer, more)
+  require soundness.moves_nobody(fewer, more)
   claim placed(trip, more).0 >= placed(trip, fewer).0
   claim placed(trip, more).1 >= placed(trip, fewer).1
 }

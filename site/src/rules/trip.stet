@@ -2,9 +2,9 @@
 import json { Json }
 import unicode
 import uuid { Uuid }
-import ./admit
 import ./plan { Place, PlaceId, Plan }
 import ./rooming { Breach, Rules }
+import ./soundness
 import ./units { Unit }
 import ./venue { Hotel, HotelId, Venue, original_hotel }
 import ./web { Name, Pair, Space, Tie, Traveler, TravelerId, Web }
@@ -459,7 +459,7 @@ pub fn Trip.move(edit self, venue: Venue, group: Set<TravelerId>, place: PlaceId
 // The only way to replace a whole plan, so no caller can save one that breaks a tie, a rule or a
 // lock.
 pub fn Trip.adopt(edit self, venue: Venue, take arranged: Plan) {
-  proved require @has(venue) and admit.is_sound(self, venue, arranged)
+  proved require @has(venue) and soundness.is_sound(self, venue, arranged)
   claim identical(@plan(venue), old arranged) and @differs_only_in_plan(old self, venue)
 
   if venue is :hotel(hotel) { @hotels[hotel].rooms = arranged } else { @buses = arranged }
