@@ -14,14 +14,14 @@ import ./focus { Screen }
 import ./paper/directory { Directory }
 import ./paper/lists { Lists }
 import ./panel/panel { SidePanel }
-import ./rules/suggest
+import ./rules/arranging
 import ./store
 
 // Nothing throws a whole trip away without asking.
 claim before edits.replace_trip(_) { dialog.confirm returned true }
 
 // Nor does anything say that the agent has agreed to take someone out, unless they've said yes.
-claim before suggest.arrange(agreed: losses) { losses.is_empty() or dialog.confirm returned true }
+claim before arranging.arrange(agreed: losses) { losses.is_empty() or dialog.confirm returned true }
 
 type Action = undo | redo | escape | print
 

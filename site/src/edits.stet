@@ -5,12 +5,13 @@ import widgets/toasts
 import ./board/sight
 import ./board/spacing
 import ./focus
+import ./rules/arranging { Loss }
 import ./rules/locks
 import ./rules/numbering
 import ./rules/plan { Place, PlaceId, Plan }
 import ./rules/rooming { Rules }
 import ./rules/roster
-import ./rules/suggest { Loss, Start }
+import ./rules/suggest { Start }
 import ./rules/trip { Trip }
 import ./rules/venue { HotelId, Scope, Venue }
 import ./rules/web { Name, Need, Pair, Relation, Space, Spot, Tie, Traveler, TravelerId }
@@ -42,7 +43,7 @@ pub action suggest_for(scope: Scope, start: Start) {
   @suggestions_made += 1
   seed = copy @suggestions_made
   before = copy store.trip
-  var losses = await store.change_slowly(trip => suggest.arrange(edit trip, scope, start, seed))
+  var losses = await store.change_slowly(trip => arranging.arrange(edit trip, scope, start, seed))
     else return say_trip_was_changed("the suggestion wasn't saved")
 
   // Another tab may change the trip meanwhile. If others would then lose out, it asks again.
@@ -62,7 +63,7 @@ pub action suggest_for(scope: Scope, start: Start) {
     @asked = none  // It has been answered, so it's too late to withdraw it.
     if store.trip.id != before.id { return say_trip_was_replaced("nobody was taken out") }
     losses = await store.change_slowly(
-      trip => suggest.arrange(edit trip, scope, start, seed, agreed: agreed)
+      trip => arranging.arrange(edit trip, scope, start, seed, agreed: agreed)
     ) else return say_trip_was_changed("the suggestion wasn't saved")
   }
 

@@ -1,10 +1,10 @@
 // How the page puts things into words.
+import ./rules/arranging { Loss }
 import ./rules/listing { Barrier, Unmet }
 import ./rules/locks
 import ./rules/plan { Place, PlaceId }
 import ./rules/rooming { Breach }
 import ./rules/standing { Cut, Outcome }
-import ./rules/suggest { Loss }
 import ./rules/trip { Trip }
 import ./rules/venue { HotelId, Venue }
 import ./rules/web { Need, Pair, Relation, Sex, Space, Traveler, TravelerId }

@@ -1,9 +1,10 @@
 import random
+import ./arranging { arrange }
 import ./example { id_of, pair_of }
-import ./plan { Capacity, Place }
+import ./plan { Capacity, Place, PlaceId }
 import ./rooming { Mixing, Rules }
 import ./samples { Journey, Sample, hotel, madinah, madinah_id, makkah, venue_of }
-import ./web { Pair, Sex, Space, Tie, Traveler }
+import ./web { Pair, Sex, Space, Tie, Traveler, TravelerId }
 
 fn wishes_met(trip: Trip, space: Space, seats: Map<TravelerId, PlaceId>) -> Int {
   trip.web.ties.count((pair, tie) => {

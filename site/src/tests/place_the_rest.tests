@@ -58,7 +58,7 @@ test "once their chain is loosened, nothing is asked and none of them moves" {
   expect saved_trip(tab) == trip
 }
 
-// The claims stop at `suggest.arrange`, so this holds the button itself to the rule.
+// The claims stop at `arranging.arrange`, so this holds the button itself to the rule.
 test "whatever was placed by hand, it asks just if someone would lose out, and names them" (
   sample: Sample,
 ) {

@@ -1,6 +1,7 @@
 // Suggest and Place the rest, from the button as far as what's saved.
 import test_tabs { css, open_tab }
 import ./helpers { attention, carry_out, open_screen, open_trip, planeload, saved_trip }
+import ../rules/arranging
 import ../rules/example { id_of }
 import ../rules/plan { Place, PlaceId }
 import ../rules/rooming { Rules }
@@ -51,7 +52,7 @@ fn begun_by_hand() -> Trip {
   trip
 }
 
-// The claims stop at `suggest.arrange`, so this follows each button as far as what's saved.
+// The claims stop at `arranging.arrange`, so this follows each button as far as what's saved.
 test "each button saves the suggestion for its screen, and changes nothing else" {
   set_time_limit(120s)
   (screen, what) = each(("Ties", "rooms and buses"), ("Rooms", "rooms"), ("Buses", "buses"))
@@ -75,7 +76,7 @@ test "each button saves the suggestion for its screen, and changes nothing else"
 
 test "with everyone seated, Place the rest is offered for a broken tie, and mends just that" {
   var trip = example.trip()
-  expect suggest.arrange(edit trip, :only(:bus), :afresh, 1) == []
+  expect arranging.arrange(edit trip, :only(:bus), :afresh, 1) == []
   sound = copy trip.buses
   ayu = id_of(trip, "Ayu")
   other_bus = sound.places.keys().first_where(id => sound.place_of(ayu) != id)
