@@ -43,6 +43,12 @@ pub fn Plan.is_locked_in(self, traveler: TravelerId) -> Bool {
   @seats.get(traveler) is some(id) and @is_locked(id)
 }
 
+pub fn Plan.placed(self) -> Set<TravelerId> {
+  claim every traveler: TravelerId { result.has(traveler) == @seats.has(traveler) }
+
+  Set.of(@seats.keys())
+}
+
 // Those who have a place that isn't locked.
 pub fn Plan.unlocked_travelers(self) -> Set<TravelerId> {
   claim every traveler: TravelerId {

@@ -7,18 +7,19 @@ import ./units { Unit }
 import ./venue { Venue }
 import ./web { TravelerId }
 
-// The search is told nothing of the locked places, or of those who are in them.
+// Those who are in `base` are pinned there. The search is told nothing of the locked places, or
+// of those who are in them.
 pub fn propose(
   trip: Trip,
   venue: Venue,
   previous: Plan,
-  kept: Plan,
+  base: Plan,
   seed: Int,
 ) -> List<(TravelerId, PlaceId)> {
-  units = trip.units(venue.space()).filter(unit => not kept.is_locked_in(unit.members[0]))
-  bins = kept.places.filter((_, place) => not place.is_locked)
+  units = trip.units(venue.space()).filter(unit => not base.is_locked_in(unit.members[0]))
+  bins = base.places.filter((_, place) => not place.is_locked)
   var wanted = List<(TravelerId, PlaceId)>()
-  for at, bin in packing.solve(puzzle_for(trip, venue, previous, units, bins, kept), seed) {
+  for at, bin in packing.solve(puzzle_for(trip, venue, previous, units, bins, base), seed) {
     if bin is some(position) { wanted.push((units[at].members[0], bins.key_at(position))) }
   }
 
@@ -31,16 +32,16 @@ fn puzzle_for(
   previous: Plan,
   units: [Unit],
   bins: Map<PlaceId, Place>,
-  kept: Plan,
+  base: Plan,
 ) -> Puzzle {
-  var pieces = units.map(unit => piece_for(trip, venue, unit, units, bins, kept))
+  var pieces = units.map(unit => piece_for(trip, venue, unit, units, bins, base))
   var piece_of = Map<TravelerId, Size>()
   for at, unit in units {
     for member in unit.members { piece_of[member] = at }
   }
 
   for pair in standing.wishes(trip, venue.space()) {
-    if kept.is_locked_in(pair.first) or kept.is_locked_in(pair.second) { continue }
+    if base.is_locked_in(pair.first) or base.is_locked_in(pair.second) { continue }
     (a, b) = (piece_of[pair.first], piece_of[pair.second])
     if a == b {
       pieces[a].own_wishes += 1
@@ -52,7 +53,7 @@ fn puzzle_for(
 
   var former_rooms = List<List<Size>>.filled(previous.places.size, [])
   for guest, room in previous.seats {
-    if kept.is_locked_in(guest) { continue }
+    if base.is_locked_in(guest) { continue }
     at = previous.places.position(room) else panic("every bed is in a room")
     former_rooms[at].push(piece_of[guest])
     pieces[piece_of[guest]].former_rooms.push(at)
@@ -73,7 +74,7 @@ fn piece_for(
   unit: Unit,
   units: [Unit],
   bins: Map<PlaceId, Place>,
-  kept: Plan,
+  base: Plan,
 ) -> Piece {
   Piece {
     size: unit.size(),
@@ -82,7 +83,7 @@ fn piece_for(
     clashes: units.map(other => {
       venue != :bus and trip.rules.clash(trip.web, unit.members, other.members)
     }),
-    pinned_to: bin_of(kept, unit, bins),
+    pinned_to: bin_of(base, unit, bins),
     present_bin: bin_of(trip.plan(venue), unit, bins),
   }
 }

@@ -11,11 +11,26 @@ import ./standing
 import ./trading
 import ./trip { Trip }
 import ./venue { Venue }
-import ./web { Pair }
+import ./web { Pair, TravelerId }
 
 // With `around_those_placed`, a unit stays where it is, so long as it's allowed there. With
 // `afresh` the present plan is built on only if starting from what's locked does worse.
 pub type Start = afresh | around_those_placed
+
+// What a suggestion aims for. It's ranked field by field, so no amount of a later one outweighs an
+// earlier one. It counts the people and elders placed, the wishes met and the pairs kept.
+data Worth { people: Size, elders: Size, wishes: Size, roommate_pairs: i128 }
+
+Worth is Ordered
+
+fn worth(trip: Trip, venue: Venue, previous: Plan, plan: Plan) -> Worth {
+  Worth {
+    people: trip.everyone().count(id => plan.seats.has(id)),
+    elders: trip.everyone().count(id => plan.seats.has(id) and trip.rules.is_elder(trip.web, id)),
+    wishes: standing.wishes(trip, venue.space()).count(pair => plan.are_together(pair)),
+    roommate_pairs: roommates.kept(previous, plan),
+  }
+}
 
 // A different seed may give a different plan that's just as good. `previous` is the plan of the
 // hotel before, whose roommates it tries to keep together.
@@ -29,7 +44,7 @@ pub fn suggest(trip: Trip, venue: Venue, start: Start, seed: Int, previous: Plan
     trip,
     venue,
     result,
-    if start == :afresh { Plan() } else { keeping.keepable(trip, venue) },
+    if start == :afresh { Set() } else { keeping.keepable(trip, venue).placed() },
   )
 
   // Asking is never a step back from what's rightly placed already.
@@ -51,10 +66,12 @@ pub fn suggest(trip: Trip, venue: Venue, start: Start, seed: Int, previous: Plan
     if keeping.is_rightly_placed(trip, venue, id) { kept.seats.has(id) }
   }
 
-  prove trip.everyone().count(id => kept.seats.has(id))
+  prove worth(trip, venue, previous, kept).people
     >= trip.everyone().count(id => keeping.is_rightly_placed(trip, venue, id))
 
-  if start == :around_those_placed { return completed(trip, venue, previous, kept, kept, seed) }
+  if start == :around_those_placed {
+    return completed(trip, venue, previous, seed, kept, fixed: kept.placed())
+  }
 
   // The search can miss a plan as good as the present one, or as a copy of the hotel before.
   copied = copying.copied(trip, venue, previous)
@@ -67,25 +84,31 @@ pub fn suggest(trip: Trip, venue: Venue, start: Start, seed: Int, previous: Plan
     else => kept
   }
 
-  prove worth(trip, venue, previous, known).0 >= trip.everyone().count(id => kept.seats.has(id))
-  fresh = completed(trip, venue, previous, locks.locked_part(trip, venue), Plan(), seed)
+  fresh = completed(trip, venue, previous, seed, locks.locked_part(trip, venue))
   if worth(trip, venue, previous, fresh) >= worth(trip, venue, previous, known) { return fresh }
-  completed(trip, venue, previous, known, Plan(), seed)
+  completed(trip, venue, previous, seed, known)
 }
 
-// Places whoever can be placed around those who are in `kept`. They may then have to give way to
-// elders, unless they're in `fixed` too.
-fn completed(trip: Trip, venue: Venue, previous: Plan, kept: Plan, fixed: Plan, seed: Int) -> Plan {
-  proved require soundness.is_sound(trip, venue, kept) and soundness.moves_nobody(fixed, kept)
+// Places whoever can be placed around those who are in `base`. They may then have to give way to
+// elders, unless they're `fixed`.
+fn completed(
+  trip: Trip,
+  venue: Venue,
+  previous: Plan,
+  seed: Int,
+  base: Plan,
+  fixed: Set<TravelerId> = Set(),
+) -> Plan {
+  proved require soundness.is_sound(trip, venue, base)
   claim soundness.is_sound(trip, venue, result) and admit.is_full(trip, venue, result)
-  claim soundness.moves_nobody(fixed, result)
-    and trading.puts_elders_first(trip, venue, result, fixed)
-  claim worth(trip, venue, previous, result) >= worth(trip, venue, previous, kept)
+  claim trading.moves_none_of(fixed, base, result)
+  claim trading.puts_elders_first(trip, venue, result, fixed)
+  claim worth(trip, venue, previous, result) >= worth(trip, venue, previous, base)
 
-  var plan = kept
-  admit.admit(trip, venue, edit plan, proposing.propose(trip, venue, previous, kept, seed))
+  var plan = base
+  admit.admit(trip, venue, edit plan, proposing.propose(trip, venue, previous, base, seed))
   admit.fill(trip, venue, edit plan)
-  proof adding_loses_nothing(trip, venue, previous, kept, plan)
+  proof adding_loses_nothing(trip, venue, previous, base, plan)
   spec filled = plan
   trading.trade(trip, venue, edit plan, fixed)
   proof placing_comes_first(trip, venue, previous, filled, plan)
@@ -97,10 +120,10 @@ proof fn adding_loses_nothing(trip: Trip, venue: Venue, previous: Plan, fewer: P
 
   spec before = worth(trip, venue, previous, fewer)
   spec after = worth(trip, venue, previous, more)
-  claim after.0 >= before.0
-  claim after.1 >= before.1
-  claim after.2 >= before.2
-  claim after.3 >= before.3
+  claim after.people >= before.people
+  claim after.elders >= before.elders
+  claim after.wishes >= before.wishes
+  claim after.roommate_pairs >= before.roommate_pairs
 
   prove every pair: Pair {
     if fewer.are_together(pair) { more.are_together(pair) }
@@ -120,22 +143,11 @@ proof fn copy_is_as_good(trip: Trip, venue: Venue, previous: Plan, plan: Plan) {
 
   spec before = worth(trip, venue, previous, previous)
   spec after = worth(trip, venue, previous, plan)
-  claim after.0 == before.0
-  claim after.1 == before.1
-  claim after.2 == before.2
-  claim after.3 >= before.3
+  claim after.people == before.people
+  claim after.elders == before.elders
+  claim after.wishes == before.wishes
+  claim after.roommate_pairs >= before.roommate_pairs
 
   prove every pair: Pair { plan.are_together(pair) == previous.are_together(pair) }
   roommates.kept_grows(previous, previous, plan)
-}
-
-// What a suggestion aims for, in order: people placed, elders placed, wishes met, and pairs of
-// roommates kept.
-fn worth(trip: Trip, venue: Venue, previous: Plan, plan: Plan) -> (Size, Size, Size, i128) {
-  (
-    trip.everyone().count(id => plan.seats.has(id)),
-    trip.everyone().count(id => plan.seats.has(id) and trip.rules.is_elder(trip.web, id)),
-    standing.wishes(trip, venue.space()).count(pair => plan.are_together(pair)),
-    roommates.kept(previous, plan),
-  )
 }

@@ -135,8 +135,8 @@ fn merit(trip: Trip, space: Space, seats: Map<TravelerId, PlaceId>) -> (Int, Int
 // `suggest` and its claim both go by `worth`, so they wouldn't notice if it miscounted.
 test "a plan's worth is its merit" (sample: Sample, space: Space) {
   trip = sample.trip()
-  (people, elders, wishes, _) = worth(trip, venue_of(space), Plan(), trip.plan(venue_of(space)))
-  expect (Int(people), Int(elders), Int(wishes))
+  found = worth(trip, venue_of(space), Plan(), trip.plan(venue_of(space)))
+  expect (Int(found.people), Int(found.elders), Int(found.wishes))
     == merit(trip, space, trip.plan(venue_of(space)).seats)
 }
 
@@ -216,7 +216,7 @@ test "in a second hotel, each button does as well as the best of all plans, room
   best = allowed_plans(trip, madinah, kept).map(seats => merit_in_madinah(trip, seats)).max()
   plan = suggest(trip, madinah, start, 1, previous: trip.plan(makkah))
   expect merit_in_madinah(trip, plan.seats) == best
-  expect Int(worth(trip, madinah, trip.plan(makkah), plan).3)
+  expect Int(worth(trip, madinah, trip.plan(makkah), plan).roommate_pairs)
     == merit_in_madinah(trip, plan.seats).1
 }
 

@@ -9,8 +9,13 @@ import ./venue { Venue }
 import ./web { TravelerId }
 
 // No unit is left out that could replace one of the same size with fewer elders, unless that one
-// is locked in or has a place in `fixed`.
-pub spec fn puts_elders_first(trip: Trip, venue: Venue, plan: Plan, fixed: Plan) -> Bool {
+// is locked in or `fixed`.
+pub spec fn puts_elders_first(
+  trip: Trip,
+  venue: Venue,
+  plan: Plan,
+  fixed: Set<TravelerId>,
+) -> Bool {
   every coming in trip.units(venue.space()) {
     every going in trip.units(venue.space()) {
       not could_replace(trip, venue, plan, fixed, coming, going)
@@ -22,7 +27,7 @@ spec fn could_replace(
   trip: Trip,
   venue: Venue,
   plan: Plan,
-  fixed: Plan,
+  fixed: Set<TravelerId>,
   coming: Unit,
   going: Unit,
 ) -> Bool {
@@ -34,11 +39,18 @@ spec fn could_replace(
 
   not place.is_locked
     and every member in coming.members { not plan.seats.has(member) }
-    and every member in going.members { not fixed.seats.has(member) }
+    and every member in going.members { not fixed.has(member) }
     and coming.members.size == going.members.size
     and rooming.elders_among(trip.rules, trip.web, coming.members)
       > rooming.elders_among(trip.rules, trip.web, going.members)
     and (venue == :bus or rooming.are_obeyed(trip.rules, trip.web, place, guests))
+}
+
+// Whoever is `fixed`, and had a place before, is still in it.
+pub spec fn moves_none_of(fixed: Set<TravelerId>, before: Plan, after: Plan) -> Bool {
+  every id, place in before.seats {
+    if fixed.has(id) { after.seats.get(id) == place }
+  }
 }
 
 // How many people a plan places, and how many elders.
@@ -50,11 +62,10 @@ pub spec fn placed(trip: Trip, plan: Plan) -> (Int, Int) {
 }
 
 // Trades places, and fills those that it opens, until there's nothing left to gain.
-pub fn trade(trip: Trip, venue: Venue, edit plan: Plan, fixed: Plan) {
+pub fn trade(trip: Trip, venue: Venue, edit plan: Plan, fixed: Set<TravelerId>) {
   proved require soundness.is_sound(trip, venue, plan) and admit.is_full(trip, venue, plan)
-  proved require soundness.moves_nobody(fixed, plan)
   claim soundness.is_sound(trip, venue, plan) and admit.is_full(trip, venue, plan)
-  claim soundness.moves_nobody(fixed, plan) and puts_elders_first(trip, venue, plan, fixed)
+  claim moves_none_of(fixed, old plan, plan) and puts_elders_first(trip, venue, plan, fixed)
   claim identical(plan, old plan) or placed(trip, plan) > placed(trip, old plan)
   claim terminates
 
@@ -71,9 +82,9 @@ pub fn trade(trip: Trip, venue: Venue, edit plan: Plan, fixed: Plan) {
 }
 
 // Gives each unit that's left out one chance. Returns whether any of them got a place.
-fn trade_round(trip: Trip, venue: Venue, edit plan: Plan, fixed: Plan) -> Bool {
-  proved require soundness.is_sound(trip, venue, plan) and soundness.moves_nobody(fixed, plan)
-  claim soundness.is_sound(trip, venue, plan) and soundness.moves_nobody(fixed, plan)
+fn trade_round(trip: Trip, venue: Venue, edit plan: Plan, fixed: Set<TravelerId>) -> Bool {
+  proved require soundness.is_sound(trip, venue, plan)
+  claim soundness.is_sound(trip, venue, plan) and moves_none_of(fixed, old plan, plan)
   claim if result {
     placed(trip, plan) > placed(trip, old plan)
   } else {
@@ -103,7 +114,7 @@ fn can_replace(
   trip: Trip,
   venue: Venue,
   plan: Plan,
-  fixed: Plan,
+  fixed: Set<TravelerId>,
   coming: Unit,
   going: Unit,
 ) -> Bool {
@@ -111,7 +122,7 @@ fn can_replace(
 
   if coming.size() != going.size() or coming.members.any(it => plan.seats.has(it)) { return false }
   id = plan.place_of(going.members[0]) else return false
-  if plan.is_locked(id) or going.members.any(it => fixed.seats.has(it)) { return false }
+  if plan.is_locked(id) or going.members.any(it => fixed.has(it)) { return false }
   if elders_in(trip, coming) <= elders_in(trip, going) { return false }
   if venue == :bus { return true }
   guests = trip.everyone().filter(it => {
@@ -125,11 +136,18 @@ fn elders_in(trip: Trip, unit: Unit) -> Size {
   unit.members.count(id => trip.rules.is_elder(trip.web, id))
 }
 
-fn swap(trip: Trip, venue: Venue, edit plan: Plan, fixed: Plan, coming: Unit, going: Unit) {
-  proved require soundness.is_sound(trip, venue, plan) and soundness.moves_nobody(fixed, plan)
+fn swap(
+  trip: Trip,
+  venue: Venue,
+  edit plan: Plan,
+  fixed: Set<TravelerId>,
+  coming: Unit,
+  going: Unit,
+) {
+  proved require soundness.is_sound(trip, venue, plan)
   proved require trip.is_unit(venue.space(), coming) and trip.is_unit(venue.space(), going)
   proved require could_replace(trip, venue, plan, fixed, coming, going)
-  claim soundness.is_sound(trip, venue, plan) and soundness.moves_nobody(fixed, plan)
+  claim soundness.is_sound(trip, venue, plan) and moves_none_of(fixed, old plan, plan)
   claim placed(trip, plan) > placed(trip, old plan)
 
   id = copy plan.seats[going.members[0]]

@@ -11,7 +11,7 @@ fn one_room(beds: Capacity, guests: [(Sex, Age)], placed: Size) -> Trip {
   trip
 }
 
-fn ages_after_trading(trip: Trip, fixed: Plan = Plan()) -> List<Int> {
+fn ages_after_trading(trip: Trip, fixed: Set<TravelerId> = Set()) -> List<Int> {
   var plan = copy trip.plan(hotel)
   trade(trip, hotel, edit plan, fixed)
   plan.seats.keys().map(id => Int(trip.web.travelers[id].age)).sorted()
@@ -21,7 +21,7 @@ test "elders replace the young for as long as the rules allow, unless those are 
   ages: List<Age> = [30, 31, 32, 70, 71, 72]
   trip = one_room(3, ages.map(age => (Sex.woman, age)), 3)
   expect ages_after_trading(trip) == [32, 70, 71]
-  expect ages_after_trading(trip, fixed: trip.plan(hotel)) == [30, 31, 32]
+  expect ages_after_trading(trip, fixed: trip.plan(hotel).placed()) == [30, 31, 32]
 }
 
 test "an old man replaces a woman only if she's alone, and other men can then join him" {
