@@ -1,17 +1,14 @@
 // The changes that the agent can make to the trip. Each is one step of its history.
 import uuid { Uuid }
-import widgets/dialog
 import widgets/toasts
 import ./board/sight
 import ./board/spacing
 import ./focus
-import ./rules/arranging { Loss }
 import ./rules/locks
 import ./rules/numbering
 import ./rules/plan { Place, PlaceId, Plan }
 import ./rules/rooming { Rules }
 import ./rules/roster
-import ./rules/suggest { Start }
 import ./rules/trip { Trip }
 import ./rules/venue { HotelId, Scope, Venue }
 import ./rules/web { Name, Need, Pair, Relation, Space, Spot, Tie, Traveler, TravelerId }
@@ -19,64 +16,6 @@ import ./store
 import ./words
 
 pub fn loosen(pair: Pair, space: Space) { store.change(trip => trip.loosen(pair, space)) }
-
-// Each suggestion has a new seed, so asking again may find another arrangement.
-var suggestions_made = 0
-
-// The losses that Place the rest last asked about, and the trip that they were in.
-var asked: (Uuid, List<Loss>)? = none
-
-// Another tab may remove a hotel that the question names.
-task withdraw_question {
-  run while suggest_for.running
-    and @asked is some((trip_id, losses))
-    and trip_id == store.trip.id
-    and losses.any(loss => not store.trip.has(loss.venue))
-
-  suggest_for.stop()
-}
-
-pub action suggest_for(scope: Scope, start: Start) {
-  skip if running
-
-  @asked = none
-  @suggestions_made += 1
-  seed = copy @suggestions_made
-  before = copy store.trip
-  var losses = await store.change_slowly(trip => arranging.arrange(edit trip, scope, start, seed))
-    else return say_trip_was_changed("the suggestion wasn't saved")
-
-  // Another tab may change the trip meanwhile. If others would then lose out, it asks again.
-  while not losses.is_empty() {
-    agreed = losses
-    @asked = (before.id, agreed)
-    people = Set.of(agreed.map(loss => loss.id)).size.with_noun("traveler", "travelers")
-    if not await dialog.confirm(
-      "Take {people} out?",
-      detail: words.losses(store.trip, agreed),
-      accept: "Take them out",
-      is_destructive: true,
-    ) {
-      return
-    }
-
-    @asked = none  // It has been answered, so it's too late to withdraw it.
-    if store.trip.id != before.id { return say_trip_was_replaced("nobody was taken out") }
-    losses = await store.change_slowly(
-      trip => arranging.arrange(edit trip, scope, start, seed, agreed: agreed)
-    ) else return say_trip_was_changed("the suggestion wasn't saved")
-  }
-
-  refusals = store.trip.venues()
-    .filter(venue => scope.covers(venue))
-    .filter_map(venue => words.why_not_arranged(store.trip, venue))
-  for refusal in refusals { toasts.show(refusal, kind: :warning, duration: 20s) }
-  if store.trip == before and refusals.is_empty() {
-    toasts.show("No better arrangement was found.")
-  }
-
-  if focus.screen == :ties { focus.show(:rooms) }
-}
 
 pub fn clear(scope: Scope) {
   store.change(trip => locks.unplace_everyone(edit trip, scope))
@@ -237,7 +176,7 @@ pub fn say_trip_was_replaced(outcome: Str) {
   toasts.show("Another tab replaced the trip, so {outcome}.", kind: :warning, duration: 0s)
 }
 
-fn say_trip_was_changed(outcome: Str) {
+pub fn say_trip_was_changed(outcome: Str) {
   toasts.show(
     "Another tab changed the trip meanwhile, so {outcome}. Please try again.",
     kind: :warning,

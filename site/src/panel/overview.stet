@@ -10,6 +10,7 @@ import ../rules/standing
 import ../rules/venue { HotelId, Venue }
 import ../rules/web { Pair, Space }
 import ../store
+import ../suggesting
 import ../words
 import ./attention { Attention }
 import ./legend { Legend }
@@ -44,7 +45,7 @@ view Suggestions() {
     <button
       class="primary"
       disabled={@wanted == 0}
-      on.click={edits.suggest_for(focus.scope, :afresh)}
+      on.click={suggesting.arrange(focus.scope, :afresh)}
     >
       <Icon name={icons.sparkles}/>"Suggest {@what}"
     </button>
@@ -53,7 +54,7 @@ view Suggestions() {
         <button
           data-tip="Leave who's placed where they are, unless that breaks a tie or a rule"
           disabled={@placed == @wanted and not @needs_mending}
-          on.click={edits.suggest_for(focus.scope, :around_those_placed)}
+          on.click={suggesting.arrange(focus.scope, :around_those_placed)}
         >
           "Place the rest"
         </button>

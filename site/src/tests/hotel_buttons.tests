@@ -92,6 +92,22 @@ test "a yes for one hotel doesn't cover the same travelers' beds in another" {
   expect placed(saved_trip(tab)) == [1, 1, 4]
 }
 
+test "the question stays if another tab removes a hotel that only an earlier one named" {
+  var trip = split_in_madinah()
+  expect trip.move(makkah, Set.of([id_of(trip, "Sari")]), none)
+  expect trip.update_place(makkah, PlaceId(0), Place { name: "Room 101", capacity: 2 })
+  tab = open_trip(trip)
+  carry_out(tab, "Place the rest")
+  tab.click("Cancel")
+
+  tab.click(role(:tab, "Rooms"))
+  carry_out(tab, "Place the rest")
+  other = open_tab("/")
+  choose_hotel(other, "Madinah")
+  other.click("Remove hotel")
+  expect question(tab)[0] == "Take 2 travelers out?"
+}
+
 test "the question goes if another tab removes the hotel that it names, and can be asked again" {
   trip = split_in_madinah()
   tab = open_trip(trip)
