@@ -17,7 +17,7 @@ import ./words
 
 pub fn loosen(pair: Pair, space: Space) { store.change(trip => trip.loosen(pair, space)) }
 
-pub fn clear(scope: Scope) {
+pub fn unplace_everyone(scope: Scope) {
   store.change(trip => locks.unplace_everyone(edit trip, scope))
 }
 
@@ -43,7 +43,7 @@ pub fn shift(group: Set<TravelerId>, x: F64, y: F64) {
 }
 
 // Sets what a pair needs of one space, and ties them if they weren't tied.
-pub fn ask(pair: Pair, space: Space, need: Need) {
+pub fn set_need(pair: Pair, space: Space, need: Need) {
   store.change(trip => trip.tie(pair, (trip.web.ties.get(pair) else Tie {}).with_need(space, need)))
 }
 
@@ -84,13 +84,24 @@ fn show_added(ids: [TravelerId], spot: Spot?) {
   if ids.size == 1 { focus.select_all(ids) } else { focus.select(:nothing) }
 }
 
-// Changes a traveler's details, but not where they're drawn. This tab may not have heard yet that
-// another has replaced the trip, so the caller says which one it means.
-pub fn describe(trip_id: Uuid, id: TravelerId, details: Traveler) {
+// What came of saving an Edit dialog.
+pub type Outcome = saved | refused | trip_was_replaced
+
+// This tab may not have heard yet that another has replaced the trip, in which the same ids are
+// other people's. So an Edit dialog says which trip it's about.
+fn change_in(trip_id: Uuid, try_change: pure fn(edit Trip) -> Bool) -> Outcome {
   store.change(trip => {
-    if trip.id == trip_id and copy trip.web.travelers.get(id) is some(saved) {
-      trip.update_traveler(id, Traveler { ..details, spot: saved.spot })
-    }
+    if trip.id != trip_id { return Outcome.trip_was_replaced }
+    if try_change(edit trip) { :saved } else { :refused }
+  })
+}
+
+// Changes a traveler's details, but not where they're drawn. It's refused if they've left.
+pub fn update_traveler(trip_id: Uuid, id: TravelerId, details: Traveler) -> Outcome {
+  change_in(trip_id, trip => {
+    spot = copy (trip.web.travelers.get(id)?.spot else return false)
+    trip.update_traveler(id, Traveler { ..details, spot })
+    true
   })
 }
 
@@ -121,9 +132,9 @@ pub fn add_hotel(name: Name, copied: HotelId?) -> Bool {
   is_added
 }
 
-// Returns false if another hotel has that name, or the trip is another.
-pub fn rename_hotel(trip_id: Uuid, id: HotelId, name: Name) -> Bool {
-  store.change(trip => trip.id == trip_id and trip.rename_hotel(id, name))
+// It's refused if another hotel has that name.
+pub fn rename_hotel(trip_id: Uuid, id: HotelId, name: Name) -> Outcome {
+  change_in(trip_id, trip => trip.rename_hotel(id, name))
 }
 
 pub fn remove_hotel(id: HotelId) {
@@ -144,9 +155,9 @@ pub fn add_places(venue: Venue, first: Place, count: Size) {
   sight.show_all()
 }
 
-// Returns false if the place would be too small for those who are in it, or the trip is another.
-pub fn update_place(trip_id: Uuid, venue: Venue, id: PlaceId, place: Place) -> Bool {
-  store.change(trip => trip.id == trip_id and trip.update_place(venue, id, place))
+// It's refused if the place would be too small for those who are in it.
+pub fn update_place(trip_id: Uuid, venue: Venue, id: PlaceId, place: Place) -> Outcome {
+  change_in(trip_id, trip => trip.update_place(venue, id, place))
 }
 
 pub fn set_lock(venue: Venue, id: PlaceId, is_locked: Bool) {
@@ -161,7 +172,7 @@ pub fn remove_place(venue: Venue, id: PlaceId) {
 
 pub fn set_rules(rules: Rules) { store.change(trip => trip.rules = rules) }
 
-pub fn rename(name: Name) { store.change(trip => trip.name = name) }
+pub fn rename_trip(name: Name) { store.change(trip => trip.name = name) }
 
 pub fn replace_trip(take next: Trip) {
   next.id = uuid.v4(Random.bytes(16))

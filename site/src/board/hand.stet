@@ -149,7 +149,7 @@ fn put_down(carried: Set<TravelerId>, from: Point, to: Point) {
 fn wire(from: TravelerId, to: TravelerId) {
   need = focus.tool.need else return
   pair = Pair.between(from, to) else return focus.select(:nothing)
-  edits.ask(pair, focus.space, need)
+  edits.set_need(pair, focus.space, need)
   focus.select(:tie(pair))
 }
 

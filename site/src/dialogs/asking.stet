@@ -24,6 +24,7 @@ pub var trip_id = uuid.nil
 
 pub fn ask(next: Question) { (@question, @trip_id) = (next, store.trip.id) }
 
+// If the trip was replaced, this is what says that the edit wasn't saved.
 pub fn close() {
   if @is_about_another_trip { edits.say_trip_was_replaced("your edit wasn't saved") }
   @question = none

@@ -33,7 +33,7 @@ pub view RenameHotel(id: HotelId) {
   var is_refused = false
 
   fn save(name: Name) {
-    @is_refused = not edits.rename_hotel(asking.trip_id, id, web.name_from(name) else name)
+    @is_refused = edits.rename_hotel(asking.trip_id, id, web.name_from(name) else name) == :refused
     if not @is_refused { asking.close() }
   }
 

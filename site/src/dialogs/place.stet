@@ -60,11 +60,11 @@ pub view EditPlace(venue: Venue, id: PlaceId) {
     place = Place { name: web.name_from(name) else name, capacity, is_step_free }
     if numbering.place_named(store.trip.plan(venue), place.name) is some(other) and other != id {
       @problem = "Another {venue.space().name} has that name."
-    } else if edits.update_place(asking.trip_id, venue, id, place) {
-      asking.close()
-    } else {
+    } else if edits.update_place(asking.trip_id, venue, id, place) == :refused {
       in_use = words.slots(store.trip.plan(venue).head_count(id), venue.space())
       @problem = "It has {in_use} in use. Move someone out first."
+    } else {
+      asking.close()
     }
   }
 

@@ -18,7 +18,7 @@ pub view EditTraveler(id: TravelerId) {
     <TravelerForm
       saved={traveler}
       accept="Save"
-      on.save={edits.describe(asking.trip_id, id, value)}
+      on.save={_ = edits.update_traveler(asking.trip_id, id, value)}
     />
   </Frame>
 }

@@ -29,12 +29,12 @@ pub view EditTrip() {
   }
 
   fn rename(name: Name) {
-    edits.rename(web.name_from(name) else name)
+    edits.rename_trip(web.name_from(name) else name)
     asking.close()
   }
 
   fn save_file() {
-    if @new_name is some(name) { edits.rename(name) }
+    if @new_name is some(name) { edits.rename_trip(name) }
     @typed = none
     Files.download(File([json.encode(store.trip)], "{store.trip.name}.json"))
   }

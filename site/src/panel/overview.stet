@@ -58,7 +58,7 @@ view Suggestions() {
         >
           "Place the rest"
         </button>
-        <button on.click={edits.clear(focus.scope)}>"Unplace everyone"</button>
+        <button on.click={edits.unplace_everyone(focus.scope)}>"Unplace everyone"</button>
       </div>
     }
   </section>

@@ -41,7 +41,7 @@ view NeedChoice(pair: Pair, tie: Tie, space: Space) {
         <button
           aria-label="{space.title}: {need_label(need)}"
           aria-pressed={tie.need(space) == need}
-          on.click={edits.ask(pair, space, need)}
+          on.click={edits.set_need(pair, space, need)}
         >
           {need_label(need)}
         </button>
