@@ -1,6 +1,6 @@
 // Reads a list of travelers that's typed, or pasted from a spreadsheet, and finds who's new in it.
-import csv
 import unicode
+import ./rows
 import ./web { Age, Name, Sex, Traveler, Web }
 
 pub data Roster { travelers: List<Traveler>, unread_lines: List<Int> }
@@ -24,50 +24,23 @@ pub fn read(text: Str) -> Roster {
 }
 
 // It's read from the end, since a name may have commas, as in "Siti Aminah, S.Pd.".
-fn read_line(written: Str) -> Traveler? {
-  unnumbered = after_row_number(written)
-  line = unnumbered else written
-  separator: csv.Separator = if line.has('\t') { '\t' } else if line.has(';') { ';' } else { ',' }
-  var cells = try cells_of(line, separator)
+fn read_line(line: Str) -> Traveler? {
+  row = try rows.split_unnumbered(line)
+  var cells = row.cells
   while cells.last() == "" { _ = cells.pop() }
   uses_wheelchair = unicode.lower(single_spaced(try cells.last())) is "wheelchair" | "kursi roda"
   if uses_wheelchair { _ = cells.pop() }
   age = try Age.of(try (try cells.pop()).to_int())
   sex = try read_sex(unicode.lower(try cells.pop()))
-  name = try read_name(cells, separator, may_have_number: unnumbered is none)
+  name = try read_name(cells, row.separator)
   Traveler { name, sex, age, uses_wheelchair }
 }
 
-// A spreadsheet may put quotes round a cell. Any other quote is part of the text.
-fn cells_of(line: Str, separator: csv.Separator) -> List<Text>? {
-  leniency = csv.Leniency { quotes: :allow_stray, trim_around_quotes: true }
-  rows = csv.rows(csv.repair(line, separator, leniency), separator) catch _ { return none }
-  [cells] = rows else return none
-  cells.map(cell => "{unicode.trim(cell)}")
-}
-
 // Only a comma can split a name. After any other separator, a second cell is some other column.
-fn read_name(cells: [Text], separator: u8, may_have_number: Bool) -> Name? {
-  var parts = cells.filter(cell => not cell.is_empty())
-  if may_have_number and parts.first() is some(first) {
-    parts[0] = if first.bytes.all(it => it.is_digit()) {
-      ""
-    } else {
-      after_row_number(first) else first
-    }
-
-    parts.retain(part => not part.is_empty())
-  }
-
+fn read_name(cells: [Text], separator: u8) -> Name? {
+  parts = cells.filter(cell => not cell.is_empty())
   if parts.size > 1 and separator != ',' { return none }
   web.name_from(parts.join(", "))
-}
-
-// What follows a number such as "1." or "2)", if the text begins with one.
-fn after_row_number(text: Str) -> Str? {
-  (digits, rest) = unicode.split_prefix_where(unicode.trim(text), c => c.is_digit())
-  if digits.is_empty() { return none }
-  unicode.trim(rest.strip_prefix(".") else try rest.strip_prefix(")"))
 }
 
 // Its words, with one plain space between them, whatever spaces there were.
@@ -95,11 +68,9 @@ fn identity(traveler: Traveler) -> Identity {
   Identity { age: traveler.age, sex: traveler.sex, name_key: name_key(traveler.name) }
 }
 
-// A saved name may begin with a row number, even one that had its own cell, as in "1), Siti".
 fn name_key(name: Str) -> Text {
-  var bare = name
-  while after_row_number(bare) is some(rest) { bare = rest.strip_prefix(",") else rest }
-  unicode.name_key(single_spaced(bare)).replace("‘", "'").replace("’", "'").replace("`", "'")
+  plain = unicode.name_key(single_spaced(rows.after_all_numbers(name)))
+  plain.replace("‘", "'").replace("’", "'").replace("`", "'")
 }
 
 // `skipped` has the names of those who are on the trip already, as they're spelled there.
