@@ -2,6 +2,7 @@
 import storage
 import extra/undo
 import ./rules/example
+import ./rules/problems
 import ./rules/trip { Trip }
 
 var history = undo.History<Trip>.new(max_steps: 200)
@@ -10,6 +11,10 @@ var history = undo.History<Trip>.new(max_steps: 200)
 live saved = storage.slot("trip", example.trip(), on.outside_change: @history.clear())
 
 pub live trip = @saved.value
+
+// The cards, the buttons and the printed cautions all go by this one list.
+pub live all_problems = problems.all(@trip)
+
 pub live is_unreadable = @saved.is_unreadable
 pub live can_undo = @history.can_undo()
 pub live can_redo = @history.can_redo()

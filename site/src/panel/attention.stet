@@ -11,15 +11,13 @@ import ../rules/web { Space }
 import ../store
 import ../words
 
-pub live found = problems.all(store.trip)
-
 pub view Attention() {
   <section id="attention" tabindex="-1">
     <h2>"Needs attention"</h2>
-    if @found.is_empty() {
+    if store.all_problems.is_empty() {
       <p class="all-well"><Icon name={icons.circle_check}/>"Nothing does."</p>
     }
-    for at, problem in @found key at { <Card problem={problem}/> }
+    for at, problem in store.all_problems key at { <Card problem={problem}/> }
   </section>
 }
 

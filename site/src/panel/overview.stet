@@ -35,7 +35,7 @@ view Suggestions() {
   live placed = @venues.sum(venue => store.trip.plan(venue).seats.size)
   live wanted = @venues.size * store.trip.web.travelers.size
 
-  live needs_mending = attention.found.any(problem => match problem {
+  live needs_mending = store.all_problems.any(problem => match problem {
     :broken(venue, _) => focus.scope.covers(venue)
     :breached(hotel, _, _) => focus.scope.covers(:hotel(hotel))
     else => false

@@ -1,9 +1,7 @@
 // The lists, as they're shown and printed.
 import icons { Icon }
 import ../focus
-import ../panel/attention
 import ../rules/listing { Roll }
-import ../rules/standing
 import ../rules/venue { Venue }
 import ../rules/web { TravelerId }
 import ../store
@@ -61,16 +59,20 @@ view Rolls(venue: Venue) {
 
 // Whoever is handed the list should know what has been broken by hand.
 view Warnings(venue: Venue) {
-  for pair in standing.broken_ties(store.trip, venue) key pair {
-    <p class="caution">
-      "{words.both(store.trip, pair)} {words.need(:must, venue.space())}. {words.where_both_are(store.trip, venue, pair)}"
-    </p>
-  }
-  for at, problem in attention.found key at {
-    if problem is :breached(hotel, id, breach) and venue == :hotel(hotel) {
-      <p class="caution">
-        "{words.place(store.trip, venue, id)}: {words.breach(store.trip, breach)}."
-      </p>
+  for at, problem in store.all_problems key at {
+    if problem.venue() != venue { continue }
+    match problem {
+      :broken(_, pair) => {
+        <p class="caution">
+          "{words.both(store.trip, pair)} {words.need(:must, venue.space())}. {words.where_both_are(store.trip, venue, pair)}"
+        </p>
+      }
+      :breached(_, id, breach) => {
+        <p class="caution">
+          "{words.place(store.trip, venue, id)}: {words.breach(store.trip, breach)}."
+        </p>
+      }
+      else => {}
     }
   }
 }

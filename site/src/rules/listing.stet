@@ -63,13 +63,14 @@ proof fn list_fits(trip: Trip, venue: Venue, id: PlaceId) {
 // when firm ties make them so, and `only_singles` is for two who have nothing but a wish.
 pub type Barrier = too_many(Size) | only_singles | rule(Breach)
 
-fn barrier(trip: Trip, venue: Venue, together: [TravelerId]) -> Barrier? {
-  if together.size > try trip.plan(venue).largest_capacity() { return :too_many(together.size) }
-  if venue is :hotel(id) { :rule(try problems.obstacle(trip, id, together)) } else { none }
-}
+// `units` are those that would have to share the place.
+fn barrier(trip: Trip, venue: Venue, units: [Unit]) -> Barrier? {
+  together = units.flat_map(unit => unit.members)
+  if together.size > try trip.plan(venue).largest_capacity() {
+    return if units.any(unit => unit.size() > 1) { :too_many(together.size) } else { :only_singles }
+  }
 
-fn bound_to(units: [Unit], ids: [TravelerId]) -> List<TravelerId> {
-  units.filter(unit => ids.any(id => unit.members.has(id))).flat_map(unit => unit.members)
+  if venue is :hotel(id) { :rule(try problems.obstacle(trip, id, together)) } else { none }
 }
 
 pub data Unmet { key pair: Pair, barrier: Barrier? }
@@ -81,8 +82,8 @@ pub fn unmet(trip: Trip, venue: Venue) -> List<Unmet> {
 
   units = trip.units(venue.space())
   standing.unmet_wishes(trip, venue).map(pair => {
-    found = barrier(trip, venue, bound_to(units, [pair.first, pair.second]))
-    Unmet { pair, barrier: if found == :too_many(2) { :only_singles } else { found } }
+    theirs = units.filter(unit => unit.members.has(pair.first) or unit.members.has(pair.second))
+    Unmet { pair, barrier: barrier(trip, venue, theirs) }
   })
 }
 
@@ -90,7 +91,7 @@ pub fn unmet(trip: Trip, venue: Venue) -> List<Unmet> {
 pub fn barriers(trip: Trip, venue: Venue) -> Map<TravelerId, Barrier> {
   var found = Map<TravelerId, Barrier>()
   for unit in trip.units(venue.space()) {
-    reason = barrier(trip, venue, unit.members) else continue
+    reason = barrier(trip, venue, [unit]) else continue
     for id in unit.members { found[id] = reason }
   }
 

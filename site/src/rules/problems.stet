@@ -44,16 +44,10 @@ pub fn all(trip: Trip) -> List<Problem> {
     if left_out(trip, venue) is some(problem) { result.has(problem) }
   }
 
-  // Nor does it give the all clear to a plan that breaks a firm tie or a rooming rule.
+  // Nor does it give the all clear to a plan that breaks a firm tie or a rooming rule, even in a
+  // locked room.
   claim if result.is_empty() {
     every venue in trip.venues() { soundness.is_sound(trip, venue, trip.plan(venue)) }
-  }
-
-  // That goes for locked rooms too.
-  claim if result.is_empty() {
-    every hotel, _ in trip.hotels {
-      soundness.keeps_rooming_rules(trip, trip.plan(:hotel(hotel)))
-    }
   }
 
   // Nor while an elder has nobody who could look after them.
