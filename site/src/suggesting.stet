@@ -20,23 +20,28 @@ pub action arrange(scope: Scope, start: Start) {
   @suggestions_made += 1
   seed = copy @suggestions_made
   before = copy store.trip
+  var losses = await try_to_arrange(scope, start, seed) else return
 
-  // Another tab may change the trip during the question. If others would then lose out, it asks
-  // again.
-  var agreed = List<Loss>()
-  loop {
-    losses = await store.change_slowly(
-      trip => arranging.arrange(edit trip, scope, start, seed, agreed: agreed)
-    ) else return edits.say_trip_was_changed("the suggestion wasn't saved")
-
-    if losses.is_empty() { break }
+  // Another tab may change the trip meanwhile. If others would then lose out, it asks again.
+  while not losses.is_empty() {
     if not await ask_to_take_out(losses, before.id) { return }
     if store.trip.id != before.id { return edits.say_trip_was_replaced("nobody was taken out") }
-    agreed = losses
+    losses = await try_to_arrange(scope, start, seed, agreed: losses) else return
   }
 
   report(scope, before)
   if focus.screen == :ties { focus.show(:rooms) }
+}
+
+// Saves the suggestion, or else returns the losses to ask about. It says so, and returns none, if
+// another tab changed the trip first.
+fn try_to_arrange(scope: Scope, start: Start, seed: Int, agreed: [Loss] = []) -> List<Loss>? {
+  losses = await store.change_slowly(
+    trip => arranging.arrange(edit trip, scope, start, seed, agreed: agreed)
+  )
+
+  if losses is none { edits.say_trip_was_changed("the suggestion wasn't saved") }
+  losses
 }
 
 fn ask_to_take_out(losses: [Loss], trip_id: Uuid) -> Bool {
