@@ -18,6 +18,9 @@
 }
 
 .app { display: flex; flex-direction: column; }
+
+/* While store.is_catching_up, a click could save an outdated trip. This stops clicks, but for those
+   that choose a screen, and Page in app.stet stops keys. */
 .catching-up :is(main, .top-buttons) { pointer-events: none; }
 
 .top {

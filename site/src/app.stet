@@ -44,6 +44,8 @@ fn run(command: Action) {
 view Page() {
   var listener = shortcuts.Listener()
 
+  // While the store is catching up, `on.keydown` stops keys, and `.catching-up` in style.css stops
+  // clicks.
   <div
     class="app"
     class.catching-up={store.is_catching_up}

@@ -12,7 +12,7 @@ pub view NewHotel(shown: HotelId) {
 
   fn add(name: Name, copies_rooms: Bool) {
     copied: HotelId? = if copies_rooms { shown } else { none }
-    @is_refused = not edits.add_hotel(web.name_from(name) else name, copied)
+    @is_refused = not edits.add_hotel(web.trimmed(name), copied)
     if not @is_refused { asking.close() }
   }
 
@@ -33,7 +33,7 @@ pub view RenameHotel(id: HotelId) {
   var is_refused = false
 
   fn save(name: Name) {
-    @is_refused = edits.rename_hotel(asking.trip_id, id, web.name_from(name) else name) == :refused
+    @is_refused = edits.rename_hotel(asking.trip_id, id, web.trimmed(name)) == :refused
     if not @is_refused { asking.close() }
   }
 

@@ -25,11 +25,7 @@ pub view NewPlaces(venue: Venue) {
   }
 
   fn add(name: Name, capacity: Capacity, is_step_free: Bool = false, count: Batch) {
-    edits.add_places(
-      venue,
-      Place { name: web.name_from(name) else name, capacity, is_step_free },
-      count,
-    )
+    edits.add_places(venue, Place { name: web.trimmed(name), capacity, is_step_free }, count)
     asking.close()
   }
 
@@ -57,7 +53,7 @@ pub view EditPlace(venue: Venue, id: PlaceId) {
   var problem: Text? = none
 
   fn save(name: Name, capacity: Capacity, is_step_free: Bool = false) {
-    place = Place { name: web.name_from(name) else name, capacity, is_step_free }
+    place = Place { name: web.trimmed(name), capacity, is_step_free }
     if numbering.place_named(store.trip.plan(venue), place.name) is some(other) and other != id {
       @problem = "Another {venue.space().name} has that name."
     } else if edits.update_place(asking.trip_id, venue, id, place) == :refused {

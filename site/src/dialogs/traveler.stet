@@ -25,7 +25,7 @@ pub view EditTraveler(id: TravelerId) {
 
 view TravelerForm(accept: Str, saved: Traveler? = none, on.save: Traveler) {
   fn save(name: Name, sex: Sex, age: Age, uses_wheelchair: Bool) {
-    on.save(Traveler { name: web.name_from(name) else name, sex, age, uses_wheelchair })
+    on.save(Traveler { name: web.trimmed(name), sex, age, uses_wheelchair })
     asking.close()
   }
 

@@ -29,7 +29,7 @@ pub view EditTrip() {
   }
 
   fn rename(name: Name) {
-    edits.rename_trip(web.name_from(name) else name)
+    edits.rename_trip(web.trimmed(name))
     asking.close()
   }
 

@@ -73,7 +73,7 @@ view Figures() {
 
 view Roommates(before: HotelId) {
   live previous = store.trip.plan(:hotel(before))
-  live pairs = Int(roommates.kept(@previous, @previous))
+  live pairs = Int(roommates.pairs_in(@previous))
   live kept = roommates.kept(@previous, store.trip.plan(:hotel(focus.hotel)))
 
   <p class="note roommates">

@@ -9,6 +9,9 @@ pub fn kept(previous: Plan, plan: Plan) -> i128 {
   previous.seats.keys().sum(guest => i128(kept_by(previous, plan, guest)))
 }
 
+// How many pairs share a room. A plan keeps all of its own, so that's `kept` of it and itself.
+pub fn pairs_in(plan: Plan) -> i128 { kept(plan, plan) }
+
 fn kept_by(previous: Plan, plan: Plan, guest: TravelerId) -> Size {
   (before, after) = (previous.place_of(guest), plan.place_of(guest))
   previous.seats.count((other, room) => {

@@ -115,6 +115,12 @@ pub fn Trip.plan(self, venue: Venue) -> read Plan {
   if @hotels.has(id) { @hotels[id].rooms } else { no_rooms }
 }
 
+// Unlike `plan`, this needs the hotel to be there. It isn't a method, since Trip's claims about
+// every method would have to let it off. They still hold each method that calls it.
+fn plan_to_edit(trip: Trip, venue: Venue) -> edit Plan {
+  if venue is :hotel(id) { trip.hotels[id].rooms } else { trip.buses }
+}
+
 // The hotel just before this one. The first has none, and nor have the buses.
 pub fn Trip.hotel_before(self, venue: Venue) -> HotelId? {
   claim match result {
@@ -387,8 +393,7 @@ pub fn Trip.add_place(edit self, venue: Venue, place: Place) -> PlaceId {
   claim not (old self).plan(venue).places.has(result) and @plan(venue).places.get(result) == place
   claim @differs_only_in_place(old self, venue, result)
 
-  edit chosen = if venue is :hotel(hotel) { @hotels[hotel].rooms } else { @buses }
-  chosen.add_place(place)
+  plan_to_edit(edit self, venue).add_place(place)
 }
 
 // Leaves its lock as it is. Returns false if the place would be too small for those who are in it.
@@ -406,8 +411,7 @@ pub fn Trip.update_place(edit self, venue: Venue, id: PlaceId, place: Place) -> 
   claim @differs_only_in_place(old self, venue, id)
 
   if not @has(venue) { return false }
-  edit chosen = if venue is :hotel(hotel) { @hotels[hotel].rooms } else { @buses }
-  chosen.update_place(id, place)
+  plan_to_edit(edit self, venue).update_place(id, place)
 }
 
 // Does nothing if the place is gone, as it may be in another tab.
@@ -420,8 +424,7 @@ pub fn Trip.set_lock(edit self, venue: Venue, id: PlaceId, is_locked: Bool) {
   claim @differs_only_in_place(old self, venue, id)
 
   if not @has(venue) { return }
-  edit chosen = if venue is :hotel(hotel) { @hotels[hotel].rooms } else { @buses }
-  chosen.set_lock(id, is_locked)
+  plan_to_edit(edit self, venue).set_lock(id, is_locked)
 }
 
 pub fn Trip.remove_place(edit self, venue: Venue, id: PlaceId) {
@@ -432,8 +435,7 @@ pub fn Trip.remove_place(edit self, venue: Venue, id: PlaceId) {
   }
 
   if not @has(venue) { return }
-  edit chosen = if venue is :hotel(hotel) { @hotels[hotel].rooms } else { @buses }
-  chosen.remove_place(id)
+  plan_to_edit(edit self, venue).remove_place(id)
 }
 
 // Moves a group by hand, to a place or to none. That may break a tie or a rooming rule, which is
@@ -450,7 +452,7 @@ pub fn Trip.move(edit self, venue: Venue, group: Set<TravelerId>, place: PlaceId
   }
 
   if not @has(venue) or not group.all(id => @web.travelers.has(id)) { return false }
-  edit chosen = if venue is :hotel(hotel) { @hotels[hotel].rooms } else { @buses }
+  edit chosen = plan_to_edit(edit self, venue)
   if place is some(id) { return chosen.seat(group, id) }
   chosen.unseat(group)
   true
@@ -462,5 +464,5 @@ pub fn Trip.adopt(edit self, venue: Venue, take arranged: Plan) {
   proved require @has(venue) and soundness.is_sound(self, venue, arranged)
   claim identical(@plan(venue), old arranged) and @differs_only_in_plan(old self, venue)
 
-  if venue is :hotel(hotel) { @hotels[hotel].rooms = arranged } else { @buses = arranged }
+  plan_to_edit(edit self, venue) = arranged
 }

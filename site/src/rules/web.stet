@@ -12,6 +12,9 @@ pub type Sex = woman | man
 
 pub fn name_from(typed: Str) -> Name? { Name.of(unicode.trim(typed)) }
 
+// A form hands over a name as it was typed. A Name isn't blank, so trimming still leaves one.
+pub fn trimmed(name: Name) -> Name { name_from(name) else name }
+
 pub const farthest = 100_000
 
 // Where the agent has drawn a traveler.
