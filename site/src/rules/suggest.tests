@@ -3,7 +3,7 @@ import ./arranging { arrange }
 import ./example { id_of, pair_of }
 import ./plan { Capacity, Place, PlaceId }
 import ./rooming { Mixing, Rules }
-import ./samples { Journey, Sample, hotel, madinah, madinah_id, makkah, venue_of }
+import ./samples { Beds, Journey, Sample, Who, hotel, madinah, madinah_id, makkah, venue_of }
 import ./web { Pair, Sex, Space, Tie, Traveler, TravelerId }
 
 fn wishes_met(trip: Trip, space: Space, seats: Map<TravelerId, PlaceId>) -> Int {
@@ -89,8 +89,6 @@ test "the only step-free room goes to the men if that gets an elder a bed" {
   expect merit(trip, :room, suggest(trip, hotel, :afresh, each(1..=10)).seats) == (3, 1, 0)
 }
 
-type Who = Int where 0 <= it <= 4
-type Beds = Int where 1 <= it <= 4
 type Person { sex: Sex, is_elder: Bool, uses_wheelchair: Bool }
 
 fn small_trip(
